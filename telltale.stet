@@ -2,3 +2,8 @@
 // keeps those descriptions valid and steady as records come and go.
 
 pub module
+
+import ./src/description
+
+pub type Description = description.Description
+pub type Detail = description.Detail
