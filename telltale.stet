@@ -4,6 +4,8 @@
 pub module
 
 import ./src/description
+import ./src/schema
 
 pub type Description = description.Description
 pub type Detail = description.Detail
+pub type AttributeError = schema.AttributeError
