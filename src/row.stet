@@ -6,3 +6,21 @@ pub type Row = List<Text?>
 
 // For each column, whether a description shows it.
 pub type Mask = List<Bool>
+
+// Whether the description that a mask makes of one row is also true of the other.
+pub fn agree(a: Row, b: Row, mask: Mask) -> Bool {
+  for column, is_shown in mask {
+    if is_shown and a[column] != b[column] { return false }
+  }
+
+  true
+}
+
+// The most preferred column that tells two rows apart.
+pub fn first_difference(a: Row, b: Row) -> Size? {
+  for column, value in a {
+    if value != b[column] { return column }
+  }
+
+  none
+}

@@ -1,0 +1,45 @@
+// Each letter is a column's value.
+fn row_of(letters: Str) -> Row { letters.char_list().map(letter => some("{letter}")) }
+
+fn catalog_of(rows: [Str], required_count: Size = 0) -> Catalog {
+  var catalog = Catalog.new(3, required_count)
+  for letters in rows { _ = catalog.place(row_of(letters)) }
+  catalog
+}
+
+// Every entry's description, with a dot for each column that isn't shown.
+fn Catalog.picture(self) -> List<Text> {
+  @entries.map((_, entry) => {
+    List.filled_by(3, i => if entry.mask[i] { entry.row[i] else "?" } else { "." }).join("")
+  })
+}
+
+test "a row on its own shows only the required columns" {
+  expect catalog_of(["abc"]).picture() == ["..."]
+  expect catalog_of(["abc"], required_count: 2).picture() == ["ab."]
+}
+
+test "the most preferred difference is used" {
+  expect catalog_of(["abc", "axy"]).picture() == [".b.", ".x."]
+}
+
+test "two preferred columns are chosen over one that's less preferred" {
+  expect catalog_of(["ay1", "bx2", "ax3"]).picture() == ["ay.", "b..", "ax."]
+}
+
+test "a preferred column is left out if a later one that's needed does its work" {
+  expect catalog_of(["ax1", "bx2", "ax3"]).picture() == ["a.1", "b..", "..3"]
+}
+
+test "a newcomer can match several descriptions" {
+  var catalog = catalog_of(["aaa", "aba", "bba", "bbb", "cac"])
+  expect catalog.picture() == ["aa.", "ab.", "b.a", "..b", "c.."]
+  expect catalog.place(row_of("cab")).revisions.map(revision => revision.key) == [3, 4]
+  expect catalog.picture() == ["aa.", "ab.", "b.a", "b.b", "c.c", "c.b"]
+}
+
+test "an equal row finds the entry that's there" {
+  var catalog = catalog_of(["abc", "xyz"])
+  expect catalog.place(row_of("xyz")) == Placement { key: 1, revisions: [] }
+  expect catalog.picture() == ["a..", "x.."]
+}
