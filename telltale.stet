@@ -3,9 +3,99 @@
 
 pub module
 
+import ./src/catalog { Catalog, EntryId, Revision }
 import ./src/description
-import ./src/schema
+import ./src/schema { Schema }
 
 pub type Description = description.Description
 pub type Detail = description.Detail
 pub type AttributeError = schema.AttributeError
+
+pub type IdError = taken
+
+IdError is Shown {
+  fn text(self) -> LogLine {
+    match self {
+      :taken => "a record already has that id"
+    }
+  }
+}
+
+// A record whose description is no longer what it was. A newcomer has no `before`.
+pub data Change<Id> { id: Id, before: Description?, after: Description }
+
+// What an edit did.
+pub data Report<Id> {
+  // Each description that's new or different, once.
+  changes: List<Change<Id>> = [],
+  // The other records that nothing can separate from the edited one.
+  twins: List<Id> = [],
+}
+
+// Holds records under ids of the caller's choice, such as Ints or Texts.
+pub type Collection<Id: Key + Copy + Owned> {
+  schema: Schema,
+  catalog: Catalog,
+  entry_of: Map<Id, EntryId>,
+  // The records that share each entry, which are twins if there are several.
+  members: Map<EntryId, List<Id>>,
+}
+
+// The required attributes appear in every description. The preferred ones appear where they're
+// needed, and are listed from the most preferred to the least.
+pub fn Collection.new(required: [Text] = [], preferred: [Text] = []) -> Collection<Id> {
+  schema = Schema.new(required, preferred)
+  catalog = Catalog.new(schema.width(), schema.required_count)
+  Collection { schema, catalog, entry_of: Map(), members: Map() }
+}
+
+pub fn Collection.size(self) -> Size { @entry_of.size }
+
+pub fn Collection.has(self, id: Id) -> Bool { @entry_of.has(id) }
+
+// Every record's id, in no particular order.
+pub fn Collection.ids(self) -> List<Id> { @entry_of.keys() }
+
+pub fn Collection.describe(self, id: Id) -> Description? {
+  @entry_description(try @entry_of.get(id))
+}
+
+// Each group of records that nothing can separate.
+pub fn Collection.twins(self) -> List<List<Id>> {
+  @members.filter_map((_, ids) => if ids.size > 1 { ids } else { none })
+}
+
+// Adds a record, given as pairs of an attribute and its value. Any attribute may be missing. Each
+// description that the newcomer also matches gains one detail, unless it's a twin's.
+pub fn Collection.insert(edit self, id: Id, attributes: [(Text, Text)]) -> Report<Id>
+    fails IdError | AttributeError {
+  if @has(id) { fail IdError.taken }
+  placement = @catalog.place(@schema.row(attributes))
+  twins = @join(id, placement.id)
+  newcomer = Change { id, before: none, after: @entry_description(placement.id) }
+  Report { changes: [newcomer] + @changes(placement.revisions), twins }
+}
+
+// Makes a record a member of an entry, and returns the members that were already there.
+fn Collection.join(edit self, id: Id, entry: EntryId) -> List<Id> {
+  edit members = @members.get_or_insert(entry, [])
+  twins = copy members
+  members.push(id)
+  @entry_of[id] = entry
+  twins
+}
+
+fn Collection.entry_description(self, entry: EntryId) -> Description {
+  @schema.describe(@catalog.entries[entry].row, @catalog.entries[entry].mask)
+}
+
+fn Collection.changes(self, revisions: [Revision]) -> List<Change<Id>> {
+  var changes = List<Change<Id>>()
+  for revision in revisions {
+    before = @schema.describe(@catalog.entries[revision.id].row, revision.before)
+    after = @entry_description(revision.id)
+    for id in @members[revision.id] { changes.push(Change { id, before, after }) }
+  }
+
+  changes
+}

@@ -34,12 +34,12 @@ test "a preferred column is left out if a later one that's needed does its work"
 test "a newcomer can match several descriptions" {
   var catalog = catalog_of(["aaa", "aba", "bba", "bbb", "cac"])
   expect catalog.picture() == ["aa.", "ab.", "b.a", "..b", "c.."]
-  expect catalog.place(row_of("cab")).revisions.map(revision => revision.key) == [3, 4]
+  expect catalog.place(row_of("cab")).revisions.map(revision => revision.id) == [3, 4]
   expect catalog.picture() == ["aa.", "ab.", "b.a", "b.b", "c.c", "c.b"]
 }
 
 test "an equal row finds the entry that's there" {
   var catalog = catalog_of(["abc", "xyz"])
-  expect catalog.place(row_of("xyz")) == Placement { key: 1, revisions: [] }
+  expect catalog.place(row_of("xyz")) == Placement { id: 1, revisions: [] }
   expect catalog.picture() == ["a..", "x.."]
 }

@@ -1,0 +1,77 @@
+fn people() -> Collection<Int> { Collection<Int>.new(["name"], ["team", "city"]) }
+
+fn person(name: Str, team: Str, city: Str) -> List<(Text, Text)> {
+  [("name", name), ("team", team), ("city", city)]
+}
+
+fn three_lees() -> Collection<Int> {
+  var lees = people()
+  _ = lees.insert(1, person("Lee", "Sales", "Oslo"))
+  _ = lees.insert(2, person("Lee", "Legal", "Oslo"))
+  _ = lees.insert(3, person("Lee", "Sales", "Lima"))
+  lees
+}
+
+fn label(records: Collection<Int>, id: Int) -> Text? { "{try records.describe(id)}" }
+
+fn lines(report: Report<Int>) -> List<Text> {
+  report.changes.map(change => {
+    before = change.before.map(description => "{description}") else "new"
+    "{change.id}: {before} -> {change.after}"
+  })
+}
+
+test "three people named Lee get just enough to tell them apart" {
+  lees = three_lees()
+  expect label(lees, 1) == "name: Lee, team: Sales, city: Oslo"
+  expect label(lees, 2) == "name: Lee, team: Legal"
+  expect label(lees, 3) == "name: Lee, city: Lima"
+  expect label(lees, 4) is none
+  expect lees.size() == 3 and lees.ids() == [1, 2, 3] and lees.twins().is_empty()
+}
+
+test "an insertion reports the newcomer, and each description that it matched" {
+  var lees = three_lees()
+  expect lines(lees.insert(4, person("Kim", "Legal", "Oslo"))) == ["4: new -> name: Kim"]
+  expect lines(lees.insert(5, person("Kim", "Sales", "Lima")))
+    == ["5: new -> name: Kim, team: Sales", "4: name: Kim -> name: Kim, team: Legal"]
+}
+
+test "a missing attribute tells a record apart, even from an empty value" {
+  var lees = people()
+  _ = lees.insert(1, [("name", "Lee")])
+  _ = lees.insert(2, [("name", "Lee"), ("city", "")])
+  expect label(lees, 1) == "name: Lee, no city" and label(lees, 2) == `name: Lee, city: ""`
+}
+
+test "a required attribute appears even if the record lacks it" {
+  var nameless = people()
+  expect lines(nameless.insert(1, [])) == ["1: new -> no name"]
+}
+
+test "twins are reported, share a description, and change together" {
+  var lees = three_lees()
+  report = lees.insert(4, person("Lee", "Legal", "Oslo"))
+  expect report.twins == [2] and lines(report) == ["4: new -> name: Lee, team: Legal"]
+  expect lees.twins() == [[2, 4]]
+  expect lees.insert(5, person("Lee", "Legal", "Rome")).changes.map(change => change.id)
+    == [5, 2, 4]
+  expect label(lees, 2) == "name: Lee, team: Legal, city: Oslo" and label(lees, 4) == label(lees, 2)
+}
+
+test "with no attributes at all, every record is a twin" {
+  var blanks = Collection<Text>.new()
+  _ = blanks.insert("a", [])
+  expect blanks.insert("b", []).twins == ["a"]
+  expect blanks.describe("b") == Description { details: [] }
+}
+
+test "an insertion that's refused changes nothing" {
+  var lees = three_lees()
+  expect lees.insert(1, person("Kim", "Legal", "Oslo")) fails IdError.taken
+  expect lees.insert(4, [("name", "Lee"), ("salary", "9")]) fails AttributeError.unknown("salary")
+  expect lees.insert(4, [("city", "Oslo"), ("city", "Lima")]) fails AttributeError.conflicting(
+    "city"
+  )
+  expect lees == three_lees()
+}
