@@ -32,6 +32,14 @@ pub data Report<Id> {
   twins: List<Id> = [],
 }
 
+// The records that a description matches.
+pub type Found<Id> =
+  | nothing
+  | one(Id)
+  | twins(List<Id>)
+  // Records that could be told apart, so the description is out of date or was written by hand.
+  | ambiguous(List<Id>)
+
 // Holds records under ids of the caller's choice, such as Ints or Texts.
 pub type Collection<Id: Key + Copy + Owned> {
   schema: Schema,
@@ -56,8 +64,27 @@ pub fn Collection.has(self, id: Id) -> Bool { @entry_of.has(id) }
 // Every record's id, in no particular order.
 pub fn Collection.ids(self) -> List<Id> { @entry_of.keys() }
 
+// The attributes that a record has, in the order that descriptions use.
+pub fn Collection.attributes(self, id: Id) -> List<(Text, Text)>? {
+  @schema.attributes(@catalog.entries[try @entry_of.get(id)].row)
+}
+
 pub fn Collection.describe(self, id: Id) -> Description? {
   @entry_description(try @entry_of.get(id))
+}
+
+// Looks records up by any description, whether or not this collection chose it.
+pub fn Collection.find(self, description: Description) -> Found<Id> fails AttributeError {
+  (row, mask) = @schema.parse(description)
+  entries = @catalog.matching(row, mask)
+  ids = entries.flat_map(entry => @members[entry])
+  if entries.size > 1 { return :ambiguous(ids) }
+
+  match ids {
+    [] => :nothing
+    [id] => :one(id)
+    else => :twins(ids)
+  }
 }
 
 // Each group of records that nothing can separate.

@@ -75,3 +75,41 @@ test "an insertion that's refused changes nothing" {
   )
   expect lees == three_lees()
 }
+
+fn saying(details: [(Text, Text?)]) -> Description {
+  Description { details: details.map(((attribute, value)) => Detail { attribute, value }) }
+}
+
+test "a record is found by its description" {
+  lees = three_lees()
+  id = each(1, 2, 3)
+  expect lees.find(try lees.describe(id)) == :one(id)
+}
+
+test "a record's attributes can be read back" {
+  var lees = people()
+  _ = lees.insert(1, [("city", "Oslo"), ("name", "Lee")])
+  expect lees.attributes(1) == [("name", "Lee"), ("city", "Oslo")]
+  expect lees.attributes(2) is none
+}
+
+test "a description that's out of date is ambiguous, and one of twins finds them all" {
+  var lees = three_lees()
+  in_legal = try lees.describe(2)
+  _ = lees.insert(4, person("Lee", "Legal", "Oslo"))
+  expect lees.find(in_legal) == :twins([2, 4])
+  _ = lees.insert(5, person("Lee", "Legal", "Rome"))
+  expect lees.find(in_legal) == :ambiguous([2, 4, 5])
+}
+
+test "a description may be written by hand" {
+  lees = three_lees()
+  expect lees.find(saying([("city", "Oslo"), ("team", "Sales")])) == :one(1)
+  expect lees.find(saying([("city", "Lima"), ("city", "Lima")])) == :one(3)
+  expect lees.find(saying([("city", none)])) == :nothing
+  expect lees.find(saying([("name", "lee")])) == :nothing
+  expect lees.find(saying([])) == :ambiguous([1, 2, 3])
+  expect people().find(saying([])) == :nothing
+  expect lees.find(saying([("town", "Oslo")])) fails :unknown("town")
+  expect lees.find(saying([("city", none), ("city", "Oslo")])) fails :conflicting("city")
+}

@@ -24,6 +24,11 @@ pub fn Catalog.new(width: Size, required_count: Size) -> Catalog {
   Catalog { width, required_count }
 }
 
+// The entries that match the description that the mask makes of the row.
+pub fn Catalog.matching(self, row: Row, mask: Mask) -> List<EntryId> {
+  @entries.filter_map((id, entry) => if agree(row, entry.row, mask) { id } else { none })
+}
+
 // Finds the row's entry, or else adds one, and extends each description that's also true of it.
 pub fn Catalog.place(edit self, take row: Row) -> Placement {
   clashes = @describing(row)

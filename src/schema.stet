@@ -38,6 +38,16 @@ pub fn Schema.row(self, attributes: [(Text, Text)]) -> Row fails AttributeError 
   row
 }
 
+// Undoes `row`.
+pub fn Schema.attributes(self, row: Row) -> List<(Text, Text)> {
+  var attributes = List<(Text, Text)>()
+  for column, cell in row {
+    if cell is some(value) { attributes.push((@names.key_at(column), value)) }
+  }
+
+  attributes
+}
+
 // Ignoring an unknown attribute would make twins of records that differ, and using it could show
 // what was never meant for a label.
 fn Schema.column(self, name: Str) -> Size fails AttributeError {
@@ -53,4 +63,17 @@ pub fn Schema.describe(self, row: Row, mask: Mask) -> Description {
   }
 
   Description { details }
+}
+
+// Undoes `describe`, apart from the columns that aren't shown.
+pub fn Schema.parse(self, description: Description) -> (Row, Mask) fails AttributeError {
+  var row = List<Text?>.filled(@width(), none), mask = List.filled(@width(), false)
+  for detail in description.details {
+    column = @column(detail.attribute)
+    if mask[column] and row[column] != detail.value { fail :conflicting(detail.attribute) }
+    row[column] = detail.value
+    mask[column] = true
+  }
+
+  (row, mask)
 }
