@@ -11,12 +11,13 @@ pub type Description = description.Description
 pub type Detail = description.Detail
 pub type AttributeError = schema.AttributeError
 
-pub type IdError = taken
+pub type IdError = taken | unknown
 
 IdError is Shown {
   fn text(self) -> LogLine {
     match self {
       :taken => "a record already has that id"
+      :unknown => "no record has that id"
     }
   }
 }
@@ -30,6 +31,8 @@ pub data Report<Id> {
   changes: List<Change<Id>> = [],
   // The other records that nothing can separate from the edited one.
   twins: List<Id> = [],
+  // The records that were its twins, and no longer are.
+  former_twins: List<Id> = [],
 }
 
 // The records that a description matches.
@@ -103,6 +106,13 @@ pub fn Collection.insert(edit self, id: Id, attributes: [(Text, Text)]) -> Repor
   Report { changes: [newcomer] + @changes(placement.revisions), twins }
 }
 
+// No description has to change when a record goes, so none does. Some may then say more than they
+// need to, until the next tidy.
+pub fn Collection.remove(edit self, id: Id) -> Report<Id> fails IdError {
+  if not @has(id) { fail :unknown }
+  Report { former_twins: @leave(id) }
+}
+
 // Makes a record a member of an entry, and returns the members that were already there.
 fn Collection.join(edit self, id: Id, entry: EntryId) -> List<Id> {
   edit members = @members.get_or_insert(entry, [])
@@ -110,6 +120,17 @@ fn Collection.join(edit self, id: Id, entry: EntryId) -> List<Id> {
   members.push(id)
   @entry_of[id] = entry
   twins
+}
+
+// Takes a record out of its entry, and returns the members that remain.
+fn Collection.leave(edit self, id: Id) -> List<Id> {
+  entry = @entry_of.swap_remove(id) else panic("the caller has checked the id")
+  @members[entry].retain(member => member != id)
+  if not @members[entry].is_empty() { return @members[entry] }
+
+  @members.swap_remove(entry)
+  @catalog.remove(entry)
+  []
 }
 
 fn Collection.entry_description(self, entry: EntryId) -> Description {

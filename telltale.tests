@@ -113,3 +113,20 @@ test "a description may be written by hand" {
   expect lees.find(saying([("town", "Oslo")])) fails :unknown("town")
   expect lees.find(saying([("city", none), ("city", "Oslo")])) fails :conflicting("city")
 }
+
+test "a removal leaves the other descriptions as they were" {
+  var lees = three_lees()
+  in_legal = try lees.describe(2)
+  expect lees.remove(2) == Report {}
+  expect label(lees, 1) == "name: Lee, team: Sales, city: Oslo"
+  expect not lees.has(2) and lees.find(in_legal) == :nothing
+  expect lees.remove(2) fails :unknown
+}
+
+test "a twin keeps its description when the other goes" {
+  var lees = three_lees()
+  _ = lees.insert(4, person("Lee", "Legal", "Oslo"))
+  expect lees.remove(2) == Report { former_twins: [4] }
+  expect lees.twins().is_empty() and label(lees, 4) == "name: Lee, team: Legal"
+  expect lees.find(try lees.describe(4)) == :one(4)
+}

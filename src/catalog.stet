@@ -46,6 +46,12 @@ pub fn Catalog.place(edit self, take row: Row) -> Placement {
   Placement { id, revisions }
 }
 
+pub fn Catalog.remove(edit self, id: EntryId) {
+  require @entries.has(id)
+
+  @entries.swap_remove(id)
+}
+
 // One more column is always enough, since the newcomer is the only other row that matches.
 fn Catalog.tell_apart(edit self, id: EntryId, newcomer: Row) -> Revision {
   var mask = copy @entries[id].mask
