@@ -113,6 +113,13 @@ pub fn Collection.remove(edit self, id: Id) -> Report<Id> fails IdError {
   Report { former_twins: @leave(id) }
 }
 
+// Drops optional details, starting with the least preferred, until each one that's left is needed.
+// It never adds one, or swaps one for another.
+pub fn Collection.tidy(edit self) -> Report<Id> {
+  revisions = @catalog.tidy()
+  Report { changes: @changes(revisions) }
+}
+
 // Makes a record a member of an entry, and returns the members that were already there.
 fn Collection.join(edit self, id: Id, entry: EntryId) -> List<Id> {
   edit members = @members.get_or_insert(entry, [])

@@ -130,3 +130,34 @@ test "a twin keeps its description when the other goes" {
   expect lees.twins().is_empty() and label(lees, 4) == "name: Lee, team: Legal"
   expect lees.find(try lees.describe(4)) == :one(4)
 }
+
+test "a tidy drops what removals have made needless" {
+  var lees = three_lees()
+  expect lees.tidy() == Report {}
+  _ = lees.remove(2)
+  expect lines(lees.tidy()) == ["1: name: Lee, team: Sales, city: Oslo -> name: Lee, city: Oslo"]
+  _ = lees.remove(1)
+  expect lines(lees.tidy()) == ["3: name: Lee, city: Lima -> name: Lee"]
+}
+
+test "a tidy drops what a later detail has made needless" {
+  var lees = people()
+  _ = lees.insert(1, person("Lee", "Sales", "Oslo"))
+  _ = lees.insert(2, person("Lee", "Legal", "Rome"))
+  _ = lees.insert(3, person("Lee", "Sales", "Lima"))
+  expect lines(lees.tidy()) == ["1: name: Lee, team: Sales, city: Oslo -> name: Lee, city: Oslo"]
+}
+
+test "where either of two details would do, a tidy keeps the preferred one" {
+  var lees = three_lees()
+  _ = lees.insert(4, person("Lee", "Legal", "Lima"))
+  for id in [2, 3] { _ = lees.remove(id) }
+  _ = lees.tidy()
+  expect label(lees, 1) == "name: Lee, team: Sales"
+}
+
+test "a tidy doesn't swap a detail for a more preferred one" {
+  var lees = three_lees()
+  _ = lees.remove(1)
+  expect lees.tidy() == Report {} and label(lees, 3) == "name: Lee, city: Lima"
+}

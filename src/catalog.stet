@@ -52,6 +52,17 @@ pub fn Catalog.remove(edit self, id: EntryId) {
   @entries.swap_remove(id)
 }
 
+// Drops every column that isn't needed, and adds none.
+pub fn Catalog.tidy(edit self) -> List<Revision> {
+  var revisions = List<Revision>()
+  for id in @entries.keys() {
+    mask = @shortened(id, @entries[id].row, @entries[id].mask)
+    if mask != @entries[id].mask { revisions.push(@revise(id, mask)) }
+  }
+
+  revisions
+}
+
 // One more column is always enough, since the newcomer is the only other row that matches.
 fn Catalog.tell_apart(edit self, id: EntryId, newcomer: Row) -> Revision {
   var mask = copy @entries[id].mask
