@@ -5,6 +5,7 @@ pub module
 
 import ./src/catalog { Catalog, EntryId, Revision }
 import ./src/description
+import ./src/row { agree }
 import ./src/schema { Schema }
 
 pub type Description = description.Description
@@ -104,6 +105,27 @@ pub fn Collection.insert(edit self, id: Id, attributes: [(Text, Text)]) -> Repor
   twins = @join(id, placement.id)
   newcomer = Change { id, before: none, after: @entry_description(placement.id) }
   Report { changes: [newcomer] + @changes(placement.revisions), twins }
+}
+
+// Replaces all of a record's attributes. It keeps its description if that still matches only it and
+// its twins, and otherwise gets one as a newcomer would. The others change as for an insertion.
+pub fn Collection.update(edit self, id: Id, attributes: [(Text, Text)]) -> Report<Id>
+    fails IdError | AttributeError {
+  entry = @entry_of.get(id) else fail IdError.unknown
+  row = @schema.row(attributes)
+  was = @catalog.entries[entry]
+  if row == was.row {
+    return Report { twins: @members[entry].filter(member => member != id) }
+  }
+
+  before = @entry_description(entry)
+  is_still_true = agree(was.row, row, was.mask)
+  former_twins = @leave(id)
+  placement = @catalog.place(row, wanted: if is_still_true { was.mask } else { none })
+  twins = @join(id, placement.id)
+  after = @entry_description(placement.id)
+  own: List<Change<Id>> = if after == before { [] } else { [Change { id, before, after }] }
+  Report { changes: own + @changes(placement.revisions), twins, former_twins }
 }
 
 // No description has to change when a record goes, so none does. Some may then say more than they

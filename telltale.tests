@@ -161,3 +161,42 @@ test "a tidy doesn't swap a detail for a more preferred one" {
   _ = lees.remove(1)
   expect lees.tidy() == Report {} and label(lees, 3) == "name: Lee, city: Lima"
 }
+
+test "an update keeps a description that still works, even if a shorter one would" {
+  var lees = three_lees()
+  _ = lees.remove(2)
+  _ = lees.remove(1)
+  expect lees.update(3, person("Lee", "Legal", "Lima")) == Report {}
+  expect lees.attributes(3) == person("Lee", "Legal", "Lima")
+  expect label(lees, 3) == "name: Lee, city: Lima"
+}
+
+test "an update replaces a description that's no longer true, and extends those that it matches" {
+  var lees = three_lees()
+  expect lines(lees.update(1, person("Lee", "Legal", "Rome"))) == [
+    "1: name: Lee, team: Sales, city: Oslo -> name: Lee, city: Rome",
+    "2: name: Lee, team: Legal -> name: Lee, team: Legal, city: Oslo",
+  ]
+}
+
+test "an update can make twins, and separate them" {
+  var lees = three_lees()
+  joined = lees.update(3, person("Lee", "Legal", "Oslo"))
+  expect joined.twins == [2]
+    and lines(joined) == ["3: name: Lee, city: Lima -> name: Lee, team: Legal"]
+  expect lees.update(3, person("Lee", "Legal", "Oslo")) == Report { twins: [2] }
+
+  parted = lees.update(3, person("Lee", "Legal", "Rome"))
+  expect parted.twins.is_empty() and parted.former_twins == [2] and lees.twins().is_empty()
+  expect lines(parted) == [
+    "3: name: Lee, team: Legal -> name: Lee, city: Rome",
+    "2: name: Lee, team: Legal -> name: Lee, team: Legal, city: Oslo",
+  ]
+}
+
+test "an update that's refused changes nothing" {
+  var lees = three_lees()
+  expect lees.update(4, []) fails IdError.unknown
+  expect lees.update(1, [("salary", "9")]) fails AttributeError.unknown("salary")
+  expect lees == three_lees()
+}

@@ -29,8 +29,9 @@ pub fn Catalog.matching(self, row: Row, mask: Mask) -> List<EntryId> {
   @entries.filter_map((id, entry) => if agree(row, entry.row, mask) { id } else { none })
 }
 
-// Finds the row's entry, or else adds one, and extends each description that's also true of it.
-pub fn Catalog.place(edit self, take row: Row) -> Placement {
+// Finds the row's entry, or else adds one, and extends each description that's also true of it. A
+// new entry gets the wanted mask, if that tells it apart.
+pub fn Catalog.place(edit self, take row: Row, wanted: Mask? = none) -> Placement {
   clashes = @describing(row)
   if clashes.first_where(id => @entries[id].row == row) is some(id) {
     return Placement { id, revisions: [] }
@@ -41,7 +42,12 @@ pub fn Catalog.place(edit self, take row: Row) -> Placement {
 
   id = @next_id
   @next_id += 1
-  mask = @shortened(id, row, List.filled(@width, true))
+  mask = if wanted is some(kept) and not @is_ambiguous(id, row, kept) {
+    kept
+  } else {
+    @shortened(id, row, List.filled(@width, true))
+  }
+
   @entries[id] = Entry { row, mask }
   Placement { id, revisions }
 }
