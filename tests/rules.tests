@@ -1,0 +1,213 @@
+// Checks the rules of NOTES.md after every edit, using only what a caller can see. The model is
+// plain records, searched from the start, and the labels of a picker that trusts each report.
+
+import arrays
+import random
+import telltale { Collection, Description, Detail, Report }
+
+const names: List<Text> = ["a", "b", "c", "d", "e"]
+
+// With so few ids and values, records often collide.
+const id_count = 16
+
+type Id = Int where 0 <= it < id_count
+type Value = x | y
+type Column = Int where 0 <= it < 5
+type RequiredCount = Int where 0 <= it <= 5
+
+type Step =
+  | put(Id, [Value?; 5])
+  | vary(Id, Id, Column, Value?)  // Puts a near copy of the second record under the first id.
+  | remove(Id)
+  | tidy
+
+type Record = Map<Text, Text>
+
+type World {
+  collection: Collection<Int>,
+  required: List<Text>,
+  records: Map<Int, Record> = Map(),
+  labels: Map<Int, Description> = Map(),
+}
+
+fn World.new(required_count: RequiredCount) -> World {
+  required = copy names[..required_count]
+  World { collection: Collection<Int>.new(required, names), required }
+}
+
+fn matches(description: Description, record: Record) -> Bool {
+  description.details.all(detail => record.get(detail.attribute) == detail.value)
+}
+
+fn World.is_ambiguous(self, description: Description, record: Record) -> Bool {
+  @records.any((_, other) => other != record and matches(description, other))
+}
+
+fn World.twins_of(self, id: Int) -> List<Int> {
+  record = @records.get(id) else return []
+  @records.keys().filter(other => other != id and @records[other] == record).sorted()
+}
+
+// Tries every set of attributes, in an order that puts off the less preferred ones.
+fn World.best_description(self, record: Record) -> Description {
+  for set in 0..1 << names.size {
+    chosen = names.filter(name => ((set >> (names.find(name) else panic("listed"))) & 1) == 1)
+    details = chosen.map(attribute => Detail { attribute, value: record.get(attribute) })
+    if @required.all(name => chosen.has(name))
+        and not @is_ambiguous(Description { details }, record) {
+      return Description { details }
+    }
+  }
+
+  panic("all the attributes together match only twins")
+}
+
+fn World.apply(edit self, report: Report<Int>) {
+  expect Set.of(report.changes.map(change => change.id)).size == report.changes.size
+  for change in report.changes {
+    expect change.before == @labels.get(change.id) and change.before != change.after
+    @labels[change.id] = change.after
+  }
+}
+
+fn World.put(edit self, id: Int, record: Record) {
+  twins_before = @twins_of(id)
+  labels_before = copy @labels
+  report = if @records.has(id) {
+    @collection.update(id, record.into_list())
+  } else {
+    @collection.insert(id, record.into_list())
+  }
+
+  @records[id] = record
+  @apply(report)
+  twins = @twins_of(id)
+  expect report.twins.sorted() == twins
+  expect report.former_twins.sorted() == twins_before.filter(other => not twins.has(other))
+
+  for other, before in labels_before {
+    if matches(before, @records[other]) and not @is_ambiguous(before, @records[other]) {
+      expect @labels[other] == before
+    } else if other != id {
+      expect matches(before, record)
+      telling = names.filter(name => record.get(name) != @records[other].get(name))[0]
+      expect before.details.all(detail => @labels[other].details.has(detail))
+      expect @labels[other].details.filter(detail => not before.details.has(detail))
+        == [Detail { attribute: telling, value: @records[other].get(telling) }]
+    }
+  }
+
+  if twins.is_empty() and @labels[id] != labels_before.get(id) {
+    expect @labels[id] == @best_description(record)
+  }
+}
+
+fn World.remove(edit self, id: Int) {
+  if not @records.has(id) {
+    expect @collection.remove(id) fails :unknown
+    return
+  }
+
+  report = @collection.remove(id)
+  expect report.changes.is_empty() and report.twins.is_empty()
+  expect report.former_twins.sorted() == @twins_of(id)
+  @records.swap_remove(id)
+  @labels.swap_remove(id)
+}
+
+fn World.tidy(edit self) {
+  report = @collection.tidy()
+  @apply(report)
+  for change in report.changes {
+    before = change.before else panic("a tidy adds no records")
+    expect change.after.details.all(detail => before.details.has(detail))
+  }
+
+  for id, label in @labels {
+    for dropped in label.details {
+      if @required.has(dropped.attribute) { continue }
+      shorter = Description { details: label.details.filter(detail => detail != dropped) }
+      expect @is_ambiguous(shorter, @records[id])
+    }
+  }
+}
+
+fn World.check_lookup(self, description: Description) {
+  ids = @records.keys().filter(id => matches(description, @records[id])).sorted()
+  are_alike = ids.all(id => @records[id] == @records[ids[0]])
+  match @collection.find(description) {
+    :nothing => expect ids.is_empty()
+    :one(id) => expect ids == [id]
+    :twins(found) => expect found.sorted() == ids and ids.size > 1 and are_alike
+    :ambiguous(found) => expect found.sorted() == ids and not are_alike
+  }
+}
+
+fn World.check(self) {
+  expect @collection.size() == @records.size
+  expect @collection.ids().sorted() == @records.keys().sorted()
+  var groups = Set<List<Int>>()
+  for id, record in @records {
+    label = @labels[id]
+    expect @collection.describe(id) == label
+    expect @collection.attributes(id).map(pairs => Map.of_pairs(pairs)) == record
+    expect matches(label, record) and not @is_ambiguous(label, record)
+
+    shown = label.details.map(detail => detail.attribute)
+    expect shown == names.filter(name => shown.has(name) or @required.has(name))
+
+    @check_lookup(label)
+    @check_lookup(Description { details: label.details.last_items(2) })
+    twins = @twins_of(id)
+    if not twins.is_empty() { groups.add((twins + [id]).sorted()) }
+  }
+
+  expect @collection.twins().map(group => group.sorted()).sorted() == groups.keys().sorted()
+}
+
+fn set(edit record: Record, column: Column, value: Value?) {
+  if value is some(present) {
+    record[names[column]] = present.name
+  } else {
+    record.swap_remove(names[column])
+  }
+}
+
+fn World.step(edit self, step: Step) {
+  match step {
+    :put(id, values) => {
+      var record = Map<Text, Text>()
+      for column, value in values { set(edit record, column, value) }
+      @put(id, record)
+    }
+    :vary(id, original, column, value) => {
+      var record = copy @records.get(original) else Map()
+      set(edit record, column, value)
+      @put(id, record)
+    }
+    :remove(id) => @remove(id)
+    :tidy => @tidy()
+  }
+
+  @check()
+}
+
+test "the rules hold after any edits" (required_count: RequiredCount, steps: List<Step>) {
+  var world = World.new(required_count)
+  for step in steps { world.step(step) }
+}
+
+test "the rules hold through a long run of a crowded collection" {
+  set_time_limit(120s)
+  var rng = random.new(each(0..3)), world = World.new(each(0, 1))
+  values: [Value?; 3] = [none, :x, :y]
+  for _ in 0..400 {
+    id = rng.below(id_count)
+    world.step(match rng.below(10) {
+      0 => :tidy
+      1 | 2 => :remove(id)
+      3..=6 => :vary(id, rng.below(id_count), rng.below(5), values[rng.below(3)])
+      else => :put(id, arrays.map([0; 5], _ => values[rng.below(3)]))
+    })
+  }
+}
