@@ -3,8 +3,9 @@
 
 pub module
 
-import ./src/catalog { Catalog, EntryId, Revision }
+import ./src/catalog { Catalog, Revision }
 import ./src/description
+import ./src/index { EntryId }
 import ./src/row { agree }
 import ./src/schema { Schema }
 

@@ -1,12 +1,11 @@
 // A set of distinct rows, each with a mask that tells it from all the others. Twins have one row
 // between them, so nothing here has to make an exception for them.
 
+import ./index { EntryId, Fact, Index, all_facts, stated_facts }
 import ./row { Mask, Row, agree, first_difference }
 
-// No id is ever given to a second entry.
-pub type EntryId = Int
-
-pub data Entry { row: Row, mask: Mask }
+// The anchor is a fact that the description states, and was its rarest when the mask was set.
+pub data Entry { row: Row, mask: Mask, anchor: Fact }
 
 // An entry whose mask has changed, and the mask that it had.
 pub data Revision { id: EntryId, before: Mask }
@@ -18,6 +17,10 @@ pub type Catalog {
   required_count: Size,
   pub readonly entries: Map<EntryId, Entry> = Map(),
   next_id: EntryId = 0,
+  // Has each entry under every fact of its row, to find the rows that a description matches.
+  by_fact: Index = Index.new(),
+  // Has each entry under its anchor alone, to find the descriptions that a row matches.
+  by_anchor: Index = Index.new(),
 }
 
 pub fn Catalog.new(width: Size, required_count: Size) -> Catalog {
@@ -26,7 +29,8 @@ pub fn Catalog.new(width: Size, required_count: Size) -> Catalog {
 
 // The entries that match the description that the mask makes of the row.
 pub fn Catalog.matching(self, row: Row, mask: Mask) -> List<EntryId> {
-  @entries.filter_map((id, entry) => if agree(row, entry.row, mask) { id } else { none })
+  candidates = @by_fact.shelf(@rarest(row, mask)) else return []
+  candidates.filter_map(id => if agree(row, @entries[id].row, mask) { id } else { none }).sorted()
 }
 
 // Finds the row's entry, or else adds one, and extends each description that's also true of it. A
@@ -48,14 +52,17 @@ pub fn Catalog.place(edit self, take row: Row, wanted: Mask? = none) -> Placemen
     @shortened(id, row, List.filled(@width, true))
   }
 
-  @entries[id] = Entry { row, mask }
+  anchor = @rarest(row, mask)
+  for fact in all_facts(row) { @by_fact.add(fact, id) }
+  @by_anchor.add(anchor, id)
+  @entries[id] = Entry { row, mask, anchor }
   Placement { id, revisions }
 }
 
 pub fn Catalog.remove(edit self, id: EntryId) {
-  require @entries.has(id)
-
-  @entries.swap_remove(id)
+  entry = @entries.swap_remove(id) else panic("the entry is in the catalog")
+  for fact in all_facts(entry.row) { @by_fact.remove(fact, id) }
+  @by_anchor.remove(entry.anchor, id)
 }
 
 // Drops every column that isn't needed, and adds none.
@@ -78,6 +85,10 @@ fn Catalog.tell_apart(edit self, id: EntryId, newcomer: Row) -> Revision {
 }
 
 fn Catalog.revise(edit self, id: EntryId, take mask: Mask) -> Revision {
+  anchor = @rarest(@entries[id].row, mask)
+  @by_anchor.remove(@entries[id].anchor, id)
+  @by_anchor.add(anchor, id)
+  @entries[id].anchor = anchor
   Revision { id, before: replace(edit @entries[id].mask, mask) }
 }
 
@@ -95,10 +106,21 @@ fn Catalog.shortened(self, id: EntryId, row: Row, take mask: Mask) -> Mask {
 
 // Whether the description that the mask makes of the row matches an entry other than this id's.
 fn Catalog.is_ambiguous(self, id: EntryId, row: Row, mask: Mask) -> Bool {
-  @entries.any((other, entry) => other != id and agree(row, entry.row, mask))
+  candidates = @by_fact.shelf(@rarest(row, mask)) else return false
+  candidates.any(other => other != id and agree(row, @entries[other].row, mask))
 }
+
+fn Catalog.rarest(self, row: Row, mask: Mask) -> Fact { @by_fact.rarest(stated_facts(row, mask)) }
 
 // The entries whose descriptions are true of the row.
 fn Catalog.describing(self, row: Row) -> List<EntryId> {
-  @entries.filter_map((id, entry) => if agree(entry.row, row, entry.mask) { id } else { none })
+  var found = List<EntryId>()
+  for fact in all_facts(row) {
+    candidates = @by_anchor.shelf(fact) else continue
+    for id in candidates {
+      if agree(@entries[id].row, row, @entries[id].mask) { found.push(id) }
+    }
+  }
+
+  found.sorted()
 }

@@ -43,3 +43,10 @@ test "an equal row finds the entry that's there" {
   expect catalog.place(row_of("xyz")) == Placement { id: 1, revisions: [] }
   expect catalog.picture() == ["a..", "x.."]
 }
+
+test "nothing is left in the indexes once every entry has gone" {
+  var catalog = catalog_of(["aaa", "aba", "bba", "bbb", "cac", "cab"])
+  _ = catalog.tidy()
+  for id in catalog.entries.keys() { catalog.remove(id) }
+  expect catalog.by_fact == Index.new() and catalog.by_anchor == Index.new()
+}
