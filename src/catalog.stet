@@ -1,7 +1,7 @@
 // A set of distinct rows, each with a mask that tells it from all the others. Twins have one row
 // between them, so nothing here has to make an exception for them.
 
-import ./index { EntryId, Fact, Index, all_facts, stated_facts }
+import ./index { EntryId, Fact, Index, all_facts, may_include, sketch_of, stated_facts }
 import ./row { Mask, Row, agree, first_difference }
 
 // The anchor is a fact that the description states, and was its rarest when the mask was set.
@@ -29,8 +29,15 @@ pub fn Catalog.new(width: Size, required_count: Size) -> Catalog {
 
 // The entries that match the description that the mask makes of the row.
 pub fn Catalog.matching(self, row: Row, mask: Mask) -> List<EntryId> {
-  candidates = @by_fact.shelf(@rarest(row, mask)) else return []
-  candidates.filter_map(id => if agree(row, @entries[id].row, mask) { id } else { none }).sorted()
+  facts = stated_facts(row, mask)
+  stated = sketch_of(facts)
+  candidates = @by_fact.shelf(@by_fact.rarest(facts)) else return []
+  var found = List<EntryId>()
+  for id, held in candidates {
+    if may_include(held, stated) and agree(row, @entries[id].row, mask) { found.push(id) }
+  }
+
+  found.sorted()
 }
 
 // Finds the row's entry, or else adds one, and extends each description that's also true of it. A
@@ -52,9 +59,10 @@ pub fn Catalog.place(edit self, take row: Row, wanted: Mask? = none) -> Placemen
     @shortened(id, row, List.filled(@width, true))
   }
 
-  anchor = @rarest(row, mask)
-  for fact in all_facts(row) { @by_fact.add(fact, id) }
-  @by_anchor.add(anchor, id)
+  anchor = file_description(edit @by_anchor, @by_fact, id, stated_facts(row, mask))
+  facts = all_facts(row)
+  held = sketch_of(facts)
+  for fact in facts { @by_fact.add(fact, id, held) }
   @entries[id] = Entry { row, mask, anchor }
   Placement { id, revisions }
 }
@@ -85,11 +93,17 @@ fn Catalog.tell_apart(edit self, id: EntryId, newcomer: Row) -> Revision {
 }
 
 fn Catalog.revise(edit self, id: EntryId, take mask: Mask) -> Revision {
-  anchor = @rarest(@entries[id].row, mask)
-  @by_anchor.remove(@entries[id].anchor, id)
-  @by_anchor.add(anchor, id)
-  @entries[id].anchor = anchor
-  Revision { id, before: replace(edit @entries[id].mask, mask) }
+  edit entry = @entries[id]
+  @by_anchor.remove(entry.anchor, id)
+  entry.anchor = file_description(edit @by_anchor, @by_fact, id, stated_facts(entry.row, mask))
+  Revision { id, before: replace(edit entry.mask, mask) }
+}
+
+// Files a description under the fact that a newcomer is least likely to share, and returns that.
+fn file_description(edit by_anchor: Index, by_fact: Index, id: EntryId, facts: [Fact]) -> Fact {
+  anchor = by_fact.rarest(facts)
+  by_anchor.add(anchor, id, sketch_of(facts))
+  anchor
 }
 
 // Drops each optional column that isn't needed, starting with the least preferred. One pass is
@@ -106,19 +120,25 @@ fn Catalog.shortened(self, id: EntryId, row: Row, take mask: Mask) -> Mask {
 
 // Whether the description that the mask makes of the row matches an entry other than this id's.
 fn Catalog.is_ambiguous(self, id: EntryId, row: Row, mask: Mask) -> Bool {
-  candidates = @by_fact.shelf(@rarest(row, mask)) else return false
-  candidates.any(other => other != id and agree(row, @entries[other].row, mask))
+  facts = stated_facts(row, mask)
+  stated = sketch_of(facts)
+  candidates = @by_fact.shelf(@by_fact.rarest(facts)) else return false
+  candidates.any((other, held) => {
+    may_include(held, stated) and other != id and agree(row, @entries[other].row, mask)
+  })
 }
-
-fn Catalog.rarest(self, row: Row, mask: Mask) -> Fact { @by_fact.rarest(stated_facts(row, mask)) }
 
 // The entries whose descriptions are true of the row.
 fn Catalog.describing(self, row: Row) -> List<EntryId> {
+  facts = all_facts(row)
+  held = sketch_of(facts)
   var found = List<EntryId>()
-  for fact in all_facts(row) {
+  for fact in facts {
     candidates = @by_anchor.shelf(fact) else continue
-    for id in candidates {
-      if agree(@entries[id].row, row, @entries[id].mask) { found.push(id) }
+    for id, stated in candidates {
+      if may_include(held, stated) and agree(@entries[id].row, row, @entries[id].mask) {
+        found.push(id)
+      }
     }
   }
 

@@ -50,3 +50,14 @@ test "nothing is left in the indexes once every entry has gone" {
   for id in catalog.entries.keys() { catalog.remove(id) }
   expect catalog.by_fact == Index.new() and catalog.by_anchor == Index.new()
 }
+
+test "rows are told apart when they're so wide that their sketches are alike" {
+  width = 1000
+  var catalog = Catalog.new(width, 0)
+  for odd_column in [0, 500, 999] {
+    _ = catalog.place(row_of("a".repeat(odd_column) + "b" + "a".repeat(width - odd_column - 1)))
+  }
+
+  expect catalog.entries.all((id, entry) => catalog.matching(entry.row, entry.mask) == [id])
+  expect catalog.entries.all((_, entry) => sketch_of(all_facts(entry.row)) == u64.max_value())
+}
