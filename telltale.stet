@@ -71,7 +71,7 @@ pub fn Collection.ids(self) -> List<Id> { @entry_of.keys() }
 
 // The attributes that a record has, in the order that descriptions use.
 pub fn Collection.attributes(self, id: Id) -> List<(Text, Text)>? {
-  @schema.attributes(@catalog.entries[try @entry_of.get(id)].row)
+  @schema.attributes(@catalog.row(try @entry_of.get(id)))
 }
 
 pub fn Collection.describe(self, id: Id) -> Description? {
@@ -81,7 +81,7 @@ pub fn Collection.describe(self, id: Id) -> Description? {
 // Looks records up by any description, whether or not this collection chose it.
 pub fn Collection.find(self, description: Description) -> Found<Id> fails AttributeError {
   (row, mask) = @schema.parse(description)
-  entries = @catalog.matching(row, mask)
+  entries = @catalog.rows.matching(row, mask)
   ids = entries.flat_map(entry => @members[entry])
   if entries.size > 1 { return :ambiguous(ids) }
 
@@ -114,15 +114,15 @@ pub fn Collection.update(edit self, id: Id, attributes: [(Text, Text)]) -> Repor
     fails IdError | AttributeError {
   entry = @entry_of.get(id) else fail IdError.unknown
   row = @schema.row(attributes)
-  was = @catalog.entries[entry]
-  if row == was.row {
+  if row == @catalog.row(entry) {
     return Report { twins: @members[entry].filter(member => member != id) }
   }
 
   before = @entry_description(entry)
-  is_still_true = agree(was.row, row, was.mask)
+  mask = @catalog.mask(entry)
+  wanted = if agree(@catalog.row(entry), row, mask) { some(copy mask) } else { none }
   former_twins = @leave(id)
-  placement = @catalog.place(row, wanted: if is_still_true { was.mask } else { none })
+  placement = @catalog.place(row, wanted)
   twins = @join(id, placement.id)
   after = @entry_description(placement.id)
   own: List<Change<Id>> = if after == before { [] } else { [Change { id, before, after }] }
@@ -164,13 +164,13 @@ fn Collection.leave(edit self, id: Id) -> List<Id> {
 }
 
 fn Collection.entry_description(self, entry: EntryId) -> Description {
-  @schema.describe(@catalog.entries[entry].row, @catalog.entries[entry].mask)
+  @schema.describe(@catalog.row(entry), @catalog.mask(entry))
 }
 
 fn Collection.changes(self, revisions: [Revision]) -> List<Change<Id>> {
   var changes = List<Change<Id>>()
   for revision in revisions {
-    before = @schema.describe(@catalog.entries[revision.id].row, revision.before)
+    before = @schema.describe(@catalog.row(revision.id), revision.before)
     after = @entry_description(revision.id)
     for id in @members[revision.id] { changes.push(Change { id, before, after }) }
   }

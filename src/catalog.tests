@@ -9,8 +9,8 @@ fn catalog_of(rows: [Str], required_count: Size = 0) -> Catalog {
 
 // Every entry's description, with a dot for each column that isn't shown.
 fn Catalog.picture(self) -> List<Text> {
-  @entries.map((_, entry) => {
-    List.filled_by(3, i => if entry.mask[i] { entry.row[i] else "?" } else { "." }).join("")
+  @rows.by_id.map((id, row) => {
+    List.filled_by(3, i => if @mask(id)[i] { row[i] else "?" } else { "." }).join("")
   })
 }
 
@@ -44,11 +44,11 @@ test "an equal row finds the entry that's there" {
   expect catalog.picture() == ["a..", "x.."]
 }
 
-test "nothing is left in the indexes once every entry has gone" {
+test "nothing is left in the index once every entry has gone" {
   var catalog = catalog_of(["aaa", "aba", "bba", "bbb", "cac", "cab"])
   _ = catalog.tidy()
-  for id in catalog.entries.keys() { catalog.remove(id) }
-  expect catalog.by_fact == Index.new() and catalog.by_anchor == Index.new()
+  for id in catalog.wordings.keys() { catalog.remove(id) }
+  expect catalog.by_anchor == Index.new()
 }
 
 test "rows are told apart when they're so wide that their sketches are alike" {
@@ -58,6 +58,6 @@ test "rows are told apart when they're so wide that their sketches are alike" {
     _ = catalog.place(row_of("a".repeat(odd_column) + "b" + "a".repeat(width - odd_column - 1)))
   }
 
-  expect catalog.entries.all((id, entry) => catalog.matching(entry.row, entry.mask) == [id])
-  expect catalog.entries.all((_, entry) => sketch_of(all_facts(entry.row)) == u64.max_value())
+  expect catalog.rows.by_id.all((id, row) => catalog.rows.matching(row, catalog.mask(id)) == [id])
+  expect catalog.rows.by_id.all((_, row) => sketch_of(all_facts(row)) == u64.max_value())
 }

@@ -58,8 +58,3 @@ pub fn Index.remove(edit self, fact: Fact, id: EntryId) {
 
 // The entries that are filed under a fact, or none if there aren't any.
 pub fn Index.shelf(self, fact: Fact) -> read Map<EntryId, Sketch>? { @shelves.get(fact) }
-
-// The fact that the fewest entries are filed under.
-pub fn Index.rarest(self, facts: [Fact]) -> Fact {
-  facts.min_by(fact => @shelf(fact)?.size else 0) else panic("every description states `exists`")
-}
