@@ -1,7 +1,7 @@
 // Files entries under facts, so that a search needn't look at all of them.
 
 import xxh
-import ./row { Mask, Row }
+import ./row { Mask, Row, agrees }
 
 // No id is ever given to a second entry.
 pub type EntryId = Int
@@ -10,12 +10,20 @@ pub type EntryId = Int
 pub type Fact = exists | has(Size, Text?)
 
 // The facts that are true of a row.
-pub fn all_facts(row: Row) -> List<Fact> { stated_facts(row, List.filled(row.size, true)) }
+pub fn all_facts(row: Row) -> List<Fact> {
+  claim every fact: Fact { result.has(fact) == is_true_of(fact, row) }
+
+  stated_facts(row, List.filled(row.size, true))
+}
 
 // The facts that are stated by the description that a mask makes of a row.
 pub fn stated_facts(row: Row, mask: Mask) -> List<Fact> {
+  claim every fact: Fact { result.has(fact) == is_stated(fact, row, mask) }
+
   var facts: List<Fact> = [:exists]
   for column, is_shown in mask {
+    invariant every fact: Fact { facts.has(fact) == is_stated(fact, row, mask[..column]) }
+
     if is_shown { facts.push(:has(column, row[column])) }
   }
 
@@ -28,8 +36,21 @@ pub fn stated_facts(row: Row, mask: Mask) -> List<Fact> {
 pub type Sketch = u64
 
 pub fn sketch_of(facts: [Fact]) -> Sketch {
+  claim every fact in facts { has_bit(result, fact) }
+  claim every whole: Sketch {
+    if every fact in facts { has_bit(whole, fact) } { may_include(whole, result) }
+  }
+
   var bits: Sketch = 0
-  for fact in facts { bits |= bit(fact) }
+  for at, fact in facts {
+    invariant every earlier in facts[..at] { has_bit(bits, earlier) }
+    invariant every whole: Sketch {
+      if every each in facts { has_bit(whole, each) } { may_include(whole, bits) }
+    }
+
+    bits |= bit(fact)
+  }
+
   bits
 }
 
@@ -48,13 +69,74 @@ pub Index is Equal
 pub fn Index.new() -> Index { Index {} }
 
 pub fn Index.add(edit self, fact: Fact, id: EntryId, sketch: Sketch) {
+  claim @filed(fact, id) == sketch
+  claim differ_only_at(self, old self, fact, id)
+
   @shelves.get_or_insert(fact, Map()).put(id, sketch)
 }
 
 pub fn Index.remove(edit self, fact: Fact, id: EntryId) {
+  claim differ_only_at(self, old self, fact, id)
+
   @shelves[fact].swap_remove(id)
   if @shelves[fact].is_empty() { @shelves.swap_remove(fact) }
 }
 
 // The entries that are filed under a fact, or none if there aren't any.
 pub fn Index.shelf(self, fact: Fact) -> read Map<EntryId, Sketch>? { @shelves.get(fact) }
+
+// The sketch that an entry is filed with under a fact, if it's there.
+pub spec fn Index.filed(self, fact: Fact, id: EntryId) -> Sketch? {
+  (try @shelves.get(fact)).get(id)
+}
+
+spec fn differ_only_at(a: Index, b: Index, changed_fact: Fact, changed_id: EntryId) -> Bool {
+  every fact: Fact {
+    every id: EntryId {
+      (fact == changed_fact and id == changed_id) or a.filed(fact, id) == b.filed(fact, id)
+    }
+  }
+}
+
+pub spec fn is_true_of(fact: Fact, row: Row) -> Bool {
+  if fact is :has(column, value) { column < row.size and row[column] == value }
+}
+
+pub spec fn is_stated(fact: Fact, row: Row, mask: [Bool]) -> Bool {
+  is_true_of(fact, row) and if fact is :has(column, _) { column < mask.size and mask[column] }
+}
+
+pub spec fn has_bit(sketch: Sketch, fact: Fact) -> Bool { may_include(sketch, bit(fact)) }
+
+// The sketch has a bit for every fact of the row.
+pub spec fn covers(sketch: Sketch, row: Row) -> Bool {
+  every fact: Fact {
+    if is_true_of(fact, row) { has_bit(sketch, fact) }
+  }
+}
+
+// The sketch has no bits but those of the facts that the description states.
+pub spec fn is_within(sketch: Sketch, row: Row, mask: Mask) -> Bool {
+  every whole: Sketch {
+    if every fact: Fact {
+      if is_stated(fact, row, mask) { has_bit(whole, fact) }
+    } {
+      may_include(whole, sketch)
+    }
+  }
+}
+
+// Neither a shelf nor a sketch ever rules out a row that matches.
+pub proof fn match_gets_through(row: Row, mask: Mask, stated: Sketch, other: Row, held: Sketch) {
+  require agrees(row, other, mask), is_within(stated, row, mask), covers(held, other)
+  claim may_include(held, stated)
+
+  stated_facts_carry_over(row, mask, other)
+}
+
+pub proof fn stated_facts_carry_over(row: Row, mask: Mask, other: Row) {
+  require agrees(row, other, mask)
+  claim every fact: Fact {
+    if is_stated(fact, row, mask) { is_true_of(fact, other) }
+  }
+}

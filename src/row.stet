@@ -9,6 +9,8 @@ pub type Mask = List<Bool>
 
 // Whether the description that a mask makes of one row is also true of the other.
 pub fn agree(a: Row, b: Row, mask: Mask) -> Bool {
+  claim result == agrees(a, b, mask)
+
   for column, is_shown in mask {
     if is_shown and a[column] != b[column] { return false }
   }
@@ -18,9 +20,21 @@ pub fn agree(a: Row, b: Row, mask: Mask) -> Bool {
 
 // The most preferred column that tells two rows apart.
 pub fn first_difference(a: Row, b: Row) -> Size? {
+  claim if result is some(column) {
+    column < a.size and column < b.size and a[column] != b[column] and a[..column] == b[..column]
+  }
+
   for column, value in a {
     if value != b[column] { return column }
   }
 
   none
+}
+
+pub spec fn agrees(a: Row, b: Row, mask: Mask) -> Bool {
+  every column in 0..mask.size {
+    if mask[column] {
+      column < a.size and column < b.size and a[column] == b[column]
+    }
+  }
 }

@@ -1,7 +1,10 @@
 // Holds rows, and finds those that a description matches.
 
-import ./index { EntryId, Fact, Index, all_facts, may_include, sketch_of, stated_facts }
-import ./row { Mask, Row, agree }
+import ./index {
+  EntryId, Fact, Index, Sketch, all_facts, covers, is_stated, is_within, is_true_of, may_include,
+  sketch_of, stated_facts,
+}
+import ./row { Mask, Row, agree, agrees }
 
 pub type RowSet {
   pub readonly by_id: Map<EntryId, Row> = Map(),
@@ -9,12 +12,27 @@ pub type RowSet {
   by_fact: Index = Index.new(),
   next_id: EntryId = 0,
 }
+  claim every id, _ in @by_id { id < @next_id }
+  claim every id, row in @by_id {
+    every fact: Fact {
+      if is_true_of(fact, row) { @by_fact.filed(fact, id) is some(held) and covers(held, row) }
+    }
+  }
 
 pub RowSet is Equal
 
-pub fn RowSet.new() -> RowSet { RowSet {} }
+pub fn RowSet.new() -> RowSet {
+  claim result.by_id.is_empty()
+
+  RowSet {}
+}
 
 pub fn RowSet.add(edit self, take row: Row) -> EntryId {
+  claim not (old @by_id).has(result) and @by_id.get(result) == old row
+  claim every other: EntryId {
+    other == result or @by_id.get(other) == (old @by_id).get(other)
+  }
+
   id = @next_id
   @next_id += 1
   facts = all_facts(row)
@@ -25,23 +43,40 @@ pub fn RowSet.add(edit self, take row: Row) -> EntryId {
 }
 
 pub fn RowSet.remove(edit self, id: EntryId) {
+  claim not @by_id.has(id)
+  claim every other: EntryId { other == id or @by_id.get(other) == (old @by_id).get(other) }
+
   for fact in all_facts(@by_id[id]) { @by_fact.remove(fact, id) }
   @by_id.swap_remove(id)
 }
 
 // The fact that's true of the fewest rows.
 pub fn RowSet.rarest(self, facts: [Fact]) -> Fact {
+  claim facts.has(result)
+
   facts.min_by(fact => @by_fact.shelf(fact)?.size else 0)
     else panic("every description states `exists`")
 }
 
 // The rows that match the description that the mask makes of a row, from the oldest.
 pub fn RowSet.matching(self, row: Row, mask: Mask) -> List<EntryId> {
+  claim every id: EntryId {
+    result.has(id) == (@by_id.get(id) is some(other) and agrees(row, other, mask))
+  }
+
   facts = stated_facts(row, mask)
   stated = sketch_of(facts)
-  candidates = @by_fact.shelf(@rarest(facts)) else return []
+  rarest = @rarest(facts)
+  proof shelf_has_every_match(self, row, mask, rarest, stated)
+
+  candidates = @by_fact.shelf(rarest) else return []
   var found = List<EntryId>()
   for id, held in candidates {
+    invariant every each in found { @by_id.get(each) is some(other) and agrees(row, other, mask) }
+    invariant every each, other in @by_id {
+      if agrees(row, other, mask) { _rest.has(each) or found.has(each) }
+    }
+
     if may_include(held, stated) and agree(row, @by_id[id], mask) { found.push(id) }
   }
 
@@ -50,10 +85,15 @@ pub fn RowSet.matching(self, row: Row, mask: Mask) -> List<EntryId> {
 
 // Whether the description that the mask makes of one of the rows matches another.
 pub fn RowSet.is_ambiguous(self, id: EntryId, mask: Mask) -> Bool {
+  claim @by_id.has(id) and result == not @singles_out(id, mask)
+
   row = @by_id[id]
   facts = stated_facts(row, mask)
   stated = sketch_of(facts)
-  candidates = @by_fact.shelf(@rarest(facts)) else panic("a row is under each of its facts")
+  rarest = @rarest(facts)
+  proof shelf_has_every_match(self, row, mask, rarest, stated)
+
+  candidates = @by_fact.shelf(rarest) else panic("a row is under each of its facts")
   for other, held in candidates {
     if may_include(held, stated) and other != id and agree(row, @by_id[other], mask) { return true }
   }
@@ -64,6 +104,19 @@ pub fn RowSet.is_ambiguous(self, id: EntryId, mask: Mask) -> Bool {
 // Drops each optional column that a row doesn't need, starting with the least preferred. One pass
 // is enough, since dropping a column never makes another one less needed.
 pub fn RowSet.shortened(self, id: EntryId, take mask: Mask, required_count: Size) -> Mask {
+  claim if @singles_out(id, old mask) {
+    @singles_out(id, result) and @needs_all(id, result, required_count)
+  }
+
+  claim result.size == (old mask).size
+  claim every column in 0..result.size {
+    if result[column] {
+      (old mask)[column]
+    } else {
+      column >= required_count or not (old mask)[column]
+    }
+  }
+
   for column in reverse required_count..mask.size {
     if not mask[column] { continue }
     mask[column] = false
@@ -71,4 +124,31 @@ pub fn RowSet.shortened(self, id: EntryId, take mask: Mask, required_count: Size
   }
 
   mask
+}
+
+// The description that the mask makes of this row matches no other.
+pub spec fn RowSet.singles_out(self, id: EntryId, mask: Mask) -> Bool {
+  @by_id.get(id) is some(row)
+    and every other, other_row in @by_id { other == id or not agrees(row, other_row, mask) }
+}
+
+// Without any one of its optional columns, the mask wouldn't single this row out.
+pub spec fn RowSet.needs_all(self, id: EntryId, mask: Mask, required_count: Size) -> Bool {
+  every column in required_count..mask.size {
+    if mask[column] { not @singles_out(id, mask.with_item_at(column, false)) }
+  }
+}
+
+proof fn shelf_has_every_match(rows: RowSet, row: Row, mask: Mask, fact: Fact, stated: Sketch) {
+  require is_stated(fact, row, mask), is_within(stated, row, mask)
+  claim every id, other in rows.by_id {
+    if agrees(row, other, mask) {
+      rows.by_fact.filed(fact, id) is some(held) and may_include(held, stated)
+    }
+  } by {
+    index.stated_facts_carry_over(row, mask, other)
+    if rows.by_fact.filed(fact, id) is some(held) {
+      index.match_gets_through(row, mask, stated, other, held)
+    }
+  }
 }
