@@ -53,6 +53,7 @@ pub type Collection<Id: Key + Copy + Owned> {
   // The records that share each entry, which are twins if there are several.
   members: Map<EntryId, List<Id>>,
 }
+  claim @catalog.width == @schema.width() and @catalog.required_count == @schema.required_count
 
 // The required attributes appear in every description. The preferred ones appear where they're
 // needed, and are listed from the most preferred to the least.

@@ -1,8 +1,10 @@
 // A set of distinct rows, each with a mask that tells it from all the others. A row and its mask
 // are an entry. Twins have one entry between them, so nothing here makes an exception for them.
 
-import ./index { EntryId, Fact, Index, all_facts, may_include, sketch_of, stated_facts }
-import ./row { Mask, Row, agree, first_difference }
+import ./index {
+  EntryId, Fact, Index, all_facts, is_stated, is_within, may_include, sketch_of, stated_facts,
+}
+import ./row { Mask, Row, agree, agrees, first_difference }
 import ./row_set { RowSet }
 
 // The anchor is a fact that the description states, and was its rarest when the mask was set. A
@@ -21,8 +23,17 @@ pub type Catalog {
   pub readonly wordings: Map<EntryId, Wording> = Map(),
   by_anchor: Index = Index.new(),
 }
+  claim every id, row in @rows.by_id { @wordings.has(id) and row.size == @width }
+  claim every _, wording in @wordings { is_legal(wording.mask, @width, @required_count) }
+  claim every id, wording in @wordings { @rows.singles_out(id, wording.mask) }
+  claim every id, wording in @wordings {
+    @rows.by_id.get(id) is some(row) and is_filed(@by_anchor, id, row, wording)
+  }
 
 pub fn Catalog.new(width: Size, required_count: Size) -> Catalog {
+  claim result.wordings.is_empty()
+  claim result.width == width and result.required_count == required_count
+
   Catalog { width, required_count }
 }
 
@@ -33,17 +44,49 @@ pub fn Catalog.mask(self, id: EntryId) -> read Mask { @wordings[id].mask }
 // Finds the row's entry, or else adds one, and extends each description that's also true of it. A
 // new entry gets the wanted mask, if that tells it apart.
 pub fn Catalog.place(edit self, take row: Row, wanted: Mask? = none) -> Placement {
+  proved require row.size == @width
+  proved require if wanted is some(mask) { is_legal(mask, @width, @required_count) }
+  claim @rows.by_id.get(result.id) == old row
+  claim every id, kept in old @rows.by_id { @rows.by_id.get(id) == kept }
+  claim every id, _ in @wordings { id == result.id or (old @wordings).has(id) }
+  claim every id, was in old @wordings {
+    @mask(id) == was.mask or (agrees(@row(id), old row, was.mask) and @row(id) != old row)
+  }
+
+  claim lists_the_changes(result.revisions, old @wordings, @wordings)
+
   clashes = @describing(row)
   if clashes.first_where(id => @row(id) == row) is some(id) {
     return Placement { id, revisions: [] }
   }
 
   var revisions = List<Revision>()
-  for id in clashes { revisions.push(@tell_apart(id, row)) }
+  for at, id in clashes {
+    invariant identical(@rows, old @rows)
+    invariant every each: EntryId {
+      if clashes[..at].has(each) {
+        not @describes(each, row)
+      } else {
+        @wordings.get(each) == (old @wordings).get(each)
+      }
+    }
+
+    invariant revisions.map(revision => revision.id) == clashes[..at]
+
+    revisions.push(@tell_apart(id, row))
+  }
+
   Placement { id: @add(row, wanted), revisions }
 }
 
 pub fn Catalog.remove(edit self, id: EntryId) {
+  claim not @wordings.has(id)
+  claim every other: EntryId {
+    other == id
+      or (@rows.by_id.get(other) == (old @rows.by_id).get(other)
+        and @wordings.get(other) == (old @wordings).get(other))
+  }
+
   @by_anchor.remove(@wordings[id].anchor, id)
   @wordings.swap_remove(id)
   @rows.remove(id)
@@ -51,8 +94,18 @@ pub fn Catalog.remove(edit self, id: EntryId) {
 
 // Drops every column that isn't needed, and adds none.
 pub fn Catalog.tidy(edit self) -> List<Revision> {
+  claim identical(@rows, old @rows)
+  claim every id, wording in @wordings { @rows.needs_all(id, wording.mask, @required_count) }
+  claim lists_the_changes(result, old @wordings, @wordings)
+
   var revisions = List<Revision>()
-  for id in @wordings.keys() {
+  ids = @wordings.keys()
+  for at, id in ids {
+    invariant identical(@rows, old @rows)
+    invariant every done in ids[..at] { @rows.needs_all(done, @mask(done), @required_count) }
+    invariant every each in ids[at..] { @wordings.get(each) == (old @wordings).get(each) }
+    invariant lists_the_changes(revisions, old @wordings, @wordings)
+
     mask = @rows.shortened(id, @mask(id), @required_count)
     if mask != @mask(id) { revisions.push(@revise(id, mask)) }
   }
@@ -62,12 +115,41 @@ pub fn Catalog.tidy(edit self) -> List<Revision> {
 
 // The entries whose descriptions are true of the row, from the oldest.
 fn Catalog.describing(self, row: Row) -> List<EntryId> {
+  claim every id: EntryId { result.has(id) == @describes(id, row) }
+
   facts = all_facts(row)
   held = sketch_of(facts)
   var found = List<EntryId>()
-  for fact in facts {
+  prove every id, wording in @wordings {
+    if @describes(id, row) {
+      facts.has(wording.anchor)
+        and @by_anchor.filed(wording.anchor, id) is some(stated)
+        and may_include(held, stated)
+    }
+  } by {
+    index.stated_facts_carry_over(@row(id), wording.mask, row)
+    if @by_anchor.filed(wording.anchor, id) is some(stated) {
+      index.match_gets_through(@row(id), wording.mask, stated, row, held)
+    }
+  }
+
+  for at, fact in facts {
+    invariant every each in found { @describes(each, row) }
+    invariant every each, wording in @wordings {
+      if @describes(each, row) and facts[..at].has(wording.anchor) { found.has(each) }
+    }
+
     candidates = @by_anchor.shelf(fact) else continue
     for id, stated in candidates {
+      invariant every each in found { @describes(each, row) }
+      invariant every each, wording in @wordings {
+        if @describes(each, row)
+            and (facts[..at].has(wording.anchor)
+              or (wording.anchor == fact and not _rest.has(each))) {
+          found.has(each)
+        }
+      }
+
       if may_include(held, stated) and agree(@row(id), row, @mask(id)) { found.push(id) }
     }
   }
@@ -77,6 +159,9 @@ fn Catalog.describing(self, row: Row) -> List<EntryId> {
 
 // One more column is always enough, since the newcomer is the only other row that matches.
 fn Catalog.tell_apart(edit self, id: EntryId, newcomer: Row) -> Revision {
+  claim result.id == id and not @describes(id, newcomer)
+  claim only_rewords(id, old self, self)
+
   var mask = copy @mask(id)
   column = first_difference(@row(id), newcomer) else panic("an equal row isn't added")
   mask[column] = true
@@ -84,6 +169,16 @@ fn Catalog.tell_apart(edit self, id: EntryId, newcomer: Row) -> Revision {
 }
 
 fn Catalog.add(edit self, take row: Row, wanted: Mask?) -> EntryId {
+  proved require row.size == @width
+  proved require if wanted is some(mask) { is_legal(mask, @width, @required_count) }
+  proved require every id, _ in @wordings { not @describes(id, row) }
+  claim not (old @wordings).has(result) and @rows.by_id.get(result) == old row
+  claim every other: EntryId {
+    other == result
+      or (@rows.by_id.get(other) == (old @rows.by_id).get(other)
+        and @wordings.get(other) == (old @wordings).get(other))
+  }
+
   id = @rows.add(row)
   mask = if wanted is some(kept) and not @rows.is_ambiguous(id, kept) {
     kept
@@ -96,14 +191,57 @@ fn Catalog.add(edit self, take row: Row, wanted: Mask?) -> EntryId {
 }
 
 fn Catalog.revise(edit self, id: EntryId, take mask: Mask) -> Revision {
+  proved require is_legal(mask, @width, @required_count) and @rows.singles_out(id, mask)
+  claim result.id == id and @mask(id) == old mask
+  claim only_rewords(id, old self, self)
+
   @by_anchor.remove(@wordings[id].anchor, id)
   wording = file_wording(edit @by_anchor, @rows, id, mask)
   Revision { id, before: replace(edit @wordings[id], wording).mask }
 }
 
 fn file_wording(edit by_anchor: Index, rows: RowSet, id: EntryId, take mask: Mask) -> Wording {
+  claim result.mask == old mask and is_filed(by_anchor, id, rows.by_id[id], result)
+  claim index.differ_only_at(by_anchor, old by_anchor, result.anchor, id)
+
   facts = stated_facts(rows.by_id[id], mask)
   anchor = rows.rarest(facts)
   by_anchor.add(anchor, id, sketch_of(facts))
   Wording { mask, anchor }
+}
+
+// The mask has every column, and shows the required ones.
+pub spec fn is_legal(mask: Mask, width: Int, required_count: Int) -> Bool {
+  mask.size == width and every column, is_shown in mask { is_shown or column >= required_count }
+}
+
+// The entry's description is true of the row.
+pub spec fn Catalog.describes(self, id: EntryId, row: Row) -> Bool {
+  @rows.by_id.get(id) is some(own)
+    and @wordings.get(id) is some(wording)
+    and agrees(own, row, wording.mask)
+}
+
+// The revisions name the entries whose masks have changed, and no others.
+pub spec fn lists_the_changes(
+  revisions: [Revision],
+  before: Map<EntryId, Wording>,
+  after: Map<EntryId, Wording>,
+) -> Bool {
+  every id: EntryId {
+    revisions.any(revision => revision.id == id)
+      == (before.get(id) is some(was) and after.get(id) is some(now) and now.mask != was.mask)
+  }
+}
+
+spec fn is_filed(by_anchor: Index, id: EntryId, row: Row, wording: Wording) -> Bool {
+  is_stated(wording.anchor, row, wording.mask)
+    and by_anchor.filed(wording.anchor, id) is some(stated)
+    and is_within(stated, row, wording.mask)
+}
+
+spec fn only_rewords(id: EntryId, before: Catalog, after: Catalog) -> Bool {
+  identical(after.rows, before.rows) and every other: EntryId {
+    other == id or after.wordings.get(other) == before.wordings.get(other)
+  }
 }

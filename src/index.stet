@@ -90,7 +90,7 @@ pub spec fn Index.filed(self, fact: Fact, id: EntryId) -> Sketch? {
   (try @shelves.get(fact)).get(id)
 }
 
-spec fn differ_only_at(a: Index, b: Index, changed_fact: Fact, changed_id: EntryId) -> Bool {
+pub spec fn differ_only_at(a: Index, b: Index, changed_fact: Fact, changed_id: EntryId) -> Bool {
   every fact: Fact {
     every id: EntryId {
       (fact == changed_fact and id == changed_id) or a.filed(fact, id) == b.filed(fact, id)

@@ -28,6 +28,8 @@ pub fn Schema.new(required: [Text], preferred: [Text]) -> Schema {
 pub fn Schema.width(self) -> Size { @names.size }
 
 pub fn Schema.row(self, attributes: [(Text, Text)]) -> Row fails AttributeError {
+  claim if succeeds { result.size == @width() }
+
   var row = List<Text?>.filled(@width(), none)
   for (name, value) in attributes {
     column = @column(name)
