@@ -6,6 +6,7 @@ pub module
 import ./src/catalog { Catalog, Revision }
 import ./src/description
 import ./src/index { EntryId }
+import ./src/membership { Membership }
 import ./src/row { agree }
 import ./src/schema { Schema }
 
@@ -49,41 +50,40 @@ pub type Found<Id> =
 pub type Collection<Id: Key + Copy + Owned> {
   schema: Schema,
   catalog: Catalog,
-  entry_of: Map<Id, EntryId>,
-  // The records that share each entry, which are twins if there are several.
-  members: Map<EntryId, List<Id>>,
+  records: Membership<Id>,
 }
   claim @catalog.width == @schema.width() and @catalog.required_count == @schema.required_count
+  claim every entry: EntryId { @records.members.has(entry) == @catalog.wordings.has(entry) }
 
 // The required attributes appear in every description. The preferred ones appear where they're
 // needed, and are listed from the most preferred to the least.
 pub fn Collection.new(required: [Text] = [], preferred: [Text] = []) -> Collection<Id> {
   schema = Schema.new(required, preferred)
   catalog = Catalog.new(schema.width(), schema.required_count)
-  Collection { schema, catalog, entry_of: Map(), members: Map() }
+  Collection { schema, catalog, records: Membership.new() }
 }
 
-pub fn Collection.size(self) -> Size { @entry_of.size }
+pub fn Collection.size(self) -> Size { @records.entry_of.size }
 
-pub fn Collection.has(self, id: Id) -> Bool { @entry_of.has(id) }
+pub fn Collection.has(self, id: Id) -> Bool { @records.entry_of.has(id) }
 
 // Every record's id, in no particular order.
-pub fn Collection.ids(self) -> List<Id> { @entry_of.keys() }
+pub fn Collection.ids(self) -> List<Id> { @records.entry_of.keys() }
 
 // The attributes that a record has, in the order that descriptions use.
 pub fn Collection.attributes(self, id: Id) -> List<(Text, Text)>? {
-  @schema.attributes(@catalog.row(try @entry_of.get(id)))
+  @schema.attributes(@catalog.row(try @records.entry_of.get(id)))
 }
 
 pub fn Collection.describe(self, id: Id) -> Description? {
-  @entry_description(try @entry_of.get(id))
+  @entry_description(try @records.entry_of.get(id))
 }
 
 // Looks records up by any description, whether or not this collection chose it.
 pub fn Collection.find(self, description: Description) -> Found<Id> fails AttributeError {
   (row, mask) = @schema.parse(description)
   entries = @catalog.rows.matching(row, mask)
-  ids = entries.flat_map(entry => @members[entry])
+  ids = entries.flat_map(entry => @records.members[entry])
   if entries.size > 1 { return :ambiguous(ids) }
 
   match ids {
@@ -95,7 +95,7 @@ pub fn Collection.find(self, description: Description) -> Found<Id> fails Attrib
 
 // Each group of records that nothing can separate.
 pub fn Collection.twins(self) -> List<List<Id>> {
-  @members.filter_map((_, ids) => if ids.size > 1 { ids } else { none })
+  @records.members.filter_map((_, ids) => if ids.size > 1 { ids } else { none })
 }
 
 // Adds a record, given as pairs of an attribute and its value. Any attribute may be missing. Each
@@ -104,7 +104,7 @@ pub fn Collection.insert(edit self, id: Id, attributes: [(Text, Text)]) -> Repor
     fails IdError | AttributeError {
   if @has(id) { fail IdError.taken }
   placement = @catalog.place(@schema.row(attributes))
-  twins = @join(id, placement.id)
+  twins = @records.join(id, placement.id)
   newcomer = Change { id, before: none, after: @entry_description(placement.id) }
   Report { changes: [newcomer] + @changes(placement.revisions), twins }
 }
@@ -113,18 +113,18 @@ pub fn Collection.insert(edit self, id: Id, attributes: [(Text, Text)]) -> Repor
 // its twins, and otherwise gets one as a newcomer would. The others change as for an insertion.
 pub fn Collection.update(edit self, id: Id, attributes: [(Text, Text)]) -> Report<Id>
     fails IdError | AttributeError {
-  entry = @entry_of.get(id) else fail IdError.unknown
+  entry = @records.entry_of.get(id) else fail IdError.unknown
   row = @schema.row(attributes)
   if row == @catalog.row(entry) {
-    return Report { twins: @members[entry].filter(member => member != id) }
+    return Report { twins: @records.members[entry].filter(member => member != id) }
   }
 
   before = @entry_description(entry)
   mask = @catalog.mask(entry)
   wanted = if agree(@catalog.row(entry), row, mask) { some(copy mask) } else { none }
-  former_twins = @leave(id)
+  former_twins = @withdraw(id)
   placement = @catalog.place(row, wanted)
-  twins = @join(id, placement.id)
+  twins = @records.join(id, placement.id)
   after = @entry_description(placement.id)
   own: List<Change<Id>> = if after == before { [] } else { [Change { id, before, after }] }
   Report { changes: own + @changes(placement.revisions), twins, former_twins }
@@ -134,7 +134,7 @@ pub fn Collection.update(edit self, id: Id, attributes: [(Text, Text)]) -> Repor
 // need to, until the next tidy.
 pub fn Collection.remove(edit self, id: Id) -> Report<Id> fails IdError {
   if not @has(id) { fail :unknown }
-  Report { former_twins: @leave(id) }
+  Report { former_twins: @withdraw(id) }
 }
 
 // Drops optional details, starting with the least preferred, until each one that's left is needed.
@@ -144,24 +144,12 @@ pub fn Collection.tidy(edit self) -> Report<Id> {
   Report { changes: @changes(revisions) }
 }
 
-// Makes a record a member of an entry, and returns the members that were already there.
-fn Collection.join(edit self, id: Id, entry: EntryId) -> List<Id> {
-  edit members = @members.get_or_insert(entry, [])
-  twins = copy members
-  members.push(id)
-  @entry_of[id] = entry
+// Takes a record out, along with its entry unless twins remain there, and returns those.
+fn Collection.withdraw(edit self, id: Id) -> List<Id> {
+  entry = @records.entry_of[id]
+  twins = @records.leave(id)
+  if twins.is_empty() { @catalog.remove(entry) }
   twins
-}
-
-// Takes a record out of its entry, and returns the members that remain.
-fn Collection.leave(edit self, id: Id) -> List<Id> {
-  entry = @entry_of.swap_remove(id) else panic("the caller has checked the id")
-  @members[entry].retain(member => member != id)
-  if not @members[entry].is_empty() { return @members[entry] }
-
-  @members.swap_remove(entry)
-  @catalog.remove(entry)
-  []
 }
 
 fn Collection.entry_description(self, entry: EntryId) -> Description {
@@ -173,7 +161,7 @@ fn Collection.changes(self, revisions: [Revision]) -> List<Change<Id>> {
   for revision in revisions {
     before = @schema.describe(@catalog.row(revision.id), revision.before)
     after = @entry_description(revision.id)
-    for id in @members[revision.id] { changes.push(Change { id, before, after }) }
+    for id in @records.members[revision.id] { changes.push(Change { id, before, after }) }
   }
 
   changes

@@ -48,7 +48,10 @@ pub fn Catalog.place(edit self, take row: Row, wanted: Mask? = none) -> Placemen
   proved require if wanted is some(mask) { is_legal(mask, @width, @required_count) }
   claim @rows.by_id.get(result.id) == old row
   claim every id, kept in old @rows.by_id { @rows.by_id.get(id) == kept }
-  claim every id, _ in @wordings { id == result.id or (old @wordings).has(id) }
+  claim every id: EntryId {
+    @wordings.has(id) == (id == result.id or (old @wordings).has(id))
+  }
+
   claim every id, was in old @wordings {
     @mask(id) == was.mask or (agrees(@row(id), old row, was.mask) and @row(id) != old row)
   }

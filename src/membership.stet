@@ -1,0 +1,63 @@
+// Which entry each record belongs to. Records that share an entry are twins.
+
+import ./index { EntryId }
+
+pub type Membership<Id: Key + Copy + Owned> {
+  pub readonly entry_of: Map<Id, EntryId>,
+  // Each entry's records, in the order that they joined it.
+  pub readonly members: Map<EntryId, List<Id>>,
+}
+  claim every id, entry in @entry_of { @members.get(entry) is some(ids) and ids.has(id) }
+  claim every entry, ids in @members {
+    not ids.is_empty() and every id in ids { @entry_of.get(id) == entry and ids.count_of(id) == 1 }
+  }
+
+pub fn Membership.new() -> Membership<Id> {
+  claim result.entry_of.is_empty() and result.members.is_empty()
+
+  Membership { entry_of: Map(), members: Map() }
+}
+
+// Makes a record a member of an entry, and returns the members that were already there.
+pub fn Membership.join(edit self, id: Id, entry: EntryId) -> List<Id> {
+  proved require not @entry_of.has(id)
+  claim @entry_of.get(id) == entry
+  claim every other: Id {
+    other == id or @entry_of.get(other) == (old @entry_of).get(other)
+  }
+
+  claim every other: EntryId {
+    @members.has(other) == (other == entry or (old @members).has(other))
+  }
+
+  claim every other: Id { result.has(other) == ((old @entry_of).get(other) == entry) }
+
+  edit members = @members.get_or_insert(entry, [])
+  twins = copy members
+  members.push(id)
+  @entry_of[id] = entry
+  twins
+}
+
+// Takes a record out of its entry, and returns the members that remain.
+pub fn Membership.leave(edit self, id: Id) -> List<Id> {
+  require @entry_of.has(id)
+  spec left = old @entry_of[id]
+  claim not @entry_of.has(id)
+  claim every other: Id {
+    other == id or @entry_of.get(other) == (old @entry_of).get(other)
+  }
+
+  claim every other: EntryId {
+    @members.has(other)
+      == if other == left { not result.is_empty() } else { (old @members).has(other) }
+  }
+
+  claim every other: Id { result.has(other) == (@entry_of.get(other) == left) }
+
+  entry = @entry_of[id]
+  @entry_of.swap_remove(id)
+  remaining = @members[entry].filter(member => member != id)
+  if remaining.is_empty() { @members.swap_remove(entry) } else { @members[entry] = remaining }
+  remaining
+}
