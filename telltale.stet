@@ -3,11 +3,13 @@
 
 pub module
 
+part proofs/telltale
+
 import ./src/catalog { Catalog, Revision }
 import ./src/description
 import ./src/index { EntryId }
 import ./src/membership { Membership }
-import ./src/row { agree }
+import ./src/row { Mask, Row, agree, agrees }
 import ./src/schema { Schema }
 
 pub type Description = description.Description
@@ -58,6 +60,9 @@ pub type Collection<Id: Key + Copy + Owned> {
 // The required attributes appear in every description. The preferred ones appear where they're
 // needed, and are listed from the most preferred to the least.
 pub fn Collection.new(required: [Text] = [], preferred: [Text] = []) -> Collection<Id> {
+  claim result.size() == 0
+  claim every name: Text { result.is_required(name) == required.has(name) }
+
   schema = Schema.new(required, preferred)
   catalog = Catalog.new(schema.width(), schema.required_count)
   Collection { schema, catalog, records: Membership.new() }
@@ -76,15 +81,62 @@ pub fn Collection.attributes(self, id: Id) -> List<(Text, Text)>? {
 }
 
 pub fn Collection.describe(self, id: Id) -> Description? {
-  @entry_description(try @records.entry_of.get(id))
+  claim (result is not none) == @has(id)
+
+  // It matches the record and its twins, and nothing else.
+  claim if result is some(description) {
+    every other: Id { @matches(description, other) == @are_alike(id, other) }
+  }
+
+  // It has every required attribute.
+  claim if result is some(description) {
+    every name: Text {
+      if @is_required(name) { description.details.any(detail => detail.attribute == name) }
+    }
+  }
+
+  description = @entry_description(try @records.entry_of.get(id))
+  proof @singles_out(id, description)
+  description
 }
 
 // Looks records up by any description, whether or not this collection chose it.
 pub fn Collection.find(self, description: Description) -> Found<Id> fails AttributeError {
+  claim succeeds == @schema.understands(description.details)
+  claim if succeeds {
+    every id: Id { result.has(id) == @matches(description, id) }
+  }
+
+  // It's only ambiguous if two of those records could be told apart.
+  claim if succeeds {
+    (result is not :ambiguous(_)) == every a: Id {
+      every b: Id {
+        if result.has(a) and result.has(b) { @are_alike(a, b) }
+      }
+    }
+  }
+
+  claim if succeeds and result is :twins(ids) { ids.size > 1 and ids[0] != ids[1] }
+
   (row, mask) = @schema.parse(description)
   entries = @catalog.rows.matching(row, mask)
   ids = entries.flat_map(entry => @records.members[entry])
-  if entries.size > 1 { return :ambiguous(ids) }
+  proof @matching_is_agreeing(description, row, mask)
+  prove every id: Id {
+    ids.has(id) == (@records.entry_of.get(id) is some(entry) and entries.has(entry))
+  }
+
+  proof @twins_share_an_entry()
+  if entries.size > 1 {
+    spec first = @records.members[entries[0]][0]
+    spec second = @records.members[entries[1]][0]
+    prove entries[0] != entries[1]
+    prove ids.has(first) and ids.has(second) and not @are_alike(first, second)
+    return :ambiguous(ids)
+  }
+
+  prove if entries.size == 1 { ids == @records.members[entries[0]] }
+  prove every id in ids { ids.count_of(id) == 1 }
 
   match ids {
     [] => :nothing
@@ -95,6 +147,13 @@ pub fn Collection.find(self, description: Description) -> Found<Id> fails Attrib
 
 // Each group of records that nothing can separate.
 pub fn Collection.twins(self) -> List<List<Id>> {
+  claim every a: Id {
+    every b: Id {
+      a == b or @are_alike(a, b) == result.any(group => group.has(a) and group.has(b))
+    }
+  }
+
+  proof @twins_share_an_entry()
   @records.members.filter_map((_, ids) => if ids.size > 1 { ids } else { none })
 }
 
@@ -165,4 +224,34 @@ fn Collection.changes(self, revisions: [Revision]) -> List<Change<Id>> {
   }
 
   changes
+}
+
+// The claims above are written in these terms.
+
+// A record's value for an attribute, if it has one.
+pub spec fn Collection.value(self, id: Id, name: Str) -> Text? {
+  @schema.value(try @row_of(id), name)
+}
+
+pub spec fn Collection.is_required(self, name: Str) -> Bool { @schema.is_required(name) }
+
+pub spec fn Collection.matches(self, description: Description, id: Id) -> Bool {
+  @has(id) and every detail in description.details { @value(id, detail.attribute) == detail.value }
+}
+
+// Nothing can separate the two, so they're twins, or are the same record.
+pub spec fn Collection.are_alike(self, a: Id, b: Id) -> Bool {
+  @has(a) and @has(b) and every name: Text { @value(a, name) == @value(b, name) }
+}
+
+pub spec fn Found.has<Id: Key + Copy + Owned>(self, id: Id) -> Bool {
+  match self {
+    :nothing => false
+    :one(found) => id == found
+    :twins(ids) | :ambiguous(ids) => ids.has(id)
+  }
+}
+
+spec fn Collection.row_of(self, id: Id) -> Row? {
+  @catalog.rows.by_id.get(try @records.entry_of.get(id))
 }

@@ -64,6 +64,8 @@ pub fn RowSet.matching(self, row: Row, mask: Mask) -> List<EntryId> {
     result.has(id) == (@by_id.get(id) is some(other) and agrees(row, other, mask))
   }
 
+  claim every id in result { result.count_of(id) == 1 }
+
   facts = stated_facts(row, mask)
   stated = sketch_of(facts)
   rarest = @rarest(facts)
@@ -72,6 +74,7 @@ pub fn RowSet.matching(self, row: Row, mask: Mask) -> List<EntryId> {
   candidates = @by_fact.shelf(rarest) else return []
   var found = List<EntryId>()
   for id, held in candidates {
+    invariant every each in found { found.count_of(each) == 1 and not _rest.has(each) }
     invariant every each in found { @by_id.get(each) is some(other) and agrees(row, other, mask) }
     invariant every each, other in @by_id {
       if agrees(row, other, mask) { _rest.has(each) or found.has(each) }

@@ -1,7 +1,7 @@
 // Translates between the caller's named attributes and the collection's columns.
 
 import ./description { Description, Detail }
-import ./row { Mask, Row }
+import ./row { Mask, Row, agrees }
 
 pub type AttributeError = unknown(Text) | conflicting(Text)
 
@@ -16,9 +16,15 @@ AttributeError is Shown {
 
 // An attribute's column is its position in names.
 pub type Schema { names: Set<Text>, pub readonly required_count: Size }
+  claim @required_count <= @names.size
 
 // An attribute that's named twice keeps its first place.
 pub fn Schema.new(required: [Text], preferred: [Text]) -> Schema {
+  claim every name: Text { result.is_required(name) == required.has(name) }
+  claim every name: Text {
+    result.knows(name) == (required.has(name) or preferred.has(name))
+  }
+
   var names = Set.of(required)
   required_count = names.size
   names.extend(preferred)
@@ -28,10 +34,13 @@ pub fn Schema.new(required: [Text], preferred: [Text]) -> Schema {
 pub fn Schema.width(self) -> Size { @names.size }
 
 pub fn Schema.row(self, attributes: [(Text, Text)]) -> Row fails AttributeError {
-  claim if succeeds { result.size == @width() }
+  claim succeeds == @accepts(attributes)
+  claim if succeeds { result.size == @width() and @holds(result, attributes) }
 
   var row = List<Text?>.filled(@width(), none)
-  for (name, value) in attributes {
+  for at, (name, value) in attributes {
+    invariant @accepts(attributes[..at]) and @holds(row, attributes[..at])
+
     column = @column(name)
     if row[column] is some(earlier) and earlier != value { fail :conflicting(name) }
     row[column] = value
@@ -57,8 +66,12 @@ fn Schema.column(self, name: Str) -> Size fails AttributeError {
 }
 
 pub fn Schema.describe(self, row: Row, mask: Mask) -> Description {
+  claim @states(result.details, row, mask)
+
   var details = List<Detail>()
   for column, is_shown in mask {
+    invariant @states(details, row, mask[..column])
+
     if is_shown {
       details.push(Detail { attribute: @names.key_at(column), value: row[column] })
     }
@@ -69,8 +82,14 @@ pub fn Schema.describe(self, row: Row, mask: Mask) -> Description {
 
 // Undoes `describe`, apart from the columns that aren't shown.
 pub fn Schema.parse(self, description: Description) -> (Row, Mask) fails AttributeError {
+  claim succeeds == @understands(description.details)
+  claim if succeeds { @states(description.details, result.0, result.1) }
+
   var row = List<Text?>.filled(@width(), none), mask = List.filled(@width(), false)
-  for detail in description.details {
+  for at, detail in description.details {
+    invariant @understands(description.details[..at])
+      and @states(description.details[..at], row, mask)
+
     column = @column(detail.attribute)
     if mask[column] and row[column] != detail.value { fail :conflicting(detail.attribute) }
     row[column] = detail.value
@@ -78,4 +97,73 @@ pub fn Schema.parse(self, description: Description) -> (Row, Mask) fails Attribu
   }
 
   (row, mask)
+}
+
+pub spec fn Schema.knows(self, name: Str) -> Bool { @names.has(name) }
+
+pub spec fn Schema.is_required(self, name: Str) -> Bool {
+  @names.position(name) is some(column) and column < @required_count
+}
+
+pub spec fn Schema.value(self, row: Row, name: Str) -> Text? {
+  column = try @names.position(name)
+  if column < row.size { row[column] } else { none }
+}
+
+// Every attribute is known, and none has two values.
+pub spec fn Schema.accepts(self, attributes: [(Text, Text)]) -> Bool {
+  every a in attributes {
+    @knows(a.0) and every b in attributes { a.0 != b.0 or a.1 == b.1 }
+  }
+}
+
+// The same, for a description.
+pub spec fn Schema.understands(self, details: [Detail]) -> Bool {
+  every a in details {
+    @knows(a.attribute) and every b in details { a.attribute != b.attribute or a.value == b.value }
+  }
+}
+
+// The row has these attributes, and no others.
+pub spec fn Schema.holds(self, row: Row, attributes: [(Text, Text)]) -> Bool {
+  (every pair in attributes { @value(row, pair.0) == pair.1 }) and every name: Text {
+    if @value(row, name) is some(value) { attributes.has((name, value)) }
+  }
+}
+
+// The details say what the row has in the mask's columns, and nothing else.
+pub spec fn Schema.states(self, details: [Detail], row: Row, mask: [Bool]) -> Bool {
+  (every detail in details {
+    @names.position(detail.attribute) is some(column)
+      and column < mask.size
+      and mask[column]
+      and column < row.size
+      and row[column] == detail.value
+  })
+    and every column, is_shown in mask {
+      if is_shown {
+        column < @names.size
+          and column < row.size
+          and details.has(Detail { attribute: @names.key_at(column), value: row[column] })
+      }
+    }
+}
+
+// Every detail is true of the row.
+pub spec fn Schema.fits(self, details: [Detail], row: Row) -> Bool {
+  every detail in details { @value(row, detail.attribute) == detail.value }
+}
+
+pub proof fn Schema.fitting_is_agreeing(self, details: [Detail], row: Row, mask: Mask, other: Row) {
+  require @states(details, row, mask), other.size == @width()
+  claim @fits(details, other) == agrees(row, other, mask)
+}
+
+pub proof fn Schema.equal_values_are_equal_rows(self, a: Row, b: Row) {
+  require a.size == @width(), b.size == @width()
+  claim (a == b) == every name: Text { @value(a, name) == @value(b, name) }
+
+  prove every column in 0..@width() {
+    @value(a, @names.key_at(column)) == a[column] and @value(b, @names.key_at(column)) == b[column]
+  }
 }
