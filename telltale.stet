@@ -161,10 +161,41 @@ pub fn Collection.twins(self) -> List<List<Id>> {
 // description that the newcomer also matches gains one detail, unless it's a twin's.
 pub fn Collection.insert(edit self, id: Id, attributes: [(Text, Text)]) -> Report<Id>
     fails IdError | AttributeError {
+  claim succeeds == (not (old self).has(id) and @schema.accepts(attributes))
+  claim if succeeds {
+    @holds(id, attributes) and @keeps_others(old self, id)
+  } else {
+    identical(self, old self)
+  }
+
+  // A description only changes if the newcomer matches it too, and isn't a twin.
+  claim every other: Id {
+    if (old self).describe(other) is some(before) and @describe(other) != before {
+      @matches(before, id) and not @are_alike(id, other)
+    }
+  }
+
+  // The report has each description that's different, and no others.
+  claim if succeeds {
+    every other: Id {
+      result.has_change(other) == (@describe(other) != (old self).describe(other))
+    }
+  }
+
+  claim if succeeds {
+    every change in result.changes { @describe(change.id) == change.after }
+  }
+
+  claim if succeeds {
+    every other: Id { result.twins.has(other) == @are_twins(id, other) }
+  }
+
   if @has(id) { fail IdError.taken }
   placement = @catalog.place(@schema.row(attributes))
   twins = @records.join(id, placement.id)
   newcomer = Change { id, before: none, after: @entry_description(placement.id) }
+  proof @twins_share_an_entry()
+  proof descriptions_follow_masks(old self, self)
   Report { changes: [newcomer] + @changes(placement.revisions), twins }
 }
 
@@ -192,6 +223,24 @@ pub fn Collection.update(edit self, id: Id, attributes: [(Text, Text)]) -> Repor
 // No description has to change when a record goes, so none does. Some may then say more than they
 // need to, until the next tidy.
 pub fn Collection.remove(edit self, id: Id) -> Report<Id> fails IdError {
+  claim succeeds == (old self).has(id)
+  claim if succeeds {
+    not @has(id) and @keeps_others(old self, id)
+  } else {
+    identical(self, old self)
+  }
+
+  claim every other: Id {
+    other == id or @describe(other) == (old self).describe(other)
+  }
+
+  claim if succeeds {
+    every other: Id {
+      result.former_twins.has(other) == (old self).are_twins(id, other)
+    }
+  }
+
+  proof @twins_share_an_entry()
   if not @has(id) { fail :unknown }
   Report { former_twins: @withdraw(id) }
 }
@@ -199,7 +248,27 @@ pub fn Collection.remove(edit self, id: Id) -> Report<Id> fails IdError {
 // Drops optional details, starting with the least preferred, until each one that's left is needed.
 // It never adds one, or swaps one for another.
 pub fn Collection.tidy(edit self) -> Report<Id> {
+  claim every id: Id { @row_of(id) == (old self).row_of(id) }
+
+  // Without any one of its optional details, a description would match more than its twins.
+  claim every id: Id {
+    if @describe(id) is some(description) {
+      every detail in description.details {
+        @is_required(detail.attribute) or @is_ambiguous_without(description, detail, id)
+      }
+    }
+  }
+
+  // The report has each description that's different, and no others.
+  claim every id: Id {
+    result.has_change(id) == (@describe(id) != (old self).describe(id))
+  }
+
+  claim every change in result.changes { @describe(change.id) == change.after }
+
   revisions = @catalog.tidy()
+  proof descriptions_follow_masks(old self, self)
+  proof @needs_every_detail()
   Report { changes: @changes(revisions) }
 }
 
@@ -216,11 +285,31 @@ fn Collection.entry_description(self, entry: EntryId) -> Description {
 }
 
 fn Collection.changes(self, revisions: [Revision]) -> List<Change<Id>> {
+  claim every id: Id {
+    result.any(change => change.id == id) == @is_revised(id, revisions)
+  }
+
+  claim every change in result { @describe(change.id) == change.after }
+
   var changes = List<Change<Id>>()
-  for revision in revisions {
+  for at, revision in revisions {
+    invariant every change in changes { @describe(change.id) == change.after }
+    invariant every id: Id {
+      changes.any(change => change.id == id) == @is_revised(id, revisions[..at])
+    }
+
     before = @schema.describe(@catalog.row(revision.id), revision.before)
     after = @entry_description(revision.id)
-    for id in @records.members[revision.id] { changes.push(Change { id, before, after }) }
+    members = @records.members[revision.id]
+    for done, id in members {
+      invariant every change in changes { @describe(change.id) == change.after }
+      invariant every each: Id {
+        changes.any(change => change.id == each)
+          == (@is_revised(each, revisions[..at]) or members[..done].has(each))
+      }
+
+      changes.push(Change { id, before, after })
+    }
   }
 
   changes
@@ -242,6 +331,37 @@ pub spec fn Collection.matches(self, description: Description, id: Id) -> Bool {
 // Nothing can separate the two, so they're twins, or are the same record.
 pub spec fn Collection.are_alike(self, a: Id, b: Id) -> Bool {
   @has(a) and @has(b) and every name: Text { @value(a, name) == @value(b, name) }
+}
+
+pub spec fn Collection.are_twins(self, a: Id, b: Id) -> Bool { a != b and @are_alike(a, b) }
+
+// The record has these attributes, and no others.
+pub spec fn Collection.holds(self, id: Id, attributes: [(Text, Text)]) -> Bool {
+  @row_of(id) is some(row) and @schema.holds(row, attributes)
+}
+
+// Apart from this one, the records and their attributes are as they were.
+pub spec fn Collection.keeps_others(self, before: Collection<Id>, id: Id) -> Bool {
+  identical(@schema, before.schema)
+    and every other: Id { other == id or @row_of(other) == before.row_of(other) }
+}
+
+// All the other details are true of some record that could be told from this one.
+pub spec fn Collection.is_ambiguous_without(
+  self,
+  description: Description,
+  dropped: Detail,
+  id: Id,
+) -> Bool {
+  any other: Id {
+    @has(other) and not @are_alike(id, other) and every detail in description.details {
+      detail == dropped or @value(other, detail.attribute) == detail.value
+    }
+  }
+}
+
+pub spec fn Report.has_change<Id: Key + Copy + Owned>(self, id: Id) -> Bool {
+  @changes.any(change => change.id == id)
 }
 
 pub spec fn Found.has<Id: Key + Copy + Owned>(self, id: Id) -> Bool {

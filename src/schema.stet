@@ -101,6 +101,8 @@ pub fn Schema.parse(self, description: Description) -> (Row, Mask) fails Attribu
 
 pub spec fn Schema.knows(self, name: Str) -> Bool { @names.has(name) }
 
+pub spec fn Schema.column_of(self, name: Str) -> Int? { @names.position(name) }
+
 pub spec fn Schema.is_required(self, name: Str) -> Bool {
   @names.position(name) is some(column) and column < @required_count
 }
@@ -166,4 +168,9 @@ pub proof fn Schema.equal_values_are_equal_rows(self, a: Row, b: Row) {
   prove every column in 0..@width() {
     @value(a, @names.key_at(column)) == a[column] and @value(b, @names.key_at(column)) == b[column]
   }
+}
+
+pub proof fn Schema.details_decide_the_mask(self, details: [Detail], row: Row, a: Mask, b: Mask) {
+  require @states(details, row, a), @states(details, row, b), a.size == b.size
+  claim a == b
 }
