@@ -203,6 +203,36 @@ pub fn Collection.insert(edit self, id: Id, attributes: [(Text, Text)]) -> Repor
 // its twins, and otherwise gets one as a newcomer would. The others change as for an insertion.
 pub fn Collection.update(edit self, id: Id, attributes: [(Text, Text)]) -> Report<Id>
     fails IdError | AttributeError {
+  claim succeeds == ((old self).has(id) and @schema.accepts(attributes))
+  claim if succeeds {
+    @holds(id, attributes) and @keeps_others(old self, id)
+  } else {
+    identical(self, old self)
+  }
+
+  // Another description only changes if this record now matches it too, and isn't a twin.
+  claim every other: Id {
+    if other != id and (old self).describe(other) is some(before) and @describe(other) != before {
+      @matches(before, id) and not @are_alike(id, other)
+    }
+  }
+
+  // The report has each description that's different, and no others.
+  claim if succeeds {
+    every other: Id {
+      result.has_change(other) == (@describe(other) != (old self).describe(other))
+    }
+  }
+
+  claim if succeeds {
+    every change in result.changes { @describe(change.id) == change.after }
+  }
+
+  claim if succeeds {
+    every other: Id { result.twins.has(other) == @are_twins(id, other) }
+  }
+
+  proof @twins_share_an_entry()
   entry = @records.entry_of.get(id) else fail IdError.unknown
   row = @schema.row(attributes)
   if row == @catalog.row(entry) {
@@ -217,6 +247,8 @@ pub fn Collection.update(edit self, id: Id, attributes: [(Text, Text)]) -> Repor
   twins = @records.join(id, placement.id)
   after = @entry_description(placement.id)
   own: List<Change<Id>> = if after == before { [] } else { [Change { id, before, after }] }
+  proof @twins_share_an_entry()
+  proof descriptions_follow_masks(old self, self)
   Report { changes: own + @changes(placement.revisions), twins, former_twins }
 }
 
@@ -274,6 +306,11 @@ pub fn Collection.tidy(edit self) -> Report<Id> {
 
 // Takes a record out, along with its entry unless twins remain there, and returns those.
 fn Collection.withdraw(edit self, id: Id) -> List<Id> {
+  claim not @has(id) and @keeps_others(old self, id)
+  claim every other: Id { other == id or @mask_of(other) == (old self).mask_of(other) }
+  claim every other: Id { result.has(other) == (old self).are_twins(id, other) }
+
+  proof @twins_share_an_entry()
   entry = @records.entry_of[id]
   twins = @records.leave(id)
   if twins.is_empty() { @catalog.remove(entry) }

@@ -1,0 +1,36 @@
+// A generic function is proved for the types that the package gives it. These calls have the claims
+// proved for ids that are Ints and ids that are Texts. Users can't import this file.
+
+import ./telltale { Collection, Description }
+
+pub type Call<Id> =
+  | insert(Id, List<(Text, Text)>)
+  | update(Id, List<(Text, Text)>)
+  | remove(Id)
+  | tidy
+  | describe(Id)
+  | find(Description)
+  | twins
+
+pub fn with_ints(required: [Text], preferred: [Text], calls: [Call<Int>]) {
+  make(required, preferred, calls)
+}
+
+pub fn with_texts(required: [Text], preferred: [Text], calls: [Call<Text>]) {
+  make(required, preferred, calls)
+}
+
+fn make<Id: Key + Copy + Owned>(required: [Text], preferred: [Text], calls: [Call<Id>]) {
+  var collection = Collection<Id>.new(required, preferred)
+  for call in calls {
+    match call {
+      :insert(id, attributes) => _ = collection.insert(id, attributes)
+      :update(id, attributes) => _ = collection.update(id, attributes)
+      :remove(id) => _ = collection.remove(id)
+      :tidy => _ = collection.tidy()
+      :describe(id) => _ = collection.describe(id)
+      :find(description) => _ = collection.find(description)
+      :twins => _ = collection.twins()
+    }
+  }
+}
