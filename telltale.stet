@@ -272,7 +272,6 @@ pub fn Collection.remove(edit self, id: Id) -> Report<Id> fails IdError {
     }
   }
 
-  proof @twins_share_an_entry()
   if not @has(id) { fail :unknown }
   Report { former_twins: @withdraw(id) }
 }

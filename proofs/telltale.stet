@@ -6,10 +6,6 @@ proof fn Collection.matching_is_agreeing(self, description: Description, row: Ro
   require @schema.states(description.details, row, mask)
   claim every id: Id {
     @matches(description, id) == (@row_of(id) is some(other) and agrees(row, other, mask))
-  } by {
-    if @row_of(id) is some(other) {
-      @schema.fitting_is_agreeing(description.details, row, mask, other)
-    }
   }
 }
 
@@ -31,7 +27,6 @@ proof fn Collection.singles_out(self, id: Id, description: Description) {
 
   entry = @records.entry_of[id]
   @matching_is_agreeing(description, @catalog.rows.by_id[entry], @catalog.wordings[entry].mask)
-  @twins_share_an_entry()
 }
 
 proof fn descriptions_follow_masks<Id: Key + Copy + Owned>(

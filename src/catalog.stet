@@ -65,7 +65,6 @@ pub fn Catalog.place(edit self, take row: Row, wanted: Mask? = none) -> Placemen
 
   var revisions = List<Revision>()
   for at, id in clashes {
-    invariant identical(@rows, old @rows)
     invariant every each: EntryId {
       if clashes[..at].has(each) {
         not @describes(each, row)
@@ -104,7 +103,6 @@ pub fn Catalog.tidy(edit self) -> List<Revision> {
   var revisions = List<Revision>()
   ids = @wordings.keys()
   for at, id in ids {
-    invariant identical(@rows, old @rows)
     invariant every done in ids[..at] { @rows.needs_all(done, @mask(done), @required_count) }
     invariant every each in ids[at..] { @wordings.get(each) == (old @wordings).get(each) }
     invariant lists_the_changes(revisions, old @wordings, @wordings)

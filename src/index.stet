@@ -22,8 +22,6 @@ pub fn stated_facts(row: Row, mask: Mask) -> List<Fact> {
 
   var facts: List<Fact> = [:exists]
   for column, is_shown in mask {
-    invariant every fact: Fact { facts.has(fact) == is_stated(fact, row, mask[..column]) }
-
     if is_shown { facts.push(:has(column, row[column])) }
   }
 
@@ -44,9 +42,6 @@ pub fn sketch_of(facts: [Fact]) -> Sketch {
   var bits: Sketch = 0
   for at, fact in facts {
     invariant every earlier in facts[..at] { has_bit(bits, earlier) }
-    invariant every whole: Sketch {
-      if every each in facts { has_bit(whole, each) } { may_include(whole, bits) }
-    }
 
     bits |= bit(fact)
   }
@@ -130,8 +125,6 @@ pub spec fn is_within(sketch: Sketch, row: Row, mask: Mask) -> Bool {
 pub proof fn match_gets_through(row: Row, mask: Mask, stated: Sketch, other: Row, held: Sketch) {
   require agrees(row, other, mask), is_within(stated, row, mask), covers(held, other)
   claim may_include(held, stated)
-
-  stated_facts_carry_over(row, mask, other)
 }
 
 pub proof fn stated_facts_carry_over(row: Row, mask: Mask, other: Row) {

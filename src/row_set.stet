@@ -148,10 +148,5 @@ proof fn shelf_has_every_match(rows: RowSet, row: Row, mask: Mask, fact: Fact, s
     if agrees(row, other, mask) {
       rows.by_fact.filed(fact, id) is some(held) and may_include(held, stated)
     }
-  } by {
-    index.stated_facts_carry_over(row, mask, other)
-    if rows.by_fact.filed(fact, id) is some(held) {
-      index.match_gets_through(row, mask, stated, other, held)
-    }
   }
 }

@@ -1,7 +1,7 @@
 // Translates between the caller's named attributes and the collection's columns.
 
 import ./description { Description, Detail }
-import ./row { Mask, Row, agrees }
+import ./row { Mask, Row }
 
 pub type AttributeError = unknown(Text) | conflicting(Text)
 
@@ -70,8 +70,6 @@ pub fn Schema.describe(self, row: Row, mask: Mask) -> Description {
 
   var details = List<Detail>()
   for column, is_shown in mask {
-    invariant @states(details, row, mask[..column])
-
     if is_shown {
       details.push(Detail { attribute: @names.key_at(column), value: row[column] })
     }
@@ -149,16 +147,6 @@ pub spec fn Schema.states(self, details: [Detail], row: Row, mask: [Bool]) -> Bo
           and details.has(Detail { attribute: @names.key_at(column), value: row[column] })
       }
     }
-}
-
-// Every detail is true of the row.
-pub spec fn Schema.fits(self, details: [Detail], row: Row) -> Bool {
-  every detail in details { @value(row, detail.attribute) == detail.value }
-}
-
-pub proof fn Schema.fitting_is_agreeing(self, details: [Detail], row: Row, mask: Mask, other: Row) {
-  require @states(details, row, mask), other.size == @width()
-  claim @fits(details, other) == agrees(row, other, mask)
 }
 
 pub proof fn Schema.equal_values_are_equal_rows(self, a: Row, b: Row) {
