@@ -1,7 +1,6 @@
 // Checks the rules of NOTES.md after every edit, using only what a caller can see. The model is
 // plain records, searched from the start, and the labels of a picker that trusts each report.
 
-import arrays
 import random
 import telltale { Collection, Description, Detail, Report }
 
@@ -197,17 +196,22 @@ test "the rules hold after any edits" (required_count: RequiredCount, steps: Lis
   for step in steps { world.step(step) }
 }
 
+fn random_value(edit rng: random.Rng) -> Value? { Value.all.get(rng.below(3)) }
+
 test "the rules hold through a long run of a crowded collection" {
   set_time_limit(120s)
   var rng = random.new(each(0..3)), world = World.new(each(0, 1))
-  values: [Value?; 3] = [none, :x, :y]
   for _ in 0..400 {
     id = rng.below(id_count)
     world.step(match rng.below(10) {
       0 => :tidy
       1 | 2 => :remove(id)
-      3..=6 => :vary(id, rng.below(id_count), rng.below(5), values[rng.below(3)])
-      else => :put(id, arrays.map([0; 5], _ => values[rng.below(3)]))
+      3..=6 => :vary(id, rng.below(id_count), rng.below(5), random_value(edit rng))
+      else => {
+        var values: [Value?; 5] = [none; 5]
+        for edit value in values { value = random_value(edit rng) }
+        :put(id, values)
+      }
     })
   }
 }
