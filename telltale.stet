@@ -61,6 +61,10 @@ pub type Collection<Id: Key + Copy + Owned> {
 // needed, and are listed from the most preferred to the least.
 pub fn Collection.new(required: [Text] = [], preferred: [Text] = []) -> Collection<Id> {
   claim result.size() == 0
+  claim every name: Text {
+    result.schema.knows(name) == (required.has(name) or preferred.has(name))
+  }
+
   claim every name: Text { result.is_required(name) == required.has(name) }
 
   schema = Schema.new(required, preferred)
@@ -266,6 +270,7 @@ pub fn Collection.remove(edit self, id: Id) -> Report<Id> fails IdError {
     other == id or @describe(other) == (old self).describe(other)
   }
 
+  claim if succeeds { result.changes.is_empty() }
   claim if succeeds {
     every other: Id {
       result.former_twins.has(other) == (old self).are_twins(id, other)
@@ -279,6 +284,7 @@ pub fn Collection.remove(edit self, id: Id) -> Report<Id> fails IdError {
 // Drops optional details, starting with the least preferred, until each one that's left is needed.
 // It never adds one, or swaps one for another.
 pub fn Collection.tidy(edit self) -> Report<Id> {
+  claim identical(@schema, old @schema)
   claim every id: Id { @row_of(id) == (old self).row_of(id) }
 
   // Without any one of its optional details, a description would match more than its twins.
