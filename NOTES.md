@@ -20,3 +20,17 @@
    ambiguous.
 6. An edit tells me of every description that it changed, and one that's refused changes nothing.
 7. Looking up a description finds all the records that it matches, and no others.
+
+## Other rules
+- A description lists the required attributes first, and then the optional ones by preference.
+- An attribute that's named twice in `new` keeps its first place, and one that's in both lists is
+  required. A record may repeat an attribute with the same value.
+- A required attribute may be missing from a record, and then appears as `no name`.
+- An empty value isn't the same as a missing one.
+- With no required attributes, a record that's on its own can have an empty description.
+- A description's text quotes a name or a value that's empty, has a space at either end, or has a
+  comma, a colon, a quote or a character that's unsafe to print. That last kind is escaped.
+- A report lists the edited record's change first, if it has one. It has no change for a record
+  that was removed.
+- An update that makes a record's description false or ambiguous chooses a new one from scratch.
+- Where either of two details would do, a tidy keeps the more preferred.

@@ -1,3 +1,101 @@
 # telltale
 A collection that gives every record a brief description that singles it out from the rest, and
-keeps those descriptions valid and steady as records come and go.
+keeps those descriptions valid and steady as records come and go. It's for a picker that has to show
+three people named Lee, or four identical printers, with just enough detail to tell them apart.
+
+Add it with `stet add DIR my/telltale`, where DIR is this folder.
+
+```stet
+import my/telltale { Collection }
+
+fn main() {
+  // The name always appears. The team is tried before the city.
+  var people = Collection<Int>.new(required: ["name"], preferred: ["team", "city"])
+  _ = people.insert(1, [("name", "Lee"), ("team", "Sales"), ("city", "Oslo")])
+  _ = people.insert(2, [("name", "Kim"), ("team", "Sales"), ("city", "Oslo")])
+
+  // Each edit returns the labels to redraw. Kim's isn't one of them.
+  report = people.insert(3, [("name", "Lee"), ("team", "Sales"), ("city", "Lima")])
+  for change in report.changes { Console.print("{change.id} is {change.after}") }
+
+  if people.describe(3) is some(label) and people.find(label) is :one(id) {
+    Console.print("{label} finds {id}")
+  }
+}
+```
+```text
+3 is name: Lee, city: Lima
+1 is name: Lee, city: Oslo
+name: Lee, city: Lima finds 3
+```
+demo/main.stet is a longer example, with twins, an update, a removal and a tidy.
+
+## Calls
+You choose the ids, which can be Ints, Texts, tuples or other keys. Attributes and values are text.
+
+| Call | What it does |
+|-|-|
+| `Collection<Id>.new(required, preferred)` | Names the attributes that always appear, and the optional ones from the most preferred. |
+| `insert(id, attributes)` | Adds a record. Each description that it also matches gains one detail, unless it's a twin's. |
+| `update(id, attributes)` | Replaces all of a record's attributes. It keeps its description if that still works. |
+| `remove(id)` | Removes a record, and changes no description. |
+| `tidy()` | Drops the optional details that are no longer needed. It adds none. |
+| `describe(id)` | Returns a `Description`, whose `details` each have an `attribute` and a `value`. |
+| `find(description)` | Returns `:nothing`, `:one(id)`, `:twins(ids)` or `:ambiguous(ids)`. You can write the description yourself. |
+| `twins()` | Lists each group of records that agree on every attribute. |
+| `size()`, `has(id)`, `ids()`, `attributes(id)` | Read the records. |
+
+The four edits return a `Report`. Its `changes` have the `id`, `before` and `after` of each
+description that's new or different. Its `twins` and `former_twins` are the edited record's.
+
+An id that's taken or unknown fails with an `IdError`. An attribute that `new` wasn't given, or one
+that has two values, fails with an `AttributeError`.
+
+## How descriptions are chosen
+- A newcomer gets no detail that it doesn't need, and does without a less preferred attribute
+  whenever the more preferred ones are enough, even if that takes more of them.
+- An existing description gains the most preferred attribute that differs from the newcomer's.
+- A missing attribute counts as a difference, and reads as `no city`.
+- Twins share one description.
+- Values are compared exactly. If case or Unicode forms shouldn't count, normalize them first.
+
+A description is not an id. One that you kept can become ambiguous, and once its record has changed
+or gone, it can match another. Descriptions also depend on the order of the edits, so the same
+records may get others in a new collection.
+
+## What's proved
+These are proved for ids that are Ints or Texts, and for calls that return.
+- A description matches its own record and that record's twins, and nothing else.
+- Every description has the required attributes.
+- An insertion changes only descriptions that the newcomer also matches. The same goes for an update
+  and the other records' descriptions. A removal changes none.
+- After a tidy, no optional detail can be dropped without making its description ambiguous.
+- An edit's `changes` name exactly the records whose descriptions are new or different, each with
+  its current description.
+- An edit stores the attributes that it's given, and leaves other records' alone. It's refused only
+  for the reasons above, and then changes nothing.
+- `find` returns exactly the records that match, and is ambiguous just when two of them differ.
+- `twins()` groups two records exactly when they agree on every attribute, and an insertion or an
+  update reports exactly the record's twins.
+
+These are only tested, mostly against a plain model in tests/rules.tests:
+- which attributes are chosen, their order, and that a tidy only drops details
+- that an updated record keeps a description that still works
+- a change's `before`, that no record is reported twice, and an update's `former_twins`
+- `size`, `ids` and `attributes`
+- that different descriptions never have the same text
+
+Indexes into lists and lookups of internal ids are checked at run time.
+
+## Speed
+A search only scans the records that share the rarest value that it asks for. These are the average
+times that bench/main.stet gave on one core.
+
+| Records | Insert | Find | Tidy them all |
+|-|-|-|-|
+| 1,000,000 people, about 10 to a name | 6 µs | 2 µs | 2.3 s |
+| 100,000, with 8 attributes of 10 values each | 54 µs | 15 µs | 3.6 s |
+| 50,000, with 20 attributes of 2 values each | 320 µs | 63 µs | 14 s |
+
+Where no value is rare, as in the last two rows, each call's time grows with the collection. An edit
+also takes longer with more twins to report, and with the square of the number of attributes.
