@@ -40,7 +40,7 @@ You choose the ids, which can be Ints, Texts, tuples or other keys. Attributes a
 | `update(id, attributes)` | Replaces all of a record's attributes. It keeps its description if that still works. |
 | `remove(id)` | Removes a record, and changes no description. |
 | `tidy()` | Drops the optional details that are no longer needed. It adds none. |
-| `describe(id)` | Returns a `Description`, whose `details` each have an `attribute` and a `value`. |
+| `describe(id)` | Returns a `Description`, whose `details` each have an `attribute` and a `value`. It can be printed, or sent as JSON. |
 | `find(description)` | Returns `:nothing`, `:one(id)`, `:twins(ids)` or `:ambiguous(ids)`. You can write the description yourself. |
 | `twins()` | Lists each group of records that agree on every attribute. |
 | `size()`, `has(id)`, `ids()`, `attributes(id)` | Read the records. |
@@ -83,7 +83,7 @@ These are only tested, mostly against a plain model in tests/rules.tests:
 - that an updated record keeps a description that still works
 - a change's `before`, that no record is reported twice, and an update's `former_twins`
 - `size`, `ids` and `attributes`
-- that different descriptions never have the same text
+- that different descriptions never have the same text, and that their JSON reads back
 
 Indexes into lists and lookups of internal ids are checked at run time.
 

@@ -1,10 +1,12 @@
 // What's said about a record, and how that reads as text.
 
+import json { Json }
+
 // One thing that's said about a record. A value of none says that the record lacks the attribute.
-pub data Detail { attribute: Text, value: Text? }
+pub data Detail is Json { attribute: Text, value: Text? }
 
 // A description matches each record that all of its details are true of.
-pub data Description { details: List<Detail> }
+pub data Description is Json { details: List<Detail> }
 
 // Reads like `name: Lee, no city`.
 Description is Shown {

@@ -56,3 +56,7 @@ test "different descriptions never read the same" {
     }
   }
 }
+
+test "a description can be sent as JSON and read back" (description: Description) {
+  expect json.decode<Description>(json.encode(description)) == description
+}
