@@ -4,19 +4,21 @@
 import random
 import telltale { Collection, Description, Detail, Report }
 
-const names: List<Text> = ["a", "b", "c", "d", "e"]
-
 // With so few ids and values, records often collide.
 const id_count = 16
 
 type Id = Int where 0 <= it < id_count
-type Value = x | y
-type Column = Int where 0 <= it < 5
-type RequiredCount = Int where 0 <= it <= 5
+type Attribute = a | b | c | d | e
+
+table Value | words: Str {
+  x         | "x"
+  y         | "y"
+  empty     | ""
+}
 
 type Step =
   | put(Id, [Value?; 5])
-  | vary(Id, Id, Column, Value?)  // Puts a near copy of the second record under the first id.
+  | vary(Id, Id, Attribute, Value?)  // Puts a near copy of the second record under the first id.
   | remove(Id)
   | tidy
 
@@ -25,13 +27,19 @@ type Record = Map<Text, Text>
 type World {
   collection: Collection<Int>,
   required: List<Text>,
+  // Every attribute that the collection knows, in the order that descriptions list them.
+  names: List<Text>,
   records: Map<Int, Record> = Map(),
   labels: Map<Int, Description> = Map(),
 }
 
-fn World.new(required_count: RequiredCount) -> World {
-  required = copy names[..required_count]
-  World { collection: Collection<Int>.new(required, names), required }
+fn names_of(attributes: [Attribute]) -> List<Text> { attributes.map(attribute => attribute.name) }
+
+fn World.new(required: [Attribute], preferred: [Attribute]) -> World {
+  var names = List<Text>()
+  for name in names_of(required + preferred) { names.push_unique(name) }
+  collection = Collection<Int>.new(names_of(required), names_of(preferred))
+  World { collection, required: names_of(required), names }
 }
 
 fn matches(description: Description, record: Record) -> Bool {
@@ -49,8 +57,8 @@ fn World.twins_of(self, id: Int) -> List<Int> {
 
 // Tries every set of attributes, in an order that puts off the less preferred ones.
 fn World.best_description(self, record: Record) -> Description {
-  for set in 0..1 << names.size {
-    chosen = names.filter(name => ((set >> (names.find(name) else panic("listed"))) & 1) == 1)
+  for set in 0..1 << @names.size {
+    chosen = @names.filter(name => ((set >> (@names.find(name) else panic("listed"))) & 1) == 1)
     details = chosen.map(attribute => Detail { attribute, value: record.get(attribute) })
     if @required.all(name => chosen.has(name))
         and not @is_ambiguous(Description { details }, record) {
@@ -89,7 +97,7 @@ fn World.put(edit self, id: Int, record: Record) {
       expect @labels[other] == before
     } else if other != id {
       expect matches(before, record)
-      telling = names.filter(name => record.get(name) != @records[other].get(name))[0]
+      telling = @names.filter(name => record.get(name) != @records[other].get(name))[0]
       expect before.details.all(detail => @labels[other].details.has(detail))
       expect @labels[other].details.filter(detail => not before.details.has(detail))
         == [Detail { attribute: telling, value: @records[other].get(telling) }]
@@ -153,7 +161,7 @@ fn World.check(self) {
     expect matches(label, record) and not @is_ambiguous(label, record)
 
     shown = label.details.map(detail => detail.attribute)
-    expect shown == names.filter(name => shown.has(name) or @required.has(name))
+    expect shown == @names.filter(name => shown.has(name) or @required.has(name))
 
     @check_lookup(label)
     @check_lookup(Description { details: label.details.last_items(2) })
@@ -164,11 +172,11 @@ fn World.check(self) {
   expect @collection.twins().map(group => group.sorted()).sorted() == groups.keys().sorted()
 }
 
-fn set(edit record: Record, column: Column, value: Value?) {
-  if value is some(present) {
-    record[names[column]] = present.name
+fn World.set(self, edit record: Record, attribute: Attribute, value: Value?) {
+  if value is some(present) and @names.has(attribute.name) {
+    record[attribute.name] = present.words
   } else {
-    record.swap_remove(names[column])
+    record.swap_remove(attribute.name)
   }
 }
 
@@ -176,12 +184,12 @@ fn World.step(edit self, step: Step) {
   match step {
     :put(id, values) => {
       var record = Map<Text, Text>()
-      for column, value in values { set(edit record, column, value) }
+      for at, value in values { @set(edit record, Attribute.all[at], value) }
       @put(id, record)
     }
-    :vary(id, original, column, value) => {
+    :vary(id, original, attribute, value) => {
       var record = copy @records.get(original) else Map()
-      set(edit record, column, value)
+      @set(edit record, attribute, value)
       @put(id, record)
     }
     :remove(id) => @remove(id)
@@ -191,27 +199,49 @@ fn World.step(edit self, step: Step) {
   @check()
 }
 
-test "the rules hold after any edits" (required_count: RequiredCount, steps: List<Step>) {
-  var world = World.new(required_count)
-  for step in steps { world.step(step) }
+// The two lists may overlap, repeat an attribute or leave one out.
+test "the rules hold after any edits" (
+  required: List<Attribute>,
+  preferred: List<Attribute>,
+  steps: List<Step>,
+) {
+  // A short order of preference makes most records twins, so it's also tried with the rest added.
+  for order in [preferred, preferred + Attribute.all] {
+    var world = World.new(required, order)
+    for step in steps { world.step(step) }
+  }
 }
 
-fn random_value(edit rng: random.Rng) -> Value? { Value.all.get(rng.below(3)) }
+fn random_step(edit rng: random.Rng, values: [Value?]) -> Step {
+  id = rng.below(id_count)
+  match rng.below(10) {
+    0 => :tidy
+    1 | 2 => :remove(id)
+    3..=6 => :vary(id, rng.below(id_count), pick(edit rng, Attribute.all), pick(edit rng, values))
+    else => {
+      var record: [Value?; 5] = [none; 5]
+      for edit value in record { value = pick(edit rng, values) }
+      :put(id, record)
+    }
+  }
+}
+
+fn pick<T: Copy + Owned>(edit rng: random.Rng, choices: [T]) -> T {
+  choices[rng.below(choices.size)]
+}
+
+fn crowd(seed: u64, required: [Attribute], preferred: [Attribute], values: [Value?]) {
+  var rng = random.new(seed), world = World.new(required, preferred)
+  for _ in 0..400 { world.step(random_step(edit rng, values)) }
+}
 
 test "the rules hold through a long run of a crowded collection" {
   set_time_limit(120s)
-  var rng = random.new(each(0..3)), world = World.new(each(0, 1))
-  for _ in 0..400 {
-    id = rng.below(id_count)
-    world.step(match rng.below(10) {
-      0 => :tidy
-      1 | 2 => :remove(id)
-      3..=6 => :vary(id, rng.below(id_count), rng.below(5), random_value(edit rng))
-      else => {
-        var values: [Value?; 5] = [none; 5]
-        for edit value in values { value = random_value(edit rng) }
-        :put(id, values)
-      }
-    })
-  }
+  crowd(each(0, 1, 2), Attribute.all[..each(0, 1)], Attribute.all, [:x, :y, none])
+}
+
+test "the same, with empty values, and required attributes from anywhere in the order" {
+  set_time_limit(120s)
+  required: List<Attribute> = each([:d], [:c, :b])
+  crowd(each(3, 4), required, [:e, :b, :d, :a, :e, :c], [:x, :empty, none])
 }
