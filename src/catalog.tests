@@ -2,6 +2,8 @@
 fn row_of(letters: Str) -> Row { letters.char_list().map(letter => some("{letter}")) }
 
 fn catalog_of(rows: [Str], required_count: Size = 0) -> Catalog {
+  require rows.all(letters => letters.char_count() == 3)
+
   var catalog = Catalog.new(3, required_count)
   for letters in rows { _ = catalog.place(row_of(letters)) }
   catalog

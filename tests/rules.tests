@@ -2,7 +2,7 @@
 // plain records, searched from the start, and the labels of a picker that trusts each report.
 
 import random
-import telltale { Collection, Description, Detail, Report }
+import telltale { AttributeError, Collection, Description, Detail, IdError, Report }
 
 // With so few ids and values, records often collide.
 const id_count = 16
@@ -21,6 +21,10 @@ type Step =
   | vary(Id, Id, Attribute, Value?)  // Puts a near copy of the second record under the first id.
   | remove(Id)
   | tidy
+  // These three may be refused.
+  | insert(Id, List<(Attribute, Value)>)
+  | update(Id, List<(Attribute, Value)>)
+  | find(List<(Attribute, Value?)>)
 
 type Record = Map<Text, Text>
 
@@ -77,17 +81,53 @@ fn World.apply(edit self, report: Report<Int>) {
   }
 }
 
-fn World.put(edit self, id: Int, record: Record) {
-  twins_before = @twins_of(id)
-  labels_before = copy @labels
-  report = if @records.has(id) {
-    @collection.update(id, record.into_list())
-  } else {
-    @collection.insert(id, record.into_list())
+fn World.send(edit self, id: Int, pairs: [(Text, Text)], is_update: Bool) -> Report<Int> {
+  if is_update { @collection.update(id, pairs) } else { @collection.insert(id, pairs) }
+}
+
+// What's wrong with the first detail that's at fault.
+fn World.fault_in(self, details: [Detail]) -> AttributeError? {
+  for at, detail in details {
+    if not @names.has(detail.attribute) { return :unknown(detail.attribute) }
+    if details[..at].any(earlier => earlier.attribute == detail.attribute and earlier != detail) {
+      return :conflicting(detail.attribute)
+    }
   }
 
+  none
+}
+
+fn World.offer(edit self, id: Int, drawn: [(Attribute, Value)], is_update: Bool) {
+  pairs: List<(Text, Text)> = drawn.map(((attribute, value)) => (attribute.name, value.words))
+  before = copy @collection
+  if is_update and not @records.has(id) {
+    expect @send(id, pairs, is_update) fails IdError.unknown
+  } else if not is_update and @records.has(id) {
+    expect @send(id, pairs, is_update) fails IdError.taken
+  } else if @fault_in(pairs.map(((attribute, value)) => Detail { attribute, value }))
+      is some(fault) {
+    _ = @send(id, pairs, is_update) catch AttributeError(error) {
+      expect error == fault and @collection == before
+      return
+    }
+
+    panic("{pairs} should have been refused")
+  } else {
+    @put(id, pairs)
+    return
+  }
+
+  expect @collection == before
+}
+
+fn World.put(edit self, id: Int, pairs: [(Text, Text)]) {
+  twins_before = @twins_of(id)
+  labels_before = copy @labels
+  report = @send(id, pairs, is_update: @records.has(id))
+  record = Map.of_pairs(pairs)
   @records[id] = record
   @apply(report)
+  expect report.changes.find_where(change => change.id == id) is none | some(0)
   twins = @twins_of(id)
   expect report.twins.sorted() == twins
   expect report.former_twins.sorted() == twins_before.filter(other => not twins.has(other))
@@ -125,6 +165,8 @@ fn World.remove(edit self, id: Int) {
 fn World.tidy(edit self) {
   report = @collection.tidy()
   @apply(report)
+  expect report.twins.is_empty() and report.former_twins.is_empty()
+  expect @collection.tidy() == Report {}
   for change in report.changes {
     before = change.before else panic("a tidy adds no records")
     expect change.after.details.all(detail => before.details.has(detail))
@@ -140,6 +182,15 @@ fn World.tidy(edit self) {
 }
 
 fn World.check_lookup(self, description: Description) {
+  if @fault_in(description.details) is some(fault) {
+    _ = @collection.find(description) catch error {
+      expect error == fault
+      return
+    }
+
+    panic("{description} should have been refused")
+  }
+
   ids = @records.keys().filter(id => matches(description, @records[id])).sorted()
   are_alike = ids.all(id => @records[id] == @records[ids[0]])
   match @collection.find(description) {
@@ -152,12 +203,16 @@ fn World.check_lookup(self, description: Description) {
 
 fn World.check(self) {
   expect @collection.size() == @records.size
+  for id in 0..id_count {
+    expect @collection.has(id) == @records.has(id)
+    expect @collection.describe(id) == @labels.get(id)
+  }
+
   expect @collection.ids().sorted() == @records.keys().sorted()
   var groups = Set<List<Int>>()
   for id, record in @records {
     label = @labels[id]
-    expect @collection.describe(id) == label
-    expect @collection.attributes(id).map(pairs => Map.of_pairs(pairs)) == record
+    expect @collection.attributes(id) == @names.filter_map(name => (name, try record.get(name)))
     expect matches(label, record) and not @is_ambiguous(label, record)
 
     shown = label.details.map(detail => detail.attribute)
@@ -185,15 +240,23 @@ fn World.step(edit self, step: Step) {
     :put(id, values) => {
       var record = Map<Text, Text>()
       for at, value in values { @set(edit record, Attribute.all[at], value) }
-      @put(id, record)
+      @put(id, record.into_list())
     }
     :vary(id, original, attribute, value) => {
       var record = copy @records.get(original) else Map()
       @set(edit record, attribute, value)
-      @put(id, record)
+      @put(id, record.into_list())
     }
     :remove(id) => @remove(id)
     :tidy => @tidy()
+    :insert(id, pairs) => @offer(id, pairs, is_update: false)
+    :update(id, pairs) => @offer(id, pairs, is_update: true)
+    :find(pairs) => @check_lookup(Description {
+      details: pairs.map(((attribute, value)) => Detail {
+        attribute: attribute.name,
+        value: value?.words,
+      }),
+    })
   }
 
   @check()
@@ -230,18 +293,36 @@ fn pick<T: Copy + Owned>(edit rng: random.Rng, choices: [T]) -> T {
   choices[rng.below(choices.size)]
 }
 
-fn crowd(seed: u64, required: [Attribute], preferred: [Attribute], values: [Value?]) {
+fn crowd(
+  seed: u64,
+  required: [Attribute],
+  preferred: [Attribute],
+  values: [Value?],
+  step_count: Size = 400,
+) -> World {
   var rng = random.new(seed), world = World.new(required, preferred)
-  for _ in 0..400 { world.step(random_step(edit rng, values)) }
+  for _ in 0..step_count { world.step(random_step(edit rng, values)) }
+  world
 }
 
 test "the rules hold through a long run of a crowded collection" {
   set_time_limit(120s)
-  crowd(each(0, 1, 2), Attribute.all[..each(0, 1)], Attribute.all, [:x, :y, none])
+  _ = crowd(each(0, 1, 2), Attribute.all[..each(0, 1)], Attribute.all, [:x, :y, none])
 }
 
 test "the same, with empty values, and required attributes from anywhere in the order" {
   set_time_limit(120s)
   required: List<Attribute> = each([:d], [:c, :b])
-  crowd(each(3, 4), required, [:e, :b, :d, :a, :e, :c], [:x, :empty, none])
+  _ = crowd(each(3, 4), required, [:e, :b, :d, :a, :e, :c], [:x, :empty, none])
+}
+
+test "the rules hold when a crowded collection is given calls that it may refuse" (
+  id: Id,
+  pairs: List<(Attribute, Value)>,
+  details: List<(Attribute, Value?)>,
+) {
+  var world = crowd(5, [:c], [:a, :d, :b], [:x, :empty, none], step_count: 30)
+  for step in [Step.find(details), :insert(id, pairs), :update(id, pairs.last_items(3))] {
+    world.step(step)
+  }
 }
