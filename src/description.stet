@@ -1,6 +1,7 @@
 // What's said about a record, and how that reads as text.
 
 import json { Json }
+import unicode
 
 // One thing that's said about a record. A value of none says that the record lacks the attribute.
 pub data Detail is Json { attribute: Text, value: Text? }
@@ -26,7 +27,7 @@ Detail is Shown {
 // read the same would tell nothing apart.
 fn spelled(words: Str) -> Text {
   is_plain = not words.is_empty()
-    and words == words.trim()
+    and words == unicode.trim(words)
     and not words.chars.any(char => char is ',' | ':' | '"' or char.is_unsafe_to_print())
   if is_plain { words } else { quoted(words) }
 }

@@ -21,6 +21,13 @@ test "what could be misread is quoted" {
   expect said("a: b", none) == `no "a: b"`
 }
 
+test "a space at either end is quoted, even if it isn't ASCII" {
+  space = each("\u{a0}", "\u{2003}", "\u{3000}")
+  expect said("name", "Lee{space}") == "name: \"Lee{space}\""
+  expect said("{space}name", none) == "no \"{space}name\""
+  expect said("name", "Zoë{space}Lee") == "name: Zoë{space}Lee"
+}
+
 test "text that could disturb a terminal is escaped" (attribute: Text, value: Text) {
   expect not said(attribute, value).chars.any(char => char.is_unsafe_to_print())
   expect said("name", "Lee\u{202e}") == `name: "Lee\u{202e}"`
