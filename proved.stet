@@ -1,5 +1,5 @@
 // A generic function is proved for the types that the package gives it. These calls have the claims
-// proved for ids that are Ints and ids that are Texts. Users can't import this file.
+// proved for ids that are Ints, Texts, or pairs of a Text and an Int. Users can't import this file.
 
 import ./telltale { Collection, Description }
 
@@ -17,6 +17,10 @@ pub fn with_ints(required: [Text], preferred: [Text], calls: [Call<Int>]) {
 }
 
 pub fn with_texts(required: [Text], preferred: [Text], calls: [Call<Text>]) {
+  make(required, preferred, calls)
+}
+
+pub fn with_pairs(required: [Text], preferred: [Text], calls: [Call<(Text, Int)>]) {
   make(required, preferred, calls)
 }
 

@@ -200,3 +200,19 @@ test "an update that's refused changes nothing" {
   expect lees.update(1, [("salary", "9")]) fails AttributeError.unknown("salary")
   expect lees == three_lees()
 }
+
+test "ids can be tuples, which differ if any part does" {
+  var printers = Collection<(Text, Int)>.new(["model"], ["tray"])
+  _ = printers.insert(("Oslo", 1), [("model", "LX"), ("tray", "A4")])
+  expect printers.insert(("Oslo", 1), []) fails IdError.taken
+  expect printers.insert(("Oslo", 2), [("model", "LX"), ("tray", "A4")]).twins == [("Oslo", 1)]
+  report = printers.insert(("Lima", 1), [("model", "LX"), ("tray", "A3")])
+  expect report.changes.map(change => change.id) == [("Lima", 1), ("Oslo", 1), ("Oslo", 2)]
+  expect printers.twins() == [[("Oslo", 1), ("Oslo", 2)]]
+  expect printers.update(("Oslo", 2), [("model", "MX")]).former_twins == [("Oslo", 1)]
+  expect printers.find(try printers.describe(("Oslo", 2))) == :one(("Oslo", 2))
+
+  _ = printers.remove(("Oslo", 1))
+  expect printers.tidy().changes.map(change => (change.id, "{change.after}"))
+    == [(("Lima", 1), "model: LX")]
+}
