@@ -120,7 +120,9 @@ pub fn Collection.find(self, description: Description) -> Found<Id> fails Attrib
     }
   }
 
-  claim if succeeds and result is :twins(ids) { ids.size > 1 and ids[0] != ids[1] }
+  claim if succeeds and result is :twins(ids) | :ambiguous(ids) {
+    ids.size > 1 and has_no_repeats(ids)
+  }
 
   (row, mask) = @schema.parse(description)
   entries = @catalog.rows.matching(row, mask)
@@ -130,6 +132,7 @@ pub fn Collection.find(self, description: Description) -> Found<Id> fails Attrib
     ids.has(id) == (@records.entry_of.get(id) is some(entry) and entries.has(entry))
   }
 
+  proof @records.counts_follow_entries(entries)
   proof @twins_share_an_entry()
   if entries.size > 1 {
     spec first = @records.members[entries[0]][0]
@@ -154,6 +157,15 @@ pub fn Collection.twins(self) -> List<List<Id>> {
   claim every a: Id {
     every b: Id {
       a == b or @are_alike(a, b) == result.any(group => group.has(a) and group.has(b))
+    }
+  }
+
+  claim every group in result { group.size > 1 and has_no_repeats(group) }
+
+  // No record is in two groups, so no group is repeated.
+  claim every at, group in result {
+    every earlier in result[..at] {
+      every id in group { not earlier.has(id) }
     }
   }
 
@@ -400,6 +412,10 @@ pub spec fn Collection.is_ambiguous_without(
       detail == dropped or @value(other, detail.attribute) == detail.value
     }
   }
+}
+
+pub spec fn has_no_repeats<Id: Exact>(ids: [Id]) -> Bool {
+  every id in ids { ids.count_of(id) == 1 }
 }
 
 pub spec fn Report.has_change<Id: Key + Copy + Owned>(self, id: Id) -> Bool {

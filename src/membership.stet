@@ -61,3 +61,13 @@ pub fn Membership.leave(edit self, id: Id) -> List<Id> {
   if remaining.is_empty() { @members.swap_remove(entry) } else { @members[entry] = remaining }
   remaining
 }
+
+// Listing the members of some entries names each record as often as its entry.
+pub proof fn Membership.counts_follow_entries(self, entries: [EntryId]) {
+  require every entry in entries { @members.has(entry) }
+
+  spec ids = entries.flat_map(entry => @members[entry])
+  claim every id: Id {
+    ids.count_of(id) == if @entry_of.get(id) is some(entry) { entries.count_of(entry) } else { 0 }
+  }
+}
