@@ -199,12 +199,18 @@ pub fn Collection.insert(edit self, id: Id, attributes: [(Text, Text)]) -> Repor
   }
 
   claim if succeeds {
-    every change in result.changes { @describe(change.id) == change.after }
+    every change in result.changes {
+      change.before == (old self).describe(change.id) and change.after == @describe(change.id)
+    }
   }
+
+  claim if succeeds { result.has_no_repeats() and result.puts_first(id) }
 
   claim if succeeds {
     every other: Id { result.twins.has(other) == @are_twins(id, other) }
   }
+
+  claim if succeeds { result.former_twins.is_empty() }
 
   if @has(id) { fail IdError.taken }
   placement = @catalog.place(@schema.row(attributes))
@@ -241,11 +247,22 @@ pub fn Collection.update(edit self, id: Id, attributes: [(Text, Text)]) -> Repor
   }
 
   claim if succeeds {
-    every change in result.changes { @describe(change.id) == change.after }
+    every change in result.changes {
+      change.before == (old self).describe(change.id) and change.after == @describe(change.id)
+    }
   }
+
+  claim if succeeds { result.has_no_repeats() and result.puts_first(id) }
 
   claim if succeeds {
     every other: Id { result.twins.has(other) == @are_twins(id, other) }
+  }
+
+  claim if succeeds {
+    every other: Id {
+      result.former_twins.has(other)
+        == ((old self).are_twins(id, other) and not @are_twins(id, other))
+    }
   }
 
   proof @twins_share_an_entry()
@@ -282,7 +299,10 @@ pub fn Collection.remove(edit self, id: Id) -> Report<Id> fails IdError {
     other == id or @describe(other) == (old self).describe(other)
   }
 
-  claim if succeeds { result.changes.is_empty() }
+  claim if succeeds {
+    result.changes.is_empty() and result.twins.is_empty() and result.has_no_repeats()
+  }
+
   claim if succeeds {
     every other: Id {
       result.former_twins.has(other) == (old self).are_twins(id, other)
@@ -313,7 +333,11 @@ pub fn Collection.tidy(edit self) -> Report<Id> {
     result.has_change(id) == (@describe(id) != (old self).describe(id))
   }
 
-  claim every change in result.changes { @describe(change.id) == change.after }
+  claim every change in result.changes {
+    change.before == (old self).describe(change.id) and change.after == @describe(change.id)
+  }
+
+  claim result.has_no_repeats() and result.twins.is_empty() and result.former_twins.is_empty()
 
   revisions = @catalog.tidy()
   proof descriptions_follow_masks(old self, self)
@@ -326,6 +350,7 @@ fn Collection.withdraw(edit self, id: Id) -> List<Id> {
   claim not @has(id) and @keeps_others(old self, id)
   claim every other: Id { other == id or @mask_of(other) == (old self).mask_of(other) }
   claim every other: Id { result.has(other) == (old self).are_twins(id, other) }
+  claim has_no_repeats(result)
 
   proof @twins_share_an_entry()
   entry = @records.entry_of[id]
@@ -338,7 +363,21 @@ fn Collection.entry_description(self, entry: EntryId) -> Description {
   @schema.describe(@catalog.row(entry), @catalog.mask(entry))
 }
 
+fn Collection.former_description(self, revision: Revision) -> Description {
+  @schema.describe(@catalog.row(revision.id), revision.before)
+}
+
 fn Collection.changes(self, revisions: [Revision]) -> List<Change<Id>> {
+  proved require revisions.all_distinct(revision => revision.id)
+  claim result.all_distinct(change => change.id)
+  claim every change in result {
+    every revision in revisions {
+      if @records.entry_of.get(change.id) == revision.id {
+        change.before == @former_description(revision)
+      }
+    }
+  }
+
   claim every id: Id {
     result.any(change => change.id == id) == @is_revised(id, revisions)
   }
@@ -347,21 +386,43 @@ fn Collection.changes(self, revisions: [Revision]) -> List<Change<Id>> {
 
   var changes = List<Change<Id>>()
   for at, revision in revisions {
+    invariant changes.all_distinct(change => change.id)
+    invariant every change in changes {
+      every each in revisions {
+        if @records.entry_of.get(change.id) == each.id {
+          change.before == @former_description(each)
+        }
+      }
+    }
+
     invariant every change in changes { @describe(change.id) == change.after }
     invariant every id: Id {
       changes.any(change => change.id == id) == @is_revised(id, revisions[..at])
     }
 
-    before = @schema.describe(@catalog.row(revision.id), revision.before)
+    before = @former_description(revision)
     after = @entry_description(revision.id)
     members = @records.members[revision.id]
+    proof no_repeats_are_distinct(members)
     for done, id in members {
+      invariant changes.all_distinct(change => change.id)
+      invariant every change in changes {
+        every each in revisions {
+          if @records.entry_of.get(change.id) == each.id {
+            change.before == @former_description(each)
+          }
+        }
+      }
+
       invariant every change in changes { @describe(change.id) == change.after }
       invariant every each: Id {
         changes.any(change => change.id == each)
           == (@is_revised(each, revisions[..at]) or members[..done].has(each))
       }
 
+      prove not members[..done].has(id)
+      prove not @is_revised(id, revisions[..at])
+      prove not changes.any(change => change.id == id)
       changes.push(Change { id, before, after })
     }
   }
@@ -420,6 +481,17 @@ pub spec fn has_no_repeats<Id: Exact>(ids: [Id]) -> Bool {
 
 pub spec fn Report.has_change<Id: Key + Copy + Owned>(self, id: Id) -> Bool {
   @changes.any(change => change.id == id)
+}
+
+pub spec fn Report.has_no_repeats<Id: Key + Copy + Owned>(self) -> Bool {
+  @changes.all_distinct(change => change.id)
+    and has_no_repeats(@twins)
+    and has_no_repeats(@former_twins)
+}
+
+// If the record has a change, it comes before the others.
+pub spec fn Report.puts_first<Id: Key + Copy + Owned>(self, id: Id) -> Bool {
+  every at, change in @changes { at == 0 or change.id != id }
 }
 
 pub spec fn Found.has<Id: Key + Copy + Owned>(self, id: Id) -> Bool {

@@ -103,6 +103,17 @@ proof fn Collection.needs_detail(self, id: Id, description: Description, detail:
   }
 }
 
+proof fn no_repeats_are_distinct<Id: Exact>(ids: [Id]) {
+  require has_no_repeats(ids)
+  claim ids.all_distinct(id => id)
+
+  prove every j in 0..ids.size {
+    every i in 0..j { ids[i] != ids[j] }
+  } by {
+    if ids[i] == ids[j] { count_of_repeated(ids, i, j) }
+  }
+}
+
 spec fn Collection.is_revised(self, id: Id, revisions: [Revision]) -> Bool {
   @records.entry_of.get(id) is some(entry) and revisions.any(revision => revision.id == entry)
 }

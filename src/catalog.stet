@@ -29,6 +29,12 @@ pub type Catalog {
   claim every id, wording in @wordings {
     @rows.by_id.get(id) is some(row) and is_filed(@by_anchor, id, row, wording)
   }
+  // Nothing else is in the index, so a search meets no entry twice, and none that has gone.
+  claim every fact: Fact {
+    every id: EntryId {
+      if @by_anchor.filed(fact, id) is not none { @wordings.get(id)?.anchor == fact }
+    }
+  }
 
 pub fn Catalog.new(width: Size, required_count: Size) -> Catalog {
   claim result.wordings.is_empty()
@@ -74,6 +80,9 @@ pub fn Catalog.place(edit self, take row: Row, wanted: Mask? = none) -> Placemen
     }
 
     invariant revisions.map(revision => revision.id) == clashes[..at]
+    invariant every revision in revisions {
+      (old @wordings).get(revision.id)?.mask == revision.before
+    }
 
     revisions.push(@tell_apart(id, row))
   }
@@ -117,6 +126,7 @@ pub fn Catalog.tidy(edit self) -> List<Revision> {
 // The entries whose descriptions are true of the row, from the oldest.
 fn Catalog.describing(self, row: Row) -> List<EntryId> {
   claim every id: EntryId { result.has(id) == @describes(id, row) }
+  claim result.all_distinct(id => id)
 
   facts = all_facts(row)
   held = sketch_of(facts)
@@ -135,6 +145,8 @@ fn Catalog.describing(self, row: Row) -> List<EntryId> {
   }
 
   for at, fact in facts {
+    invariant found.all_distinct(id => id)
+    invariant every each in found { facts[..at].has(@wordings[each].anchor) }
     invariant every each in found { @describes(each, row) }
     invariant every each, wording in @wordings {
       if @describes(each, row) and facts[..at].has(wording.anchor) { found.has(each) }
@@ -142,6 +154,12 @@ fn Catalog.describing(self, row: Row) -> List<EntryId> {
 
     candidates = @by_anchor.shelf(fact) else continue
     for id, stated in candidates {
+      invariant found.all_distinct(each => each)
+      invariant every each in found {
+        facts[..at].has(@wordings[each].anchor)
+          or (@wordings[each].anchor == fact and not _rest.has(each))
+      }
+
       invariant every each in found { @describes(each, row) }
       invariant every each, wording in @wordings {
         if @describes(each, row)
@@ -160,7 +178,7 @@ fn Catalog.describing(self, row: Row) -> List<EntryId> {
 
 // One more column is always enough, since the newcomer is the only other row that matches.
 fn Catalog.tell_apart(edit self, id: EntryId, newcomer: Row) -> Revision {
-  claim result.id == id and not @describes(id, newcomer)
+  claim result.id == id and result.before == (old self).mask(id) and not @describes(id, newcomer)
   claim only_rewords(id, old self, self)
 
   var mask = copy @mask(id)
@@ -193,7 +211,7 @@ fn Catalog.add(edit self, take row: Row, wanted: Mask?) -> EntryId {
 
 fn Catalog.revise(edit self, id: EntryId, take mask: Mask) -> Revision {
   proved require is_legal(mask, @width, @required_count) and @rows.singles_out(id, mask)
-  claim result.id == id and @mask(id) == old mask
+  claim result.id == id and result.before == (old self).mask(id) and @mask(id) == old mask
   claim only_rewords(id, old self, self)
 
   @by_anchor.remove(@wordings[id].anchor, id)
@@ -223,16 +241,18 @@ pub spec fn Catalog.describes(self, id: EntryId, row: Row) -> Bool {
     and agrees(own, row, wording.mask)
 }
 
-// The revisions name the entries whose masks have changed, and no others.
+// The revisions name the entries whose masks have changed, once each, with the masks that they had.
 pub spec fn lists_the_changes(
   revisions: [Revision],
   before: Map<EntryId, Wording>,
   after: Map<EntryId, Wording>,
 ) -> Bool {
-  every id: EntryId {
-    revisions.any(revision => revision.id == id)
-      == (before.get(id) is some(was) and after.get(id) is some(now) and now.mask != was.mask)
-  }
+  revisions.all_distinct(revision => revision.id)
+    and (every revision in revisions { before.get(revision.id)?.mask == revision.before })
+    and every id: EntryId {
+      revisions.any(revision => revision.id == id)
+        == (before.get(id) is some(was) and after.get(id) is some(now) and now.mask != was.mask)
+    }
 }
 
 spec fn is_filed(by_anchor: Index, id: EntryId, row: Row, wording: Wording) -> Bool {

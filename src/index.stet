@@ -12,6 +12,7 @@ pub type Fact = exists | has(Size, Text?)
 // The facts that are true of a row.
 pub fn all_facts(row: Row) -> List<Fact> {
   claim every fact: Fact { result.has(fact) == is_true_of(fact, row) }
+  claim result.all_distinct(fact => fact)
 
   stated_facts(row, List.filled(row.size, true))
 }
@@ -19,6 +20,7 @@ pub fn all_facts(row: Row) -> List<Fact> {
 // The facts that are stated by the description that a mask makes of a row.
 pub fn stated_facts(row: Row, mask: Mask) -> List<Fact> {
   claim every fact: Fact { result.has(fact) == is_stated(fact, row, mask) }
+  claim result.all_distinct(fact => fact)
 
   var facts: List<Fact> = [:exists]
   for column, is_shown in mask {
@@ -61,7 +63,13 @@ pub type Index { shelves: Map<Fact, Map<EntryId, Sketch>> = Map() }
 
 pub Index is Equal
 
-pub fn Index.new() -> Index { Index {} }
+pub fn Index.new() -> Index {
+  claim every fact: Fact {
+    every id: EntryId { result.filed(fact, id) is none }
+  }
+
+  Index {}
+}
 
 pub fn Index.add(edit self, fact: Fact, id: EntryId, sketch: Sketch) {
   claim @filed(fact, id) == sketch
@@ -71,6 +79,7 @@ pub fn Index.add(edit self, fact: Fact, id: EntryId, sketch: Sketch) {
 }
 
 pub fn Index.remove(edit self, fact: Fact, id: EntryId) {
+  claim @filed(fact, id) is none
   claim differ_only_at(self, old self, fact, id)
 
   @shelves[fact].swap_remove(id)

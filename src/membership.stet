@@ -31,6 +31,7 @@ pub fn Membership.join(edit self, id: Id, entry: EntryId) -> List<Id> {
   }
 
   claim every other: Id { result.has(other) == ((old @entry_of).get(other) == entry) }
+  claim every twin in result { result.count_of(twin) == 1 }
 
   edit members = @members.get_or_insert(entry, [])
   twins = copy members
@@ -54,6 +55,7 @@ pub fn Membership.leave(edit self, id: Id) -> List<Id> {
   }
 
   claim every other: Id { result.has(other) == (@entry_of.get(other) == left) }
+  claim every twin in result { result.count_of(twin) == 1 }
 
   entry = @entry_of[id]
   @entry_of.swap_remove(id)
