@@ -319,12 +319,14 @@ pub fn Collection.tidy(edit self) -> Report<Id> {
   claim identical(@schema, old @schema)
   claim every id: Id { @row_of(id) == (old self).row_of(id) }
 
-  // Without any one of its optional details, a description would match more than its twins.
   claim every id: Id {
-    if @describe(id) is some(description) {
-      every detail in description.details {
-        @is_required(detail.attribute) or @is_ambiguous_without(description, detail, id)
-      }
+    if @describe(id) is some(description) { @is_brief(description, id) }
+  }
+
+  // It only drops details, and leaves a brief description alone, so a second tidy does nothing.
+  claim every id: Id {
+    if (old self).describe(id) is some(before) and @describe(id) is some(after) {
+      says_no_more(after, before) and (after == before or not (old self).is_brief(before, id))
     }
   }
 
@@ -341,7 +343,7 @@ pub fn Collection.tidy(edit self) -> Report<Id> {
 
   revisions = @catalog.tidy()
   proof descriptions_follow_masks(old self, self)
-  proof @needs_every_detail()
+  proof tidying_only_drops(old self, self)
   Report { changes: @changes(revisions) }
 }
 
@@ -461,6 +463,14 @@ pub spec fn Collection.keeps_others(self, before: Collection<Id>, id: Id) -> Boo
     and every other: Id { other == id or @row_of(other) == before.row_of(other) }
 }
 
+// Without any one of its optional details, the description would match more than the record's
+// twins.
+pub spec fn Collection.is_brief(self, description: Description, id: Id) -> Bool {
+  every detail in description.details {
+    @is_required(detail.attribute) or @is_ambiguous_without(description, detail, id)
+  }
+}
+
 // All the other details are true of some record that could be told from this one.
 pub spec fn Collection.is_ambiguous_without(
   self,
@@ -473,6 +483,10 @@ pub spec fn Collection.is_ambiguous_without(
       detail == dropped or @value(other, detail.attribute) == detail.value
     }
   }
+}
+
+pub spec fn says_no_more(part: Description, whole: Description) -> Bool {
+  every detail in part.details { whole.details.has(detail) }
 }
 
 pub spec fn has_no_repeats<Id: Exact>(ids: [Id]) -> Bool {

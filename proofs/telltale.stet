@@ -50,24 +50,78 @@ proof fn descriptions_follow_masks<Id: Key + Copy + Owned>(
   }
 }
 
-proof fn Collection.needs_every_detail(self) {
-  require every entry, wording in @catalog.wordings {
-    @catalog.rows.needs_all(entry, wording.mask, @catalog.required_count)
+proof fn tidying_only_drops<Id: Key + Copy + Owned>(before: Collection<Id>, after: Collection<Id>) {
+  require identical(before.schema, after.schema), identical(before.records, after.records)
+  require identical(before.catalog.rows, after.catalog.rows)
+  require every entry, was in before.catalog.wordings { after.catalog.is_tidied(entry, was.mask) }
+  require every entry, wording in after.catalog.wordings {
+    after.catalog.rows.needs_all(entry, wording.mask, after.catalog.required_count)
   }
 
   claim every id: Id {
-    if @describe(id) is some(description) {
-      every detail in description.details {
-        @is_required(detail.attribute) or @is_ambiguous_without(description, detail, id)
-      }
+    if after.describe(id) is some(description) { after.is_brief(description, id) }
+  } by {
+    if after.describe(id) is some(description) { after.brevity_follows_the_mask(id, description) }
+  }
+
+  claim every id: Id {
+    if before.describe(id) is some(was) and after.describe(id) is some(now) {
+      says_no_more(now, was)
+        and (after.mask_of(id) == before.mask_of(id) or not before.is_brief(was, id))
     }
   } by {
-    if @describe(id) is some(description) {
-      prove every detail in description.details {
-        @is_required(detail.attribute) or @is_ambiguous_without(description, detail, id)
-      } by {
-        if not @is_required(detail.attribute) { @needs_detail(id, description, detail) }
+    if before.describe(id) is some(was) { before.brevity_follows_the_mask(id, was) }
+  }
+}
+
+proof fn Collection.brevity_follows_the_mask(self, id: Id, description: Description) {
+  require @is_described_by(id, description)
+
+  spec entry = @records.entry_of[id]
+  spec mask = @catalog.wordings[entry].mask
+  claim @is_brief(description, id) == @catalog.rows.needs_all(entry, mask, @catalog.required_count)
+
+  if @catalog.rows.needs_all(entry, mask, @catalog.required_count) {
+    prove every detail in description.details {
+      @is_required(detail.attribute) or @is_ambiguous_without(description, detail, id)
+    } by {
+      if not @is_required(detail.attribute) { @needs_detail(id, description, detail) }
+    }
+  }
+
+  if @is_brief(description, id) {
+    prove every column in @catalog.required_count..mask.size {
+      if mask[column] {
+        not @catalog.rows.singles_out(entry, mask.with_item_at(column, false))
       }
+    } by {
+      @needs_column(id, description, column)
+    }
+  }
+}
+
+proof fn Collection.needs_column(self, id: Id, description: Description, column: Int) {
+  require @is_described_by(id, description), @is_brief(description, id)
+
+  spec entry = @records.entry_of[id]
+  spec mask = @catalog.wordings[entry].mask
+
+  require @catalog.required_count <= column < mask.size, mask[column]
+
+  claim not @catalog.rows.singles_out(entry, mask.with_item_at(column, false))
+
+  row = @catalog.rows.by_id[entry]
+  shorter = mask.with_item_at(column, false)
+  detail = Detail { attribute: @schema.name_of(column), value: row[column] }
+  @twins_share_an_entry()
+  prove @is_ambiguous_without(description, detail, id)
+  prove every other: Id {
+    if @row_of(other) is some(other_row)
+        and not @are_alike(id, other)
+        and (every each in description.details {
+          each == detail or @value(other, each.attribute) == each.value
+        }) {
+      agrees(row, other_row, shorter)
     }
   }
 }

@@ -4,7 +4,7 @@
 import ./index {
   EntryId, Fact, Index, all_facts, is_stated, is_within, may_include, sketch_of, stated_facts,
 }
-import ./row { Mask, Row, agree, agrees, first_difference }
+import ./row { Mask, Row, agree, agrees, first_difference, is_part_of }
 import ./row_set { RowSet }
 
 // The anchor is a fact that the description states, and was its rarest when the mask was set. A
@@ -107,12 +107,14 @@ pub fn Catalog.remove(edit self, id: EntryId) {
 pub fn Catalog.tidy(edit self) -> List<Revision> {
   claim identical(@rows, old @rows)
   claim every id, wording in @wordings { @rows.needs_all(id, wording.mask, @required_count) }
+  claim every id, was in old @wordings { @is_tidied(id, was.mask) }
   claim lists_the_changes(result, old @wordings, @wordings)
 
   var revisions = List<Revision>()
   ids = @wordings.keys()
   for at, id in ids {
     invariant every done in ids[..at] { @rows.needs_all(done, @mask(done), @required_count) }
+    invariant every done in ids[..at] { @is_tidied(done, (old @wordings)[done].mask) }
     invariant every each in ids[at..] { @wordings.get(each) == (old @wordings).get(each) }
     invariant lists_the_changes(revisions, old @wordings, @wordings)
 
@@ -239,6 +241,13 @@ pub spec fn Catalog.describes(self, id: EntryId, row: Row) -> Bool {
   @rows.by_id.get(id) is some(own)
     and @wordings.get(id) is some(wording)
     and agrees(own, row, wording.mask)
+}
+
+// The entry's mask is part of the one that it had, and is all of it if all of it was needed.
+pub spec fn Catalog.is_tidied(self, id: EntryId, before: Mask) -> Bool {
+  @wordings.get(id) is some(wording)
+    and is_part_of(wording.mask, before)
+    and (wording.mask == before or not @rows.needs_all(id, before, @required_count))
 }
 
 // The revisions name the entries whose masks have changed, once each, with the masks that they had.

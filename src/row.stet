@@ -38,3 +38,8 @@ pub spec fn agrees(a: Row, b: Row, mask: Mask) -> Bool {
     }
   }
 }
+
+// The first mask shows nothing that the second doesn't.
+pub spec fn is_part_of(part: Mask, whole: Mask) -> Bool {
+  part.size == whole.size and every column, is_shown in part { whole[column] or not is_shown }
+}

@@ -111,6 +111,7 @@ pub fn RowSet.shortened(self, id: EntryId, take mask: Mask, required_count: Size
     @singles_out(id, result) and @needs_all(id, result, required_count)
   }
 
+  claim if @needs_all(id, old mask, required_count) { result == old mask }
   claim result.size == (old mask).size
   claim every column in 0..result.size {
     if result[column] {

@@ -110,6 +110,10 @@ pub spec fn Schema.value(self, row: Row, name: Str) -> Text? {
   if column < row.size { row[column] } else { none }
 }
 
+pub spec fn Schema.name_of(self, column: Int) -> Text {
+  if 0 <= column < @names.size { @names.key_at(column) } else { "" }
+}
+
 // Every attribute is known, and none has two values.
 pub spec fn Schema.accepts(self, attributes: [(Text, Text)]) -> Bool {
   every a in attributes {
