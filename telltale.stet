@@ -66,6 +66,7 @@ pub fn Collection.new(required: [Text] = [], preferred: [Text] = []) -> Collecti
   }
 
   claim every name: Text { result.is_required(name) == required.has(name) }
+  claim result.schema.follows(required + preferred)
 
   schema = Schema.new(required, preferred)
   catalog = Catalog.new(schema.width(), schema.required_count)
@@ -98,6 +99,9 @@ pub fn Collection.describe(self, id: Id) -> Description? {
       if @is_required(name) { description.details.any(detail => detail.attribute == name) }
     }
   }
+
+  // Its details go from the most preferred attribute to the least, so none appears twice.
+  claim if result is some(description) { @schema.are_in_order(description.details) }
 
   description = @entry_description(try @records.entry_of.get(id))
   proof @singles_out(id, description)
@@ -440,6 +444,9 @@ pub spec fn Collection.value(self, id: Id, name: Str) -> Text? {
 }
 
 pub spec fn Collection.is_required(self, name: Str) -> Bool { @schema.is_required(name) }
+
+// The required attributes count as the most preferred.
+pub spec fn Collection.prefers(self, a: Str, b: Str) -> Bool { @schema.prefers(a, b) }
 
 pub spec fn Collection.matches(self, description: Description, id: Id) -> Bool {
   @has(id) and every detail in description.details { @value(id, detail.attribute) == detail.value }

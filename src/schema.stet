@@ -25,9 +25,21 @@ pub fn Schema.new(required: [Text], preferred: [Text]) -> Schema {
     result.knows(name) == (required.has(name) or preferred.has(name))
   }
 
+  claim result.follows(required + preferred)
+
   var names = Set.of(required)
   required_count = names.size
-  names.extend(preferred)
+  for at, name in preferred {
+    invariant every each: Text { names.has(each) == (required + preferred[..at]).has(each) }
+    invariant every each: Text {
+      (names.position(each) is some(column) and column < required_count) == required.has(each)
+    }
+
+    invariant is_in_order_of(names, required + preferred[..at])
+
+    names.add(name)
+  }
+
   Schema { names, required_count }
 }
 
@@ -66,7 +78,7 @@ fn Schema.column(self, name: Str) -> Size fails AttributeError {
 }
 
 pub fn Schema.describe(self, row: Row, mask: Mask) -> Description {
-  claim @states(result.details, row, mask)
+  claim @states(result.details, row, mask) and @are_in_order(result.details)
 
   var details = List<Detail>()
   for column, is_shown in mask {
@@ -103,6 +115,29 @@ pub spec fn Schema.column_of(self, name: Str) -> Int? { @names.position(name) }
 
 pub spec fn Schema.is_required(self, name: Str) -> Bool {
   @names.position(name) is some(column) and column < @required_count
+}
+
+pub spec fn Schema.prefers(self, a: Str, b: Str) -> Bool {
+  @names.position(a) is some(first) and @names.position(b) is some(second) and first < second
+}
+
+// Of two attributes, the one that the list names first is preferred.
+pub spec fn Schema.follows(self, order: [Text]) -> Bool { is_in_order_of(@names, order) }
+
+spec fn is_in_order_of(names: Set<Text>, order: [Text]) -> Bool {
+  every at, a in order {
+    every b in order {
+      if not order[..=at].has(b) {
+        names.position(a) is some(first) and names.position(b) is some(second) and first < second
+      }
+    }
+  }
+}
+
+pub spec fn Schema.are_in_order(self, details: [Detail]) -> Bool {
+  every at, later in details {
+    every earlier in details[..at] { @prefers(earlier.attribute, later.attribute) }
+  }
 }
 
 pub spec fn Schema.value(self, row: Row, name: Str) -> Text? {
