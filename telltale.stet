@@ -9,7 +9,7 @@ import ./src/catalog { Catalog, Revision }
 import ./src/description
 import ./src/index { EntryId }
 import ./src/membership { Membership }
-import ./src/row { Mask, Row, agree, agrees }
+import ./src/row { Mask, Row, agree, agrees, is_extended }
 import ./src/schema { Schema }
 
 pub type Description = description.Description
@@ -195,6 +195,15 @@ pub fn Collection.insert(edit self, id: Id, attributes: [(Text, Text)]) -> Repor
     }
   }
 
+  // It then gains one detail, and loses none.
+  claim every other: Id {
+    if other != id
+        and (old self).describe(other) is some(before)
+        and @describe(other) is some(after) {
+      after == before or @gains_one_detail(before, after, other, id)
+    }
+  }
+
   // The report has each description that's different, and no others.
   claim if succeeds {
     every other: Id {
@@ -222,6 +231,7 @@ pub fn Collection.insert(edit self, id: Id, attributes: [(Text, Text)]) -> Repor
   newcomer = Change { id, before: none, after: @entry_description(placement.id) }
   proof @twins_share_an_entry()
   proof descriptions_follow_masks(old self, self)
+  proof others_gain_one_detail(old self, self, id)
   Report { changes: [newcomer] + @changes(placement.revisions), twins }
 }
 
@@ -240,6 +250,15 @@ pub fn Collection.update(edit self, id: Id, attributes: [(Text, Text)]) -> Repor
   claim every other: Id {
     if other != id and (old self).describe(other) is some(before) and @describe(other) != before {
       @matches(before, id) and not @are_alike(id, other)
+    }
+  }
+
+  // It then gains one detail, and loses none.
+  claim every other: Id {
+    if other != id
+        and (old self).describe(other) is some(before)
+        and @describe(other) is some(after) {
+      after == before or @gains_one_detail(before, after, other, id)
     }
   }
 
@@ -286,6 +305,7 @@ pub fn Collection.update(edit self, id: Id, attributes: [(Text, Text)]) -> Repor
   own: List<Change<Id>> = if after == before { [] } else { [Change { id, before, after }] }
   proof @twins_share_an_entry()
   proof descriptions_follow_masks(old self, self)
+  proof others_gain_one_detail(old self, self, id)
   Report { changes: own + @changes(placement.revisions), twins, former_twins }
 }
 
@@ -489,6 +509,28 @@ pub spec fn Collection.is_ambiguous_without(
     @has(other) and not @are_alike(id, other) and every detail in description.details {
       detail == dropped or @value(other, detail.attribute) == detail.value
     }
+  }
+}
+
+// The only new detail is the most preferred one that tells the record from the rival.
+pub spec fn Collection.gains_one_detail(
+  self,
+  before: Description,
+  after: Description,
+  id: Id,
+  rival: Id,
+) -> Bool {
+  says_no_more(before, after) and any added in after.details {
+    (every detail in after.details { before.details.has(detail) == (detail != added) })
+      and @value(id, added.attribute) != @value(rival, added.attribute)
+      and @agree_before(added.attribute, id, rival)
+  }
+}
+
+// The two agree on every attribute that's preferred to this one.
+pub spec fn Collection.agree_before(self, attribute: Str, a: Id, b: Id) -> Bool {
+  every name: Text {
+    if @prefers(name, attribute) { @value(a, name) == @value(b, name) }
   }
 }
 

@@ -50,6 +50,64 @@ proof fn descriptions_follow_masks<Id: Key + Copy + Owned>(
   }
 }
 
+proof fn others_gain_one_detail<Id: Key + Copy + Owned>(
+  before: Collection<Id>,
+  after: Collection<Id>,
+  id: Id,
+) {
+  require after.keeps_others(before, id)
+  require every other: Id {
+    if other != id and before.mask_of(other) is some(was) {
+      after.mask_of(other) == was or after.has_extended(other, was, id)
+    }
+  }
+
+  claim every other: Id {
+    if other != id and before.describe(other) is some(was) and after.describe(other) is some(now) {
+      after.mask_of(other) == before.mask_of(other) or after.gains_one_detail(was, now, other, id)
+    }
+  } by {
+    if other != id
+        and before.describe(other) is some(was)
+        and after.describe(other) is some(now)
+        and before.mask_of(other) is some(mask)
+        and after.mask_of(other) != mask {
+      after.one_column_is_one_detail(was, now, mask, other, id)
+    }
+  }
+}
+
+proof fn Collection.one_column_is_one_detail(
+  self,
+  before: Description,
+  after: Description,
+  was: Mask,
+  id: Id,
+  rival: Id,
+) {
+  require @is_described_by(id, after), @has_extended(id, was, rival), @mask_of(id) != was
+  require @row_of(id) is some(own) and @schema.states(before.details, own, was)
+  claim @gains_one_detail(before, after, id, rival)
+
+  row = @row_of(id) else return
+  other = @row_of(rival) else return
+  mask = @mask_of(id) else return
+  prove every column in 0..was.size {
+    if row[column] != other[column]
+        and (every earlier in 0..column { row[earlier] == other[earlier] })
+        and mask == was.with_item_at(column, true) {
+      @gains_one_detail(before, after, id, rival)
+    }
+  } by {
+    added = Detail { attribute: @schema.name_of(column), value: row[column] }
+    prove after.details.has(added) and not was[column]
+    prove says_no_more(before, after)
+    prove every detail in after.details { before.details.has(detail) == (detail != added) }
+    prove @value(id, added.attribute) != @value(rival, added.attribute)
+    prove @agree_before(added.attribute, id, rival)
+  }
+}
+
 proof fn tidying_only_drops<Id: Key + Copy + Owned>(before: Collection<Id>, after: Collection<Id>) {
   require identical(before.schema, after.schema), identical(before.records, after.records)
   require identical(before.catalog.rows, after.catalog.rows)
@@ -170,6 +228,13 @@ proof fn no_repeats_are_distinct<Id: Exact>(ids: [Id]) {
 
 spec fn Collection.is_revised(self, id: Id, revisions: [Revision]) -> Bool {
   @records.entry_of.get(id) is some(entry) and revisions.any(revision => revision.id == entry)
+}
+
+spec fn Collection.has_extended(self, id: Id, before: Mask, rival: Id) -> Bool {
+  @row_of(id) is some(row)
+    and @row_of(rival) is some(other)
+    and @mask_of(id) is some(mask)
+    and is_extended(before, mask, row, other)
 }
 
 spec fn Collection.is_described_by(self, id: Id, description: Description) -> Bool {

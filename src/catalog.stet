@@ -4,7 +4,7 @@
 import ./index {
   EntryId, Fact, Index, all_facts, is_stated, is_within, may_include, sketch_of, stated_facts,
 }
-import ./row { Mask, Row, agree, agrees, first_difference, is_part_of }
+import ./row { Mask, Row, agree, agrees, first_difference, is_extended, is_part_of }
 import ./row_set { RowSet }
 
 // The anchor is a fact that the description states, and was its rarest when the mask was set. A
@@ -62,6 +62,10 @@ pub fn Catalog.place(edit self, take row: Row, wanted: Mask? = none) -> Placemen
     @mask(id) == was.mask or (agrees(@row(id), old row, was.mask) and @row(id) != old row)
   }
 
+  claim every id, was in old @wordings {
+    @mask(id) == was.mask or is_extended(was.mask, @mask(id), @row(id), old row)
+  }
+
   claim lists_the_changes(result.revisions, old @wordings, @wordings)
 
   clashes = @describing(row)
@@ -74,6 +78,7 @@ pub fn Catalog.place(edit self, take row: Row, wanted: Mask? = none) -> Placemen
     invariant every each: EntryId {
       if clashes[..at].has(each) {
         not @describes(each, row)
+          and is_extended((old self).mask(each), @mask(each), @row(each), row)
       } else {
         @wordings.get(each) == (old @wordings).get(each)
       }
@@ -181,6 +186,7 @@ fn Catalog.describing(self, row: Row) -> List<EntryId> {
 // One more column is always enough, since the newcomer is the only other row that matches.
 fn Catalog.tell_apart(edit self, id: EntryId, newcomer: Row) -> Revision {
   claim result.id == id and result.before == (old self).mask(id) and not @describes(id, newcomer)
+  claim is_extended(result.before, @mask(id), @row(id), newcomer)
   claim only_rewords(id, old self, self)
 
   var mask = copy @mask(id)

@@ -43,3 +43,12 @@ pub spec fn agrees(a: Row, b: Row, mask: Mask) -> Bool {
 pub spec fn is_part_of(part: Mask, whole: Mask) -> Bool {
   part.size == whole.size and every column, is_shown in part { whole[column] or not is_shown }
 }
+
+// The mask has gained the most preferred column that tells the row from the other, and only that.
+pub spec fn is_extended(before: Mask, after: Mask, row: Row, other: Row) -> Bool {
+  any added in 0..min(before.size, min(row.size, other.size)) {
+    row[added] != other[added]
+      and (every column in 0..added { row[column] == other[column] })
+      and after == before.with_item_at(added, true)
+  }
+}
