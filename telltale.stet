@@ -9,7 +9,7 @@ import ./src/catalog { Catalog, Revision }
 import ./src/description
 import ./src/index { EntryId }
 import ./src/membership { Membership }
-import ./src/row { Mask, Row, agree, agrees, is_extended }
+import ./src/row { Mask, Row, agree, agrees, is_extended, is_rival }
 import ./src/schema { Schema }
 
 pub type Description = description.Description
@@ -188,6 +188,11 @@ pub fn Collection.insert(edit self, id: Id, attributes: [(Text, Text)]) -> Repor
     identical(self, old self)
   }
 
+  // A newcomer with no twin gets no detail that it could do without.
+  claim if succeeds and result.twins.is_empty() and @describe(id) is some(description) {
+    @is_brief(description, id) and @is_best(description, id)
+  }
+
   // A description only changes if the newcomer matches it too, and isn't a twin.
   claim every other: Id {
     if (old self).describe(other) is some(before) and @describe(other) != before {
@@ -232,6 +237,7 @@ pub fn Collection.insert(edit self, id: Id, attributes: [(Text, Text)]) -> Repor
   proof @twins_share_an_entry()
   proof descriptions_follow_masks(old self, self)
   proof others_gain_one_detail(old self, self, id)
+  proof if twins.is_empty() { @best_follows_the_mask(id, newcomer.after) }
   Report { changes: [newcomer] + @changes(placement.revisions), twins }
 }
 
@@ -498,18 +504,36 @@ pub spec fn Collection.is_brief(self, description: Description, id: Id) -> Bool 
   }
 }
 
-// All the other details are true of some record that could be told from this one.
+// Each optional detail would be needed even if all the more preferred attributes were shown.
+pub spec fn Collection.is_best(self, description: Description, id: Id) -> Bool {
+  every needed in description.details {
+    @is_required(needed.attribute) or any other: Id {
+      @is_confused_without(description, needed, id, other)
+        and @agree_before(needed.attribute, id, other)
+    }
+  }
+}
+
+// The other record could be told from this one, but only by the detail that's dropped.
+pub spec fn Collection.is_confused_without(
+  self,
+  description: Description,
+  dropped: Detail,
+  id: Id,
+  other: Id,
+) -> Bool {
+  @has(other) and not @are_alike(id, other) and every detail in description.details {
+    detail == dropped or @value(other, detail.attribute) == detail.value
+  }
+}
+
 pub spec fn Collection.is_ambiguous_without(
   self,
   description: Description,
   dropped: Detail,
   id: Id,
 ) -> Bool {
-  any other: Id {
-    @has(other) and not @are_alike(id, other) and every detail in description.details {
-      detail == dropped or @value(other, detail.attribute) == detail.value
-    }
-  }
+  any other: Id { @is_confused_without(description, dropped, id, other) }
 }
 
 // The only new detail is the most preferred one that tells the record from the rival.

@@ -174,11 +174,7 @@ proof fn Collection.needs_column(self, id: Id, description: Description, column:
   @twins_share_an_entry()
   prove @is_ambiguous_without(description, detail, id)
   prove every other: Id {
-    if @row_of(other) is some(other_row)
-        and not @are_alike(id, other)
-        and (every each in description.details {
-          each == detail or @value(other, each.attribute) == each.value
-        }) {
+    if @row_of(other) is some(other_row) and @is_confused_without(description, detail, id, other) {
       agrees(row, other_row, shorter)
     }
   }
@@ -211,6 +207,37 @@ proof fn Collection.needs_detail(self, id: Id, description: Description, detail:
     prove @row_of(other) == rival_row and not @are_alike(id, other)
     prove every each in description.details {
       each == detail or @value(other, each.attribute) == each.value
+    }
+  }
+}
+
+proof fn Collection.best_follows_the_mask(self, id: Id, description: Description) {
+  require @is_described_by(id, description)
+
+  spec entry = @records.entry_of[id]
+  spec mask = @catalog.wordings[entry].mask
+
+  require @catalog.rows.is_best(entry, mask, @catalog.required_count)
+
+  claim @is_best(description, id) and @is_brief(description, id)
+
+  row = @catalog.rows.by_id[entry]
+  @twins_share_an_entry()
+  prove every needed in description.details {
+    @is_required(needed.attribute) or any other: Id {
+      @is_confused_without(description, needed, id, other)
+        and @agree_before(needed.attribute, id, other)
+    }
+  } by {
+    if not @is_required(needed.attribute) and @schema.column_of(needed.attribute) is some(column) {
+      prove every rival, rival_row in @catalog.rows.by_id {
+        if rival != entry and is_rival(row, rival_row, mask, column) {
+          @is_confused_without(description, needed, id, @records.members[rival][0])
+            and @agree_before(needed.attribute, id, @records.members[rival][0])
+        }
+      } by {
+        prove @row_of(@records.members[rival][0]) == rival_row
+      }
     }
   }
 }

@@ -66,6 +66,7 @@ pub fn Catalog.place(edit self, take row: Row, wanted: Mask? = none) -> Placemen
     @mask(id) == was.mask or is_extended(was.mask, @mask(id), @row(id), old row)
   }
 
+  claim (old @wordings).has(result.id) or @is_chosen(result.id, wanted)
   claim lists_the_changes(result.revisions, old @wordings, @wordings)
 
   clashes = @describing(row)
@@ -200,6 +201,7 @@ fn Catalog.add(edit self, take row: Row, wanted: Mask?) -> EntryId {
   proved require if wanted is some(mask) { is_legal(mask, @width, @required_count) }
   proved require every id, _ in @wordings { not @describes(id, row) }
   claim not (old @wordings).has(result) and @rows.by_id.get(result) == old row
+  claim @is_chosen(result, wanted)
   claim every other: EntryId {
     other == result
       or (@rows.by_id.get(other) == (old @rows.by_id).get(other)
@@ -247,6 +249,16 @@ pub spec fn Catalog.describes(self, id: EntryId, row: Row) -> Bool {
   @rows.by_id.get(id) is some(own)
     and @wordings.get(id) is some(wording)
     and agrees(own, row, wording.mask)
+}
+
+// The entry has the wanted mask if that singles it out, and otherwise the best.
+pub spec fn Catalog.is_chosen(self, id: EntryId, wanted: Mask?) -> Bool {
+  @wordings.get(id) is some(wording)
+    and if wanted is some(mask) and @rows.singles_out(id, mask) {
+      wording.mask == mask
+    } else {
+      @rows.is_best(id, wording.mask, @required_count)
+    }
 }
 
 // The entry's mask is part of the one that it had, and is all of it if all of it was needed.

@@ -52,3 +52,12 @@ pub spec fn is_extended(before: Mask, after: Mask, row: Row, other: Row) -> Bool
       and after == before.with_item_at(added, true)
   }
 }
+
+// The rows agree on every column before this one, and on those after it that the mask shows.
+pub spec fn is_rival(a: Row, b: Row, mask: Mask, needed: Int) -> Bool {
+  every column in 0..mask.size {
+    if column < needed or (column > needed and mask[column]) {
+      column < a.size and column < b.size and a[column] == b[column]
+    }
+  }
+}

@@ -4,7 +4,7 @@ import ./index {
   EntryId, Fact, Index, Sketch, all_facts, covers, is_stated, is_within, is_true_of, may_include,
   sketch_of, stated_facts,
 }
-import ./row { Mask, Row, agree, agrees }
+import ./row { Mask, Row, agree, agrees, is_rival }
 
 pub type RowSet {
   pub readonly by_id: Map<EntryId, Row> = Map(),
@@ -112,6 +112,7 @@ pub fn RowSet.shortened(self, id: EntryId, take mask: Mask, required_count: Size
   }
 
   claim if @needs_all(id, old mask, required_count) { result == old mask }
+  claim if not (old mask).has(false) { @is_best(id, result, required_count) }
   claim result.size == (old mask).size
   claim every column in 0..result.size {
     if result[column] {
@@ -122,6 +123,9 @@ pub fn RowSet.shortened(self, id: EntryId, take mask: Mask, required_count: Size
   }
 
   for column in reverse required_count..mask.size {
+    invariant every earlier in 0..column { mask[earlier] == (old mask)[earlier] }
+    invariant if not (old mask).has(false) { @is_best(id, mask, column) }
+
     if not mask[column] { continue }
     mask[column] = false
     if @is_ambiguous(id, mask) { mask[column] = true }
@@ -140,6 +144,17 @@ pub spec fn RowSet.singles_out(self, id: EntryId, mask: Mask) -> Bool {
 pub spec fn RowSet.needs_all(self, id: EntryId, mask: Mask, required_count: Size) -> Bool {
   every column in required_count..mask.size {
     if mask[column] { not @singles_out(id, mask.with_item_at(column, false)) }
+  }
+}
+
+// Each optional column would be needed even if all the more preferred ones were shown.
+pub spec fn RowSet.is_best(self, id: EntryId, mask: Mask, required_count: Size) -> Bool {
+  every column in required_count..mask.size {
+    if mask[column] {
+      @by_id.get(id) is some(row) and any other, other_row in @by_id {
+        other != id and is_rival(row, other_row, mask, column)
+      }
+    }
   }
 }
 
