@@ -5,7 +5,7 @@ pub module
 
 part proofs/telltale
 
-import ./src/catalog { Catalog, Revision }
+import ./src/catalog { Catalog, Revision, is_legal }
 import ./src/description
 import ./src/index { EntryId }
 import ./src/membership { Membership }
@@ -88,10 +88,7 @@ pub fn Collection.attributes(self, id: Id) -> List<(Text, Text)>? {
 pub fn Collection.describe(self, id: Id) -> Description? {
   claim (result is not none) == @has(id)
 
-  // It matches the record and its twins, and nothing else.
-  claim if result is some(description) {
-    every other: Id { @matches(description, other) == @are_alike(id, other) }
-  }
+  claim if result is some(description) { @singles_out(description, id) }
 
   // It has every required attribute.
   claim if result is some(description) {
@@ -104,7 +101,7 @@ pub fn Collection.describe(self, id: Id) -> Description? {
   claim if result is some(description) { @schema.are_in_order(description.details) }
 
   description = @entry_description(try @records.entry_of.get(id))
-  proof @singles_out(id, description)
+  proof @singling_out_follows_the_mask(id, description)
   description
 }
 
@@ -231,14 +228,12 @@ pub fn Collection.insert(edit self, id: Id, attributes: [(Text, Text)]) -> Repor
   claim if succeeds { result.former_twins.is_empty() }
 
   if @has(id) { fail IdError.taken }
-  placement = @catalog.place(@schema.row(attributes))
-  twins = @records.join(id, placement.id)
-  newcomer = Change { id, before: none, after: @entry_description(placement.id) }
-  proof @twins_share_an_entry()
-  proof descriptions_follow_masks(old self, self)
-  proof others_gain_one_detail(old self, self, id)
-  proof if twins.is_empty() { @best_follows_the_mask(id, newcomer.after) }
-  Report { changes: [newcomer] + @changes(placement.revisions), twins }
+  report = @admit(id, @schema.row(attributes), before: none, wanted: none)
+  proof if report.twins.is_empty() and @describe(id) is some(description) {
+    @best_follows_the_mask(id, description)
+  }
+
+  report
 }
 
 // Replaces all of a record's attributes. It keeps its description if that still matches only it and
@@ -250,6 +245,18 @@ pub fn Collection.update(edit self, id: Id, attributes: [(Text, Text)]) -> Repor
     @holds(id, attributes) and @keeps_others(old self, id)
   } else {
     identical(self, old self)
+  }
+
+  // It keeps a description that still works. A new one is as good as a newcomer's.
+  claim if succeeds and (old self).describe(id) is some(before) and @singles_out(before, id) {
+    @describe(id) == before
+  }
+
+  claim if succeeds
+      and result.twins.is_empty()
+      and @describe(id) is some(after)
+      and (old self).describe(id) != after {
+    @is_brief(after, id) and @is_best(after, id)
   }
 
   // Another description only changes if this record now matches it too, and isn't a twin.
@@ -294,25 +301,21 @@ pub fn Collection.update(edit self, id: Id, attributes: [(Text, Text)]) -> Repor
     }
   }
 
-  proof @twins_share_an_entry()
   entry = @records.entry_of.get(id) else fail IdError.unknown
   row = @schema.row(attributes)
   if row == @catalog.row(entry) {
-    return Report { twins: @records.members[entry].filter(member => member != id) }
+    proof @twins_share_an_entry()
+    return Report { twins: @records.twins_of(id) }
   }
 
   before = @entry_description(entry)
   mask = @catalog.mask(entry)
   wanted = if agree(@catalog.row(entry), row, mask) { some(copy mask) } else { none }
   former_twins = @withdraw(id)
-  placement = @catalog.place(row, wanted)
-  twins = @records.join(id, placement.id)
-  after = @entry_description(placement.id)
-  own: List<Change<Id>> = if after == before { [] } else { [Change { id, before, after }] }
-  proof @twins_share_an_entry()
-  proof descriptions_follow_masks(old self, self)
-  proof others_gain_one_detail(old self, self, id)
-  Report { changes: own + @changes(placement.revisions), twins, former_twins }
+  report = @admit(id, row, before, wanted)
+  proof updating_parts_twins(old self, self, id)
+  proof updating_keeps_what_works(old self, self, id, report.twins)
+  Report { ..report, former_twins }
 }
 
 // No description has to change when a record goes, so none does. Some may then say more than they
@@ -377,10 +380,55 @@ pub fn Collection.tidy(edit self) -> Report<Id> {
   Report { changes: @changes(revisions) }
 }
 
+// Puts a record in, under a new entry unless it has twins. For an update, `before` is the
+// description that it had, and `wanted` is that one's mask if it's still true.
+fn Collection.admit(
+  edit self,
+  id: Id,
+  take row: Row,
+  take before: Description?,
+  wanted: Mask?,
+) -> Report<Id> {
+  proved require not @has(id) and row.size == @catalog.width
+  proved require if wanted is some(mask) { is_legal(mask, @catalog.width, @catalog.required_count) }
+  claim @row_of(id) == old row and @keeps_others(old self, id)
+  claim if result.twins.is_empty() { @catalog.is_chosen(@records.entry_of[id], wanted) }
+  claim every other: Id {
+    if (old self).describe(other) is some(was) and @describe(other) is some(now) and now != was {
+      @matches(was, id) and not @are_alike(id, other) and @gains_one_detail(was, now, other, id)
+    }
+  }
+
+  claim every other: Id {
+    result.has_change(other)
+      == (@describe(other) != if other == id { old before } else { (old self).describe(other) })
+  }
+
+  claim every change in result.changes {
+    change.before == (if change.id == id { old before } else { (old self).describe(change.id) })
+      and change.after == @describe(change.id)
+  }
+
+  claim result.has_no_repeats() and result.puts_first(id) and result.former_twins.is_empty()
+  claim every other: Id { result.twins.has(other) == @are_twins(id, other) }
+
+  placement = @catalog.place(row, wanted)
+  twins = @records.join(id, placement.id)
+  after = @entry_description(placement.id)
+  own: List<Change<Id>> = if before == after { [] } else { [Change { id, before, after }] }
+  proof @twins_share_an_entry()
+  proof descriptions_follow_masks(old self, self)
+  proof others_gain_one_detail(old self, self, id)
+  Report { changes: own + @changes(placement.revisions), twins }
+}
+
 // Takes a record out, along with its entry unless twins remain there, and returns those.
 fn Collection.withdraw(edit self, id: Id) -> List<Id> {
   claim not @has(id) and @keeps_others(old self, id)
-  claim every other: Id { other == id or @mask_of(other) == (old self).mask_of(other) }
+  claim every other: Id {
+    other == id or @describe(other) == (old self).describe(other)
+  }
+
   claim every other: Id { result.has(other) == (old self).are_twins(id, other) }
   claim has_no_repeats(result)
 
@@ -484,6 +532,11 @@ pub spec fn Collection.are_alike(self, a: Id, b: Id) -> Bool {
 }
 
 pub spec fn Collection.are_twins(self, a: Id, b: Id) -> Bool { a != b and @are_alike(a, b) }
+
+// The description matches the record and its twins, and nothing else.
+pub spec fn Collection.singles_out(self, description: Description, id: Id) -> Bool {
+  every other: Id { @matches(description, other) == @are_alike(id, other) }
+}
 
 // The record has these attributes, and no others.
 pub spec fn Collection.holds(self, id: Id, attributes: [(Text, Text)]) -> Bool {

@@ -21,9 +21,9 @@ proof fn Collection.twins_share_an_entry(self) {
   }
 }
 
-proof fn Collection.singles_out(self, id: Id, description: Description) {
+proof fn Collection.singling_out_follows_the_mask(self, id: Id, description: Description) {
   require @is_described_by(id, description)
-  claim every other: Id { @matches(description, other) == @are_alike(id, other) }
+  claim @singles_out(description, id)
 
   entry = @records.entry_of[id]
   @matching_is_agreeing(description, @catalog.rows.by_id[entry], @catalog.wordings[entry].mask)
@@ -47,6 +47,88 @@ proof fn descriptions_follow_masks<Id: Key + Copy + Owned>(
         and after.row_of(id) == row {
       before.schema.details_decide_the_mask(description.details, row, a, b)
     }
+  }
+}
+
+proof fn updating_parts_twins<Id: Key + Copy + Owned>(
+  before: Collection<Id>,
+  after: Collection<Id>,
+  id: Id,
+) {
+  require after.keeps_others(before, id), after.row_of(id) != before.row_of(id)
+  claim every other: Id {
+    not (before.are_twins(id, other) and after.are_twins(id, other))
+  }
+
+  before.twins_share_an_entry()
+  after.twins_share_an_entry()
+}
+
+proof fn updating_keeps_what_works<Id: Key + Copy + Owned>(
+  before: Collection<Id>,
+  after: Collection<Id>,
+  id: Id,
+  twins: [Id],
+) {
+  require before.has(id),
+    after.has(id),
+    after.keeps_others(before, id),
+    after.row_of(id) != before.row_of(id)
+
+  spec entry = after.records.entry_of[id]
+  spec row = after.catalog.rows.by_id[entry]
+  spec former = before.catalog.rows.by_id[before.records.entry_of[id]]
+  spec mask = before.catalog.wordings[before.records.entry_of[id]].mask
+
+  require every other: Id { twins.has(other) == after.are_twins(id, other) }
+  require if twins.is_empty() {
+    after.catalog.is_chosen(entry, if agrees(former, row, mask) { some(mask) } else { none })
+  }
+
+  claim if before.describe(id) is some(was) and after.describe(id) is some(now) {
+    (now == was or not after.singles_out(was, id))
+      and (now == was
+        or not twins.is_empty()
+        or (after.is_brief(now, id) and after.is_best(now, id)))
+  }
+
+  if before.describe(id) is some(was) and after.describe(id) is some(now) {
+    if after.singles_out(was, id) {
+      after.working_follows_the_mask(id, was, former, mask)
+
+      // The old description would have matched a new twin all along.
+      after.twins_share_an_entry()
+      prove if not twins.is_empty() { twins[0] != id and before.row_of(twins[0]) == row }
+      prove twins.is_empty()
+    }
+
+    if agrees(former, row, mask) and after.mask_of(id) == mask {
+      after.schema.agreeing_rows_read_alike(was.details, now.details, former, row, mask)
+    } else if twins.is_empty() {
+      after.best_follows_the_mask(id, now)
+    }
+  }
+}
+
+// If a description that was made of another row singles this one out, so does its mask.
+proof fn Collection.working_follows_the_mask(
+  self,
+  id: Id,
+  description: Description,
+  former: Row,
+  mask: Mask,
+) {
+  require @has(id), @schema.states(description.details, former, mask), @singles_out(description, id)
+
+  spec entry = @records.entry_of[id]
+  claim agrees(former, @catalog.rows.by_id[entry], mask) and @catalog.rows.singles_out(entry, mask)
+
+  @matching_is_agreeing(description, former, mask)
+  @twins_share_an_entry()
+  prove every rival, rival_row in @catalog.rows.by_id {
+    rival == entry or not agrees(former, rival_row, mask)
+  } by {
+    prove @row_of(@records.members[rival][0]) == rival_row
   }
 }
 

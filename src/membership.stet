@@ -18,6 +18,18 @@ pub fn Membership.new() -> Membership<Id> {
   Membership { entry_of: Map(), members: Map() }
 }
 
+// The other members of a record's entry.
+pub fn Membership.twins_of(self, id: Id) -> List<Id> {
+  require @entry_of.has(id)
+  claim every other: Id {
+    result.has(other) == (other != id and @entry_of.get(other) == @entry_of[id])
+  }
+
+  claim every twin in result { result.count_of(twin) == 1 }
+
+  @members[@entry_of[id]].filter(member => member != id)
+}
+
 // Makes a record a member of an entry, and returns the members that were already there.
 pub fn Membership.join(edit self, id: Id, entry: EntryId) -> List<Id> {
   proved require not @entry_of.has(id)
@@ -58,8 +70,8 @@ pub fn Membership.leave(edit self, id: Id) -> List<Id> {
   claim every twin in result { result.count_of(twin) == 1 }
 
   entry = @entry_of[id]
+  remaining = @twins_of(id)
   @entry_of.swap_remove(id)
-  remaining = @members[entry].filter(member => member != id)
   if remaining.is_empty() { @members.swap_remove(entry) } else { @members[entry] = remaining }
   remaining
 }

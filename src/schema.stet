@@ -1,7 +1,7 @@
 // Translates between the caller's named attributes and the collection's columns.
 
 import ./description { Description, Detail }
-import ./row { Mask, Row }
+import ./row { Mask, Row, agrees }
 
 pub type AttributeError = unknown(Text) | conflicting(Text)
 
@@ -200,4 +200,35 @@ pub proof fn Schema.equal_values_are_equal_rows(self, a: Row, b: Row) {
 pub proof fn Schema.details_decide_the_mask(self, details: [Detail], row: Row, a: Mask, b: Mask) {
   require @states(details, row, a), @states(details, row, b), a.size == b.size
   claim a == b
+}
+
+pub proof fn Schema.agreeing_rows_read_alike(
+  self,
+  a: [Detail],
+  b: [Detail],
+  row: Row,
+  other: Row,
+  mask: Mask,
+) {
+  require @states(a, row, mask), @states(b, other, mask), agrees(row, other, mask)
+  require @are_in_order(a), @are_in_order(b)
+  claim a == b
+
+  prove every detail in a { b.has(detail) }
+  prove every detail in b { a.has(detail) }
+
+  @order_is_unique(a, b)
+}
+
+proof fn Schema.order_is_unique(self, a: [Detail], b: [Detail]) {
+  require @are_in_order(a), @are_in_order(b)
+  require every detail in a { b.has(detail) }
+  require every detail in b { a.has(detail) }
+  claim a == b
+
+  if a.size > 0 {
+    prove b.has(a[a.size - 1]) and a.has(b[b.size - 1])
+    prove a[a.size - 1] == b[b.size - 1]
+    @order_is_unique(a[..a.size - 1], b[..b.size - 1])
+  }
 }
