@@ -11,6 +11,8 @@ pub type Call<Id> =
   | describe(Id)
   | find(Description)
   | twins
+  | inspect(Id)
+  | compare(Id, Id)
 
 pub fn with_ints(required: [Text], preferred: [Text], calls: [Call<Int>]) {
   make(required, preferred, calls)
@@ -35,6 +37,12 @@ fn make<Id: Key + Copy + Owned>(required: [Text], preferred: [Text], calls: [Cal
       :describe(id) => _ = collection.describe(id)
       :find(description) => _ = collection.find(description)
       :twins => _ = collection.twins()
+      :inspect(id) => _ = (collection.size(), collection.ids(), collection.attributes(id))
+      :compare(a, b) => {
+        proof if collection.has(a) and collection.has(b) {
+          collection.only_twins_share_a_description(a, b)
+        }
+      }
     }
   }
 }

@@ -73,15 +73,27 @@ pub fn Collection.new(required: [Text] = [], preferred: [Text] = []) -> Collecti
   Collection { schema, catalog, records: Membership.new() }
 }
 
-pub fn Collection.size(self) -> Size { @records.entry_of.size }
+pub fn Collection.size(self) -> Size {
+  claim result == @ids().size
+
+  @records.entry_of.size
+}
 
 pub fn Collection.has(self, id: Id) -> Bool { @records.entry_of.has(id) }
 
 // Every record's id, in no particular order.
-pub fn Collection.ids(self) -> List<Id> { @records.entry_of.keys() }
+pub fn Collection.ids(self) -> List<Id> {
+  claim every id: Id { result.has(id) == @has(id) }
+  claim has_no_repeats(result)
+
+  @records.entry_of.keys()
+}
 
 // The attributes that a record has, in the order that descriptions use.
 pub fn Collection.attributes(self, id: Id) -> List<(Text, Text)>? {
+  claim (result is not none) == @has(id)
+  claim if result is some(attributes) { @holds(id, attributes) }
+
   @schema.attributes(@catalog.row(try @records.entry_of.get(id)))
 }
 
@@ -508,6 +520,14 @@ fn Collection.changes(self, revisions: [Revision]) -> List<Change<Id>> {
   }
 
   changes
+}
+
+// A picker never shows one description for two records that differ, or two for records that don't.
+pub proof fn Collection.only_twins_share_a_description(self, a: Id, b: Id) {
+  require @has(a), @has(b)
+  claim (@describe(a) == @describe(b)) == @are_alike(a, b)
+
+  @twins_share_an_entry()
 }
 
 // The claims above are written in these terms.

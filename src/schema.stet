@@ -63,6 +63,8 @@ pub fn Schema.row(self, attributes: [(Text, Text)]) -> Row fails AttributeError 
 
 // Undoes `row`.
 pub fn Schema.attributes(self, row: Row) -> List<(Text, Text)> {
+  claim @holds(row, result)
+
   var attributes = List<(Text, Text)>()
   for column, cell in row {
     if cell is some(value) { attributes.push((@names.key_at(column), value)) }
