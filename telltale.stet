@@ -5,11 +5,12 @@ pub module
 
 part proofs/telltale
 
-import ./src/catalog { Catalog, Revision, is_legal }
+import ./src/catalog { Catalog, Revision, is_legal, lists_the_changes }
 import ./src/description
 import ./src/index { EntryId }
 import ./src/membership { Membership }
 import ./src/row { Mask, Row, agree, agrees, is_extended, is_rival }
+import ./src/row_set
 import ./src/schema { Schema }
 
 pub type Description = description.Description
@@ -60,6 +61,7 @@ pub type Collection<Id: Key + Copy + Owned> {
 // The required attributes appear in every description. The preferred ones appear where they're
 // needed, and are listed from the most preferred to the least.
 pub fn Collection.new(required: [Text] = [], preferred: [Text] = []) -> Collection<Id> {
+  claim never panics
   claim result.size() == 0
   claim every name: Text {
     result.schema.knows(name) == (required.has(name) or preferred.has(name))
@@ -74,6 +76,7 @@ pub fn Collection.new(required: [Text] = [], preferred: [Text] = []) -> Collecti
 }
 
 pub fn Collection.size(self) -> Size {
+  claim never panics
   claim result == @ids().size
 
   @records.entry_of.size
@@ -83,6 +86,7 @@ pub fn Collection.has(self, id: Id) -> Bool { @records.entry_of.has(id) }
 
 // Every record's id, in no particular order.
 pub fn Collection.ids(self) -> List<Id> {
+  claim never panics
   claim every id: Id { result.has(id) == @has(id) }
   claim has_no_repeats(result)
 
@@ -91,6 +95,7 @@ pub fn Collection.ids(self) -> List<Id> {
 
 // The attributes that a record has, in the order that descriptions use.
 pub fn Collection.attributes(self, id: Id) -> List<(Text, Text)>? {
+  claim never panics
   claim (result is not none) == @has(id)
   claim if result is some(attributes) { @holds(id, attributes) }
 
@@ -98,8 +103,10 @@ pub fn Collection.attributes(self, id: Id) -> List<(Text, Text)>? {
 }
 
 pub fn Collection.describe(self, id: Id) -> Description? {
+  claim never panics
   claim (result is not none) == @has(id)
 
+  claim if result is some(description) { @is_described_by(id, description) }
   claim if result is some(description) { @singles_out(description, id) }
 
   // It has every required attribute.
@@ -119,6 +126,7 @@ pub fn Collection.describe(self, id: Id) -> Description? {
 
 // Looks records up by any description, whether or not this collection chose it.
 pub fn Collection.find(self, description: Description) -> Found<Id> fails AttributeError {
+  claim never panics
   claim succeeds == @schema.understands(description.details)
   claim if succeeds {
     every id: Id { result.has(id) == @matches(description, id) }
@@ -167,6 +175,7 @@ pub fn Collection.find(self, description: Description) -> Found<Id> fails Attrib
 
 // Each group of records that nothing can separate.
 pub fn Collection.twins(self) -> List<List<Id>> {
+  claim never panics
   claim every a: Id {
     every b: Id {
       a == b or @are_alike(a, b) == result.any(group => group.has(a) and group.has(b))
@@ -190,6 +199,7 @@ pub fn Collection.twins(self) -> List<List<Id>> {
 // description that the newcomer also matches gains one detail, unless it's a twin's.
 pub fn Collection.insert(edit self, id: Id, attributes: [(Text, Text)]) -> Report<Id>
     fails IdError | AttributeError {
+  claim never panics except [row_set.ids_ran_out]
   claim succeeds == (not (old self).has(id) and @schema.accepts(attributes))
   claim if succeeds {
     @holds(id, attributes) and @keeps_others(old self, id)
@@ -252,6 +262,7 @@ pub fn Collection.insert(edit self, id: Id, attributes: [(Text, Text)]) -> Repor
 // its twins, and otherwise gets one as a newcomer would. The others change as for an insertion.
 pub fn Collection.update(edit self, id: Id, attributes: [(Text, Text)]) -> Report<Id>
     fails IdError | AttributeError {
+  claim never panics except [row_set.ids_ran_out]
   claim succeeds == ((old self).has(id) and @schema.accepts(attributes))
   claim if succeeds {
     @holds(id, attributes) and @keeps_others(old self, id)
@@ -333,6 +344,7 @@ pub fn Collection.update(edit self, id: Id, attributes: [(Text, Text)]) -> Repor
 // No description has to change when a record goes, so none does. Some may then say more than they
 // need to, until the next tidy.
 pub fn Collection.remove(edit self, id: Id) -> Report<Id> fails IdError {
+  claim never panics
   claim succeeds == (old self).has(id)
   claim if succeeds {
     not @has(id) and @keeps_others(old self, id)
@@ -361,6 +373,7 @@ pub fn Collection.remove(edit self, id: Id) -> Report<Id> fails IdError {
 // Drops optional details, starting with the least preferred, until each one that's left is needed.
 // It never adds one, or swaps one for another.
 pub fn Collection.tidy(edit self) -> Report<Id> {
+  claim never panics
   claim identical(@schema, old @schema)
   claim every id: Id { @row_of(id) == (old self).row_of(id) }
 
@@ -431,11 +444,14 @@ fn Collection.admit(
   proof @twins_share_an_entry()
   proof descriptions_follow_masks(old self, self)
   proof others_gain_one_detail(old self, self, id)
+  proof revisions_recall_descriptions(old self, self, placement.revisions)
+  prove not @is_revised(id, placement.revisions)
   Report { changes: own + @changes(placement.revisions), twins }
 }
 
 // Takes a record out, along with its entry unless twins remain there, and returns those.
 fn Collection.withdraw(edit self, id: Id) -> List<Id> {
+  proved require @has(id)
   claim not @has(id) and @keeps_others(old self, id)
   claim every other: Id {
     other == id or @describe(other) == (old self).describe(other)
@@ -452,14 +468,22 @@ fn Collection.withdraw(edit self, id: Id) -> List<Id> {
 }
 
 fn Collection.entry_description(self, entry: EntryId) -> Description {
+  proved require @catalog.wordings.has(entry)
+
   @schema.describe(@catalog.row(entry), @catalog.mask(entry))
 }
 
 fn Collection.former_description(self, revision: Revision) -> Description {
+  proved require @catalog.wordings.has(revision.id) and revision.before.size == @catalog.width
+
   @schema.describe(@catalog.row(revision.id), revision.before)
 }
 
 fn Collection.changes(self, revisions: [Revision]) -> List<Change<Id>> {
+  proved require every revision in revisions {
+    @catalog.wordings.has(revision.id) and revision.before.size == @catalog.width
+  }
+
   proved require revisions.all_distinct(revision => revision.id)
   claim result.all_distinct(change => change.id)
   claim every change in result {

@@ -39,14 +39,35 @@ proof fn descriptions_follow_masks<Id: Key + Copy + Owned>(
       (before.describe(id) == after.describe(id)) == (before.mask_of(id) == after.mask_of(id))
     }
   } by {
-    if before.row_of(id) is some(row)
-        and before.mask_of(id) is some(a)
-        and after.mask_of(id) is some(b)
-        and before.describe(id) is some(description)
-        and after.describe(id) == description
-        and after.row_of(id) == row {
-      before.schema.details_decide_the_mask(description.details, row, a, b)
+    if before.describe(id) is some(was)
+        and after.describe(id) is some(now)
+        and before.row_of(id) == after.row_of(id) {
+      description_follows_mask(before, after, id, was, now)
     }
+  }
+}
+
+proof fn description_follows_mask<Id: Key + Copy + Owned>(
+  before: Collection<Id>,
+  after: Collection<Id>,
+  id: Id,
+  was: Description,
+  now: Description,
+) {
+  require identical(before.schema, after.schema), before.row_of(id) == after.row_of(id)
+  require before.is_described_by(id, was), before.schema.are_in_order(was.details)
+  require after.is_described_by(id, now), after.schema.are_in_order(now.details)
+  claim (was == now) == (before.mask_of(id) == after.mask_of(id))
+
+  row = before.row_of(id) else return
+  a = before.mask_of(id) else return
+  b = after.mask_of(id) else return
+  if was == now {
+    before.schema.details_decide_the_mask(was.details, row, a, b)
+  }
+
+  if a == b {
+    before.schema.agreeing_rows_read_alike(was.details, now.details, row, row, a)
   }
 }
 
@@ -132,6 +153,24 @@ proof fn Collection.working_follows_the_mask(
   }
 }
 
+proof fn revisions_recall_descriptions<Id: Key + Copy + Owned>(
+  before: Collection<Id>,
+  after: Collection<Id>,
+  revisions: [Revision],
+) {
+  require identical(before.schema, after.schema)
+  require lists_the_changes(revisions, before.catalog.wordings, after.catalog.wordings)
+  require every entry, row in before.catalog.rows.by_id {
+    after.catalog.rows.by_id.get(entry) == row
+  }
+
+  claim every id, entry in before.records.entry_of {
+    every revision in revisions {
+      if revision.id == entry { before.describe(id) == after.former_description(revision) }
+    }
+  }
+}
+
 proof fn others_gain_one_detail<Id: Key + Copy + Owned>(
   before: Collection<Id>,
   after: Collection<Id>,
@@ -146,7 +185,10 @@ proof fn others_gain_one_detail<Id: Key + Copy + Owned>(
 
   claim every other: Id {
     if other != id and before.describe(other) is some(was) and after.describe(other) is some(now) {
-      after.mask_of(other) == before.mask_of(other) or after.gains_one_detail(was, now, other, id)
+      after.mask_of(other) == before.mask_of(other)
+        or (after.matches(was, id)
+          and not after.are_alike(id, other)
+          and after.gains_one_detail(was, now, other, id))
     }
   } by {
     if other != id
@@ -169,11 +211,13 @@ proof fn Collection.one_column_is_one_detail(
 ) {
   require @is_described_by(id, after), @has_extended(id, was, rival), @mask_of(id) != was
   require @row_of(id) is some(own) and @schema.states(before.details, own, was)
+  claim @matches(before, rival) and not @are_alike(rival, id)
   claim @gains_one_detail(before, after, id, rival)
 
   row = @row_of(id) else return
   other = @row_of(rival) else return
   mask = @mask_of(id) else return
+  @matching_is_agreeing(before, row, was)
   prove every column in 0..was.size {
     if row[column] != other[column]
         and (every earlier in 0..column { row[earlier] == other[earlier] })
@@ -343,6 +387,7 @@ spec fn Collection.has_extended(self, id: Id, before: Mask, rival: Id) -> Bool {
   @row_of(id) is some(row)
     and @row_of(rival) is some(other)
     and @mask_of(id) is some(mask)
+    and agrees(row, other, before)
     and is_extended(before, mask, row, other)
 }
 

@@ -43,9 +43,17 @@ pub fn Catalog.new(width: Size, required_count: Size) -> Catalog {
   Catalog { width, required_count }
 }
 
-pub fn Catalog.row(self, id: EntryId) -> read Row { @rows.by_id[id] }
+pub fn Catalog.row(self, id: EntryId) -> read Row {
+  proved require @wordings.has(id)
 
-pub fn Catalog.mask(self, id: EntryId) -> read Mask { @wordings[id].mask }
+  @rows.by_id[id]
+}
+
+pub fn Catalog.mask(self, id: EntryId) -> read Mask {
+  proved require @wordings.has(id)
+
+  @wordings[id].mask
+}
 
 // Finds the row's entry, or else adds one, and extends each description that's also true of it. A
 // new entry gets the wanted mask, if that tells it apart.
@@ -97,6 +105,7 @@ pub fn Catalog.place(edit self, take row: Row, wanted: Mask? = none) -> Placemen
 }
 
 pub fn Catalog.remove(edit self, id: EntryId) {
+  proved require @wordings.has(id)
   claim not @wordings.has(id)
   claim every other: EntryId {
     other == id
@@ -133,6 +142,7 @@ pub fn Catalog.tidy(edit self) -> List<Revision> {
 
 // The entries whose descriptions are true of the row, from the oldest.
 fn Catalog.describing(self, row: Row) -> List<EntryId> {
+  proved require row.size == @width
   claim every id: EntryId { result.has(id) == @describes(id, row) }
   claim result.all_distinct(id => id)
 
@@ -186,6 +196,9 @@ fn Catalog.describing(self, row: Row) -> List<EntryId> {
 
 // One more column is always enough, since the newcomer is the only other row that matches.
 fn Catalog.tell_apart(edit self, id: EntryId, newcomer: Row) -> Revision {
+  proved require newcomer.size == @width
+    and @describes(id, newcomer)
+    and @rows.by_id.get(id) != newcomer
   claim result.id == id and result.before == (old self).mask(id) and not @describes(id, newcomer)
   claim is_extended(result.before, @mask(id), @row(id), newcomer)
   claim only_rewords(id, old self, self)
@@ -230,6 +243,7 @@ fn Catalog.revise(edit self, id: EntryId, take mask: Mask) -> Revision {
 }
 
 fn file_wording(edit by_anchor: Index, rows: RowSet, id: EntryId, take mask: Mask) -> Wording {
+  proved require rows.by_id.get(id) is some(row) and row.size == mask.size
   claim result.mask == old mask and is_filed(by_anchor, id, rows.by_id[id], result)
   claim index.differ_only_at(by_anchor, old by_anchor, result.anchor, id)
 

@@ -19,6 +19,7 @@ pub fn all_facts(row: Row) -> List<Fact> {
 
 // The facts that are stated by the description that a mask makes of a row.
 pub fn stated_facts(row: Row, mask: Mask) -> List<Fact> {
+  proved require row.size == mask.size
   claim every fact: Fact { result.has(fact) == is_stated(fact, row, mask) }
   claim result.all_distinct(fact => fact)
 
@@ -79,11 +80,35 @@ pub fn Index.add(edit self, fact: Fact, id: EntryId, sketch: Sketch) {
 }
 
 pub fn Index.remove(edit self, fact: Fact, id: EntryId) {
+  proved require @filed(fact, id) is not none
   claim @filed(fact, id) is none
   claim differ_only_at(self, old self, fact, id)
 
   @shelves[fact].swap_remove(id)
   if @shelves[fact].is_empty() { @shelves.swap_remove(fact) }
+}
+
+pub fn Index.add_under(edit self, facts: [Fact], id: EntryId, sketch: Sketch) {
+  claim @refiles(old self, facts, id, sketch)
+
+  for at, fact in facts {
+    invariant @refiles(old self, facts[..at], id, sketch)
+
+    @add(fact, id, sketch)
+  }
+}
+
+pub fn Index.remove_under(edit self, facts: [Fact], id: EntryId) {
+  proved require facts.all_distinct(fact => fact)
+  proved require every fact in facts { @filed(fact, id) is not none }
+  claim @refiles(old self, facts, id, none)
+
+  for at, fact in facts {
+    invariant @refiles(old self, facts[..at], id, none)
+
+    prove not facts[..at].has(fact)
+    @remove(fact, id)
+  }
 }
 
 // The entries that are filed under a fact, or none if there aren't any.
@@ -98,6 +123,22 @@ pub spec fn differ_only_at(a: Index, b: Index, changed_fact: Fact, changed_id: E
   every fact: Fact {
     every id: EntryId {
       (fact == changed_fact and id == changed_id) or a.filed(fact, id) == b.filed(fact, id)
+    }
+  }
+}
+
+// The entry now has this sketch under each of the facts, and nothing else has changed.
+pub spec fn Index.refiles(
+  self,
+  before: Index,
+  facts: [Fact],
+  changed_id: EntryId,
+  sketch: Sketch?,
+) -> Bool {
+  every fact: Fact {
+    every id: EntryId {
+      @filed(fact, id)
+        == if id == changed_id and facts.has(fact) { sketch } else { before.filed(fact, id) }
     }
   }
 }

@@ -9,6 +9,7 @@ pub type Mask = List<Bool>
 
 // Whether the description that a mask makes of one row is also true of the other.
 pub fn agree(a: Row, b: Row, mask: Mask) -> Bool {
+  proved require a.size == mask.size and b.size == mask.size
   claim result == agrees(a, b, mask)
 
   for column, is_shown in mask {
@@ -20,6 +21,8 @@ pub fn agree(a: Row, b: Row, mask: Mask) -> Bool {
 
 // The most preferred column that tells two rows apart.
 pub fn first_difference(a: Row, b: Row) -> Size? {
+  proved require a.size == b.size
+  claim (result is none) == (a == b)
   claim if result is some(column) {
     column < a.size and column < b.size and a[column] != b[column] and a[..column] == b[..column]
   }

@@ -18,6 +18,14 @@ pub type RowSet {
       if is_true_of(fact, row) { @by_fact.filed(fact, id) is some(held) and covers(held, row) }
     }
   }
+  // Nothing else is in the index, so a search never meets a row that has gone.
+  claim every fact: Fact {
+    every id: EntryId {
+      if @by_fact.filed(fact, id) is not none {
+        @by_id.get(id) is some(row) and is_true_of(fact, row)
+      }
+    }
+  }
 
 pub RowSet is Equal
 
@@ -34,24 +42,29 @@ pub fn RowSet.add(edit self, take row: Row) -> EntryId {
   }
 
   id = @next_id
-  @next_id += 1
+  @next_id = id.checked_add(1) else ids_ran_out()
   facts = all_facts(row)
   held = sketch_of(facts)
-  for fact in facts { @by_fact.add(fact, id, held) }
+  @by_fact.add_under(facts, id, held)
   @by_id[id] = row
   id
 }
 
+// This would take 2^63 edits.
+pub fn ids_ran_out() -> never { panic("every entry id has been used") }
+
 pub fn RowSet.remove(edit self, id: EntryId) {
+  proved require @by_id.has(id)
   claim not @by_id.has(id)
   claim every other: EntryId { other == id or @by_id.get(other) == (old @by_id).get(other) }
 
-  for fact in all_facts(@by_id[id]) { @by_fact.remove(fact, id) }
+  @by_fact.remove_under(all_facts(@by_id[id]), id)
   @by_id.swap_remove(id)
 }
 
 // The fact that's true of the fewest rows.
 pub fn RowSet.rarest(self, facts: [Fact]) -> Fact {
+  proved require facts.has(:exists)
   claim facts.has(result)
 
   facts.min_by(fact => @by_fact.shelf(fact)?.size else 0)
@@ -60,6 +73,7 @@ pub fn RowSet.rarest(self, facts: [Fact]) -> Fact {
 
 // The rows that match the description that the mask makes of a row, from the oldest.
 pub fn RowSet.matching(self, row: Row, mask: Mask) -> List<EntryId> {
+  proved require row.size == mask.size and @has_width(mask.size)
   claim every id: EntryId {
     result.has(id) == (@by_id.get(id) is some(other) and agrees(row, other, mask))
   }
@@ -88,6 +102,7 @@ pub fn RowSet.matching(self, row: Row, mask: Mask) -> List<EntryId> {
 
 // Whether the description that the mask makes of one of the rows matches another.
 pub fn RowSet.is_ambiguous(self, id: EntryId, mask: Mask) -> Bool {
+  proved require @by_id.has(id) and @has_width(mask.size)
   claim @by_id.has(id) and result == not @singles_out(id, mask)
 
   row = @by_id[id]
@@ -107,6 +122,7 @@ pub fn RowSet.is_ambiguous(self, id: EntryId, mask: Mask) -> Bool {
 // Drops each optional column that a row doesn't need, starting with the least preferred. One pass
 // is enough, since dropping a column never makes another one less needed.
 pub fn RowSet.shortened(self, id: EntryId, take mask: Mask, required_count: Size) -> Mask {
+  proved require @by_id.has(id) and @has_width(mask.size)
   claim if @singles_out(id, old mask) {
     @singles_out(id, result) and @needs_all(id, result, required_count)
   }
@@ -132,6 +148,10 @@ pub fn RowSet.shortened(self, id: EntryId, take mask: Mask, required_count: Size
   }
 
   mask
+}
+
+pub spec fn RowSet.has_width(self, width: Int) -> Bool {
+  every _, row in @by_id { row.size == width }
 }
 
 // The description that the mask makes of this row matches no other.

@@ -80,6 +80,7 @@ fn Schema.column(self, name: Str) -> Size fails AttributeError {
 }
 
 pub fn Schema.describe(self, row: Row, mask: Mask) -> Description {
+  proved require row.size == @width() and mask.size == @width()
   claim @states(result.details, row, mask) and @are_in_order(result.details)
 
   var details = List<Detail>()
@@ -94,6 +95,7 @@ pub fn Schema.describe(self, row: Row, mask: Mask) -> Description {
 
 // Undoes `describe`, apart from the columns that aren't shown.
 pub fn Schema.parse(self, description: Description) -> (Row, Mask) fails AttributeError {
+  claim if succeeds { result.0.size == @width() and result.1.size == @width() }
   claim succeeds == @understands(description.details)
   claim if succeeds { @states(description.details, result.0, result.1) }
 
