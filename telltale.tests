@@ -216,3 +216,11 @@ test "ids can be tuples, which differ if any part does" {
   expect printers.tidy().changes.map(change => (change.id, "{change.after}"))
     == [(("Lima", 1), "model: LX")]
 }
+
+test "a refusal says what was wrong" {
+  expect "{IdError.taken}" == "a record already has that id"
+  expect "{IdError.unknown}" == "no record has that id"
+  expect "{AttributeError.unknown("salary")}"
+    == "the attribute salary is neither required nor in the order of preference"
+  expect "{AttributeError.conflicting("city")}" == "the attribute city has two different values"
+}

@@ -59,10 +59,10 @@ fn World.twins_of(self, id: Int) -> List<Int> {
   @records.keys().filter(other => other != id and @records[other] == record).sorted()
 }
 
-// Tries every set of attributes, in an order that puts off the less preferred ones.
-fn World.best_description(self, record: Record) -> Description {
-  for set in 0..1 << @names.size {
-    chosen = @names.filter(name => ((set >> (@names.find(name) else panic("listed"))) & 1) == 1)
+// Tries every set of these attributes, in an order that puts off the less preferred ones.
+fn World.best_description(self, record: Record, names: [Text]) -> Description {
+  for set in 0..1 << names.size {
+    chosen = names.filter(name => ((set >> (names.find(name) else panic("listed"))) & 1) == 1)
     details = chosen.map(attribute => Detail { attribute, value: record.get(attribute) })
     if @required.all(name => chosen.has(name))
         and not @is_ambiguous(Description { details }, record) {
@@ -145,7 +145,7 @@ fn World.put(edit self, id: Int, pairs: [(Text, Text)]) {
   }
 
   if twins.is_empty() and @labels[id] != labels_before.get(id) {
-    expect @labels[id] == @best_description(record)
+    expect @labels[id] == @best_description(record, @names)
   }
 }
 
@@ -170,6 +170,8 @@ fn World.tidy(edit self) {
   for change in report.changes {
     before = change.before else panic("a tidy adds no records")
     expect change.after.details.all(detail => before.details.has(detail))
+    shown = before.details.map(detail => detail.attribute)
+    expect change.after == @best_description(@records[change.id], shown)
   }
 
   for id, label in @labels {
