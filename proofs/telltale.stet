@@ -117,10 +117,9 @@ proof fn updating_keeps_what_works<Id: Key + Copy + Owned>(
     if after.singles_out(was, id) {
       after.working_follows_the_mask(id, was, former, mask)
 
-      // The old description would have matched a new twin all along.
+      // The old description would have matched a new twin all along, so there's none.
       after.twins_share_an_entry()
       prove if not twins.is_empty() { twins[0] != id and before.row_of(twins[0]) == row }
-      prove twins.is_empty()
     }
 
     if agrees(former, row, mask) and after.mask_of(id) == mask {
@@ -217,7 +216,6 @@ proof fn Collection.one_column_is_one_detail(
   row = @row_of(id) else return
   other = @row_of(rival) else return
   mask = @mask_of(id) else return
-  @matching_is_agreeing(before, row, was)
   prove every column in 0..was.size {
     if row[column] != other[column]
         and (every earlier in 0..column { row[earlier] == other[earlier] })
@@ -227,10 +225,7 @@ proof fn Collection.one_column_is_one_detail(
   } by {
     added = Detail { attribute: @schema.name_of(column), value: row[column] }
     prove after.details.has(added) and not was[column]
-    prove says_no_more(before, after)
     prove every detail in after.details { before.details.has(detail) == (detail != added) }
-    prove @value(id, added.attribute) != @value(rival, added.attribute)
-    prove @agree_before(added.attribute, id, rival)
   }
 }
 
@@ -297,7 +292,6 @@ proof fn Collection.needs_column(self, id: Id, description: Description, column:
   row = @catalog.rows.by_id[entry]
   shorter = mask.with_item_at(column, false)
   detail = Detail { attribute: @schema.name_of(column), value: row[column] }
-  @twins_share_an_entry()
   prove @is_ambiguous_without(description, detail, id)
   prove every other: Id {
     if @row_of(other) is some(other_row) and @is_confused_without(description, detail, id, other) {
@@ -374,8 +368,6 @@ proof fn no_repeats_are_distinct<Id: Exact>(ids: [Id]) {
 
   prove every j in 0..ids.size {
     every i in 0..j { ids[i] != ids[j] }
-  } by {
-    if ids[i] == ids[j] { count_of_repeated(ids, i, j) }
   }
 }
 

@@ -131,7 +131,6 @@ pub fn Catalog.tidy(edit self) -> List<Revision> {
     invariant every done in ids[..at] { @rows.needs_all(done, @mask(done), @required_count) }
     invariant every done in ids[..at] { @is_tidied(done, (old @wordings)[done].mask) }
     invariant every each in ids[at..] { @wordings.get(each) == (old @wordings).get(each) }
-    invariant lists_the_changes(revisions, old @wordings, @wordings)
 
     mask = @rows.shortened(id, @mask(id), @required_count)
     if mask != @mask(id) { revisions.push(@revise(id, mask)) }

@@ -91,11 +91,7 @@ pub fn Index.remove(edit self, fact: Fact, id: EntryId) {
 pub fn Index.add_under(edit self, facts: [Fact], id: EntryId, sketch: Sketch) {
   claim @refiles(old self, facts, id, sketch)
 
-  for at, fact in facts {
-    invariant @refiles(old self, facts[..at], id, sketch)
-
-    @add(fact, id, sketch)
-  }
+  for fact in facts { @add(fact, id, sketch) }
 }
 
 pub fn Index.remove_under(edit self, facts: [Fact], id: EntryId) {

@@ -140,6 +140,8 @@ pub fn RowSet.shortened(self, id: EntryId, take mask: Mask, required_count: Size
 
   for column in reverse required_count..mask.size {
     invariant every earlier in 0..column { mask[earlier] == (old mask)[earlier] }
+
+    // Each column that's been kept was tried while all the more preferred ones were still shown.
     invariant if not (old mask).has(false) { @is_best(id, mask, column) }
 
     if not mask[column] { continue }

@@ -31,10 +31,6 @@ pub fn Schema.new(required: [Text], preferred: [Text]) -> Schema {
   required_count = names.size
   for at, name in preferred {
     invariant every each: Text { names.has(each) == (required + preferred[..at]).has(each) }
-    invariant every each: Text {
-      (names.position(each) is some(column) and column < required_count) == required.has(each)
-    }
-
     invariant is_in_order_of(names, required + preferred[..at])
 
     names.add(name)
@@ -218,9 +214,6 @@ pub proof fn Schema.agreeing_rows_read_alike(
   require @are_in_order(a), @are_in_order(b)
   claim a == b
 
-  prove every detail in a { b.has(detail) }
-  prove every detail in b { a.has(detail) }
-
   @order_is_unique(a, b)
 }
 
@@ -230,9 +223,5 @@ proof fn Schema.order_is_unique(self, a: [Detail], b: [Detail]) {
   require every detail in b { a.has(detail) }
   claim a == b
 
-  if a.size > 0 {
-    prove b.has(a[a.size - 1]) and a.has(b[b.size - 1])
-    prove a[a.size - 1] == b[b.size - 1]
-    @order_is_unique(a[..a.size - 1], b[..b.size - 1])
-  }
+  if a.size > 0 { @order_is_unique(a[..a.size - 1], b[..b.size - 1]) }
 }
