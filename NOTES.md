@@ -28,9 +28,11 @@
 - A required attribute may be missing from a record, and then appears as `no name`.
 - An empty value isn't the same as a missing one.
 - With no required attributes, a record that's on its own can have an empty description.
-- A description's text quotes a name or a value that's empty, has a space at either end, or has a
-  comma, a colon, a quote or a character that's unsafe to print. That last kind is escaped.
+- A description's text quotes a name or a value that's empty, has any kind of space at either end,
+  or has a comma, a colon, a quote or a character that's unsafe to print. That last kind is escaped.
 - A report lists the edited record's change first, if it has one. It has no change for a record
   that was removed.
-- An update that makes a record's description false or ambiguous chooses a new one from scratch.
+- An update that makes a record's description false or ambiguous chooses a new one from scratch,
+  unless the record now has a twin.
+- A call with several faults fails with the first: its id, and then its attributes in order.
 - Where either of two details would do, a tidy keeps the more preferred.

@@ -52,40 +52,65 @@ An id that's taken or unknown fails with an `IdError`. An attribute that `new` w
 that has two values, fails with an `AttributeError`.
 
 ## How descriptions are chosen
-- A newcomer gets no detail that it doesn't need, and does without a less preferred attribute
-  whenever the more preferred ones are enough, even if that takes more of them.
+- A newcomer with no twin gets no detail that it doesn't need, and does without a less preferred
+  attribute whenever the more preferred ones are enough, even if that takes more of them.
 - An existing description gains the most preferred attribute that differs from the newcomer's.
 - A missing attribute counts as a difference, and reads as `no city`.
-- Twins share one description.
-- Values are compared exactly. If case or Unicode forms shouldn't count, normalize them first.
+- Twins share one description, so a record that becomes a twin takes the one that's there.
+- Values are compared exactly. If case, Unicode forms or invisible characters shouldn't count,
+  normalize them first, or two descriptions that differ may look alike.
 
 A description is not an id. One that you kept can become ambiguous, and once its record has changed
 or gone, it can match another. Descriptions also depend on the order of the edits, so the same
 records may get others in a new collection.
 
 ## What's proved
-These are proved for ids that are Ints or Texts, and for calls that return.
-- A description matches its own record and that record's twins, and nothing else.
-- Every description has the required attributes.
-- An insertion changes only descriptions that the newcomer also matches. The same goes for an update
-  and the other records' descriptions. A removal changes none.
+These are proved for ids that are Ints, Texts or `(Text, Int)` pairs. Other ids run the same code,
+but have no proof here.
+
+**Descriptions are valid.**
+- A description matches its own record and that record's twins, and nothing else. Two records have
+  the same description exactly when they're twins.
+- It has the required attributes, and lists its details in the order of preference, each once.
+
+**They're brief.**
+- A newcomer with no twin has no optional detail that could be dropped, even if all the more
+  preferred attributes were added. Nor has an updated record with no twin, if its description is new.
 - After a tidy, no optional detail can be dropped without making its description ambiguous.
-- An edit's `changes` name exactly the records whose descriptions are new or different, each with
-  its current description.
+
+**They're steady.**
+- An insertion changes only descriptions that the newcomer also matches. Each loses nothing and
+  gains one detail, the most preferred that differs from the newcomer's.
+- An update does the same to the other records, and the updated one keeps its description if that
+  still matches just it and its twins.
+- A removal changes no description.
+- A tidy only drops details, and leaves a description alone if all of them are needed.
+
+**A picker can redraw from the reports.**
+- `changes` names exactly the records whose descriptions are new or different, once each and the
+  edited record first, with the right `before` and `after`.
+- `twins` lists exactly the inserted or updated record's twins, and `former_twins` exactly those
+  that an update or a removal parted it from, once each. Otherwise they're empty.
+
+**Records are kept and found.**
 - An edit stores the attributes that it's given, and leaves other records' alone. It's refused only
   for the reasons above, and then changes nothing.
-- `find` returns exactly the records that match, and is ambiguous just when two of them differ.
-- `twins()` groups two records exactly when they agree on every attribute, and an insertion or an
-  update reports exactly the record's twins.
+- `find` returns exactly the records that match, once each, and is ambiguous just when two of them
+  differ.
+- `twins()` groups two records exactly when they agree on every attribute. Each group has two or
+  more, and no record is listed twice.
+- `size`, `ids` and `attributes` give what's stored.
 
-These are only tested, mostly against a plain model in tests/rules.tests:
-- which attributes are chosen, their order, and that a tidy only drops details
-- that an updated record keeps a description that still works
-- a change's `before`, that no record is reported twice, and an update's `former_twins`
-- `size`, `ids` and `attributes`
+None of the calls in the table panics, unless memory runs out or there have been 2^63 edits. Those
+two are checked at run time.
+
+The proofs stop at the values that those calls return. These are only tested, the first three
+against a plain model in tests/rules.tests:
+- which details a tidy keeps, where either of two would do
+- which error a refusal gives
+- that `attributes` lists each attribute once, in the order of preference
 - that different descriptions never have the same text, and that their JSON reads back
-
-Indexes into lists and lookups of internal ids are checked at run time.
+- that a search starts from its rarest value, on which the speed depends
 
 ## Speed
 A search only scans the records that share the rarest value that it asks for. These are the average

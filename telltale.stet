@@ -82,7 +82,11 @@ pub fn Collection.size(self) -> Size {
   @records.entry_of.size
 }
 
-pub fn Collection.has(self, id: Id) -> Bool { @records.entry_of.has(id) }
+pub fn Collection.has(self, id: Id) -> Bool {
+  claim never panics
+
+  @records.entry_of.has(id)
+}
 
 // Every record's id, in no particular order.
 pub fn Collection.ids(self) -> List<Id> {
