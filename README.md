@@ -122,5 +122,12 @@ times that bench/main.stet gave on one core.
 | 100,000, with 8 attributes of 10 values each | 54 µs | 15 µs | 3.6 s |
 | 50,000, with 20 attributes of 2 values each | 320 µs | 63 µs | 14 s |
 
-Where no value is rare, as in the last two rows, each call's time grows with the collection. An edit
-also takes longer with more twins to report, and with the square of the number of attributes.
+Where descriptions have no rare value, as in the last two rows, each call's time grows with the
+collection. A tidy checks every description, even if nothing has changed.
+
+A record takes time and memory for every attribute that `new` was given, even those that it lacks.
+With 1,000 attributes, 10,000 records take 3 s to insert, and 800 MB. Choosing a description takes
+longer with each detail that it needs.
+
+An edit lists all of its record's twins, so a large group is slow to build. 20,000 twins with Text
+ids take 1 s to insert, and 100,000 take 40 s.

@@ -34,6 +34,18 @@ pub fn first_difference(a: Row, b: Row) -> Size? {
   none
 }
 
+// Hides the columns in start..end.
+pub fn without(take mask: Mask, start: Size, end: Size) -> Mask {
+  proved require start <= end <= mask.size
+  claim result.size == (old mask).size
+  claim every column, is_shown in result {
+    is_shown == ((old mask)[column] and not (start <= column < end))
+  }
+
+  mask[start..end].fill(false)
+  mask
+}
+
 pub spec fn agrees(a: Row, b: Row, mask: Mask) -> Bool {
   every column in 0..mask.size {
     if mask[column] {

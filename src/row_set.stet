@@ -4,7 +4,7 @@ import ./index {
   EntryId, Fact, Index, Sketch, all_facts, covers, is_stated, is_within, is_true_of, may_include,
   sketch_of, stated_facts,
 }
-import ./row { Mask, Row, agree, agrees, is_rival }
+import ./row { Mask, Row, agree, agrees, is_rival, without }
 
 pub type RowSet {
   pub readonly by_id: Map<EntryId, Row> = Map(),
@@ -138,15 +138,43 @@ pub fn RowSet.shortened(self, id: EntryId, take mask: Mask, required_count: Size
     }
   }
 
-  for column in reverse required_count..mask.size {
-    invariant every earlier in 0..column { mask[earlier] == (old mask)[earlier] }
+  // A search for each column would take the square of the width, so this tries a run of them at
+  // once. If a whole run can go, each of its columns would have gone in its turn.
+  var end = mask.size, run = 1
+  while end > required_count {
+    decreases (end, run)
+    invariant 0 <= end <= mask.size and mask.size == (old mask).size and run >= 1
+    invariant every earlier in 0..end { mask[earlier] == (old mask)[earlier] }
+    invariant every column in 0..mask.size {
+      if mask[column] {
+        (old mask)[column]
+      } else {
+        column >= required_count or not (old mask)[column]
+      }
+    }
+
+    invariant if @singles_out(id, old mask) { @singles_out(id, mask) and @needs_all(id, mask, end) }
+    invariant if @needs_all(id, old mask, required_count) { mask == old mask }
 
     // Each column that's been kept was tried while all the more preferred ones were still shown.
-    invariant if not (old mask).has(false) { @is_best(id, mask, column) }
+    invariant if not (old mask).has(false) { @is_best(id, mask, end) }
 
-    if not mask[column] { continue }
-    mask[column] = false
-    if @is_ambiguous(id, mask) { mask[column] = true }
+    if not mask[end - 1] {
+      end -= 1
+      continue
+    }
+
+    start = max(end - run, required_count)
+    shorter = without(mask, start, end)
+    if not @is_ambiguous(id, shorter) {
+      mask = shorter
+      run = 2 * (end - start)
+      end = start
+    } else if end - start > 1 {
+      run = (end - start) / 2
+    } else {
+      end = start
+    }
   }
 
   mask

@@ -1,3 +1,5 @@
+import random
+
 test "nothing is left in the index once every row has gone" (added: List<[Text?; 3]>) {
   var rows = RowSet.new()
   ids = added.map(row => rows.add(copy row[..]))
@@ -11,4 +13,31 @@ test "a search starts from the fact that the fewest rows share" {
   for serial in ["1", "2", "3"] { _ = rows.add(["LX", serial, "A4"]) }
   expect rows.rarest(all_facts(rows.by_id[1])) == :has(1, "2")
   expect rows.rarest(all_facts(["LX", "2", "A3"])) == :has(2, "A3")
+}
+
+test "dropping runs of columns leaves what dropping them one at a time would" (seed: u64) {
+  var rng = random.new(seed), rows = RowSet.new()
+  width = 1 + rng.below(60)
+  required_count = min(rng.below(3), width)
+
+  // The rows differ in few columns, so there are long runs between those that are needed.
+  for _ in 0..10 {
+    row: Row = List.filled_by(width, _ => if rng.below(width) < 2 { some("x") } else { none })
+    if not rows.by_id.any((_, other) => other == row) { _ = rows.add(row) }
+  }
+
+  for id, row in rows.by_id {
+    // A newcomer starts from every column, and a tidy from some of them.
+    for mask in [List.filled(width, true), List.filled_by(width, _ => rng.below(4) > 0)] {
+      var expected = copy mask
+      for column in reverse required_count..width {
+        expected[column] = false
+        if rows.by_id.any((other, theirs) => other != id and agree(row, theirs, expected)) {
+          expected[column] = mask[column]
+        }
+      }
+
+      expect rows.shortened(id, mask, required_count) == expected
+    }
+  }
 }
