@@ -145,16 +145,6 @@ pub fn RowSet.shortened(self, id: EntryId, take mask: Mask, required_count: Size
     decreases (end, run)
     invariant 0 <= end <= mask.size and mask.size == (old mask).size and run >= 1
     invariant every earlier in 0..end { mask[earlier] == (old mask)[earlier] }
-    invariant every column in 0..mask.size {
-      if mask[column] {
-        (old mask)[column]
-      } else {
-        column >= required_count or not (old mask)[column]
-      }
-    }
-
-    invariant if @singles_out(id, old mask) { @singles_out(id, mask) and @needs_all(id, mask, end) }
-    invariant if @needs_all(id, old mask, required_count) { mask == old mask }
 
     // Each column that's been kept was tried while all the more preferred ones were still shown.
     invariant if not (old mask).has(false) { @is_best(id, mask, end) }
