@@ -9,6 +9,19 @@
 - **What about an attribute that's in neither the order of preference nor the required ones?** Here
   the record is refused. Using the attribute could show something private, and ignoring it would
   report records that differ as twins.
+- **Should values that only look alike count as the same?** Here they don't. `Lee` and `Lee` with a
+  zero-width space are different names, so neither gets another detail, and a picker shows
+  `name: Lee` twice. The same goes for the two Unicode spellings of `Zoë`. The caller has to
+  normalize them. The collection could, but would then make twins of some records that differ.
+- **Does preference matter more than length?** Here it does. If six Lees each have a different one
+  of six attributes, the last is `name: Lee, no team, no city, no floor, no desk, no phone`, even
+  after a tidy, where `name: Lee, pager: 5` would do. Among 2,000 such records with 300 attributes,
+  one had 160 details. Trying the attributes that a record has before those that it lacks would be
+  briefer, but would depart from the order of preference.
+- **Should descriptions stay steady across a restart?** Here a collection can't be saved, and one
+  that's rebuilt from the same records may describe them differently. That would need a saved form.
+- **Must each edit list all of its record's twins?** Here it does, so the time to build a group
+  grows with the square of its size. Naming one twin and a count would avoid that.
 
 ## Rules that must always hold
 1. A record's description is true of it, and matches no other record but its twins.
