@@ -64,14 +64,17 @@ A description is not an id. One that you kept can become ambiguous, and once its
 or gone, it can match another. Descriptions also depend on the order of the edits, so the same
 records may get others in a new collection.
 
+In JSON, a detail with no `value` says that the record lacks the attribute. If other code writes
+that JSON, read it with `json.decode_strict`, or a misspelled `value` may find the wrong record.
+
 ## What's proved
 These are proved for ids that are Ints, Texts or `(Text, Int)` pairs. Other ids run the same code,
-but have no proof here.
+but have no proof here. The proofs are about a description's details, and not how it looks.
 
 **Descriptions are valid.**
 - A description matches its own record and that record's twins, and nothing else. Two records have
   the same description exactly when they're twins.
-- It has the required attributes, and lists its details in the order of preference, each once.
+- It lists the required attributes, and then its other details by preference, each once.
 
 **They're brief.**
 - A newcomer with no twin has no optional detail that could be dropped, even if all the more
@@ -110,7 +113,8 @@ against a plain model in tests/rules.tests:
 - which error a refusal gives
 - that `attributes` lists each attribute once, in the order of preference
 - that different descriptions never have the same text, and that their JSON reads back
-- that a search starts from its rarest value, on which the speed depends
+- that a search starts from its rarest value, and that a call's time grows no faster than the number
+  of attributes while descriptions stay short
 
 ## Speed
 A search only scans the records that share the rarest value that it asks for. These are the average
