@@ -10,10 +10,22 @@ const id_count = 16
 type Id = Int where 0 <= it < id_count
 type Attribute = a | b | c | d | e
 
-table Value | words: Str {
-  x         | "x"
-  y         | "y"
-  empty     | ""
+// There are three values, each with two spellings. The model only keeps the one that's stored.
+table Value       | words: Str              | stored: Str {
+  x               | "x"                     | "x"
+  y               | "\u{ff} y"              | "\u{ff} y"
+  empty           | ""                      | ""
+  x_respelled     | "\u{feff}x\u{200b}"     | "x"
+  y_respelled     | "y\u{ad}\u{308}\u{a0}y" | "\u{ff} y"
+  empty_respelled | "\u{2060}"              | ""
+}
+
+fn stored(words: Str) -> Text {
+  (Value.all.first_where(value => value.words == words) else panic("it was drawn")).stored
+}
+
+fn as_stored(details: [Detail]) -> List<Detail> {
+  details.map(detail => Detail { ..detail, value: detail.value.map(words => stored(words)) })
 }
 
 type Step =
@@ -86,7 +98,8 @@ fn World.send(edit self, id: Int, pairs: [(Text, Text)], is_update: Bool) -> Rep
 }
 
 // What's wrong with the first detail that's at fault.
-fn World.fault_in(self, details: [Detail]) -> AttributeError? {
+fn World.fault_in(self, given: [Detail]) -> AttributeError? {
+  details = as_stored(given)
   for at, detail in details {
     if not @names.has(detail.attribute) { return :unknown(detail.attribute) }
     if details[..at].any(earlier => earlier.attribute == detail.attribute and earlier != detail) {
@@ -124,7 +137,7 @@ fn World.put(edit self, id: Int, pairs: [(Text, Text)]) {
   twins_before = @twins_of(id)
   labels_before = copy @labels
   report = @send(id, pairs, is_update: @records.has(id))
-  record = Map.of_pairs(pairs)
+  record = Map.of(pairs, ((name, words)) => (name, stored(words)))
   @records[id] = record
   @apply(report)
   expect report.changes.find_where(change => change.id == id) is none | some(0)
@@ -193,7 +206,8 @@ fn World.check_lookup(self, description: Description) {
     panic("{description} should have been refused")
   }
 
-  ids = @records.keys().filter(id => matches(description, @records[id])).sorted()
+  meant = Description { details: as_stored(description.details) }
+  ids = @records.keys().filter(id => matches(meant, @records[id])).sorted()
   are_alike = ids.all(id => @records[id] == @records[ids[0]])
   match @collection.find(description) {
     :nothing => expect ids.is_empty()
@@ -316,6 +330,11 @@ test "the same, with empty values, and required attributes from anywhere in the 
   set_time_limit(120s)
   required: List<Attribute> = each([:d], [:c, :b])
   _ = crowd(each(3, 4), required, [:e, :b, :d, :a, :e, :c], [:x, :empty, none])
+}
+
+test "the same, with each value in either of its spellings" {
+  set_time_limit(120s)
+  _ = crowd(each(6, 7), [:a], Attribute.all[..3], Value.all.map(value => some(value)) + [none])
 }
 
 test "the rules hold when a crowded collection is given calls that it may refuse" (
