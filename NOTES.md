@@ -9,10 +9,6 @@
 - **What about an attribute that's in neither the order of preference nor the required ones?** Here
   the record is refused. Using the attribute could show something private, and ignoring it would
   report records that differ as twins.
-- **Should values that only look alike count as the same?** Here they don't. `Lee` and `Lee` with a
-  zero-width space are different names, so neither gets another detail, and a picker shows
-  `name: Lee` twice. The same goes for the two Unicode spellings of `Zoë`. The caller has to
-  normalize them. The collection could, but would then make twins of some records that differ.
 - **Does preference matter more than length?** Here it does. If six Lees each have a different one
   of six attributes, the last is `name: Lee, no team, no city, no floor, no desk, no phone`, even
   after a tidy, where `name: Lee, pager: 5` would do. Among 2,000 such records with 300 attributes,
@@ -33,11 +29,13 @@
    ambiguous.
 6. An edit tells me of every description that it changed, and one that's refused changes nothing.
 7. Looking up a description finds all the records that it matches, and no others.
+8. Spellings that clean to the same value are the same value, in every call. README.md gives the
+   steps.
 
 ## Other rules
 - A description lists the required attributes first, and then the optional ones by preference.
 - An attribute that's named twice in `new` keeps its first place, and one that's in both lists is
-  required. A record may repeat an attribute with the same value.
+  required. A record may repeat an attribute with the same value, in any of its spellings.
 - A required attribute may be missing from a record, and then appears as `no name`.
 - An empty value isn't the same as a missing one.
 - With no required attributes, a record that's on its own can have an empty description.

@@ -51,14 +51,26 @@ description that's new or different. Its `twins` and `former_twins` are the edit
 An id that's taken or unknown fails with an `IdError`. An attribute that `new` wasn't given, or one
 that has two values, fails with an `AttributeError`.
 
+## How values are compared
+Every value that's given to `insert`, `update` or `find` is cleaned first:
+1. U+00AD, U+200B, U+2060 and U+FEFF are dropped.
+2. U+00A0, U+2007 and U+202F become ordinary spaces.
+3. It's put in Unicode's normal form NFC.
+
+The cleaned value is the one that's stored, compared, described and returned by `attributes`. So the
+two spellings of `Zoë` are one name, and records that differ only in such spelling are twins. A
+value that cleans to nothing is empty, and not missing. Attribute names and ids aren't cleaned.
+
+That doesn't catch all that looks alike. Case, other spaces, joiners and like letters of different
+scripts still count as differences, so two descriptions that differ may look the same. If those
+shouldn't count, normalize them first.
+
 ## How descriptions are chosen
 - A newcomer with no twin gets no detail that it doesn't need, and does without a less preferred
   attribute whenever the more preferred ones are enough, even if that takes more of them.
 - An existing description gains the most preferred attribute that differs from the newcomer's.
 - A missing attribute counts as a difference, and reads as `no city`.
 - Twins share one description, so a record that becomes a twin takes the one that's there.
-- Values are compared exactly. If case, Unicode forms or invisible characters shouldn't count,
-  normalize them first, or two descriptions that differ may look alike.
 
 A description is not an id. One that you kept can become ambiguous, and once its record has changed
 or gone, it can match another. Descriptions also depend on the order of the edits, so the same
@@ -96,10 +108,10 @@ but have no proof here. The proofs are about a description's details, and not ho
   that an update or a removal parted it from, once each. Otherwise they're empty.
 
 **Records are kept and found.**
-- An edit stores the attributes that it's given, and leaves other records' alone. It's refused only
-  for the reasons above, and then changes nothing.
-- `find` returns exactly the records that match, once each, and is ambiguous just when two of them
-  differ.
+- An edit stores the attributes that it's given, with their values cleaned, and leaves other
+  records' alone. It's refused only for the reasons above, and then changes nothing.
+- `find` cleans its description's values in the same way. It returns exactly the records that then
+  match, once each, and is ambiguous just when two of them differ.
 - `twins()` groups two records exactly when they agree on every attribute. Each group has two or
   more, and no record is listed twice.
 - `size`, `ids` and `attributes` give what's stored.
@@ -112,6 +124,8 @@ against a plain model in tests/rules.tests:
 - which details a tidy keeps, where either of two would do
 - which error a refusal gives
 - that `attributes` lists each attribute once, in the order of preference
+- that cleaning takes the three steps above, and leaves a cleaned value as it is, which `find`
+  relies on when it's given a description that the collection chose
 - that different descriptions never have the same text, and that their JSON reads back
 - that a search starts from its rarest value, and that a call's time grows no faster than the number
   of attributes while descriptions stay short

@@ -11,7 +11,7 @@ import ./src/index { EntryId }
 import ./src/membership { Membership }
 import ./src/row { Mask, Row, agree, agrees, is_extended, is_rival }
 import ./src/row_set
-import ./src/schema { Schema }
+import ./src/schema { Schema, cleaned_attributes, cleaned_description }
 
 pub type Description = description.Description
 pub type Detail = description.Detail
@@ -128,12 +128,15 @@ pub fn Collection.describe(self, id: Id) -> Description? {
   description
 }
 
-// Looks records up by any description, whether or not this collection chose it.
+// Looks records up by any description, whether or not this collection chose it. Its values are
+// cleaned as a record's are.
 pub fn Collection.find(self, description: Description) -> Found<Id> fails AttributeError {
   claim never panics
-  claim succeeds == @schema.understands(description.details)
+  claim succeeds == @schema.understands(cleaned_description(description).details)
   claim if succeeds {
-    every id: Id { result.has(id) == @matches(description, id) }
+    every id: Id {
+      result.has(id) == @matches(cleaned_description(description), id)
+    }
   }
 
   // It's only ambiguous if two of those records could be told apart.
@@ -152,7 +155,7 @@ pub fn Collection.find(self, description: Description) -> Found<Id> fails Attrib
   (row, mask) = @schema.parse(description)
   entries = @catalog.rows.matching(row, mask)
   ids = entries.flat_map(entry => @records.members[entry])
-  proof @matching_is_agreeing(description, row, mask)
+  proof @matching_is_agreeing(cleaned_description(description), row, mask)
   prove every id: Id {
     ids.has(id) == (@records.entry_of.get(id) is some(entry) and entries.has(entry))
   }
@@ -200,13 +203,14 @@ pub fn Collection.twins(self) -> List<List<Id>> {
 }
 
 // Adds a record, given as pairs of an attribute and its value. Any attribute may be missing. Each
-// description that the newcomer also matches gains one detail, unless it's a twin's.
+// description that the newcomer also matches gains one detail, unless it's a twin's. Values are
+// stored in NFC, without four hidden characters, and with ordinary spaces for no-break ones.
 pub fn Collection.insert(edit self, id: Id, attributes: [(Text, Text)]) -> Report<Id>
     fails IdError | AttributeError {
   claim never panics except [row_set.ids_ran_out]
-  claim succeeds == (not (old self).has(id) and @schema.accepts(attributes))
+  claim succeeds == (not (old self).has(id) and @schema.accepts(cleaned_attributes(attributes)))
   claim if succeeds {
-    @holds(id, attributes) and @keeps_others(old self, id)
+    @holds(id, cleaned_attributes(attributes)) and @keeps_others(old self, id)
   } else {
     identical(self, old self)
   }
@@ -267,9 +271,9 @@ pub fn Collection.insert(edit self, id: Id, attributes: [(Text, Text)]) -> Repor
 pub fn Collection.update(edit self, id: Id, attributes: [(Text, Text)]) -> Report<Id>
     fails IdError | AttributeError {
   claim never panics except [row_set.ids_ran_out]
-  claim succeeds == ((old self).has(id) and @schema.accepts(attributes))
+  claim succeeds == ((old self).has(id) and @schema.accepts(cleaned_attributes(attributes)))
   claim if succeeds {
-    @holds(id, attributes) and @keeps_others(old self, id)
+    @holds(id, cleaned_attributes(attributes)) and @keeps_others(old self, id)
   } else {
     identical(self, old self)
   }

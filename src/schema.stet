@@ -1,7 +1,9 @@
-// Translates between the caller's named attributes and the collection's columns.
+// Translates between the caller's named attributes and the collection's columns. Every value comes
+// in through `row` or `parse`, which clean it.
 
 import ./description { Description, Detail }
 import ./row { Mask, Row, agrees }
+import ./spelling { clean }
 
 pub type AttributeError = unknown(Text) | conflicting(Text)
 
@@ -42,14 +44,16 @@ pub fn Schema.new(required: [Text], preferred: [Text]) -> Schema {
 pub fn Schema.width(self) -> Size { @names.size }
 
 pub fn Schema.row(self, attributes: [(Text, Text)]) -> Row fails AttributeError {
-  claim succeeds == @accepts(attributes)
-  claim if succeeds { result.size == @width() and @holds(result, attributes) }
+  spec meant = cleaned_attributes(attributes)
+  claim succeeds == @accepts(meant)
+  claim if succeeds { result.size == @width() and @holds(result, meant) }
 
   var row = List<Text?>.filled(@width(), none)
-  for at, (name, value) in attributes {
-    invariant @accepts(attributes[..at]) and @holds(row, attributes[..at])
+  for at, (name, given) in attributes {
+    invariant @accepts(meant[..at]) and @holds(row, meant[..at])
 
     column = @column(name)
+    value = clean(given)
     if row[column] is some(earlier) and earlier != value { fail :conflicting(name) }
     row[column] = value
   }
@@ -91,18 +95,19 @@ pub fn Schema.describe(self, row: Row, mask: Mask) -> Description {
 
 // Undoes `describe`, apart from the columns that aren't shown.
 pub fn Schema.parse(self, description: Description) -> (Row, Mask) fails AttributeError {
+  spec meant = cleaned_description(description).details
   claim if succeeds { result.0.size == @width() and result.1.size == @width() }
-  claim succeeds == @understands(description.details)
-  claim if succeeds { @states(description.details, result.0, result.1) }
+  claim succeeds == @understands(meant)
+  claim if succeeds { @states(meant, result.0, result.1) }
 
   var row = List<Text?>.filled(@width(), none), mask = List.filled(@width(), false)
   for at, detail in description.details {
-    invariant @understands(description.details[..at])
-      and @states(description.details[..at], row, mask)
+    invariant @understands(meant[..at]) and @states(meant[..at], row, mask)
 
     column = @column(detail.attribute)
-    if mask[column] and row[column] != detail.value { fail :conflicting(detail.attribute) }
-    row[column] = detail.value
+    value = detail.value.map(given => clean(given))
+    if mask[column] and row[column] != value { fail :conflicting(detail.attribute) }
+    row[column] = value
     mask[column] = true
   }
 
@@ -147,6 +152,19 @@ pub spec fn Schema.value(self, row: Row, name: Str) -> Text? {
 
 pub spec fn Schema.name_of(self, column: Int) -> Text {
   if 0 <= column < @names.size { @names.key_at(column) } else { "" }
+}
+
+pub spec fn cleaned_attributes(attributes: [(Text, Text)]) -> List<(Text, Text)> {
+  attributes.map(pair => (pair.0, clean(pair.1)))
+}
+
+pub spec fn cleaned_description(description: Description) -> Description {
+  Description {
+    details: description.details.map(detail => Detail {
+      attribute: detail.attribute,
+      value: if detail.value is some(given) { clean(given) } else { none },
+    }),
+  }
 }
 
 // Every attribute is known, and none has two values.
