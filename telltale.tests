@@ -257,3 +257,38 @@ test "case, joiners and like letters of other scripts still count as differences
     expect lees.attributes(id) == [("name", name)]
   }
 }
+
+test "a record is described by what it has, and not by all that it lacks" {
+  optional: List<Text> = ["team", "city", "floor", "desk", "phone", "pager"]
+  var lees = Collection<Int>.new(["name"], optional)
+  for at, attribute in optional {
+    report = lees.insert(at + 1, [("name", "Lee"), (attribute, "5")])
+    expect report.changes.map(change => change.id) == if at == 1 { [2, 1] } else { [at + 1] }
+  }
+
+  for at, attribute in optional { expect label(lees, at + 1) == "name: Lee, {attribute}: 5" }
+  expect lees.tidy() == Report {}
+}
+
+test "a description gains what its record has, before a preferred attribute that it lacks" {
+  var lees = people()
+  _ = lees.insert(1, [("name", "Lee"), ("city", "Lima")])
+  expect lines(lees.insert(2, person("Lee", "Sales", "Oslo")))
+    == ["2: new -> name: Lee, team: Sales", "1: name: Lee -> name: Lee, city: Lima"]
+}
+
+test "what a record lacks is said if nothing else would do, and kept until a tidy can drop it" {
+  var lees = people()
+  _ = lees.insert(1, [("name", "Lee"), ("city", "Oslo")])
+  _ = lees.insert(2, person("Lee", "Sales", "Oslo"))
+  expect label(lees, 1) == "name: Lee, no team"
+  expect lees.update(2, person("Lee", "Sales", "Lima")) == Report {}
+  expect lees.tidy() == Report {}
+
+  expect lines(lees.insert(3, [("name", "Lee"), ("city", "Rome")])) == [
+    "3: new -> name: Lee, city: Rome",
+    "1: name: Lee, no team -> name: Lee, no team, city: Oslo",
+  ]
+  _ = lees.remove(3)
+  expect lines(lees.tidy()) == ["1: name: Lee, no team, city: Oslo -> name: Lee, city: Oslo"]
+}
