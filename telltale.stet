@@ -220,6 +220,11 @@ pub fn Collection.insert(edit self, id: Id, attributes: [(Text, Text)]) -> Repor
     @is_brief(description, id) and @is_best(description, id)
   }
 
+  // It only says what it lacks if all that it has wouldn't do.
+  claim if succeeds and result.twins.is_empty() and @describe(id) is some(description) {
+    @says_no_as_last_resort(description, id)
+  }
+
   // A description only changes if the newcomer matches it too, and isn't a twin.
   claim every other: Id {
     if (old self).describe(other) is some(before) and @describe(other) != before {
@@ -233,6 +238,15 @@ pub fn Collection.insert(edit self, id: Id, attributes: [(Text, Text)]) -> Repor
         and (old self).describe(other) is some(before)
         and @describe(other) is some(after) {
       after == before or @gains_one_detail(before, after, other, id)
+    }
+  }
+
+  // That detail is only something that its record lacks if nothing that it has would do.
+  claim every other: Id {
+    if other != id
+        and (old self).describe(other) is some(before)
+        and @describe(other) is some(after) {
+      not gains_a_no(before, after) or @has_all_of(id, other)
     }
   }
 
@@ -290,6 +304,14 @@ pub fn Collection.update(edit self, id: Id, attributes: [(Text, Text)]) -> Repor
     @is_brief(after, id) and @is_best(after, id)
   }
 
+  // It only says what the record lacks if all that it has wouldn't do.
+  claim if succeeds
+      and result.twins.is_empty()
+      and @describe(id) is some(after)
+      and (old self).describe(id) != after {
+    @says_no_as_last_resort(after, id)
+  }
+
   // Another description only changes if this record now matches it too, and isn't a twin.
   claim every other: Id {
     if other != id and (old self).describe(other) is some(before) and @describe(other) != before {
@@ -303,6 +325,15 @@ pub fn Collection.update(edit self, id: Id, attributes: [(Text, Text)]) -> Repor
         and (old self).describe(other) is some(before)
         and @describe(other) is some(after) {
       after == before or @gains_one_detail(before, after, other, id)
+    }
+  }
+
+  // That detail is only something that its record lacks if nothing that it has would do.
+  claim every other: Id {
+    if other != id
+        and (old self).describe(other) is some(before)
+        and @describe(other) is some(after) {
+      not gains_a_no(before, after) or @has_all_of(id, other)
     }
   }
 
@@ -661,6 +692,29 @@ pub spec fn Collection.agree_before(self, attribute: Str, a: Id, b: Id) -> Bool 
   every name: Text {
     if @prefers(name, attribute) { @value(a, name) == @value(b, name) }
   }
+}
+
+// If the description mentions an optional attribute that the record lacks, then some record that
+// isn't its twin has all that it has, and agrees with it on the required attributes.
+pub spec fn Collection.says_no_as_last_resort(self, description: Description, id: Id) -> Bool {
+  every detail in description.details {
+    detail.value is not none or @is_required(detail.attribute) or any other: Id {
+      @has_all_of(other, id) and not @are_alike(id, other) and every name: Text {
+        if @is_required(name) { @value(other, name) == @value(id, name) }
+      }
+    }
+  }
+}
+
+// The first record has every value that the second has.
+pub spec fn Collection.has_all_of(self, id: Id, other: Id) -> Bool {
+  @has(id) and every name: Text {
+    @value(other, name) is none or @value(id, name) == @value(other, name)
+  }
+}
+
+pub spec fn gains_a_no(before: Description, after: Description) -> Bool {
+  any detail in after.details { detail.value is none and not before.details.has(detail) }
 }
 
 pub spec fn says_no_more(part: Description, whole: Description) -> Bool {

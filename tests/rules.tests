@@ -85,6 +85,17 @@ fn World.best_description(self, record: Record, names: [Text]) -> Description {
   panic("all the attributes together match only twins")
 }
 
+// A label that was chosen from these attributes only says what its record lacks if it has to.
+fn World.check_last_resort(self, label: Description, record: Record, names: [Text]) {
+  if label.details.all(detail => record.has(detail.attribute) or @required.has(detail.attribute)) {
+    return
+  }
+
+  usable = names.filter(name => record.has(name) or @required.has(name))
+  details = usable.map(attribute => Detail { attribute, value: record.get(attribute) })
+  expect @is_ambiguous(Description { details }, record)
+}
+
 fn World.apply(edit self, report: Report<Int>) {
   expect Set.of(report.changes.map(change => change.id)).size == report.changes.size
   for change in report.changes {
@@ -150,6 +161,12 @@ fn World.put(edit self, id: Int, pairs: [(Text, Text)]) {
       expect @labels[other] == before
     } else if other != id {
       expect matches(before, record)
+      if @labels[other].details.any(
+        detail => detail.value is none and not before.details.has(detail)
+      ) {
+        expect @records[other].all((name, value) => record.get(name) == value)
+      }
+
       telling = @names.filter(name => record.get(name) != @records[other].get(name))[0]
       expect before.details.all(detail => @labels[other].details.has(detail))
       expect @labels[other].details.filter(detail => not before.details.has(detail))
@@ -158,6 +175,7 @@ fn World.put(edit self, id: Int, pairs: [(Text, Text)]) {
   }
 
   if twins.is_empty() and @labels[id] != labels_before.get(id) {
+    @check_last_resort(@labels[id], record, @names)
     expect @labels[id] == @best_description(record, @names)
   }
 }
@@ -184,6 +202,7 @@ fn World.tidy(edit self) {
     before = change.before else panic("a tidy adds no records")
     expect change.after.details.all(detail => before.details.has(detail))
     shown = before.details.map(detail => detail.attribute)
+    @check_last_resort(change.after, @records[change.id], shown)
     expect change.after == @best_description(@records[change.id], shown)
   }
 
