@@ -9,11 +9,6 @@
 - **What about an attribute that's in neither the order of preference nor the required ones?** Here
   the record is refused. Using the attribute could show something private, and ignoring it would
   report records that differ as twins.
-- **Does preference matter more than length?** Here it does. If six Lees each have a different one
-  of six attributes, the last is `name: Lee, no team, no city, no floor, no desk, no phone`, even
-  after a tidy, where `name: Lee, pager: 5` would do. Among 2,000 such records with 300 attributes,
-  one had 160 details. Trying the attributes that a record has before those that it lacks would be
-  briefer, but would depart from the order of preference.
 - **Should descriptions stay steady across a restart?** Here a collection can't be saved, and one
   that's rebuilt from the same records may describe them differently. That would need a saved form.
 - **Must each edit list all of its record's twins?** Here it does, so the time to build a group
@@ -31,6 +26,10 @@
 7. Looking up a description finds all the records that it matches, and no others.
 8. Spellings that clean to the same value are the same value, in every call. README.md gives the
    steps.
+9. A newly chosen description mentions an optional attribute that its record lacks only if all that
+   the record has, with the required attributes, wouldn't single it out. A twin still takes the
+   description that's there.
+10. A description gains `no …` only if the other record has every value that this one has.
 
 ## Other rules
 - A description lists the required attributes first, and then the optional ones by preference.
@@ -46,4 +45,3 @@
 - An update that makes a record's description false or ambiguous chooses a new one from scratch,
   unless the record now has a twin.
 - A call with several faults fails with the first: its id, and then its attributes in order.
-- Where either of two details would do, a tidy keeps the more preferred.

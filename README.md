@@ -66,10 +66,16 @@ scripts still count as differences, so two descriptions that differ may look the
 shouldn't count, normalize them first.
 
 ## How descriptions are chosen
-- A newcomer with no twin gets no detail that it doesn't need, and does without a less preferred
-  attribute whenever the more preferred ones are enough, even if that takes more of them.
-- An existing description gains the most preferred attribute that differs from the newcomer's.
-- A missing attribute counts as a difference, and reads as `no city`.
+A missing attribute counts as a difference, and reads as `no city`, but it's the last resort. Each
+record ranks the optional attributes that it has first, by preference, and then those that it lacks,
+by preference. An empty value is one that it has.
+- A newcomer with no twin gets no detail that it doesn't need, and does without a lower ranked
+  attribute whenever the higher ranked ones are enough, even if that takes more of them.
+- An existing description gains its record's highest ranked attribute that differs from the
+  newcomer's.
+- Where either of two details would do, a tidy keeps the higher ranked.
+- A description that works is kept, even if it says `no city` and something else would now do.
+- Details are listed by preference, whatever their rank.
 - Twins share one description, so a record that becomes a twin takes the one that's there.
 
 A description is not an id. One that you kept can become ambiguous, and once its record has changed
@@ -89,13 +95,16 @@ but have no proof here. The proofs are about a description's details, and not ho
 - It lists the required attributes, and then its other details by preference, each once.
 
 **They're brief.**
-- A newcomer with no twin has no optional detail that could be dropped, even if all the more
-  preferred attributes were added. Nor has an updated record with no twin, if its description is new.
+- A newcomer with no twin has no optional detail that could be dropped, even if all the
+  attributes that it ranks higher were added. It only mentions an optional attribute that it lacks
+  if all that it has, with the required attributes, wouldn't single it out. The same goes for an
+  updated record with no twin, if its description is new.
 - After a tidy, no optional detail can be dropped without making its description ambiguous.
 
 **They're steady.**
 - An insertion changes only descriptions that the newcomer also matches. Each loses nothing and
-  gains one detail, the most preferred that differs from the newcomer's.
+  gains one detail, its record's highest ranked that differs from the newcomer's. That's only
+  something that the record lacks if the newcomer has every value that the record has.
 - An update does the same to the other records, and the updated one keeps its description if that
   still matches just it and its twins.
 - A removal changes no description.

@@ -9,7 +9,7 @@ import ./src/catalog { Catalog, Revision, is_legal, lists_the_changes }
 import ./src/description
 import ./src/index { EntryId }
 import ./src/membership { Membership }
-import ./src/row { Mask, Row, agree, agrees, is_extended, is_rival }
+import ./src/row { Mask, Row, agree, agrees, is_extended, is_first_difference, is_rival }
 import ./src/row_set
 import ./src/schema { Schema, cleaned_attributes, cleaned_description }
 
@@ -59,7 +59,8 @@ pub type Collection<Id: Key + Copy + Owned> {
   claim every entry: EntryId { @records.members.has(entry) == @catalog.wordings.has(entry) }
 
 // The required attributes appear in every description. The preferred ones appear where they're
-// needed, and are listed from the most preferred to the least.
+// needed, and are listed from the most preferred to the least. What a record has is tried before
+// what it lacks.
 pub fn Collection.new(required: [Text] = [], preferred: [Text] = []) -> Collection<Id> {
   claim never panics
   claim result.size() == 0
@@ -409,8 +410,9 @@ pub fn Collection.remove(edit self, id: Id) -> Report<Id> fails IdError {
   Report { former_twins: @withdraw(id) }
 }
 
-// Drops optional details, starting with the least preferred, until each one that's left is needed.
-// It never adds one, or swaps one for another.
+// Drops optional details until each one that's left is needed. It tries what a record lacks and
+// then what it has, each from the least preferred. It never adds a detail, or swaps one for
+// another.
 pub fn Collection.tidy(edit self) -> Report<Id> {
   claim never panics
   claim identical(@schema, old @schema)
@@ -605,6 +607,15 @@ pub spec fn Collection.is_required(self, name: Str) -> Bool { @schema.is_require
 // The required attributes count as the most preferred.
 pub spec fn Collection.prefers(self, a: Str, b: Str) -> Bool { @schema.prefers(a, b) }
 
+// A record ranks the attributes that it has above those that it lacks, and otherwise by preference.
+pub spec fn Collection.outranks(self, id: Id, a: Str, b: Str) -> Bool {
+  if (@value(id, a) is none) == (@value(id, b) is none) {
+    @prefers(a, b)
+  } else {
+    @value(id, b) is none
+  }
+}
+
 pub spec fn Collection.matches(self, description: Description, id: Id) -> Bool {
   @has(id) and every detail in description.details { @value(id, detail.attribute) == detail.value }
 }
@@ -640,7 +651,7 @@ pub spec fn Collection.is_brief(self, description: Description, id: Id) -> Bool 
   }
 }
 
-// Each optional detail would be needed even if all the more preferred attributes were shown.
+// Each optional detail would be needed even if all that the record ranks higher were shown.
 pub spec fn Collection.is_best(self, description: Description, id: Id) -> Bool {
   every needed in description.details {
     @is_required(needed.attribute) or any other: Id {
@@ -672,7 +683,7 @@ pub spec fn Collection.is_ambiguous_without(
   any other: Id { @is_confused_without(description, dropped, id, other) }
 }
 
-// The only new detail is the most preferred one that tells the record from the rival.
+// The only new detail is the record's highest ranked one that tells it from the rival.
 pub spec fn Collection.gains_one_detail(
   self,
   before: Description,
@@ -687,10 +698,10 @@ pub spec fn Collection.gains_one_detail(
   }
 }
 
-// The two agree on every attribute that's preferred to this one.
+// The two agree on every attribute that the first ranks above this one.
 pub spec fn Collection.agree_before(self, attribute: Str, a: Id, b: Id) -> Bool {
   every name: Text {
-    if @prefers(name, attribute) { @value(a, name) == @value(b, name) }
+    if @outranks(a, name, attribute) { @value(a, name) == @value(b, name) }
   }
 }
 

@@ -217,9 +217,7 @@ proof fn Collection.one_column_is_one_detail(
   other = @row_of(rival) else return
   mask = @mask_of(id) else return
   prove every column in 0..was.size {
-    if row[column] != other[column]
-        and (every earlier in 0..column { row[earlier] == other[earlier] })
-        and mask == was.with_item_at(column, true) {
+    if is_first_difference(row, other, column) and mask == was.with_item_at(column, true) {
       @gains_one_detail(before, after, id, rival)
     }
   } by {

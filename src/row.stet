@@ -19,31 +19,60 @@ pub fn agree(a: Row, b: Row, mask: Mask) -> Bool {
   true
 }
 
-// The most preferred column that tells two rows apart.
+// The columns from the best for describing this row to the worst: those that it has a value in, and
+// then those that it lacks, each by preference.
+pub fn ranking(row: Row) -> List<Size> {
+  claim every column in result { column < row.size }
+  claim every column in 0..row.size { result.has(column) }
+  claim is_ranked(result, row)
+
+  var present = List<Size>(), missing = List<Size>()
+  for column, value in row {
+    if value is none { missing.push(column) } else { present.push(column) }
+  }
+
+  present + missing
+}
+
+// The best column for telling the first row from the second.
 pub fn first_difference(a: Row, b: Row) -> Size? {
   proved require a.size == b.size
   claim (result is none) == (a == b)
-  claim if result is some(column) {
-    column < a.size and column < b.size and a[column] != b[column] and a[..column] == b[..column]
-  }
+  claim if result is some(column) { is_first_difference(a, b, column) }
 
-  for column, value in a {
-    if value != b[column] { return column }
-  }
-
-  none
+  ranking(a).first_where(column => a[column] != b[column])
 }
 
-// Hides the columns in start..end.
-pub fn without(take mask: Mask, start: Size, end: Size) -> Mask {
-  proved require start <= end <= mask.size
+// Hides the columns.
+pub fn without(take mask: Mask, columns: [Size]) -> Mask {
+  proved require every column in columns { column < mask.size }
   claim result.size == (old mask).size
   claim every column, is_shown in result {
-    is_shown == ((old mask)[column] and not (start <= column < end))
+    is_shown == ((old mask)[column] and not columns.has(column))
   }
 
-  mask[start..end].fill(false)
+  for column in columns { mask[column] = false }
   mask
+}
+
+// In this row's ranking, the first column comes before the second.
+pub spec fn outranks(row: Row, a: Int, b: Int) -> Bool {
+  0 <= a < row.size
+    and 0 <= b < row.size
+    and if (row[a] is none) == (row[b] is none) { a < b } else { row[b] is none }
+}
+
+pub spec fn is_ranked(columns: [Size], row: Row) -> Bool {
+  every later in 0..columns.size {
+    every earlier in 0..later { outranks(row, columns[earlier], columns[later]) }
+  }
+}
+
+// The rows differ in this column, and in none that the first row ranks higher.
+pub spec fn is_first_difference(a: Row, b: Row, found: Int) -> Bool {
+  0 <= found < a.size and a.size == b.size and a[found] != b[found] and every column in 0..a.size {
+    if outranks(a, column, found) { a[column] == b[column] }
+  }
 }
 
 pub spec fn agrees(a: Row, b: Row, mask: Mask) -> Bool {
@@ -59,19 +88,18 @@ pub spec fn is_part_of(part: Mask, whole: Mask) -> Bool {
   part.size == whole.size and every column, is_shown in part { whole[column] or not is_shown }
 }
 
-// The mask has gained the most preferred column that tells the row from the other, and only that.
+// The mask has gained the best column for telling the row from the other, and only that.
 pub spec fn is_extended(before: Mask, after: Mask, row: Row, other: Row) -> Bool {
-  any added in 0..min(before.size, min(row.size, other.size)) {
-    row[added] != other[added]
-      and (every column in 0..added { row[column] == other[column] })
-      and after == before.with_item_at(added, true)
+  any added in 0..before.size {
+    is_first_difference(row, other, added) and after == before.with_item_at(added, true)
   }
 }
 
-// The rows agree on every column before this one, and on those after it that the mask shows.
+// The rows agree on every column that the first ranks above this one, and on the others that the
+// mask shows.
 pub spec fn is_rival(a: Row, b: Row, mask: Mask, needed: Int) -> Bool {
   every column in 0..mask.size {
-    if column < needed or (column > needed and mask[column]) {
+    if outranks(a, column, needed) or (column != needed and mask[column]) {
       column < a.size and column < b.size and a[column] == b[column]
     }
   }

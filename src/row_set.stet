@@ -4,7 +4,7 @@ import ./index {
   EntryId, Fact, Index, Sketch, all_facts, covers, is_stated, is_within, is_true_of, may_include,
   sketch_of, stated_facts,
 }
-import ./row { Mask, Row, agree, agrees, is_rival, without }
+import ./row { Mask, Row, agree, agrees, is_rival, ranking, without }
 
 pub type RowSet {
   pub readonly by_id: Map<EntryId, Row> = Map(),
@@ -119,7 +119,7 @@ pub fn RowSet.is_ambiguous(self, id: EntryId, mask: Mask) -> Bool {
   false
 }
 
-// Drops each optional column that a row doesn't need, starting with the least preferred. One pass
+// Drops each optional column that a row doesn't need, starting with its lowest ranked. One pass
 // is enough, since dropping a column never makes another one less needed.
 pub fn RowSet.shortened(self, id: EntryId, take mask: Mask, required_count: Size) -> Mask {
   proved require @by_id.has(id) and @has_width(mask.size)
@@ -138,24 +138,31 @@ pub fn RowSet.shortened(self, id: EntryId, take mask: Mask, required_count: Size
     }
   }
 
+  shown = ranking(@by_id[id]).filter(column => column >= required_count and mask[column])
+
   // A search for each column would take the square of the width, so this tries a run of them at
   // once. If a whole run can go, each of its columns would have gone in its turn.
-  var end = mask.size, run = 1
-  while end > required_count {
+  var end = shown.size, run = 1
+  while end > 0 {
     decreases (end, run)
-    invariant 0 <= end <= mask.size and mask.size == (old mask).size and run >= 1
-    invariant every earlier in 0..end { mask[earlier] == (old mask)[earlier] }
-
-    // Each column that's been kept was tried while all the more preferred ones were still shown.
-    invariant if not (old mask).has(false) { @is_best(id, mask, end) }
-
-    if not mask[end - 1] {
-      end -= 1
-      continue
+    invariant 0 <= end <= shown.size and mask.size == (old mask).size and run >= 1
+    invariant every column in 0..mask.size {
+      shown[end..].has(column) or mask[column] == (old mask)[column]
     }
 
-    start = max(end - run, required_count)
-    shorter = without(mask, start, end)
+    invariant every column in shown[end..] {
+      if mask[column] { not @singles_out(id, mask.with_item_at(column, false)) }
+    }
+
+    // Each column that's been kept was tried while all the better ones were still shown.
+    invariant if not (old mask).has(false) {
+      every column in shown[end..] {
+        if mask[column] { @has_rival(id, mask, column) }
+      }
+    }
+
+    start = max(end - run, 0)
+    shorter = without(mask, shown[start..end])
     if not @is_ambiguous(id, shorter) {
       mask = shorter
       run = 2 * (end - start)
@@ -187,15 +194,16 @@ pub spec fn RowSet.needs_all(self, id: EntryId, mask: Mask, required_count: Size
   }
 }
 
-// Each optional column would be needed even if all the more preferred ones were shown.
+// Each optional column would be needed even if all those that the row ranks higher were shown.
 pub spec fn RowSet.is_best(self, id: EntryId, mask: Mask, required_count: Size) -> Bool {
   every column in required_count..mask.size {
-    if mask[column] {
-      @by_id.get(id) is some(row) and any other, other_row in @by_id {
-        other != id and is_rival(row, other_row, mask, column)
-      }
-    }
+    if mask[column] { @has_rival(id, mask, column) }
   }
+}
+
+pub spec fn RowSet.has_rival(self, id: EntryId, mask: Mask, column: Int) -> Bool {
+  @by_id.get(id) is some(row)
+    and any other, other_row in @by_id { other != id and is_rival(row, other_row, mask, column) }
 }
 
 proof fn shelf_has_every_match(rows: RowSet, row: Row, mask: Mask, fact: Fact, stated: Sketch) {

@@ -27,10 +27,13 @@ test "dropping runs of columns leaves what dropping them one at a time would" (s
   }
 
   for id, row in rows.by_id {
+    optional = List.filled_by(width, column => column)[required_count..]
+    worst_first = optional.sorted_by(column => (row[column] is not none, -column))
+
     // A newcomer starts from every column, and a tidy from some of them.
     for mask in [List.filled(width, true), List.filled_by(width, _ => rng.below(4) > 0)] {
       var expected = copy mask
-      for column in reverse required_count..width {
+      for column in worst_first {
         expected[column] = false
         if rows.by_id.any((other, theirs) => other != id and agree(row, theirs, expected)) {
           expected[column] = mask[column]

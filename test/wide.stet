@@ -14,7 +14,15 @@ const cell_count = 256_000
 const most_slowdown = 5
 
 // The records share their names, about ten to each, and the shape says what else they have.
-type Shape = few_attributes | all_different | first_differs | middle_differs | last_differs | twins
+type Shape =
+  | few_attributes
+  | all_different
+  | first_differs
+  | middle_differs
+  | last_differs
+  | twins
+  | half_missing
+  | some_lack_one
 
 type Record = List<(Text, Text)>
 
@@ -26,6 +34,8 @@ fn Shape.value(self, edit rng: random.Rng, column: Int, width: Size) -> Int? {
     :middle_differs => column == width / 2
     :last_differs => column == width - 1
     :twins => false
+    :half_missing => if column % 2 == 0 { return none } else { column == width - 1 }
+    :some_lack_one => if column == width / 2 and rng.below(2) == 0 { return none } else { false }
   }
 
   if differs { rng.below(10) } else { 0 }

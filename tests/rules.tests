@@ -71,10 +71,16 @@ fn World.twins_of(self, id: Int) -> List<Int> {
   @records.keys().filter(other => other != id and @records[other] == record).sorted()
 }
 
-// Tries every set of these attributes, in an order that puts off the less preferred ones.
+// What the record has, and then what it lacks, each in the order of the names.
+fn ranked(record: Record, names: [Text]) -> List<Text> {
+  names.filter(name => record.has(name)) + names.filter(name => not record.has(name))
+}
+
+// Tries every set of these attributes, in an order that puts off the lower ranked ones.
 fn World.best_description(self, record: Record, names: [Text]) -> Description {
+  ranking = ranked(record, names)
   for set in 0..1 << names.size {
-    chosen = names.filter(name => ((set >> (names.find(name) else panic("listed"))) & 1) == 1)
+    chosen = names.filter(name => ((set >> (ranking.find(name) else panic("listed"))) & 1) == 1)
     details = chosen.map(attribute => Detail { attribute, value: record.get(attribute) })
     if @required.all(name => chosen.has(name))
         and not @is_ambiguous(Description { details }, record) {
@@ -167,7 +173,8 @@ fn World.put(edit self, id: Int, pairs: [(Text, Text)]) {
         expect @records[other].all((name, value) => record.get(name) == value)
       }
 
-      telling = @names.filter(name => record.get(name) != @records[other].get(name))[0]
+      telling = ranked(@records[other], @names)
+        .filter(name => record.get(name) != @records[other].get(name))[0]
       expect before.details.all(detail => @labels[other].details.has(detail))
       expect @labels[other].details.filter(detail => not before.details.has(detail))
         == [Detail { attribute: telling, value: @records[other].get(telling) }]
