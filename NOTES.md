@@ -1,18 +1,10 @@
 # Notes
 
 ## Open questions
-- **Can a missing attribute tell records apart?** The spec doesn't say. Here it can, as in
-  `name: Lee, no city`. Otherwise a record with fewer attributes than another would have no
-  description of its own, though the two aren't the same.
-- **Who declares twins?** Here the collection does, by reporting them. It never refuses a record for
-  being a twin, and the caller can't declare records that differ to be twins.
-- **What about an attribute that's in neither the order of preference nor the required ones?** Here
-  the record is refused. Using the attribute could show something private, and ignoring it would
-  report records that differ as twins.
-- **Should descriptions stay steady across a restart?** Here a collection can't be saved, and one
-  that's rebuilt from the same records may describe them differently. That would need a saved form.
-- **Must each edit list all of its record's twins?** Here it does, so the time to build a group
-  grows with the square of its size. Naming one twin and a count would avoid that.
+- **Should what a record has come first even where that makes its label much longer?** Here it does,
+  by rule 9. It only matters where records have nearly all of many attributes, with the same values,
+  so that what they lack is what sets them apart. Among 4,000 records that each lack about six of
+  300 such flags, a label averages 40 details, where going by preference alone would give 6.
 
 ## Rules that must always hold
 1. A record's description is true of it, and matches no other record but its twins.
@@ -32,6 +24,8 @@
 10. A description gains `no …` only if the other record has every value that this one has.
 
 ## Other rules
+- A record is never refused for being a twin, and the caller can't declare records that differ to be
+  twins.
 - A description lists the required attributes first, and then the optional ones by preference.
 - An attribute that's named twice in `new` keeps its first place, and one that's in both lists is
   required. A record may repeat an attribute with the same value, in any of its spellings.

@@ -154,7 +154,8 @@ collection. A tidy checks every description, even if nothing has changed.
 
 A record takes time and memory for every attribute that `new` was given, even those that it lacks.
 With 1,000 attributes, 10,000 records take 3 s to insert, and 800 MB. Choosing a description takes
-longer with each detail that it needs.
+longer with each detail that it needs. It can need dozens if the records have nearly all of many
+attributes, with the same values, since what a record has is tried first.
 
 An edit lists all of its record's twins, so a large group is slow to build. 20,000 twins with Text
 ids take 1 s to insert, and 100,000 take 40 s.
