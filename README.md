@@ -121,6 +121,9 @@ but have no proof here. The proofs are about a description's details, and not ho
   records' alone. It's refused only for the reasons above, and then changes nothing.
 - `find` cleans its description's values in the same way. It returns exactly the records that then
   match, once each, and is ambiguous just when two of them differ.
+- Looking up a record's own description finds just it and its twins. That rests on one fact that's
+  only tested: a cleaned value cleans to itself (`cleaning_is_stable` in src/spelling.stet).
+- Cleaning takes the three steps above.
 - `twins()` groups two records exactly when they agree on every attribute. Each group has two or
   more, and no record is listed twice.
 - `size`, `ids` and `attributes` give what's stored.
@@ -133,8 +136,7 @@ against a plain model in tests/rules.tests:
 - which details a tidy keeps, where either of two would do
 - which error a refusal gives
 - that `attributes` lists each attribute once, in the order of preference
-- that cleaning takes the three steps above, and leaves a cleaned value as it is, which `find`
-  relies on when it's given a description that the collection chose
+- that a cleaned value cleans to itself
 - that different descriptions never have the same text, and that their JSON reads back
 - that a search starts from its rarest value, and that a call's time grows no faster than the number
   of attributes while descriptions stay short

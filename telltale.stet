@@ -11,7 +11,8 @@ import ./src/index { EntryId }
 import ./src/membership { Membership }
 import ./src/row { Mask, Row, agree, agrees, is_extended, is_first_difference, is_rival }
 import ./src/row_set
-import ./src/schema { Schema, cleaned_attributes, cleaned_description }
+import ./src/schema { Schema, cleaned_attributes, cleaned_description, needs_no_cleaning }
+import ./src/spelling { cleaning_is_stable, is_clean }
 
 pub type Description = description.Description
 pub type Detail = description.Detail
@@ -57,6 +58,7 @@ pub type Collection<Id: Key + Copy + Owned> {
 }
   claim @catalog.width == @schema.width() and @catalog.required_count == @schema.required_count
   claim every entry: EntryId { @records.members.has(entry) == @catalog.wordings.has(entry) }
+  claim every _, row in @catalog.rows.by_id { is_clean(row) }
 
 // The required attributes appear in every description. The preferred ones appear where they're
 // needed, and are listed from the most preferred to the least. What a record has is tried before
@@ -153,6 +155,17 @@ pub fn Collection.find(self, description: Description) -> Found<Id> fails Attrib
     ids.size > 1 and has_no_repeats(ids)
   }
 
+  // A record's own description finds just it and its twins. That rests on the one fact about
+  // cleaning that's only tested.
+  claim every id: Id {
+    if cleaning_is_stable() and @describe(id) == description {
+      succeeds
+        and result is not :ambiguous(_)
+        and every other: Id { result.has(other) == @are_alike(id, other) }
+    }
+  }
+
+  proof @own_description_is_clean(description)
   (row, mask) = @schema.parse(description)
   entries = @catalog.rows.matching(row, mask)
   ids = entries.flat_map(entry => @records.members[entry])
@@ -455,7 +468,7 @@ fn Collection.admit(
   take before: Description?,
   wanted: Mask?,
 ) -> Report<Id> {
-  proved require not @has(id) and row.size == @catalog.width
+  proved require not @has(id) and row.size == @catalog.width and is_clean(row)
   proved require if wanted is some(mask) { is_legal(mask, @catalog.width, @catalog.required_count) }
   claim @row_of(id) == old row and @keeps_others(old self, id)
   claim if result.twins.is_empty() { @catalog.is_chosen(@records.entry_of[id], wanted) }

@@ -9,6 +9,16 @@ proof fn Collection.matching_is_agreeing(self, description: Description, row: Ro
   }
 }
 
+proof fn Collection.own_description_is_clean(self, description: Description) {
+  claim every id: Id {
+    if cleaning_is_stable() and @describe(id) == description {
+      needs_no_cleaning(description)
+        and @schema.understands(description.details)
+        and @singles_out(description, id)
+    }
+  }
+}
+
 proof fn Collection.twins_share_an_entry(self) {
   claim every a: Id {
     every b: Id {

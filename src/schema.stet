@@ -3,7 +3,7 @@
 
 import ./description { Description, Detail }
 import ./row { Mask, Row, agrees }
-import ./spelling { clean }
+import ./spelling { clean, cleaned, is_clean }
 
 pub type AttributeError = unknown(Text) | conflicting(Text)
 
@@ -46,11 +46,13 @@ pub fn Schema.width(self) -> Size { @names.size }
 pub fn Schema.row(self, attributes: [(Text, Text)]) -> Row fails AttributeError {
   spec meant = cleaned_attributes(attributes)
   claim succeeds == @accepts(meant)
-  claim if succeeds { result.size == @width() and @holds(result, meant) }
+  claim if succeeds {
+    result.size == @width() and @holds(result, meant) and is_clean(result)
+  }
 
   var row = List<Text?>.filled(@width(), none)
   for at, (name, given) in attributes {
-    invariant @accepts(meant[..at]) and @holds(row, meant[..at])
+    invariant @accepts(meant[..at]) and @holds(row, meant[..at]) and is_clean(row)
 
     column = @column(name)
     value = clean(given)
@@ -99,10 +101,14 @@ pub fn Schema.parse(self, description: Description) -> (Row, Mask) fails Attribu
   claim if succeeds { result.0.size == @width() and result.1.size == @width() }
   claim succeeds == @understands(meant)
   claim if succeeds { @states(meant, result.0, result.1) }
+  claim if needs_no_cleaning(description) {
+    if succeeds { meant == description.details } else { not @understands(description.details) }
+  }
 
   var row = List<Text?>.filled(@width(), none), mask = List.filled(@width(), false)
   for at, detail in description.details {
     invariant @understands(meant[..at]) and @states(meant[..at], row, mask)
+    invariant if needs_no_cleaning(description) { meant[..at] == description.details[..at] }
 
     column = @column(detail.attribute)
     value = detail.value.map(given => clean(given))
@@ -164,6 +170,12 @@ pub spec fn cleaned_description(description: Description) -> Description {
       attribute: detail.attribute,
       value: if detail.value is some(given) { clean(given) } else { none },
     }),
+  }
+}
+
+pub spec fn needs_no_cleaning(description: Description) -> Bool {
+  every detail in description.details {
+    if detail.value is some(value) { cleaned(value) == value }
   }
 }
 

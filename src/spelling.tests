@@ -13,6 +13,20 @@ test "every character but the seven is only normalized, and never into one of th
   }
 }
 
+// This test and the next are of `cleaning_is_stable`, which a claim of `find` rests on.
 test "cleaning twice is the same as cleaning once" (value: Text) {
   expect clean(clean(value)) == clean(value)
+}
+
+test "the same, for every short run of the seven and of what NFC joins, splits or reorders" {
+  pieces =
+    (affected + "e\u{eb}\u{308}\u{323}\u{344}\u{1112}\u{1161}\u{11ab}\u{2000}\u{212b}").char_list()
+  for first in pieces {
+    for second in pieces {
+      for third in pieces {
+        once = clean("{first}{second}{third}")
+        expect clean(once) == once
+      }
+    }
+  }
 }
