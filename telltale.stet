@@ -5,12 +5,14 @@ pub module
 
 part proofs/telltale
 
+import json { Json }
 import ./src/catalog { Catalog, Revision, is_legal, lists_the_changes }
 import ./src/description
 import ./src/index { EntryId }
 import ./src/membership { Membership }
 import ./src/row { Mask, Row, agree, agrees, is_extended, is_first_difference, is_rival }
 import ./src/row_set
+import ./src/saved { Saved, SavedRecord }
 import ./src/schema { Schema, cleaned_attributes, cleaned_description, needs_no_cleaning }
 import ./src/spelling { cleaning_is_stable, is_clean }
 
@@ -457,6 +459,22 @@ pub fn Collection.tidy(edit self) -> Report<Id> {
   proof descriptions_follow_masks(old self, self)
   proof tidying_only_drops(old self, self)
   Report { changes: @changes(revisions) }
+}
+
+// The collection as JSON text, with its records in no particular order.
+pub fn Collection.save<Id: Key + Copy + Owned + Json>(self) -> Text {
+  records = @records.entry_of.map((id, entry) => SavedRecord {
+    id,
+    attributes: @schema.attributes(@catalog.row(entry)),
+    shown: @schema.shown(@catalog.mask(entry)),
+  })
+
+  json.encode(Saved {
+    version: 1,
+    required: @schema.required(),
+    preferred: @schema.preferred(),
+    records,
+  })
 }
 
 // Puts a record in, under a new entry unless it has twins. For an update, `before` is the

@@ -43,6 +43,10 @@ pub fn Schema.new(required: [Text], preferred: [Text]) -> Schema {
 
 pub fn Schema.width(self) -> Size { @names.size }
 
+pub fn Schema.required(self) -> List<Text> { copy @names.keys()[..@required_count] }
+
+pub fn Schema.preferred(self) -> List<Text> { copy @names.keys()[@required_count..] }
+
 pub fn Schema.row(self, attributes: [(Text, Text)]) -> Row fails AttributeError {
   spec meant = cleaned_attributes(attributes)
   claim succeeds == @accepts(meant)
@@ -73,6 +77,18 @@ pub fn Schema.attributes(self, row: Row) -> List<(Text, Text)> {
   }
 
   attributes
+}
+
+// The optional attributes that a mask shows, by preference.
+pub fn Schema.shown(self, mask: Mask) -> List<Text> {
+  proved require mask.size == @width()
+
+  var shown = List<Text>()
+  for column in @required_count..mask.size {
+    if mask[column] { shown.push(@names.key_at(column)) }
+  }
+
+  shown
 }
 
 // Ignoring an unknown attribute would make twins of records that differ, and using it could show
