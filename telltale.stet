@@ -10,6 +10,7 @@ import ./src/catalog { Catalog, Revision, is_legal, lists_the_changes }
 import ./src/description
 import ./src/index { EntryId }
 import ./src/membership { Membership }
+import ./src/roster { Roster }
 import ./src/row { Mask, Row, agree, agrees, is_extended, is_first_difference, is_rival }
 import ./src/row_set
 import ./src/saved { Saved, SavedRecord }
@@ -19,6 +20,9 @@ import ./src/spelling { cleaning_is_stable, is_clean }
 pub type Description = description.Description
 pub type Detail = description.Detail
 pub type AttributeError = schema.AttributeError
+pub type RecordError<Id> = roster.RecordError<Id>
+pub type FormError = saved.FormError
+pub type DescriptionError<Id> = saved.DescriptionError<Id>
 
 pub type IdError = taken | unknown
 
@@ -475,6 +479,33 @@ pub fn Collection.save<Id: Key + Copy + Owned + Json>(self) -> Text {
     preferred: @schema.preferred(),
     records,
   })
+}
+
+// Builds a collection from a text that `save` gave, with exactly its descriptions, tidy or not. It
+// repairs nothing, and refuses a text that would break a rule.
+pub fn Collection.restore<Id: Key + Copy + Owned + Json>(text: Str) -> Collection<Id>
+    fails FormError | RecordError<Id> | DescriptionError<Id> {
+  form = json.decode_strict<Saved<Id>>(text) catch cause { fail FormError { cause } }
+  schema = Schema.new(form.required, form.preferred)
+  Roster { rows, records } =
+    Roster<Id>.of(schema, form.records.map(record => (record.id, record.attributes)))
+  var masks = Map<EntryId, Mask>()
+  for record in form.records {
+    mask = schema.mask(record.shown) catch error {
+      fail RecordError.bad_attribute(record.id, error)
+    }
+
+    entry = records.entry_of[record.id]
+    if masks.get(entry) is some(twins_mask) {
+      if mask != twins_mask { fail DescriptionError.twins_differ(record.id) }
+    } else {
+      if rows.is_ambiguous(entry, mask) { fail DescriptionError.ambiguous(record.id) }
+      masks[entry] = mask
+    }
+  }
+
+  catalog = Catalog.of(schema.width(), schema.required_count, rows, masks)
+  Collection { schema, catalog, records }
 }
 
 // Puts a record in, under a new entry unless it has twins. For an update, `before` is the

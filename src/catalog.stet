@@ -43,6 +43,18 @@ pub fn Catalog.new(width: Size, required_count: Size) -> Catalog {
   Catalog { width, required_count }
 }
 
+// Gives each of the rows its mask.
+pub fn Catalog.of(
+  width: Size,
+  required_count: Size,
+  take rows: RowSet,
+  take masks: Map<EntryId, Mask>,
+) -> Catalog {
+  var wordings = Map<EntryId, Wording>(), by_anchor = Index.new()
+  for id, mask in take masks { wordings[id] = file_wording(edit by_anchor, rows, id, mask) }
+  Catalog { width, required_count, rows, wordings, by_anchor }
+}
+
 pub fn Catalog.row(self, id: EntryId) -> read Row {
   proved require @wordings.has(id)
 

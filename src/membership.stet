@@ -45,11 +45,17 @@ pub fn Membership.join(edit self, id: Id, entry: EntryId) -> List<Id> {
   claim every other: Id { result.has(other) == ((old @entry_of).get(other) == entry) }
   claim every twin in result { result.count_of(twin) == 1 }
 
-  edit members = @members.get_or_insert(entry, [])
-  twins = copy members
-  members.push(id)
-  @entry_of[id] = entry
+  twins = copy @members.get(entry) else []
+  @add(id, entry)
   twins
+}
+
+// The same without the list, so it's as quick for a large group as for a small one.
+pub fn Membership.add(edit self, id: Id, entry: EntryId) {
+  proved require not @entry_of.has(id)
+
+  @members.get_or_insert(entry, []).push(id)
+  @entry_of[id] = entry
 }
 
 // Takes a record out of its entry, and returns the members that remain.

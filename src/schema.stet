@@ -91,6 +91,13 @@ pub fn Schema.shown(self, mask: Mask) -> List<Text> {
   shown
 }
 
+// Undoes `shown`. The required attributes are shown whether or not they're named.
+pub fn Schema.mask(self, shown: [Text]) -> Mask fails AttributeError {
+  var mask = List.filled_by(@width(), column => column < @required_count)
+  for name in shown { mask[@column(name)] = true }
+  mask
+}
+
 // Ignoring an unknown attribute would make twins of records that differ, and using it could show
 // what was never meant for a label.
 fn Schema.column(self, name: Str) -> Size fails AttributeError {
