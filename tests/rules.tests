@@ -1,6 +1,7 @@
 // Checks the rules of NOTES.md after every edit, using only what a caller can see. The model is
 // plain records, searched from the start, and the labels of a picker that trusts each report.
 
+import json { Json }
 import random
 import telltale { AttributeError, Collection, Description, Detail, IdError, Report }
 
@@ -33,6 +34,7 @@ type Step =
   | vary(Id, Id, Attribute, Value?)  // Puts a near copy of the second record under the first id.
   | remove(Id)
   | tidy
+  | restart
   // These three may be refused.
   | insert(Id, List<(Attribute, Value)>)
   | update(Id, List<(Attribute, Value)>)
@@ -256,6 +258,7 @@ fn World.check(self) {
     label = @labels[id]
     expect @collection.attributes(id) == @names.filter_map(name => (name, try record.get(name)))
     expect matches(label, record) and not @is_ambiguous(label, record)
+    expect @twins_of(id).all(twin => @labels[twin] == label)
 
     shown = label.details.map(detail => detail.attribute)
     expect shown == @names.filter(name => shown.has(name) or @required.has(name))
@@ -291,6 +294,7 @@ fn World.step(edit self, step: Step) {
     }
     :remove(id) => @remove(id)
     :tidy => @tidy()
+    :restart => @collection = Collection<Int>.restore(@collection.save())
     :insert(id, pairs) => @offer(id, pairs, is_update: false)
     :update(id, pairs) => @offer(id, pairs, is_update: true)
     :find(pairs) => @check_lookup(Description {
@@ -371,5 +375,66 @@ test "the rules hold when a crowded collection is given calls that it may refuse
   var world = crowd(5, [:c], [:a, :d, :b], [:x, :empty, none], step_count: 30)
   for step in [Step.find(details), :insert(id, pairs), :update(id, pairs.last_items(3))] {
     world.step(step)
+  }
+}
+
+test "a restart makes no difference to any later edit" {
+  set_time_limit(120s)
+  var rng = random.new(each(8, 9)), steady = World.new(Attribute.all[..each(0, 1)], Attribute.all)
+  var restarted = copy steady
+  for _ in 0..200 {
+    step = random_step(edit rng, [:x, :y_respelled, none])
+    steady.step(step)
+    restarted.step(:restart)
+    restarted.step(step)
+    expect restarted.labels == steady.labels
+  }
+}
+
+data SavedRecord { id: Int, attributes: List<(Text, Text)>, shown: List<Text> }
+
+data Saved is Json {
+  version: Int = 1,
+  required: List<Text>,
+  preferred: List<Text>,
+  records: List<SavedRecord>,
+}
+
+// Takes these as its records and labels, and checks that a restore refuses just a label at fault.
+fn World.restore(edit self, records: List<SavedRecord>) {
+  for saved in records {
+    record = Map.of(saved.attributes, ((name, words)) => (name, stored(words)))
+    shown = @names.filter(name => @required.has(name) or saved.shown.has(name))
+    @records[saved.id] = record
+    @labels[saved.id] = Description {
+      details: shown.map(attribute => Detail { attribute, value: record.get(attribute) }),
+    }
+  }
+
+  text = json.encode(Saved { required: @required, preferred: @names[@required.size..], records })
+  @collection = Collection<Int>.restore(text) catch error {
+    match error {
+      :ambiguous(id) => expect @is_ambiguous(@labels[id], @records[id])
+      :twins_differ(id) => expect @twins_of(id).any(twin => @labels[twin] != @labels[id])
+      else => panic("{text} has no other fault")
+    }
+
+    return
+  }
+
+  @check()
+}
+
+test "a restore gives exactly the text's descriptions, or names one that's at fault" (seed: u64) {
+  var rng = random.new(seed)
+  for count in 0..6 {
+    var world = World.new(Attribute.all[..rng.below(2)], Attribute.all[..3])
+    world.restore(List.filled_by(count, id => SavedRecord {
+      id,
+      attributes: world.names.filter_map(
+        name => (name, try pick(edit rng, [some(Value.x), :x_respelled, :y, none])?.words)
+      ),
+      shown: List.filled_by(rng.below(8), _ => pick(edit rng, world.names)),
+    }))
   }
 }
