@@ -6,12 +6,14 @@ pub module
 part proofs/telltale
 
 import json { Json }
-import ./src/catalog { Catalog, Revision, is_legal, lists_the_changes }
+import ./src/catalog { Catalog, Revision, lists_the_changes }
 import ./src/description
 import ./src/index { EntryId }
 import ./src/membership { Membership }
 import ./src/roster { Roster }
-import ./src/row { Mask, Row, agree, agrees, is_extended, is_first_difference, is_rival }
+import ./src/row {
+  Mask, Row, agree, agrees, is_extended, is_first_difference, is_part_of, is_rival,
+}
 import ./src/row_set
 import ./src/saved { Saved, SavedRecord }
 import ./src/schema { Schema, cleaned_attributes, cleaned_description, needs_no_cleaning }
@@ -62,7 +64,7 @@ pub type Collection<Id: Key + Copy + Owned> {
   catalog: Catalog,
   records: Membership<Id>,
 }
-  claim @catalog.width == @schema.width() and @catalog.required_count == @schema.required_count
+  claim @schema.requires(@catalog.required)
   claim every entry: EntryId { @records.members.has(entry) == @catalog.wordings.has(entry) }
   claim every _, row in @catalog.rows.by_id { is_clean(row) }
 
@@ -80,7 +82,7 @@ pub fn Collection.new(required: [Text] = [], preferred: [Text] = []) -> Collecti
   claim result.schema.follows(required + preferred)
 
   schema = Schema.new(required, preferred)
-  catalog = Catalog.new(schema.width(), schema.required_count)
+  catalog = Catalog.new(schema.required_mask())
   Collection { schema, catalog, records: Membership.new() }
 }
 
@@ -504,7 +506,7 @@ pub fn Collection.restore<Id: Key + Copy + Owned + Json>(text: Str) -> Collectio
     }
   }
 
-  catalog = Catalog.of(schema.width(), schema.required_count, rows, masks)
+  catalog = Catalog.of(schema.required_mask(), rows, masks)
   Collection { schema, catalog, records }
 }
 
@@ -518,7 +520,7 @@ fn Collection.admit(
   wanted: Mask?,
 ) -> Report<Id> {
   proved require not @has(id) and row.size == @catalog.width and is_clean(row)
-  proved require if wanted is some(mask) { is_legal(mask, @catalog.width, @catalog.required_count) }
+  proved require if wanted is some(mask) { is_part_of(@catalog.required, mask) }
   claim @row_of(id) == old row and @keeps_others(old self, id)
   claim if result.twins.is_empty() { @catalog.is_chosen(@records.entry_of[id], wanted) }
   claim every other: Id {

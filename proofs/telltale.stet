@@ -242,7 +242,7 @@ proof fn tidying_only_drops<Id: Key + Copy + Owned>(before: Collection<Id>, afte
   require identical(before.catalog.rows, after.catalog.rows)
   require every entry, was in before.catalog.wordings { after.catalog.is_tidied(entry, was.mask) }
   require every entry, wording in after.catalog.wordings {
-    after.catalog.rows.needs_all(entry, wording.mask, after.catalog.required_count)
+    after.catalog.rows.needs_all(entry, wording.mask, after.catalog.required)
   }
 
   claim every id: Id {
@@ -266,9 +266,9 @@ proof fn Collection.brevity_follows_the_mask(self, id: Id, description: Descript
 
   spec entry = @records.entry_of[id]
   spec mask = @catalog.wordings[entry].mask
-  claim @is_brief(description, id) == @catalog.rows.needs_all(entry, mask, @catalog.required_count)
+  claim @is_brief(description, id) == @catalog.rows.needs_all(entry, mask, @catalog.required)
 
-  if @catalog.rows.needs_all(entry, mask, @catalog.required_count) {
+  if @catalog.rows.needs_all(entry, mask, @catalog.required) {
     prove every detail in description.details {
       @is_required(detail.attribute) or @is_ambiguous_without(description, detail, id)
     } by {
@@ -277,7 +277,7 @@ proof fn Collection.brevity_follows_the_mask(self, id: Id, description: Descript
   }
 
   if @is_brief(description, id) {
-    prove every column in @catalog.required_count..mask.size {
+    prove every column in @schema.required_count..mask.size {
       if mask[column] {
         not @catalog.rows.singles_out(entry, mask.with_item_at(column, false))
       }
@@ -293,7 +293,7 @@ proof fn Collection.needs_column(self, id: Id, description: Description, column:
   spec entry = @records.entry_of[id]
   spec mask = @catalog.wordings[entry].mask
 
-  require @catalog.required_count <= column < mask.size, mask[column]
+  require @schema.required_count <= column < mask.size, mask[column]
 
   claim not @catalog.rows.singles_out(entry, mask.with_item_at(column, false))
 
@@ -315,7 +315,7 @@ proof fn Collection.needs_detail(self, id: Id, description: Description, detail:
   require @catalog.rows.needs_all(
     @records.entry_of[id],
     @catalog.wordings[@records.entry_of[id]].mask,
-    @catalog.required_count,
+    @catalog.required,
   )
   claim @is_ambiguous_without(description, detail, id)
 
@@ -345,7 +345,7 @@ proof fn Collection.best_follows_the_mask(self, id: Id, description: Description
   spec entry = @records.entry_of[id]
   spec mask = @catalog.wordings[entry].mask
 
-  require @catalog.rows.is_best(entry, mask, @catalog.required_count)
+  require @catalog.rows.is_best(entry, mask, @catalog.required)
 
   claim @is_best(description, id) and @is_brief(description, id)
 

@@ -18,13 +18,15 @@ pub data Placement { id: EntryId, revisions: List<Revision> }
 
 pub type Catalog {
   pub readonly width: Size,
-  pub readonly required_count: Size,
+  // The columns that every mask shows.
+  pub readonly required: Mask,
   pub readonly rows: RowSet = RowSet.new(),
   pub readonly wordings: Map<EntryId, Wording> = Map(),
   by_anchor: Index = Index.new(),
 }
+  claim @required.size == @width
   claim every id, row in @rows.by_id { @wordings.has(id) and row.size == @width }
-  claim every _, wording in @wordings { is_legal(wording.mask, @width, @required_count) }
+  claim every _, wording in @wordings { is_part_of(@required, wording.mask) }
   claim every id, wording in @wordings { @rows.singles_out(id, wording.mask) }
   claim every id, wording in @wordings {
     @rows.by_id.get(id) is some(row) and is_filed(@by_anchor, id, row, wording)
@@ -36,23 +38,22 @@ pub type Catalog {
     }
   }
 
-pub fn Catalog.new(width: Size, required_count: Size) -> Catalog {
+pub fn Catalog.new(take required: Mask) -> Catalog {
   claim result.wordings.is_empty()
-  claim result.width == width and result.required_count == required_count
+  claim result.required == old required
 
-  Catalog { width, required_count }
+  Catalog { width: required.size, required }
 }
 
 // Gives each of the rows its mask.
 pub fn Catalog.of(
-  width: Size,
-  required_count: Size,
+  take required: Mask,
   take rows: RowSet,
   take masks: Map<EntryId, Mask>,
 ) -> Catalog {
   var wordings = Map<EntryId, Wording>(), by_anchor = Index.new()
   for id, mask in take masks { wordings[id] = file_wording(edit by_anchor, rows, id, mask) }
-  Catalog { width, required_count, rows, wordings, by_anchor }
+  Catalog { width: required.size, required, rows, wordings, by_anchor }
 }
 
 pub fn Catalog.row(self, id: EntryId) -> read Row {
@@ -71,7 +72,7 @@ pub fn Catalog.mask(self, id: EntryId) -> read Mask {
 // new entry gets the wanted mask, if that tells it apart.
 pub fn Catalog.place(edit self, take row: Row, wanted: Mask? = none) -> Placement {
   proved require row.size == @width
-  proved require if wanted is some(mask) { is_legal(mask, @width, @required_count) }
+  proved require if wanted is some(mask) { is_part_of(@required, mask) }
   claim @rows.by_id.get(result.id) == old row
   claim every id, kept in old @rows.by_id { @rows.by_id.get(id) == kept }
   claim every id: EntryId {
@@ -133,18 +134,18 @@ pub fn Catalog.remove(edit self, id: EntryId) {
 // Drops every column that isn't needed, and adds none.
 pub fn Catalog.tidy(edit self) -> List<Revision> {
   claim identical(@rows, old @rows)
-  claim every id, wording in @wordings { @rows.needs_all(id, wording.mask, @required_count) }
+  claim every id, wording in @wordings { @rows.needs_all(id, wording.mask, @required) }
   claim every id, was in old @wordings { @is_tidied(id, was.mask) }
   claim lists_the_changes(result, old @wordings, @wordings)
 
   var revisions = List<Revision>()
   ids = @wordings.keys()
   for at, id in ids {
-    invariant every done in ids[..at] { @rows.needs_all(done, @mask(done), @required_count) }
+    invariant every done in ids[..at] { @rows.needs_all(done, @mask(done), @required) }
     invariant every done in ids[..at] { @is_tidied(done, (old @wordings)[done].mask) }
     invariant every each in ids[at..] { @wordings.get(each) == (old @wordings).get(each) }
 
-    mask = @rows.shortened(id, @mask(id), @required_count)
+    mask = @rows.shortened(id, @mask(id), @required)
     if mask != @mask(id) { revisions.push(@revise(id, mask)) }
   }
 
@@ -222,7 +223,7 @@ fn Catalog.tell_apart(edit self, id: EntryId, newcomer: Row) -> Revision {
 
 fn Catalog.add(edit self, take row: Row, wanted: Mask?) -> EntryId {
   proved require row.size == @width
-  proved require if wanted is some(mask) { is_legal(mask, @width, @required_count) }
+  proved require if wanted is some(mask) { is_part_of(@required, mask) }
   proved require every id, _ in @wordings { not @describes(id, row) }
   claim not (old @wordings).has(result) and @rows.by_id.get(result) == old row
   claim @is_chosen(result, wanted)
@@ -236,7 +237,7 @@ fn Catalog.add(edit self, take row: Row, wanted: Mask?) -> EntryId {
   mask = if wanted is some(kept) and not @rows.is_ambiguous(id, kept) {
     kept
   } else {
-    @rows.shortened(id, List.filled(@width, true), @required_count)
+    @rows.shortened(id, List.filled(@width, true), @required)
   }
 
   @wordings[id] = file_wording(edit @by_anchor, @rows, id, mask)
@@ -244,7 +245,7 @@ fn Catalog.add(edit self, take row: Row, wanted: Mask?) -> EntryId {
 }
 
 fn Catalog.revise(edit self, id: EntryId, take mask: Mask) -> Revision {
-  proved require is_legal(mask, @width, @required_count) and @rows.singles_out(id, mask)
+  proved require is_part_of(@required, mask) and @rows.singles_out(id, mask)
   claim result.id == id and result.before == (old self).mask(id) and @mask(id) == old mask
   claim only_rewords(id, old self, self)
 
@@ -264,11 +265,6 @@ fn file_wording(edit by_anchor: Index, rows: RowSet, id: EntryId, take mask: Mas
   Wording { mask, anchor }
 }
 
-// The mask has every column, and shows the required ones.
-pub spec fn is_legal(mask: Mask, width: Int, required_count: Int) -> Bool {
-  mask.size == width and every column, is_shown in mask { is_shown or column >= required_count }
-}
-
 // The entry's description is true of the row.
 pub spec fn Catalog.describes(self, id: EntryId, row: Row) -> Bool {
   @rows.by_id.get(id) is some(own)
@@ -282,7 +278,7 @@ pub spec fn Catalog.is_chosen(self, id: EntryId, wanted: Mask?) -> Bool {
     and if wanted is some(mask) and @rows.singles_out(id, mask) {
       wording.mask == mask
     } else {
-      @rows.is_best(id, wording.mask, @required_count)
+      @rows.is_best(id, wording.mask, @required)
     }
 }
 
@@ -290,7 +286,7 @@ pub spec fn Catalog.is_chosen(self, id: EntryId, wanted: Mask?) -> Bool {
 pub spec fn Catalog.is_tidied(self, id: EntryId, before: Mask) -> Bool {
   @wordings.get(id) is some(wording)
     and is_part_of(wording.mask, before)
-    and (wording.mask == before or not @rows.needs_all(id, before, @required_count))
+    and (wording.mask == before or not @rows.needs_all(id, before, @required))
 }
 
 // The revisions name the entries whose masks have changed, once each, with the masks that they had.

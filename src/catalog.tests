@@ -4,7 +4,7 @@ fn row_of(letters: Str) -> Row { letters.char_list().map(letter => some("{letter
 fn catalog_of(rows: [Str], required_count: Size = 0) -> Catalog {
   require rows.all(letters => letters.char_count() == 3)
 
-  var catalog = Catalog.new(3, required_count)
+  var catalog = Catalog.new(List.filled_by(3, column => column < required_count))
   for letters in rows { _ = catalog.place(row_of(letters)) }
   catalog
 }
@@ -55,7 +55,7 @@ test "nothing is left in the index once every entry has gone" {
 
 test "rows are told apart when they're so wide that their sketches are alike" {
   width = 1000
-  var catalog = Catalog.new(width, 0)
+  var catalog = Catalog.new(List.filled(width, false))
   for odd_column in [0, 500, 999] {
     _ = catalog.place(row_of("a".repeat(odd_column) + "b" + "a".repeat(width - odd_column - 1)))
   }

@@ -119,26 +119,22 @@ pub fn RowSet.is_ambiguous(self, id: EntryId, mask: Mask) -> Bool {
   false
 }
 
-// Drops each optional column that a row doesn't need, starting with its lowest ranked. One pass
-// is enough, since dropping a column never makes another one less needed.
-pub fn RowSet.shortened(self, id: EntryId, take mask: Mask, required_count: Size) -> Mask {
-  proved require @by_id.has(id) and @has_width(mask.size)
+// Drops each column that a row doesn't need and that isn't required, starting with its lowest
+// ranked. One pass is enough, since dropping a column never makes another one less needed.
+pub fn RowSet.shortened(self, id: EntryId, take mask: Mask, required: Mask) -> Mask {
+  proved require @by_id.has(id) and @has_width(mask.size) and required.size == mask.size
   claim if @singles_out(id, old mask) {
-    @singles_out(id, result) and @needs_all(id, result, required_count)
+    @singles_out(id, result) and @needs_all(id, result, required)
   }
 
-  claim if @needs_all(id, old mask, required_count) { result == old mask }
-  claim if not (old mask).has(false) { @is_best(id, result, required_count) }
+  claim if @needs_all(id, old mask, required) { result == old mask }
+  claim if not (old mask).has(false) { @is_best(id, result, required) }
   claim result.size == (old mask).size
   claim every column in 0..result.size {
-    if result[column] {
-      (old mask)[column]
-    } else {
-      column >= required_count or not (old mask)[column]
-    }
+    if result[column] { (old mask)[column] } else { not required[column] or not (old mask)[column] }
   }
 
-  shown = ranking(@by_id[id]).filter(column => column >= required_count and mask[column])
+  shown = ranking(@by_id[id]).filter(column => not required[column] and mask[column])
 
   // A search for each column would take the square of the width, so this tries a run of them at
   // once. If a whole run can go, each of its columns would have gone in its turn.
@@ -188,16 +184,18 @@ pub spec fn RowSet.singles_out(self, id: EntryId, mask: Mask) -> Bool {
 }
 
 // Without any one of its optional columns, the mask wouldn't single this row out.
-pub spec fn RowSet.needs_all(self, id: EntryId, mask: Mask, required_count: Size) -> Bool {
-  every column in required_count..mask.size {
-    if mask[column] { not @singles_out(id, mask.with_item_at(column, false)) }
+pub spec fn RowSet.needs_all(self, id: EntryId, mask: Mask, required: Mask) -> Bool {
+  required.size == mask.size and every column in 0..mask.size {
+    if mask[column] and not required[column] {
+      not @singles_out(id, mask.with_item_at(column, false))
+    }
   }
 }
 
 // Each optional column would be needed even if all those that the row ranks higher were shown.
-pub spec fn RowSet.is_best(self, id: EntryId, mask: Mask, required_count: Size) -> Bool {
-  every column in required_count..mask.size {
-    if mask[column] { @has_rival(id, mask, column) }
+pub spec fn RowSet.is_best(self, id: EntryId, mask: Mask, required: Mask) -> Bool {
+  required.size == mask.size and every column in 0..mask.size {
+    if mask[column] and not required[column] { @has_rival(id, mask, column) }
   }
 }
 

@@ -19,6 +19,7 @@ test "dropping runs of columns leaves what dropping them one at a time would" (s
   var rng = random.new(seed), rows = RowSet.new()
   width = 1 + rng.below(60)
   required_count = min(rng.below(3), width)
+  required = List.filled_by(width, column => column < required_count or rng.below(20) == 0)
 
   // The rows differ in few columns, so there are long runs between those that are needed.
   for _ in 0..10 {
@@ -27,7 +28,7 @@ test "dropping runs of columns leaves what dropping them one at a time would" (s
   }
 
   for id, row in rows.by_id {
-    optional = List.filled_by(width, column => column)[required_count..]
+    optional = List.filled_by(width, column => column).filter(column => not required[column])
     worst_first = optional.sorted_by(column => (row[column] is not none, -column))
 
     // A newcomer starts from every column, and a tidy from some of them.
@@ -40,7 +41,7 @@ test "dropping runs of columns leaves what dropping them one at a time would" (s
         }
       }
 
-      expect rows.shortened(id, mask, required_count) == expected
+      expect rows.shortened(id, mask, required) == expected
     }
   }
 }

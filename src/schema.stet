@@ -47,6 +47,12 @@ pub fn Schema.required(self) -> List<Text> { copy @names.keys()[..@required_coun
 
 pub fn Schema.preferred(self) -> List<Text> { copy @names.keys()[@required_count..] }
 
+pub fn Schema.required_mask(self) -> Mask {
+  claim @requires(result)
+
+  List.filled_by(@width(), column => column < @required_count)
+}
+
 pub fn Schema.row(self, attributes: [(Text, Text)]) -> Row fails AttributeError {
   spec meant = cleaned_attributes(attributes)
   claim succeeds == @accepts(meant)
@@ -93,7 +99,7 @@ pub fn Schema.shown(self, mask: Mask) -> List<Text> {
 
 // Undoes `shown`. The required attributes are shown whether or not they're named.
 pub fn Schema.mask(self, shown: [Text]) -> Mask fails AttributeError {
-  var mask = List.filled_by(@width(), column => column < @required_count)
+  var mask = @required_mask()
   for name in shown { mask[@column(name)] = true }
   mask
 }
@@ -149,6 +155,12 @@ pub spec fn Schema.column_of(self, name: Str) -> Int? { @names.position(name) }
 
 pub spec fn Schema.is_required(self, name: Str) -> Bool {
   @names.position(name) is some(column) and column < @required_count
+}
+
+// The mask shows just the required columns.
+pub spec fn Schema.requires(self, mask: Mask) -> Bool {
+  mask.size == @names.size
+    and every column, is_shown in mask { is_shown == (column < @required_count) }
 }
 
 pub spec fn Schema.prefers(self, a: Str, b: Str) -> Bool {
