@@ -50,6 +50,18 @@ pub data Report<Id> {
   former_twins: List<Id> = [],
 }
 
+// What a reload did. No list names a record twice.
+pub data ReloadReport<Id> {
+  // Each description that's new or different, in the list's order.
+  changes: List<Change<Id>> = [],
+  // The records that the list left out.
+  removed: List<Id> = [],
+  // The listed records that have a twin, and didn't before.
+  twinned: List<Id> = [],
+  // The listed records that had a twin, and now don't.
+  untwinned: List<Id> = [],
+}
+
 // The records that a description matches.
 pub type Found<Id> =
   | nothing
@@ -467,6 +479,16 @@ pub fn Collection.tidy(edit self) -> Report<Id> {
   Report { changes: @changes(revisions) }
 }
 
+// Makes these the collection's records, in one edit. Descriptions are judged only against the final
+// records, so the list's order makes no difference to them. README.md gives the three rules.
+pub fn Collection.reload(edit self, list: [(Id, List<(Text, Text)>)]) -> ReloadReport<Id>
+    fails RecordError<Id> {
+  Roster { rows, records } = Roster<Id>.of(@schema, list)
+  catalog = @catalog.reloaded(rows, records.origins(before: @records))
+  before = replace(edit self, Collection { schema: @schema, catalog, records })
+  @report_since(before, list.map(((id, _)) => id))
+}
+
 // The collection as JSON text, with its records in no particular order.
 pub fn Collection.save<Id: Key + Copy + Owned + Json>(self) -> Text {
   records = @records.entry_of.map((id, entry) => SavedRecord {
@@ -570,6 +592,21 @@ fn Collection.withdraw(edit self, id: Id) -> List<Id> {
   twins = @records.leave(id)
   if twins.is_empty() { @catalog.remove(entry) }
   twins
+}
+
+fn Collection.report_since(self, before: Collection<Id>, listed: [Id]) -> ReloadReport<Id> {
+  ReloadReport {
+    changes: listed.filter_map(id => @change_since(before, id)),
+    removed: before.ids().filter(id => not @has(id)),
+    twinned: listed.filter(id => @records.has_twin(id) and not before.records.has_twin(id)),
+    untwinned: listed.filter(id => before.records.has_twin(id) and not @records.has_twin(id)),
+  }
+}
+
+fn Collection.change_since(self, earlier: Collection<Id>, id: Id) -> Change<Id>? {
+  before = earlier.describe(id)
+  after = try @describe(id)
+  if before == after { none } else { Change { id, before, after } }
 }
 
 fn Collection.entry_description(self, entry: EntryId) -> Description {

@@ -4,7 +4,7 @@
 import ./index {
   EntryId, Fact, Index, all_facts, is_stated, is_within, may_include, sketch_of, stated_facts,
 }
-import ./row { Mask, Row, agree, agrees, first_difference, is_extended, is_part_of }
+import ./row { Mask, Row, agree, agrees, first_difference, is_extended, is_part_of, plainest }
 import ./row_set { RowSet }
 
 // The anchor is a fact that the description states, and was its rarest when the mask was set. A
@@ -152,6 +152,41 @@ pub fn Catalog.tidy(edit self) -> List<Revision> {
   revisions
 }
 
+// A catalog of other rows, whose masks are judged only against each other. A row's origins are the
+// entries that its records have here.
+pub fn Catalog.reloaded(self, take rows: RowSet, origins: Map<EntryId, Set<EntryId>>) -> Catalog {
+  // Only a row that wasn't here can make a description ambiguous, so the others need no search.
+  var clashes = Set<EntryId>()
+  for id, row in rows.by_id {
+    if @unchanged(row, origins[id]) is none { clashes.extend(@describing(row)) }
+  }
+
+  var masks = Map<EntryId, Mask>()
+  for id, row in rows.by_id {
+    masks[id] = match @unchanged(row, origins[id]) {
+      some(same) if clashes.has(same) => rows.best_mask(id, required: @mask(same))
+      some(same) => @mask(same)
+      none => @inherited(rows, id, origins[id]) else rows.best_mask(id, @required)
+    }
+  }
+
+  Catalog.of(@required, rows, masks)
+}
+
+// The origin that has this very row.
+fn Catalog.unchanged(self, row: Row, origins: Set<EntryId>) -> EntryId? {
+  origins.keys().first_where(origin => @row(origin) == row)
+}
+
+// The best mask of the origins whose descriptions match this one of the rows, and no other.
+fn Catalog.inherited(self, rows: RowSet, id: EntryId, origins: Set<EntryId>) -> Mask? {
+  row = rows.by_id[id]
+  working = origins.keys().filter(
+    origin => agree(@row(origin), row, @mask(origin)) and not rows.is_ambiguous(id, @mask(origin))
+  )
+  plainest(working.map(origin => @mask(origin)), row)
+}
+
 // The entries whose descriptions are true of the row, from the oldest.
 fn Catalog.describing(self, row: Row) -> List<EntryId> {
   proved require row.size == @width
@@ -237,7 +272,7 @@ fn Catalog.add(edit self, take row: Row, wanted: Mask?) -> EntryId {
   mask = if wanted is some(kept) and not @rows.is_ambiguous(id, kept) {
     kept
   } else {
-    @rows.shortened(id, List.filled(@width, true), @required)
+    @rows.best_mask(id, @required)
   }
 
   @wordings[id] = file_wording(edit @by_anchor, @rows, id, mask)

@@ -30,6 +30,20 @@ pub fn Membership.twins_of(self, id: Id) -> List<Id> {
   @members[@entry_of[id]].filter(member => member != id)
 }
 
+pub fn Membership.has_twin(self, id: Id) -> Bool {
+  @entry_of.get(id) is some(entry) and @members[entry].size > 1
+}
+
+// For each entry, the entries that its members had before.
+pub fn Membership.origins(self, before: Membership<Id>) -> Map<EntryId, Set<EntryId>> {
+  var origins = Map<EntryId, Set<EntryId>>()
+  for entry, ids in @members {
+    origins[entry] = Set.of(ids.filter_map(id => before.entry_of.get(id)))
+  }
+
+  origins
+}
+
 // Makes a record a member of an entry, and returns the members that were already there.
 pub fn Membership.join(edit self, id: Id, entry: EntryId) -> List<Id> {
   proved require not @entry_of.has(id)

@@ -43,6 +43,12 @@ pub fn first_difference(a: Row, b: Row) -> Size? {
   ranking(a).first_where(column => a[column] != b[column])
 }
 
+// Of any two masks, this takes the one without the row's lowest ranked column that only one shows.
+pub fn plainest(masks: [Mask], row: Row) -> Mask? {
+  worst_first = ranking(row).reversed()
+  masks.min_by(mask => worst_first.map(column => mask[column]))
+}
+
 // Hides the columns.
 pub fn without(take mask: Mask, columns: [Size]) -> Mask {
   proved require every column in columns { column < mask.size }

@@ -173,6 +173,13 @@ pub fn RowSet.shortened(self, id: EntryId, take mask: Mask, required: Mask) -> M
   mask
 }
 
+// The mask that a newcomer gets.
+pub fn RowSet.best_mask(self, id: EntryId, required: Mask) -> Mask {
+  proved require @by_id.has(id) and @has_width(required.size)
+
+  @shortened(id, List.filled(required.size, true), required)
+}
+
 pub spec fn RowSet.has_width(self, width: Int) -> Bool {
   every _, row in @by_id { row.size == width }
 }
