@@ -3,7 +3,7 @@
 
 import json { Json }
 import random
-import telltale { AttributeError, Collection, Description, Detail, IdError, Report }
+import telltale { AttributeError, Collection, Description, Detail, IdError, ReloadReport, Report }
 
 // With so few ids and values, records often collide.
 const id_count = 16
@@ -35,6 +35,8 @@ type Step =
   | remove(Id)
   | tidy
   | restart
+  // Lists the records that are there, with these changes. One with no values is left out.
+  | reload(List<(Id, [Value?; 5]?)>)
   // These three may be refused.
   | insert(Id, List<(Attribute, Value)>)
   | update(Id, List<(Attribute, Value)>)
@@ -78,13 +80,14 @@ fn ranked(record: Record, names: [Text]) -> List<Text> {
   names.filter(name => record.has(name)) + names.filter(name => not record.has(name))
 }
 
-// Tries every set of these attributes, in an order that puts off the lower ranked ones.
-fn World.best_description(self, record: Record, names: [Text]) -> Description {
+// Tries every set of these attributes, in an order that puts off the lower ranked ones. Those that
+// are kept count as required.
+fn World.best_description(self, record: Record, names: [Text], kept: [Text] = []) -> Description {
   ranking = ranked(record, names)
   for set in 0..1 << names.size {
     chosen = names.filter(name => ((set >> (ranking.find(name) else panic("listed"))) & 1) == 1)
     details = chosen.map(attribute => Detail { attribute, value: record.get(attribute) })
-    if @required.all(name => chosen.has(name))
+    if (@required + kept).all(name => chosen.has(name))
         and not @is_ambiguous(Description { details }, record) {
       return Description { details }
     }
@@ -224,6 +227,73 @@ fn World.tidy(edit self) {
   }
 }
 
+fn mentioned(label: Description) -> List<Text> { label.details.map(detail => detail.attribute) }
+
+// The ticket's three rules, for a record whose list has been loaded but not yet labeled.
+fn World.reloaded_label(self, id: Int, before: World) -> Description {
+  record = @records[id]
+  known = (@twins_of(id) + [id]).filter(member => before.records.has(member))
+  if known.first_where(member => before.records[member] == record) is some(member) {
+    label = before.labels[member]
+    if not @is_ambiguous(label, record) { return label }
+    return @best_description(record, @names, kept: mentioned(label))
+  }
+
+  var working = known
+    .map(member => before.labels[member])
+    .filter(label => matches(label, record) and not @is_ambiguous(label, record))
+  var kept = working.pop() else return @best_description(record, @names)
+  for other in working {
+    deciding = ranked(record, @names)
+        .last_where(name => mentioned(kept).has(name) != mentioned(other).has(name))
+      else continue
+    if mentioned(kept).has(deciding) { kept = other }
+  }
+
+  kept
+}
+
+fn World.reload(edit self, list: [(Int, List<(Text, Text)>)]) {
+  before = copy self
+  report = @collection.reload(list)
+  ids = list.map(((id, _)) => id)
+  @records =
+    Map.of(list, ((id, pairs)) => (id, Map.of(pairs, ((name, words)) => (name, stored(words)))))
+  @apply(Report { changes: report.changes })
+  for id in report.removed { expect @labels.swap_remove(id) is not none }
+
+  expect report.removed.sorted() == before.records.keys().filter(id => not ids.has(id)).sorted()
+  expect report.changes.map(change => change.id)
+    == ids.filter(id => @labels[id] != before.labels.get(id))
+  expect report.twinned
+    == ids.filter(id => before.twins_of(id).is_empty() and not @twins_of(id).is_empty())
+  expect report.untwinned
+    == ids.filter(id => @twins_of(id).is_empty() and not before.twins_of(id).is_empty())
+  for id in ids {
+    expect @labels[id] == @reloaded_label(id, before)
+    was = before.labels.get(id) else {
+      if @twins_of(id).is_empty() { @check_last_resort(@labels[id], @records[id], @names) }
+      continue
+    }
+
+    // A label that still works only gives way to a twin's, which may have gained details.
+    if @labels[id] != was and matches(was, @records[id]) and not @is_ambiguous(was, @records[id]) {
+      expect @twins_of(id).any(
+        twin => before.labels.get(twin) is some(theirs)
+          and theirs.details.all(detail => @labels[id].details.has(detail))
+      )
+    }
+  }
+
+  // Another order gives the same labels, and loading them again changes nothing.
+  for order in [list.reversed(), list.sorted_by(((id, _)) => id * 7 % id_count)] {
+    var other = copy before.collection
+    _ = other.reload(order)
+    expect ids.all(id => other.describe(id) == @labels[id])
+    expect other.reload(list) == ReloadReport {}
+  }
+}
+
 fn World.check_lookup(self, description: Description) {
   if @fault_in(description.details) is some(fault) {
     _ = @collection.find(description) catch error {
@@ -280,13 +350,15 @@ fn World.set(self, edit record: Record, attribute: Attribute, value: Value?) {
   }
 }
 
+fn World.pairs_of(self, values: [Value?]) -> List<(Text, Text)> {
+  var record = Map<Text, Text>()
+  for at, value in values { @set(edit record, Attribute.all[at], value) }
+  record.into_list()
+}
+
 fn World.step(edit self, step: Step) {
   match step {
-    :put(id, values) => {
-      var record = Map<Text, Text>()
-      for at, value in values { @set(edit record, Attribute.all[at], value) }
-      @put(id, record.into_list())
-    }
+    :put(id, values) => @put(id, @pairs_of(values))
     :vary(id, original, attribute, value) => {
       var record = copy @records.get(original) else Map()
       @set(edit record, attribute, value)
@@ -295,6 +367,18 @@ fn World.step(edit self, step: Step) {
     :remove(id) => @remove(id)
     :tidy => @tidy()
     :restart => @collection = Collection<Int>.restore(@collection.save())
+    :reload(changes) => {
+      var list = Map.of_pairs(
+        @records.map(
+          (id, record) => (id, record.entry_list().map(entry => (entry.key, entry.value)))
+        )
+      )
+      for (id, values) in changes {
+        if values is some(given) { list[id] = @pairs_of(given) } else { list.swap_remove(id) }
+      }
+
+      @reload(list.into_list())
+    }
     :insert(id, pairs) => @offer(id, pairs, is_update: false)
     :update(id, pairs) => @offer(id, pairs, is_update: true)
     :find(pairs) => @check_lookup(Description {
@@ -327,12 +411,20 @@ fn random_step(edit rng: random.Rng, values: [Value?]) -> Step {
     0 => :tidy
     1 | 2 => :remove(id)
     3..=6 => :vary(id, rng.below(id_count), pick(edit rng, Attribute.all), pick(edit rng, values))
-    else => {
-      var record: [Value?; 5] = [none; 5]
-      for edit value in record { value = pick(edit rng, values) }
-      :put(id, record)
-    }
+    else => :put(id, random_values(edit rng, values))
   }
+}
+
+fn random_values(edit rng: random.Rng, values: [Value?]) -> [Value?; 5] {
+  var record: [Value?; 5] = [none; 5]
+  for edit value in record { value = pick(edit rng, values) }
+  record
+}
+
+// The changed records take their values from a few, so that many of them become twins.
+fn random_reload(edit rng: random.Rng, values: [Value?]) -> Step {
+  few = List.filled_by(1 + rng.below(6), _ => some(random_values(edit rng, values))) + [none]
+  :reload(List.filled_by(rng.below(2 * id_count), _ => (rng.below(id_count), pick(edit rng, few))))
 }
 
 fn pick<T: Copy + Owned>(edit rng: random.Rng, choices: [T]) -> T {
@@ -378,12 +470,28 @@ test "the rules hold when a crowded collection is given calls that it may refuse
   }
 }
 
+test "the rules hold when reloads are mixed with other edits" {
+  set_time_limit(120s)
+  values: List<Value?> = each([:x, :y, none], [:x, :x_respelled, :x, none], [:x, :empty])
+  var rng = random.new(10), world = World.new(each([], [:c]), Attribute.all)
+  for _ in 0..150 {
+    world.step(random_reload(edit rng, values))
+    for _ in 0..rng.below(6) { world.step(random_step(edit rng, values)) }
+  }
+}
+
 test "a restart makes no difference to any later edit" {
   set_time_limit(120s)
   var rng = random.new(each(8, 9)), steady = World.new(Attribute.all[..each(0, 1)], Attribute.all)
   var restarted = copy steady
-  for _ in 0..200 {
-    step = random_step(edit rng, [:x, :y_respelled, none])
+  values: List<Value?> = [:x, :y_respelled, none]
+  for at in 0..200 {
+    step = if at % 10 == 9 {
+      random_reload(edit rng, values)
+    } else {
+      random_step(edit rng, values)
+    }
+
     steady.step(step)
     restarted.step(:restart)
     restarted.step(step)
