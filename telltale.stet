@@ -519,16 +519,15 @@ pub fn Collection.restore<Id: Key + Copy + Owned + Json>(text: Str) -> Collectio
       fail RecordError.bad_attribute(record.id, error)
     }
 
-    entry = records.entry_of[record.id]
-    if masks.get(entry) is some(twins_mask) {
-      if mask != twins_mask { fail DescriptionError.twins_differ(record.id) }
-    } else {
-      if rows.is_ambiguous(entry, mask) { fail DescriptionError.ambiguous(record.id) }
-      masks[entry] = mask
+    if masks.get_or_insert(records.entry_of[record.id], mask) != mask {
+      fail DescriptionError.twins_differ(record.id)
     }
   }
 
-  catalog = Catalog.of(schema.required_mask(), rows, masks)
+  catalog = Catalog.of(schema.required_mask(), rows, masks) catch ambiguous {
+    fail DescriptionError.ambiguous(records.members[ambiguous.id][0])
+  }
+
   Collection { schema, catalog, records }
 }
 

@@ -16,6 +16,9 @@ pub data Revision { id: EntryId, before: Mask }
 
 pub data Placement { id: EntryId, revisions: List<Revision> }
 
+// The entry's description would match another row.
+pub data Ambiguous { id: EntryId }
+
 pub type Catalog {
   pub readonly width: Size,
   // The columns that every mask shows.
@@ -45,14 +48,15 @@ pub fn Catalog.new(take required: Mask) -> Catalog {
   Catalog { width: required.size, required }
 }
 
-// Gives each of the rows its mask.
-pub fn Catalog.of(
-  take required: Mask,
-  take rows: RowSet,
-  take masks: Map<EntryId, Mask>,
-) -> Catalog {
+// Gives each of the rows its mask, unless one of those doesn't single its row out.
+pub fn Catalog.of(take required: Mask, take rows: RowSet, take masks: Map<EntryId, Mask>) -> Catalog
+    fails Ambiguous {
   var wordings = Map<EntryId, Wording>(), by_anchor = Index.new()
-  for id, mask in take masks { wordings[id] = file_wording(edit by_anchor, rows, id, mask) }
+  for id, mask in take masks {
+    if rows.is_ambiguous(id, mask) { fail Ambiguous { id } }
+    wordings[id] = file_wording(edit by_anchor, rows, id, mask)
+  }
+
   Catalog { width: required.size, required, rows, wordings, by_anchor }
 }
 
@@ -153,37 +157,48 @@ pub fn Catalog.tidy(edit self) -> List<Revision> {
 }
 
 // A catalog of other rows, whose masks are judged only against each other. A row's origins are the
-// entries that its records have here.
+// entries that its records have here, if any do.
 pub fn Catalog.reloaded(self, take rows: RowSet, origins: Map<EntryId, Set<EntryId>>) -> Catalog {
-  // Only a row that wasn't here can make a description ambiguous, so the others need no search.
-  var clashes = Set<EntryId>()
+  clashes = @clashes(rows, origins)
+  var wordings = Map<EntryId, Wording>(), by_anchor = Index.new()
   for id, row in rows.by_id {
-    if @unchanged(row, origins[id]) is none { clashes.extend(@describing(row)) }
-  }
-
-  var masks = Map<EntryId, Mask>()
-  for id, row in rows.by_id {
-    masks[id] = match @unchanged(row, origins[id]) {
+    own = origins.get(id)?.keys() else []
+    mask = match @unchanged(row, own) {
       some(same) if clashes.has(same) => rows.best_mask(id, required: @mask(same))
       some(same) => @mask(same)
-      none => @inherited(rows, id, origins[id]) else rows.best_mask(id, @required)
+      none => @inherited(rows, id, own) else rows.best_mask(id, @required)
     }
+
+    wordings[id] = file_wording(edit by_anchor, rows, id, mask)
   }
 
-  Catalog.of(@required, rows, masks)
+  Catalog { width: @width, required: @required, rows, wordings, by_anchor }
+}
+
+// The entries whose descriptions are true of a row that has changed. No other can have become
+// ambiguous, so a reload that changes nothing makes no search.
+fn Catalog.clashes(self, rows: RowSet, origins: Map<EntryId, Set<EntryId>>) -> Set<EntryId> {
+  var clashes = Set<EntryId>()
+  if @wordings.is_empty() { return clashes }
+  for id, row in rows.by_id {
+    if @unchanged(row, origins.get(id)?.keys() else []) is none { clashes.extend(@describing(row)) }
+  }
+
+  clashes
 }
 
 // The origin that has this very row.
-fn Catalog.unchanged(self, row: Row, origins: Set<EntryId>) -> EntryId? {
-  origins.keys().first_where(origin => @row(origin) == row)
+fn Catalog.unchanged(self, row: Row, origins: [EntryId]) -> EntryId? {
+  origins.first_where(origin => @row(origin) == row)
 }
 
 // The best mask of the origins whose descriptions match this one of the rows, and no other.
-fn Catalog.inherited(self, rows: RowSet, id: EntryId, origins: Set<EntryId>) -> Mask? {
+fn Catalog.inherited(self, rows: RowSet, id: EntryId, origins: [EntryId]) -> Mask? {
   row = rows.by_id[id]
-  working = origins.keys().filter(
+  working = origins.filter(
     origin => agree(@row(origin), row, @mask(origin)) and not rows.is_ambiguous(id, @mask(origin))
   )
+  if working.is_empty() { return none }
   plainest(working.map(origin => @mask(origin)), row)
 }
 

@@ -37,8 +37,8 @@ pub fn Membership.has_twin(self, id: Id) -> Bool {
 // For each entry, the entries that its members had before.
 pub fn Membership.origins(self, before: Membership<Id>) -> Map<EntryId, Set<EntryId>> {
   var origins = Map<EntryId, Set<EntryId>>()
-  for entry, ids in @members {
-    origins[entry] = Set.of(ids.filter_map(id => before.entry_of.get(id)))
+  for id, origin in before.entry_of {
+    if @entry_of.get(id) is some(entry) { origins.get_or_insert(entry, Set()).add(origin) }
   }
 
   origins
