@@ -53,6 +53,16 @@ fn measure(shape: Shape, count: Size) {
   Console.print(
     "{shape.name}: insert {inserting}, find {finding}, update {updating}, tidy {tidying}, remove {removing}"
   )
+
+  list = List.filled_by(count, id => (id, records[id]))
+  loading = timed(() => { _ = collection.reload(list) })
+  reloading = timed(() => { _ = collection.reload(list) })
+  var text = ""
+  saving = timed(() => text = collection.save())
+  restoring = timed(() => { _ = Collection<Int>.restore(text) })
+  Console.print(
+    "  first reload {loading}, same again {reloading}, save {saving}, restore {restoring}"
+  )
 }
 
 fn main() {

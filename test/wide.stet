@@ -79,6 +79,11 @@ fn measure(shape: Shape, width: Size) -> Map<Text, Int> {
 
   times["tidy"] = timed(() => { _ = collection.tidy() })
   times["remove"] = timed(() => for id in 0..count { _ = collection.remove(id) })
+
+  first = List.filled_by(count, id => (id, records[id]))
+  second = List.filled_by(count, id => (id, if id % 2 == 0 { records[id] } else { updates[id] }))
+  times["reload"] = timed(() => for list in [first, second] { _ = collection.reload(list) })
+  times["restart"] = timed(() => collection = Collection<Int>.restore(collection.save()))
   times
 }
 
