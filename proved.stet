@@ -1,6 +1,7 @@
 // A generic function is proved for the types that the package gives it. These calls have the claims
 // proved for ids that are Ints, Texts, or pairs of a Text and an Int. Users can't import this file.
 
+import json { Json }
 import ./telltale { Collection, Description }
 
 pub type Call<Id> =
@@ -8,6 +9,9 @@ pub type Call<Id> =
   | update(Id, List<(Text, Text)>)
   | remove(Id)
   | tidy
+  | reload(List<(Id, List<(Text, Text)>)>)
+  | save
+  | restore(Text)
   | describe(Id)
   | find(Description)
   | twins
@@ -26,7 +30,7 @@ pub fn with_pairs(required: [Text], preferred: [Text], calls: [Call<(Text, Int)>
   make(required, preferred, calls)
 }
 
-fn make<Id: Key + Copy + Owned>(required: [Text], preferred: [Text], calls: [Call<Id>]) {
+fn make<Id: Key + Copy + Owned + Json>(required: [Text], preferred: [Text], calls: [Call<Id>]) {
   var collection = Collection<Id>.new(required, preferred)
   for call in calls {
     match call {
@@ -34,6 +38,9 @@ fn make<Id: Key + Copy + Owned>(required: [Text], preferred: [Text], calls: [Cal
       :update(id, attributes) => _ = collection.update(id, attributes)
       :remove(id) => _ = collection.remove(id)
       :tidy => _ = collection.tidy()
+      :reload(list) => _ = collection.reload(list)
+      :save => _ = collection.save()
+      :restore(text) => collection = Collection<Id>.restore(text)
       :describe(id) => _ = collection.describe(id)
       :find(description) => _ = collection.find(description)
       :twins => _ = collection.twins()

@@ -3,21 +3,23 @@
 
 pub module
 
-part proofs/telltale
+part proofs/telltale, proofs/reloading, proofs/restoring
 
 import json { Json }
 import ./src/catalog { Catalog, Revision, lists_the_changes }
 import ./src/description
 import ./src/index { EntryId }
-import ./src/membership { Membership }
-import ./src/roster { Roster }
+import ./src/membership { Membership, Origins, is_origin }
+import ./src/roster { Roster, is_acceptable, is_roster_of }
 import ./src/row {
   Mask, Row, agree, agrees, is_extended, is_first_difference, is_part_of, is_rival,
 }
 import ./src/row_set
-import ./src/saved { Saved, SavedRecord }
-import ./src/schema { Schema, cleaned_attributes, cleaned_description, needs_no_cleaning }
+import ./src/saved { Saved, are_consistent, shown_masks }
+import ./src/schema { Schema, cleaned_attributes, cleaned_description }
 import ./src/spelling { cleaning_is_stable, is_clean }
+
+pub type SavedRecord<Id> = saved.SavedRecord<Id>
 
 pub type Description = description.Description
 pub type Detail = description.Detail
@@ -483,52 +485,118 @@ pub fn Collection.tidy(edit self) -> Report<Id> {
 // records, so the list's order makes no difference to them. README.md gives the three rules.
 pub fn Collection.reload(edit self, list: [(Id, List<(Text, Text)>)]) -> ReloadReport<Id>
     fails RecordError<Id> {
+  claim never panics except [row_set.ids_ran_out]
+  claim succeeds == is_acceptable(@schema, list)
+  claim if succeeds {
+    identical(@schema, old @schema) and @holds_just(list)
+  } else {
+    identical(self, old self)
+  }
+
+  // Every description follows the three rules, so one that still works only gives way to a twin's.
+  claim if succeeds {
+    every id: Id { @extends_if_unchanged(old self, id) }
+  }
+
+  claim if succeeds {
+    every id: Id { @keeps_what_works(old self, id) }
+  }
+
+  claim if succeeds {
+    every id: Id { @is_otherwise_best(old self, id) }
+  }
+
+  claim if succeeds {
+    @is_reported_by(result, old self, list.map(record => record.0))
+  }
+
   Roster { rows, records } = Roster<Id>.of(@schema, list)
-  catalog = @catalog.reloaded(rows, records.origins(before: @records))
+  origins = records.origins(before: @records)
+  catalog = @catalog.reloaded(rows, origins)
   before = replace(edit self, Collection { schema: @schema, catalog, records })
-  @report_since(before, list.map(((id, _)) => id))
+  proof reloading_follows_the_rules(before, self, origins)
+  @report_since(before, list.map(record => record.0))
 }
 
 // The collection as JSON text, with its records in no particular order.
 pub fn Collection.save<Id: Key + Copy + Owned + Json>(self) -> Text {
-  records = @records.entry_of.map((id, entry) => SavedRecord {
-    id,
-    attributes: @schema.attributes(@catalog.row(entry)),
-    shown: @schema.shown(@catalog.mask(entry)),
-  })
+  claim never panics
+  claim if cleaning_is_stable() { @is_saved_in(result) }
 
-  json.encode(Saved {
-    version: 1,
-    required: @schema.required(),
-    preferred: @schema.preferred(),
-    records,
-  })
+  records = @ids().map(id => @saved_record(id))
+  form = Saved { version: 1, required: @schema.required(), preferred: @schema.preferred(), records }
+  prove @schema.is_listed_as(form.required, form.preferred)
+  prove if cleaning_is_stable() { @is_saved_as(form.records) }
+  json.encode(form)
 }
 
 // Builds a collection from a text that `save` gave, with exactly its descriptions, tidy or not. It
 // repairs nothing, and refuses a text that would break a rule.
 pub fn Collection.restore<Id: Key + Copy + Owned + Json>(text: Str) -> Collection<Id>
     fails FormError | RecordError<Id> | DescriptionError<Id> {
-  form = json.decode_strict<Saved<Id>>(text) catch cause { fail FormError { cause } }
-  schema = Schema.new(form.required, form.preferred)
-  Roster { rows, records } =
-    Roster<Id>.of(schema, form.records.map(record => (record.id, record.attributes)))
-  var masks = Map<EntryId, Mask>()
-  for record in form.records {
-    mask = schema.mask(record.shown) catch error {
-      fail RecordError.bad_attribute(record.id, error)
-    }
+  claim never panics except [row_set.ids_ran_out]
 
-    if masks.get_or_insert(records.entry_of[record.id], mask) != mask {
-      fail DescriptionError.twins_differ(record.id)
+  // It has just the records and descriptions that the text gives.
+  claim if succeeds {
+    any form: Saved<Id> {
+      json.means_strictly(json.unmarked(text.bytes), form) and result.is_saved_as(form.records)
     }
   }
 
+  // A saved collection always comes back.
+  claim every original: Collection<Id> {
+    if original.is_saved_in(text) { succeeds and result.is_same_as(original) }
+  }
+
+  form = json.decode_strict<Saved<Id>>(text) catch cause { fail FormError { cause } }
+  schema = Schema.new(form.required, form.preferred)
+  prove every original: Collection<Id> {
+    if original.is_saved_in(text) {
+      identical(original.schema, schema) and original.is_saved_as(form.records)
+    }
+  } by {
+    prove original.schema.is_listed_as(form.required, form.preferred)
+    original.schema.lists_decide_it(schema, form.required, form.preferred)
+  }
+
+  Collection.of_saved(schema, form.records)
+}
+
+fn Collection.saved_record(self, id: Id) -> SavedRecord<Id> {
+  proved require @has(id)
+  claim result.id == id and if cleaning_is_stable() { @has_record(result) }
+
+  entry = @records.entry_of[id]
+  attributes = @schema.attributes(@catalog.row(entry))
+  prove if cleaning_is_stable() { cleaned_attributes(attributes) == attributes }
+  SavedRecord { id, attributes, shown: @schema.shown(@catalog.mask(entry)) }
+}
+
+fn Collection.of_saved(take schema: Schema, saved: [SavedRecord<Id>]) -> Collection<Id>
+    fails RecordError<Id> | DescriptionError<Id> {
+  claim if succeeds {
+    identical(result.schema, old schema) and result.is_saved_as(saved)
+  }
+
+  claim every original: Collection<Id> {
+    if identical(original.schema, old schema) and original.is_saved_as(saved) {
+      succeeds and result.is_same_as(original)
+    }
+  }
+
+  list = saved.map(record => (record.id, record.attributes))
+  proof saved_records_are_acceptable(schema, saved, list)
+  Roster { rows, records } = Roster<Id>.of(schema, list)
+  proof saved_twins_agree(schema, saved, list, rows, records)
+  masks = shown_masks(saved, schema, records)
+  proof saved_masks_single_out(schema, saved, rows, records, masks)
   catalog = Catalog.of(schema.required_mask(), rows, masks) catch ambiguous {
     fail DescriptionError.ambiguous(records.members[ambiguous.id][0])
   }
 
-  Collection { schema, catalog, records }
+  restored = Collection { schema, catalog, records }
+  proof restored.saved_records_decide_it(saved)
+  restored
 }
 
 // Puts a record in, under a new entry unless it has twins. For an update, `before` is the
@@ -593,19 +661,27 @@ fn Collection.withdraw(edit self, id: Id) -> List<Id> {
   twins
 }
 
-fn Collection.report_since(self, before: Collection<Id>, listed: [Id]) -> ReloadReport<Id> {
-  ReloadReport {
-    changes: listed.filter_map(id => @change_since(before, id)),
-    removed: before.ids().filter(id => not @has(id)),
-    twinned: listed.filter(id => @records.has_twin(id) and not before.records.has_twin(id)),
-    untwinned: listed.filter(id => before.records.has_twin(id) and not @records.has_twin(id)),
-  }
-}
+fn Collection.report_since(self, earlier: Collection<Id>, listed: [Id]) -> ReloadReport<Id> {
+  proved require every id in listed { @has(id) }
+  claim @is_reported_by(result, earlier, listed)
 
-fn Collection.change_since(self, earlier: Collection<Id>, id: Id) -> Change<Id>? {
-  before = earlier.describe(id)
-  after = try @describe(id)
-  if before == after { none } else { Change { id, before, after } }
+  var report = ReloadReport { removed: earlier.ids().filter(id => not @has(id)) }
+  for at, id in listed {
+    invariant @is_reported_by(report, earlier, listed[..at])
+
+    before = earlier.describe(id)
+    after = @describe(id) else panic("each listed record was loaded")
+    if before != after { report.changes.push(Change { id, before, after }) }
+
+    had_twin = earlier.records.has_twin(id)
+    has_twin = @records.has_twin(id)
+    prove had_twin == earlier.has_twin(id) by { earlier.twins_share_an_entry() }
+    prove has_twin == @has_twin(id) by { @twins_share_an_entry() }
+    if has_twin and not had_twin { report.twinned.push(id) }
+    if had_twin and not has_twin { report.untwinned.push(id) }
+  }
+
+  report
 }
 
 fn Collection.entry_description(self, entry: EntryId) -> Description {
@@ -754,10 +830,14 @@ pub spec fn Collection.is_brief(self, description: Description, id: Id) -> Bool 
 // Each optional detail would be needed even if all that the record ranks higher were shown.
 pub spec fn Collection.is_best(self, description: Description, id: Id) -> Bool {
   every needed in description.details {
-    @is_required(needed.attribute) or any other: Id {
-      @is_confused_without(description, needed, id, other)
-        and @agree_before(needed.attribute, id, other)
-    }
+    @is_required(needed.attribute) or @is_needed(description, needed, id)
+  }
+}
+
+pub spec fn Collection.is_needed(self, description: Description, needed: Detail, id: Id) -> Bool {
+  any other: Id {
+    @is_confused_without(description, needed, id, other)
+      and @agree_before(needed.attribute, id, other)
   }
 }
 
@@ -821,6 +901,105 @@ pub spec fn Collection.says_no_as_last_resort(self, description: Description, id
 pub spec fn Collection.has_all_of(self, id: Id, other: Id) -> Bool {
   @has(id) and every name: Text {
     @value(other, name) is none or @value(id, name) == @value(other, name)
+  }
+}
+
+// Its records are the listed ones, and no others.
+pub spec fn Collection.holds_just(self, list: [(Id, List<(Text, Text)>)]) -> Bool {
+  (every id: Id { @has(id) == list.any(record => record.0 == id) })
+    and every record in list { @holds(record.0, cleaned_attributes(record.1)) }
+}
+
+// The record was there before, with the same attributes.
+pub spec fn Collection.is_unchanged(self, before: Collection<Id>, id: Id) -> Bool {
+  @has(id) and @row_of(id) == before.row_of(id)
+}
+
+// The record had a description that now matches just it and its twins.
+pub spec fn Collection.still_works(self, before: Collection<Id>, id: Id) -> Bool {
+  @has(id) and before.describe(id) is some(was) and @singles_out(was, id)
+}
+
+// A reload's first rule. An unchanged record's description stays if it still works. It loses
+// nothing, and gains only what would be needed even if all that the record ranks higher were shown.
+pub spec fn Collection.extends_if_unchanged(self, before: Collection<Id>, id: Id) -> Bool {
+  if @is_unchanged(before, id) and before.describe(id) is some(was) and @describe(id) is some(now) {
+    (now == was or not @singles_out(was, id))
+      and says_no_more(was, now)
+      and every detail in now.details { was.details.has(detail) or @is_needed(now, detail, id) }
+  }
+}
+
+// The second. A description that still works is kept, unless a twin is unchanged or keeps its own.
+pub spec fn Collection.keeps_what_works(self, before: Collection<Id>, id: Id) -> Bool {
+  if @still_works(before, id) and @describe(id) != before.describe(id) {
+    any twin: Id {
+      @are_twins(id, twin)
+        and (@is_unchanged(before, twin) or @describe(id) == before.describe(twin))
+    }
+  }
+}
+
+// The third. Where neither applies to a record or its twins, its description is as good as a
+// newcomer's.
+pub spec fn Collection.is_otherwise_best(self, before: Collection<Id>, id: Id) -> Bool {
+  if @describe(id) is some(now) {
+    (any other: Id {
+      @are_alike(id, other) and (@is_unchanged(before, other) or @still_works(before, other))
+    }) or (@is_brief(now, id) and @is_best(now, id) and @says_no_as_last_resort(now, id))
+  }
+}
+
+// The report has just what's different, and goes by the list's order.
+pub spec fn Collection.is_reported_by(
+  self,
+  report: ReloadReport<Id>,
+  before: Collection<Id>,
+  listed: [Id],
+) -> Bool {
+  report.changes.map(change => change.id)
+      == listed.filter(id => @describe(id) != before.describe(id))
+    and (every change in report.changes {
+      change.before == before.describe(change.id) and change.after == @describe(change.id)
+    })
+    and (every id: Id { report.removed.has(id) == (before.has(id) and not @has(id)) })
+    and has_no_repeats(report.removed)
+    and report.twinned == listed.filter(id => @has_twin(id) and not before.has_twin(id))
+    and report.untwinned == listed.filter(id => before.has_twin(id) and not @has_twin(id))
+}
+
+pub spec fn Collection.has_twin(self, id: Id) -> Bool {
+  any other: Id { @are_twins(id, other) }
+}
+
+// The text is JSON for this collection.
+pub spec fn Collection.is_saved_in<Id: Key + Copy + Owned + Json>(self, text: Str) -> Bool {
+  any form: Saved<Id> {
+    json.spells(text.bytes, form)
+      and @schema.is_listed_as(form.required, form.preferred)
+      and @is_saved_as(form.records)
+  }
+}
+
+// These are its records, once each.
+pub spec fn Collection.is_saved_as(self, saved: [SavedRecord<Id>]) -> Bool {
+  saved.all_distinct(record => record.id)
+    and (every id: Id { @has(id) == saved.any(record => record.id == id) })
+    and every record in saved { @has_record(record) }
+}
+
+// The record has those attributes, and its description has just the required and the shown ones.
+pub spec fn Collection.has_record(self, record: SavedRecord<Id>) -> Bool {
+  @holds(record.id, cleaned_attributes(record.attributes))
+    and @schema.knows_all(record.shown)
+    and @mask_of(record.id) is some(mask)
+    and @schema.shows(mask, record.shown)
+}
+
+// The two have the same attributes in the same order, and the same records and descriptions.
+pub spec fn Collection.is_same_as(self, other: Collection<Id>) -> Bool {
+  identical(@schema, other.schema) and every id: Id {
+    @row_of(id) == other.row_of(id) and @describe(id) == other.describe(id)
   }
 }
 

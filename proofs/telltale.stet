@@ -12,7 +12,7 @@ proof fn Collection.matching_is_agreeing(self, description: Description, row: Ro
 proof fn Collection.own_description_is_clean(self, description: Description) {
   claim every id: Id {
     if cleaning_is_stable() and @describe(id) == description {
-      needs_no_cleaning(description)
+      cleaned_description(description) == description
         and @schema.understands(description.details)
         and @singles_out(description, id)
     }
@@ -349,24 +349,42 @@ proof fn Collection.best_follows_the_mask(self, id: Id, description: Description
 
   claim @is_best(description, id) and @is_brief(description, id)
 
-  row = @catalog.rows.by_id[entry]
-  @twins_share_an_entry()
   prove every needed in description.details {
-    @is_required(needed.attribute) or any other: Id {
-      @is_confused_without(description, needed, id, other)
-        and @agree_before(needed.attribute, id, other)
-    }
+    @is_required(needed.attribute) or @is_needed(description, needed, id)
   } by {
     if not @is_required(needed.attribute) and @schema.column_of(needed.attribute) is some(column) {
-      prove every rival, rival_row in @catalog.rows.by_id {
-        if rival != entry and is_rival(row, rival_row, mask, column) {
-          @is_confused_without(description, needed, id, @records.members[rival][0])
-            and @agree_before(needed.attribute, id, @records.members[rival][0])
-        }
-      } by {
-        prove @row_of(@records.members[rival][0]) == rival_row
-      }
+      @rival_needs_detail(id, description, needed, column)
     }
+  }
+}
+
+proof fn Collection.rival_needs_detail(
+  self,
+  id: Id,
+  description: Description,
+  needed: Detail,
+  column: Int,
+) {
+  require @is_described_by(id, description),
+    description.details.has(needed),
+    @schema.column_of(needed.attribute) == column
+
+  spec entry = @records.entry_of[id]
+  spec mask = @catalog.wordings[entry].mask
+
+  require @catalog.rows.has_rival(entry, mask, column)
+
+  claim @is_needed(description, needed, id)
+
+  row = @catalog.rows.by_id[entry]
+  @twins_share_an_entry()
+  prove every rival, rival_row in @catalog.rows.by_id {
+    if rival != entry and is_rival(row, rival_row, mask, column) {
+      @is_confused_without(description, needed, id, @records.members[rival][0])
+        and @agree_before(needed.attribute, id, @records.members[rival][0])
+    }
+  } by {
+    prove @row_of(@records.members[rival][0]) == rival_row
   }
 }
 

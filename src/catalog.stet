@@ -4,6 +4,7 @@
 import ./index {
   EntryId, Fact, Index, all_facts, is_stated, is_within, may_include, sketch_of, stated_facts,
 }
+import ./membership { Origins, is_origin }
 import ./row { Mask, Row, agree, agrees, first_difference, is_extended, is_part_of, plainest }
 import ./row_set { RowSet }
 
@@ -31,15 +32,7 @@ pub type Catalog {
   claim every id, row in @rows.by_id { @wordings.has(id) and row.size == @width }
   claim every _, wording in @wordings { is_part_of(@required, wording.mask) }
   claim every id, wording in @wordings { @rows.singles_out(id, wording.mask) }
-  claim every id, wording in @wordings {
-    @rows.by_id.get(id) is some(row) and is_filed(@by_anchor, id, row, wording)
-  }
-  // Nothing else is in the index, so a search meets no entry twice, and none that has gone.
-  claim every fact: Fact {
-    every id: EntryId {
-      if @by_anchor.filed(fact, id) is not none { @wordings.get(id)?.anchor == fact }
-    }
-  }
+  claim is_index_of(@by_anchor, @wordings, @rows)
 
 pub fn Catalog.new(take required: Mask) -> Catalog {
   claim result.wordings.is_empty()
@@ -49,10 +42,31 @@ pub fn Catalog.new(take required: Mask) -> Catalog {
 }
 
 // Gives each of the rows its mask, unless one of those doesn't single its row out.
-pub fn Catalog.of(take required: Mask, take rows: RowSet, take masks: Map<EntryId, Mask>) -> Catalog
+pub fn Catalog.of(take required: Mask, take rows: RowSet, masks: Map<EntryId, Mask>) -> Catalog
     fails Ambiguous {
+  proved require rows.has_width(required.size)
+  proved require every id: EntryId { masks.has(id) == rows.by_id.has(id) }
+  proved require every _, mask in masks { is_part_of(required, mask) }
+  claim succeeds == every id, mask in masks { (old rows).singles_out(id, mask) }
+  claim if succeeds {
+    result.required == old required and identical(result.rows, old rows)
+  }
+
+  claim if succeeds {
+    every id: EntryId { result.wordings.get(id)?.mask == masks.get(id) }
+  }
+
+  claim if fails Ambiguous(error) { (old rows).by_id.has(error.id) }
+
   var wordings = Map<EntryId, Wording>(), by_anchor = Index.new()
-  for id, mask in take masks {
+  for id, mask in masks {
+    invariant is_index_of(by_anchor, wordings, rows)
+    invariant every each: EntryId {
+      wordings.get(each)?.mask == if _rest.has(each) { none } else { masks.get(each) }
+    }
+
+    invariant every each, wording in wordings { rows.singles_out(each, wording.mask) }
+
     if rows.is_ambiguous(id, mask) { fail Ambiguous { id } }
     wordings[id] = file_wording(edit by_anchor, rows, id, mask)
   }
@@ -156,20 +170,31 @@ pub fn Catalog.tidy(edit self) -> List<Revision> {
   revisions
 }
 
-// A catalog of other rows, whose masks are judged only against each other. A row's origins are the
-// entries that its records have here, if any do.
-pub fn Catalog.reloaded(self, take rows: RowSet, origins: Map<EntryId, Set<EntryId>>) -> Catalog {
+// A catalog of other rows, whose masks are judged only against each other.
+pub fn Catalog.reloaded(self, take rows: RowSet, origins: Origins) -> Catalog {
+  proved require rows.has_width(@width) and rows.are_distinct() and @has_all(origins)
+  claim result.required == @required and identical(result.rows, old rows)
+  claim every id, wording in result.wordings {
+    @is_carried_over(result.rows, origins, id, wording.mask)
+  }
+
   clashes = @clashes(rows, origins)
   var wordings = Map<EntryId, Wording>(), by_anchor = Index.new()
-  for id, row in rows.by_id {
-    own = origins.get(id)?.keys() else []
-    mask = match @unchanged(row, own) {
-      some(same) if clashes.has(same) => rows.best_mask(id, required: @mask(same))
-      some(same) => @mask(same)
-      none => @inherited(rows, id, own) else rows.best_mask(id, @required)
+  for id, _ in rows.by_id {
+    invariant is_index_of(by_anchor, wordings, rows)
+    invariant every each: EntryId {
+      wordings.has(each) == (rows.by_id.has(each) and not _rest.has(each))
     }
 
-    wordings[id] = file_wording(edit by_anchor, rows, id, mask)
+    invariant every each, wording in wordings {
+      is_part_of(@required, wording.mask) and rows.singles_out(each, wording.mask)
+    }
+
+    invariant every each, wording in wordings {
+      @is_carried_over(rows, origins, each, wording.mask)
+    }
+
+    wordings[id] = file_wording(edit by_anchor, rows, id, @carry_over(rows, origins, clashes, id))
   }
 
   Catalog { width: @width, required: @required, rows, wordings, by_anchor }
@@ -177,28 +202,80 @@ pub fn Catalog.reloaded(self, take rows: RowSet, origins: Map<EntryId, Set<Entry
 
 // The entries whose descriptions are true of a row that has changed. No other can have become
 // ambiguous, so a reload that changes nothing makes no search.
-fn Catalog.clashes(self, rows: RowSet, origins: Map<EntryId, Set<EntryId>>) -> Set<EntryId> {
+fn Catalog.clashes(self, rows: RowSet, origins: Origins) -> Set<EntryId> {
+  proved require rows.has_width(@width) and @has_all(origins)
+  claim every _, row in rows.by_id { @has_clashes_with(row, result) }
+
   var clashes = Set<EntryId>()
   if @wordings.is_empty() { return clashes }
   for id, row in rows.by_id {
-    if @unchanged(row, origins.get(id)?.keys() else []) is none { clashes.extend(@describing(row)) }
+    invariant every each, done in rows.by_id { _rest.has(each) or @has_clashes_with(done, clashes) }
+
+    if @unchanged(origins, id, row) is none { clashes.extend(@describing(row)) }
   }
 
   clashes
 }
 
-// The origin that has this very row.
-fn Catalog.unchanged(self, row: Row, origins: [EntryId]) -> EntryId? {
-  origins.first_where(origin => @row(origin) == row)
+// Chooses one row's mask, by the first of a reload's three rules that applies.
+fn Catalog.carry_over(
+  self,
+  rows: RowSet,
+  origins: Origins,
+  clashes: Set<EntryId>,
+  id: EntryId,
+) -> Mask {
+  proved require rows.by_id.has(id)
+    and rows.has_width(@width)
+    and rows.are_distinct()
+    and @has_all(origins)
+  proved require every _, row in rows.by_id { @has_clashes_with(row, clashes) }
+  claim is_part_of(@required, result) and rows.singles_out(id, result)
+  claim @is_carried_over(rows, origins, id, result)
+
+  match @unchanged(origins, id, rows.by_id[id]) {
+    some(same) if clashes.has(same) => rows.best_mask(id, required: @mask(same))
+    some(same) => @mask(same)
+    none => @inherited(rows, origins, id) else rows.best_mask(id, @required)
+  }
 }
 
-// The best mask of the origins whose descriptions match this one of the rows, and no other.
-fn Catalog.inherited(self, rows: RowSet, id: EntryId, origins: [EntryId]) -> Mask? {
+// The origin that has this very row.
+fn Catalog.unchanged(self, origins: Origins, id: EntryId, row: Row) -> EntryId? {
+  proved require @has_all(origins)
+  claim if result is some(same) {
+    is_origin(origins, id, same) and @rows.by_id.get(same) == row
+  }
+
+  claim every origin: EntryId {
+    if is_origin(origins, id, origin) and @rows.by_id.get(origin) == row { result == origin }
+  }
+
+  (try origins.get(id)).keys().first_where(origin => @row(origin) == row)
+}
+
+// The plainest mask of the origins whose descriptions match this one of the rows, and no other.
+fn Catalog.inherited(self, rows: RowSet, origins: Origins, id: EntryId) -> Mask? {
+  proved require rows.by_id.has(id) and rows.has_width(@width) and @has_all(origins)
+  claim if result is some(mask) {
+    any origin: EntryId {
+      is_origin(origins, id, origin) and @still_works(origin, rows, id) and mask == @mask(origin)
+    }
+  } else {
+    every origin: EntryId {
+      not (is_origin(origins, id, origin) and @still_works(origin, rows, id))
+    }
+  }
+
   row = rows.by_id[id]
-  working = origins.filter(
+  own = (try origins.get(id)).keys()
+  working = own.filter(
     origin => agree(@row(origin), row, @mask(origin)) and not rows.is_ambiguous(id, @mask(origin))
   )
-  if working.is_empty() { return none }
+  prove every origin: EntryId {
+    working.has(origin) == (is_origin(origins, id, origin) and @still_works(origin, rows, id))
+  }
+
   plainest(working.map(origin => @mask(origin)), row)
 }
 
@@ -284,6 +361,7 @@ fn Catalog.add(edit self, take row: Row, wanted: Mask?) -> EntryId {
   }
 
   id = @rows.add(row)
+  prove @rows.are_distinct()
   mask = if wanted is some(kept) and not @rows.is_ambiguous(id, kept) {
     kept
   } else {
@@ -339,6 +417,54 @@ pub spec fn Catalog.is_tidied(self, id: EntryId, before: Mask) -> Bool {
     and (wording.mask == before or not @rows.needs_all(id, before, @required))
 }
 
+// The mask follows a reload's three rules, apart from the choice between two that still work.
+pub spec fn Catalog.is_carried_over(
+  self,
+  rows: RowSet,
+  origins: Origins,
+  id: EntryId,
+  mask: Mask,
+) -> Bool {
+  opaque
+  row = rows.by_id.get(id) else return false
+  (every same, own in @rows.by_id {
+    if is_origin(origins, id, same) and own == row {
+      is_part_of(@wordings[same].mask, mask)
+        and rows.is_best(id, mask, @wordings[same].mask)
+        and (mask == @wordings[same].mask or not @still_works(same, rows, id))
+    }
+  })
+    and ((any origin, own in @rows.by_id {
+      is_origin(origins, id, origin)
+        and (own == row or (@still_works(origin, rows, id) and mask == @wordings[origin].mask))
+    })
+      or (rows.is_best(id, mask, @required) and every origin: EntryId {
+        not (is_origin(origins, id, origin) and @still_works(origin, rows, id))
+      }))
+}
+
+// The entry's description matches this one of the rows, and no other.
+pub spec fn Catalog.still_works(self, entry: EntryId, rows: RowSet, id: EntryId) -> Bool {
+  rows.by_id.get(id) is some(row)
+    and @describes(entry, row)
+    and rows.singles_out(id, @wordings[entry].mask)
+}
+
+pub spec fn Catalog.has_all(self, origins: Origins) -> Bool {
+  every id: EntryId {
+    every origin: EntryId {
+      if is_origin(origins, id, origin) { @wordings.has(origin) }
+    }
+  }
+}
+
+// The clashes include each entry whose description is true of the row, unless it's the entry's own.
+spec fn Catalog.has_clashes_with(self, row: Row, clashes: Set<EntryId>) -> Bool {
+  every id, own in @rows.by_id {
+    if @describes(id, row) { clashes.has(id) or own == row }
+  }
+}
+
 // The revisions name the entries whose masks have changed, once each, with the masks that they had.
 pub spec fn lists_the_changes(
   revisions: [Revision],
@@ -350,6 +476,19 @@ pub spec fn lists_the_changes(
     and every id: EntryId {
       revisions.any(revision => revision.id == id)
         == (before.get(id) is some(was) and after.get(id) is some(now) and now.mask != was.mask)
+    }
+}
+
+// Each entry is filed under its anchor. Nothing else is in the index, so a search meets no entry
+// twice, and none that has gone.
+spec fn is_index_of(by_anchor: Index, wordings: Map<EntryId, Wording>, rows: RowSet) -> Bool {
+  (every id, wording in wordings {
+    rows.by_id.get(id) is some(row) and is_filed(by_anchor, id, row, wording)
+  })
+    and every fact: Fact {
+      every id: EntryId {
+        if by_anchor.filed(fact, id) is not none { wordings.get(id)?.anchor == fact }
+      }
     }
 }
 

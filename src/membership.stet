@@ -2,6 +2,9 @@
 
 import ./index { EntryId }
 
+// For each entry that a reload makes, the entries that its records had before, if any did.
+pub type Origins = Map<EntryId, Set<EntryId>>
+
 pub type Membership<Id: Key + Copy + Owned> {
   pub readonly entry_of: Map<Id, EntryId>,
   // Each entry's records, in the order that they joined it.
@@ -31,13 +34,28 @@ pub fn Membership.twins_of(self, id: Id) -> List<Id> {
 }
 
 pub fn Membership.has_twin(self, id: Id) -> Bool {
+  claim result
+    == (@entry_of.has(id)
+      and any other: Id { other != id and @entry_of.get(other) == @entry_of.get(id) })
+
   @entry_of.get(id) is some(entry) and @members[entry].size > 1
 }
 
-// For each entry, the entries that its members had before.
-pub fn Membership.origins(self, before: Membership<Id>) -> Map<EntryId, Set<EntryId>> {
-  var origins = Map<EntryId, Set<EntryId>>()
+pub fn Membership.origins(self, before: Membership<Id>) -> Origins {
+  claim @has_origins(result, before)
+
+  var origins: Origins = Map()
   for id, origin in before.entry_of {
+    invariant every entry: EntryId {
+      every each: EntryId {
+        if is_origin(origins, entry, each) {
+          any done: Id {
+            before.entry_of.get(done) == each and @entry_of.get(done) == entry
+          }
+        }
+      }
+    }
+
     if @entry_of.get(id) is some(entry) { origins.get_or_insert(entry, Set()).add(origin) }
   }
 
@@ -67,6 +85,14 @@ pub fn Membership.join(edit self, id: Id, entry: EntryId) -> List<Id> {
 // The same without the list, so it's as quick for a large group as for a small one.
 pub fn Membership.add(edit self, id: Id, entry: EntryId) {
   proved require not @entry_of.has(id)
+  claim @entry_of.get(id) == entry
+  claim every other: Id {
+    other == id or @entry_of.get(other) == (old @entry_of).get(other)
+  }
+
+  claim every other: EntryId {
+    @members.has(other) == (other == entry or (old @members).has(other))
+  }
 
   @members.get_or_insert(entry, []).push(id)
   @entry_of[id] = entry
@@ -94,6 +120,25 @@ pub fn Membership.leave(edit self, id: Id) -> List<Id> {
   @entry_of.swap_remove(id)
   if remaining.is_empty() { @members.swap_remove(entry) } else { @members[entry] = remaining }
   remaining
+}
+
+pub spec fn is_origin(origins: Origins, entry: EntryId, origin: EntryId) -> Bool {
+  origins.get(entry) is some(own) and own.has(origin)
+}
+
+pub spec fn Membership.has_origins(self, origins: Origins, before: Membership<Id>) -> Bool {
+  (every id, origin in before.entry_of {
+    if @entry_of.get(id) is some(entry) { is_origin(origins, entry, origin) }
+  })
+    and every entry: EntryId {
+      every origin: EntryId {
+        if is_origin(origins, entry, origin) {
+          any id: Id {
+            before.entry_of.get(id) == origin and @entry_of.get(id) == entry
+          }
+        }
+      }
+    }
 }
 
 // Listing the members of some entries names each record as often as its entry.

@@ -4,7 +4,8 @@ import ./index { EntryId }
 import ./membership { Membership }
 import ./row { Row }
 import ./row_set { RowSet }
-import ./schema { AttributeError, Schema }
+import ./schema { AttributeError, Schema, cleaned_attributes }
+import ./spelling { is_clean }
 
 // What's wrong with one of a list's records.
 pub type RecordError<Id> = repeated_id(Id) | bad_attribute(Id, AttributeError)
@@ -22,15 +23,51 @@ pub data Roster<Id: Key + Copy + Owned> { rows: RowSet, records: Membership<Id> 
 
 pub fn Roster.of(schema: Schema, list: [(Id, List<(Text, Text)>)]) -> Roster<Id>
     fails RecordError<Id> {
+  claim succeeds == is_acceptable(schema, list)
+  claim if succeeds { is_roster_of(result.rows, result.records, schema, list) }
+
   var rows = RowSet.new(), records = Membership<Id>.new()
 
   // A search of the rows would be slow where no value is rare.
   var entries = Map<Row, EntryId>()
-  for (id, attributes) in list {
+  for at, (id, attributes) in list {
+    invariant is_acceptable(schema, list[..at]) and is_roster_of(rows, records, schema, list[..at])
+    invariant every entry, row in rows.by_id { entries.get(row) == entry }
+    invariant every row, entry in entries { rows.by_id.get(entry) == row }
+
     if records.entry_of.has(id) { fail :repeated_id(id) }
     row = schema.row(attributes) catch error { fail :bad_attribute(id, error) }
     records.add(id, entries.get_or_insert_by(row, () => rows.add(row)))
   }
 
   Roster { rows, records }
+}
+
+// No id is repeated, and an insertion would take each record's attributes.
+pub spec fn is_acceptable<Id: Key + Copy + Owned>(
+  schema: Schema,
+  list: [(Id, List<(Text, Text)>)],
+) -> Bool {
+  list.all_distinct(record => record.0)
+    and every record in list { schema.accepts(cleaned_attributes(record.1)) }
+}
+
+// There's one row for each group of twins in the list, and nothing else.
+pub spec fn is_roster_of<Id: Key + Copy + Owned>(
+  rows: RowSet,
+  records: Membership<Id>,
+  schema: Schema,
+  list: [(Id, List<(Text, Text)>)],
+) -> Bool {
+  rows.are_distinct()
+    and (every _, row in rows.by_id { row.size == schema.width() and is_clean(row) })
+    and (every entry: EntryId { records.members.has(entry) == rows.by_id.has(entry) })
+    and (every id: Id {
+      records.entry_of.has(id) == list.any(record => record.0 == id)
+    })
+    and every record in list {
+      records.entry_of.get(record.0) is some(entry)
+        and rows.by_id.get(entry) is some(row)
+        and schema.holds(row, cleaned_attributes(record.1))
+    }
 }

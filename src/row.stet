@@ -45,6 +45,9 @@ pub fn first_difference(a: Row, b: Row) -> Size? {
 
 // Of any two masks, this takes the one without the row's lowest ranked column that only one shows.
 pub fn plainest(masks: [Mask], row: Row) -> Mask? {
+  proved require every mask in masks { mask.size == row.size }
+  claim if result is some(mask) { masks.has(mask) } else { masks.is_empty() }
+
   worst_first = ranking(row).reversed()
   masks.min_by(mask => worst_first.map(column => mask[column]))
 }

@@ -4,7 +4,7 @@ import ./index {
   EntryId, Fact, Index, Sketch, all_facts, covers, is_stated, is_within, is_true_of, may_include,
   sketch_of, stated_facts,
 }
-import ./row { Mask, Row, agree, agrees, is_rival, ranking, without }
+import ./row { Mask, Row, agree, agrees, is_part_of, is_rival, ranking, without }
 
 pub type RowSet {
   pub readonly by_id: Map<EntryId, Row> = Map(),
@@ -176,12 +176,21 @@ pub fn RowSet.shortened(self, id: EntryId, take mask: Mask, required: Mask) -> M
 // The mask that a newcomer gets.
 pub fn RowSet.best_mask(self, id: EntryId, required: Mask) -> Mask {
   proved require @by_id.has(id) and @has_width(required.size)
+  claim is_part_of(required, result) and @is_best(id, result, required)
+  claim if @are_distinct() { @singles_out(id, result) }
+  claim if @singles_out(id, required) { result == required }
 
   @shortened(id, List.filled(required.size, true), required)
 }
 
 pub spec fn RowSet.has_width(self, width: Int) -> Bool {
   every _, row in @by_id { row.size == width }
+}
+
+pub spec fn RowSet.are_distinct(self) -> Bool {
+  every a, one in @by_id {
+    every b, other in @by_id { a == b or one != other }
+  }
 }
 
 // The description that the mask makes of this row matches no other.

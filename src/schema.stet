@@ -28,6 +28,9 @@ pub fn Schema.new(required: [Text], preferred: [Text]) -> Schema {
   }
 
   claim result.follows(required + preferred)
+  claim if (required + preferred).all_distinct(name => name) {
+    result.is_listed_as(required, preferred)
+  }
 
   var names = Set.of(required)
   required_count = names.size
@@ -87,7 +90,8 @@ pub fn Schema.attributes(self, row: Row) -> List<(Text, Text)> {
 
 // The optional attributes that a mask shows, by preference.
 pub fn Schema.shown(self, mask: Mask) -> List<Text> {
-  proved require mask.size == @width()
+  proved require @is_legal(mask)
+  claim @knows_all(result) and @shows(mask, result)
 
   var shown = List<Text>()
   for column in @required_count..mask.size {
@@ -99,8 +103,16 @@ pub fn Schema.shown(self, mask: Mask) -> List<Text> {
 
 // Undoes `shown`. The required attributes are shown whether or not they're named.
 pub fn Schema.mask(self, shown: [Text]) -> Mask fails AttributeError {
+  claim succeeds == @knows_all(shown)
+  claim if succeeds { @shows(result, shown) }
+
   var mask = @required_mask()
-  for name in shown { mask[@column(name)] = true }
+  for at, name in shown {
+    invariant @shows(mask, shown[..at]) and @knows_all(shown[..at])
+
+    mask[@column(name)] = true
+  }
+
   mask
 }
 
@@ -130,14 +142,10 @@ pub fn Schema.parse(self, description: Description) -> (Row, Mask) fails Attribu
   claim if succeeds { result.0.size == @width() and result.1.size == @width() }
   claim succeeds == @understands(meant)
   claim if succeeds { @states(meant, result.0, result.1) }
-  claim if needs_no_cleaning(description) {
-    if succeeds { meant == description.details } else { not @understands(description.details) }
-  }
 
   var row = List<Text?>.filled(@width(), none), mask = List.filled(@width(), false)
   for at, detail in description.details {
     invariant @understands(meant[..at]) and @states(meant[..at], row, mask)
-    invariant if needs_no_cleaning(description) { meant[..at] == description.details[..at] }
 
     column = @column(detail.attribute)
     value = detail.value.map(given => clean(given))
@@ -151,6 +159,10 @@ pub fn Schema.parse(self, description: Description) -> (Row, Mask) fails Attribu
 
 pub spec fn Schema.knows(self, name: Str) -> Bool { @names.has(name) }
 
+pub spec fn Schema.knows_all(self, names: [Text]) -> Bool {
+  every name in names { @knows(name) }
+}
+
 pub spec fn Schema.column_of(self, name: Str) -> Int? { @names.position(name) }
 
 pub spec fn Schema.is_required(self, name: Str) -> Bool {
@@ -161,6 +173,32 @@ pub spec fn Schema.is_required(self, name: Str) -> Bool {
 pub spec fn Schema.requires(self, mask: Mask) -> Bool {
   mask.size == @names.size
     and every column, is_shown in mask { is_shown == (column < @required_count) }
+}
+
+// The mask shows at least those.
+pub spec fn Schema.is_legal(self, mask: Mask) -> Bool {
+  mask.size == @names.size and every column in 0..@required_count { mask[column] }
+}
+
+// The mask shows the required columns and the named ones, and no others.
+pub spec fn Schema.shows(self, mask: Mask, shown: [Text]) -> Bool {
+  mask.size == @names.size
+    and every column, is_shown in mask { is_shown == @is_shown(column, shown) }
+}
+
+pub spec fn Schema.show_alike(self, a: [Text], b: [Text]) -> Bool {
+  every column in 0..@names.size { @is_shown(column, a) == @is_shown(column, b) }
+}
+
+spec fn Schema.is_shown(self, column: Int, shown: [Text]) -> Bool {
+  column < @required_count or shown.has(@name_of(column))
+}
+
+// The lists name its attributes in order, each once.
+pub spec fn Schema.is_listed_as(self, required: [Text], preferred: [Text]) -> Bool {
+  required.size == @required_count
+    and @names.size == required.size + preferred.size
+    and every column, name in required + preferred { name == @name_of(column) }
 }
 
 pub spec fn Schema.prefers(self, a: Str, b: Str) -> Bool {
@@ -196,21 +234,15 @@ pub spec fn Schema.name_of(self, column: Int) -> Text {
 }
 
 pub spec fn cleaned_attributes(attributes: [(Text, Text)]) -> List<(Text, Text)> {
-  attributes.map(pair => (pair.0, clean(pair.1)))
+  attributes.map(pair => (pair.0, cleaned(pair.1)))
 }
 
 pub spec fn cleaned_description(description: Description) -> Description {
   Description {
     details: description.details.map(detail => Detail {
       attribute: detail.attribute,
-      value: if detail.value is some(given) { clean(given) } else { none },
+      value: if detail.value is some(given) { cleaned(given) } else { none },
     }),
-  }
-}
-
-pub spec fn needs_no_cleaning(description: Description) -> Bool {
-  every detail in description.details {
-    if detail.value is some(value) { cleaned(value) == value }
   }
 }
 
@@ -260,6 +292,21 @@ pub proof fn Schema.equal_values_are_equal_rows(self, a: Row, b: Row) {
   prove every column in 0..@width() {
     @value(a, @names.key_at(column)) == a[column] and @value(b, @names.key_at(column)) == b[column]
   }
+}
+
+pub proof fn Schema.lists_decide_it(self, other: Schema, required: [Text], preferred: [Text]) {
+  require @is_listed_as(required, preferred)
+  claim (required + preferred).all_distinct(name => name)
+  claim if other.is_listed_as(required, preferred) { identical(self, other) }
+
+  maps_go_by_entries()
+}
+
+pub proof fn Schema.attributes_decide_the_row(self, attributes: [(Text, Text)], a: Row, b: Row) {
+  require a.size == @width(), b.size == @width(), @holds(a, attributes), @holds(b, attributes)
+  claim a == b
+
+  @equal_values_are_equal_rows(a, b)
 }
 
 pub proof fn Schema.details_decide_the_mask(self, details: [Detail], row: Row, a: Mask, b: Mask) {

@@ -41,10 +41,12 @@ pub spec fn is_clean(row: Row) -> Bool {
   }
 }
 
-pub spec fn cleaned(value: [u8]) -> List<u8> {
+// What `clean` returns. It never returns the last case, which wouldn't fit in memory.
+pub spec fn cleaned(value: Str) -> Text {
   opaque
-  if every byte in value { byte < 0x80 } { return value }
-  unicode.nfc_spec(utf8_chars(value).flat_map(code => visible_form(code)))
+  if every byte in value.bytes { byte < 0x80 } { return value }
+  normal = unicode.nfc_spec(utf8_chars(value).flat_map(code => visible_form(code)))
+  if normal.size <= Size.max_items() and is_utf8(normal) { normal } else { value }
 }
 
 spec fn visible_form(code: Int) -> List<u8> {
