@@ -536,10 +536,12 @@ pub fn Collection.restore<Id: Key + Copy + Owned + Json>(text: Str) -> Collectio
     fails FormError | RecordError<Id> | DescriptionError<Id> {
   claim never panics except [row_set.ids_ran_out]
 
-  // It has just the records and descriptions that the text gives.
+  // It has just the attributes, records and descriptions that the text gives.
   claim if succeeds {
     any form: Saved<Id> {
-      json.means_strictly(json.unmarked(text.bytes), form) and result.is_saved_as(form.records)
+      json.means_strictly(json.unmarked(text.bytes), form)
+        and result.is_saved_as(form.records)
+        and result.schema.is_made_from(form.required, form.preferred)
     }
   }
 

@@ -194,6 +194,14 @@ spec fn Schema.is_shown(self, column: Int, shown: [Text]) -> Bool {
   column < @required_count or shown.has(@name_of(column))
 }
 
+// It's what `new` makes of the lists.
+pub spec fn Schema.is_made_from(self, required: [Text], preferred: [Text]) -> Bool {
+  @follows(required + preferred) and every name: Text {
+    @is_required(name) == required.has(name)
+      and @knows(name) == (required.has(name) or preferred.has(name))
+  }
+}
+
 // The lists name its attributes in order, each once.
 pub spec fn Schema.is_listed_as(self, required: [Text], preferred: [Text]) -> Bool {
   required.size == @required_count
