@@ -131,11 +131,6 @@ proof fn Collection.saved_records_decide_it(self, saved: [SavedRecord<Id>]) {
     }
   } by {
     prove every record in saved { @mask_of(record.id) == original.mask_of(record.id) }
-    prove every id: Id {
-      @row_of(id) == original.row_of(id) and @mask_of(id) == original.mask_of(id)
-    }
-
-    descriptions_follow_masks(original, self)
   }
 }
 

@@ -107,11 +107,7 @@ pub fn Schema.mask(self, shown: [Text]) -> Mask fails AttributeError {
   claim if succeeds { @shows(result, shown) }
 
   var mask = @required_mask()
-  for at, name in shown {
-    invariant @shows(mask, shown[..at]) and @knows_all(shown[..at])
-
-    mask[@column(name)] = true
-  }
+  for name in shown { mask[@column(name)] = true }
 
   mask
 }
