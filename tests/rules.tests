@@ -3,7 +3,9 @@
 
 import json { Json }
 import random
-import telltale { AttributeError, Collection, Description, Detail, IdError, ReloadReport, Report }
+import telltale {
+  AttributeError, Collection, Description, Detail, IdError, RecordError, ReloadReport, Report,
+}
 
 // With so few ids and values, records often collide.
 const id_count = 16
@@ -478,6 +480,36 @@ test "the rules hold when reloads are mixed with other edits" {
     world.step(random_reload(edit rng, values))
     for _ in 0..rng.below(6) { world.step(random_step(edit rng, values)) }
   }
+}
+
+test "a reload that's refused names the first record at fault, and changes nothing" (
+  drawn: List<(Id, List<(Attribute, Value)>)>,
+) {
+  var world = crowd(5, [:c], [:a, :d, :b], [:x, :empty, none], step_count: 10)
+  var list = List<(Int, List<(Text, Text)>)>(), fault: RecordError<Int>? = none
+  for (id, values) in drawn {
+    pairs: List<(Text, Text)> =
+      values.first_items(2).map(((attribute, value)) => (attribute.name, value.words))
+    if fault is none {
+      fault = if list.any(((earlier, _)) => earlier == id) {
+        :repeated_id(id)
+      } else {
+        world.fault_in(pairs.map(((attribute, value)) => Detail { attribute, value }))
+          .map(error => RecordError<Int>.bad_attribute(id, error))
+      }
+    }
+
+    list.push((id, pairs))
+  }
+
+  if fault is none { return world.reload(list) }
+  before = copy world.collection
+  _ = world.collection.reload(list) catch error {
+    expect error == fault and world.collection == before
+    return
+  }
+
+  panic("{list} should have been refused")
 }
 
 test "a restart makes no difference to any later edit" {
