@@ -1,9 +1,9 @@
 # Notes
 
 ## Open questions
-- **Should a restore refuse a text whose `required` and `preferred` name an attribute twice?** A save
-  never writes one, and the ticket doesn't list it among the refusals. Here it's read as `new` reads
-  it, since it has only that meaning.
+- **Should a restore refuse a text whose `required` and `preferred` name an attribute twice?** A
+  save never writes one, and the ticket doesn't list it among the refusals. Here it's read as `new`
+  reads it, since it has only that meaning.
 
 ## Rules that must always hold
 1. A record's description is true of it, and matches no other record but its twins, which share it.
@@ -23,8 +23,8 @@
    the record has, with the required attributes, wouldn't single it out. A twin still takes the
    description that's there. What a record has comes first even where that makes its label long.
 10. A description gains `no …` only if the other record has every value that this one has.
-11. A saved and restored collection has the same records and descriptions, and every later edit gives
-    the descriptions that it would have given without the restart.
+11. A saved and restored collection has the same records and descriptions, and every later edit
+    gives the descriptions that it would have given without the restart.
 12. A restore never repairs. It gives exactly the text's descriptions, tidy or not, or refuses it.
 13. A reload's descriptions don't depend on the list's order, and one that still works changes only
     to match a twin's. README.md gives the three rules that choose them.

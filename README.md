@@ -40,19 +40,91 @@ You choose the ids, which can be Ints, Texts, tuples or other keys. Attributes a
 | `update(id, attributes)` | Replaces all of a record's attributes. It keeps its description if that still works. |
 | `remove(id)` | Removes a record, and changes no description. |
 | `tidy()` | Drops the optional details that are no longer needed. It adds none. |
+| `reload(list)` | Makes a list of `(id, attributes)` pairs the collection's records, in one edit. |
+| `save()` | Returns the collection as JSON text. The ids have to be `Json`, as whole numbers, Texts and pairs are. |
+| `Collection<Id>.restore(text)` | Builds a collection from that text, with exactly its descriptions. |
 | `describe(id)` | Returns a `Description`, whose `details` each have an `attribute` and a `value`. It can be printed, or sent as JSON. |
 | `find(description)` | Returns `:nothing`, `:one(id)`, `:twins(ids)` or `:ambiguous(ids)`. You can write the description yourself. |
 | `twins()` | Lists each group of records that agree on every attribute. |
 | `size()`, `has(id)`, `ids()`, `attributes(id)` | Read the records. |
 
-The four edits return a `Report`. Its `changes` have the `id`, `before` and `after` of each
-description that's new or different. Its `twins` and `former_twins` are the edited record's.
+`insert`, `update`, `remove` and `tidy` return a `Report`. Its `changes` have the `id`, `before` and
+`after` of each description that's new or different. Its `twins` and `former_twins` are the edited
+record's.
 
 An id that's taken or unknown fails with an `IdError`. An attribute that `new` wasn't given, or one
 that has two values, fails with an `AttributeError`.
 
+## A restart, and a nightly reload
+```stet
+import io
+import my/telltale { Collection }
+
+fn lee(team: Str, city: Str) -> List<(Text, Text)> {
+  [("name", "Lee"), ("team", team), ("city", city)]
+}
+
+fn main() {
+  var before = Collection<Int>.new(required: ["name"], preferred: ["team", "city"])
+  _ = before.reload([(1, lee("Sales", "Oslo")), (2, lee("Legal", "Lima"))])
+  io.save("people.json", before.save())
+
+  // After a restart, everyone has the label that they had.
+  var people = Collection<Int>.restore(io.read_text("people.json"))
+
+  // In tonight's export, 2 has left and 3 has arrived.
+  report = people.reload([(1, lee("Sales", "Oslo")), (3, lee("Sales", "Rome"))])
+  for change in report.changes { Console.print("{change.id} is {change.after}") }
+  for id in report.removed { Console.print("{id} has gone") }
+  io.save("people.json", people.save())
+}
+```
+```text
+1 is name: Lee, team: Sales, city: Oslo
+3 is name: Lee, city: Rome
+2 has gone
+```
+
+### Saving and restoring
+```json
+{"version":1,"required":["name"],"preferred":["team","city"],
+ "records":[{"id":1,"attributes":[["name","Lee"],["team","Sales"]],"shown":["team"]}]}
+```
+`shown` lists the optional attributes in a record's description, by preference. Records may come in
+any order. To a restore, order, repeats and required attributes in `shown` make no difference.
+
+A restore never repairs or tidies. Match its errors by their cases, as in `catch :ambiguous(id)`. The
+last four are generic in the id, so one function can only pass them on for one type of id.
+
+| Error | Why the text was refused |
+|-|-|
+| `FormError` | It isn't in this form, has a missing or unknown field, or is of another version. |
+| `RecordError`, `:repeated_id(id)` | Two records have this id. |
+| `RecordError`, `:bad_attribute(id, error)` | It holds or shows an attribute that's unlisted, or gives one two values. |
+| `DescriptionError`, `:ambiguous(id)` | Its description matches a record that isn't its twin. |
+| `DescriptionError`, `:twins_differ(id)` | Its description isn't the same as its twin's. |
+
+### Reloading
+Records that aren't listed go. A repeated id, or attributes that an insertion would refuse, fail
+with a `RecordError` for the first such record, and nothing changes.
+
+Descriptions are judged only against the final records, so the list's order makes no difference to
+them. For each record, together with its twins, the first rule that applies decides:
+1. One of them was there with the same cleaned attributes. Its description stays. If that's now
+   ambiguous, it loses nothing, and gains just the details that a newcomer would get if its present
+   ones were required.
+2. One of them had a description that matches just them. It's kept. Between two such, take the
+   lowest ranked attribute that only one mentions, and keep the other.
+3. They get what a newcomer with no twin would, arriving last.
+
+It returns a `ReloadReport`, whose lists name a record at most once:
+- `changes` has the new or different descriptions, in the list's order.
+- `removed` has the ids that went.
+- `twinned` has the listed records that have a twin and didn't before, and `untwinned` those that
+  had one and now don't.
+
 ## How values are compared
-Every value that's given to `insert`, `update` or `find` is cleaned first:
+Every value that's given to `insert`, `update`, `reload`, `restore` or `find` is cleaned first:
 1. U+00AD, U+200B, U+2060 and U+FEFF are dropped.
 2. U+00A0, U+2007 and U+202F become ordinary spaces.
 3. It's put in Unicode's normal form NFC.
@@ -79,8 +151,10 @@ by preference. An empty value is one that it has.
 - Twins share one description, so a record that becomes a twin takes the one that's there.
 
 A description is not an id. One that you kept can become ambiguous, and once its record has changed
-or gone, it can match another. Descriptions also depend on the order of the edits, so the same
-records may get others in a new collection.
+or gone, it can match another.
+
+Descriptions also depend on the edits that led to them, so the same records may get others if you
+insert or reload them into a new collection. To keep them, `save` and `restore`.
 
 In JSON, a detail with no `value` says that the record lacks the attribute. If other code writes
 that JSON, read it with `json.decode_strict`, or a misspelled `value` may find the wrong record.
@@ -91,7 +165,7 @@ but have no proof here. The proofs are about a description's details, and not ho
 
 **Descriptions are valid.**
 - A description matches its own record and that record's twins, and nothing else. Two records have
-  the same description exactly when they're twins.
+  the same description exactly when they're twins. That holds whatever is restored or reloaded.
 - It lists the required attributes, and then its other details by preference, each once.
 
 **They're brief.**
@@ -109,55 +183,82 @@ but have no proof here. The proofs are about a description's details, and not ho
   still matches just it and its twins.
 - A removal changes no description.
 - A tidy only drops details, and leaves a description alone if all of them are needed.
+- In a reload, a record whose attributes are unchanged keeps a description that still works.
+  Otherwise it loses nothing, and gains no detail that could be dropped, even if all that it ranks
+  higher were added.
+- Any other description that still works only changes if a twin is unchanged, or to one that a twin
+  had. Where neither of the first two rules applies, a description is as brief as a newcomer's.
 
 **A picker can redraw from the reports.**
 - `changes` names exactly the records whose descriptions are new or different, once each and the
   edited record first, with the right `before` and `after`.
 - `twins` lists exactly the inserted or updated record's twins, and `former_twins` exactly those
   that an update or a removal parted it from, once each. Otherwise they're empty.
+- A reload's report has exactly the changes, removals and twins that are described above.
 
 **Records are kept and found.**
 - An edit stores the attributes that it's given, with their values cleaned, and leaves other
-  records' alone. It's refused only for the reasons above, and then changes nothing.
+  records' alone. A reload stores just its list. Each is refused only for the reasons above, and
+  then changes nothing.
 - `find` cleans its description's values in the same way. It returns exactly the records that then
   match, once each, and is ambiguous just when two of them differ.
 - Looking up a record's own description finds just it and its twins. That rests on one fact that's
   only tested: a cleaned value cleans to itself (`cleaning_is_stable` in src/spelling.stet).
-- Cleaning takes the three steps above.
+- Cleaning leaves an ASCII value as it is, and takes the three steps above for any other.
 - `twins()` groups two records exactly when they agree on every attribute. Each group has two or
   more, and no record is listed twice.
 - `size`, `ids` and `attributes` give what's stored.
 
+**A restart loses nothing.**
+- What `save` gives is always restored, with the same order of attributes, the same records and the
+  same descriptions. That rests on the same fact about cleaning.
+- A text that's restored gives just its own records, with their values cleaned, and descriptions
+  that show just what it says.
+
 None of the calls in the table panics, unless memory runs out or there have been 2^63 edits. Those
 two are checked at run time.
 
-The proofs stop at the values that those calls return. These are only tested, the first three
+The proofs stop at the values that those calls return. These are only tested, the first six
 against a plain model in tests/rules.tests:
 - which details a tidy keeps, where either of two would do
-- which error a refusal gives
+- which of two descriptions that both work a reload's twins keep, and that the list's order makes
+  no difference
+- that every edit after a restart gives the descriptions that it would have given without one
+- that a text which `save` didn't write is only refused for a fault
+- which error a refusal gives, and which record it names
 - that `attributes` lists each attribute once, in the order of preference
 - that a cleaned value cleans to itself
+- how a save's fields are spelled, and that a text in another form is refused
 - that different descriptions never have the same text, and that their JSON reads back
 - that a search starts from its rarest value, and that a call's time grows no faster than the number
   of attributes while descriptions stay short
+- that restoring and reloading keep up with inserting, and aren't slowed by twins
 
 ## Speed
 A search only scans the records that share the rarest value that it asks for. These are the average
 times that bench/main.stet gave on one core.
 
-| Records | Insert | Find | Tidy them all |
-|-|-|-|-|
-| 1,000,000 people, about 10 to a name | 6 µs | 2 µs | 2.3 s |
-| 100,000, with 8 attributes of 10 values each | 54 µs | 15 µs | 3.6 s |
-| 50,000, with 20 attributes of 2 values each | 320 µs | 63 µs | 14 s |
+| Records | Insert | Find | Tidy them all | Restore | First reload | Same list again |
+|-|-|-|-|-|-|-|
+| 1,000,000 people, about 10 to a name | 6 µs | 2 µs | 2.3 s | 6.5 s | 7.1 s | 6.4 s |
+| 100,000, with 8 attributes of 10 values each | 54 µs | 15 µs | 3.6 s | 2.8 s | 7.5 s | 0.5 s |
+| 50,000, with 20 attributes of 2 values each | 320 µs | 63 µs | 14 s | 4.4 s | 19 s | 0.4 s |
 
 Where descriptions have no rare value, as in the last two rows, each call's time grows with the
 collection. A tidy checks every description, even if nothing has changed.
 
+Restoring, or reloading into an empty collection, takes about as long as inserting the records. The
+worst that was measured is 1.8 times as long, where an insertion takes under 2 µs. A restore checks
+each description as `find` would, so it's slower if the descriptions have no rare value, even where
+the records do. A reload that changes nothing takes time in proportion to its list. Every reload
+builds a new collection beside the old one, so it needs the memory for both.
+
 A record takes time and memory for every attribute that `new` was given, even those that it lacks.
 With 1,000 attributes, 10,000 records take 3 s to insert, and 800 MB. Choosing a description takes
 longer with each detail that it needs. It can need dozens if the records have nearly all of many
-attributes, with the same values, since what a record has is tried first.
+attributes, with the same values, since what a record has is tried first. Among 4,000 records that
+each lack about six of 300 flags, a label averages 40 details.
 
 An edit lists all of its record's twins, so a large group is slow to build. 20,000 twins with Text
-ids take 1 s to insert, and 100,000 take 40 s.
+ids take 1 s to insert, and 100,000 take 40 s. Restoring or reloading that many takes about
+0.1 s, and grows only in proportion.
