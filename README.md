@@ -93,6 +93,9 @@ fn main() {
 `shown` lists the optional attributes in a record's description, by preference. Records may come in
 any order. To a restore, order, repeats and required attributes in `shown` make no difference.
 
+`stet doc` shows a last parameter on `save` and on `restore`. Leave it out. It's only there so that
+Stet checks the JSON code for your type of id, and all that's said here is about its default.
+
 A restore never repairs or tidies. Match its errors by their cases, as in `catch :ambiguous(id)`. The
 last four are generic in the id, so one function can only pass them on for one type of id.
 

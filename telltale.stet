@@ -15,11 +15,13 @@ import ./src/row {
   Mask, Row, agree, agrees, is_extended, is_first_difference, is_part_of, is_rival,
 }
 import ./src/row_set
-import ./src/saved { Saved, are_consistent, shown_masks }
+import ./src/saved { are_consistent, shown_masks }
 import ./src/schema { Schema, cleaned_attributes, cleaned_description }
 import ./src/spelling { cleaning_is_stable, is_clean }
 
+pub type Saved<Id> = saved.Saved<Id>
 pub type SavedRecord<Id> = saved.SavedRecord<Id>
+pub type Version = saved.Version
 
 pub type Description = description.Description
 pub type Detail = description.Detail
@@ -519,7 +521,14 @@ pub fn Collection.reload(edit self, list: [(Id, List<(Text, Text)>)]) -> ReloadR
 }
 
 // The collection as JSON text, with its records in no particular order.
-pub fn Collection.save<Id: Key + Copy + Owned + Json>(self) -> Text {
+//
+// Leave `encode` out. It's a parameter so that json's code is checked in the calling program, which
+// knows Id. If it were called here, `stet add` would check it for an unknown Id, where it can't
+// prove json's own guards for a record that holds one.
+pub fn Collection.save<Id: Key + Copy + Owned + Json>(
+  self,
+  encode: fn(Saved<Id>) -> Text = json.encode,
+) -> Text {
   claim never panics
   claim if cleaning_is_stable() { @is_saved_in(result) }
 
@@ -527,13 +536,17 @@ pub fn Collection.save<Id: Key + Copy + Owned + Json>(self) -> Text {
   form = Saved { version: 1, required: @schema.required(), preferred: @schema.preferred(), records }
   prove @schema.is_listed_as(form.required, form.preferred)
   prove if cleaning_is_stable() { @is_saved_as(form.records) }
-  json.encode(form)
+  encode(form)
 }
 
 // Builds a collection from a text that `save` gave, with exactly its descriptions, tidy or not. It
 // repairs nothing, and refuses a text that would break a rule.
-pub fn Collection.restore<Id: Key + Copy + Owned + Json>(text: Str) -> Collection<Id>
-    fails FormError | RecordError<Id> | DescriptionError<Id> {
+//
+// Leave `decode` out. It's a parameter for the same reason as `save`'s `encode`.
+pub fn Collection.restore<Id: Key + Copy + Owned + Json>(
+  text: Str,
+  decode: fn([u8]) -> Saved<Id> fails json.Error = json.decode_strict,
+) -> Collection<Id> fails FormError | RecordError<Id> | DescriptionError<Id> {
   claim never panics except [row_set.ids_ran_out]
 
   // It has just the attributes, records and descriptions that the text gives.
@@ -550,7 +563,7 @@ pub fn Collection.restore<Id: Key + Copy + Owned + Json>(text: Str) -> Collectio
     if original.is_saved_in(text) { succeeds and result.is_same_as(original) }
   }
 
-  form = json.decode_strict<Saved<Id>>(text) catch cause { fail FormError { cause } }
+  form = decode(text) catch cause { fail FormError { cause } }
   schema = Schema.new(form.required, form.preferred)
   prove every original: Collection<Id> {
     if original.is_saved_in(text) {
