@@ -25,4 +25,22 @@ start_project() {
   cleanly stet add "$package" "$(sed -n 's/.*`stet add DIR \([^`]*\)`.*/\1/p' "$readme")"
 }
 
-start_project
+# An example is a `stet` block, then any `sh` block of steps, and then a `text` block of its output.
+awk -v to="$work" '
+  /^```stet$/ { count += 1 }
+  /^```/ { file = /^```(stet|sh|text)$/ ? to "/" count "." substr($0, 4) : ""; next }
+  file { print > file }
+' "$readme"
+
+# Each has a project to itself, so that it can't rely on another's steps.
+for program in "$work"/*.stet; do
+  example=${program%.stet}
+  echo "example $(basename "$example")"
+  start_project
+  cp "$program" src/main.stet
+  rm src/main.tests
+  if [ -f "$example.sh" ]; then cleanly sh -e "$example.sh"; fi
+  cleanly stet check
+  cleanly stet run
+  diff "$example.text" "$work/printed"
+done
