@@ -3,7 +3,9 @@ A collection that gives every record a brief description that singles it out fro
 keeps those descriptions valid and steady as records come and go. It's for a picker that has to show
 three people named Lee, or four identical printers, with just enough detail to tell them apart.
 
-Add it with `stet add DIR my/telltale`, where DIR is this folder.
+Add it with `stet add DIR my/telltale`, where DIR is this folder. To try an example, add it to a
+new tool project (`stet new NAME tool`), replace src/main.stet with the example, delete the
+starter's src/main.tests, and run `stet run`.
 
 ```stet
 import my/telltale { Collection }
@@ -28,7 +30,8 @@ fn main() {
 1 is name: Lee, city: Oslo
 name: Lee, city: Lima finds 3
 ```
-demo/main.stet is a longer example, with twins, an update, a removal and a tidy.
+demo/main.stet is a longer example, with twins, an update, a removal and a tidy. Run it from this
+folder, with `stet run demo/main.stet`.
 
 ## Calls
 You choose the ids, which can be Ints, Texts, tuples or other keys. Attributes and values are text.
@@ -79,6 +82,12 @@ fn main() {
   io.save("people.json", people.save())
 }
 ```
+A new project isn't allowed to write files. Before you run it, have Stet add `may edit people.json`
+to your package.stet:
+```sh
+stet needs src/main.stet --fix
+```
+It then prints:
 ```text
 1 is name: Lee, team: Sales, city: Oslo
 3 is name: Lee, city: Rome
