@@ -116,6 +116,27 @@ last four are generic in the id, so one function can only pass them on for one t
 | `DescriptionError`, `:ambiguous(id)` | Its description matches a record that isn't its twin. |
 | `DescriptionError`, `:twins_differ(id)` | Its description isn't the same as its twin's. |
 
+```stet
+import my/telltale { Collection }
+
+// Both are named Lee, and the first shows nothing else.
+const text = `{"version":1,"required":["name"],"preferred":["team"],"records":[`
+  + `{"id":1,"attributes":[["name","Lee"],["team","Sales"]],"shown":[]},`
+  + `{"id":2,"attributes":[["name","Lee"],["team","Legal"]],"shown":["team"]}]}`
+
+fn main() {
+  people = Collection<Int>.restore(text) catch :ambiguous(id) {
+    Console.print("the description of {id} is ambiguous")
+    return
+  }
+
+  Console.print("{people.size()} were restored")
+}
+```
+```text
+the description of 1 is ambiguous
+```
+
 ### Reloading
 Records that aren't listed go. A repeated id, or attributes that an insertion would refuse, fail
 with a `RecordError` for the first such record, and nothing changes.
