@@ -28,6 +28,7 @@
 12. A restore never repairs. It gives exactly the text's descriptions, tidy or not, or refuses it.
 13. A reload's descriptions don't depend on the list's order, and one that still works changes only
     to match a twin's. README.md gives the three rules that choose them.
+14. Someone who follows README.md in a new project can add the package and run every example.
 
 ## Other rules
 - A record is never refused for being a twin, and the caller can't declare records that differ to be

@@ -105,8 +105,8 @@ any order. To a restore, order, repeats and required attributes in `shown` make 
 `stet doc` shows a last parameter on `save` and on `restore`. Leave it out. It's only there so that
 Stet checks the JSON code for your type of id, and all that's said here is about its default.
 
-A restore never repairs or tidies. Match its errors by their cases, as in `catch :ambiguous(id)`. The
-last four are generic in the id, so one function can only pass them on for one type of id.
+A restore never repairs or tidies. The last four of its errors are generic in the id, so one function
+can only pass them on for one type of id.
 
 | Error | Why the text was refused |
 |-|-|
@@ -116,8 +116,13 @@ last four are generic in the id, so one function can only pass them on for one t
 | `DescriptionError`, `:ambiguous(id)` | Its description matches a record that isn't its twin. |
 | `DescriptionError`, `:twins_differ(id)` | Its description isn't the same as its twin's. |
 
+To match one of those four, give its type a name for your type of id, as below. A bare
+`:ambiguous(id)` draws a `failure-dropped` warning, and a pattern can't have `<Int>` in it.
 ```stet
-import my/telltale { Collection }
+import my/telltale { Collection, DescriptionError, FormError, RecordError }
+
+type BadRecord = RecordError<Int>
+type BadDescription = DescriptionError<Int>
 
 // Both are named Lee, and the first shows nothing else.
 const text = `{"version":1,"required":["name"],"preferred":["team"],"records":[`
@@ -125,8 +130,15 @@ const text = `{"version":1,"required":["name"],"preferred":["team"],"records":[`
   + `{"id":2,"attributes":[["name","Lee"],["team","Legal"]],"shown":["team"]}]}`
 
 fn main() {
-  people = Collection<Int>.restore(text) catch :ambiguous(id) {
-    Console.print("the description of {id} is ambiguous")
+  people = Collection<Int>.restore(text) catch error {
+    Console.print(match error {
+      FormError(_) => "it isn't a saved collection"
+      BadRecord.repeated_id(id) => "the id {id} is repeated"
+      BadRecord.bad_attribute(id, _) => "{id} has a bad attribute"
+      BadDescription.ambiguous(id) => "the description of {id} is ambiguous"
+      BadDescription.twins_differ(id) => "{id} and its twin have different descriptions"
+    })
+
     return
   }
 
@@ -266,6 +278,8 @@ against a plain model in tests/rules.tests:
 - that a search starts from its rarest value, and that a call's time grows no faster than the number
   of attributes while descriptions stay short
 - that restoring and reloading keep up with inserting, and aren't slowed by twins
+- that a new project can add the package, and run each example above with no warning and the output
+  that's shown (test/readme.sh)
 
 ## Speed
 A search only scans the records that share the rarest value that it asks for. These are the average
