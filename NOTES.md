@@ -1,9 +1,7 @@
 # Notes
 
 ## Open questions
-- **Should a restore refuse a text whose `required` and `preferred` name an attribute twice?** A
-  save never writes one, and the ticket doesn't list it among the refusals. Here it's read as `new`
-  reads it, since it has only that meaning.
+None.
 
 ## Rules that must always hold
 1. A record's description is true of it, and matches no other record but its twins, which share it.
@@ -34,8 +32,7 @@
 - A record is never refused for being a twin, and the caller can't declare records that differ to be
   twins.
 - A description lists the required attributes first, and then the optional ones by preference.
-- An attribute that's named twice in `new` keeps its first place, and one that's in both lists is
-  required. A record may repeat an attribute with the same value, in any of its spellings.
+- A record may repeat an attribute with the same value, in any of its spellings.
 - A required attribute may be missing from a record, and then appears as `no name`.
 - An empty value isn't the same as a missing one.
 - With no required attributes, a record that's on its own can have an empty description.

@@ -102,6 +102,9 @@ It then prints:
 `shown` lists the optional attributes in a record's description, by preference. Records may come in
 any order. To a restore, order, repeats and required attributes in `shown` make no difference.
 
+A text that names an attribute twice among `required` and `preferred` is accepted, and read as `new`
+reads those lists. The attribute keeps its first place, so one that's in both is required.
+
 `stet doc` shows a last parameter on `save` and on `restore`. Leave it out. It's only there so that
 Stet checks the JSON code for your type of id, and all that's said here is about its default.
 

@@ -124,6 +124,25 @@ test "an attribute that's listed twice keeps its first place" {
   expect restored(text).save() == lee_in_sales
 }
 
+test "a text with repeated attributes and a large id is read exactly" {
+  text = `{"version":1,"required":["name"],"preferred":["team","name","team"],"records":[`
+    + `{"id":9007199254740993,"attributes":[["name","Lee"],["team","Sales"]],"shown":["team"]}]}`
+
+  people = restored(text)
+  expect label(people, 9007199254740993) == "name: Lee, team: Sales"
+  expect people.save() == text.replace(`["team","name","team"]`, `["team"]`)
+  expect restored(text.replace("9007199254740993", `"1"`)) fails FormError { .. }
+}
+
+test "a pair is restored from a list, and can show what its record lacks" {
+  text = `{"version":1,"required":[],"preferred":["tray"],`
+    + `"records":[{"id":["Oslo",1],"attributes":[],"shown":["tray"]}]}`
+
+  printers = Collection<(Text, Int)>.restore(text)
+  expect printers.describe(("Oslo", 1)) is some(description) and "{description}" == "no tray"
+  expect printers.save() == text
+}
+
 test "a restore cleans values before it compares them" {
   people = restored(with_second(2, "Os\u{200b}lo", `["team"]`))
   expect people.twins() == [[1, 2]] and people.attributes(2) == lee("Sales", "Oslo")
