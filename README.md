@@ -3,7 +3,7 @@ A collection that gives every record a brief description that singles it out fro
 keeps those descriptions valid and steady as records come and go. It's for a picker that has to show
 three people named Lee, or four identical printers, with just enough detail to tell them apart.
 
-Add it with `stet add DIR my/telltale`, where DIR is this folder. To try an example, add it to a
+Add it with `stet add DIR my/telltale`, where DIR is this folder. To try an example, do that in a
 new tool project (`stet new NAME tool`), replace src/main.stet with the example, delete the
 starter's src/main.tests, and run `stet run`.
 
@@ -108,8 +108,8 @@ reads those lists. The attribute keeps its first place, so one that's in both is
 `stet doc` shows a last parameter on `save` and on `restore`. Leave it out. It's only there so that
 Stet checks the JSON code for your type of id, and all that's said here is about its default.
 
-A restore never repairs or tidies. The last four of its errors are generic in the id, so one function
-can only pass them on for one type of id.
+A restore never repairs or tidies. The last four of its errors are generic in the id, so one
+function can only pass them on for one type of id.
 
 | Error | Why the text was refused |
 |-|-|
