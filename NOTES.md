@@ -1,11 +1,18 @@
 # Notes
 
 ## Open questions
-None.
+The ticket on retiring an attribute doesn't say what happens where that attribute was needed to tell
+records apart. Just dropping its detail would break rule 1, so a description can also gain details.
+1. **Is it right that a description left ambiguous gains what a reload's first rule would give it?**
+   It does for now, so it keeps its other details.
+2. **Which description should records share when a retirement makes them twins?** For now it has
+   every other detail that any of them showed, even a `no …`, since the ticket says that a detail
+   that's merely no longer needed stays. Keeping just one of theirs, as a reload does, could be
+   shorter, but would take details from the others. A tidy shortens it.
 
 ## Rules that must always hold
 1. A record's description is true of it, and matches no other record but its twins, which share it.
-   That holds whatever text is restored or list reloaded.
+   That holds whatever text is restored, list reloaded or attribute retired.
 2. Records are twins exactly when they agree on every attribute.
 3. The attributes that I required are in every description.
 4. An insertion changes only the descriptions that the newcomer also matches, and a removal changes
@@ -27,6 +34,10 @@ None.
 13. A reload's descriptions don't depend on the list's order, and one that still works changes only
     to match a twin's. README.md gives the three rules that choose them.
 14. Someone who follows README.md in a new project can add the package and run every example.
+15. Once an attribute is retired, no record, description or new save has any trace of it, and every
+    call treats it as one that the collection was never given. The others keep their order.
+16. A retirement removes no record, and takes no other value or detail from one. A description that
+    didn't mention the attribute doesn't change.
 
 ## Other rules
 - A record is never refused for being a twin, and the caller can't declare records that differ to be
@@ -47,4 +58,5 @@ None.
 - A reload goes by ids. A record under a new id is a newcomer, even if one with the same attributes
   has just gone.
 - A restore of a text with several faults gives any one of them.
-- After a restore or a reload, lists of ids whose order isn't promised may come in another order.
+- After a restore, a reload or a retirement, lists of ids whose order isn't promised may come in
+  another order.
