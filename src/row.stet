@@ -64,6 +64,13 @@ pub fn without(take mask: Mask, columns: [Size]) -> Mask {
   mask
 }
 
+// Takes a column out altogether, so the later ones each move down by one.
+pub fn drop_column<T: Copy + Owned>(cells: [T], column: Size) -> List<T> {
+  proved require column < cells.size
+
+  List.filled_by(cells.size - 1, at => cells[if at < column { at } else { at + 1 }])
+}
+
 // In this row's ranking, the first column comes before the second.
 pub spec fn outranks(row: Row, a: Int, b: Int) -> Bool {
   0 <= a < row.size

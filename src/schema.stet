@@ -2,7 +2,7 @@
 // in through `row` or `parse`, which clean it.
 
 import ./description { Description, Detail }
-import ./row { Mask, Row, agrees }
+import ./row { Mask, Row, agrees, drop_column }
 import ./spelling { clean, cleaned, is_clean }
 
 pub type AttributeError = unknown(Text) | conflicting(Text)
@@ -13,6 +13,16 @@ AttributeError is Shown {
       :unknown(name) => "the attribute {name} is neither required nor in the order of preference"
       :conflicting(name) => "the attribute {name} has two different values"
     }
+  }
+}
+
+// The attribute can't be retired. This isn't an AttributeError, so that a caller who matches those
+// needs no arm for a case that only one call can give.
+pub data RequiredError { attribute: Text }
+
+RequiredError is Shown {
+  fn text(self) -> LogLine {
+    "the attribute {@attribute} is required, so it can't be retired"
   }
 }
 
@@ -116,6 +126,19 @@ pub fn Schema.mask(self, shown: [Text]) -> Mask fails AttributeError {
 // what was never meant for a label.
 fn Schema.column(self, name: Str) -> Size fails AttributeError {
   @names.position(name) else fail :unknown(name)
+}
+
+pub fn Schema.optional_column(self, name: Str) -> Size fails AttributeError | RequiredError {
+  column = @column(name)
+  if column < @required_count { fail RequiredError { attribute: name } }
+  column
+}
+
+// The later columns each move down by one.
+pub fn Schema.without_column(self, column: Size) -> Schema {
+  proved require @required_count <= column < @width()
+
+  Schema { names: Set.of(drop_column(@names.keys(), column)), required_count: @required_count }
 }
 
 pub fn Schema.describe(self, row: Row, mask: Mask) -> Description {

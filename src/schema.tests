@@ -23,3 +23,14 @@ test "a description has the columns of its mask" {
   description = people().describe(["Lee", "Sales", none], [true, false, true])
   expect "{description}" == "name: Lee, no city"
 }
+
+test "only an optional attribute has a column that can go" {
+  expect people().optional_column("city") == 2
+  expect people().optional_column("shoe") fails :unknown("shoe")
+  expect people().optional_column("name") fails RequiredError { attribute: "name" }
+}
+
+test "when a column goes, the others keep their order" {
+  schema = Schema.new(["name"], ["team", "city", "floor"]).without_column(1)
+  expect schema.required() == ["name"] and schema.preferred() == ["city", "floor"]
+}
