@@ -10,6 +10,7 @@ pub type Call<Id> =
   | remove(Id)
   | tidy
   | reload(List<(Id, List<(Text, Text)>)>)
+  | retire(Text)
   | save
   | restore(Text)
   | describe(Id)
@@ -39,6 +40,7 @@ fn make<Id: Key + Copy + Owned + Json>(required: [Text], preferred: [Text], call
       :remove(id) => _ = collection.remove(id)
       :tidy => _ = collection.tidy()
       :reload(list) => _ = collection.reload(list)
+      :retire(attribute) => _ = collection.retire(attribute)
       :save => _ = collection.save()
       :restore(text) => collection = Collection<Id>.restore(text)
       :describe(id) => _ = collection.describe(id)

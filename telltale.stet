@@ -26,6 +26,7 @@ pub type Version = saved.Version
 pub type Description = description.Description
 pub type Detail = description.Detail
 pub type AttributeError = schema.AttributeError
+pub type RequiredError = schema.RequiredError
 pub type RecordError<Id> = roster.RecordError<Id>
 pub type FormError = saved.FormError
 pub type DescriptionError<Id> = saved.DescriptionError<Id>
@@ -54,9 +55,9 @@ pub data Report<Id> {
   former_twins: List<Id> = [],
 }
 
-// What a reload did. No list names a record twice.
+// What a reload or a retirement did. No list names a record twice.
 pub data ReloadReport<Id> {
-  // Each description that's new or different, in the list's order.
+  // Each description that's new or different. A reload's are in the list's order.
   changes: List<Change<Id>> = [],
   // The records that the list left out.
   removed: List<Id> = [],
@@ -518,6 +519,20 @@ pub fn Collection.reload(edit self, list: [(Id, List<(Text, Text)>)]) -> ReloadR
   before = replace(edit self, Collection { schema: @schema, catalog, records })
   proof reloading_follows_the_rules(before, self, origins)
   @report_since(before, list.map(record => record.0))
+}
+
+// Takes an optional attribute out of every record and description, and then forgets it. No other
+// detail is dropped. Records that differed only in that attribute become twins, and share all their
+// details. A description that's left ambiguous gains what it needs.
+pub fn Collection.retire(edit self, attribute: Str) -> ReloadReport<Id>
+    fails AttributeError | RequiredError {
+  column = @schema.optional_column(attribute)
+  schema = @schema.without_column(column)
+  Roster { rows, records } = Roster<Id>.without_column(@catalog.rows, @records, column)
+  origins = records.origins(before: @records)
+  catalog = @catalog.retired(column, rows, origins)
+  before = replace(edit self, Collection { schema, catalog, records })
+  @report_since(before, @ids())
 }
 
 // The collection as JSON text, with its records in no particular order.

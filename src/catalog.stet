@@ -5,7 +5,9 @@ import ./index {
   EntryId, Fact, Index, all_facts, is_stated, is_within, may_include, sketch_of, stated_facts,
 }
 import ./membership { Origins, is_origin }
-import ./row { Mask, Row, agree, agrees, first_difference, is_extended, is_part_of, plainest }
+import ./row {
+  Mask, Row, agree, agrees, drop_column, first_difference, is_extended, is_part_of, plainest, union,
+}
 import ./row_set { RowSet }
 
 // The anchor is a fact that the description states, and was its rarest when the mask was set. A
@@ -198,6 +200,25 @@ pub fn Catalog.reloaded(self, take rows: RowSet, origins: Origins) -> Catalog {
   }
 
   Catalog { width: @width, required: @required, rows, wordings, by_anchor }
+}
+
+// A catalog of the rows that these become without an optional column.
+pub fn Catalog.retired(self, column: Size, take rows: RowSet, origins: Origins) -> Catalog {
+  var wordings = Map<EntryId, Wording>(), by_anchor = Index.new()
+  for id, _ in rows.by_id {
+    wordings[id] = file_wording(edit by_anchor, rows, id, @mask_without(column, rows, origins, id))
+  }
+
+  Catalog { width: @width - 1, required: drop_column(@required, column), rows, wordings, by_anchor }
+}
+
+// Keeps every other column that the row's origins showed, and adds any that it now needs.
+fn Catalog.mask_without(self, column: Size, rows: RowSet, origins: Origins, id: EntryId) -> Mask {
+  shown = union(origins[id].keys().map(origin => @mask(origin)), @width)
+  kept = drop_column(shown, column)
+
+  // A mask that didn't show the column matches the same rows as before, so it needs no search.
+  if shown[column] { rows.best_mask(id, required: kept) } else { kept }
 }
 
 // The entries whose descriptions are true of a row that has changed. No other can have become

@@ -2,7 +2,8 @@
 
 import ./index { EntryId }
 
-// For each entry that a reload makes, the entries that its records had before, if any did.
+// For each entry that a reload or a retirement makes, the entries that its records had before, if
+// any did.
 pub type Origins = Map<EntryId, Set<EntryId>>
 
 pub type Membership<Id: Key + Copy + Owned> {

@@ -2,7 +2,7 @@
 
 import ./index { EntryId }
 import ./membership { Membership }
-import ./row { Row }
+import ./row { Row, drop_column }
 import ./row_set { RowSet }
 import ./schema { AttributeError, Schema, cleaned_attributes }
 import ./spelling { is_clean }
@@ -37,6 +37,25 @@ pub fn Roster.of(schema: Schema, list: [(Id, List<(Text, Text)>)]) -> Roster<Id>
 
     if records.entry_of.has(id) { fail :repeated_id(id) }
     row = schema.row(attributes) catch error { fail :bad_attribute(id, error) }
+    records.add(id, entries.get_or_insert_by(row, () => rows.add(row)))
+  }
+
+  Roster { rows, records }
+}
+
+// The same records without one column. Those that differed only there become twins.
+pub fn Roster.without_column(
+  former_rows: RowSet,
+  former_records: Membership<Id>,
+  column: Size,
+) -> Roster<Id> {
+  proved require every _, entry in former_records.entry_of {
+    former_rows.by_id.get(entry) is some(row) and column < row.size
+  }
+
+  var rows = RowSet.new(), records = Membership<Id>.new(), entries = Map<Row, EntryId>()
+  for id, origin in former_records.entry_of {
+    row = drop_column(former_rows.by_id[origin], column)
     records.add(id, entries.get_or_insert_by(row, () => rows.add(row)))
   }
 

@@ -64,6 +64,13 @@ pub fn without(take mask: Mask, columns: [Size]) -> Mask {
   mask
 }
 
+// Shows each column that any of the masks does.
+pub fn union(masks: [Mask], width: Size) -> Mask {
+  proved require every mask in masks { mask.size == width }
+
+  List.filled_by(width, column => masks.any(mask => mask[column]))
+}
+
 // Takes a column out altogether, so the later ones each move down by one.
 pub fn drop_column<T: Copy + Owned>(cells: [T], column: Size) -> List<T> {
   proved require column < cells.size

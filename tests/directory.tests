@@ -1,6 +1,6 @@
-// A directory of people, for the tests of saving and reloading.
+// A directory of people, for the tests of saving, reloading and retiring.
 
-import telltale { Collection }
+import telltale { Collection, ReloadReport }
 
 pub fn directory() -> Collection<Int> { Collection<Int>.new(["name"], ["team", "city", "email"]) }
 
@@ -9,3 +9,10 @@ pub fn lee(team: Str, city: Str) -> List<(Text, Text)> {
 }
 
 pub fn label(people: Collection<Int>, id: Int) -> Text? { "{try people.describe(id)}" }
+
+pub fn lines(report: ReloadReport<Int>) -> List<Text> {
+  report.changes.map(change => {
+    before = change.before.map(description => "{description}") else "new"
+    "{change.id}: {before} -> {change.after}"
+  })
+}

@@ -1,15 +1,8 @@
 import json
 import telltale { Collection, ReloadReport }
-import ./directory { directory, label, lee }
+import ./directory { directory, label, lee, lines }
 
 type Listed = (Int, List<(Text, Text)>)
-
-fn lines(report: ReloadReport<Int>) -> List<Text> {
-  report.changes.map(change => {
-    before = change.before.map(description => "{description}") else "new"
-    "{change.id}: {before} -> {change.after}"
-  })
-}
 
 fn three_lees() -> List<Listed> {
   [(1, lee("Sales", "Oslo")), (2, lee("Legal", "Lima")), (3, lee("Sales", "Rome"))]

@@ -1,0 +1,130 @@
+import telltale { AttributeError, Collection, Description, Detail, ReloadReport, RequiredError }
+import ./directory { label, lee, lines }
+
+// Inserts records with the ids from 1.
+fn inserted(
+  records: [List<(Text, Text)>],
+  preferred: [Text] = ["team", "city"],
+) -> Collection<Int> {
+  var people = Collection<Int>.new(["name"], preferred)
+  for at, attributes in records { _ = people.insert(at + 1, attributes) }
+  people
+}
+
+fn two_lees_and_kim() -> Collection<Int> {
+  kim: List<(Text, Text)> = [("name", "Kim"), ("team", "Sales"), ("city", "Oslo")]
+  inserted([lee("Sales", "Oslo"), lee("Legal", "Lima"), kim])
+}
+
+test "a retired attribute leaves the descriptions and new saves, but not an earlier save" {
+  var people = inserted([lee("Sales", "Oslo"), lee("Sales", "Lima")])
+  _ = people.remove(2)
+  earlier = people.save()
+  report = people.retire("city")
+  expect report == ReloadReport { changes: report.changes }
+  expect lines(report) == ["1: name: Lee, city: Oslo -> name: Lee"]
+  expect people.save()
+    == `{"version":1,"required":["name"],"preferred":["team"],"records":[`
+      + `{"id":1,"attributes":[["name","Lee"],["team","Sales"]],"shown":[]}]}`
+  expect label(Collection<Int>.restore(earlier), 1) == "name: Lee, city: Oslo"
+}
+
+test "a description that didn't mention the attribute stays, but its record loses the value" {
+  var people = two_lees_and_kim()
+  expect people.retire("city") == ReloadReport {}
+  expect label(people, 1) == "name: Lee, team: Sales"
+  expect people.attributes(3) == [("name", "Kim"), ("team", "Sales")]
+}
+
+test "every call refuses a retired attribute as unknown" {
+  var people = two_lees_and_kim()
+  _ = people.retire("city")
+  ann: List<(Text, Text)> = [("name", "Ann"), ("team", "Sales"), ("city", "Rome")]
+  in_oslo = Description { details: [Detail { attribute: "city", value: "Oslo" }] }
+  expect people.insert(4, ann) fails AttributeError.unknown("city")
+  expect people.update(3, ann) fails AttributeError.unknown("city")
+  expect people.reload([(4, ann)]) fails :bad_attribute(4, :unknown("city"))
+  expect people.find(in_oslo) fails :unknown("city")
+  expect people.retire("city") fails AttributeError.unknown("city")
+}
+
+test "a detail that's no longer needed stays until a tidy" {
+  var people = inserted([lee("Sales", "Oslo"), lee("Legal", "Oslo"), lee("Sales", "Lima")])
+  for id in [2, 3] { _ = people.remove(id) }
+  expect lines(people.retire("team"))
+    == ["1: name: Lee, team: Sales, city: Oslo -> name: Lee, city: Oslo"]
+  _ = people.tidy()
+  expect label(people, 1) == "name: Lee"
+}
+
+test "a description stops saying that its record lacks the attribute" {
+  var people = inserted([[("name", "Lee"), ("team", "Sales")], lee("Sales", "Oslo")])
+  _ = people.remove(2)
+  expect lines(people.retire("city")) == ["1: name: Lee, no city -> name: Lee"]
+}
+
+test "a required or unknown attribute is refused, and nothing changes" {
+  var people =
+    inserted([lee("Sales", "Oslo")], preferred: each(["team", "city"], ["team", "name", "city"]))
+  before = people.save()
+  expect people.retire("name") fails RequiredError { attribute: "name" }
+  expect people.retire("shoe") fails AttributeError.unknown("shoe")
+  expect people.save() == before
+  expect "{RequiredError { attribute: "name" }}"
+    == "the attribute name is required, so it can't be retired"
+}
+
+test "the other attributes keep their order of preference, and can still be looked up" {
+  var people = inserted([lee("Sales", "Oslo") + [("floor", "1")]], ["team", "city", "floor"])
+  _ = people.retire("city")
+  _ = people.insert(2, [("name", "Lee"), ("team", "Legal"), ("floor", "2")])
+  expect label(people, 1) == "name: Lee, team: Sales"
+  expect label(people, 2) == "name: Lee, team: Legal"
+  expect people.find(Description { details: [Detail { attribute: "floor", value: "1" }] })
+    == :one(1)
+}
+
+test "a description that's left ambiguous gains what it needs" {
+  var people = inserted([lee("Sales", "Oslo"), lee("Legal", "Lima")])
+  report = people.retire("team")
+  expect report == ReloadReport { changes: report.changes }
+  expect lines(report).sorted() == [
+    "1: name: Lee, team: Sales -> name: Lee, city: Oslo",
+    "2: name: Lee, team: Legal -> name: Lee, city: Lima",
+  ]
+}
+
+test "records that differed only in the attribute become twins" {
+  var people = inserted([lee("Sales", "Oslo"), lee("Sales", "Lima"), lee("Sales", "Lima")])
+  report = people.retire("city")
+
+  // The other two were twins already.
+  expect report == ReloadReport { changes: report.changes, twinned: [1] }
+  expect lines(report).sorted() == [
+    "1: name: Lee, city: Oslo -> name: Lee",
+    "2: name: Lee, city: Lima -> name: Lee",
+    "3: name: Lee, city: Lima -> name: Lee",
+  ]
+
+  expect people.twins().map(group => group.sorted()) == [[1, 2, 3]]
+}
+
+test "new twins share every other detail that either of them showed" {
+  var people = Collection<Int>.restore(
+    `{"version":1,"required":[],"preferred":["team","city","floor"],"records":[`
+      + `{"id":1,"attributes":[["team","Sales"],["city","Oslo"]],"shown":["team","city"]},`
+      + `{"id":2,"attributes":[["team","Sales"],["city","Lima"]],"shown":["city","floor"]}]}`
+  )
+  expect lines(people.retire("city")).sorted() == [
+    "1: team: Sales, city: Oslo -> team: Sales, no floor",
+    "2: city: Lima, no floor -> team: Sales, no floor",
+  ]
+}
+
+test "the only attribute can be retired, with or without records" {
+  var people = Collection<Int>.new(preferred: ["city"])
+  ids = List.filled_by(each(0, 2), id => id)
+  for id in ids { _ = people.insert(id, [("city", "city {id}")]) }
+  expect people.retire("city").twinned.sorted() == ids
+  expect ids.all(id => label(people, id) == "" and people.attributes(id) == [])
+}
