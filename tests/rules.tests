@@ -5,6 +5,7 @@ import json { Json }
 import random
 import telltale {
   AttributeError, Collection, Description, Detail, IdError, RecordError, ReloadReport, Report,
+  RequiredError,
 }
 
 // With so few ids and values, records often collide.
@@ -296,6 +297,43 @@ fn World.reload(edit self, list: [(Int, List<(Text, Text)>)]) {
   }
 }
 
+fn World.retire(edit self, attribute: Str) {
+  before = copy self
+  if @required.has(attribute) or not @names.has(attribute) {
+    _ = @collection.retire(attribute) catch error {
+      match error {
+        RequiredError(refused) => expect refused.attribute == attribute and @required.has(attribute)
+        AttributeError(fault) => expect fault == :unknown(attribute) and not @names.has(attribute)
+      }
+
+      expect @collection == before.collection
+      return
+    }
+
+    panic("{attribute} should have been refused")
+  }
+
+  report = @collection.retire(attribute)
+  @names.retain(name => name != attribute)
+  for _, edit record in @records { record.swap_remove(attribute) }
+  @apply(Report { changes: report.changes })
+
+  ids = @records.keys().sorted()
+  expect report.removed.is_empty() and report.untwinned.is_empty()
+  expect report.twinned.sorted()
+    == ids.filter(id => before.twins_of(id).is_empty() and not @twins_of(id).is_empty())
+  for id in ids {
+    if not mentioned(before.labels[id]).has(attribute) { expect @labels[id] == before.labels[id] }
+    kept = (@twins_of(id) + [id])
+      .flat_map(member => mentioned(before.labels[member]))
+      .filter(name => name != attribute)
+    expect @labels[id] == @best_description(@records[id], @names, kept)
+  }
+
+  expect not @collection.save().contains(json.encode(attribute))
+  @check()
+}
+
 fn World.check_lookup(self, description: Description) {
   if @fault_in(description.details) is some(fault) {
     _ = @collection.find(description) catch error {
@@ -528,6 +566,34 @@ test "a restart makes no difference to any later edit" {
     restarted.step(:restart)
     restarted.step(step)
     expect restarted.labels == steady.labels
+  }
+}
+
+test "the rules hold when attributes are retired between any edits" (
+  required: List<Attribute>,
+  rounds: List<(List<Step>, Attribute)>,
+) {
+  var world = World.new(required.first_items(1), Attribute.all)
+  for (steps, attribute) in rounds {
+    for step in steps { world.step(step) }
+    world.retire(attribute.name)
+  }
+}
+
+test "the rules hold as a crowded collection's attributes are retired, with or without a restart" {
+  set_time_limit(120s)
+  values: List<Value?> = each([:x, :y, none], [:x, :x, :x, :y_respelled, :empty, none])
+  seed: u64 = each(11, 12, 13, 14)
+  var steady = crowd(seed, each([], [:c]), Attribute.all, values, step_count: 60)
+  var rng = random.new(seed), order = copy Attribute.all[..]
+  rng.shuffle(edit order)
+  for attribute in order {
+    var restarted = copy steady
+    restarted.step(:restart)
+    restarted.retire(attribute.name)
+    steady.retire(attribute.name)
+    expect restarted.labels == steady.labels
+    for _ in 0..15 { steady.step(random_step(edit rng, values)) }
   }
 }
 
