@@ -63,6 +63,11 @@ fn measure(shape: Shape, count: Size) {
   Console.print(
     "  first reload {loading}, same again {reloading}, save {saving}, restore {restoring}"
   )
+
+  // The most preferred optional attribute is in the most descriptions.
+  if names.get(1) is some(name) {
+    Console.print("  retire {timed(() => { _ = collection.retire(name) })}")
+  }
 }
 
 fn main() {

@@ -20,7 +20,12 @@ fn main() {
   for id in 0..count by 3 { _ = people.update(id, person(edit rng)) }
   for id in 0..count by 2 { _ = people.remove(id) }
   _ = people.tidy()
+  check(people)
+  _ = people.retire("team")
+  check(people)
+}
 
+fn check(people: Collection<Int>) {
   var twin_count = 0
   for id in people.ids() {
     match people.find(people.describe(id) else panic("{id} has no description")) {

@@ -1,6 +1,6 @@
-// Checks that restoring and reloading are about as quick as inserting, and that neither twins nor a
-// reload that changes nothing take more than their share. It compares runs, so it doesn't depend on
-// the machine's speed.
+// Checks that restoring and reloading are about as quick as inserting, that retiring is about as
+// quick as reloading, and that neither twins nor a reload that changes nothing take more than their
+// share. It compares runs, so it doesn't depend on the machine's speed.
 
 import random
 import telltale { Collection, ReloadReport }
@@ -25,7 +25,7 @@ fn timed<E>(work: fn() fails E) -> Int fails E {
   (unix.Process.read_clock(:thread) - start) / 1000
 }
 
-data Times { first_reload: Int, same_again: Int, restore: Int }
+data Times { first_reload: Int, same_again: Int, restore: Int, retire: Int }
 
 fn measure(list: Listed) -> Times {
   var loaded = empty(), restored = empty()
@@ -37,7 +37,8 @@ fn measure(list: Listed) -> Times {
     panic("a label was lost")
   }
 
-  Times { first_reload, same_again, restore }
+  retire = timed(() => { _ = loaded.retire(names[0]) })
+  Times { first_reload, same_again, restore, retire }
 }
 
 fn time_to_insert(list: Listed) -> Int {
@@ -62,6 +63,10 @@ fn main() -> u8 {
   _ = merged.reload(different)
   merging = timed(() => { _ = merged.reload(twins) })
 
+  var numbered = empty()
+  _ = numbered.reload(twins.map(((id, _)) => (id, [(names[0], id)])))
+  retiring_to_twins = timed(() => { _ = numbered.retire(names[0]) })
+
   var exit_code: u8 = 0
   for (what, time, limit) in [
     ("reloading", usual.first_reload, 3 * inserting),
@@ -73,6 +78,10 @@ fn main() -> u8 {
     ("reloading twins again", of_twins.same_again, usual.same_again),
     ("restoring twins", of_twins.restore, usual.restore),
     ("making every record a twin", merging, usual.first_reload),
+    ("retiring", usual.retire, 2 * usual.first_reload),
+    ("retiring among similar records", of_similar.retire, 2 * of_similar.first_reload),
+    ("retiring among twins", of_twins.retire, usual.first_reload),
+    ("retiring the only difference", retiring_to_twins, usual.first_reload),
   ] {
     if time > limit {
       Console.print("{what} took {time} µs, and should take at most {limit} µs")

@@ -84,6 +84,7 @@ fn measure(shape: Shape, width: Size) -> Map<Text, Int> {
   second = List.filled_by(count, id => (id, if id % 2 == 0 { records[id] } else { updates[id] }))
   times["reload"] = timed(() => for list in [first, second] { _ = collection.reload(list) })
   times["restart"] = timed(() => collection = Collection<Int>.restore(collection.save()))
+  times["retire"] = timed(() => { _ = collection.retire(names[width / 2]) })
   times
 }
 
