@@ -3,16 +3,17 @@
 
 pub module
 
-part proofs/telltale, proofs/reloading, proofs/restoring
+part proofs/telltale, proofs/reloading, proofs/restoring, proofs/retiring
 
 import json { Json }
 import ./src/catalog { Catalog, Revision, lists_the_changes }
 import ./src/description
 import ./src/index { EntryId }
 import ./src/membership { Membership, Origins, is_origin }
-import ./src/roster { Roster, is_acceptable, is_roster_of }
+import ./src/roster { Roster, is_acceptable, is_narrowed_roster, is_roster_of }
 import ./src/row {
-  Mask, Row, agree, agrees, is_extended, is_first_difference, is_part_of, is_rival,
+  Mask, Row, agree, agrees, former_column, is_extended, is_first_difference, is_narrowed,
+  is_part_of, is_rival,
 }
 import ./src/row_set
 import ./src/saved { are_consistent, shown_masks }
@@ -526,12 +527,58 @@ pub fn Collection.reload(edit self, list: [(Id, List<(Text, Text)>)]) -> ReloadR
 // details. A description that's left ambiguous gains what it needs.
 pub fn Collection.retire(edit self, attribute: Str) -> ReloadReport<Id>
     fails AttributeError | RequiredError {
+  claim never panics except [row_set.ids_ran_out]
+  claim succeeds == ((old @schema).knows(attribute) and not (old self).is_required(attribute))
+  claim if succeeds { @has_lost_just(old self, attribute) } else { identical(self, old self) }
+
+  // No record, description or save has a trace of it.
+  claim if succeeds {
+    every id: Id {
+      @value(id, attribute) is none
+        and if @describe(id) is some(description) { not mentions(description, attribute) }
+    }
+  }
+
+  claim if succeeds {
+    every form: Saved<Id> {
+      if @schema.is_listed_as(form.required, form.preferred) and @is_saved_as(form.records) {
+        not is_named_in(form, attribute)
+      }
+    }
+  }
+
+  // A description that didn't mention it doesn't change. One that did loses no other detail.
+  claim if succeeds {
+    every id: Id {
+      if (old self).describe(id) is some(before) and @describe(id) is some(after) {
+        (after == before or mentions(before, attribute)) and says_all_but(after, before, attribute)
+      }
+    }
+  }
+
+  // It only gains what a twin showed, or what it needs.
+  claim if succeeds {
+    every id: Id {
+      if @describe(id) is some(after) { @is_inherited_or_needed(old self, after, id) }
+    }
+  }
+
+  claim if succeeds {
+    @is_reported_by(result, old self, @ids())
+      and result.removed.is_empty()
+      and result.untwinned.is_empty()
+  }
+
   column = @schema.optional_column(attribute)
   schema = @schema.without_column(column)
   Roster { rows, records } = Roster<Id>.without_column(@catalog.rows, @records, column)
   origins = records.origins(before: @records)
+  proof @origins_are_narrowed(column, rows, records, origins)
   catalog = @catalog.retired(column, rows, origins)
   before = replace(edit self, Collection { schema, catalog, records })
+  proof retiring_keeps_the_rest(before, self, column, attribute)
+  proof retiring_follows_the_masks(before, self, origins, column, attribute)
+  proof @saves_only_name_what_it_knows(attribute)
   @report_since(before, @ids())
 }
 
@@ -980,6 +1027,39 @@ pub spec fn Collection.is_otherwise_best(self, before: Collection<Id>, id: Id) -
   }
 }
 
+// The attribute is unknown now. The records, and all that concerns the others, are as they were.
+pub spec fn Collection.has_lost_just(self, before: Collection<Id>, attribute: Str) -> Bool {
+  (every name: Text {
+    @schema.knows(name) == (name != attribute and before.schema.knows(name))
+      and @is_required(name) == before.is_required(name)
+  })
+    and (every a: Text {
+      every b: Text {
+        a == attribute or b == attribute or @prefers(a, b) == before.prefers(a, b)
+      }
+    })
+    and every id: Id {
+      @has(id) == before.has(id) and every name: Text {
+        name == attribute or @value(id, name) == before.value(id, name)
+      }
+    }
+}
+
+// The record or a twin showed each detail before, or else it would be needed even if all that the
+// record ranks higher were shown.
+pub spec fn Collection.is_inherited_or_needed(
+  self,
+  before: Collection<Id>,
+  description: Description,
+  id: Id,
+) -> Bool {
+  every detail in description.details {
+    @is_needed(description, detail, id) or any other: Id {
+      @are_alike(id, other) and before.describe(other) is some(was) and was.details.has(detail)
+    }
+  }
+}
+
 // The report has just what's different, and goes by the list's order.
 pub spec fn Collection.is_reported_by(
   self,
@@ -1039,6 +1119,22 @@ pub spec fn gains_a_no(before: Description, after: Description) -> Bool {
 
 pub spec fn says_no_more(part: Description, whole: Description) -> Bool {
   every detail in part.details { whole.details.has(detail) }
+}
+
+pub spec fn mentions(description: Description, attribute: Str) -> Bool {
+  any detail in description.details { detail.attribute == attribute }
+}
+
+// The first has each of the second's details that's about another attribute.
+pub spec fn says_all_but(after: Description, before: Description, attribute: Str) -> Bool {
+  every detail in before.details { detail.attribute == attribute or after.details.has(detail) }
+}
+
+pub spec fn is_named_in<Id: Key + Copy + Owned>(form: Saved<Id>, attribute: Str) -> Bool {
+  (any name in form.required + form.preferred { name == attribute }) or any record in form.records {
+    (any name in record.shown { name == attribute })
+      or any pair in record.attributes { pair.0 == attribute }
+  }
 }
 
 pub spec fn has_no_repeats<Id: Exact>(ids: [Id]) -> Bool {

@@ -6,7 +6,8 @@ import ./index {
 }
 import ./membership { Origins, is_origin }
 import ./row {
-  Mask, Row, agree, agrees, drop_column, first_difference, is_extended, is_part_of, plainest, union,
+  Mask, Row, agree, agrees, drop_column, first_difference, former_column, is_extended, is_narrowed,
+  is_part_of, plainest, union,
 }
 import ./row_set { RowSet }
 
@@ -204,18 +205,55 @@ pub fn Catalog.reloaded(self, take rows: RowSet, origins: Origins) -> Catalog {
 
 // A catalog of the rows that these become without an optional column.
 pub fn Catalog.retired(self, column: Size, take rows: RowSet, origins: Origins) -> Catalog {
+  proved require @narrows_to(column, rows, origins)
+  claim is_narrowed(@required, result.required, column) and identical(result.rows, old rows)
+  claim every id, wording in result.wordings {
+    @is_retired(column, result.rows, origins, id, wording.mask)
+  }
+
+  required = drop_column(@required, column)
   var wordings = Map<EntryId, Wording>(), by_anchor = Index.new()
   for id, _ in rows.by_id {
+    invariant is_index_of(by_anchor, wordings, rows)
+    invariant every each: EntryId {
+      wordings.has(each) == (rows.by_id.has(each) and not _rest.has(each))
+    }
+
+    invariant every each, wording in wordings {
+      is_part_of(required, wording.mask) and rows.singles_out(each, wording.mask)
+    }
+
+    invariant every each, wording in wordings {
+      @is_retired(column, rows, origins, each, wording.mask)
+    }
+
     wordings[id] = file_wording(edit by_anchor, rows, id, @mask_without(column, rows, origins, id))
   }
 
-  Catalog { width: @width - 1, required: drop_column(@required, column), rows, wordings, by_anchor }
+  Catalog { width: @width - 1, required, rows, wordings, by_anchor }
 }
 
 // Keeps every other column that the row's origins showed, and adds any that it now needs.
 fn Catalog.mask_without(self, column: Size, rows: RowSet, origins: Origins, id: EntryId) -> Mask {
+  proved require @narrows_to(column, rows, origins) and rows.by_id.has(id)
+  claim result.size == @width - 1 and rows.singles_out(id, result)
+  claim every at, is_shown in result { is_shown or not @required[former_column(at, column)] }
+  claim @is_retired(column, rows, origins, id, result)
+
   shown = union(origins[id].keys().map(origin => @mask(origin)), @width)
   kept = drop_column(shown, column)
+  prove every at, is_shown in kept { is_shown == shown[former_column(at, column)] }
+  prove every origin, was in @wordings {
+    if is_origin(origins, id, origin) { is_part_of(was.mask, shown) }
+  }
+
+  prove every origin, was in @wordings {
+    if is_origin(origins, id, origin) and not was.mask[column] {
+      shown == was.mask and rows.singles_out(id, kept)
+    }
+  } by {
+    @other_masks_still_work(column, rows, origins, id, origin)
+  }
 
   // A mask that didn't show the column matches the same rows as before, so it needs no search.
   if shown[column] { rows.best_mask(id, required: kept) } else { kept }
@@ -414,6 +452,46 @@ fn file_wording(edit by_anchor: Index, rows: RowSet, id: EntryId, take mask: Mas
   Wording { mask, anchor }
 }
 
+// An entry that didn't show the column is still told from every other, so it joins none of them.
+proof fn Catalog.other_masks_still_work(
+  self,
+  column: Int,
+  rows: RowSet,
+  origins: Origins,
+  id: EntryId,
+  origin: EntryId,
+) {
+  require @narrows_to(column, rows, origins), rows.by_id.has(id), is_origin(origins, id, origin)
+
+  spec was = @wordings[origin].mask
+
+  require not was[column]
+
+  claim every other: EntryId { other == origin or not is_origin(origins, id, other) }
+  claim every kept: Mask {
+    if is_narrowed(was, kept, column) { rows.singles_out(id, kept) }
+  }
+
+  former = @rows.by_id[origin]
+  own = rows.by_id[id]
+  prove is_narrowed(former, own, column)
+  prove every _, theirs in @rows.by_id {
+    if is_narrowed(theirs, own, column) { agrees(former, theirs, was) }
+  }
+
+  prove every kept: Mask {
+    every other, row in rows.by_id {
+      if is_narrowed(was, kept, column) and agrees(own, row, kept) { other == id }
+    }
+  } by {
+    prove every source, theirs in @rows.by_id {
+      if is_narrowed(theirs, row, column) { agrees(former, theirs, was) }
+    }
+
+    prove is_origin(origins, other, origin)
+  }
+}
+
 // The entry's description is true of the row.
 pub spec fn Catalog.describes(self, id: EntryId, row: Row) -> Bool {
   @rows.by_id.get(id) is some(own)
@@ -462,6 +540,50 @@ pub spec fn Catalog.is_carried_over(
       or (rows.is_best(id, mask, @required) and every origin: EntryId {
         not (is_origin(origins, id, origin) and @still_works(origin, rows, id))
       }))
+}
+
+// The rows are these without an optional column, and each one's origins are those that it came
+// from.
+pub spec fn Catalog.narrows_to(self, column: Int, rows: RowSet, origins: Origins) -> Bool {
+  0 <= column < @width
+    and not @required[column]
+    and rows.has_width(@width - 1)
+    and rows.are_distinct()
+    and @has_all(origins)
+    and (every id, _ in rows.by_id {
+      any origin: EntryId { is_origin(origins, id, origin) }
+    })
+    and every id, row in rows.by_id {
+      every origin, former in @rows.by_id {
+        is_origin(origins, id, origin) == is_narrowed(former, row, column)
+      }
+    }
+}
+
+// The mask shows every other column that an origin's did, and just those if that one didn't show
+// the retired column. Whatever else it shows is needed.
+pub spec fn Catalog.is_retired(
+  self,
+  column: Int,
+  rows: RowSet,
+  origins: Origins,
+  id: EntryId,
+  mask: Mask,
+) -> Bool {
+  opaque
+  0 <= column < @width
+    and mask.size == @width - 1
+    and (every origin, was in @wordings {
+      if is_origin(origins, id, origin) {
+        (every at, is_shown in mask { is_shown or not was.mask[former_column(at, column)] })
+          and (was.mask[column] or is_narrowed(was.mask, mask, column))
+      }
+    })
+    and every at, is_shown in mask {
+      not is_shown or rows.has_rival(id, mask, at) or any origin, was in @wordings {
+        is_origin(origins, id, origin) and was.mask[former_column(at, column)]
+      }
+    }
 }
 
 // The entry's description matches this one of the rows, and no other.

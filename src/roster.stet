@@ -2,7 +2,7 @@
 
 import ./index { EntryId }
 import ./membership { Membership }
-import ./row { Row, drop_column }
+import ./row { Row, drop_column, is_narrowed }
 import ./row_set { RowSet }
 import ./schema { AttributeError, Schema, cleaned_attributes }
 import ./spelling { is_clean }
@@ -53,8 +53,21 @@ pub fn Roster.without_column(
     former_rows.by_id.get(entry) is some(row) and column < row.size
   }
 
+  claim is_narrowed_roster(result.rows, result.records, former_rows, former_records, column)
+  claim every id: Id {
+    result.records.entry_of.has(id) == former_records.entry_of.has(id)
+  }
+
   var rows = RowSet.new(), records = Membership<Id>.new(), entries = Map<Row, EntryId>()
   for id, origin in former_records.entry_of {
+    invariant is_narrowed_roster(rows, records, former_rows, former_records, column)
+    invariant every each: Id {
+      records.entry_of.has(each) == (former_records.entry_of.has(each) and not _rest.has(each))
+    }
+
+    invariant every entry, row in rows.by_id { entries.get(row) == entry }
+    invariant every row, entry in entries { rows.by_id.get(entry) == row }
+
     row = drop_column(former_rows.by_id[origin], column)
     records.add(id, entries.get_or_insert_by(row, () => rows.add(row)))
   }
@@ -88,5 +101,23 @@ pub spec fn is_roster_of<Id: Key + Copy + Owned>(
       records.entry_of.get(record.0) is some(entry)
         and rows.by_id.get(entry) is some(row)
         and schema.holds(row, cleaned_attributes(record.1))
+    }
+}
+
+// There's one row for each group of twins, and it's what each of them had, without the column.
+pub spec fn is_narrowed_roster<Id: Key + Copy + Owned>(
+  rows: RowSet,
+  records: Membership<Id>,
+  former_rows: RowSet,
+  former_records: Membership<Id>,
+  column: Int,
+) -> Bool {
+  rows.are_distinct()
+    and (every entry: EntryId { records.members.has(entry) == rows.by_id.has(entry) })
+    and every id, entry in records.entry_of {
+      former_records.entry_of.get(id) is some(origin)
+        and former_rows.by_id.get(origin) is some(former)
+        and rows.by_id.get(entry) is some(row)
+        and is_narrowed(former, row, column)
     }
 }

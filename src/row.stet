@@ -67,6 +67,10 @@ pub fn without(take mask: Mask, columns: [Size]) -> Mask {
 // Shows each column that any of the masks does.
 pub fn union(masks: [Mask], width: Size) -> Mask {
   proved require every mask in masks { mask.size == width }
+  claim result.size == width
+  claim every column, is_shown in result {
+    is_shown == any mask in masks { mask[column] }
+  }
 
   List.filled_by(width, column => masks.any(mask => mask[column]))
 }
@@ -74,8 +78,22 @@ pub fn union(masks: [Mask], width: Size) -> Mask {
 // Takes a column out altogether, so the later ones each move down by one.
 pub fn drop_column<T: Copy + Owned>(cells: [T], column: Size) -> List<T> {
   proved require column < cells.size
+  claim is_narrowed(cells, result, column)
 
   List.filled_by(cells.size - 1, at => cells[if at < column { at } else { at + 1 }])
+}
+
+// Where a column was, before another was dropped.
+pub spec fn former_column(column: Int, dropped: Int) -> Int {
+  if column < dropped { column } else { column + 1 }
+}
+
+// The second is the first without one column.
+pub spec fn is_narrowed<T: Exact>(before: [T], after: [T], dropped: Int) -> Bool {
+  0 <= dropped < before.size
+    and after.size == before.size - 1
+    and after[..dropped] == before[..dropped]
+    and after[dropped..] == before[dropped + 1..]
 }
 
 // In this row's ranking, the first column comes before the second.

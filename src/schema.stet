@@ -2,7 +2,7 @@
 // in through `row` or `parse`, which clean it.
 
 import ./description { Description, Detail }
-import ./row { Mask, Row, agrees, drop_column }
+import ./row { Mask, Row, agrees, drop_column, former_column }
 import ./spelling { clean, cleaned, is_clean }
 
 pub type AttributeError = unknown(Text) | conflicting(Text)
@@ -129,6 +129,9 @@ fn Schema.column(self, name: Str) -> Size fails AttributeError {
 }
 
 pub fn Schema.optional_column(self, name: Str) -> Size fails AttributeError | RequiredError {
+  claim succeeds == (@knows(name) and not @is_required(name))
+  claim if succeeds { @column_of(name) == result }
+
   column = @column(name)
   if column < @required_count { fail RequiredError { attribute: name } }
   column
@@ -137,6 +140,7 @@ pub fn Schema.optional_column(self, name: Str) -> Size fails AttributeError | Re
 // The later columns each move down by one.
 pub fn Schema.without_column(self, column: Size) -> Schema {
   proved require @required_count <= column < @width()
+  claim result.is_narrowed_from(self, column)
 
   Schema { names: Set.of(drop_column(@names.keys(), column)), required_count: @required_count }
 }
@@ -226,6 +230,16 @@ pub spec fn Schema.is_listed_as(self, required: [Text], preferred: [Text]) -> Bo
   required.size == @required_count
     and @names.size == required.size + preferred.size
     and every column, name in required + preferred { name == @name_of(column) }
+}
+
+// It has all of the other's columns but an optional one.
+pub spec fn Schema.is_narrowed_from(self, before: Schema, dropped: Int) -> Bool {
+  @required_count == before.required_count
+    and @required_count <= dropped < before.names.size
+    and @names.size == before.names.size - 1
+    and every column in 0..@names.size {
+      @name_of(column) == before.name_of(former_column(column, dropped))
+    }
 }
 
 pub spec fn Schema.prefers(self, a: Str, b: Str) -> Bool {
@@ -327,6 +341,26 @@ pub proof fn Schema.lists_decide_it(self, other: Schema, required: [Text], prefe
   claim if other.is_listed_as(required, preferred) { identical(self, other) }
 
   maps_go_by_entries()
+}
+
+pub proof fn Schema.columns_move_down(self, before: Schema, dropped: Int) {
+  require @is_narrowed_from(before, dropped)
+  claim every name: Text {
+    @column_of(name) == match before.column_of(name) {
+      some(column) if column < dropped => some(column)
+      some(column) if column > dropped => some(column - 1)
+      else => none
+    }
+  } by {
+    if @column_of(name) is some(column) {
+      prove @name_of(column) == name and before.name_of(former_column(column, dropped)) == name
+      prove before.column_of(name) == former_column(column, dropped)
+    }
+
+    if before.column_of(name) is some(former) and former != dropped {
+      prove @name_of(if former < dropped { former } else { former - 1 }) == name
+    }
+  }
 }
 
 pub proof fn Schema.attributes_decide_the_row(self, attributes: [(Text, Text)], a: Row, b: Row) {

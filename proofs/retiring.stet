@@ -1,0 +1,192 @@
+// Lemmas that carry a retirement over from columns and masks to attributes and descriptions.
+
+part of telltale
+
+proof fn Collection.origins_are_narrowed(
+  self,
+  column: Int,
+  rows: row_set.RowSet,
+  records: Membership<Id>,
+  origins: Origins,
+) {
+  require @schema.required_count <= column < @catalog.width, records.has_origins(origins, @records)
+  require is_narrowed_roster(rows, records, @catalog.rows, @records, column)
+  require every id: Id { records.entry_of.has(id) == @has(id) }
+  claim @catalog.narrows_to(column, rows, origins)
+  claim every _, row in rows.by_id { is_clean(row) }
+
+  prove every entry, row in rows.by_id {
+    @records.entry_of.get(records.members[entry][0]) is some(origin)
+      and is_origin(origins, entry, origin)
+      and is_narrowed(@catalog.rows.by_id[origin], row, column)
+  }
+
+  prove every origin, former in @catalog.rows.by_id {
+    records.entry_of.get(@records.members[origin][0]) is some(entry)
+      and is_origin(origins, entry, origin)
+      and is_narrowed(former, rows.by_id[entry], column)
+  }
+}
+
+proof fn retiring_keeps_the_rest<Id: Key + Copy + Owned>(
+  before: Collection<Id>,
+  after: Collection<Id>,
+  column: Int,
+  attribute: Str,
+) {
+  require after.is_narrowed_from(before, column), before.schema.column_of(attribute) == column
+  claim after.has_lost_just(before, attribute)
+  claim every id: Id {
+    if before.has_twin(id) { after.has_twin(id) }
+  }
+
+  after.schema.columns_move_down(before.schema, column)
+}
+
+proof fn retiring_follows_the_masks<Id: Key + Copy + Owned>(
+  before: Collection<Id>,
+  after: Collection<Id>,
+  origins: Origins,
+  column: Int,
+  attribute: Str,
+) {
+  require after.is_retired_from(before, origins, column)
+  require before.schema.column_of(attribute) == column
+  claim every id: Id {
+    if before.describe(id) is some(was) and after.describe(id) is some(now) {
+      (now == was or mentions(was, attribute)) and says_all_but(now, was, attribute)
+    }
+  } by {
+    if before.describe(id) is some(was) and after.describe(id) is some(now) {
+      other_details_stay(before, after, origins, column, attribute, id, was, now)
+    }
+  }
+
+  claim every id: Id {
+    if after.describe(id) is some(now) { after.is_inherited_or_needed(before, now, id) }
+  } by {
+    if after.describe(id) is some(now) {
+      gains_are_inherited_or_needed(before, after, origins, column, id, now)
+    }
+  }
+}
+
+proof fn other_details_stay<Id: Key + Copy + Owned>(
+  before: Collection<Id>,
+  after: Collection<Id>,
+  origins: Origins,
+  column: Int,
+  attribute: Str,
+  id: Id,
+  was: Description,
+  now: Description,
+) {
+  require after.is_retired_from(before, origins, column)
+  require before.schema.column_of(attribute) == column
+  require before.is_described_by(id, was), before.schema.are_in_order(was.details)
+  require after.is_described_by(id, now), after.schema.are_in_order(now.details)
+  claim says_all_but(now, was, attribute)
+  claim now == was or mentions(was, attribute)
+
+  origin = before.records.entry_of[id]
+  entry = after.records.entry_of[id]
+  mask = after.catalog.wordings[entry].mask
+  after.schema.columns_move_down(before.schema, column)
+  prove is_origin(origins, entry, origin)
+    and before.catalog.is_retired(column, after.catalog.rows, origins, entry, mask)
+  prove says_all_but(now, was, attribute)
+  if not mentions(was, attribute) {
+    row = after.catalog.rows.by_id[entry]
+    prove is_narrowed(before.catalog.wordings[origin].mask, mask, column)
+    prove after.schema.states(was.details, row, mask)
+    prove after.schema.are_in_order(was.details)
+    after.schema.agreeing_rows_read_alike(was.details, now.details, row, row, mask)
+  }
+}
+
+proof fn gains_are_inherited_or_needed<Id: Key + Copy + Owned>(
+  before: Collection<Id>,
+  after: Collection<Id>,
+  origins: Origins,
+  column: Int,
+  id: Id,
+  now: Description,
+) {
+  require after.is_retired_from(before, origins, column), after.is_described_by(id, now)
+  claim after.is_inherited_or_needed(before, now, id)
+
+  entry = after.records.entry_of[id]
+  mask = after.catalog.wordings[entry].mask
+  after.twins_share_an_entry()
+  prove before.catalog.is_retired(column, after.catalog.rows, origins, entry, mask)
+  prove every detail in now.details {
+    after.is_needed(now, detail, id) or any other: Id {
+      after.are_alike(id, other) and before.describe(other) is some(was) and was.details.has(detail)
+    }
+  } by {
+    if after.schema.column_of(detail.attribute) is some(at) {
+      if after.catalog.rows.has_rival(entry, mask, at) {
+        after.rival_needs_detail(id, now, detail, at)
+      } else {
+        former = former_column(at, column)
+        prove mask[at] and before.schema.name_of(former) == detail.attribute
+        prove any origin, was in before.catalog.wordings {
+          is_origin(origins, entry, origin) and was.mask[former]
+        }
+
+        prove any other, origin in before.records.entry_of {
+          after.records.entry_of.get(other) == entry
+            and before.catalog.wordings[origin].mask[former]
+        }
+
+        prove every other, origin in before.records.entry_of {
+          if after.records.entry_of.get(other) == entry
+              and before.catalog.wordings[origin].mask[former] {
+            after.are_alike(id, other)
+              and before.describe(other) is some(was)
+              and was.details.has(detail)
+          }
+        } by {
+          prove before.catalog.rows.by_id[origin][former] == detail.value
+        }
+      }
+    }
+  }
+}
+
+proof fn Collection.saves_only_name_what_it_knows(self, attribute: Str) {
+  require not @schema.knows(attribute)
+  claim every form: Saved<Id> {
+    if @schema.is_listed_as(form.required, form.preferred) and @is_saved_as(form.records) {
+      not is_named_in(form, attribute)
+    }
+  } by {
+    prove every column, name in form.required + form.preferred { name != attribute }
+    prove every record in form.records {
+      every at, pair in record.attributes { pair.0 != attribute }
+    } by {
+      prove cleaned_attributes(record.attributes)[at].0 == pair.0
+    }
+  }
+}
+
+// It has the same records, and neither they nor its schema have the column.
+spec fn Collection.is_narrowed_from(self, before: Collection<Id>, column: Int) -> Bool {
+  @schema.is_narrowed_from(before.schema, column)
+    and (every id: Id { @has(id) == before.has(id) })
+    and is_narrowed_roster(@catalog.rows, @records, before.catalog.rows, before.records, column)
+}
+
+// Each entry's origins are also the ones that its records had, and its mask was made from theirs.
+spec fn Collection.is_retired_from(
+  self,
+  before: Collection<Id>,
+  origins: Origins,
+  column: Int,
+) -> Bool {
+  @is_narrowed_from(before, column)
+    and @records.has_origins(origins, before.records)
+    and every entry, wording in @catalog.wordings {
+      before.catalog.is_retired(column, @catalog.rows, origins, entry, wording.mask)
+    }
+}
