@@ -161,7 +161,6 @@ proof fn Collection.saves_only_name_what_it_knows(self, attribute: Str) {
       not is_named_in(form, attribute)
     }
   } by {
-    prove every column, name in form.required + form.preferred { name != attribute }
     prove every record in form.records {
       every at, pair in record.attributes { pair.0 != attribute }
     } by {

@@ -487,8 +487,6 @@ proof fn Catalog.other_masks_still_work(
     prove every source, theirs in @rows.by_id {
       if is_narrowed(theirs, row, column) { agrees(former, theirs, was) }
     }
-
-    prove is_origin(origins, other, origin)
   }
 }
 

@@ -352,11 +352,6 @@ pub proof fn Schema.columns_move_down(self, before: Schema, dropped: Int) {
       else => none
     }
   } by {
-    if @column_of(name) is some(column) {
-      prove @name_of(column) == name and before.name_of(former_column(column, dropped)) == name
-      prove before.column_of(name) == former_column(column, dropped)
-    }
-
     if before.column_of(name) is some(former) and former != dropped {
       prove @name_of(if former < dropped { former } else { former - 1 }) == name
     }
