@@ -44,6 +44,7 @@ You choose the ids, which can be Ints, Texts, tuples or other keys. Attributes a
 | `remove(id)` | Removes a record, and changes no description. |
 | `tidy()` | Drops the optional details that are no longer needed. It adds none. |
 | `reload(list)` | Makes a list of `(id, attributes)` pairs the collection's records, in one edit. |
+| `retire(attribute)` | Takes an optional attribute out of every record and description, and forgets it. |
 | `save()` | Returns the collection as JSON text. The ids have to be `Json`, as whole numbers, Texts and pairs are. |
 | `Collection<Id>.restore(text)` | Builds a collection from that text, with exactly its descriptions. |
 | `describe(id)` | Returns a `Description`, whose `details` each have an `attribute` and a `value`. It can be printed, or sent as JSON. |
@@ -171,6 +172,48 @@ It returns a `ReloadReport`, whose lists name a record at most once:
 - `twinned` has the listed records that have a twin and didn't before, and `untwinned` those that
   had one and now don't.
 
+## Retiring an attribute
+```stet
+import my/telltale { Collection }
+
+fn main() {
+  var people = Collection<Int>.new(required: ["name"], preferred: ["team", "city", "floor"])
+  _ = people.reload([
+    (1, [("name", "Lee"), ("team", "Sales"), ("city", "Oslo"), ("floor", "1")]),
+    (2, [("name", "Lee"), ("team", "Sales"), ("city", "Lima"), ("floor", "2")]),
+    (3, [("name", "Lee"), ("team", "Legal"), ("city", "Rome"), ("floor", "3")]),
+  ])
+
+  // The label of 3 doesn't mention a city, so it stays.
+  report = people.retire("city")
+  for change in report.changes.sorted_by(change => change.id) {
+    if change.before is some(before) { Console.print("{change.id} was {before}") }
+    Console.print("{change.id} is {change.after}")
+  }
+}
+```
+```text
+1 was name: Lee, city: Oslo
+1 is name: Lee, floor: 1
+2 was name: Lee, city: Lima
+2 is name: Lee, floor: 2
+```
+Every record loses its value for the attribute, and every call then treats it as one that `new` was
+never given. The others keep their order. A text that was saved earlier still restores with it.
+
+A description that didn't mention the attribute doesn't change. One that did, with a value or as
+`no city`, loses that detail and keeps its others, needed or not. It can also gain some:
+1. Records that differed only in that attribute become twins. They share a description that has
+   every other detail that any of them showed.
+2. A description that's then ambiguous gains just the details that a newcomer would get if its
+   present ones were required.
+
+It returns a `ReloadReport`, in any order, whose `removed` and `untwinned` are empty. The `before`
+of each change is the old label, so it still has the retired detail.
+
+An unknown name fails with `AttributeError.unknown`, and a required attribute with a
+`RequiredError`. Either way, nothing changes.
+
 ## How values are compared
 Every value that's given to `insert`, `update`, `reload`, `restore` or `find` is cleaned first:
 1. U+00AD, U+200B, U+2060 and U+FEFF are dropped.
@@ -213,7 +256,8 @@ but have no proof here. The proofs are about a description's details, and not ho
 
 **Descriptions are valid.**
 - A description matches its own record and that record's twins, and nothing else. Two records have
-  the same description exactly when they're twins. That holds whatever is restored or reloaded.
+  the same description exactly when they're twins. That holds whatever is restored, reloaded or
+  retired.
 - It lists the required attributes, and then its other details by preference, each once.
 
 **They're brief.**
@@ -236,13 +280,17 @@ but have no proof here. The proofs are about a description's details, and not ho
   higher were added.
 - Any other description that still works only changes if a twin is unchanged, or to one that a twin
   had. Where neither of the first two rules applies, a description is as brief as a newcomer's.
+- A retirement leaves a description alone if it didn't mention the attribute, and takes no other
+  detail from one that did. Each detail that it adds is one that a twin showed, or one that couldn't
+  be dropped, even if all that the record ranks higher were added.
 
 **A picker can redraw from the reports.**
 - `changes` names exactly the records whose descriptions are new or different, once each and the
   edited record first, with the right `before` and `after`.
 - `twins` lists exactly the inserted or updated record's twins, and `former_twins` exactly those
   that an update or a removal parted it from, once each. Otherwise they're empty.
-- A reload's report has exactly the changes, removals and twins that are described above.
+- A reload's or a retirement's report has exactly the changes, removals and twins that are described
+  above.
 
 **Records are kept and found.**
 - An edit stores the attributes that it's given, with their values cleaned, and leaves other
@@ -263,6 +311,13 @@ but have no proof here. The proofs are about a description's details, and not ho
 - A text that's restored gives just its own records, with their values cleaned, and descriptions
   that show just what it says.
 
+**A retired attribute is gone.**
+- The collection no longer knows it, no record has a value for it, and no description mentions it.
+  Nor does a save of that collection, which rests on the same fact about cleaning.
+- Every record stays, with its other values. The other attributes keep their order, and the same
+  ones are required.
+- A retirement is refused just for an unknown or required attribute, and then changes nothing.
+
 None of the calls in the table panics, unless memory runs out or there have been 2^63 edits. Those
 two are checked at run time.
 
@@ -281,6 +336,7 @@ against a plain model in tests/rules.tests:
 - that a search starts from its rarest value, and that a call's time grows no faster than the number
   of attributes while descriptions stay short
 - that restoring and reloading keep up with inserting, and aren't slowed by twins
+- that retiring keeps up with reloading into an empty collection
 - that a new project can add the package, and run each example above with no warning and the output
   that's shown (test/readme.sh)
 
@@ -302,6 +358,13 @@ worst that was measured is 1.8 times as long, where an insertion takes under 2 Â
 each description as `find` would, so it's slower if the descriptions have no rare value, even where
 the records do. A reload that changes nothing takes time in proportion to its list. Every reload
 builds a new collection beside the old one, so it needs the memory for both.
+
+Retiring the most preferred optional attribute took 7.0 s, 3.2 s and 5.9 s in those three
+collections. Like a reload, it builds a new collection beside the old one. It only searches for the
+descriptions that mentioned the attribute, so it takes about as long as a first reload, or less. As
+with a restore, the exception is where those descriptions have no rare value and the records do.
+There it grows with the square of the records, and took 3 times as long as a first reload for
+50,000.
 
 A record takes time and memory for every attribute that `new` was given, even those that it lacks.
 With 1,000 attributes, 10,000 records take 3 s to insert, and 800 MB. Choosing a description takes

@@ -56,7 +56,8 @@ pub data Report<Id> {
   former_twins: List<Id> = [],
 }
 
-// What a reload or a retirement did. No list names a record twice.
+// What a reload or a retirement did, where a retirement counts every record as listed. No list
+// names a record twice.
 pub data ReloadReport<Id> {
   // Each description that's new or different. A reload's are in the list's order.
   changes: List<Change<Id>> = [],
