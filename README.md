@@ -254,43 +254,47 @@ that JSON, read it with `json.decode_strict`, or a misspelled `value` may find t
 These are proved for ids that are Ints, Texts or `(Text, Int)` pairs. Other ids run the same code,
 but have no proof here. The proofs are about a description's details, and not how it looks.
 
+A rule that's marked † also rests on one fact that's only tested: cleaning a value a second time
+changes nothing (`cleaning_is_stable` in src/spelling.stet).
+
 **Descriptions are valid.**
 - A description matches its own record and that record's twins, and nothing else. Two records have
   the same description exactly when they're twins. That holds whatever is restored, reloaded or
   retired.
 - It lists the required attributes, and then its other details by preference, each once.
 
-**They're brief.**
-- A newcomer with no twin has no optional detail that could be dropped, even if all the
-  attributes that it ranks higher were added. It only mentions an optional attribute that it lacks
-  if all that it has, with the required attributes, wouldn't single it out. The same goes for an
-  updated record with no twin, if its description is new.
+**They're brief.** A detail is *essential* if the description would be ambiguous without it, even
+with every attribute that its record ranks higher added.
+- Every optional detail of a newcomer with no twin is essential. Such a detail is only a `no …` if
+  all that the record has, with the required attributes, wouldn't single it out.
+- The same goes for an updated record with no twin, if its description is new, and for a record
+  that gets its description by a reload's third rule.
 - After a tidy, no optional detail can be dropped without making its description ambiguous.
 
 **They're steady.**
 - An insertion changes only descriptions that the newcomer also matches. Each loses nothing and
-  gains one detail, its record's highest ranked that differs from the newcomer's. That's only
-  something that the record lacks if the newcomer has every value that the record has.
+  gains one detail, its record's highest ranked that differs from the newcomer's. That detail is
+  only a `no …` if the newcomer has every value that the record has.
 - An update does the same to the other records, and the updated one keeps its description if that
   still matches just it and its twins.
 - A removal changes no description.
 - A tidy only drops details, and leaves a description alone if all of them are needed.
-- In a reload, a record whose attributes are unchanged keeps a description that still works.
-  Otherwise it loses nothing, and gains no detail that could be dropped, even if all that it ranks
-  higher were added.
-- Any other description that still works only changes if a twin is unchanged, or to one that a twin
-  had. Where neither of the first two rules applies, a description is as brief as a newcomer's.
+- In a reload, a record whose attributes are unchanged keeps its description. If that has become
+  ambiguous, it gains essential details, and no others.
+- A record whose attributes a reload changes also keeps a description that still works, with two
+  exceptions. It shares the description of a twin that's unchanged, and it may take one that a twin
+  had.
 - A retirement leaves a description alone if it didn't mention the attribute, and takes no other
-  detail from one that did. Each detail that it adds is one that a twin showed, or one that couldn't
-  be dropped, even if all that the record ranks higher were added.
+  detail from one that did. Each detail that it adds is essential, or is one that a twin showed.
 
 **A picker can redraw from the reports.**
-- `changes` names exactly the records whose descriptions are new or different, once each and the
-  edited record first, with the right `before` and `after`.
+- `changes` names exactly the records whose descriptions are new or different, once each, with the
+  right `before` and `after`. An inserted or updated record comes first, and a reload's are in the
+  list's order.
 - `twins` lists exactly the inserted or updated record's twins, and `former_twins` exactly those
   that an update or a removal parted it from, once each. Otherwise they're empty.
-- A reload's or a retirement's report has exactly the changes, removals and twins that are described
-  above.
+- After a reload or a retirement, `removed`, `twinned` and `untwinned` name exactly the records that
+  went, that now have a twin and didn't, and that had one and now don't.
 
 **Records are kept and found.**
 - An edit stores the attributes that it's given, with their values cleaned, and leaves other
@@ -298,8 +302,7 @@ but have no proof here. The proofs are about a description's details, and not ho
   then changes nothing.
 - `find` cleans its description's values in the same way. It returns exactly the records that then
   match, once each, and is ambiguous just when two of them differ.
-- Looking up a record's own description finds just it and its twins. That rests on one fact that's
-  only tested: a cleaned value cleans to itself (`cleaning_is_stable` in src/spelling.stet).
+- Looking up a record's own description finds just it and its twins. †
 - Cleaning leaves an ASCII value as it is, and takes the three steps above for any other.
 - `twins()` groups two records exactly when they agree on every attribute. Each group has two or
   more, and no record is listed twice.
@@ -307,13 +310,13 @@ but have no proof here. The proofs are about a description's details, and not ho
 
 **A restart loses nothing.**
 - What `save` gives is always restored, with the same order of attributes, the same records and the
-  same descriptions. That rests on the same fact about cleaning.
+  same descriptions. †
 - A text that's restored gives just its own records, with their values cleaned, and descriptions
   that show just what it says.
 
 **A retired attribute is gone.**
 - The collection no longer knows it, no record has a value for it, and no description mentions it.
-  Nor does a save of that collection, which rests on the same fact about cleaning.
+- A new save doesn't name it. †
 - Every record stays, with its other values. The other attributes keep their order, and the same
   ones are required.
 - A retirement is refused just for an unknown or required attribute, and then changes nothing.
@@ -330,13 +333,14 @@ against a plain model in tests/rules.tests:
 - that a text which `save` didn't write is only refused for a fault
 - which error a refusal gives, and which record it names
 - that `attributes` lists each attribute once, in the order of preference
-- that a cleaned value cleans to itself
 - how a save's fields are spelled, and that a text in another form is refused
 - that different descriptions never have the same text, and that their JSON reads back
-- that a search starts from its rarest value, and that a call's time grows no faster than the number
-  of attributes while descriptions stay short
+- that a search starts from its rarest value
+- that a call's time grows no faster than the number of attributes while descriptions stay short.
+  That's only tested where each description has a rare value, and REVIEWS.md has a case without one
+  where it doesn't hold.
 - that restoring and reloading keep up with inserting, and aren't slowed by twins
-- that retiring keeps up with reloading into an empty collection
+- that retiring keeps up with reloading into an empty collection, apart from the exception below
 - that a new project can add the package, and run each example above with no warning and the output
   that's shown (test/readme.sh)
 
