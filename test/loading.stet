@@ -4,7 +4,7 @@
 
 import random
 import telltale { Collection, ReloadReport }
-import unix
+import ./timing { timed }
 
 const names: List<Text> = ["a", "b", "c", "d", "e", "f", "g", "h", "i", "j"]
 
@@ -17,13 +17,6 @@ fn draw(count: Size, spread: Int) -> Listed {
 }
 
 fn empty() -> Collection<Text> { Collection<Text>.new(preferred: names) }
-
-// In microseconds of CPU time, which other programs don't add to.
-fn timed<E>(work: fn() fails E) -> Int fails E {
-  start = unix.Process.read_clock(:thread)
-  work()
-  (unix.Process.read_clock(:thread) - start) / 1000
-}
 
 data Times { first_reload: Int, same_again: Int, restore: Int, retire: Int }
 

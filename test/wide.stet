@@ -4,7 +4,7 @@
 
 import random
 import telltale { Collection }
-import unix
+import ./timing { timed }
 
 const narrow = 40
 const wide = 1280
@@ -50,13 +50,6 @@ fn Shape.draw(self, edit rng: random.Rng, names: [Text], count: Size) -> List<Re
 
     record
   })
-}
-
-// In microseconds of CPU time, which other programs don't add to.
-fn timed<E>(work: fn() fails E) -> Int fails E {
-  start = unix.Process.read_clock(:thread)
-  work()
-  (unix.Process.read_clock(:thread) - start) / 1000
 }
 
 // How long each call takes, over all the records.
