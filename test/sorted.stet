@@ -63,8 +63,25 @@ fn five_models_on_many_floors() -> List<Text> {
   )
 }
 
+// Draws a few attributes with few values, and a serial number. The list is sorted by some of them,
+// in any order, and each in either direction.
+fn drawn(seed: u64) -> List<Text> {
+  var rng = random.new(seed)
+  spreads = List.filled_by(2 + rng.below(3), _ => 2 + rng.below(4)) + [1 << 40]
+  names = List.filled_by(spreads.size, column => "attribute {column}")
+  records = List.filled_by(100_000, _ => spreads.map(spread => rng.below(spread)))
+
+  var keys =
+    List.filled_by(spreads.size, column => (column, if rng.below(2) == 0 { 1 } else { -1 }))
+  rng.shuffle(edit keys)
+  keys.truncate(1 + rng.below(keys.size))
+  sorted = records.sorted_by(values => keys.map(((column, sign)) => sign * values[column]))
+  faults("{spreads} values by {keys}", names, sorted)
+}
+
 fn main() -> u8 {
-  found = two_models_at_two_sites() + five_models_on_many_floors()
+  var found = two_models_at_two_sites() + five_models_on_many_floors()
+  for seed in 0..10 { found += drawn(u64(seed)) }
   for fault in found { Console.print(fault) }
   if found.is_empty() { 0 } else { 1 }
 }
