@@ -111,9 +111,17 @@ pub fn RowSet.is_ambiguous(self, id: EntryId, mask: Mask) -> Bool {
   rarest = @rarest(facts)
   proof shelf_has_every_match(self, row, mask, rarest, stated)
 
-  candidates = @by_fact.shelf(rarest) else panic("a row is under each of its facts")
-  for other, held in candidates {
-    if may_include(held, stated) and other != id and agree(row, @by_id[other], mask) { return true }
+  // This goes back from the row's own place, and round from the end. Each of a group of rows that
+  // match each other then stops at the one before it, so between them they read the shelf once,
+  // whatever order it's in. From a fixed place, each could read most of a sorted shelf.
+  shelf = @by_fact.shelf(rarest) else panic("a row is under each of its facts")
+  own = shelf.position(id) else panic("a row is under each of its facts")
+  for (start, end) in [(0, own), (own + 1, shelf.size)] {
+    for at in reverse start..end {
+      if may_include(shelf.value_at(at), stated) and agree(row, @by_id[shelf.key_at(at)], mask) {
+        return true
+      }
+    }
   }
 
   false
