@@ -8,12 +8,14 @@ import ./timing { timed }
 type Record = List<(Text, Text)>
 
 // What the records have for an extra attribute.
-type Filling = nothing | same
+type Filling = nothing | same | seldom | varied
 
-fn Filling.value(self) -> Text? {
+fn Filling.value(self, edit rng: random.Rng) -> Text? {
   match self {
     :nothing => none
     :same => "x"
+    :seldom => if rng.below(2000) == 0 { "x" } else { none }
+    :varied => "{rng.below(10)}"
   }
 }
 
@@ -24,7 +26,8 @@ fn draw(count: Size, names: [Text], spread: Int) -> List<Record> {
 }
 
 fn with_extras(records: [Record], extras: [Text], filling: Filling) -> List<Record> {
-  records.map(record => record + extras.filter_map(name => (name, try filling.value())))
+  var rng = random.new(2)
+  records.map(record => record + extras.filter_map(name => (name, try filling.value(edit rng))))
 }
 
 // How long each call took over all the records, and the labels that inserting gave them.
@@ -78,8 +81,24 @@ fn listed_together() -> List<Text> {
   found
 }
 
+// Lists ten times the attributes, in a drawn order, with each kind of filling.
+fn scattered(used_count: Size, spread: Int) -> List<Text> {
+  used = List.filled_by(used_count, at => "a{at}")
+  extras = List.filled_by(9 * used_count, at => "x{at}")
+  records = draw(10_000, used, spread)
+  narrow = measure(used, records)
+
+  var rng = random.new(3)
+  Filling.all.flat_map(filling => {
+    var names = copy used
+    for name in extras { names.insert(1 + rng.below(names.size), name) }
+    wide = measure(names, with_extras(records, extras, filling))
+    faults("{filling.name} scattered among {spread} values", narrow, wide)
+  })
+}
+
 fn main() -> u8 {
-  found = listed_together()
+  found = listed_together() + scattered(8, spread: 10) + scattered(16, spread: 2)
   for fault in found { Console.print(fault) }
   if found.is_empty() { 0 } else { 1 }
 }
