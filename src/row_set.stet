@@ -62,13 +62,15 @@ pub fn RowSet.remove(edit self, id: EntryId) {
   @by_id.swap_remove(id)
 }
 
+// How many rows the fact is true of.
+fn RowSet.count(self, fact: Fact) -> Size { @by_fact.shelf(fact)?.size else 0 }
+
 // The fact that's true of the fewest rows.
 pub fn RowSet.rarest(self, facts: [Fact]) -> Fact {
   proved require facts.has(:exists)
   claim facts.has(result)
 
-  facts.min_by(fact => @by_fact.shelf(fact)?.size else 0)
-    else panic("every description states `exists`")
+  facts.min_by(fact => @count(fact)) else panic("every description states `exists`")
 }
 
 // The rows that match the description that the mask makes of a row, from the oldest.
@@ -136,7 +138,7 @@ pub fn RowSet.shortened(self, id: EntryId, take mask: Mask, required: Mask) -> M
   }
 
   claim if @needs_all(id, old mask, required) { result == old mask }
-  claim if not (old mask).has(false) { @is_best(id, result, required) }
+  claim if @hides_no_difference(id, old mask) { @is_best(id, result, required) }
   claim result.size == (old mask).size
   claim every column in 0..result.size {
     if result[column] { (old mask)[column] } else { not required[column] or not (old mask)[column] }
@@ -159,7 +161,7 @@ pub fn RowSet.shortened(self, id: EntryId, take mask: Mask, required: Mask) -> M
     }
 
     // Each column that's been kept was tried while all the better ones were still shown.
-    invariant if not (old mask).has(false) {
+    invariant if @hides_no_difference(id, old mask) {
       every column in shown[end..] {
         if mask[column] { @has_rival(id, mask, column) }
       }
@@ -188,7 +190,25 @@ pub fn RowSet.best_mask(self, id: EntryId, required: Mask) -> Mask {
   claim if @are_distinct() { @singles_out(id, result) }
   claim if @singles_out(id, required) { result == required }
 
-  @shortened(id, List.filled(required.size, true), required)
+  // A value that every row has tells none apart, so it takes no search to do without it.
+  row = @by_id[id]
+  useful =
+    List.filled_by(row.size, column => required[column] or not @all_share(column, row[column]))
+  @shortened(id, useful, required)
+}
+
+fn RowSet.all_share(self, column: Size, value: Text?) -> Bool {
+  proved require not @by_id.is_empty() and every _, row in @by_id { column < row.size }
+  claim if result {
+    every _, row in @by_id { row[column] == value }
+  }
+
+  proof if @by_fact.shelf(:has(column, value)) is some(shelf) {
+    pigeonhole(shelf.keys(), id => id, @by_id.keys())
+  }
+
+  // The first test nearly always settles it, and is much quicker.
+  @by_id.value_at(0)[column] == value and @count(:has(column, value)) == @by_id.size
 }
 
 pub spec fn RowSet.has_width(self, width: Int) -> Bool {
@@ -205,6 +225,15 @@ pub spec fn RowSet.are_distinct(self) -> Bool {
 pub spec fn RowSet.singles_out(self, id: EntryId, mask: Mask) -> Bool {
   @by_id.get(id) is some(row)
     and every other, other_row in @by_id { other == id or not agrees(row, other_row, mask) }
+}
+
+// Every row agrees with this one on the columns that the mask doesn't show.
+spec fn RowSet.hides_no_difference(self, id: EntryId, mask: Mask) -> Bool {
+  @by_id.get(id) is some(row) and every _, other in @by_id {
+    every column, is_shown in mask {
+      is_shown or (column < row.size and column < other.size and row[column] == other[column])
+    }
+  }
 }
 
 // Without any one of its optional columns, the mask wouldn't single this row out.

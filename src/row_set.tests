@@ -45,3 +45,15 @@ test "dropping runs of columns leaves what dropping them one at a time would" (s
     }
   }
 }
+
+test "a newcomer's mask is the same if the columns that all rows share are skipped" (
+  added: List<[Bool; 6]>,
+  required: [Bool; 6],
+) {
+  var rows = RowSet.new()
+  for values in Set.of(added) {
+    id = rows.add(values.map(is_set => if is_set { some("x") } else { none }))
+    expect rows.best_mask(id, copy required[..])
+      == rows.shortened(id, List.filled(6, true), copy required[..])
+  }
+}
