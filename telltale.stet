@@ -248,7 +248,7 @@ pub fn Collection.twins(self) -> List<List<Id>> {
 // stored in NFC, without four hidden characters, and with ordinary spaces for no-break ones.
 pub fn Collection.insert(edit self, id: Id, attributes: [(Text, Text)]) -> Report<Id>
     fails IdError | AttributeError {
-  claim never panics except [row_set.ids_ran_out]
+  claim never panics except [row_set.arrivals_ran_out]
   claim succeeds == (not (old self).has(id) and @schema.accepts(cleaned_attributes(attributes)))
   claim if succeeds {
     @holds(id, cleaned_attributes(attributes)) and @keeps_others(old self, id)
@@ -325,7 +325,7 @@ pub fn Collection.insert(edit self, id: Id, attributes: [(Text, Text)]) -> Repor
 // its twins, and otherwise gets one as a newcomer would. The others change as for an insertion.
 pub fn Collection.update(edit self, id: Id, attributes: [(Text, Text)]) -> Report<Id>
     fails IdError | AttributeError {
-  claim never panics except [row_set.ids_ran_out]
+  claim never panics except [row_set.arrivals_ran_out]
   claim succeeds == ((old self).has(id) and @schema.accepts(cleaned_attributes(attributes)))
   claim if succeeds {
     @holds(id, cleaned_attributes(attributes)) and @keeps_others(old self, id)
@@ -490,7 +490,7 @@ pub fn Collection.tidy(edit self) -> Report<Id> {
 // records, so the list's order makes no difference to them. README.md gives the three rules.
 pub fn Collection.reload(edit self, list: [(Id, List<(Text, Text)>)]) -> ReloadReport<Id>
     fails RecordError<Id> {
-  claim never panics except [row_set.ids_ran_out]
+  claim never panics except [row_set.arrivals_ran_out]
   claim succeeds == is_acceptable(@schema, list)
   claim if succeeds {
     identical(@schema, old @schema) and @holds_just(list)
@@ -528,7 +528,7 @@ pub fn Collection.reload(edit self, list: [(Id, List<(Text, Text)>)]) -> ReloadR
 // details. A description that's left ambiguous gains what it needs.
 pub fn Collection.retire(edit self, attribute: Str) -> ReloadReport<Id>
     fails AttributeError | RequiredError {
-  claim never panics except [row_set.ids_ran_out]
+  claim never panics except [row_set.arrivals_ran_out]
   claim succeeds == ((old @schema).knows(attribute) and not (old self).is_required(attribute))
   claim if succeeds { @has_lost_just(old self, attribute) } else { identical(self, old self) }
 
@@ -610,7 +610,7 @@ pub fn Collection.restore<Id: Key + Copy + Owned + Json>(
   text: Str,
   decode: fn([u8]) -> Saved<Id> fails json.Error = json.decode_strict,
 ) -> Collection<Id> fails FormError | RecordError<Id> | DescriptionError<Id> {
-  claim never panics except [row_set.ids_ran_out]
+  claim never panics except [row_set.arrivals_ran_out]
 
   // It has just the attributes, records and descriptions that the text gives.
   claim if succeeds {

@@ -389,7 +389,7 @@ fn Catalog.describing(self, row: Row) -> List<EntryId> {
     }
   }
 
-  found.sorted()
+  @rows.oldest_first(found)
 }
 
 // One more column is always enough, since the newcomer is the only other row that matches.

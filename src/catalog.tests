@@ -40,6 +40,13 @@ test "a newcomer can match several descriptions" {
   expect catalog.picture() == ["aa.", "ab.", "b.a", "b.b", "c.c", "c.b"]
 }
 
+test "descriptions are extended from the oldest, even if a newer one has a lower id" {
+  var catalog = catalog_of(["aaa", "aba", "bba", "bbb"])
+  catalog.remove(1)
+  expect catalog.place(row_of("cac")).id == 1
+  expect catalog.place(row_of("cab")).revisions.map(revision => revision.id) == [3, 1]
+}
+
 test "an equal row finds the entry that's there" {
   var catalog = catalog_of(["abc", "xyz"])
   expect catalog.place(row_of("xyz")) == Placement { id: 1, revisions: [] }

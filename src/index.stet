@@ -3,8 +3,8 @@
 import xxh
 import ./row { Mask, Row, agrees }
 
-// No id is ever given to a second entry.
-pub type EntryId = Int
+// An id is given out again once its entry has gone, so ids can be positions in a list.
+pub type EntryId = Size
 
 // Something that's true of some rows. Even an empty description states the fact `exists`.
 pub type Fact = exists | has(Size, Text?)

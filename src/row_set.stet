@@ -10,9 +10,14 @@ pub type RowSet {
   pub readonly by_id: Map<EntryId, Row> = Map(),
   // Has each row under every fact that's true of it.
   by_fact: Index = Index.new(),
-  next_id: EntryId = 0,
+  // For each id that has been given out, how many rows were added before its latest.
+  arrivals: List<Int> = [],
+  arrival_count: Int = 0,
+  free_ids: List<EntryId> = [],
 }
-  claim every id, _ in @by_id { id < @next_id }
+  claim every id, _ in @by_id { id < @arrivals.size }
+  claim every id in @free_ids { id < @arrivals.size and not @by_id.has(id) }
+  claim @free_ids.all_distinct(id => id)
   claim every id, row in @by_id {
     every fact: Fact {
       if is_true_of(fact, row) { @by_fact.filed(fact, id) is some(held) and covers(held, row) }
@@ -41,8 +46,9 @@ pub fn RowSet.add(edit self, take row: Row) -> EntryId {
     other == result or @by_id.get(other) == (old @by_id).get(other)
   }
 
-  id = @next_id
-  @next_id = id.checked_add(1) else ids_ran_out()
+  id = @free_ids.pop() else @arrivals.size
+  if id == @arrivals.size { @arrivals.push(@arrival_count) } else { @arrivals[id] = @arrival_count }
+  @arrival_count = @arrival_count.checked_add(1) else arrivals_ran_out()
   facts = all_facts(row)
   held = sketch_of(facts)
   @by_fact.add_under(facts, id, held)
@@ -51,7 +57,7 @@ pub fn RowSet.add(edit self, take row: Row) -> EntryId {
 }
 
 // This would take 2^63 edits.
-pub fn ids_ran_out() -> never { panic("every entry id has been used") }
+pub fn arrivals_ran_out() -> never { panic("too many rows have been added to count") }
 
 pub fn RowSet.remove(edit self, id: EntryId) {
   proved require @by_id.has(id)
@@ -60,6 +66,16 @@ pub fn RowSet.remove(edit self, id: EntryId) {
 
   @by_fact.remove_under(all_facts(@by_id[id]), id)
   @by_id.swap_remove(id)
+  @free_ids.push(id)
+}
+
+pub fn RowSet.oldest_first(self, take ids: List<EntryId>) -> List<EntryId> {
+  proved require every id in ids { @by_id.has(id) }
+  claim is_permutation(result, old ids)
+  claim every id: EntryId { result.has(id) == (old ids).has(id) }
+
+  ids.sort_by(id => @arrivals[id])
+  ids
 }
 
 // How many rows the fact is true of.
@@ -99,7 +115,7 @@ pub fn RowSet.matching(self, row: Row, mask: Mask) -> List<EntryId> {
     if may_include(held, stated) and agree(row, @by_id[id], mask) { found.push(id) }
   }
 
-  found.sorted()
+  @oldest_first(found)
 }
 
 // Whether the description that the mask makes of one of the rows matches another.

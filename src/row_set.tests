@@ -57,3 +57,18 @@ test "a newcomer's mask is the same if the columns that all rows share are skipp
       == rows.shortened(id, List.filled(6, true), copy required[..])
   }
 }
+
+test "ids are used again, and matches still come from the oldest" (steps: List<Size?>) {
+  var rows = RowSet.new(), oldest_first = List<EntryId>(), most_rows = 0
+  for step in steps {
+    if step is some(at) and not oldest_first.is_empty() {
+      rows.remove(oldest_first.remove(at % oldest_first.size))
+    } else {
+      oldest_first.push(rows.add(["x"]))
+    }
+
+    most_rows = max(most_rows, oldest_first.size)
+    expect rows.matching(["x"], [true]) == oldest_first
+    expect oldest_first.all(id => id < most_rows)
+  }
+}
