@@ -1,15 +1,14 @@
 // A set of distinct rows, each with a mask that tells it from all the others. A row and its mask
 // are an entry. Twins have one entry between them, so nothing here makes an exception for them.
 
-import ./index {
-  EntryId, Fact, Index, all_facts, is_stated, is_within, may_include, sketch_of, stated_facts,
-}
+import ./index { EntryId, Fact, Index, all_facts, is_stated, stated_facts }
 import ./membership { Origins, is_origin }
 import ./row {
-  Mask, Row, agree, agrees, drop_column, first_difference, former_column, is_extended, is_narrowed,
-  is_part_of, plainest, union,
+  Mask, Row, agree, agrees, drop_column, everything, first_difference, former_column, is_extended,
+  is_narrowed, is_part_of, plainest, union,
 }
 import ./row_set { RowSet }
+import ./sketch { Sketches, Word, is_sketch_of, sketch_of }
 
 // The anchor is a fact that the description states, and was its rarest when the mask was set. A
 // newcomer can only match the description if the anchor is true of it.
@@ -30,12 +29,13 @@ pub type Catalog {
   pub readonly rows: RowSet = RowSet.new(),
   pub readonly wordings: Map<EntryId, Wording> = Map(),
   by_anchor: Index = Index.new(),
+  sketches: Sketches = Sketches.new(),
 }
   claim @required.size == @width
   claim every id, row in @rows.by_id { @wordings.has(id) and row.size == @width }
   claim every _, wording in @wordings { is_part_of(@required, wording.mask) }
   claim every id, wording in @wordings { @rows.singles_out(id, wording.mask) }
-  claim is_index_of(@by_anchor, @wordings, @rows)
+  claim is_index_of(@by_anchor, @sketches, @wordings, @rows)
 
 pub fn Catalog.new(take required: Mask) -> Catalog {
   claim result.wordings.is_empty()
@@ -61,9 +61,9 @@ pub fn Catalog.of(take required: Mask, take rows: RowSet, masks: Map<EntryId, Ma
 
   claim if fails Ambiguous(error) { (old rows).by_id.has(error.id) }
 
-  var wordings = Map<EntryId, Wording>(), by_anchor = Index.new()
+  var wordings = Map<EntryId, Wording>(), by_anchor = Index.new(), sketches = Sketches.new()
   for id, mask in masks {
-    invariant is_index_of(by_anchor, wordings, rows)
+    invariant is_index_of(by_anchor, sketches, wordings, rows)
     invariant every each: EntryId {
       wordings.get(each)?.mask == if _rest.has(each) { none } else { masks.get(each) }
     }
@@ -71,10 +71,10 @@ pub fn Catalog.of(take required: Mask, take rows: RowSet, masks: Map<EntryId, Ma
     invariant every each, wording in wordings { rows.singles_out(each, wording.mask) }
 
     if rows.is_ambiguous(id, mask) { fail Ambiguous { id } }
-    wordings[id] = file_wording(edit by_anchor, rows, id, mask)
+    wordings[id] = file_wording(edit by_anchor, edit sketches, rows, id, mask)
   }
 
-  Catalog { width: required.size, required, rows, wordings, by_anchor }
+  Catalog { width: required.size, required, rows, wordings, by_anchor, sketches }
 }
 
 pub fn Catalog.row(self, id: EntryId) -> read Row {
@@ -182,9 +182,9 @@ pub fn Catalog.reloaded(self, take rows: RowSet, origins: Origins) -> Catalog {
   }
 
   clashes = @clashes(rows, origins)
-  var wordings = Map<EntryId, Wording>(), by_anchor = Index.new()
+  var wordings = Map<EntryId, Wording>(), by_anchor = Index.new(), sketches = Sketches.new()
   for id, _ in rows.by_id {
-    invariant is_index_of(by_anchor, wordings, rows)
+    invariant is_index_of(by_anchor, sketches, wordings, rows)
     invariant every each: EntryId {
       wordings.has(each) == (rows.by_id.has(each) and not _rest.has(each))
     }
@@ -197,10 +197,11 @@ pub fn Catalog.reloaded(self, take rows: RowSet, origins: Origins) -> Catalog {
       @is_carried_over(rows, origins, each, wording.mask)
     }
 
-    wordings[id] = file_wording(edit by_anchor, rows, id, @carry_over(rows, origins, clashes, id))
+    wordings[id] =
+      file_wording(edit by_anchor, edit sketches, rows, id, @carry_over(rows, origins, clashes, id))
   }
 
-  Catalog { width: @width, required: @required, rows, wordings, by_anchor }
+  Catalog { width: @width, required: @required, rows, wordings, by_anchor, sketches }
 }
 
 // A catalog of the rows that these become without an optional column.
@@ -212,9 +213,9 @@ pub fn Catalog.retired(self, column: Size, take rows: RowSet, origins: Origins) 
   }
 
   required = drop_column(@required, column)
-  var wordings = Map<EntryId, Wording>(), by_anchor = Index.new()
+  var wordings = Map<EntryId, Wording>(), by_anchor = Index.new(), sketches = Sketches.new()
   for id, _ in rows.by_id {
-    invariant is_index_of(by_anchor, wordings, rows)
+    invariant is_index_of(by_anchor, sketches, wordings, rows)
     invariant every each: EntryId {
       wordings.has(each) == (rows.by_id.has(each) and not _rest.has(each))
     }
@@ -227,10 +228,16 @@ pub fn Catalog.retired(self, column: Size, take rows: RowSet, origins: Origins) 
       @is_retired(column, rows, origins, each, wording.mask)
     }
 
-    wordings[id] = file_wording(edit by_anchor, rows, id, @mask_without(column, rows, origins, id))
+    wordings[id] = file_wording(
+      edit by_anchor,
+      edit sketches,
+      rows,
+      id,
+      @mask_without(column, rows, origins, id),
+    )
   }
 
-  Catalog { width: @width - 1, required, rows, wordings, by_anchor }
+  Catalog { width: @width - 1, required, rows, wordings, by_anchor, sketches }
 }
 
 // Keeps every other column that the row's origins showed, and adds any that it now needs.
@@ -331,6 +338,11 @@ fn Catalog.inherited(self, rows: RowSet, origins: Origins, id: EntryId) -> Mask?
   working = own.filter(
     origin => agree(@row(origin), row, @mask(origin)) and not rows.is_ambiguous(id, @mask(origin))
   )
+  prove every origin in working {
+    @describes(origin, row) and rows.singles_out(id, @mask(origin))
+  }
+
+  prove every origin in own { working.has(origin) or not @still_works(origin, rows, id) }
   prove every origin: EntryId {
     working.has(origin) == (is_origin(origins, id, origin) and @still_works(origin, rows, id))
   }
@@ -345,19 +357,12 @@ fn Catalog.describing(self, row: Row) -> List<EntryId> {
   claim result.all_distinct(id => id)
 
   facts = all_facts(row)
-  held = sketch_of(facts)
+  sketch = sketch_of(row, everything(row))
   var found = List<EntryId>()
   prove every id, wording in @wordings {
-    if @describes(id, row) {
-      facts.has(wording.anchor)
-        and @by_anchor.filed(wording.anchor, id) is some(stated)
-        and may_include(held, stated)
-    }
+    if @describes(id, row) { facts.has(wording.anchor) }
   } by {
     index.stated_facts_carry_over(@row(id), wording.mask, row)
-    if @by_anchor.filed(wording.anchor, id) is some(stated) {
-      index.match_gets_through(@row(id), wording.mask, stated, row, held)
-    }
   }
 
   for at, fact in facts {
@@ -368,28 +373,46 @@ fn Catalog.describing(self, row: Row) -> List<EntryId> {
       if @describes(each, row) and facts[..at].has(wording.anchor) { found.has(each) }
     }
 
-    candidates = @by_anchor.shelf(fact) else continue
-    for id, stated in candidates {
-      invariant found.all_distinct(each => each)
-      invariant every each in found {
-        facts[..at].has(@wordings[each].anchor)
-          or (@wordings[each].anchor == fact and not _rest.has(each))
-      }
-
-      invariant every each in found { @describes(each, row) }
-      invariant every each, wording in @wordings {
-        if @describes(each, row)
-            and (facts[..at].has(wording.anchor)
-              or (wording.anchor == fact and not _rest.has(each))) {
-          found.has(each)
-        }
-      }
-
-      if may_include(held, stated) and agree(@row(id), row, @mask(id)) { found.push(id) }
-    }
+    prove not facts[..at].has(fact)
+    found += @describing_under(fact, row, sketch)
   }
 
   @rows.oldest_first(found)
+}
+
+// Those of them that have this anchor.
+fn Catalog.describing_under(self, anchor: Fact, row: Row, sketch: [Word]) -> List<EntryId> {
+  proved require row.size == @width and is_sketch_of(sketch, row, everything(row))
+  claim every id: EntryId {
+    result.has(id) == (@describes(id, row) and @wordings.get(id)?.anchor == anchor)
+  }
+
+  claim result.all_distinct(id => id)
+
+  prove every id, wording in @wordings {
+    if @describes(id, row) { @sketches.is_within(id, sketch) }
+  } by {
+    @sketches.lets_a_description_through(id, @row(id), wording.mask, sketch, row)
+  }
+
+  shelf = @by_anchor.shelf(anchor) else return []
+  candidates = @sketches.within(shelf.keys(), sketch)
+  prove every id in candidates {
+    @by_anchor.has(anchor, id) and @wordings.get(id)?.anchor == anchor
+  }
+
+  var found = List<EntryId>()
+  for at, id in candidates {
+    invariant found.all_distinct(each => each)
+    invariant every each: EntryId {
+      found.has(each) == (candidates[..at].has(each) and @describes(each, row))
+    }
+
+    prove not candidates[..at].has(id)
+    if agree(@row(id), row, @mask(id)) { found.push(id) }
+  }
+
+  found
 }
 
 // One more column is always enough, since the newcomer is the only other row that matches.
@@ -427,7 +450,7 @@ fn Catalog.add(edit self, take row: Row, wanted: Mask?) -> EntryId {
     @rows.best_mask(id, @required)
   }
 
-  @wordings[id] = file_wording(edit @by_anchor, @rows, id, mask)
+  @wordings[id] = file_wording(edit @by_anchor, edit @sketches, @rows, id, mask)
   id
 }
 
@@ -437,18 +460,26 @@ fn Catalog.revise(edit self, id: EntryId, take mask: Mask) -> Revision {
   claim only_rewords(id, old self, self)
 
   @by_anchor.remove(@wordings[id].anchor, id)
-  wording = file_wording(edit @by_anchor, @rows, id, mask)
+  wording = file_wording(edit @by_anchor, edit @sketches, @rows, id, mask)
   Revision { id, before: replace(edit @wordings[id], wording).mask }
 }
 
-fn file_wording(edit by_anchor: Index, rows: RowSet, id: EntryId, take mask: Mask) -> Wording {
+fn file_wording(
+  edit by_anchor: Index,
+  edit sketches: Sketches,
+  rows: RowSet,
+  id: EntryId,
+  take mask: Mask,
+) -> Wording {
   proved require rows.by_id.get(id) is some(row) and row.size == mask.size
-  claim result.mask == old mask and is_filed(by_anchor, id, rows.by_id[id], result)
+  claim result.mask == old mask and is_filed(by_anchor, sketches, id, rows.by_id[id], result)
   claim index.differ_only_at(by_anchor, old by_anchor, result.anchor, id)
+  claim sketches.keeps_others(old sketches, id)
 
-  facts = stated_facts(rows.by_id[id], mask)
-  anchor = rows.rarest(facts)
-  by_anchor.add(anchor, id, sketch_of(facts))
+  row = rows.by_id[id]
+  anchor = rows.rarest(stated_facts(row, mask))
+  by_anchor.add(anchor, id)
+  sketches.put(id, row, mask)
   Wording { mask, anchor }
 }
 
@@ -622,21 +653,32 @@ pub spec fn lists_the_changes(
 
 // Each entry is filed under its anchor. Nothing else is in the index, so a search meets no entry
 // twice, and none that has gone.
-spec fn is_index_of(by_anchor: Index, wordings: Map<EntryId, Wording>, rows: RowSet) -> Bool {
+spec fn is_index_of(
+  by_anchor: Index,
+  sketches: Sketches,
+  wordings: Map<EntryId, Wording>,
+  rows: RowSet,
+) -> Bool {
   (every id, wording in wordings {
-    rows.by_id.get(id) is some(row) and is_filed(by_anchor, id, row, wording)
+    rows.by_id.get(id) is some(row) and is_filed(by_anchor, sketches, id, row, wording)
   })
     and every fact: Fact {
       every id: EntryId {
-        if by_anchor.filed(fact, id) is not none { wordings.get(id)?.anchor == fact }
+        if by_anchor.has(fact, id) { wordings.get(id)?.anchor == fact }
       }
     }
 }
 
-spec fn is_filed(by_anchor: Index, id: EntryId, row: Row, wording: Wording) -> Bool {
+spec fn is_filed(
+  by_anchor: Index,
+  sketches: Sketches,
+  id: EntryId,
+  row: Row,
+  wording: Wording,
+) -> Bool {
   is_stated(wording.anchor, row, wording.mask)
-    and by_anchor.filed(wording.anchor, id) is some(stated)
-    and is_within(stated, row, wording.mask)
+    and by_anchor.has(wording.anchor, id)
+    and sketches.sums_up(id, row, wording.mask)
 }
 
 spec fn only_rewords(id: EntryId, before: Catalog, after: Catalog) -> Bool {

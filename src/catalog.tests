@@ -60,7 +60,7 @@ test "nothing is left in the index once every entry has gone" {
   expect catalog.by_anchor == Index.new()
 }
 
-test "rows are told apart when they're so wide that their sketches are alike" {
+test "wide rows are told apart, wherever they differ" {
   width = 1000
   var catalog = Catalog.new(List.filled(width, false))
   for odd_column in [0, 500, 999] {
@@ -68,5 +68,12 @@ test "rows are told apart when they're so wide that their sketches are alike" {
   }
 
   expect catalog.rows.by_id.all((id, row) => catalog.rows.matching(row, catalog.mask(id)) == [id])
-  expect catalog.rows.by_id.all((_, row) => sketch_of(all_facts(row)) == u64.max_value())
+}
+
+test "rows are told apart when their sketches are alike" {
+  var catalog = Catalog.new([false])
+  for n in 0..200 { _ = catalog.place(["{n}"]) }
+
+  expect catalog.rows.by_id.all((id, row) => catalog.rows.matching(row, catalog.mask(id)) == [id])
+  expect Set.of(catalog.rows.by_id.map((_, row) => sketch_of(row, [true]))).size < 100
 }

@@ -52,6 +52,9 @@ pub fn plainest(masks: [Mask], row: Row) -> Mask? {
   masks.min_by(mask => worst_first.map(column => mask[column]))
 }
 
+// The mask that shows all of a row.
+pub fn everything(row: Row) -> Mask { List.filled(row.size, true) }
+
 // Hides the columns.
 pub fn without(take mask: Mask, columns: [Size]) -> Mask {
   proved require every column in columns { column < mask.size }

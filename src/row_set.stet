@@ -1,15 +1,18 @@
 // Holds rows, and finds those that a description matches.
 
-import ./index {
-  EntryId, Fact, Index, Sketch, all_facts, covers, is_stated, is_within, is_true_of, may_include,
-  sketch_of, stated_facts,
-}
-import ./row { Mask, Row, agree, agrees, is_part_of, is_rival, ranking, without }
+import ./index { EntryId, Fact, Index, all_facts, is_stated, is_true_of, stated_facts }
+import ./row { Mask, Row, agree, agrees, everything, is_part_of, is_rival, ranking, without }
+import ./sketch { Sketches, Word, band_count, band_of, is_sketch_of, sketch_of }
+
+// A search that can stop early sifts this many rows at a time, at first and at most.
+const first_batch = 16
+const largest_batch = 512
 
 pub type RowSet {
   pub readonly by_id: Map<EntryId, Row> = Map(),
   // Has each row under every fact that's true of it.
   by_fact: Index = Index.new(),
+  sketches: Sketches = Sketches.new(),
   // For each id that has been given out, how many rows were added before its latest.
   arrivals: List<Int> = [],
   arrival_count: Int = 0,
@@ -20,17 +23,16 @@ pub type RowSet {
   claim @free_ids.all_distinct(id => id)
   claim every id, row in @by_id {
     every fact: Fact {
-      if is_true_of(fact, row) { @by_fact.filed(fact, id) is some(held) and covers(held, row) }
+      if is_true_of(fact, row) { @by_fact.has(fact, id) }
     }
   }
   // Nothing else is in the index, so a search never meets a row that has gone.
   claim every fact: Fact {
     every id: EntryId {
-      if @by_fact.filed(fact, id) is not none {
-        @by_id.get(id) is some(row) and is_true_of(fact, row)
-      }
+      if @by_fact.has(fact, id) { @by_id.get(id) is some(row) and is_true_of(fact, row) }
     }
   }
+  claim every id, row in @by_id { @sketches.sums_up(id, row, everything(row)) }
 
 pub RowSet is Equal
 
@@ -49,9 +51,8 @@ pub fn RowSet.add(edit self, take row: Row) -> EntryId {
   id = @free_ids.pop() else @arrivals.size
   if id == @arrivals.size { @arrivals.push(@arrival_count) } else { @arrivals[id] = @arrival_count }
   @arrival_count = @arrival_count.checked_add(1) else arrivals_ran_out()
-  facts = all_facts(row)
-  held = sketch_of(facts)
-  @by_fact.add_under(facts, id, held)
+  @by_fact.add_under(all_facts(row), id)
+  @sketches.put(id, row, everything(row))
   @by_id[id] = row
   id
 }
@@ -89,6 +90,24 @@ pub fn RowSet.rarest(self, facts: [Fact]) -> Fact {
   facts.min_by(fact => @count(fact)) else panic("every description states `exists`")
 }
 
+// A description's sketch, starting with the words that should rule out the most rows.
+fn RowSet.sketch_to_find(self, row: Row, mask: Mask) -> List<Word> {
+  proved require row.size == mask.size
+  claim is_sketch_of(result, row, mask)
+
+  var sketch = sketch_of(row, mask)
+  if sketch.size < 2 { return sketch }
+
+  var shares = List.filled(band_count(row.size), 1.0)
+  for column, is_shown in mask {
+    if not is_shown { continue }
+    shares[band_of(column)] *= F64(@count(:has(column, row[column]))) / F64(@by_id.size)
+  }
+
+  sketch.sort_by(word => shares[word.band])
+  sketch
+}
+
 // The rows that match the description that the mask makes of a row, from the oldest.
 pub fn RowSet.matching(self, row: Row, mask: Mask) -> List<EntryId> {
   proved require row.size == mask.size and @has_width(mask.size)
@@ -98,21 +117,28 @@ pub fn RowSet.matching(self, row: Row, mask: Mask) -> List<EntryId> {
 
   claim every id in result { result.count_of(id) == 1 }
 
-  facts = stated_facts(row, mask)
-  stated = sketch_of(facts)
-  rarest = @rarest(facts)
-  proof shelf_has_every_match(self, row, mask, rarest, stated)
+  rarest = @rarest(stated_facts(row, mask))
+  sketch = @sketch_to_find(row, mask)
+  proof @every_match_gets_through(row, mask, sketch)
 
-  candidates = @by_fact.shelf(rarest) else return []
+  shelf = @by_fact.shelf(rarest) else return []
+  candidates = @sketches.including(shelf.keys(), sketch)
+  prove every id, other in @by_id {
+    if agrees(row, other, mask) { shelf.has(id) and candidates.has(id) }
+  }
+
   var found = List<EntryId>()
-  for id, held in candidates {
-    invariant every each in found { found.count_of(each) == 1 and not _rest.has(each) }
-    invariant every each in found { @by_id.get(each) is some(other) and agrees(row, other, mask) }
-    invariant every each, other in @by_id {
-      if agrees(row, other, mask) { _rest.has(each) or found.has(each) }
+  for at, id in candidates {
+    invariant every each in found { found.count_of(each) == 1 }
+    invariant every each: EntryId {
+      found.has(each)
+        == (candidates[..at].has(each)
+          and @by_id.get(each) is some(other)
+          and agrees(row, other, mask))
     }
 
-    if may_include(held, stated) and agree(row, @by_id[id], mask) { found.push(id) }
+    prove not candidates[..at].has(id)
+    if agree(row, @by_id[id], mask) { found.push(id) }
   }
 
   @oldest_first(found)
@@ -124,22 +150,43 @@ pub fn RowSet.is_ambiguous(self, id: EntryId, mask: Mask) -> Bool {
   claim @by_id.has(id) and result == not @singles_out(id, mask)
 
   row = @by_id[id]
-  facts = stated_facts(row, mask)
-  stated = sketch_of(facts)
-  rarest = @rarest(facts)
-  proof shelf_has_every_match(self, row, mask, rarest, stated)
+  rarest = @rarest(stated_facts(row, mask))
+  sketch = @sketch_to_find(row, mask)
 
   // This goes back from the row's own place, and round from the end. Each of a group of rows that
   // match each other then stops at the one before it, so between them they read the shelf once,
   // whatever order it's in. From a fixed place, each could read most of a sorted shelf.
   shelf = @by_fact.shelf(rarest) else panic("a row is under each of its facts")
   own = shelf.position(id) else panic("a row is under each of its facts")
-  for (start, end) in [(0, own), (own + 1, shelf.size)] {
-    for at in reverse start..end {
-      if may_include(shelf.value_at(at), stated) and agree(row, @by_id[shelf.key_at(at)], mask) {
-        return true
-      }
-    }
+  @has_match(shelf, 0, own, row, mask, sketch)
+    or @has_match(shelf, own + 1, shelf.size, row, mask, sketch)
+}
+
+// Searches a stretch of a shelf, from its end.
+fn RowSet.has_match(
+  self,
+  shelf: Set<EntryId>,
+  start: Size,
+  end: Size,
+  row: Row,
+  mask: Mask,
+  sketch: [Word],
+) -> Bool {
+  proved require start <= end <= shelf.size and row.size == mask.size and @has_width(mask.size)
+  proved require is_sketch_of(sketch, row, mask) and every id in shelf { @by_id.has(id) }
+  claim result == any at in start..end { agrees(row, @by_id[shelf.key_at(at)], mask) }
+
+  proof @every_match_gets_through(row, mask, sketch)
+  var left = end, batch_size = first_batch
+  while left > start {
+    invariant start <= left <= end and 1 <= batch_size <= largest_batch
+    invariant every at in left..end { not agrees(row, @by_id[shelf.key_at(at)], mask) }
+
+    from = max(start, left - batch_size)
+    batch = List.filled_by(left - from, at => shelf.key_at(from + at))
+    if @sketches.including(batch, sketch).any(id => agree(row, @by_id[id], mask)) { return true }
+    left = from
+    batch_size = min(4 * batch_size, largest_batch)
   }
 
   false
@@ -273,11 +320,11 @@ pub spec fn RowSet.has_rival(self, id: EntryId, mask: Mask, column: Int) -> Bool
     and any other, other_row in @by_id { other != id and is_rival(row, other_row, mask, column) }
 }
 
-proof fn shelf_has_every_match(rows: RowSet, row: Row, mask: Mask, fact: Fact, stated: Sketch) {
-  require is_stated(fact, row, mask), is_within(stated, row, mask)
-  claim every id, other in rows.by_id {
-    if agrees(row, other, mask) {
-      rows.by_fact.filed(fact, id) is some(held) and may_include(held, stated)
-    }
+proof fn RowSet.every_match_gets_through(self, row: Row, mask: Mask, sketch: [Word]) {
+  require @has_width(row.size), is_sketch_of(sketch, row, mask)
+  claim every id, other in @by_id {
+    if agrees(row, other, mask) { @sketches.includes(id, sketch) }
+  } by {
+    @sketches.lets_a_row_through(id, other, sketch, row, mask)
   }
 }

@@ -15,6 +15,32 @@ test "a search starts from the fact that the fewest rows share" {
   expect rows.rarest(all_facts(["LX", "2", "A3"])) == :has(2, "A3")
 }
 
+test "a search starts from the band that rules out the most rows" {
+  var rows = RowSet.new()
+  for n in 0..6 {
+    _ = rows.add(
+      List.filled(8, some("x")) + [some("{n % 2}")] + List.filled(8, none) + [some("{n}")]
+    )
+  }
+
+  row = rows.by_id[0]
+  expect rows.sketch_to_find(row, everything(row)).map(word => word.band) == [2, 1, 0]
+}
+
+test "a row's only match is found, wherever the two are on a long shelf" {
+  own = each(0, 700, 1499)
+  for other in [0, 1, 32, 34, 160, 162, 699, 700, 701, 1498, 1499] {
+    var rows = RowSet.new()
+    for id in 0..1500 {
+      // Half of the rows have each value, so neither shelf is short.
+      is_one = id == own or id == other
+      _ = rows.add(if is_one { ["a", "a"] } else if id % 2 == 0 { ["a", "b"] } else { ["b", "a"] })
+    }
+
+    expect rows.is_ambiguous(own, [true, true]) == (other != own)
+  }
+}
+
 test "dropping runs of columns leaves what dropping them one at a time would" (seed: u64) {
   var rng = random.new(seed), rows = RowSet.new()
   width = 1 + rng.below(60)

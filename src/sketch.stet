@@ -1,0 +1,233 @@
+// Sums up rows and descriptions, with a byte for each value. Where no fact is rare, a shelf is
+// long, and this rules out most of its entries without reading their rows. Values can share a byte,
+// so it never rules one in.
+//
+// A word holds the bytes for a band of eight columns. No column shares its place with another, so a
+// sketch rules out as much in a wide collection as in a narrow one.
+
+import hint
+import xxh
+import ./index { EntryId }
+import ./row { Mask, Row, agrees, everything }
+
+const band_width = 8
+
+// The bytes with half of their bits set, of which none includes another.
+const codes: List<u8> = List.filled_by(256, n => u8(n)).filter(byte => byte.count_ones() == 4)
+
+pub data Word { band: Size, bits: u64 }
+
+// A word for each band in which the mask shows something.
+pub fn sketch_of(row: Row, mask: Mask) -> List<Word> {
+  proved require row.size == mask.size
+  claim is_sketch_of(result, row, mask)
+
+  var sketch = List<Word>()
+  for band in 0..band_count(mask.size) {
+    invariant is_sketch_of(sketch, row, mask)
+
+    bits = bits_of(row, mask, band)
+    if bits != 0 { sketch.push(Word { band, bits }) }
+  }
+
+  sketch
+}
+
+pub fn band_of(column: Size) -> Size { column / band_width }
+
+pub fn band_count(width: Size) -> Size { width.ceil_div(band_width) }
+
+fn bits_of(row: Row, mask: Mask, band: Size) -> u64 {
+  proved require row.size == mask.size and band < band_count(mask.size)
+  claim are_bits_of(result, row, mask, band)
+
+  var bits: u64 = 0
+  start = band * band_width
+  for column in start..min(start + band_width, mask.size) {
+    invariant every whole: u64 {
+      includes(whole, bits) == every done in start..column {
+        if mask[done] { includes(whole, code(done, row[done])) }
+      }
+    }
+
+    if mask[column] { bits |= code(column, row[column]) }
+  }
+
+  bits
+}
+
+fn code(column: Size, value: Text?) -> u64 {
+  hash = xxh.xxh64(value else "", seed: u64(column))
+  u64(codes[Int(hash % u64(codes.size))]) << (8 * (column % band_width))
+}
+
+// A sketch for each entry. A band's words are kept together, so a search reads no band that it
+// doesn't need.
+pub type Sketches { by_band: List<List<u64>> = [] }
+
+pub Sketches is Equal
+
+pub fn Sketches.new() -> Sketches { Sketches {} }
+
+pub fn Sketches.put(edit self, id: EntryId, row: Row, mask: Mask) {
+  proved require row.size == mask.size and id < Size.max_items()
+  claim @sums_up(id, row, mask)
+  claim @keeps_others(old self, id)
+
+  for band in 0..band_count(mask.size) {
+    invariant band <= @by_band.size and @keeps_others(old self, id)
+    invariant every done in 0..band {
+      @bits(id, done) is some(bits) and are_bits_of(bits, row, mask, done)
+    }
+
+    if band == @by_band.size { @by_band.push([]) }
+    if id >= @by_band[band].size { @by_band[band].grow_to(id + 1, 0) }
+    @by_band[band][id] = bits_of(row, mask, band)
+  }
+}
+
+// The entries whose sketches have all that this one has. Its words are tried in order.
+pub fn Sketches.including(self, take ids: List<EntryId>, sketch: [Word]) -> List<EntryId> {
+  proved require @has_bands(ids, sketch)
+  claim every id: EntryId {
+    result.has(id) == ((old ids).has(id) and @includes(id, sketch))
+  }
+
+  claim if (old ids).all_distinct(id => id) { result.all_distinct(id => id) }
+
+  for at, word in sketch {
+    invariant every id: EntryId {
+      ids.has(id) == ((old ids).has(id) and @includes(id, sketch[..at]))
+    }
+
+    invariant if (old ids).all_distinct(id => id) { ids.all_distinct(id => id) }
+
+    if ids.is_empty() { break }
+    sift(edit ids, @by_band[word.band], tested: word.bits, wanted: word.bits)
+  }
+
+  ids
+}
+
+// The entries whose sketches have nothing that this one lacks, in the bands that it has.
+pub fn Sketches.within(self, take ids: List<EntryId>, sketch: [Word]) -> List<EntryId> {
+  proved require @has_bands(ids, sketch)
+  claim every id: EntryId {
+    result.has(id) == ((old ids).has(id) and @is_within(id, sketch))
+  }
+
+  claim if (old ids).all_distinct(id => id) { result.all_distinct(id => id) }
+
+  for at, word in sketch {
+    invariant every id: EntryId {
+      ids.has(id) == ((old ids).has(id) and @is_within(id, sketch[..at]))
+    }
+
+    invariant if (old ids).all_distinct(id => id) { ids.all_distinct(id => id) }
+
+    if ids.is_empty() { break }
+    sift(edit ids, @by_band[word.band], tested: ~word.bits, wanted: 0)
+  }
+
+  ids
+}
+
+// This has no branch, unlike `retain`. Where a band only rules out about half of the entries, one
+// would be mispredicted so often that a search would take several times as long.
+fn sift(edit ids: List<EntryId>, band: [u64], tested: u64, wanted: u64) {
+  proved require every id in ids { id < band.size }
+  claim ids == (old ids).filter(id => band[id] & tested == wanted)
+
+  hint.no_inline()
+  var kept = 0
+  for at in 0..ids.size {
+    invariant 0 <= kept <= at and ids.size == (old ids).size and ids[at..] == (old ids)[at..]
+    invariant ids[..kept] == (old ids)[..at].filter(id => band[id] & tested == wanted)
+
+    id = ids[at]
+    ids[kept] = id
+    kept += Int(band[id] & tested == wanted)
+  }
+
+  ids.truncate(kept)
+}
+
+spec fn includes(whole: u64, part: u64) -> Bool { whole & part == part }
+
+// The bits are just those for the values that the mask shows in this band.
+spec fn are_bits_of(bits: u64, row: Row, mask: [Bool], band: Int) -> Bool {
+  row.size == mask.size and every whole: u64 {
+    includes(whole, bits) == every column in 0..mask.size {
+      if mask[column] and band_of(column) == band { includes(whole, code(column, row[column])) }
+    }
+  }
+}
+
+pub spec fn is_sketch_of(sketch: [Word], row: Row, mask: [Bool]) -> Bool {
+  every word in sketch {
+    word.band < band_count(row.size) and are_bits_of(word.bits, row, mask, word.band)
+  }
+}
+
+spec fn Sketches.bits(self, id: EntryId, band: Int) -> u64? { (try @by_band.get(band)).get(id) }
+
+// The entry's sketch is of the description that the mask makes of the row.
+pub spec fn Sketches.sums_up(self, id: EntryId, row: Row, mask: [Bool]) -> Bool {
+  every band in 0..band_count(row.size) {
+    @bits(id, band) is some(bits) and are_bits_of(bits, row, mask, band)
+  }
+}
+
+pub spec fn Sketches.keeps_others(self, before: Sketches, id: EntryId) -> Bool {
+  every other: EntryId {
+    every band: Int {
+      if other != id and before.bits(other, band) is some(bits) { @bits(other, band) == bits }
+    }
+  }
+}
+
+pub spec fn Sketches.has_bands(self, ids: [EntryId], sketch: [Word]) -> Bool {
+  every id in ids {
+    every word in sketch { @bits(id, word.band) is not none }
+  }
+}
+
+pub spec fn Sketches.includes(self, id: EntryId, sketch: [Word]) -> Bool {
+  every word in sketch {
+    @bits(id, word.band) is some(bits) and includes(bits, word.bits)
+  }
+}
+
+pub spec fn Sketches.is_within(self, id: EntryId, sketch: [Word]) -> Bool {
+  every word in sketch {
+    @bits(id, word.band) is some(bits) and includes(word.bits, bits)
+  }
+}
+
+// A sketch never rules out a row that a description matches.
+pub proof fn Sketches.lets_a_row_through(
+  self,
+  id: EntryId,
+  own: Row,
+  sketch: [Word],
+  row: Row,
+  mask: Mask,
+) {
+  require @sums_up(id, own, everything(own)), is_sketch_of(sketch, row, mask)
+  require own.size == row.size, agrees(row, own, mask)
+  claim @includes(id, sketch)
+}
+
+// Nor does it rule out a description that's true of a row.
+pub proof fn Sketches.lets_a_description_through(
+  self,
+  id: EntryId,
+  own: Row,
+  mask: Mask,
+  sketch: [Word],
+  row: Row,
+) {
+  require @sums_up(id, own, mask), is_sketch_of(sketch, row, everything(row))
+  require own.size == row.size, agrees(own, row, mask)
+  claim @is_within(id, sketch)
+}
