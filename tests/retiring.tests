@@ -121,6 +121,46 @@ test "new twins share every other detail that either of them showed" {
   ]
 }
 
+fn teamless(city: Str) -> List<(Text, Text)> { [("name", "Lee"), ("city", city)] }
+
+test "a new twin doesn't take a `no …` that only the other showed" {
+  var people = inserted([teamless("Oslo"), lee("Sales", "Oslo"), teamless("Lima")])
+  _ = people.remove(2)
+  report = people.retire("city")
+  expect report.twinned.sorted() == [1, 3]
+  expect lines(report).sorted()
+    == ["1: name: Lee, no team, city: Oslo -> name: Lee", "3: name: Lee, city: Lima -> name: Lee"]
+}
+
+test "new twins gain a `no …` that they need" {
+  var people = inserted([teamless("Oslo"), lee("Sales", "Oslo"), teamless("Lima")])
+  _ = people.retire("city")
+  expect [1, 3].all(id => label(people, id) == "name: Lee, no team")
+  expect label(people, 2) == "name: Lee, team: Sales"
+}
+
+test "new twins keep a `no …` that both showed, until a tidy" {
+  var people =
+    inserted([teamless("Oslo"), lee("Sales", "Oslo"), teamless("Lima"), lee("Sales", "Lima")])
+  for id in [2, 4] { _ = people.remove(id) }
+  expect lines(people.retire("city")).sorted() == [
+    "1: name: Lee, no team, city: Oslo -> name: Lee, no team",
+    "3: name: Lee, no team, city: Lima -> name: Lee, no team",
+  ]
+
+  _ = people.tidy()
+  expect [1, 3].all(id => label(people, id) == "name: Lee")
+}
+
+test "a new twin takes a value that only the other showed" {
+  var people = inserted([lee("Sales", "Oslo"), lee("Legal", "Oslo"), lee("Sales", "Lima")])
+  _ = people.remove(2)
+  expect lines(people.retire("city")).sorted() == [
+    "1: name: Lee, team: Sales, city: Oslo -> name: Lee, team: Sales",
+    "3: name: Lee, city: Lima -> name: Lee, team: Sales",
+  ]
+}
+
 test "the only attribute can be retired, with or without records" {
   var people = Collection<Int>.new(preferred: ["city"])
   ids = List.filled_by(each(0, 2), id => id)
