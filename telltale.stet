@@ -564,6 +564,15 @@ pub fn Collection.retire(edit self, attribute: Str) -> ReloadReport<Id>
     }
   }
 
+  // It only gains a `no …` if all that its record has wouldn't do.
+  claim if succeeds {
+    every id: Id {
+      if (old self).describe(id) is some(before) and @describe(id) is some(after) {
+        not gains_a_no(before, after) or @says_no_as_last_resort(after, id)
+      }
+    }
+  }
+
   claim if succeeds {
     @is_reported_by(result, old self, @ids())
       and result.removed.is_empty()

@@ -324,6 +324,9 @@ fn World.retire(edit self, attribute: Str) {
     == ids.filter(id => before.twins_of(id).is_empty() and not @twins_of(id).is_empty())
   for id in ids {
     if not mentioned(before.labels[id]).has(attribute) { expect @labels[id] == before.labels[id] }
+    gained = @labels[id].details.filter(detail => not before.labels[id].details.has(detail))
+    @check_last_resort(Description { details: gained }, @records[id], @names)
+
     kept = (@twins_of(id) + [id])
       .flat_map(member => mentioned(before.labels[member]))
       .filter(name => name != attribute)
@@ -595,6 +598,17 @@ test "the rules hold as a crowded collection's attributes are retired, with or w
     expect restarted.labels == steady.labels
     for _ in 0..15 { steady.step(random_step(edit rng, values)) }
   }
+}
+
+// A label only has a needless `no …` once another record has gone, so half of them are removed.
+test "the rules hold when a retirement makes twins of records with out-of-date labels" (seed: u64) {
+  var rng = random.new(seed), world = World.new([], Attribute.all[..3])
+  for id in 0..8 {
+    world.step(:put(id, random_values(edit rng, [:x, :y, none, none])))
+  }
+
+  for _ in 0..6 { world.remove(rng.below(8)) }
+  world.retire(pick(edit rng, world.names))
 }
 
 data SavedRecord { id: Int, attributes: List<(Text, Text)>, shown: List<Text> }
