@@ -1,14 +1,7 @@
 # Notes
 
 ## Open questions
-The ticket on retiring an attribute doesn't say what happens where that attribute was needed to tell
-records apart. Just dropping its detail would break rule 1, so a description can also gain details.
-1. **Is it right that a description left ambiguous gains what a reload's first rule would give it?**
-   It does for now, so it keeps its other details.
-2. **Which description should records share when a retirement makes them twins?** For now it has
-   every other detail that any of them showed, even a `no …`, since the ticket says that a detail
-   that's merely no longer needed stays. Keeping just one of theirs, as a reload does, could be
-   shorter, but would take details from the others. A tidy shortens it.
+None.
 
 ## Rules that must always hold
 1. A record's description is true of it, and matches no other record but its twins, which share it.
@@ -36,8 +29,10 @@ records apart. Just dropping its detail would break rule 1, so a description can
 14. Someone who follows README.md in a new project can add the package and run every example.
 15. Once an attribute is retired, no record, description or new save has any trace of it, and every
     call treats it as one that the collection was never given. The others keep their order.
-16. A retirement removes no record, and takes no other value or detail from one. A description that
-    didn't mention the attribute doesn't change.
+16. A retirement removes no record, and takes no other value or detail from one, except a `no …` that
+    a new twin didn't show. A description that didn't mention the attribute doesn't change.
+17. A retirement adds a `no …` to a description only if all that its record has, with the required
+    attributes, wouldn't single it out.
 
 ## Other rules
 - A record is never refused for being a twin, and the caller can't declare records that differ to be

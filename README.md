@@ -202,9 +202,10 @@ Every record loses its value for the attribute, and every call then treats it as
 never given. The others keep their order. A text that was saved earlier still restores with it.
 
 A description that didn't mention the attribute doesn't change. One that did, with a value or as
-`no city`, loses that detail and keeps its others, needed or not. It can also gain some:
+`no city`, loses that detail and keeps its others, needed or not. Two things can change it further:
 1. Records that differed only in that attribute become twins. They share a description that has
-   every other detail that any of them showed.
+   every other detail with a value that any of them showed, but a `no …` only if all of them showed
+   it. So a new twin may lose a `no …`.
 2. A description that's then ambiguous gains just the details that a newcomer would get if its
    present ones were required.
 
@@ -284,8 +285,11 @@ with every attribute that its record ranks higher added.
 - A record whose attributes a reload changes also keeps a description that still works, with two
   exceptions. It shares the description of a twin that's unchanged, and it may take one that a twin
   had.
-- A retirement leaves a description alone if it didn't mention the attribute, and takes no other
-  detail from one that did. Each detail that it adds is essential, or is one that a twin showed.
+- A retirement leaves a description alone if it didn't mention the attribute. It takes no other
+  detail from one that did, except a `no …` that one of its twins didn't show. Each detail that's
+  left is essential, or is a value that the record or a twin showed, or a `no …` that they all did.
+- A retirement only adds a `no …` if all that the record has, with the required attributes, wouldn't
+  single it out.
 
 **A picker can redraw from the reports.**
 - `changes` names exactly the records whose descriptions are new or different, once each, with the

@@ -523,9 +523,10 @@ pub fn Collection.reload(edit self, list: [(Id, List<(Text, Text)>)]) -> ReloadR
   @report_since(before, list.map(record => record.0))
 }
 
-// Takes an optional attribute out of every record and description, and then forgets it. No other
-// detail is dropped. Records that differed only in that attribute become twins, and share all their
-// details. A description that's left ambiguous gains what it needs.
+// Takes an optional attribute out of every record and description, and then forgets it. Records
+// that differed only in that attribute become twins. They share each value that any of them showed,
+// but a `no …` only if all of them did. No other detail is dropped, and a description that's left
+// ambiguous gains what it needs.
 pub fn Collection.retire(edit self, attribute: Str) -> ReloadReport<Id>
     fails AttributeError | RequiredError {
   claim never panics except [row_set.arrivals_ran_out]
@@ -548,16 +549,18 @@ pub fn Collection.retire(edit self, attribute: Str) -> ReloadReport<Id>
     }
   }
 
-  // A description that didn't mention it doesn't change. One that did loses no other detail.
+  // A description that didn't mention it doesn't change. One that did loses no other detail, apart
+  // from a `no …` that a twin didn't show.
   claim if succeeds {
     every id: Id {
       if (old self).describe(id) is some(before) and @describe(id) is some(after) {
-        (after == before or mentions(before, attribute)) and says_all_but(after, before, attribute)
+        (after == before or mentions(before, attribute))
+          and @keeps_all_but(old self, after, id, attribute)
       }
     }
   }
 
-  // It only gains what a twin showed, or what it needs.
+  // It only has what its twins hand down, or what it needs.
   claim if succeeds {
     every id: Id {
       if @describe(id) is some(after) { @is_inherited_or_needed(old self, after, id) }
@@ -1055,8 +1058,8 @@ pub spec fn Collection.has_lost_just(self, before: Collection<Id>, attribute: St
     }
 }
 
-// The record or a twin showed each detail before, or else it would be needed even if all that the
-// record ranks higher were shown.
+// Each detail is handed down, or else would be needed even if all that the record ranks higher were
+// shown.
 pub spec fn Collection.is_inherited_or_needed(
   self,
   before: Collection<Id>,
@@ -1064,10 +1067,44 @@ pub spec fn Collection.is_inherited_or_needed(
   id: Id,
 ) -> Bool {
   every detail in description.details {
-    @is_needed(description, detail, id) or any other: Id {
-      @are_alike(id, other) and before.describe(other) is some(was) and was.details.has(detail)
-    }
+    @is_needed(description, detail, id) or @is_handed_down(before, detail, id)
   }
+}
+
+// Of the record and its twins, any showed the detail before if it has a value, or all if it hasn't.
+pub spec fn Collection.is_handed_down(
+  self,
+  before: Collection<Id>,
+  detail: Detail,
+  id: Id,
+) -> Bool {
+  if detail.value is none {
+    every other: Id { before.shows(other, detail) or not @are_alike(id, other) }
+  } else {
+    any other: Id { before.shows(other, detail) and @are_alike(id, other) }
+  }
+}
+
+// The description has each detail about another attribute that the record showed before, unless
+// that's a `no …` which one of its twins didn't show.
+pub spec fn Collection.keeps_all_but(
+  self,
+  before: Collection<Id>,
+  description: Description,
+  id: Id,
+  attribute: Str,
+) -> Bool {
+  before.describe(id) is some(was) and every detail in was.details {
+    detail.attribute == attribute
+      or description.details.has(detail)
+      or (detail.value is none
+        and any twin: Id { @are_twins(id, twin) and not before.shows(twin, detail) })
+  }
+}
+
+pub spec fn Collection.shows(self, id: Id, detail: Detail) -> Bool {
+  opaque
+  @describe(id) is some(description) and description.details.has(detail)
 }
 
 // The report has just what's different, and goes by the list's order.
@@ -1133,11 +1170,6 @@ pub spec fn says_no_more(part: Description, whole: Description) -> Bool {
 
 pub spec fn mentions(description: Description, attribute: Str) -> Bool {
   any detail in description.details { detail.attribute == attribute }
-}
-
-// The first has each of the second's details that's about another attribute.
-pub spec fn says_all_but(after: Description, before: Description, attribute: Str) -> Bool {
-  every detail in before.details { detail.attribute == attribute or after.details.has(detail) }
 }
 
 pub spec fn is_named_in<Id: Key + Copy + Owned>(form: Saved<Id>, attribute: Str) -> Bool {

@@ -54,7 +54,7 @@ proof fn retiring_follows_the_masks<Id: Key + Copy + Owned>(
   require before.schema.column_of(attribute) == column
   claim every id: Id {
     if before.describe(id) is some(was) and after.describe(id) is some(now) {
-      (now == was or mentions(was, attribute)) and says_all_but(now, was, attribute)
+      (now == was or mentions(was, attribute)) and after.keeps_all_but(before, now, id, attribute)
     }
   } by {
     if before.describe(id) is some(was) and after.describe(id) is some(now) {
@@ -67,6 +67,77 @@ proof fn retiring_follows_the_masks<Id: Key + Copy + Owned>(
   } by {
     if after.describe(id) is some(now) {
       gains_are_inherited_or_needed(before, after, origins, column, id, now)
+    }
+  }
+
+  claim every id: Id {
+    if before.describe(id) is some(was) and after.describe(id) is some(now) {
+      not gains_a_no(was, now) or after.says_no_as_last_resort(now, id)
+    }
+  } by {
+    if before.describe(id) is some(was) and after.describe(id) is some(now) {
+      gains_are_inherited_or_needed(before, after, origins, column, id, now)
+      prove every detail in now.details {
+        if after.is_required(detail.attribute) { was.details.has(detail) }
+      } by {
+        if after.schema.column_of(detail.attribute) is some(at) {
+          prove at < column and before.schema.name_of(at) == detail.attribute
+          prove before.catalog.rows.by_id[before.records.entry_of[id]][at] == detail.value
+          before.showing_follows_the_mask(id, at, detail)
+        }
+      }
+
+      gained_no_is_the_last_resort(before, after, id, was, now)
+    }
+  }
+}
+
+// A `no …` that's handed down isn't a gain, so one that's gained is needed.
+proof fn gained_no_is_the_last_resort<Id: Key + Copy + Owned>(
+  before: Collection<Id>,
+  after: Collection<Id>,
+  id: Id,
+  was: Description,
+  now: Description,
+) {
+  require before.describe(id) == was, after.is_described_by(id, now)
+  require after.is_inherited_or_needed(before, now, id)
+  require every detail in now.details {
+    if after.is_required(detail.attribute) { was.details.has(detail) }
+  }
+
+  claim not gains_a_no(was, now) or after.says_no_as_last_resort(now, id)
+
+  prove after.are_alike(id, id)
+  prove every detail in now.details {
+    detail.value is not none or was.details.has(detail) or after.is_needed(now, detail, id)
+  }
+
+  prove every detail in now.details {
+    if detail.value is none and not was.details.has(detail) {
+      after.says_no_as_last_resort(now, id)
+    }
+  } by {
+    after.needed_no_is_the_last_resort(id, now, detail)
+  }
+}
+
+proof fn Collection.needed_no_is_the_last_resort(
+  self,
+  id: Id,
+  description: Description,
+  no: Detail,
+) {
+  require @is_described_by(id, description), description.details.has(no), no.value is none
+  require @is_needed(description, no, id), not @is_required(no.attribute)
+  claim @says_no_as_last_resort(description, id)
+
+  prove @value(id, no.attribute) is none
+  prove every other: Id {
+    if @is_confused_without(description, no, id, other) and @agree_before(no.attribute, id, other) {
+      @has_all_of(other, id) and every name: Text {
+        if @is_required(name) { @value(other, name) == @value(id, name) }
+      }
     }
   }
 }
@@ -85,7 +156,7 @@ proof fn other_details_stay<Id: Key + Copy + Owned>(
   require before.schema.column_of(attribute) == column
   require before.is_described_by(id, was), before.schema.are_in_order(was.details)
   require after.is_described_by(id, now), after.schema.are_in_order(now.details)
-  claim says_all_but(now, was, attribute)
+  claim after.keeps_all_but(before, now, id, attribute)
   claim now == was or mentions(was, attribute)
 
   origin = before.records.entry_of[id]
@@ -94,7 +165,18 @@ proof fn other_details_stay<Id: Key + Copy + Owned>(
   after.schema.columns_move_down(before.schema, column)
   prove is_origin(origins, entry, origin)
     and before.catalog.is_retired(column, after.catalog.rows, origins, entry, mask)
-  prove says_all_but(now, was, attribute)
+  prove every detail in was.details {
+    detail.attribute == attribute
+      or now.details.has(detail)
+      or not after.is_handed_down(before, detail, id)
+  } by {
+    if after.schema.column_of(detail.attribute) is some(at) {
+      prove after.catalog.rows.by_id[entry][at] == detail.value
+      handing_down_follows_the_masks(before, after, origins, column, id, at, detail)
+    }
+  }
+
+  prove every detail in was.details { before.shows(id, detail) and after.are_alike(id, id) }
   if not mentions(was, attribute) {
     row = after.catalog.rows.by_id[entry]
     prove is_narrowed(before.catalog.wordings[origin].mask, mask, column)
@@ -120,38 +202,74 @@ proof fn gains_are_inherited_or_needed<Id: Key + Copy + Owned>(
   after.twins_share_an_entry()
   prove before.catalog.is_retired(column, after.catalog.rows, origins, entry, mask)
   prove every detail in now.details {
-    after.is_needed(now, detail, id) or any other: Id {
-      after.are_alike(id, other) and before.describe(other) is some(was) and was.details.has(detail)
-    }
+    after.is_needed(now, detail, id) or after.is_handed_down(before, detail, id)
   } by {
     if after.schema.column_of(detail.attribute) is some(at) {
       if after.catalog.rows.has_rival(entry, mask, at) {
         after.rival_needs_detail(id, now, detail, at)
       } else {
-        former = former_column(at, column)
-        prove mask[at] and before.schema.name_of(former) == detail.attribute
-        prove any origin, was in before.catalog.wordings {
-          is_origin(origins, entry, origin) and was.mask[former]
-        }
-
-        prove any other, origin in before.records.entry_of {
-          after.records.entry_of.get(other) == entry
-            and before.catalog.wordings[origin].mask[former]
-        }
-
-        prove every other, origin in before.records.entry_of {
-          if after.records.entry_of.get(other) == entry
-              and before.catalog.wordings[origin].mask[former] {
-            after.are_alike(id, other)
-              and before.describe(other) is some(was)
-              and was.details.has(detail)
-          }
-        } by {
-          prove before.catalog.rows.by_id[origin][former] == detail.value
-        }
+        handing_down_follows_the_masks(before, after, origins, column, id, at, detail)
       }
     }
   }
+}
+
+proof fn handing_down_follows_the_masks<Id: Key + Copy + Owned>(
+  before: Collection<Id>,
+  after: Collection<Id>,
+  origins: Origins,
+  column: Int,
+  id: Id,
+  at: Int,
+  detail: Detail,
+) {
+  require after.is_narrowed_from(before, column), after.has(id)
+  require after.records.has_origins(origins, before.records)
+  require after.schema.column_of(detail.attribute) == at
+  require after.value(id, detail.attribute) == detail.value
+
+  spec entry = after.records.entry_of[id]
+  claim after.is_handed_down(before, detail, id)
+    == before.catalog.hands_down(column, after.catalog.rows, origins, entry, at)
+
+  former = former_column(at, column)
+  after.twins_share_an_entry()
+  prove before.schema.name_of(former) == detail.attribute
+  prove every other: Id {
+    if after.are_alike(id, other) {
+      before.records.entry_of.get(other) is some(origin)
+        and is_origin(origins, entry, origin)
+        and before.catalog.wordings.get(origin) is some(was)
+        and before.shows(other, detail) == was.mask[former]
+    }
+  } by {
+    prove before.catalog.rows.by_id[before.records.entry_of[other]][former] == detail.value
+    before.showing_follows_the_mask(other, former, detail)
+  }
+
+  prove every origin, was in before.catalog.wordings {
+    if is_origin(origins, entry, origin) {
+      any other: Id {
+        after.are_alike(id, other) and before.shows(other, detail) == was.mask[former]
+      }
+    }
+  } by {
+    prove any other: Id {
+      before.records.entry_of.get(other) == origin and after.are_alike(id, other)
+    }
+  }
+}
+
+proof fn Collection.showing_follows_the_mask(self, id: Id, column: Int, detail: Detail) {
+  require @has(id), 0 <= column < @catalog.width, @schema.name_of(column) == detail.attribute
+
+  spec entry = @records.entry_of[id]
+
+  require @catalog.rows.by_id[entry][column] == detail.value
+
+  claim @shows(id, detail) == @catalog.wordings[entry].mask[column]
+
+  prove @describe(id) is some(description) and @is_described_by(id, description)
 }
 
 proof fn Collection.saves_only_name_what_it_knows(self, attribute: Str) {

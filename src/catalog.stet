@@ -5,7 +5,7 @@ import ./index { EntryId, Fact, Index, all_facts, is_stated, stated_facts }
 import ./membership { Origins, is_origin }
 import ./row {
   Mask, Row, agree, agrees, drop_column, everything, first_difference, former_column, is_extended,
-  is_narrowed, is_part_of, plainest, union,
+  is_narrowed, is_part_of, merged, plainest,
 }
 import ./row_set { RowSet }
 import ./sketch { Sketches, Word, is_sketch_of, sketch_of }
@@ -240,30 +240,33 @@ pub fn Catalog.retired(self, column: Size, take rows: RowSet, origins: Origins) 
   Catalog { width: @width - 1, required, rows, wordings, by_anchor, sketches }
 }
 
-// Keeps every other column that the row's origins showed, and adds any that it now needs.
+// Merges the masks of the row's origins, and adds any column that it then needs.
 fn Catalog.mask_without(self, column: Size, rows: RowSet, origins: Origins, id: EntryId) -> Mask {
   proved require @narrows_to(column, rows, origins) and rows.by_id.has(id)
   claim result.size == @width - 1 and rows.singles_out(id, result)
   claim every at, is_shown in result { is_shown or not @required[former_column(at, column)] }
   claim @is_retired(column, rows, origins, id, result)
 
-  shown = union(origins[id].keys().map(origin => @mask(origin)), @width)
-  kept = drop_column(shown, column)
-  prove every at, is_shown in kept { is_shown == shown[former_column(at, column)] }
-  prove every origin, was in @wordings {
-    if is_origin(origins, id, origin) { is_part_of(was.mask, shown) }
+  own = origins[id].keys()
+  masks = own.map(origin => drop_column(@mask(origin), column))
+  kept = merged(masks, rows.by_id[id])
+  prove every index, origin in own {
+    every at, is_shown in masks[index] { is_shown == @mask(origin)[former_column(at, column)] }
   }
 
+  prove every at, is_shown in kept { is_shown == @hands_down(column, rows, origins, id, at) }
   prove every origin, was in @wordings {
     if is_origin(origins, id, origin) and not was.mask[column] {
-      shown == was.mask and rows.singles_out(id, kept)
+      (every other in own { other == origin })
+        and is_narrowed(was.mask, kept, column)
+        and rows.singles_out(id, kept)
     }
   } by {
     @other_masks_still_work(column, rows, origins, id, origin)
   }
 
   // A mask that didn't show the column matches the same rows as before, so it needs no search.
-  if shown[column] { rows.best_mask(id, required: kept) } else { kept }
+  if own.any(origin => @mask(origin)[column]) { rows.best_mask(id, required: kept) } else { kept }
 }
 
 // The entries whose descriptions are true of a row that has changed. No other can have become
@@ -589,8 +592,8 @@ pub spec fn Catalog.narrows_to(self, column: Int, rows: RowSet, origins: Origins
     }
 }
 
-// The mask shows every other column that an origin's did, and just those if that one didn't show
-// the retired column. Whatever else it shows is needed.
+// The mask is its origin's if that didn't show the retired column. It shows what the origins hand
+// down, and whatever else it shows is needed.
 pub spec fn Catalog.is_retired(
   self,
   column: Int,
@@ -603,15 +606,34 @@ pub spec fn Catalog.is_retired(
   0 <= column < @width
     and mask.size == @width - 1
     and (every origin, was in @wordings {
-      if is_origin(origins, id, origin) {
-        (every at, is_shown in mask { is_shown or not was.mask[former_column(at, column)] })
-          and (was.mask[column] or is_narrowed(was.mask, mask, column))
-      }
+      if is_origin(origins, id, origin) { was.mask[column] or is_narrowed(was.mask, mask, column) }
     })
     and every at, is_shown in mask {
-      not is_shown or rows.has_rival(id, mask, at) or any origin, was in @wordings {
-        is_origin(origins, id, origin) and was.mask[former_column(at, column)]
+      if @hands_down(column, rows, origins, id, at) {
+        is_shown
+      } else {
+        not is_shown or rows.has_rival(id, mask, at)
       }
+    }
+}
+
+// Any of the row's origins showed its value in this column, or all of them showed that it has none.
+pub spec fn Catalog.hands_down(
+  self,
+  retired: Int,
+  rows: RowSet,
+  origins: Origins,
+  id: EntryId,
+  at: Int,
+) -> Bool {
+  row = rows.by_id.get(id) else return false
+  former = former_column(at, retired)
+  0 <= at < row.size
+    and former < @width
+    and if row[at] is none {
+      every origin, was in @wordings { was.mask[former] or not is_origin(origins, id, origin) }
+    } else {
+      any origin, was in @wordings { was.mask[former] and is_origin(origins, id, origin) }
     }
 }
 

@@ -67,15 +67,27 @@ pub fn without(take mask: Mask, columns: [Size]) -> Mask {
   mask
 }
 
-// Shows each column that any of the masks does.
-pub fn union(masks: [Mask], width: Size) -> Mask {
-  proved require every mask in masks { mask.size == width }
-  claim result.size == width
+// Shows each of the row's values that any of the masks does, but a column that it lacks only if
+// they all do.
+pub fn merged(masks: [Mask], row: Row) -> Mask {
+  proved require every mask in masks { mask.size == row.size }
+  claim result.size == row.size
   claim every column, is_shown in result {
-    is_shown == any mask in masks { mask[column] }
+    is_shown
+      == if row[column] is none {
+        every mask in masks { mask[column] }
+      } else {
+        any mask in masks { mask[column] }
+      }
   }
 
-  List.filled_by(width, column => masks.any(mask => mask[column]))
+  List.filled_by(row.size, column => {
+    if row[column] is none {
+      masks.all(mask => mask[column])
+    } else {
+      masks.any(mask => mask[column])
+    }
+  })
 }
 
 // Takes a column out altogether, so the later ones each move down by one.

@@ -109,16 +109,14 @@ test "records that differed only in the attribute become twins" {
   expect people.twins().map(group => group.sorted()) == [[1, 2, 3]]
 }
 
-test "new twins share every other detail that either of them showed" {
+test "new twins share every value that either of them showed, but not just one's `no …`" {
   var people = Collection<Int>.restore(
     `{"version":1,"required":[],"preferred":["team","city","floor"],"records":[`
       + `{"id":1,"attributes":[["team","Sales"],["city","Oslo"]],"shown":["team","city"]},`
       + `{"id":2,"attributes":[["team","Sales"],["city","Lima"]],"shown":["city","floor"]}]}`
   )
-  expect lines(people.retire("city")).sorted() == [
-    "1: team: Sales, city: Oslo -> team: Sales, no floor",
-    "2: city: Lima, no floor -> team: Sales, no floor",
-  ]
+  expect lines(people.retire("city")).sorted()
+    == ["1: team: Sales, city: Oslo -> team: Sales", "2: city: Lima, no floor -> team: Sales"]
 }
 
 fn teamless(city: Str) -> List<(Text, Text)> { [("name", "Lee"), ("city", city)] }

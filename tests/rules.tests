@@ -327,9 +327,12 @@ fn World.retire(edit self, attribute: Str) {
     gained = @labels[id].details.filter(detail => not before.labels[id].details.has(detail))
     @check_last_resort(Description { details: gained }, @records[id], @names)
 
-    kept = (@twins_of(id) + [id])
-      .flat_map(member => mentioned(before.labels[member]))
-      .filter(name => name != attribute)
+    shown = (@twins_of(id) + [id]).map(member => mentioned(before.labels[member]))
+    kept = @names.filter(name => {
+      showing = shown.count(names => names.has(name))
+      if @records[id].has(name) { showing > 0 } else { showing == shown.size }
+    })
+
     expect @labels[id] == @best_description(@records[id], @names, kept)
   }
 
