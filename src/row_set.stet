@@ -70,13 +70,16 @@ pub fn RowSet.remove(edit self, id: EntryId) {
   @free_ids.push(id)
 }
 
-pub fn RowSet.oldest_first(self, take ids: List<EntryId>) -> List<EntryId> {
+// Here and below, `sort_by` would be shorter, but every proof would then rest on an assumed claim.
+pub fn RowSet.oldest_first(self, ids: [EntryId]) -> List<EntryId> {
   proved require every id in ids { @by_id.has(id) }
-  claim is_permutation(result, old ids)
-  claim every id: EntryId { result.has(id) == (old ids).has(id) }
+  claim is_permutation(result, ids)
+  claim every id: EntryId { result.has(id) == ids.has(id) }
 
-  ids.sort_by(id => @arrivals[id])
-  ids
+  pairs = ids.map(id => (@arrivals[id], id))
+  prove pairs.map(pair => pair.1) == ids
+  proof permutation_map(pairs.sorted(), pairs, pair => pair.1)
+  pairs.sorted().map(pair => pair.1)
 }
 
 // How many rows the fact is true of.
@@ -95,7 +98,7 @@ fn RowSet.sketch_to_find(self, row: Row, mask: Mask) -> List<Word> {
   proved require row.size == mask.size
   claim is_sketch_of(result, row, mask)
 
-  var sketch = sketch_of(row, mask)
+  sketch = sketch_of(row, mask)
   if sketch.size < 2 { return sketch }
 
   var shares = List.filled(band_count(row.size), 1.0)
@@ -104,8 +107,8 @@ fn RowSet.sketch_to_find(self, row: Row, mask: Mask) -> List<Word> {
     shares[band_of(column)] *= F64(@count(:has(column, row[column]))) / F64(@by_id.size)
   }
 
-  sketch.sort_by(word => shares[word.band])
-  sketch
+  keyed = sketch.map(word => (shares[word.band], word.band, word.bits))
+  keyed.sorted().map(((_, band, bits)) => Word { band, bits })
 }
 
 // The rows that match the description that the mask makes of a row, from the oldest.
