@@ -125,7 +125,7 @@ pub fn RowSet.matching(self, row: Row, mask: Mask) -> List<EntryId> {
   proof @every_match_gets_through(row, mask, sketch)
 
   shelf = @by_fact.shelf(rarest) else return []
-  candidates = @sketches.including(shelf.keys(), sketch)
+  candidates = @sketches.including(shelf, 0, shelf.size, sketch)
   prove every id, other in @by_id {
     if agrees(row, other, mask) { shelf.has(id) and candidates.has(id) }
   }
@@ -186,8 +186,8 @@ fn RowSet.has_match(
     invariant every at in left..end { not agrees(row, @by_id[shelf.key_at(at)], mask) }
 
     from = max(start, left - batch_size)
-    batch = List.filled_by(left - from, at => shelf.key_at(from + at))
-    if @sketches.including(batch, sketch).any(id => agree(row, @by_id[id], mask)) { return true }
+    candidates = @sketches.including(shelf, from, left, sketch)
+    if candidates.any(id => agree(row, @by_id[id], mask)) { return true }
     left = from
     batch_size = min(4 * batch_size, largest_batch)
   }

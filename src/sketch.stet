@@ -86,23 +86,33 @@ pub fn Sketches.put(edit self, id: EntryId, row: Row, mask: Mask) {
   }
 }
 
-// The entries whose sketches have all that this one has. Its words are tried in order.
-pub fn Sketches.including(self, take ids: List<EntryId>, sketch: [Word]) -> List<EntryId> {
-  proved require @has_bands(ids, sketch)
+// The entries in a stretch of a shelf whose sketches have all that this one has. Its words are
+// tried in order.
+pub fn Sketches.including(
+  self,
+  shelf: Set<EntryId>,
+  start: Size,
+  end: Size,
+  sketch: [Word],
+) -> List<EntryId> {
+  proved require start <= end <= shelf.size and @has_bands(shelf.keys(), sketch)
   claim every id: EntryId {
-    result.has(id) == ((old ids).has(id) and @includes(id, sketch))
+    result.has(id) == (is_between(id, shelf, start, end) and @includes(id, sketch))
   }
 
-  claim if (old ids).all_distinct(id => id) { result.all_distinct(id => id) }
+  claim result.all_distinct(id => id)
 
-  for at, word in sketch {
+  first = sketch.first() else return List.filled_by(end - start, at => shelf.key_at(start + at))
+  var ids = sift_shelf(shelf, start, end, @by_band[first.band], first.bits)
+  for at in 1..sketch.size {
     invariant every id: EntryId {
-      ids.has(id) == ((old ids).has(id) and @includes(id, sketch[..at]))
+      ids.has(id) == (is_between(id, shelf, start, end) and @includes(id, sketch[..at]))
     }
 
-    invariant if (old ids).all_distinct(id => id) { ids.all_distinct(id => id) }
+    invariant ids.all_distinct(id => id)
 
     if ids.is_empty() { break }
+    word = sketch[at]
     sift(edit ids, @by_band[word.band], tested: word.bits, wanted: word.bits)
   }
 
@@ -150,6 +160,43 @@ fn sift(edit ids: List<EntryId>, band: [u64], tested: u64, wanted: u64) {
   }
 
   ids.truncate(kept)
+}
+
+// The same, straight from a shelf. Copying its ids out first would take nearly as long again.
+fn sift_shelf(
+  shelf: Set<EntryId>,
+  start: Size,
+  end: Size,
+  band: [u64],
+  bits: u64,
+) -> List<EntryId> {
+  proved require start <= end <= shelf.size and every id in shelf { id < band.size }
+  claim every id: EntryId {
+    result.has(id) == (is_between(id, shelf, start, end) and includes(band[id], bits))
+  }
+
+  claim result.all_distinct(id => id)
+
+  hint.no_inline()
+  var ids = List<EntryId>.filled(end - start, 0), kept = 0
+  for at in start..end {
+    invariant 0 <= kept <= at - start and ids.size == end - start
+    invariant ids[..kept].all_distinct(id => id)
+    invariant every id: EntryId {
+      ids[..kept].has(id) == (is_between(id, shelf, start, at) and includes(band[id], bits))
+    }
+
+    id = shelf.key_at(at)
+    ids[kept] = id
+    kept += Int(band[id] & bits == bits)
+  }
+
+  ids.truncate(kept)
+  ids
+}
+
+pub spec fn is_between(id: EntryId, shelf: Set<EntryId>, start: Int, end: Int) -> Bool {
+  shelf.position(id) is some(at) and start <= at < end
 }
 
 spec fn includes(whole: u64, part: u64) -> Bool { whole & part == part }

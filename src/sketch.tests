@@ -14,7 +14,7 @@ test "one different value is nearly always noticed, however wide the rows are" {
   }
 
   ids: List<EntryId> = List.filled_by(rows.size, id => id)
-  matches = held.including(ids, sketch_of(rows[0], shown))
+  matches = held.including(Set.of(ids), 0, ids.size, sketch_of(rows[0], shown))
   descriptions = stated.within(ids, sketch_of(rows[0], everything(rows[0])))
   expect matches.has(0) and matches.size <= 15
   expect descriptions == matches
