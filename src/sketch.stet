@@ -96,12 +96,14 @@ pub fn Sketches.including(
   sketch: [Word],
 ) -> List<EntryId> {
   proved require start <= end <= shelf.size and @has_bands(shelf.keys(), sketch)
+  claim never panics
   claim every id: EntryId {
     result.has(id) == (is_between(id, shelf, start, end) and @includes(id, sketch))
   }
 
   claim result.all_distinct(id => id)
 
+  if start == end { return [] }
   first = sketch.first() else return List.filled_by(end - start, at => shelf.key_at(start + at))
   var ids = sift_shelf(shelf, start, end, @by_band[first.band], first.bits)
   for at in 1..sketch.size {
