@@ -8,6 +8,9 @@ import ./sketch { Sketches, Word, band_count, band_of, is_sketch_of, sketch_of }
 const first_batch = 16
 const largest_batch = 512
 
+// On a shorter shelf, ordering a sketch's words takes longer than it can save.
+const long_shelf = 256
+
 pub type RowSet {
   pub readonly by_id: Map<EntryId, Row> = Map(),
   // Has each row under every fact that's true of it.
@@ -93,13 +96,13 @@ pub fn RowSet.rarest(self, facts: [Fact]) -> Fact {
   facts.min_by(fact => @count(fact)) else panic("every description states `exists`")
 }
 
-// A description's sketch, starting with the words that should rule out the most rows.
-fn RowSet.sketch_to_find(self, row: Row, mask: Mask) -> List<Word> {
+// A description's sketch. For a long shelf, it starts with the words that should rule out the most.
+fn RowSet.sketch_to_find(self, row: Row, mask: Mask, shelf_size: Size) -> List<Word> {
   proved require row.size == mask.size
   claim is_sketch_of(result, row, mask)
 
   sketch = sketch_of(row, mask)
-  if sketch.size < 2 { return sketch }
+  if sketch.size < 2 or shelf_size < long_shelf { return sketch }
 
   var shares = List.filled(band_count(row.size), 1.0)
   for column, is_shown in mask {
@@ -121,10 +124,9 @@ pub fn RowSet.matching(self, row: Row, mask: Mask) -> List<EntryId> {
   claim every id in result { result.count_of(id) == 1 }
 
   rarest = @rarest(stated_facts(row, mask))
-  sketch = @sketch_to_find(row, mask)
-  proof @every_match_gets_through(row, mask, sketch)
-
   shelf = @by_fact.shelf(rarest) else return []
+  sketch = @sketch_to_find(row, mask, shelf.size)
+  proof @every_match_gets_through(row, mask, sketch)
   candidates = @sketches.including(shelf, 0, shelf.size, sketch)
   prove every id, other in @by_id {
     if agrees(row, other, mask) { shelf.has(id) and candidates.has(id) }
@@ -154,12 +156,12 @@ pub fn RowSet.is_ambiguous(self, id: EntryId, mask: Mask) -> Bool {
 
   row = @by_id[id]
   rarest = @rarest(stated_facts(row, mask))
-  sketch = @sketch_to_find(row, mask)
+  shelf = @by_fact.shelf(rarest) else panic("a row is under each of its facts")
+  sketch = @sketch_to_find(row, mask, shelf.size)
 
   // This goes back from the row's own place, and round from the end. Each of a group of rows that
   // match each other then stops at the one before it, so between them they read the shelf once,
   // whatever order it's in. From a fixed place, each could read most of a sorted shelf.
-  shelf = @by_fact.shelf(rarest) else panic("a row is under each of its facts")
   own = shelf.position(id) else panic("a row is under each of its facts")
   @has_match(shelf, 0, own, row, mask, sketch)
     or @has_match(shelf, own + 1, shelf.size, row, mask, sketch)

@@ -15,7 +15,7 @@ test "a search starts from the fact that the fewest rows share" {
   expect rows.rarest(all_facts(["LX", "2", "A3"])) == :has(2, "A3")
 }
 
-test "a search starts from the band that rules out the most rows" {
+test "a search of a long shelf starts from the band that rules out the most rows" {
   var rows = RowSet.new()
   for n in 0..6 {
     _ = rows.add(
@@ -24,7 +24,7 @@ test "a search starts from the band that rules out the most rows" {
   }
 
   row = rows.by_id[0]
-  expect rows.sketch_to_find(row, everything(row)).map(word => word.band) == [2, 1, 0]
+  expect rows.sketch_to_find(row, everything(row), long_shelf).map(word => word.band) == [2, 1, 0]
 }
 
 test "a row's only match is found, wherever the two are on a long shelf" {
