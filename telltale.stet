@@ -658,7 +658,6 @@ fn Collection.saved_record(self, id: Id) -> SavedRecord<Id> {
 
   entry = @records.entry_of[id]
   attributes = @schema.attributes(@catalog.row(entry))
-  prove if cleaning_is_stable() { cleaned_attributes(attributes) == attributes }
   SavedRecord { id, attributes, shown: @schema.shown(@catalog.mask(entry)) }
 }
 

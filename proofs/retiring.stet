@@ -117,28 +117,6 @@ proof fn gained_no_is_the_last_resort<Id: Key + Copy + Owned>(
     if detail.value is none and not was.details.has(detail) {
       after.says_no_as_last_resort(now, id)
     }
-  } by {
-    after.needed_no_is_the_last_resort(id, now, detail)
-  }
-}
-
-proof fn Collection.needed_no_is_the_last_resort(
-  self,
-  id: Id,
-  description: Description,
-  no: Detail,
-) {
-  require @is_described_by(id, description), description.details.has(no), no.value is none
-  require @is_needed(description, no, id), not @is_required(no.attribute)
-  claim @says_no_as_last_resort(description, id)
-
-  prove @value(id, no.attribute) is none
-  prove every other: Id {
-    if @is_confused_without(description, no, id, other) and @agree_before(no.attribute, id, other) {
-      @has_all_of(other, id) and every name: Text {
-        if @is_required(name) { @value(other, name) == @value(id, name) }
-      }
-    }
   }
 }
 
@@ -199,7 +177,6 @@ proof fn gains_are_inherited_or_needed<Id: Key + Copy + Owned>(
 
   entry = after.records.entry_of[id]
   mask = after.catalog.wordings[entry].mask
-  after.twins_share_an_entry()
   prove before.catalog.is_retired(column, after.catalog.rows, origins, entry, mask)
   prove every detail in now.details {
     after.is_needed(now, detail, id) or after.is_handed_down(before, detail, id)
@@ -268,8 +245,6 @@ proof fn Collection.showing_follows_the_mask(self, id: Id, column: Int, detail: 
   require @catalog.rows.by_id[entry][column] == detail.value
 
   claim @shows(id, detail) == @catalog.wordings[entry].mask[column]
-
-  prove @describe(id) is some(description) and @is_described_by(id, description)
 }
 
 proof fn Collection.saves_only_name_what_it_knows(self, attribute: Str) {
@@ -277,12 +252,6 @@ proof fn Collection.saves_only_name_what_it_knows(self, attribute: Str) {
   claim every form: Saved<Id> {
     if @schema.is_listed_as(form.required, form.preferred) and @is_saved_as(form.records) {
       not is_named_in(form, attribute)
-    }
-  } by {
-    prove every record in form.records {
-      every at, pair in record.attributes { pair.0 != attribute }
-    } by {
-      prove cleaned_attributes(record.attributes)[at].0 == pair.0
     }
   }
 }

@@ -364,8 +364,6 @@ fn Catalog.describing(self, row: Row) -> List<EntryId> {
   var found = List<EntryId>()
   prove every id, wording in @wordings {
     if @describes(id, row) { facts.has(wording.anchor) }
-  } by {
-    index.stated_facts_carry_over(@row(id), wording.mask, row)
   }
 
   for at, fact in facts {
@@ -376,7 +374,6 @@ fn Catalog.describing(self, row: Row) -> List<EntryId> {
       if @describes(each, row) and facts[..at].has(wording.anchor) { found.has(each) }
     }
 
-    prove not facts[..at].has(fact)
     found += @describing_under(fact, row, sketch)
   }
 
@@ -509,9 +506,6 @@ proof fn Catalog.other_masks_still_work(
   former = @rows.by_id[origin]
   own = rows.by_id[id]
   prove is_narrowed(former, own, column)
-  prove every _, theirs in @rows.by_id {
-    if is_narrowed(theirs, own, column) { agrees(former, theirs, was) }
-  }
 
   prove every kept: Mask {
     every other, row in rows.by_id {

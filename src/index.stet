@@ -1,6 +1,6 @@
 // Files entries under facts, so that a search needn't look at all of them.
 
-import ./row { Mask, Row, agrees, everything }
+import ./row { Mask, Row, everything }
 
 // An id is given out again once its entry has gone, so ids can be positions in a list.
 pub type EntryId = Size
@@ -72,7 +72,6 @@ pub fn Index.remove_under(edit self, facts: [Fact], id: EntryId) {
   for at, fact in facts {
     invariant @refiles(old self, facts[..at], id, false)
 
-    prove not facts[..at].has(fact)
     @remove(fact, id)
   }
 }
@@ -115,11 +114,4 @@ pub spec fn is_true_of(fact: Fact, row: Row) -> Bool {
 
 pub spec fn is_stated(fact: Fact, row: Row, mask: [Bool]) -> Bool {
   is_true_of(fact, row) and if fact is :has(column, _) { column < mask.size and mask[column] }
-}
-
-pub proof fn stated_facts_carry_over(row: Row, mask: Mask, other: Row) {
-  require agrees(row, other, mask)
-  claim every fact: Fact {
-    if is_stated(fact, row, mask) { is_true_of(fact, other) }
-  }
 }

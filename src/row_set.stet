@@ -81,7 +81,6 @@ pub fn RowSet.oldest_first(self, ids: [EntryId]) -> List<EntryId> {
 
   pairs = ids.map(id => (@arrivals[id], id))
   prove pairs.map(pair => pair.1) == ids
-  proof permutation_map(pairs.sorted(), pairs, pair => pair.1)
   pairs.sorted().map(pair => pair.1)
 }
 
@@ -185,7 +184,6 @@ fn RowSet.has_match(
   var left = end, batch_size = first_batch
   while left > start {
     invariant start <= left <= end and 1 <= batch_size <= largest_batch
-    invariant every at in left..end { not agrees(row, @by_id[shelf.key_at(at)], mask) }
 
     from = max(start, left - batch_size)
     candidates = @sketches.including(shelf, from, left, sketch)

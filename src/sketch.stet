@@ -24,8 +24,6 @@ pub fn sketch_of(row: Row, mask: Mask) -> List<Word> {
 
   var sketch = List<Word>()
   for band in 0..band_count(mask.size) {
-    invariant is_sketch_of(sketch, row, mask)
-
     bits = bits_of(row, mask, band)
     if bits != 0 { sketch.push(Word { band, bits }) }
   }
@@ -75,11 +73,6 @@ pub fn Sketches.put(edit self, id: EntryId, row: Row, mask: Mask) {
   claim @keeps_others(old self, id)
 
   for band in 0..band_count(mask.size) {
-    invariant band <= @by_band.size and @keeps_others(old self, id)
-    invariant every done in 0..band {
-      @bits(id, done) is some(bits) and are_bits_of(bits, row, mask, done)
-    }
-
     if band == @by_band.size { @by_band.push([]) }
     if id >= @by_band[band].size { @by_band[band].grow_to(id + 1, 0) }
     @by_band[band][id] = bits_of(row, mask, band)
@@ -111,8 +104,6 @@ pub fn Sketches.including(
       ids.has(id) == (is_between(id, shelf, start, end) and @includes(id, sketch[..at]))
     }
 
-    invariant ids.all_distinct(id => id)
-
     if ids.is_empty() { break }
     word = sketch[at]
     sift(edit ids, @by_band[word.band], tested: word.bits, wanted: word.bits)
@@ -134,8 +125,6 @@ pub fn Sketches.within(self, take ids: List<EntryId>, sketch: [Word]) -> List<En
     invariant every id: EntryId {
       ids.has(id) == ((old ids).has(id) and @is_within(id, sketch[..at]))
     }
-
-    invariant if (old ids).all_distinct(id => id) { ids.all_distinct(id => id) }
 
     if ids.is_empty() { break }
     sift(edit ids, @by_band[word.band], tested: ~word.bits, wanted: 0)
@@ -182,8 +171,7 @@ fn sift_shelf(
   hint.no_inline()
   var ids = List<EntryId>.filled(end - start, 0), kept = 0
   for at in start..end {
-    invariant 0 <= kept <= at - start and ids.size == end - start
-    invariant ids[..kept].all_distinct(id => id)
+    // Each id is written, but the next overwrites it unless it was counted.
     invariant every id: EntryId {
       ids[..kept].has(id) == (is_between(id, shelf, start, at) and includes(band[id], bits))
     }
