@@ -339,10 +339,10 @@ against a plain model in tests/rules.tests:
 - that `attributes` lists each attribute once, in the order of preference
 - how a save's fields are spelled, and that a text in another form is refused
 - that different descriptions never have the same text, and that their JSON reads back
-- that a search starts from its rarest value
-- that a call's time grows no faster than the number of attributes while descriptions stay short.
-  That's only tested where each description has a rare value, and REVIEWS.md has a case without one
-  where it doesn't hold.
+- that a search starts from its rarest value, and skips most of the other records unread
+- that a call's time grows no faster than the number of attributes while descriptions stay short,
+  whether or not any value is rare, apart from the exception below
+- that a sorted list takes at most twice as long to insert or reload as it does shuffled
 - that restoring and reloading keep up with inserting, and aren't slowed by twins
 - that retiring keeps up with reloading into an empty collection, apart from the exception below
 - that a new project can add the package, and run each example above with no warning and the output
@@ -354,12 +354,13 @@ times that bench/main.stet gave on one core.
 
 | Records | Insert | Find | Tidy them all | Restore | First reload | Same list again |
 |-|-|-|-|-|-|-|
-| 1,000,000 people, about 10 to a name | 6 µs | 2 µs | 2.3 s | 6.5 s | 7.1 s | 6.4 s |
-| 100,000, with 8 attributes of 10 values each | 54 µs | 15 µs | 3.6 s | 2.8 s | 7.5 s | 0.5 s |
-| 50,000, with 20 attributes of 2 values each | 320 µs | 63 µs | 14 s | 4.4 s | 19 s | 0.4 s |
+| 1,000,000 people, about 10 to a name | 6 µs | 2 µs | 2.3 s | 6.3 s | 7.1 s | 5.7 s |
+| 100,000, with 8 attributes of 10 values each | 42 µs | 11 µs | 2.1 s | 1.8 s | 5.6 s | 0.5 s |
+| 50,000, with 20 attributes of 2 values each | 170 µs | 19 µs | 7.3 s | 1.6 s | 13 s | 0.4 s |
 
 Where descriptions have no rare value, as in the last two rows, each call's time grows with the
-collection. A tidy checks every description, even if nothing has changed.
+collection. A tidy checks every description, even if nothing has changed. A sorted list loads about
+as quickly as a shuffled one.
 
 Restoring, or reloading into an empty collection, takes about as long as inserting the records. The
 worst that was measured is 1.8 times as long, where an insertion takes under 2 µs. A restore checks
@@ -367,18 +368,23 @@ each description as `find` would, so it's slower if the descriptions have no rar
 the records do. A reload that changes nothing takes time in proportion to its list. Every reload
 builds a new collection beside the old one, so it needs the memory for both.
 
-Retiring the most preferred optional attribute took 7.0 s, 3.2 s and 5.9 s in those three
+Retiring the most preferred optional attribute took 7.9 s, 3.2 s and 5.3 s in those three
 collections. Like a reload, it builds a new collection beside the old one. It only searches for the
 descriptions that mentioned the attribute, so it takes about as long as a first reload, or less. As
 with a restore, the exception is where those descriptions have no rare value and the records do.
-There it grows with the square of the records, and took 3 times as long as a first reload for
+There it grows with the square of the records, and took twice as long as a first reload for
 50,000.
 
 A record takes time and memory for every attribute that `new` was given, even those that it lacks.
-With 1,000 attributes, 10,000 records take 3 s to insert, and 800 MB. Choosing a description takes
+With 1,000 attributes, 10,000 records take 3 s to insert, and 750 MB. Choosing a description takes
 longer with each detail that it needs. It can need dozens if the records have nearly all of many
 attributes, with the same values, since what a record has is tried first. Among 4,000 records that
 each lack about six of 300 flags, a label averages 40 details.
+
+Attributes that no record has, or that all have the same value for, add little to a search. With 32
+of them beside the second row's 8, each of those calls took at most 1.6 times as long. Attributes on
+which nearly all records agree cost more, if they're scattered among those that descriptions need.
+With five times the attributes, choosing descriptions then took up to 7.4 times as long.
 
 An edit lists all of its record's twins, so a large group is slow to build. 20,000 twins with Text
 ids take 1 s to insert, and 100,000 take 40 s. Restoring or reloading that many takes about
