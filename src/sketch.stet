@@ -5,7 +5,6 @@
 // A word holds the bytes for a band of eight columns. No column shares its place with another, so a
 // sketch rules out as much in a wide collection as in a narrow one.
 
-import hint
 import xxh
 import ./index { EntryId }
 import ./row { Mask, Row, agrees, everything }
@@ -139,7 +138,6 @@ fn sift(edit ids: List<EntryId>, band: [u64], tested: u64, wanted: u64) {
   proved require every id in ids { id < band.size }
   claim ids == (old ids).filter(id => band[id] & tested == wanted)
 
-  hint.no_inline()
   var kept = 0
   for at in 0..ids.size {
     invariant 0 <= kept <= at and ids.size == (old ids).size and ids[at..] == (old ids)[at..]
@@ -168,7 +166,6 @@ fn sift_shelf(
 
   claim result.all_distinct(id => id)
 
-  hint.no_inline()
   var ids = List<EntryId>.filled(end - start, 0), kept = 0
   for at in start..end {
     // Each id is written, but the next overwrites it unless it was counted.
