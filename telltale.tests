@@ -1,25 +1,6 @@
-fn people() -> Collection<Int> { Collection<Int>.new(["name"], ["team", "city"]) }
+// Examples of single edits and lookups. tests/ has those of the other calls, and the model.
 
-fn person(name: Str, team: Str, city: Str) -> List<(Text, Text)> {
-  [("name", name), ("team", team), ("city", city)]
-}
-
-fn three_lees() -> Collection<Int> {
-  var lees = people()
-  _ = lees.insert(1, person("Lee", "Sales", "Oslo"))
-  _ = lees.insert(2, person("Lee", "Legal", "Oslo"))
-  _ = lees.insert(3, person("Lee", "Sales", "Lima"))
-  lees
-}
-
-fn label(records: Collection<Int>, id: Int) -> Text? { "{try records.describe(id)}" }
-
-fn lines(report: Report<Int>) -> List<Text> {
-  report.changes.map(change => {
-    before = change.before.map(description => "{description}") else "new"
-    "{change.id}: {before} -> {change.after}"
-  })
-}
+import ./tests/directory { directory, kim, label, lee, lines, saying, three_lees }
 
 test "three people named Lee get just enough to tell them apart" {
   lees = three_lees()
@@ -32,30 +13,29 @@ test "three people named Lee get just enough to tell them apart" {
 
 test "an insertion reports the newcomer, and each description that it matched" {
   var lees = three_lees()
-  expect lines(lees.insert(4, person("Kim", "Legal", "Oslo"))) == ["4: new -> name: Kim"]
-  expect lines(lees.insert(5, person("Kim", "Sales", "Lima")))
+  expect lines(lees.insert(4, kim("Legal", "Oslo")).changes) == ["4: new -> name: Kim"]
+  expect lines(lees.insert(5, kim("Sales", "Lima")).changes)
     == ["5: new -> name: Kim, team: Sales", "4: name: Kim -> name: Kim, team: Legal"]
 }
 
 test "a missing attribute tells a record apart, even from an empty value" {
-  var lees = people()
+  var lees = directory()
   _ = lees.insert(1, [("name", "Lee")])
   _ = lees.insert(2, [("name", "Lee"), ("city", "")])
   expect label(lees, 1) == "name: Lee, no city" and label(lees, 2) == `name: Lee, city: ""`
 }
 
 test "a required attribute appears even if the record lacks it" {
-  var nameless = people()
-  expect lines(nameless.insert(1, [])) == ["1: new -> no name"]
+  var nameless = directory()
+  expect lines(nameless.insert(1, []).changes) == ["1: new -> no name"]
 }
 
 test "twins are reported, share a description, and change together" {
   var lees = three_lees()
-  report = lees.insert(4, person("Lee", "Legal", "Oslo"))
-  expect report.twins == [2] and lines(report) == ["4: new -> name: Lee, team: Legal"]
+  report = lees.insert(4, lee("Legal", "Oslo"))
+  expect report.twins == [2] and lines(report.changes) == ["4: new -> name: Lee, team: Legal"]
   expect lees.twins() == [[2, 4]]
-  expect lees.insert(5, person("Lee", "Legal", "Rome")).changes.map(change => change.id)
-    == [5, 2, 4]
+  expect lees.insert(5, lee("Legal", "Rome")).changes.map(change => change.id) == [5, 2, 4]
   expect label(lees, 2) == "name: Lee, team: Legal, city: Oslo" and label(lees, 4) == label(lees, 2)
 }
 
@@ -68,16 +48,12 @@ test "with no attributes at all, every record is a twin" {
 
 test "an insertion that's refused changes nothing" {
   var lees = three_lees()
-  expect lees.insert(1, person("Kim", "Legal", "Oslo")) fails IdError.taken
+  expect lees.insert(1, kim("Legal", "Oslo")) fails IdError.taken
   expect lees.insert(4, [("name", "Lee"), ("salary", "9")]) fails AttributeError.unknown("salary")
   expect lees.insert(4, [("city", "Oslo"), ("city", "Lima")]) fails AttributeError.conflicting(
     "city"
   )
   expect lees == three_lees()
-}
-
-fn saying(details: [(Text, Text?)]) -> Description {
-  Description { details: details.map(((attribute, value)) => Detail { attribute, value }) }
 }
 
 test "a record is found by its description" {
@@ -87,7 +63,7 @@ test "a record is found by its description" {
 }
 
 test "a record's attributes can be read back" {
-  var lees = people()
+  var lees = directory()
   _ = lees.insert(1, [("city", "Oslo"), ("name", "Lee")])
   expect lees.attributes(1) == [("name", "Lee"), ("city", "Oslo")]
   expect lees.attributes(2) is none
@@ -96,9 +72,9 @@ test "a record's attributes can be read back" {
 test "a description that's out of date is ambiguous, and one of twins finds them all" {
   var lees = three_lees()
   in_legal = try lees.describe(2)
-  _ = lees.insert(4, person("Lee", "Legal", "Oslo"))
+  _ = lees.insert(4, lee("Legal", "Oslo"))
   expect lees.find(in_legal) == :twins([2, 4])
-  _ = lees.insert(5, person("Lee", "Legal", "Rome"))
+  _ = lees.insert(5, lee("Legal", "Rome"))
   expect lees.find(in_legal) == :ambiguous([2, 4, 5])
 }
 
@@ -109,7 +85,7 @@ test "a description may be written by hand" {
   expect lees.find(saying([("city", none)])) == :nothing
   expect lees.find(saying([("name", "lee")])) == :nothing
   expect lees.find(saying([])) == :ambiguous([1, 2, 3])
-  expect people().find(saying([])) == :nothing
+  expect directory().find(saying([])) == :nothing
   expect lees.find(saying([("town", "Oslo")])) fails :unknown("town")
   expect lees.find(saying([("city", none), ("city", "Oslo")])) fails :conflicting("city")
 }
@@ -125,7 +101,7 @@ test "a removal leaves the other descriptions as they were" {
 
 test "a twin keeps its description when the other goes" {
   var lees = three_lees()
-  _ = lees.insert(4, person("Lee", "Legal", "Oslo"))
+  _ = lees.insert(4, lee("Legal", "Oslo"))
   expect lees.remove(2) == Report { former_twins: [4] }
   expect lees.twins().is_empty() and label(lees, 4) == "name: Lee, team: Legal"
   expect lees.find(try lees.describe(4)) == :one(4)
@@ -135,22 +111,24 @@ test "a tidy drops what removals have made needless" {
   var lees = three_lees()
   expect lees.tidy() == Report {}
   _ = lees.remove(2)
-  expect lines(lees.tidy()) == ["1: name: Lee, team: Sales, city: Oslo -> name: Lee, city: Oslo"]
+  expect lines(lees.tidy().changes)
+    == ["1: name: Lee, team: Sales, city: Oslo -> name: Lee, city: Oslo"]
   _ = lees.remove(1)
-  expect lines(lees.tidy()) == ["3: name: Lee, city: Lima -> name: Lee"]
+  expect lines(lees.tidy().changes) == ["3: name: Lee, city: Lima -> name: Lee"]
 }
 
 test "a tidy drops what a later detail has made needless" {
-  var lees = people()
-  _ = lees.insert(1, person("Lee", "Sales", "Oslo"))
-  _ = lees.insert(2, person("Lee", "Legal", "Rome"))
-  _ = lees.insert(3, person("Lee", "Sales", "Lima"))
-  expect lines(lees.tidy()) == ["1: name: Lee, team: Sales, city: Oslo -> name: Lee, city: Oslo"]
+  var lees = directory()
+  _ = lees.insert(1, lee("Sales", "Oslo"))
+  _ = lees.insert(2, lee("Legal", "Rome"))
+  _ = lees.insert(3, lee("Sales", "Lima"))
+  expect lines(lees.tidy().changes)
+    == ["1: name: Lee, team: Sales, city: Oslo -> name: Lee, city: Oslo"]
 }
 
 test "where either of two details would do, a tidy keeps the preferred one" {
   var lees = three_lees()
-  _ = lees.insert(4, person("Lee", "Legal", "Lima"))
+  _ = lees.insert(4, lee("Legal", "Lima"))
   for id in [2, 3] { _ = lees.remove(id) }
   _ = lees.tidy()
   expect label(lees, 1) == "name: Lee, team: Sales"
@@ -166,14 +144,14 @@ test "an update keeps a description that still works, even if a shorter one woul
   var lees = three_lees()
   _ = lees.remove(2)
   _ = lees.remove(1)
-  expect lees.update(3, person("Lee", "Legal", "Lima")) == Report {}
-  expect lees.attributes(3) == person("Lee", "Legal", "Lima")
+  expect lees.update(3, lee("Legal", "Lima")) == Report {}
+  expect lees.attributes(3) == lee("Legal", "Lima")
   expect label(lees, 3) == "name: Lee, city: Lima"
 }
 
 test "an update replaces a description that's no longer true, and extends those that it matches" {
   var lees = three_lees()
-  expect lines(lees.update(1, person("Lee", "Legal", "Rome"))) == [
+  expect lines(lees.update(1, lee("Legal", "Rome")).changes) == [
     "1: name: Lee, team: Sales, city: Oslo -> name: Lee, city: Rome",
     "2: name: Lee, team: Legal -> name: Lee, team: Legal, city: Oslo",
   ]
@@ -181,14 +159,14 @@ test "an update replaces a description that's no longer true, and extends those 
 
 test "an update can make twins, and separate them" {
   var lees = three_lees()
-  joined = lees.update(3, person("Lee", "Legal", "Oslo"))
+  joined = lees.update(3, lee("Legal", "Oslo"))
   expect joined.twins == [2]
-    and lines(joined) == ["3: name: Lee, city: Lima -> name: Lee, team: Legal"]
-  expect lees.update(3, person("Lee", "Legal", "Oslo")) == Report { twins: [2] }
+    and lines(joined.changes) == ["3: name: Lee, city: Lima -> name: Lee, team: Legal"]
+  expect lees.update(3, lee("Legal", "Oslo")) == Report { twins: [2] }
 
-  parted = lees.update(3, person("Lee", "Legal", "Rome"))
+  parted = lees.update(3, lee("Legal", "Rome"))
   expect parted.twins.is_empty() and parted.former_twins == [2] and lees.twins().is_empty()
-  expect lines(parted) == [
+  expect lines(parted.changes) == [
     "3: name: Lee, team: Legal -> name: Lee, city: Rome",
     "2: name: Lee, team: Legal -> name: Lee, team: Legal, city: Oslo",
   ]
@@ -225,39 +203,6 @@ test "a refusal says what was wrong" {
   expect "{AttributeError.conflicting("city")}" == "the attribute city has two different values"
 }
 
-test "two spellings of a name are one name, so each record shows its team" {
-  var zoes = people()
-  _ = zoes.insert(1, [("name", "Zo\u{eb}"), ("team", "Sales")])
-  expect lines(zoes.insert(2, [("name", "Zoe\u{308}"), ("team", "Legal")]))
-    == ["2: new -> name: Zo\u{eb}, team: Legal", "1: name: Zo\u{eb} -> name: Zo\u{eb}, team: Sales"]
-  expect zoes.find(saying([("name", "Zoe\u{308}"), ("team", "Sales")])) == :one(1)
-  expect zoes.find(saying([("name", "Zo\u{eb}")])) == :ambiguous([1, 2])
-}
-
-test "records that differ only in hidden characters and no-break spaces are twins" {
-  var anns = people()
-  _ = anns.insert(1, [("name", "Ann Lee")])
-  report = anns.insert(2, [("name", "\u{feff}Ann\u{a0}Lee\u{200b}")])
-  expect lines(report) == ["2: new -> name: Ann Lee"] and report.twins == [1]
-  expect anns.attributes(2) == [("name", "Ann Lee")]
-  expect anns.update(1, [("name", "Ann\u{202f}Lee")]) == Report { twins: [2] }
-}
-
-test "a value may be repeated in another spelling, and one that cleans to nothing is empty" {
-  var zoes = people()
-  _ = zoes.insert(1, [("name", "Zo\u{eb}"), ("name", "Zoe\u{ad}\u{308}"), ("team", "\u{200b}")])
-  expect zoes.attributes(1) == [("name", "Zo\u{eb}"), ("team", "")]
-  expect zoes.find(saying([("team", none)])) == :nothing
-}
-
-test "case, joiners and like letters of other scripts still count as differences" {
-  var lees = people()
-  for id, name in ["Lee", "lee", "L\u{435}e", "\u{1f469}\u{200d}\u{1f4bb}"] {
-    expect lees.insert(id, [("name", name)]).twins.is_empty()
-    expect lees.attributes(id) == [("name", name)]
-  }
-}
-
 test "a record is described by what it has, and not by all that it lacks" {
   optional: List<Text> = ["team", "city", "floor", "desk", "phone", "pager"]
   var lees = Collection<Int>.new(["name"], optional)
@@ -271,24 +216,25 @@ test "a record is described by what it has, and not by all that it lacks" {
 }
 
 test "a description gains what its record has, before a preferred attribute that it lacks" {
-  var lees = people()
+  var lees = directory()
   _ = lees.insert(1, [("name", "Lee"), ("city", "Lima")])
-  expect lines(lees.insert(2, person("Lee", "Sales", "Oslo")))
+  expect lines(lees.insert(2, lee("Sales", "Oslo")).changes)
     == ["2: new -> name: Lee, team: Sales", "1: name: Lee -> name: Lee, city: Lima"]
 }
 
 test "what a record lacks is said if nothing else would do, and kept until a tidy can drop it" {
-  var lees = people()
+  var lees = directory()
   _ = lees.insert(1, [("name", "Lee"), ("city", "Oslo")])
-  _ = lees.insert(2, person("Lee", "Sales", "Oslo"))
+  _ = lees.insert(2, lee("Sales", "Oslo"))
   expect label(lees, 1) == "name: Lee, no team"
-  expect lees.update(2, person("Lee", "Sales", "Lima")) == Report {}
+  expect lees.update(2, lee("Sales", "Lima")) == Report {}
   expect lees.tidy() == Report {}
 
-  expect lines(lees.insert(3, [("name", "Lee"), ("city", "Rome")])) == [
+  expect lines(lees.insert(3, [("name", "Lee"), ("city", "Rome")]).changes) == [
     "3: new -> name: Lee, city: Rome",
     "1: name: Lee, no team -> name: Lee, no team, city: Oslo",
   ]
   _ = lees.remove(3)
-  expect lines(lees.tidy()) == ["1: name: Lee, no team, city: Oslo -> name: Lee, city: Oslo"]
+  expect lines(lees.tidy().changes)
+    == ["1: name: Lee, no team, city: Oslo -> name: Lee, city: Oslo"]
 }

@@ -1,28 +1,17 @@
-import telltale { AttributeError, Collection, Description, Detail, ReloadReport, RequiredError }
-import ./directory { label, lee, lines }
-
-// Inserts records with the ids from 1.
-fn inserted(
-  records: [List<(Text, Text)>],
-  preferred: [Text] = ["team", "city"],
-) -> Collection<Int> {
-  var people = Collection<Int>.new(["name"], preferred)
-  for at, attributes in records { _ = people.insert(at + 1, attributes) }
-  people
-}
+import telltale { AttributeError, Collection, ReloadReport, RequiredError }
+import ./directory { directory, kim, label, lee, lines, saying, three_lees }
 
 fn two_lees_and_kim() -> Collection<Int> {
-  kim: List<(Text, Text)> = [("name", "Kim"), ("team", "Sales"), ("city", "Oslo")]
-  inserted([lee("Sales", "Oslo"), lee("Legal", "Lima"), kim])
+  directory([lee("Sales", "Oslo"), lee("Legal", "Lima"), kim("Sales", "Oslo")])
 }
 
 test "a retired attribute leaves the descriptions and new saves, but not an earlier save" {
-  var people = inserted([lee("Sales", "Oslo"), lee("Sales", "Lima")])
+  var people = directory([lee("Sales", "Oslo"), lee("Sales", "Lima")])
   _ = people.remove(2)
   earlier = people.save()
   report = people.retire("city")
   expect report == ReloadReport { changes: report.changes }
-  expect lines(report) == ["1: name: Lee, city: Oslo -> name: Lee"]
+  expect lines(report.changes) == ["1: name: Lee, city: Oslo -> name: Lee"]
   expect people.save()
     == `{"version":1,"required":["name"],"preferred":["team"],"records":[`
       + `{"id":1,"attributes":[["name","Lee"],["team","Sales"]],"shown":[]}]}`
@@ -40,7 +29,7 @@ test "every call refuses a retired attribute as unknown" {
   var people = two_lees_and_kim()
   _ = people.retire("city")
   ann: List<(Text, Text)> = [("name", "Ann"), ("team", "Sales"), ("city", "Rome")]
-  in_oslo = Description { details: [Detail { attribute: "city", value: "Oslo" }] }
+  in_oslo = saying([("city", "Oslo")])
   expect people.insert(4, ann) fails AttributeError.unknown("city")
   expect people.update(3, ann) fails AttributeError.unknown("city")
   expect people.reload([(4, ann)]) fails :bad_attribute(4, :unknown("city"))
@@ -49,23 +38,23 @@ test "every call refuses a retired attribute as unknown" {
 }
 
 test "a detail that's no longer needed stays until a tidy" {
-  var people = inserted([lee("Sales", "Oslo"), lee("Legal", "Oslo"), lee("Sales", "Lima")])
+  var people = three_lees()
   for id in [2, 3] { _ = people.remove(id) }
-  expect lines(people.retire("team"))
+  expect lines(people.retire("team").changes)
     == ["1: name: Lee, team: Sales, city: Oslo -> name: Lee, city: Oslo"]
   _ = people.tidy()
   expect label(people, 1) == "name: Lee"
 }
 
 test "a description stops saying that its record lacks the attribute" {
-  var people = inserted([[("name", "Lee"), ("team", "Sales")], lee("Sales", "Oslo")])
+  var people = directory([[("name", "Lee"), ("team", "Sales")], lee("Sales", "Oslo")])
   _ = people.remove(2)
-  expect lines(people.retire("city")) == ["1: name: Lee, no city -> name: Lee"]
+  expect lines(people.retire("city").changes) == ["1: name: Lee, no city -> name: Lee"]
 }
 
 test "a required or unknown attribute is refused, and nothing changes" {
   var people =
-    inserted([lee("Sales", "Oslo")], preferred: each(["team", "city"], ["team", "name", "city"]))
+    directory([lee("Sales", "Oslo")], preferred: each(["team", "city"], ["team", "name", "city"]))
   before = people.save()
   expect people.retire("name") fails RequiredError { attribute: "name" }
   expect people.retire("shoe") fails AttributeError.unknown("shoe")
@@ -75,32 +64,31 @@ test "a required or unknown attribute is refused, and nothing changes" {
 }
 
 test "the other attributes keep their order of preference, and can still be looked up" {
-  var people = inserted([lee("Sales", "Oslo") + [("floor", "1")]], ["team", "city", "floor"])
+  var people = directory([lee("Sales", "Oslo") + [("floor", "1")]], ["team", "city", "floor"])
   _ = people.retire("city")
   _ = people.insert(2, [("name", "Lee"), ("team", "Legal"), ("floor", "2")])
   expect label(people, 1) == "name: Lee, team: Sales"
   expect label(people, 2) == "name: Lee, team: Legal"
-  expect people.find(Description { details: [Detail { attribute: "floor", value: "1" }] })
-    == :one(1)
+  expect people.find(saying([("floor", "1")])) == :one(1)
 }
 
 test "a description that's left ambiguous gains what it needs" {
-  var people = inserted([lee("Sales", "Oslo"), lee("Legal", "Lima")])
+  var people = directory([lee("Sales", "Oslo"), lee("Legal", "Lima")])
   report = people.retire("team")
   expect report == ReloadReport { changes: report.changes }
-  expect lines(report).sorted() == [
+  expect lines(report.changes).sorted() == [
     "1: name: Lee, team: Sales -> name: Lee, city: Oslo",
     "2: name: Lee, team: Legal -> name: Lee, city: Lima",
   ]
 }
 
 test "records that differed only in the attribute become twins" {
-  var people = inserted([lee("Sales", "Oslo"), lee("Sales", "Lima"), lee("Sales", "Lima")])
+  var people = directory([lee("Sales", "Oslo"), lee("Sales", "Lima"), lee("Sales", "Lima")])
   report = people.retire("city")
 
   // The other two were twins already.
   expect report == ReloadReport { changes: report.changes, twinned: [1] }
-  expect lines(report).sorted() == [
+  expect lines(report.changes).sorted() == [
     "1: name: Lee, city: Oslo -> name: Lee",
     "2: name: Lee, city: Lima -> name: Lee",
     "3: name: Lee, city: Lima -> name: Lee",
@@ -115,23 +103,23 @@ test "new twins share every value that either of them showed, but not just one's
       + `{"id":1,"attributes":[["team","Sales"],["city","Oslo"]],"shown":["team","city"]},`
       + `{"id":2,"attributes":[["team","Sales"],["city","Lima"]],"shown":["city","floor"]}]}`
   )
-  expect lines(people.retire("city")).sorted()
+  expect lines(people.retire("city").changes).sorted()
     == ["1: team: Sales, city: Oslo -> team: Sales", "2: city: Lima, no floor -> team: Sales"]
 }
 
 fn teamless(city: Str) -> List<(Text, Text)> { [("name", "Lee"), ("city", city)] }
 
 test "a new twin doesn't take a `no …` that only the other showed" {
-  var people = inserted([teamless("Oslo"), lee("Sales", "Oslo"), teamless("Lima")])
+  var people = directory([teamless("Oslo"), lee("Sales", "Oslo"), teamless("Lima")])
   _ = people.remove(2)
   report = people.retire("city")
   expect report.twinned.sorted() == [1, 3]
-  expect lines(report).sorted()
+  expect lines(report.changes).sorted()
     == ["1: name: Lee, no team, city: Oslo -> name: Lee", "3: name: Lee, city: Lima -> name: Lee"]
 }
 
 test "new twins gain a `no …` that they need" {
-  var people = inserted([teamless("Oslo"), lee("Sales", "Oslo"), teamless("Lima")])
+  var people = directory([teamless("Oslo"), lee("Sales", "Oslo"), teamless("Lima")])
   _ = people.retire("city")
   expect [1, 3].all(id => label(people, id) == "name: Lee, no team")
   expect label(people, 2) == "name: Lee, team: Sales"
@@ -139,9 +127,9 @@ test "new twins gain a `no …` that they need" {
 
 test "new twins keep a `no …` that both showed, until a tidy" {
   var people =
-    inserted([teamless("Oslo"), lee("Sales", "Oslo"), teamless("Lima"), lee("Sales", "Lima")])
+    directory([teamless("Oslo"), lee("Sales", "Oslo"), teamless("Lima"), lee("Sales", "Lima")])
   for id in [2, 4] { _ = people.remove(id) }
-  expect lines(people.retire("city")).sorted() == [
+  expect lines(people.retire("city").changes).sorted() == [
     "1: name: Lee, no team, city: Oslo -> name: Lee, no team",
     "3: name: Lee, no team, city: Lima -> name: Lee, no team",
   ]
@@ -151,9 +139,9 @@ test "new twins keep a `no …` that both showed, until a tidy" {
 }
 
 test "a new twin takes a value that only the other showed" {
-  var people = inserted([lee("Sales", "Oslo"), lee("Legal", "Oslo"), lee("Sales", "Lima")])
+  var people = three_lees()
   _ = people.remove(2)
-  expect lines(people.retire("city")).sorted() == [
+  expect lines(people.retire("city").changes).sorted() == [
     "1: name: Lee, team: Sales, city: Oslo -> name: Lee, team: Sales",
     "3: name: Lee, city: Lima -> name: Lee, team: Sales",
   ]

@@ -1,13 +1,13 @@
 import json { Json }
 import telltale { Collection, DescriptionError, FormError, RecordError }
-import ./directory { directory, label, lee }
+import ./directory { directory, label, lee, with_email }
 
 const lee_in_sales = `{"version":1,"required":["name"],"preferred":["team","city","email"],`
   + `"records":[{"id":1,"attributes":[["name","Lee"],["team","Sales"],["city","Oslo"]],`
   + `"shown":["team"]}]}`
 
 test "a save has each record's attributes, and what its description shows" {
-  var people = directory()
+  var people = directory(preferred: with_email)
   _ = people.insert(1, lee("Sales", "Oslo"))
   _ = people.insert(2, lee("Legal", "Lima"))
   _ = people.remove(2)

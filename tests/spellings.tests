@@ -4,6 +4,40 @@
 import random
 import telltale { Collection, Description, Detail, Report }
 import unicode
+import ./directory { directory, lines, saying }
+
+test "two spellings of a name are one name, so each record shows its team" {
+  var zoes = directory()
+  _ = zoes.insert(1, [("name", "Zo\u{eb}"), ("team", "Sales")])
+  expect lines(zoes.insert(2, [("name", "Zoe\u{308}"), ("team", "Legal")]).changes)
+    == ["2: new -> name: Zo\u{eb}, team: Legal", "1: name: Zo\u{eb} -> name: Zo\u{eb}, team: Sales"]
+  expect zoes.find(saying([("name", "Zoe\u{308}"), ("team", "Sales")])) == :one(1)
+  expect zoes.find(saying([("name", "Zo\u{eb}")])) == :ambiguous([1, 2])
+}
+
+test "records that differ only in hidden characters and no-break spaces are twins" {
+  var anns = directory()
+  _ = anns.insert(1, [("name", "Ann Lee")])
+  report = anns.insert(2, [("name", "\u{feff}Ann\u{a0}Lee\u{200b}")])
+  expect lines(report.changes) == ["2: new -> name: Ann Lee"] and report.twins == [1]
+  expect anns.attributes(2) == [("name", "Ann Lee")]
+  expect anns.update(1, [("name", "Ann\u{202f}Lee")]) == Report { twins: [2] }
+}
+
+test "a value may be repeated in another spelling, and one that cleans to nothing is empty" {
+  var zoes = directory()
+  _ = zoes.insert(1, [("name", "Zo\u{eb}"), ("name", "Zoe\u{ad}\u{308}"), ("team", "\u{200b}")])
+  expect zoes.attributes(1) == [("name", "Zo\u{eb}"), ("team", "")]
+  expect zoes.find(saying([("team", none)])) == :nothing
+}
+
+test "case, joiners and like letters of other scripts still count as differences" {
+  var lees = directory()
+  for id, name in ["Lee", "lee", "L\u{435}e", "\u{1f469}\u{200d}\u{1f4bb}"] {
+    expect lees.insert(id, [("name", name)]).twins.is_empty()
+    expect lees.attributes(id) == [("name", name)]
+  }
+}
 
 const hidden: List<Char> = ['\u{ad}', '\u{200b}', '\u{2060}', '\u{feff}']
 const spaces: List<Char> = [' ', '\u{a0}', '\u{2007}', '\u{202f}']
