@@ -30,6 +30,11 @@ test "a required attribute appears even if the record lacks it" {
   expect lines(nameless.insert(1, []).changes) == ["1: new -> no name"]
 }
 
+test "a backslash is only escaped in a value that's quoted" {
+  people = directory([[("name", `a\b`)], [("name", `a\b, c`)]])
+  expect label(people, 1) == `name: a\b` and label(people, 2) == `name: "a\\b, c"`
+}
+
 test "twins are reported, share a description, and change together" {
   var lees = three_lees()
   report = lees.insert(4, lee("Legal", "Oslo"))
@@ -107,6 +112,15 @@ test "a twin keeps its description when the other goes" {
   expect lees.find(try lees.describe(4)) == :one(4)
 }
 
+test "an id that comes back is a newcomer, and may match a description that another had" {
+  var lees = directory([lee("Sales", "Oslo"), lee("Legal", "Oslo")])
+  (first, second) = (try lees.describe(1), try lees.describe(2))
+  for id in [1, 2] { _ = lees.remove(id) }
+  expect lines(lees.insert(1, lee("Legal", "Lima")).changes) == ["1: new -> name: Lee"]
+  expect "{second}" == "name: Lee, team: Legal" and lees.find(second) == :one(1)
+  expect lees.find(first) == :nothing
+}
+
 test "a tidy drops what removals have made needless" {
   var lees = three_lees()
   expect lees.tidy() == Report {}
@@ -140,6 +154,15 @@ test "a tidy doesn't swap a detail for a more preferred one" {
   expect lees.tidy() == Report {} and label(lees, 3) == "name: Lee, city: Lima"
 }
 
+test "a tidy reports both twins' changes, and names neither as a twin" {
+  var lees = directory([lee("Sales", "Oslo"), lee("Sales", "Oslo"), lee("Legal", "Oslo")])
+  _ = lees.remove(3)
+  report = lees.tidy()
+  expect report == Report { changes: report.changes }
+  expect lines(report.changes)
+    == ["1: name: Lee, team: Sales -> name: Lee", "2: name: Lee, team: Sales -> name: Lee"]
+}
+
 test "an update keeps a description that still works, even if a shorter one would" {
   var lees = three_lees()
   _ = lees.remove(2)
@@ -170,6 +193,13 @@ test "an update can make twins, and separate them" {
     "3: name: Lee, team: Legal -> name: Lee, city: Rome",
     "2: name: Lee, team: Legal -> name: Lee, team: Legal, city: Oslo",
   ]
+}
+
+test "an update to no attributes makes a twin of a record that has none" {
+  var people = directory([lee("Sales", "Oslo"), []])
+  report = people.update(1, [])
+  expect lines(report.changes) == ["1: name: Lee -> no name"] and report.twins == [2]
+  expect people.find(saying([("name", none)])) == :twins([2, 1])
 }
 
 test "an update that's refused changes nothing" {

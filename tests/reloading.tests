@@ -1,6 +1,6 @@
 import json
 import telltale { Collection, ReloadReport }
-import ./directory { directory, label, lee, lines, with_email }
+import ./directory { directory, label, lee, lines, saying, with_email }
 
 type Listed = (Int, List<(Text, Text)>)
 
@@ -124,4 +124,17 @@ test "a description stays with its record's id, and not with its attributes" {
   var people = showing([(lee("Sales", "Oslo"), ["city"])])
   expect people.reload([(2, lee("Sales", "Oslo"))]).removed == [1]
   expect label(people, 2) == "name: Lee"
+}
+
+test "records that swap their attributes swap their descriptions" {
+  var people = directory()
+  _ = people.reload([(1, lee("Sales", "Oslo")), (2, lee("Legal", "Lima"))])
+  report = people.reload([(1, lee("Legal", "Lima")), (2, lee("Sales", "Oslo"))])
+  expect report == ReloadReport { changes: report.changes }
+  expect lines(report.changes) == [
+    "1: name: Lee, team: Sales -> name: Lee, team: Legal",
+    "2: name: Lee, team: Legal -> name: Lee, team: Sales",
+  ]
+
+  expect people.find(saying([("name", "Lee"), ("team", "Sales")])) == :one(2)
 }

@@ -154,3 +154,41 @@ test "the only attribute can be retired, with or without records" {
   expect people.retire("city").twinned.sorted() == ids
   expect ids.all(id => label(people, id) == "" and people.attributes(id) == [])
 }
+
+test "records that lack a required attribute can become twins" {
+  var people =
+    directory([[("team", "Sales"), ("city", "Oslo")], [("team", "Sales"), ("city", "Lima")]])
+  report = people.retire("city")
+  expect lines(report.changes).sorted()
+    == ["1: no name, city: Oslo -> no name", "2: no name, city: Lima -> no name"]
+  expect report.twinned.sorted() == [1, 2]
+}
+
+// A sketch has eight columns to a word, so the ninth moves to another word.
+test "the ninth attribute is still searched once it has become the eighth" {
+  names = List.filled_by(9, at => "a{at + 1}")
+  xs: List<(Text, Text)> = names[..8].map(name => (name, "x"))
+  var records = Collection<Int>.new(names[..1], names[1..])
+  _ = records.insert(1, xs + [("a9", "p")])
+  _ = records.insert(2, xs + [("a9", "q")])
+  expect records.retire("a2") == ReloadReport {}
+  expect records.find(saying([("a9", "q")])) == :one(2)
+
+  other_six = xs.filter(((name, _)) => name != "a2" and name != "a8")
+  expect lines(records.insert(3, other_six + [("a8", "y"), ("a9", "q")]).changes)
+    == ["3: new -> a1: x, a8: y", "2: a1: x, a9: q -> a1: x, a8: x, a9: q"]
+}
+
+test "with pairs as ids, every optional attribute can be retired, and the twins restored" {
+  ids: List<(Text, Int)> = [("HR", 1), ("HR", 2)]
+  var people = Collection<(Text, Int)>.new(["name"], ["team", "city"])
+  _ = people.reload([(ids[0], lee("Sales", "Oslo")), (ids[1], lee("Legal", "Lima"))])
+  _ = people.retire("team")
+  expect ids.map(id => label(people, id)) == ["name: Lee, city: Oslo", "name: Lee, city: Lima"]
+  _ = people.retire("city")
+  expect ids.all(id => label(people, id) == "name: Lee")
+
+  text = people.save()
+  expect text.contains(`"preferred":[]`)
+  expect Collection<(Text, Int)>.restore(text).twins().map(group => group.sorted()) == [ids]
+}
