@@ -85,7 +85,7 @@ pub type Collection<Id: Key + Copy + Owned> {
 }
   claim @schema.requires(@catalog.required)
   claim every entry: EntryId { @records.members.has(entry) == @catalog.wordings.has(entry) }
-  claim every _, row in @catalog.rows.by_id { is_clean(row) }
+  claim every _, row in @catalog.rows.by_entry { is_clean(row) }
 
 // The required attributes appear in every description. The preferred ones appear where they're
 // needed, and are listed from the most preferred to the least. What a record has is tried before
@@ -680,7 +680,7 @@ fn Collection.of_saved(take schema: Schema, saved: [SavedRecord<Id>]) -> Collect
   masks = shown_masks(saved, schema, records)
   proof saved_masks_single_out(schema, saved, rows, records, masks)
   catalog = Catalog.of(schema.required_mask(), rows, masks) catch ambiguous {
-    fail DescriptionError.ambiguous(records.members[ambiguous.id][0])
+    fail DescriptionError.ambiguous(records.members[ambiguous.entry][0])
   }
 
   restored = Collection { schema, catalog, records }
@@ -721,8 +721,8 @@ fn Collection.admit(
   claim every other: Id { result.twins.has(other) == @are_twins(id, other) }
 
   placement = @catalog.place(row, wanted)
-  twins = @records.join(id, placement.id)
-  after = @entry_description(placement.id)
+  twins = @records.join(id, placement.entry)
+  after = @entry_description(placement.entry)
   own: List<Change<Id>> = if before == after { [] } else { [Change { id, before, after }] }
   proof @twins_share_an_entry()
   proof descriptions_follow_masks(old self, self)
@@ -780,21 +780,21 @@ fn Collection.entry_description(self, entry: EntryId) -> Description {
 }
 
 fn Collection.former_description(self, revision: Revision) -> Description {
-  proved require @catalog.wordings.has(revision.id) and revision.before.size == @catalog.width
+  proved require @catalog.wordings.has(revision.entry) and revision.before.size == @catalog.width
 
-  @schema.describe(@catalog.row(revision.id), revision.before)
+  @schema.describe(@catalog.row(revision.entry), revision.before)
 }
 
 fn Collection.changes(self, revisions: [Revision]) -> List<Change<Id>> {
   proved require every revision in revisions {
-    @catalog.wordings.has(revision.id) and revision.before.size == @catalog.width
+    @catalog.wordings.has(revision.entry) and revision.before.size == @catalog.width
   }
 
-  proved require revisions.all_distinct(revision => revision.id)
+  proved require revisions.all_distinct(revision => revision.entry)
   claim result.all_distinct(change => change.id)
   claim every change in result {
     every revision in revisions {
-      if @records.entry_of.get(change.id) == revision.id {
+      if @records.entry_of.get(change.id) == revision.entry {
         change.before == @former_description(revision)
       }
     }
@@ -811,7 +811,7 @@ fn Collection.changes(self, revisions: [Revision]) -> List<Change<Id>> {
     invariant changes.all_distinct(change => change.id)
     invariant every change in changes {
       every each in revisions {
-        if @records.entry_of.get(change.id) == each.id {
+        if @records.entry_of.get(change.id) == each.entry {
           change.before == @former_description(each)
         }
       }
@@ -823,14 +823,14 @@ fn Collection.changes(self, revisions: [Revision]) -> List<Change<Id>> {
     }
 
     before = @former_description(revision)
-    after = @entry_description(revision.id)
-    members = @records.members[revision.id]
+    after = @entry_description(revision.entry)
+    members = @records.members[revision.entry]
     proof no_repeats_are_distinct(members)
     for done, id in members {
       invariant changes.all_distinct(change => change.id)
       invariant every change in changes {
         every each in revisions {
-          if @records.entry_of.get(change.id) == each.id {
+          if @records.entry_of.get(change.id) == each.entry {
             change.before == @former_description(each)
           }
         }
@@ -1206,5 +1206,5 @@ pub spec fn Found.has<Id: Key + Copy + Owned>(self, id: Id) -> Bool {
 }
 
 spec fn Collection.row_of(self, id: Id) -> Row? {
-  @catalog.rows.by_id.get(try @records.entry_of.get(id))
+  @catalog.rows.by_entry.get(try @records.entry_of.get(id))
 }

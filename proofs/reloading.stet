@@ -48,7 +48,7 @@ proof fn first_rule_holds<Id: Key + Copy + Owned>(
     and before.catalog.is_carried_over(after.catalog.rows, origins, entry, mask)
   prove is_part_of(kept, mask) and after.catalog.rows.is_best(entry, mask, kept)
   if after.singles_out(was, id) {
-    after.working_follows_the_mask(id, was, before.catalog.rows.by_id[origin], kept)
+    after.working_follows_the_mask(id, was, before.catalog.rows.by_entry[origin], kept)
     prove mask == kept
     description_follows_mask(before, after, id, was, now)
   }
@@ -73,7 +73,7 @@ proof fn second_rule_holds<Id: Key + Copy + Owned>(
 
   origin = before.records.entry_of[id]
   entry = after.records.entry_of[id]
-  row = after.catalog.rows.by_id[entry]
+  row = after.catalog.rows.by_entry[entry]
   mask = after.catalog.wordings[entry].mask
   was = before.describe(id) else return
   now = after.describe(id) else return
@@ -81,7 +81,7 @@ proof fn second_rule_holds<Id: Key + Copy + Owned>(
   after.working_follows_the_mask(
     id,
     was,
-    before.catalog.rows.by_id[origin],
+    before.catalog.rows.by_entry[origin],
     before.catalog.wordings[origin].mask,
   )
   prove is_origin(origins, entry, origin)
@@ -105,7 +105,7 @@ proof fn second_rule_holds<Id: Key + Copy + Owned>(
         and before.mask_of(other) == mask
         and agrees(own, row, mask)
         and before.describe(other) is some(theirs) {
-      former = before.catalog.rows.by_id[before.records.entry_of[other]]
+      former = before.catalog.rows.by_entry[before.records.entry_of[other]]
       after.schema.agreeing_rows_read_alike(theirs.details, now.details, former, row, mask)
     }
   }
@@ -128,7 +128,7 @@ proof fn third_rule_holds<Id: Key + Copy + Owned>(
       and after.says_no_as_last_resort(now, id))
 
   entry = after.records.entry_of[id]
-  row = after.catalog.rows.by_id[entry]
+  row = after.catalog.rows.by_entry[entry]
   mask = after.catalog.wordings[entry].mask
   after.twins_share_an_entry()
   prove before.catalog.is_carried_over(after.catalog.rows, origins, entry, mask)
@@ -154,7 +154,7 @@ proof fn third_rule_holds<Id: Key + Copy + Owned>(
     if before.describe(other) is some(was) {
       after.matching_is_agreeing(
         was,
-        before.catalog.rows.by_id[origin],
+        before.catalog.rows.by_entry[origin],
         before.catalog.wordings[origin].mask,
       )
     }

@@ -49,14 +49,14 @@ proof fn Collection.saved_rows_come_back(
 
   saved_records_are_acceptable(@schema, saved, list)
   prove every at, record in saved {
-    @row_of(record.id) == rows.by_id[records.entry_of[record.id]]
+    @row_of(record.id) == rows.by_entry[records.entry_of[record.id]]
   } by {
     prove list[at].0 == record.id
     if @row_of(record.id) is some(row) {
       @schema.attributes_decide_the_row(
         cleaned_attributes(record.attributes),
         row,
-        rows.by_id[records.entry_of[record.id]],
+        rows.by_entry[records.entry_of[record.id]],
       )
     }
   }
@@ -81,7 +81,7 @@ proof fn saved_masks_single_out<Id: Key + Copy + Owned>(
   require rows.are_distinct()
   require every entry: EntryId {
     masks.has(entry) == records.members.has(entry)
-      and rows.by_id.has(entry) == records.members.has(entry)
+      and rows.by_entry.has(entry) == records.members.has(entry)
   }
 
   require every record in saved {
@@ -115,10 +115,10 @@ proof fn Collection.singles_out_in_roster(
   mask: Mask,
 ) {
   require rows.are_distinct(), @has_rows(rows, records), @mask_of(id) == mask
-  require every entry: EntryId { rows.by_id.has(entry) == records.members.has(entry) }
+  require every entry: EntryId { rows.by_entry.has(entry) == records.members.has(entry) }
   claim records.entry_of.get(id) is some(entry) and rows.singles_out(entry, mask)
 
-  prove every other, row in rows.by_id { @row_of(records.members[other][0]) == row }
+  prove every other, row in rows.by_entry { @row_of(records.members[other][0]) == row }
 }
 
 proof fn Collection.saved_records_decide_it(self, saved: [SavedRecord<Id>]) {
@@ -146,6 +146,6 @@ spec fn is_list_of<Id: Key + Copy + Owned>(
 spec fn Collection.has_rows(self, rows: row_set.RowSet, records: Membership<Id>) -> Bool {
   every id: Id {
     @row_of(id)
-      == if records.entry_of.get(id) is some(entry) { rows.by_id.get(entry) } else { none }
+      == if records.entry_of.get(id) is some(entry) { rows.by_entry.get(entry) } else { none }
   }
 }

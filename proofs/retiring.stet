@@ -13,18 +13,18 @@ proof fn Collection.origins_are_narrowed(
   require is_narrowed_roster(rows, records, @catalog.rows, @records, column)
   require every id: Id { records.entry_of.has(id) == @has(id) }
   claim @catalog.narrows_to(column, rows, origins)
-  claim every _, row in rows.by_id { is_clean(row) }
+  claim every _, row in rows.by_entry { is_clean(row) }
 
-  prove every entry, row in rows.by_id {
+  prove every entry, row in rows.by_entry {
     @records.entry_of.get(records.members[entry][0]) is some(origin)
       and is_origin(origins, entry, origin)
-      and is_narrowed(@catalog.rows.by_id[origin], row, column)
+      and is_narrowed(@catalog.rows.by_entry[origin], row, column)
   }
 
-  prove every origin, former in @catalog.rows.by_id {
+  prove every origin, former in @catalog.rows.by_entry {
     records.entry_of.get(@records.members[origin][0]) is some(entry)
       and is_origin(origins, entry, origin)
-      and is_narrowed(former, rows.by_id[entry], column)
+      and is_narrowed(former, rows.by_entry[entry], column)
   }
 }
 
@@ -82,7 +82,7 @@ proof fn retiring_follows_the_masks<Id: Key + Copy + Owned>(
       } by {
         if after.schema.column_of(detail.attribute) is some(at) {
           prove at < column and before.schema.name_of(at) == detail.attribute
-          prove before.catalog.rows.by_id[before.records.entry_of[id]][at] == detail.value
+          prove before.catalog.rows.by_entry[before.records.entry_of[id]][at] == detail.value
           before.showing_follows_the_mask(id, at, detail)
         }
       }
@@ -149,14 +149,14 @@ proof fn other_details_stay<Id: Key + Copy + Owned>(
       or not after.is_handed_down(before, detail, id)
   } by {
     if after.schema.column_of(detail.attribute) is some(at) {
-      prove after.catalog.rows.by_id[entry][at] == detail.value
+      prove after.catalog.rows.by_entry[entry][at] == detail.value
       handing_down_follows_the_masks(before, after, origins, column, id, at, detail)
     }
   }
 
   prove every detail in was.details { before.shows(id, detail) and after.are_alike(id, id) }
   if not mentions(was, attribute) {
-    row = after.catalog.rows.by_id[entry]
+    row = after.catalog.rows.by_entry[entry]
     prove is_narrowed(before.catalog.wordings[origin].mask, mask, column)
     prove after.schema.states(was.details, row, mask)
     prove after.schema.are_in_order(was.details)
@@ -220,7 +220,7 @@ proof fn handing_down_follows_the_masks<Id: Key + Copy + Owned>(
         and before.shows(other, detail) == was.mask[former]
     }
   } by {
-    prove before.catalog.rows.by_id[before.records.entry_of[other]][former] == detail.value
+    prove before.catalog.rows.by_entry[before.records.entry_of[other]][former] == detail.value
     before.showing_follows_the_mask(other, former, detail)
   }
 
@@ -242,7 +242,7 @@ proof fn Collection.showing_follows_the_mask(self, id: Id, column: Int, detail: 
 
   spec entry = @records.entry_of[id]
 
-  require @catalog.rows.by_id[entry][column] == detail.value
+  require @catalog.rows.by_entry[entry][column] == detail.value
 
   claim @shows(id, detail) == @catalog.wordings[entry].mask[column]
 }

@@ -36,7 +36,7 @@ proof fn Collection.singling_out_follows_the_mask(self, id: Id, description: Des
   claim @singles_out(description, id)
 
   entry = @records.entry_of[id]
-  @matching_is_agreeing(description, @catalog.rows.by_id[entry], @catalog.wordings[entry].mask)
+  @matching_is_agreeing(description, @catalog.rows.by_entry[entry], @catalog.wordings[entry].mask)
 }
 
 proof fn descriptions_follow_masks<Id: Key + Copy + Owned>(
@@ -107,8 +107,8 @@ proof fn updating_keeps_what_works<Id: Key + Copy + Owned>(
     after.row_of(id) != before.row_of(id)
 
   spec entry = after.records.entry_of[id]
-  spec row = after.catalog.rows.by_id[entry]
-  spec former = before.catalog.rows.by_id[before.records.entry_of[id]]
+  spec row = after.catalog.rows.by_entry[entry]
+  spec former = before.catalog.rows.by_entry[before.records.entry_of[id]]
   spec mask = before.catalog.wordings[before.records.entry_of[id]].mask
 
   require every other: Id { twins.has(other) == after.are_twins(id, other) }
@@ -151,11 +151,12 @@ proof fn Collection.working_follows_the_mask(
   require @has(id), @schema.states(description.details, former, mask), @singles_out(description, id)
 
   spec entry = @records.entry_of[id]
-  claim agrees(former, @catalog.rows.by_id[entry], mask) and @catalog.rows.singles_out(entry, mask)
+  claim agrees(former, @catalog.rows.by_entry[entry], mask)
+    and @catalog.rows.singles_out(entry, mask)
 
   @matching_is_agreeing(description, former, mask)
   @twins_share_an_entry()
-  prove every rival, rival_row in @catalog.rows.by_id {
+  prove every rival, rival_row in @catalog.rows.by_entry {
     rival == entry or not agrees(former, rival_row, mask)
   } by {
     prove @row_of(@records.members[rival][0]) == rival_row
@@ -169,13 +170,13 @@ proof fn revisions_recall_descriptions<Id: Key + Copy + Owned>(
 ) {
   require identical(before.schema, after.schema)
   require lists_the_changes(revisions, before.catalog.wordings, after.catalog.wordings)
-  require every entry, row in before.catalog.rows.by_id {
-    after.catalog.rows.by_id.get(entry) == row
+  require every entry, row in before.catalog.rows.by_entry {
+    after.catalog.rows.by_entry.get(entry) == row
   }
 
   claim every id, entry in before.records.entry_of {
     every revision in revisions {
-      if revision.id == entry { before.describe(id) == after.former_description(revision) }
+      if revision.entry == entry { before.describe(id) == after.former_description(revision) }
     }
   }
 }
@@ -297,7 +298,7 @@ proof fn Collection.needs_column(self, id: Id, description: Description, column:
 
   claim not @catalog.rows.singles_out(entry, mask.with_item_at(column, false))
 
-  row = @catalog.rows.by_id[entry]
+  row = @catalog.rows.by_entry[entry]
   shorter = mask.with_item_at(column, false)
   detail = Detail { attribute: @schema.name_of(column), value: row[column] }
   prove @is_ambiguous_without(description, detail, id)
@@ -320,13 +321,13 @@ proof fn Collection.needs_detail(self, id: Id, description: Description, detail:
   claim @is_ambiguous_without(description, detail, id)
 
   entry = @records.entry_of[id]
-  row = @catalog.rows.by_id[entry]
+  row = @catalog.rows.by_entry[entry]
   mask = @catalog.wordings[entry].mask
   column = @schema.column_of(detail.attribute) else return
   shorter = mask.with_item_at(column, false)
   prove not @catalog.rows.singles_out(entry, shorter)
   @twins_share_an_entry()
-  prove every rival, rival_row in @catalog.rows.by_id {
+  prove every rival, rival_row in @catalog.rows.by_entry {
     if rival != entry and agrees(row, rival_row, shorter) {
       @is_ambiguous_without(description, detail, id)
     }
@@ -376,9 +377,9 @@ proof fn Collection.rival_needs_detail(
 
   claim @is_needed(description, needed, id)
 
-  row = @catalog.rows.by_id[entry]
+  row = @catalog.rows.by_entry[entry]
   @twins_share_an_entry()
-  prove every rival, rival_row in @catalog.rows.by_id {
+  prove every rival, rival_row in @catalog.rows.by_entry {
     if rival != entry and is_rival(row, rival_row, mask, column) {
       @is_confused_without(description, needed, id, @records.members[rival][0])
         and @agree_before(needed.attribute, id, @records.members[rival][0])
@@ -398,7 +399,7 @@ proof fn no_repeats_are_distinct<Id: Exact>(ids: [Id]) {
 }
 
 spec fn Collection.is_revised(self, id: Id, revisions: [Revision]) -> Bool {
-  @records.entry_of.get(id) is some(entry) and revisions.any(revision => revision.id == entry)
+  @records.entry_of.get(id) is some(entry) and revisions.any(revision => revision.entry == entry)
 }
 
 spec fn Collection.has_extended(self, id: Id, before: Mask, rival: Id) -> Bool {

@@ -15,12 +15,12 @@ import ./sketch { Sketches, Word, is_sketch_of, sketch_of }
 pub data Wording { mask: Mask, anchor: Fact }
 
 // An entry whose mask has changed, and the mask that it had.
-pub data Revision { id: EntryId, before: Mask }
+pub data Revision { entry: EntryId, before: Mask }
 
-pub data Placement { id: EntryId, revisions: List<Revision> }
+pub data Placement { entry: EntryId, revisions: List<Revision> }
 
 // The entry's description would match another row.
-pub data Ambiguous { id: EntryId }
+pub data Ambiguous { entry: EntryId }
 
 pub type Catalog {
   pub readonly width: Size,
@@ -32,9 +32,9 @@ pub type Catalog {
   sketches: Sketches = Sketches.new(),
 }
   claim @required.size == @width
-  claim every id, row in @rows.by_id { @wordings.has(id) and row.size == @width }
+  claim every entry, row in @rows.by_entry { @wordings.has(entry) and row.size == @width }
   claim every _, wording in @wordings { is_part_of(@required, wording.mask) }
-  claim every id, wording in @wordings { @rows.singles_out(id, wording.mask) }
+  claim every entry, wording in @wordings { @rows.singles_out(entry, wording.mask) }
   claim is_index_of(@by_anchor, @sketches, @wordings, @rows)
 
 pub fn Catalog.new(take required: Mask) -> Catalog {
@@ -48,21 +48,21 @@ pub fn Catalog.new(take required: Mask) -> Catalog {
 pub fn Catalog.of(take required: Mask, take rows: RowSet, masks: Map<EntryId, Mask>) -> Catalog
     fails Ambiguous {
   proved require rows.has_width(required.size)
-  proved require every id: EntryId { masks.has(id) == rows.by_id.has(id) }
+  proved require every entry: EntryId { masks.has(entry) == rows.by_entry.has(entry) }
   proved require every _, mask in masks { is_part_of(required, mask) }
-  claim succeeds == every id, mask in masks { (old rows).singles_out(id, mask) }
+  claim succeeds == every entry, mask in masks { (old rows).singles_out(entry, mask) }
   claim if succeeds {
     result.required == old required and identical(result.rows, old rows)
   }
 
   claim if succeeds {
-    every id: EntryId { result.wordings.get(id)?.mask == masks.get(id) }
+    every entry: EntryId { result.wordings.get(entry)?.mask == masks.get(entry) }
   }
 
-  claim if fails Ambiguous(error) { (old rows).by_id.has(error.id) }
+  claim if fails Ambiguous(error) { (old rows).by_entry.has(error.entry) }
 
   var wordings = Map<EntryId, Wording>(), by_anchor = Index.new(), sketches = Sketches.new()
-  for id, mask in masks {
+  for entry, mask in masks {
     invariant is_index_of(by_anchor, sketches, wordings, rows)
     invariant every each: EntryId {
       wordings.get(each)?.mask == if _rest.has(each) { none } else { masks.get(each) }
@@ -70,23 +70,23 @@ pub fn Catalog.of(take required: Mask, take rows: RowSet, masks: Map<EntryId, Ma
 
     invariant every each, wording in wordings { rows.singles_out(each, wording.mask) }
 
-    if rows.is_ambiguous(id, mask) { fail Ambiguous { id } }
-    wordings[id] = file_wording(edit by_anchor, edit sketches, rows, id, mask)
+    if rows.is_ambiguous(entry, mask) { fail Ambiguous { entry } }
+    wordings[entry] = file_wording(edit by_anchor, edit sketches, rows, entry, mask)
   }
 
   Catalog { width: required.size, required, rows, wordings, by_anchor, sketches }
 }
 
-pub fn Catalog.row(self, id: EntryId) -> read Row {
-  proved require @wordings.has(id)
+pub fn Catalog.row(self, entry: EntryId) -> read Row {
+  proved require @wordings.has(entry)
 
-  @rows.by_id[id]
+  @rows.by_entry[entry]
 }
 
-pub fn Catalog.mask(self, id: EntryId) -> read Mask {
-  proved require @wordings.has(id)
+pub fn Catalog.mask(self, entry: EntryId) -> read Mask {
+  proved require @wordings.has(entry)
 
-  @wordings[id].mask
+  @wordings[entry].mask
 }
 
 // Finds the row's entry, or else adds one, and extends each description that's also true of it. A
@@ -94,30 +94,30 @@ pub fn Catalog.mask(self, id: EntryId) -> read Mask {
 pub fn Catalog.place(edit self, take row: Row, wanted: Mask? = none) -> Placement {
   proved require row.size == @width
   proved require if wanted is some(mask) { is_part_of(@required, mask) }
-  claim @rows.by_id.get(result.id) == old row
-  claim every id, kept in old @rows.by_id { @rows.by_id.get(id) == kept }
-  claim every id: EntryId {
-    @wordings.has(id) == (id == result.id or (old @wordings).has(id))
+  claim @rows.by_entry.get(result.entry) == old row
+  claim every entry, kept in old @rows.by_entry { @rows.by_entry.get(entry) == kept }
+  claim every entry: EntryId {
+    @wordings.has(entry) == (entry == result.entry or (old @wordings).has(entry))
   }
 
-  claim every id, was in old @wordings {
-    @mask(id) == was.mask or (agrees(@row(id), old row, was.mask) and @row(id) != old row)
+  claim every entry, was in old @wordings {
+    @mask(entry) == was.mask or (agrees(@row(entry), old row, was.mask) and @row(entry) != old row)
   }
 
-  claim every id, was in old @wordings {
-    @mask(id) == was.mask or is_extended(was.mask, @mask(id), @row(id), old row)
+  claim every entry, was in old @wordings {
+    @mask(entry) == was.mask or is_extended(was.mask, @mask(entry), @row(entry), old row)
   }
 
-  claim (old @wordings).has(result.id) or @is_chosen(result.id, wanted)
+  claim (old @wordings).has(result.entry) or @is_chosen(result.entry, wanted)
   claim lists_the_changes(result.revisions, old @wordings, @wordings)
 
   clashes = @describing(row)
-  if clashes.first_where(id => @row(id) == row) is some(id) {
-    return Placement { id, revisions: [] }
+  if clashes.first_where(entry => @row(entry) == row) is some(entry) {
+    return Placement { entry, revisions: [] }
   }
 
   var revisions = List<Revision>()
-  for at, id in clashes {
+  for at, entry in clashes {
     invariant every each: EntryId {
       if clashes[..at].has(each) {
         not @describes(each, row)
@@ -127,47 +127,47 @@ pub fn Catalog.place(edit self, take row: Row, wanted: Mask? = none) -> Placemen
       }
     }
 
-    invariant revisions.map(revision => revision.id) == clashes[..at]
+    invariant revisions.map(revision => revision.entry) == clashes[..at]
     invariant every revision in revisions {
-      (old @wordings).get(revision.id)?.mask == revision.before
+      (old @wordings).get(revision.entry)?.mask == revision.before
     }
 
-    revisions.push(@tell_apart(id, row))
+    revisions.push(@tell_apart(entry, row))
   }
 
-  Placement { id: @add(row, wanted), revisions }
+  Placement { entry: @add(row, wanted), revisions }
 }
 
-pub fn Catalog.remove(edit self, id: EntryId) {
-  proved require @wordings.has(id)
-  claim not @wordings.has(id)
+pub fn Catalog.remove(edit self, entry: EntryId) {
+  proved require @wordings.has(entry)
+  claim not @wordings.has(entry)
   claim every other: EntryId {
-    other == id
-      or (@rows.by_id.get(other) == (old @rows.by_id).get(other)
+    other == entry
+      or (@rows.by_entry.get(other) == (old @rows.by_entry).get(other)
         and @wordings.get(other) == (old @wordings).get(other))
   }
 
-  @by_anchor.remove(@wordings[id].anchor, id)
-  @wordings.swap_remove(id)
-  @rows.remove(id)
+  @by_anchor.remove(@wordings[entry].anchor, entry)
+  @wordings.swap_remove(entry)
+  @rows.remove(entry)
 }
 
 // Drops every column that isn't needed, and adds none.
 pub fn Catalog.tidy(edit self) -> List<Revision> {
   claim identical(@rows, old @rows)
-  claim every id, wording in @wordings { @rows.needs_all(id, wording.mask, @required) }
-  claim every id, was in old @wordings { @is_tidied(id, was.mask) }
+  claim every entry, wording in @wordings { @rows.needs_all(entry, wording.mask, @required) }
+  claim every entry, was in old @wordings { @is_tidied(entry, was.mask) }
   claim lists_the_changes(result, old @wordings, @wordings)
 
   var revisions = List<Revision>()
-  ids = @wordings.keys()
-  for at, id in ids {
-    invariant every done in ids[..at] { @rows.needs_all(done, @mask(done), @required) }
-    invariant every done in ids[..at] { @is_tidied(done, (old @wordings)[done].mask) }
-    invariant every each in ids[at..] { @wordings.get(each) == (old @wordings).get(each) }
+  entries = @wordings.keys()
+  for at, entry in entries {
+    invariant every done in entries[..at] { @rows.needs_all(done, @mask(done), @required) }
+    invariant every done in entries[..at] { @is_tidied(done, (old @wordings)[done].mask) }
+    invariant every each in entries[at..] { @wordings.get(each) == (old @wordings).get(each) }
 
-    mask = @rows.shortened(id, @mask(id), @required)
-    if mask != @mask(id) { revisions.push(@revise(id, mask)) }
+    mask = @rows.shortened(entry, @mask(entry), @required)
+    if mask != @mask(entry) { revisions.push(@revise(entry, mask)) }
   }
 
   revisions
@@ -177,16 +177,16 @@ pub fn Catalog.tidy(edit self) -> List<Revision> {
 pub fn Catalog.reloaded(self, take rows: RowSet, origins: Origins) -> Catalog {
   proved require rows.has_width(@width) and rows.are_distinct() and @has_all(origins)
   claim result.required == @required and identical(result.rows, old rows)
-  claim every id, wording in result.wordings {
-    @is_carried_over(result.rows, origins, id, wording.mask)
+  claim every entry, wording in result.wordings {
+    @is_carried_over(result.rows, origins, entry, wording.mask)
   }
 
   clashes = @clashes(rows, origins)
   var wordings = Map<EntryId, Wording>(), by_anchor = Index.new(), sketches = Sketches.new()
-  for id, _ in rows.by_id {
+  for entry, _ in rows.by_entry {
     invariant is_index_of(by_anchor, sketches, wordings, rows)
     invariant every each: EntryId {
-      wordings.has(each) == (rows.by_id.has(each) and not _rest.has(each))
+      wordings.has(each) == (rows.by_entry.has(each) and not _rest.has(each))
     }
 
     invariant every each, wording in wordings {
@@ -197,8 +197,13 @@ pub fn Catalog.reloaded(self, take rows: RowSet, origins: Origins) -> Catalog {
       @is_carried_over(rows, origins, each, wording.mask)
     }
 
-    wordings[id] =
-      file_wording(edit by_anchor, edit sketches, rows, id, @carry_over(rows, origins, clashes, id))
+    wordings[entry] = file_wording(
+      edit by_anchor,
+      edit sketches,
+      rows,
+      entry,
+      @carry_over(rows, origins, clashes, entry),
+    )
   }
 
   Catalog { width: @width, required: @required, rows, wordings, by_anchor, sketches }
@@ -208,16 +213,16 @@ pub fn Catalog.reloaded(self, take rows: RowSet, origins: Origins) -> Catalog {
 pub fn Catalog.retired(self, column: Size, take rows: RowSet, origins: Origins) -> Catalog {
   proved require @narrows_to(column, rows, origins)
   claim is_narrowed(@required, result.required, column) and identical(result.rows, old rows)
-  claim every id, wording in result.wordings {
-    @is_retired(column, result.rows, origins, id, wording.mask)
+  claim every entry, wording in result.wordings {
+    @is_retired(column, result.rows, origins, entry, wording.mask)
   }
 
   required = drop_column(@required, column)
   var wordings = Map<EntryId, Wording>(), by_anchor = Index.new(), sketches = Sketches.new()
-  for id, _ in rows.by_id {
+  for entry, _ in rows.by_entry {
     invariant is_index_of(by_anchor, sketches, wordings, rows)
     invariant every each: EntryId {
-      wordings.has(each) == (rows.by_id.has(each) and not _rest.has(each))
+      wordings.has(each) == (rows.by_entry.has(each) and not _rest.has(each))
     }
 
     invariant every each, wording in wordings {
@@ -228,12 +233,12 @@ pub fn Catalog.retired(self, column: Size, take rows: RowSet, origins: Origins) 
       @is_retired(column, rows, origins, each, wording.mask)
     }
 
-    wordings[id] = file_wording(
+    wordings[entry] = file_wording(
       edit by_anchor,
       edit sketches,
       rows,
-      id,
-      @mask_without(column, rows, origins, id),
+      entry,
+      @mask_without(column, rows, origins, entry),
     )
   }
 
@@ -241,46 +246,58 @@ pub fn Catalog.retired(self, column: Size, take rows: RowSet, origins: Origins) 
 }
 
 // Merges the masks of the row's origins, and adds any column that it then needs.
-fn Catalog.mask_without(self, column: Size, rows: RowSet, origins: Origins, id: EntryId) -> Mask {
-  proved require @narrows_to(column, rows, origins) and rows.by_id.has(id)
-  claim result.size == @width - 1 and rows.singles_out(id, result)
+fn Catalog.mask_without(
+  self,
+  column: Size,
+  rows: RowSet,
+  origins: Origins,
+  entry: EntryId,
+) -> Mask {
+  proved require @narrows_to(column, rows, origins) and rows.by_entry.has(entry)
+  claim result.size == @width - 1 and rows.singles_out(entry, result)
   claim every at, is_shown in result { is_shown or not @required[former_column(at, column)] }
-  claim @is_retired(column, rows, origins, id, result)
+  claim @is_retired(column, rows, origins, entry, result)
 
-  own = origins[id].keys()
+  own = origins[entry].keys()
   masks = own.map(origin => drop_column(@mask(origin), column))
-  kept = merged(masks, rows.by_id[id])
+  kept = merged(masks, rows.by_entry[entry])
   prove every index, origin in own {
     every at, is_shown in masks[index] { is_shown == @mask(origin)[former_column(at, column)] }
   }
 
-  prove every at, is_shown in kept { is_shown == @hands_down(column, rows, origins, id, at) }
+  prove every at, is_shown in kept { is_shown == @hands_down(column, rows, origins, entry, at) }
   prove every origin, was in @wordings {
-    if is_origin(origins, id, origin) and not was.mask[column] {
+    if is_origin(origins, entry, origin) and not was.mask[column] {
       (every other in own { other == origin })
         and is_narrowed(was.mask, kept, column)
-        and rows.singles_out(id, kept)
+        and rows.singles_out(entry, kept)
     }
   } by {
-    @other_masks_still_work(column, rows, origins, id, origin)
+    @other_masks_still_work(column, rows, origins, entry, origin)
   }
 
   // A mask that didn't show the column matches the same rows as before, so it needs no search.
-  if own.any(origin => @mask(origin)[column]) { rows.best_mask(id, required: kept) } else { kept }
+  if own.any(origin => @mask(origin)[column]) {
+    rows.best_mask(entry, required: kept)
+  } else {
+    kept
+  }
 }
 
 // The entries whose descriptions are true of a row that has changed. No other can have become
 // ambiguous, so a reload that changes nothing makes no search.
 fn Catalog.clashes(self, rows: RowSet, origins: Origins) -> Set<EntryId> {
   proved require rows.has_width(@width) and @has_all(origins)
-  claim every _, row in rows.by_id { @has_clashes_with(row, result) }
+  claim every _, row in rows.by_entry { @has_clashes_with(row, result) }
 
   var clashes = Set<EntryId>()
   if @wordings.is_empty() { return clashes }
-  for id, row in rows.by_id {
-    invariant every each, done in rows.by_id { _rest.has(each) or @has_clashes_with(done, clashes) }
+  for entry, row in rows.by_entry {
+    invariant every each, done in rows.by_entry {
+      _rest.has(each) or @has_clashes_with(done, clashes)
+    }
 
-    if @unchanged(origins, id, row) is none { clashes.extend(@describing(row)) }
+    if @unchanged(origins, entry, row) is none { clashes.extend(@describing(row)) }
   }
 
   clashes
@@ -292,62 +309,65 @@ fn Catalog.carry_over(
   rows: RowSet,
   origins: Origins,
   clashes: Set<EntryId>,
-  id: EntryId,
+  entry: EntryId,
 ) -> Mask {
-  proved require rows.by_id.has(id)
+  proved require rows.by_entry.has(entry)
     and rows.has_width(@width)
     and rows.are_distinct()
     and @has_all(origins)
-  proved require every _, row in rows.by_id { @has_clashes_with(row, clashes) }
-  claim is_part_of(@required, result) and rows.singles_out(id, result)
-  claim @is_carried_over(rows, origins, id, result)
+  proved require every _, row in rows.by_entry { @has_clashes_with(row, clashes) }
+  claim is_part_of(@required, result) and rows.singles_out(entry, result)
+  claim @is_carried_over(rows, origins, entry, result)
 
-  match @unchanged(origins, id, rows.by_id[id]) {
-    some(same) if clashes.has(same) => rows.best_mask(id, required: @mask(same))
+  match @unchanged(origins, entry, rows.by_entry[entry]) {
+    some(same) if clashes.has(same) => rows.best_mask(entry, required: @mask(same))
     some(same) => @mask(same)
-    none => @inherited(rows, origins, id) else rows.best_mask(id, @required)
+    none => @inherited(rows, origins, entry) else rows.best_mask(entry, @required)
   }
 }
 
 // The origin that has this very row.
-fn Catalog.unchanged(self, origins: Origins, id: EntryId, row: Row) -> EntryId? {
+fn Catalog.unchanged(self, origins: Origins, entry: EntryId, row: Row) -> EntryId? {
   proved require @has_all(origins)
   claim if result is some(same) {
-    is_origin(origins, id, same) and @rows.by_id.get(same) == row
+    is_origin(origins, entry, same) and @rows.by_entry.get(same) == row
   }
 
   claim every origin: EntryId {
-    if is_origin(origins, id, origin) and @rows.by_id.get(origin) == row { result == origin }
+    if is_origin(origins, entry, origin) and @rows.by_entry.get(origin) == row { result == origin }
   }
 
-  (try origins.get(id)).keys().first_where(origin => @row(origin) == row)
+  (try origins.get(entry)).keys().first_where(origin => @row(origin) == row)
 }
 
 // The plainest mask of the origins whose descriptions match this one of the rows, and no other.
-fn Catalog.inherited(self, rows: RowSet, origins: Origins, id: EntryId) -> Mask? {
-  proved require rows.by_id.has(id) and rows.has_width(@width) and @has_all(origins)
+fn Catalog.inherited(self, rows: RowSet, origins: Origins, entry: EntryId) -> Mask? {
+  proved require rows.by_entry.has(entry) and rows.has_width(@width) and @has_all(origins)
   claim if result is some(mask) {
     any origin: EntryId {
-      is_origin(origins, id, origin) and @still_works(origin, rows, id) and mask == @mask(origin)
+      is_origin(origins, entry, origin)
+        and @still_works(origin, rows, entry)
+        and mask == @mask(origin)
     }
   } else {
     every origin: EntryId {
-      not (is_origin(origins, id, origin) and @still_works(origin, rows, id))
+      not (is_origin(origins, entry, origin) and @still_works(origin, rows, entry))
     }
   }
 
-  row = rows.by_id[id]
-  own = (try origins.get(id)).keys()
+  row = rows.by_entry[entry]
+  own = (try origins.get(entry)).keys()
   working = own.filter(
-    origin => agree(@row(origin), row, @mask(origin)) and not rows.is_ambiguous(id, @mask(origin))
+    origin => agree(@row(origin), row, @mask(origin))
+      and not rows.is_ambiguous(entry, @mask(origin))
   )
   prove every origin in working {
-    @describes(origin, row) and rows.singles_out(id, @mask(origin))
+    @describes(origin, row) and rows.singles_out(entry, @mask(origin))
   }
 
-  prove every origin in own { working.has(origin) or not @still_works(origin, rows, id) }
+  prove every origin in own { working.has(origin) or not @still_works(origin, rows, entry) }
   prove every origin: EntryId {
-    working.has(origin) == (is_origin(origins, id, origin) and @still_works(origin, rows, id))
+    working.has(origin) == (is_origin(origins, entry, origin) and @still_works(origin, rows, entry))
   }
 
   plainest(working.map(origin => @mask(origin)), row)
@@ -356,18 +376,18 @@ fn Catalog.inherited(self, rows: RowSet, origins: Origins, id: EntryId) -> Mask?
 // The entries whose descriptions are true of the row, from the oldest.
 fn Catalog.describing(self, row: Row) -> List<EntryId> {
   proved require row.size == @width
-  claim every id: EntryId { result.has(id) == @describes(id, row) }
-  claim result.all_distinct(id => id)
+  claim every entry: EntryId { result.has(entry) == @describes(entry, row) }
+  claim result.all_distinct(entry => entry)
 
   facts = all_facts(row)
   sketch = sketch_of(row, everything(row))
   var found = List<EntryId>()
-  prove every id, wording in @wordings {
-    if @describes(id, row) { facts.has(wording.anchor) }
+  prove every entry, wording in @wordings {
+    if @describes(entry, row) { facts.has(wording.anchor) }
   }
 
   for at, fact in facts {
-    invariant found.all_distinct(id => id)
+    invariant found.all_distinct(entry => entry)
     invariant every each in found { facts[..at].has(@wordings[each].anchor) }
     invariant every each in found { @describes(each, row) }
     invariant every each, wording in @wordings {
@@ -383,103 +403,108 @@ fn Catalog.describing(self, row: Row) -> List<EntryId> {
 // Those of them that have this anchor.
 fn Catalog.describing_under(self, anchor: Fact, row: Row, sketch: [Word]) -> List<EntryId> {
   proved require row.size == @width and is_sketch_of(sketch, row, everything(row))
-  claim every id: EntryId {
-    result.has(id) == (@describes(id, row) and @wordings.get(id)?.anchor == anchor)
+  claim every entry: EntryId {
+    result.has(entry) == (@describes(entry, row) and @wordings.get(entry)?.anchor == anchor)
   }
 
-  claim result.all_distinct(id => id)
+  claim result.all_distinct(entry => entry)
 
-  prove every id, wording in @wordings {
-    if @describes(id, row) { @sketches.is_within(id, sketch) }
+  prove every entry, wording in @wordings {
+    if @describes(entry, row) { @sketches.is_within(entry, sketch) }
   } by {
-    @sketches.lets_a_description_through(id, @row(id), wording.mask, sketch, row)
+    @sketches.lets_a_description_through(entry, @row(entry), wording.mask, sketch, row)
   }
 
   shelf = @by_anchor.shelf(anchor) else return []
   candidates = @sketches.within(shelf.keys(), sketch)
-  prove every id in candidates {
-    @by_anchor.has(anchor, id) and @wordings.get(id)?.anchor == anchor
+  prove every entry in candidates {
+    @by_anchor.has(anchor, entry) and @wordings.get(entry)?.anchor == anchor
   }
 
   var found = List<EntryId>()
-  for at, id in candidates {
+  for at, entry in candidates {
     invariant found.all_distinct(each => each)
     invariant every each: EntryId {
       found.has(each) == (candidates[..at].has(each) and @describes(each, row))
     }
 
-    prove not candidates[..at].has(id)
-    if agree(@row(id), row, @mask(id)) { found.push(id) }
+    prove not candidates[..at].has(entry)
+    if agree(@row(entry), row, @mask(entry)) { found.push(entry) }
   }
 
   found
 }
 
 // One more column is always enough, since the newcomer is the only other row that matches.
-fn Catalog.tell_apart(edit self, id: EntryId, newcomer: Row) -> Revision {
+fn Catalog.tell_apart(edit self, entry: EntryId, newcomer: Row) -> Revision {
   proved require newcomer.size == @width
-    and @describes(id, newcomer)
-    and @rows.by_id.get(id) != newcomer
-  claim result.id == id and result.before == (old self).mask(id) and not @describes(id, newcomer)
-  claim is_extended(result.before, @mask(id), @row(id), newcomer)
-  claim only_rewords(id, old self, self)
+    and @describes(entry, newcomer)
+    and @rows.by_entry.get(entry) != newcomer
+  claim result.entry == entry
+    and result.before == (old self).mask(entry)
+    and not @describes(entry, newcomer)
+  claim is_extended(result.before, @mask(entry), @row(entry), newcomer)
+  claim only_rewords(entry, old self, self)
 
-  var mask = copy @mask(id)
-  column = first_difference(@row(id), newcomer) else panic("an equal row isn't added")
+  var mask = copy @mask(entry)
+  column = first_difference(@row(entry), newcomer) else panic("an equal row isn't added")
   mask[column] = true
-  @revise(id, mask)
+  @revise(entry, mask)
 }
 
 fn Catalog.add(edit self, take row: Row, wanted: Mask?) -> EntryId {
   proved require row.size == @width
   proved require if wanted is some(mask) { is_part_of(@required, mask) }
-  proved require every id, _ in @wordings { not @describes(id, row) }
-  claim not (old @wordings).has(result) and @rows.by_id.get(result) == old row
+  proved require every entry, _ in @wordings { not @describes(entry, row) }
+  claim not (old @wordings).has(result) and @rows.by_entry.get(result) == old row
   claim @is_chosen(result, wanted)
   claim every other: EntryId {
     other == result
-      or (@rows.by_id.get(other) == (old @rows.by_id).get(other)
+      or (@rows.by_entry.get(other) == (old @rows.by_entry).get(other)
         and @wordings.get(other) == (old @wordings).get(other))
   }
 
-  id = @rows.add(row)
+  entry = @rows.add(row)
   prove @rows.are_distinct()
-  mask = if wanted is some(kept) and not @rows.is_ambiguous(id, kept) {
+  mask = if wanted is some(kept) and not @rows.is_ambiguous(entry, kept) {
     kept
   } else {
-    @rows.best_mask(id, @required)
+    @rows.best_mask(entry, @required)
   }
 
-  @wordings[id] = file_wording(edit @by_anchor, edit @sketches, @rows, id, mask)
-  id
+  @wordings[entry] = file_wording(edit @by_anchor, edit @sketches, @rows, entry, mask)
+  entry
 }
 
-fn Catalog.revise(edit self, id: EntryId, take mask: Mask) -> Revision {
-  proved require is_part_of(@required, mask) and @rows.singles_out(id, mask)
-  claim result.id == id and result.before == (old self).mask(id) and @mask(id) == old mask
-  claim only_rewords(id, old self, self)
+fn Catalog.revise(edit self, entry: EntryId, take mask: Mask) -> Revision {
+  proved require is_part_of(@required, mask) and @rows.singles_out(entry, mask)
+  claim result.entry == entry
+    and result.before == (old self).mask(entry)
+    and @mask(entry) == old mask
+  claim only_rewords(entry, old self, self)
 
-  @by_anchor.remove(@wordings[id].anchor, id)
-  wording = file_wording(edit @by_anchor, edit @sketches, @rows, id, mask)
-  Revision { id, before: replace(edit @wordings[id], wording).mask }
+  @by_anchor.remove(@wordings[entry].anchor, entry)
+  wording = file_wording(edit @by_anchor, edit @sketches, @rows, entry, mask)
+  Revision { entry, before: replace(edit @wordings[entry], wording).mask }
 }
 
 fn file_wording(
   edit by_anchor: Index,
   edit sketches: Sketches,
   rows: RowSet,
-  id: EntryId,
+  entry: EntryId,
   take mask: Mask,
 ) -> Wording {
-  proved require rows.by_id.get(id) is some(row) and row.size == mask.size
-  claim result.mask == old mask and is_filed(by_anchor, sketches, id, rows.by_id[id], result)
-  claim index.differ_only_at(by_anchor, old by_anchor, result.anchor, id)
-  claim sketches.keeps_others(old sketches, id)
+  proved require rows.by_entry.get(entry) is some(row) and row.size == mask.size
+  claim result.mask == old mask
+    and is_filed(by_anchor, sketches, entry, rows.by_entry[entry], result)
+  claim index.differ_only_at(by_anchor, old by_anchor, result.anchor, entry)
+  claim sketches.keeps_others(old sketches, entry)
 
-  row = rows.by_id[id]
+  row = rows.by_entry[entry]
   anchor = rows.rarest(stated_facts(row, mask))
-  by_anchor.add(anchor, id)
-  sketches.put(id, row, mask)
+  by_anchor.add(anchor, entry)
+  sketches.put(entry, row, mask)
   Wording { mask, anchor }
 }
 
@@ -489,57 +514,59 @@ proof fn Catalog.other_masks_still_work(
   column: Int,
   rows: RowSet,
   origins: Origins,
-  id: EntryId,
+  entry: EntryId,
   origin: EntryId,
 ) {
-  require @narrows_to(column, rows, origins), rows.by_id.has(id), is_origin(origins, id, origin)
+  require @narrows_to(column, rows, origins),
+    rows.by_entry.has(entry),
+    is_origin(origins, entry, origin)
 
   spec was = @wordings[origin].mask
 
   require not was[column]
 
-  claim every other: EntryId { other == origin or not is_origin(origins, id, other) }
+  claim every other: EntryId { other == origin or not is_origin(origins, entry, other) }
   claim every kept: Mask {
-    if is_narrowed(was, kept, column) { rows.singles_out(id, kept) }
+    if is_narrowed(was, kept, column) { rows.singles_out(entry, kept) }
   }
 
-  former = @rows.by_id[origin]
-  own = rows.by_id[id]
+  former = @rows.by_entry[origin]
+  own = rows.by_entry[entry]
   prove is_narrowed(former, own, column)
 
   prove every kept: Mask {
-    every other, row in rows.by_id {
-      if is_narrowed(was, kept, column) and agrees(own, row, kept) { other == id }
+    every other, row in rows.by_entry {
+      if is_narrowed(was, kept, column) and agrees(own, row, kept) { other == entry }
     }
   } by {
-    prove every source, theirs in @rows.by_id {
+    prove every source, theirs in @rows.by_entry {
       if is_narrowed(theirs, row, column) { agrees(former, theirs, was) }
     }
   }
 }
 
 // The entry's description is true of the row.
-pub spec fn Catalog.describes(self, id: EntryId, row: Row) -> Bool {
-  @rows.by_id.get(id) is some(own)
-    and @wordings.get(id) is some(wording)
+pub spec fn Catalog.describes(self, entry: EntryId, row: Row) -> Bool {
+  @rows.by_entry.get(entry) is some(own)
+    and @wordings.get(entry) is some(wording)
     and agrees(own, row, wording.mask)
 }
 
 // The entry has the wanted mask if that singles it out, and otherwise the best.
-pub spec fn Catalog.is_chosen(self, id: EntryId, wanted: Mask?) -> Bool {
-  @wordings.get(id) is some(wording)
-    and if wanted is some(mask) and @rows.singles_out(id, mask) {
+pub spec fn Catalog.is_chosen(self, entry: EntryId, wanted: Mask?) -> Bool {
+  @wordings.get(entry) is some(wording)
+    and if wanted is some(mask) and @rows.singles_out(entry, mask) {
       wording.mask == mask
     } else {
-      @rows.is_best(id, wording.mask, @required)
+      @rows.is_best(entry, wording.mask, @required)
     }
 }
 
 // The entry's mask is part of the one that it had, and is all of it if all of it was needed.
-pub spec fn Catalog.is_tidied(self, id: EntryId, before: Mask) -> Bool {
-  @wordings.get(id) is some(wording)
+pub spec fn Catalog.is_tidied(self, entry: EntryId, before: Mask) -> Bool {
+  @wordings.get(entry) is some(wording)
     and is_part_of(wording.mask, before)
-    and (wording.mask == before or not @rows.needs_all(id, before, @required))
+    and (wording.mask == before or not @rows.needs_all(entry, before, @required))
 }
 
 // The mask follows a reload's three rules, apart from the choice between two that still work.
@@ -547,24 +574,24 @@ pub spec fn Catalog.is_carried_over(
   self,
   rows: RowSet,
   origins: Origins,
-  id: EntryId,
+  entry: EntryId,
   mask: Mask,
 ) -> Bool {
   opaque
-  row = rows.by_id.get(id) else return false
-  (every same, own in @rows.by_id {
-    if is_origin(origins, id, same) and own == row {
+  row = rows.by_entry.get(entry) else return false
+  (every same, own in @rows.by_entry {
+    if is_origin(origins, entry, same) and own == row {
       is_part_of(@wordings[same].mask, mask)
-        and rows.is_best(id, mask, @wordings[same].mask)
-        and (mask == @wordings[same].mask or not @still_works(same, rows, id))
+        and rows.is_best(entry, mask, @wordings[same].mask)
+        and (mask == @wordings[same].mask or not @still_works(same, rows, entry))
     }
   })
-    and ((any origin, own in @rows.by_id {
-      is_origin(origins, id, origin)
-        and (own == row or (@still_works(origin, rows, id) and mask == @wordings[origin].mask))
+    and ((any origin, own in @rows.by_entry {
+      is_origin(origins, entry, origin)
+        and (own == row or (@still_works(origin, rows, entry) and mask == @wordings[origin].mask))
     })
-      or (rows.is_best(id, mask, @required) and every origin: EntryId {
-        not (is_origin(origins, id, origin) and @still_works(origin, rows, id))
+      or (rows.is_best(entry, mask, @required) and every origin: EntryId {
+        not (is_origin(origins, entry, origin) and @still_works(origin, rows, entry))
       }))
 }
 
@@ -576,12 +603,12 @@ pub spec fn Catalog.narrows_to(self, column: Int, rows: RowSet, origins: Origins
     and rows.has_width(@width - 1)
     and rows.are_distinct()
     and @has_all(origins)
-    and (every id, _ in rows.by_id {
-      any origin: EntryId { is_origin(origins, id, origin) }
+    and (every entry, _ in rows.by_entry {
+      any origin: EntryId { is_origin(origins, entry, origin) }
     })
-    and every id, row in rows.by_id {
-      every origin, former in @rows.by_id {
-        is_origin(origins, id, origin) == is_narrowed(former, row, column)
+    and every entry, row in rows.by_entry {
+      every origin, former in @rows.by_entry {
+        is_origin(origins, entry, origin) == is_narrowed(former, row, column)
       }
     }
 }
@@ -593,20 +620,22 @@ pub spec fn Catalog.is_retired(
   column: Int,
   rows: RowSet,
   origins: Origins,
-  id: EntryId,
+  entry: EntryId,
   mask: Mask,
 ) -> Bool {
   opaque
   0 <= column < @width
     and mask.size == @width - 1
     and (every origin, was in @wordings {
-      if is_origin(origins, id, origin) { was.mask[column] or is_narrowed(was.mask, mask, column) }
+      if is_origin(origins, entry, origin) {
+        was.mask[column] or is_narrowed(was.mask, mask, column)
+      }
     })
     and every at, is_shown in mask {
-      if @hands_down(column, rows, origins, id, at) {
+      if @hands_down(column, rows, origins, entry, at) {
         is_shown
       } else {
-        not is_shown or rows.has_rival(id, mask, at)
+        not is_shown or rows.has_rival(entry, mask, at)
       }
     }
 }
@@ -617,39 +646,39 @@ pub spec fn Catalog.hands_down(
   retired: Int,
   rows: RowSet,
   origins: Origins,
-  id: EntryId,
+  entry: EntryId,
   at: Int,
 ) -> Bool {
-  row = rows.by_id.get(id) else return false
+  row = rows.by_entry.get(entry) else return false
   former = former_column(at, retired)
   0 <= at < row.size
     and former < @width
     and if row[at] is none {
-      every origin, was in @wordings { was.mask[former] or not is_origin(origins, id, origin) }
+      every origin, was in @wordings { was.mask[former] or not is_origin(origins, entry, origin) }
     } else {
-      any origin, was in @wordings { was.mask[former] and is_origin(origins, id, origin) }
+      any origin, was in @wordings { was.mask[former] and is_origin(origins, entry, origin) }
     }
 }
 
-// The entry's description matches this one of the rows, and no other.
-pub spec fn Catalog.still_works(self, entry: EntryId, rows: RowSet, id: EntryId) -> Bool {
-  rows.by_id.get(id) is some(row)
-    and @describes(entry, row)
-    and rows.singles_out(id, @wordings[entry].mask)
+// The origin's description matches this one of the rows, and no other.
+pub spec fn Catalog.still_works(self, origin: EntryId, rows: RowSet, entry: EntryId) -> Bool {
+  rows.by_entry.get(entry) is some(row)
+    and @describes(origin, row)
+    and rows.singles_out(entry, @wordings[origin].mask)
 }
 
 pub spec fn Catalog.has_all(self, origins: Origins) -> Bool {
-  every id: EntryId {
+  every entry: EntryId {
     every origin: EntryId {
-      if is_origin(origins, id, origin) { @wordings.has(origin) }
+      if is_origin(origins, entry, origin) { @wordings.has(origin) }
     }
   }
 }
 
 // The clashes include each entry whose description is true of the row, unless it's the entry's own.
 spec fn Catalog.has_clashes_with(self, row: Row, clashes: Set<EntryId>) -> Bool {
-  every id, own in @rows.by_id {
-    if @describes(id, row) { clashes.has(id) or own == row }
+  every entry, own in @rows.by_entry {
+    if @describes(entry, row) { clashes.has(entry) or own == row }
   }
 }
 
@@ -659,11 +688,13 @@ pub spec fn lists_the_changes(
   before: Map<EntryId, Wording>,
   after: Map<EntryId, Wording>,
 ) -> Bool {
-  revisions.all_distinct(revision => revision.id)
-    and (every revision in revisions { before.get(revision.id)?.mask == revision.before })
-    and every id: EntryId {
-      revisions.any(revision => revision.id == id)
-        == (before.get(id) is some(was) and after.get(id) is some(now) and now.mask != was.mask)
+  revisions.all_distinct(revision => revision.entry)
+    and (every revision in revisions { before.get(revision.entry)?.mask == revision.before })
+    and every entry: EntryId {
+      revisions.any(revision => revision.entry == entry)
+        == (before.get(entry) is some(was)
+          and after.get(entry) is some(now)
+          and now.mask != was.mask)
     }
 }
 
@@ -675,12 +706,12 @@ spec fn is_index_of(
   wordings: Map<EntryId, Wording>,
   rows: RowSet,
 ) -> Bool {
-  (every id, wording in wordings {
-    rows.by_id.get(id) is some(row) and is_filed(by_anchor, sketches, id, row, wording)
+  (every entry, wording in wordings {
+    rows.by_entry.get(entry) is some(row) and is_filed(by_anchor, sketches, entry, row, wording)
   })
     and every fact: Fact {
-      every id: EntryId {
-        if by_anchor.has(fact, id) { wordings.get(id)?.anchor == fact }
+      every entry: EntryId {
+        if by_anchor.has(fact, entry) { wordings.get(entry)?.anchor == fact }
       }
     }
 }
@@ -688,17 +719,17 @@ spec fn is_index_of(
 spec fn is_filed(
   by_anchor: Index,
   sketches: Sketches,
-  id: EntryId,
+  entry: EntryId,
   row: Row,
   wording: Wording,
 ) -> Bool {
   is_stated(wording.anchor, row, wording.mask)
-    and by_anchor.has(wording.anchor, id)
-    and sketches.sums_up(id, row, wording.mask)
+    and by_anchor.has(wording.anchor, entry)
+    and sketches.sums_up(entry, row, wording.mask)
 }
 
-spec fn only_rewords(id: EntryId, before: Catalog, after: Catalog) -> Bool {
+spec fn only_rewords(entry: EntryId, before: Catalog, after: Catalog) -> Bool {
   identical(after.rows, before.rows) and every other: EntryId {
-    other == id or after.wordings.get(other) == before.wordings.get(other)
+    other == entry or after.wordings.get(other) == before.wordings.get(other)
   }
 }

@@ -11,8 +11,8 @@ fn catalog_of(rows: [Str], required_count: Size = 0) -> Catalog {
 
 // Every entry's description, with a dot for each column that isn't shown.
 fn Catalog.picture(self) -> List<Text> {
-  @rows.by_id.map((id, row) => {
-    List.filled_by(3, i => if @mask(id)[i] { row[i] else "?" } else { "." }).join("")
+  @rows.by_entry.map((entry, row) => {
+    List.filled_by(3, i => if @mask(entry)[i] { row[i] else "?" } else { "." }).join("")
   })
 }
 
@@ -36,27 +36,27 @@ test "a preferred column is left out if a later one that's needed does its work"
 test "a newcomer can match several descriptions" {
   var catalog = catalog_of(["aaa", "aba", "bba", "bbb", "cac"])
   expect catalog.picture() == ["aa.", "ab.", "b.a", "..b", "c.."]
-  expect catalog.place(row_of("cab")).revisions.map(revision => revision.id) == [3, 4]
+  expect catalog.place(row_of("cab")).revisions.map(revision => revision.entry) == [3, 4]
   expect catalog.picture() == ["aa.", "ab.", "b.a", "b.b", "c.c", "c.b"]
 }
 
-test "descriptions are extended from the oldest, even if a newer one has a lower id" {
+test "descriptions are extended from the oldest, even if a newer one has a lower number" {
   var catalog = catalog_of(["aaa", "aba", "bba", "bbb"])
   catalog.remove(1)
-  expect catalog.place(row_of("cac")).id == 1
-  expect catalog.place(row_of("cab")).revisions.map(revision => revision.id) == [3, 1]
+  expect catalog.place(row_of("cac")).entry == 1
+  expect catalog.place(row_of("cab")).revisions.map(revision => revision.entry) == [3, 1]
 }
 
 test "an equal row finds the entry that's there" {
   var catalog = catalog_of(["abc", "xyz"])
-  expect catalog.place(row_of("xyz")) == Placement { id: 1, revisions: [] }
+  expect catalog.place(row_of("xyz")) == Placement { entry: 1, revisions: [] }
   expect catalog.picture() == ["a..", "x.."]
 }
 
 test "nothing is left in the index once every entry has gone" {
   var catalog = catalog_of(["aaa", "aba", "bba", "bbb", "cac", "cab"])
   _ = catalog.tidy()
-  for id in catalog.wordings.keys() { catalog.remove(id) }
+  for entry in catalog.wordings.keys() { catalog.remove(entry) }
   expect catalog.by_anchor == Index.new()
 }
 
@@ -67,13 +67,17 @@ test "wide rows are told apart, wherever they differ" {
     _ = catalog.place(row_of("a".repeat(odd_column) + "b" + "a".repeat(width - odd_column - 1)))
   }
 
-  expect catalog.rows.by_id.all((id, row) => catalog.rows.matching(row, catalog.mask(id)) == [id])
+  expect catalog.rows.by_entry.all(
+    (entry, row) => catalog.rows.matching(row, catalog.mask(entry)) == [entry]
+  )
 }
 
 test "rows are told apart when their sketches are alike" {
   var catalog = Catalog.new([false])
   for n in 0..200 { _ = catalog.place(["{n}"]) }
 
-  expect catalog.rows.by_id.all((id, row) => catalog.rows.matching(row, catalog.mask(id)) == [id])
-  expect Set.of(catalog.rows.by_id.map((_, row) => sketch_of(row, [true]))).size < 100
+  expect catalog.rows.by_entry.all(
+    (entry, row) => catalog.rows.matching(row, catalog.mask(entry)) == [entry]
+  )
+  expect Set.of(catalog.rows.by_entry.map((_, row) => sketch_of(row, [true]))).size < 100
 }

@@ -2,7 +2,8 @@
 
 import ./row { Mask, Row, everything }
 
-// An id is given out again once its entry has gone, so ids can be positions in a list.
+// An entry's number. It's given out again once the entry has gone, so it can be a position in a
+// list. A variable that holds one is an `entry`, and an `id` is always a caller's, for a record.
 pub type EntryId = Size
 
 // Something that's true of some rows. Even an empty description states the fact `exists`.
@@ -36,43 +37,43 @@ pub Index is Equal
 
 pub fn Index.new() -> Index {
   claim every fact: Fact {
-    every id: EntryId { not result.has(fact, id) }
+    every entry: EntryId { not result.has(fact, entry) }
   }
 
   Index {}
 }
 
-pub fn Index.add(edit self, fact: Fact, id: EntryId) {
-  claim @has(fact, id)
-  claim differ_only_at(self, old self, fact, id)
+pub fn Index.add(edit self, fact: Fact, entry: EntryId) {
+  claim @has(fact, entry)
+  claim differ_only_at(self, old self, fact, entry)
 
-  @shelves.get_or_insert(fact, Set()).add(id)
+  @shelves.get_or_insert(fact, Set()).add(entry)
 }
 
-pub fn Index.remove(edit self, fact: Fact, id: EntryId) {
-  proved require @has(fact, id)
-  claim not @has(fact, id)
-  claim differ_only_at(self, old self, fact, id)
+pub fn Index.remove(edit self, fact: Fact, entry: EntryId) {
+  proved require @has(fact, entry)
+  claim not @has(fact, entry)
+  claim differ_only_at(self, old self, fact, entry)
 
-  @shelves[fact].swap_remove(id)
+  @shelves[fact].swap_remove(entry)
   if @shelves[fact].is_empty() { @shelves.swap_remove(fact) }
 }
 
-pub fn Index.add_under(edit self, facts: [Fact], id: EntryId) {
-  claim @refiles(old self, facts, id, true)
+pub fn Index.add_under(edit self, facts: [Fact], entry: EntryId) {
+  claim @refiles(old self, facts, entry, true)
 
-  for fact in facts { @add(fact, id) }
+  for fact in facts { @add(fact, entry) }
 }
 
-pub fn Index.remove_under(edit self, facts: [Fact], id: EntryId) {
+pub fn Index.remove_under(edit self, facts: [Fact], entry: EntryId) {
   proved require facts.all_distinct(fact => fact)
-  proved require every fact in facts { @has(fact, id) }
-  claim @refiles(old self, facts, id, false)
+  proved require every fact in facts { @has(fact, entry) }
+  claim @refiles(old self, facts, entry, false)
 
   for at, fact in facts {
-    invariant @refiles(old self, facts[..at], id, false)
+    invariant @refiles(old self, facts[..at], entry, false)
 
-    @remove(fact, id)
+    @remove(fact, entry)
   }
 }
 
@@ -80,14 +81,14 @@ pub fn Index.remove_under(edit self, facts: [Fact], id: EntryId) {
 pub fn Index.shelf(self, fact: Fact) -> read Set<EntryId>? { @shelves.get(fact) }
 
 // The entry is filed under the fact.
-pub spec fn Index.has(self, fact: Fact, id: EntryId) -> Bool {
-  @shelves.get(fact) is some(shelf) and shelf.has(id)
+pub spec fn Index.has(self, fact: Fact, entry: EntryId) -> Bool {
+  @shelves.get(fact) is some(shelf) and shelf.has(entry)
 }
 
-pub spec fn differ_only_at(a: Index, b: Index, changed_fact: Fact, changed_id: EntryId) -> Bool {
+pub spec fn differ_only_at(a: Index, b: Index, changed_fact: Fact, changed_entry: EntryId) -> Bool {
   every fact: Fact {
-    every id: EntryId {
-      (fact == changed_fact and id == changed_id) or a.has(fact, id) == b.has(fact, id)
+    every entry: EntryId {
+      (fact == changed_fact and entry == changed_entry) or a.has(fact, entry) == b.has(fact, entry)
     }
   }
 }
@@ -97,13 +98,17 @@ pub spec fn Index.refiles(
   self,
   before: Index,
   facts: [Fact],
-  changed_id: EntryId,
+  changed_entry: EntryId,
   is_filed: Bool,
 ) -> Bool {
   every fact: Fact {
-    every id: EntryId {
-      @has(fact, id)
-        == if id == changed_id and facts.has(fact) { is_filed } else { before.has(fact, id) }
+    every entry: EntryId {
+      @has(fact, entry)
+        == if entry == changed_entry and facts.has(fact) {
+          is_filed
+        } else {
+          before.has(fact, entry)
+        }
     }
   }
 }

@@ -32,8 +32,8 @@ pub fn Roster.of(schema: Schema, list: [(Id, List<(Text, Text)>)]) -> Roster<Id>
   var entries = Map<Row, EntryId>()
   for at, (id, attributes) in list {
     invariant is_acceptable(schema, list[..at]) and is_roster_of(rows, records, schema, list[..at])
-    invariant every entry, row in rows.by_id { entries.get(row) == entry }
-    invariant every row, entry in entries { rows.by_id.get(entry) == row }
+    invariant every entry, row in rows.by_entry { entries.get(row) == entry }
+    invariant every row, entry in entries { rows.by_entry.get(entry) == row }
 
     if records.entry_of.has(id) { fail :repeated_id(id) }
     row = schema.row(attributes) catch error { fail :bad_attribute(id, error) }
@@ -50,7 +50,7 @@ pub fn Roster.without_column(
   column: Size,
 ) -> Roster<Id> {
   proved require every _, entry in former_records.entry_of {
-    former_rows.by_id.get(entry) is some(row) and column < row.size
+    former_rows.by_entry.get(entry) is some(row) and column < row.size
   }
 
   claim is_narrowed_roster(result.rows, result.records, former_rows, former_records, column)
@@ -65,10 +65,10 @@ pub fn Roster.without_column(
       records.entry_of.has(each) == (former_records.entry_of.has(each) and not _rest.has(each))
     }
 
-    invariant every entry, row in rows.by_id { entries.get(row) == entry }
-    invariant every row, entry in entries { rows.by_id.get(entry) == row }
+    invariant every entry, row in rows.by_entry { entries.get(row) == entry }
+    invariant every row, entry in entries { rows.by_entry.get(entry) == row }
 
-    row = drop_column(former_rows.by_id[origin], column)
+    row = drop_column(former_rows.by_entry[origin], column)
     records.add(id, entries.get_or_insert_by(row, () => rows.add(row)))
   }
 
@@ -92,14 +92,14 @@ pub spec fn is_roster_of<Id: Key + Copy + Owned>(
   list: [(Id, List<(Text, Text)>)],
 ) -> Bool {
   rows.are_distinct()
-    and (every _, row in rows.by_id { row.size == schema.width() and is_clean(row) })
-    and (every entry: EntryId { records.members.has(entry) == rows.by_id.has(entry) })
+    and (every _, row in rows.by_entry { row.size == schema.width() and is_clean(row) })
+    and (every entry: EntryId { records.members.has(entry) == rows.by_entry.has(entry) })
     and (every id: Id {
       records.entry_of.has(id) == list.any(record => record.0 == id)
     })
     and every record in list {
       records.entry_of.get(record.0) is some(entry)
-        and rows.by_id.get(entry) is some(row)
+        and rows.by_entry.get(entry) is some(row)
         and schema.holds(row, cleaned_attributes(record.1))
     }
 }
@@ -113,11 +113,11 @@ pub spec fn is_narrowed_roster<Id: Key + Copy + Owned>(
   column: Int,
 ) -> Bool {
   rows.are_distinct()
-    and (every entry: EntryId { records.members.has(entry) == rows.by_id.has(entry) })
+    and (every entry: EntryId { records.members.has(entry) == rows.by_entry.has(entry) })
     and every id, entry in records.entry_of {
       former_records.entry_of.get(id) is some(origin)
-        and former_rows.by_id.get(origin) is some(former)
-        and rows.by_id.get(entry) is some(row)
+        and former_rows.by_entry.get(origin) is some(former)
+        and rows.by_entry.get(entry) is some(row)
         and is_narrowed(former, row, column)
     }
 }

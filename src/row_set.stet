@@ -12,75 +12,82 @@ const largest_batch = 512
 const long_shelf = 256
 
 pub type RowSet {
-  pub readonly by_id: Map<EntryId, Row> = Map(),
+  pub readonly by_entry: Map<EntryId, Row> = Map(),
   // Has each row under every fact that's true of it.
   by_fact: Index = Index.new(),
   sketches: Sketches = Sketches.new(),
-  // For each id that has been given out, how many rows were added before its latest.
+  // For each number that has been given out, how many rows were added before its latest.
   arrivals: List<Int> = [],
   arrival_count: Int = 0,
-  free_ids: List<EntryId> = [],
+  free_entries: List<EntryId> = [],
 }
-  claim every id, _ in @by_id { id < @arrivals.size }
-  claim every id in @free_ids { id < @arrivals.size and not @by_id.has(id) }
-  claim @free_ids.all_distinct(id => id)
-  claim every id, row in @by_id {
+  claim every entry, _ in @by_entry { entry < @arrivals.size }
+  claim every entry in @free_entries { entry < @arrivals.size and not @by_entry.has(entry) }
+  claim @free_entries.all_distinct(entry => entry)
+  claim every entry, row in @by_entry {
     every fact: Fact {
-      if is_true_of(fact, row) { @by_fact.has(fact, id) }
+      if is_true_of(fact, row) { @by_fact.has(fact, entry) }
     }
   }
   // Nothing else is in the index, so a search never meets a row that has gone.
   claim every fact: Fact {
-    every id: EntryId {
-      if @by_fact.has(fact, id) { @by_id.get(id) is some(row) and is_true_of(fact, row) }
+    every entry: EntryId {
+      if @by_fact.has(fact, entry) { @by_entry.get(entry) is some(row) and is_true_of(fact, row) }
     }
   }
-  claim every id, row in @by_id { @sketches.sums_up(id, row, everything(row)) }
+  claim every entry, row in @by_entry { @sketches.sums_up(entry, row, everything(row)) }
 
 pub RowSet is Equal
 
 pub fn RowSet.new() -> RowSet {
-  claim result.by_id.is_empty()
+  claim result.by_entry.is_empty()
 
   RowSet {}
 }
 
 pub fn RowSet.add(edit self, take row: Row) -> EntryId {
-  claim not (old @by_id).has(result) and @by_id.get(result) == old row
+  claim not (old @by_entry).has(result) and @by_entry.get(result) == old row
   claim every other: EntryId {
-    other == result or @by_id.get(other) == (old @by_id).get(other)
+    other == result or @by_entry.get(other) == (old @by_entry).get(other)
   }
 
-  id = @free_ids.pop() else @arrivals.size
-  if id == @arrivals.size { @arrivals.push(@arrival_count) } else { @arrivals[id] = @arrival_count }
+  entry = @free_entries.pop() else @arrivals.size
+  if entry == @arrivals.size {
+    @arrivals.push(@arrival_count)
+  } else {
+    @arrivals[entry] = @arrival_count
+  }
+
   @arrival_count = @arrival_count.checked_add(1) else arrivals_ran_out()
-  @by_fact.add_under(all_facts(row), id)
-  @sketches.put(id, row, everything(row))
-  @by_id[id] = row
-  id
+  @by_fact.add_under(all_facts(row), entry)
+  @sketches.put(entry, row, everything(row))
+  @by_entry[entry] = row
+  entry
 }
 
 // This would take 2^63 edits.
 pub fn arrivals_ran_out() -> never { panic("too many rows have been added to count") }
 
-pub fn RowSet.remove(edit self, id: EntryId) {
-  proved require @by_id.has(id)
-  claim not @by_id.has(id)
-  claim every other: EntryId { other == id or @by_id.get(other) == (old @by_id).get(other) }
+pub fn RowSet.remove(edit self, entry: EntryId) {
+  proved require @by_entry.has(entry)
+  claim not @by_entry.has(entry)
+  claim every other: EntryId {
+    other == entry or @by_entry.get(other) == (old @by_entry).get(other)
+  }
 
-  @by_fact.remove_under(all_facts(@by_id[id]), id)
-  @by_id.swap_remove(id)
-  @free_ids.push(id)
+  @by_fact.remove_under(all_facts(@by_entry[entry]), entry)
+  @by_entry.swap_remove(entry)
+  @free_entries.push(entry)
 }
 
 // Here and below, `sort_by` would be shorter, but every proof would then rest on an assumed claim.
-pub fn RowSet.oldest_first(self, ids: [EntryId]) -> List<EntryId> {
-  proved require every id in ids { @by_id.has(id) }
-  claim is_permutation(result, ids)
-  claim every id: EntryId { result.has(id) == ids.has(id) }
+pub fn RowSet.oldest_first(self, entries: [EntryId]) -> List<EntryId> {
+  proved require every entry in entries { @by_entry.has(entry) }
+  claim is_permutation(result, entries)
+  claim every entry: EntryId { result.has(entry) == entries.has(entry) }
 
-  pairs = ids.map(id => (@arrivals[id], id))
-  prove pairs.map(pair => pair.1) == ids
+  pairs = entries.map(entry => (@arrivals[entry], entry))
+  prove pairs.map(pair => pair.1) == entries
   pairs.sorted().map(pair => pair.1)
 }
 
@@ -106,7 +113,7 @@ fn RowSet.sketch_to_find(self, row: Row, mask: Mask, shelf_size: Size) -> List<W
   var shares = List.filled(band_count(row.size), 1.0)
   for column, is_shown in mask {
     if not is_shown { continue }
-    shares[band_of(column)] *= F64(@count(:has(column, row[column]))) / F64(@by_id.size)
+    shares[band_of(column)] *= F64(@count(:has(column, row[column]))) / F64(@by_entry.size)
   }
 
   keyed = sketch.map(word => (shares[word.band], word.band, word.bits))
@@ -116,44 +123,44 @@ fn RowSet.sketch_to_find(self, row: Row, mask: Mask, shelf_size: Size) -> List<W
 // The rows that match the description that the mask makes of a row, from the oldest.
 pub fn RowSet.matching(self, row: Row, mask: Mask) -> List<EntryId> {
   proved require row.size == mask.size and @has_width(mask.size)
-  claim every id: EntryId {
-    result.has(id) == (@by_id.get(id) is some(other) and agrees(row, other, mask))
+  claim every entry: EntryId {
+    result.has(entry) == (@by_entry.get(entry) is some(other) and agrees(row, other, mask))
   }
 
-  claim every id in result { result.count_of(id) == 1 }
+  claim every entry in result { result.count_of(entry) == 1 }
 
   rarest = @rarest(stated_facts(row, mask))
   shelf = @by_fact.shelf(rarest) else return []
   sketch = @sketch_to_find(row, mask, shelf.size)
   proof @every_match_gets_through(row, mask, sketch)
   candidates = @sketches.including(shelf, 0, shelf.size, sketch)
-  prove every id, other in @by_id {
-    if agrees(row, other, mask) { shelf.has(id) and candidates.has(id) }
+  prove every entry, other in @by_entry {
+    if agrees(row, other, mask) { shelf.has(entry) and candidates.has(entry) }
   }
 
   var found = List<EntryId>()
-  for at, id in candidates {
+  for at, entry in candidates {
     invariant every each in found { found.count_of(each) == 1 }
     invariant every each: EntryId {
       found.has(each)
         == (candidates[..at].has(each)
-          and @by_id.get(each) is some(other)
+          and @by_entry.get(each) is some(other)
           and agrees(row, other, mask))
     }
 
-    prove not candidates[..at].has(id)
-    if agree(row, @by_id[id], mask) { found.push(id) }
+    prove not candidates[..at].has(entry)
+    if agree(row, @by_entry[entry], mask) { found.push(entry) }
   }
 
   @oldest_first(found)
 }
 
 // Whether the description that the mask makes of one of the rows matches another.
-pub fn RowSet.is_ambiguous(self, id: EntryId, mask: Mask) -> Bool {
-  proved require @by_id.has(id) and @has_width(mask.size)
-  claim @by_id.has(id) and result == not @singles_out(id, mask)
+pub fn RowSet.is_ambiguous(self, entry: EntryId, mask: Mask) -> Bool {
+  proved require @by_entry.has(entry) and @has_width(mask.size)
+  claim @by_entry.has(entry) and result == not @singles_out(entry, mask)
 
-  row = @by_id[id]
+  row = @by_entry[entry]
   rarest = @rarest(stated_facts(row, mask))
   shelf = @by_fact.shelf(rarest) else panic("a row is under each of its facts")
   sketch = @sketch_to_find(row, mask, shelf.size)
@@ -161,7 +168,7 @@ pub fn RowSet.is_ambiguous(self, id: EntryId, mask: Mask) -> Bool {
   // This goes back from the row's own place, and round from the end. Each of a group of rows that
   // match each other then stops at the one before it, so between them they read the shelf once,
   // whatever order it's in. From a fixed place, each could read most of a sorted shelf.
-  own = shelf.position(id) else panic("a row is under each of its facts")
+  own = shelf.position(entry) else panic("a row is under each of its facts")
   @has_match(shelf, 0, own, row, mask, sketch)
     or @has_match(shelf, own + 1, shelf.size, row, mask, sketch)
 }
@@ -177,8 +184,8 @@ fn RowSet.has_match(
   sketch: [Word],
 ) -> Bool {
   proved require start <= end <= shelf.size and row.size == mask.size and @has_width(mask.size)
-  proved require is_sketch_of(sketch, row, mask) and every id in shelf { @by_id.has(id) }
-  claim result == any at in start..end { agrees(row, @by_id[shelf.key_at(at)], mask) }
+  proved require is_sketch_of(sketch, row, mask) and every entry in shelf { @by_entry.has(entry) }
+  claim result == any at in start..end { agrees(row, @by_entry[shelf.key_at(at)], mask) }
 
   proof @every_match_gets_through(row, mask, sketch)
   var left = end, batch_size = first_batch
@@ -187,7 +194,7 @@ fn RowSet.has_match(
 
     from = max(start, left - batch_size)
     candidates = @sketches.including(shelf, from, left, sketch)
-    if candidates.any(id => agree(row, @by_id[id], mask)) { return true }
+    if candidates.any(entry => agree(row, @by_entry[entry], mask)) { return true }
     left = from
     batch_size = min(4 * batch_size, largest_batch)
   }
@@ -197,20 +204,20 @@ fn RowSet.has_match(
 
 // Drops each column that a row doesn't need and that isn't required, starting with its lowest
 // ranked. One pass is enough, since dropping a column never makes another one less needed.
-pub fn RowSet.shortened(self, id: EntryId, take mask: Mask, required: Mask) -> Mask {
-  proved require @by_id.has(id) and @has_width(mask.size) and required.size == mask.size
-  claim if @singles_out(id, old mask) {
-    @singles_out(id, result) and @needs_all(id, result, required)
+pub fn RowSet.shortened(self, entry: EntryId, take mask: Mask, required: Mask) -> Mask {
+  proved require @by_entry.has(entry) and @has_width(mask.size) and required.size == mask.size
+  claim if @singles_out(entry, old mask) {
+    @singles_out(entry, result) and @needs_all(entry, result, required)
   }
 
-  claim if @needs_all(id, old mask, required) { result == old mask }
-  claim if @hides_no_difference(id, old mask) { @is_best(id, result, required) }
+  claim if @needs_all(entry, old mask, required) { result == old mask }
+  claim if @hides_no_difference(entry, old mask) { @is_best(entry, result, required) }
   claim result.size == (old mask).size
   claim every column in 0..result.size {
     if result[column] { (old mask)[column] } else { not required[column] or not (old mask)[column] }
   }
 
-  shown = ranking(@by_id[id]).filter(column => not required[column] and mask[column])
+  shown = ranking(@by_entry[entry]).filter(column => not required[column] and mask[column])
 
   // A search for each column would take the square of the width, so this tries a run of them at
   // once. If a whole run can go, each of its columns would have gone in its turn.
@@ -223,19 +230,19 @@ pub fn RowSet.shortened(self, id: EntryId, take mask: Mask, required: Mask) -> M
     }
 
     invariant every column in shown[end..] {
-      if mask[column] { not @singles_out(id, mask.with_item_at(column, false)) }
+      if mask[column] { not @singles_out(entry, mask.with_item_at(column, false)) }
     }
 
     // Each column that's been kept was tried while all the better ones were still shown.
-    invariant if @hides_no_difference(id, old mask) {
+    invariant if @hides_no_difference(entry, old mask) {
       every column in shown[end..] {
-        if mask[column] { @has_rival(id, mask, column) }
+        if mask[column] { @has_rival(entry, mask, column) }
       }
     }
 
     start = max(end - run, 0)
     shorter = without(mask, shown[start..end])
-    if not @is_ambiguous(id, shorter) {
+    if not @is_ambiguous(entry, shorter) {
       mask = shorter
       run = 2 * (end - start)
       end = start
@@ -250,52 +257,52 @@ pub fn RowSet.shortened(self, id: EntryId, take mask: Mask, required: Mask) -> M
 }
 
 // The mask that a newcomer gets.
-pub fn RowSet.best_mask(self, id: EntryId, required: Mask) -> Mask {
-  proved require @by_id.has(id) and @has_width(required.size)
-  claim is_part_of(required, result) and @is_best(id, result, required)
-  claim if @are_distinct() { @singles_out(id, result) }
-  claim if @singles_out(id, required) { result == required }
+pub fn RowSet.best_mask(self, entry: EntryId, required: Mask) -> Mask {
+  proved require @by_entry.has(entry) and @has_width(required.size)
+  claim is_part_of(required, result) and @is_best(entry, result, required)
+  claim if @are_distinct() { @singles_out(entry, result) }
+  claim if @singles_out(entry, required) { result == required }
 
   // A value that every row has tells none apart, so it takes no search to do without it.
-  row = @by_id[id]
+  row = @by_entry[entry]
   useful =
     List.filled_by(row.size, column => required[column] or not @all_share(column, row[column]))
-  @shortened(id, useful, required)
+  @shortened(entry, useful, required)
 }
 
 fn RowSet.all_share(self, column: Size, value: Text?) -> Bool {
-  proved require not @by_id.is_empty() and every _, row in @by_id { column < row.size }
+  proved require not @by_entry.is_empty() and every _, row in @by_entry { column < row.size }
   claim if result {
-    every _, row in @by_id { row[column] == value }
+    every _, row in @by_entry { row[column] == value }
   }
 
   proof if @by_fact.shelf(:has(column, value)) is some(shelf) {
-    pigeonhole(shelf.keys(), id => id, @by_id.keys())
+    pigeonhole(shelf.keys(), entry => entry, @by_entry.keys())
   }
 
   // The first test nearly always settles it, and is much quicker.
-  @by_id.value_at(0)[column] == value and @count(:has(column, value)) == @by_id.size
+  @by_entry.value_at(0)[column] == value and @count(:has(column, value)) == @by_entry.size
 }
 
 pub spec fn RowSet.has_width(self, width: Int) -> Bool {
-  every _, row in @by_id { row.size == width }
+  every _, row in @by_entry { row.size == width }
 }
 
 pub spec fn RowSet.are_distinct(self) -> Bool {
-  every a, one in @by_id {
-    every b, other in @by_id { a == b or one != other }
+  every a, one in @by_entry {
+    every b, other in @by_entry { a == b or one != other }
   }
 }
 
 // The description that the mask makes of this row matches no other.
-pub spec fn RowSet.singles_out(self, id: EntryId, mask: Mask) -> Bool {
-  @by_id.get(id) is some(row)
-    and every other, other_row in @by_id { other == id or not agrees(row, other_row, mask) }
+pub spec fn RowSet.singles_out(self, entry: EntryId, mask: Mask) -> Bool {
+  @by_entry.get(entry) is some(row)
+    and every other, other_row in @by_entry { other == entry or not agrees(row, other_row, mask) }
 }
 
 // Every row agrees with this one on the columns that the mask doesn't show.
-spec fn RowSet.hides_no_difference(self, id: EntryId, mask: Mask) -> Bool {
-  @by_id.get(id) is some(row) and every _, other in @by_id {
+spec fn RowSet.hides_no_difference(self, entry: EntryId, mask: Mask) -> Bool {
+  @by_entry.get(entry) is some(row) and every _, other in @by_entry {
     every column, is_shown in mask {
       is_shown or (column < row.size and column < other.size and row[column] == other[column])
     }
@@ -303,31 +310,32 @@ spec fn RowSet.hides_no_difference(self, id: EntryId, mask: Mask) -> Bool {
 }
 
 // Without any one of its optional columns, the mask wouldn't single this row out.
-pub spec fn RowSet.needs_all(self, id: EntryId, mask: Mask, required: Mask) -> Bool {
+pub spec fn RowSet.needs_all(self, entry: EntryId, mask: Mask, required: Mask) -> Bool {
   required.size == mask.size and every column in 0..mask.size {
     if mask[column] and not required[column] {
-      not @singles_out(id, mask.with_item_at(column, false))
+      not @singles_out(entry, mask.with_item_at(column, false))
     }
   }
 }
 
 // Each optional column would be needed even if all those that the row ranks higher were shown.
-pub spec fn RowSet.is_best(self, id: EntryId, mask: Mask, required: Mask) -> Bool {
+pub spec fn RowSet.is_best(self, entry: EntryId, mask: Mask, required: Mask) -> Bool {
   required.size == mask.size and every column in 0..mask.size {
-    if mask[column] and not required[column] { @has_rival(id, mask, column) }
+    if mask[column] and not required[column] { @has_rival(entry, mask, column) }
   }
 }
 
-pub spec fn RowSet.has_rival(self, id: EntryId, mask: Mask, column: Int) -> Bool {
-  @by_id.get(id) is some(row)
-    and any other, other_row in @by_id { other != id and is_rival(row, other_row, mask, column) }
+pub spec fn RowSet.has_rival(self, entry: EntryId, mask: Mask, column: Int) -> Bool {
+  @by_entry.get(entry) is some(row) and any other, other_row in @by_entry {
+    other != entry and is_rival(row, other_row, mask, column)
+  }
 }
 
 proof fn RowSet.every_match_gets_through(self, row: Row, mask: Mask, sketch: [Word]) {
   require @has_width(row.size), is_sketch_of(sketch, row, mask)
-  claim every id, other in @by_id {
-    if agrees(row, other, mask) { @sketches.includes(id, sketch) }
+  claim every entry, other in @by_entry {
+    if agrees(row, other, mask) { @sketches.includes(entry, sketch) }
   } by {
-    @sketches.lets_a_row_through(id, other, sketch, row, mask)
+    @sketches.lets_a_row_through(entry, other, sketch, row, mask)
   }
 }

@@ -66,15 +66,15 @@ pub Sketches is Equal
 
 pub fn Sketches.new() -> Sketches { Sketches {} }
 
-pub fn Sketches.put(edit self, id: EntryId, row: Row, mask: Mask) {
-  proved require row.size == mask.size and id < Size.max_items()
-  claim @sums_up(id, row, mask)
-  claim @keeps_others(old self, id)
+pub fn Sketches.put(edit self, entry: EntryId, row: Row, mask: Mask) {
+  proved require row.size == mask.size and entry < Size.max_items()
+  claim @sums_up(entry, row, mask)
+  claim @keeps_others(old self, entry)
 
   for band in 0..band_count(mask.size) {
     if band == @by_band.size { @by_band.push([]) }
-    if id >= @by_band[band].size { @by_band[band].grow_to(id + 1, 0) }
-    @by_band[band][id] = bits_of(row, mask, band)
+    if entry >= @by_band[band].size { @by_band[band].grow_to(entry + 1, 0) }
+    @by_band[band][entry] = bits_of(row, mask, band)
   }
 }
 
@@ -89,69 +89,72 @@ pub fn Sketches.including(
 ) -> List<EntryId> {
   proved require start <= end <= shelf.size and @has_bands(shelf.keys(), sketch)
   claim never panics
-  claim every id: EntryId {
-    result.has(id) == (is_between(id, shelf, start, end) and @includes(id, sketch))
+  claim every entry: EntryId {
+    result.has(entry) == (is_between(entry, shelf, start, end) and @includes(entry, sketch))
   }
 
-  claim result.all_distinct(id => id)
+  claim result.all_distinct(entry => entry)
 
   if start == end { return [] }
   first = sketch.first() else return List.filled_by(end - start, at => shelf.key_at(start + at))
-  var ids = sift_shelf(shelf, start, end, @by_band[first.band], first.bits)
+  var entries = sift_shelf(shelf, start, end, @by_band[first.band], first.bits)
   for at in 1..sketch.size {
-    invariant every id: EntryId {
-      ids.has(id) == (is_between(id, shelf, start, end) and @includes(id, sketch[..at]))
+    invariant every entry: EntryId {
+      entries.has(entry)
+        == (is_between(entry, shelf, start, end) and @includes(entry, sketch[..at]))
     }
 
-    if ids.is_empty() { break }
+    if entries.is_empty() { break }
     word = sketch[at]
-    sift(edit ids, @by_band[word.band], tested: word.bits, wanted: word.bits)
+    sift(edit entries, @by_band[word.band], tested: word.bits, wanted: word.bits)
   }
 
-  ids
+  entries
 }
 
 // The entries whose sketches have nothing that this one lacks, in the bands that it has.
-pub fn Sketches.within(self, take ids: List<EntryId>, sketch: [Word]) -> List<EntryId> {
-  proved require @has_bands(ids, sketch)
-  claim every id: EntryId {
-    result.has(id) == ((old ids).has(id) and @is_within(id, sketch))
+pub fn Sketches.within(self, take entries: List<EntryId>, sketch: [Word]) -> List<EntryId> {
+  proved require @has_bands(entries, sketch)
+  claim every entry: EntryId {
+    result.has(entry) == ((old entries).has(entry) and @is_within(entry, sketch))
   }
 
-  claim if (old ids).all_distinct(id => id) { result.all_distinct(id => id) }
+  claim if (old entries).all_distinct(entry => entry) { result.all_distinct(entry => entry) }
 
   for at, word in sketch {
-    invariant every id: EntryId {
-      ids.has(id) == ((old ids).has(id) and @is_within(id, sketch[..at]))
+    invariant every entry: EntryId {
+      entries.has(entry) == ((old entries).has(entry) and @is_within(entry, sketch[..at]))
     }
 
-    if ids.is_empty() { break }
-    sift(edit ids, @by_band[word.band], tested: ~word.bits, wanted: 0)
+    if entries.is_empty() { break }
+    sift(edit entries, @by_band[word.band], tested: ~word.bits, wanted: 0)
   }
 
-  ids
+  entries
 }
 
 // This has no branch, unlike `retain`. Where a band only rules out about half of the entries, one
 // would be mispredicted so often that a search would take several times as long.
-fn sift(edit ids: List<EntryId>, band: [u64], tested: u64, wanted: u64) {
-  proved require every id in ids { id < band.size }
-  claim ids == (old ids).filter(id => band[id] & tested == wanted)
+fn sift(edit entries: List<EntryId>, band: [u64], tested: u64, wanted: u64) {
+  proved require every entry in entries { entry < band.size }
+  claim entries == (old entries).filter(entry => band[entry] & tested == wanted)
 
   var kept = 0
-  for at in 0..ids.size {
-    invariant 0 <= kept <= at and ids.size == (old ids).size and ids[at..] == (old ids)[at..]
-    invariant ids[..kept] == (old ids)[..at].filter(id => band[id] & tested == wanted)
+  for at in 0..entries.size {
+    invariant 0 <= kept <= at
+      and entries.size == (old entries).size
+      and entries[at..] == (old entries)[at..]
+    invariant entries[..kept] == (old entries)[..at].filter(entry => band[entry] & tested == wanted)
 
-    id = ids[at]
-    ids[kept] = id
-    kept += Int(band[id] & tested == wanted)
+    entry = entries[at]
+    entries[kept] = entry
+    kept += Int(band[entry] & tested == wanted)
   }
 
-  ids.truncate(kept)
+  entries.truncate(kept)
 }
 
-// The same, straight from a shelf. Copying its ids out first would take nearly as long again.
+// The same, straight from a shelf. Copying its entries out first would take nearly as long again.
 fn sift_shelf(
   shelf: Set<EntryId>,
   start: Size,
@@ -159,31 +162,32 @@ fn sift_shelf(
   band: [u64],
   bits: u64,
 ) -> List<EntryId> {
-  proved require start <= end <= shelf.size and every id in shelf { id < band.size }
-  claim every id: EntryId {
-    result.has(id) == (is_between(id, shelf, start, end) and includes(band[id], bits))
+  proved require start <= end <= shelf.size and every entry in shelf { entry < band.size }
+  claim every entry: EntryId {
+    result.has(entry) == (is_between(entry, shelf, start, end) and includes(band[entry], bits))
   }
 
-  claim result.all_distinct(id => id)
+  claim result.all_distinct(entry => entry)
 
-  var ids = List<EntryId>.filled(end - start, 0), kept = 0
+  var entries = List<EntryId>.filled(end - start, 0), kept = 0
   for at in start..end {
-    // Each id is written, but the next overwrites it unless it was counted.
-    invariant every id: EntryId {
-      ids[..kept].has(id) == (is_between(id, shelf, start, at) and includes(band[id], bits))
+    // Each entry is written, but the next overwrites it unless it was counted.
+    invariant every entry: EntryId {
+      entries[..kept].has(entry)
+        == (is_between(entry, shelf, start, at) and includes(band[entry], bits))
     }
 
-    id = shelf.key_at(at)
-    ids[kept] = id
-    kept += Int(band[id] & bits == bits)
+    entry = shelf.key_at(at)
+    entries[kept] = entry
+    kept += Int(band[entry] & bits == bits)
   }
 
-  ids.truncate(kept)
-  ids
+  entries.truncate(kept)
+  entries
 }
 
-pub spec fn is_between(id: EntryId, shelf: Set<EntryId>, start: Int, end: Int) -> Bool {
-  shelf.position(id) is some(at) and start <= at < end
+pub spec fn is_between(entry: EntryId, shelf: Set<EntryId>, start: Int, end: Int) -> Bool {
+  shelf.position(entry) is some(at) and start <= at < end
 }
 
 spec fn includes(whole: u64, part: u64) -> Bool { whole & part == part }
@@ -203,65 +207,67 @@ pub spec fn is_sketch_of(sketch: [Word], row: Row, mask: [Bool]) -> Bool {
   }
 }
 
-spec fn Sketches.bits(self, id: EntryId, band: Int) -> u64? { (try @by_band.get(band)).get(id) }
+spec fn Sketches.bits(self, entry: EntryId, band: Int) -> u64? {
+  (try @by_band.get(band)).get(entry)
+}
 
 // The entry's sketch is of the description that the mask makes of the row.
-pub spec fn Sketches.sums_up(self, id: EntryId, row: Row, mask: [Bool]) -> Bool {
+pub spec fn Sketches.sums_up(self, entry: EntryId, row: Row, mask: [Bool]) -> Bool {
   every band in 0..band_count(row.size) {
-    @bits(id, band) is some(bits) and are_bits_of(bits, row, mask, band)
+    @bits(entry, band) is some(bits) and are_bits_of(bits, row, mask, band)
   }
 }
 
-pub spec fn Sketches.keeps_others(self, before: Sketches, id: EntryId) -> Bool {
+pub spec fn Sketches.keeps_others(self, before: Sketches, entry: EntryId) -> Bool {
   every other: EntryId {
     every band: Int {
-      if other != id and before.bits(other, band) is some(bits) { @bits(other, band) == bits }
+      if other != entry and before.bits(other, band) is some(bits) { @bits(other, band) == bits }
     }
   }
 }
 
-pub spec fn Sketches.has_bands(self, ids: [EntryId], sketch: [Word]) -> Bool {
-  every id in ids {
-    every word in sketch { @bits(id, word.band) is not none }
+pub spec fn Sketches.has_bands(self, entries: [EntryId], sketch: [Word]) -> Bool {
+  every entry in entries {
+    every word in sketch { @bits(entry, word.band) is not none }
   }
 }
 
-pub spec fn Sketches.includes(self, id: EntryId, sketch: [Word]) -> Bool {
+pub spec fn Sketches.includes(self, entry: EntryId, sketch: [Word]) -> Bool {
   every word in sketch {
-    @bits(id, word.band) is some(bits) and includes(bits, word.bits)
+    @bits(entry, word.band) is some(bits) and includes(bits, word.bits)
   }
 }
 
-pub spec fn Sketches.is_within(self, id: EntryId, sketch: [Word]) -> Bool {
+pub spec fn Sketches.is_within(self, entry: EntryId, sketch: [Word]) -> Bool {
   every word in sketch {
-    @bits(id, word.band) is some(bits) and includes(word.bits, bits)
+    @bits(entry, word.band) is some(bits) and includes(word.bits, bits)
   }
 }
 
 // A sketch never rules out a row that a description matches.
 pub proof fn Sketches.lets_a_row_through(
   self,
-  id: EntryId,
+  entry: EntryId,
   own: Row,
   sketch: [Word],
   row: Row,
   mask: Mask,
 ) {
-  require @sums_up(id, own, everything(own)), is_sketch_of(sketch, row, mask)
+  require @sums_up(entry, own, everything(own)), is_sketch_of(sketch, row, mask)
   require own.size == row.size, agrees(row, own, mask)
-  claim @includes(id, sketch)
+  claim @includes(entry, sketch)
 }
 
 // Nor does it rule out a description that's true of a row.
 pub proof fn Sketches.lets_a_description_through(
   self,
-  id: EntryId,
+  entry: EntryId,
   own: Row,
   mask: Mask,
   sketch: [Word],
   row: Row,
 ) {
-  require @sums_up(id, own, mask), is_sketch_of(sketch, row, everything(row))
+  require @sums_up(entry, own, mask), is_sketch_of(sketch, row, everything(row))
   require own.size == row.size, agrees(own, row, mask)
-  claim @is_within(id, sketch)
+  claim @is_within(entry, sketch)
 }

@@ -8,14 +8,14 @@ test "one different value is nearly always noticed, however wide the rows are" {
   )
   shown = List.filled_by(width, at => at == column)
   var held = Sketches.new(), stated = Sketches.new()
-  for id, row in rows {
-    held.put(id, row, everything(row))
-    stated.put(id, row, shown)
+  for entry, row in rows {
+    held.put(entry, row, everything(row))
+    stated.put(entry, row, shown)
   }
 
-  ids: List<EntryId> = List.filled_by(rows.size, id => id)
-  matches = held.including(Set.of(ids), 0, ids.size, sketch_of(rows[0], shown))
-  descriptions = stated.within(ids, sketch_of(rows[0], everything(rows[0])))
+  entries: List<EntryId> = List.filled_by(rows.size, entry => entry)
+  matches = held.including(Set.of(entries), 0, entries.size, sketch_of(rows[0], shown))
+  descriptions = stated.within(entries, sketch_of(rows[0], everything(rows[0])))
   expect matches.has(0) and matches.size <= 15
   expect descriptions == matches
 }
