@@ -10,9 +10,9 @@ import ./src/catalog { Catalog, Revision, lists_the_changes }
 import ./src/description
 import ./src/index { EntryId }
 import ./src/membership { Membership, Origins, is_origin }
-import ./src/roster { Roster, is_acceptable, is_narrowed_roster, is_roster_of }
+import ./src/roster { Roster, is_acceptable, is_retired_roster, is_roster_of }
 import ./src/row {
-  Mask, Row, agree, agrees, former_column, is_extended, is_first_difference, is_narrowed,
+  Mask, Row, agree, agrees, former_column, is_extended, is_first_difference, is_column_retired,
   is_part_of, is_rival,
 }
 import ./src/row_set
@@ -583,10 +583,10 @@ pub fn Collection.retire(edit self, attribute: Str) -> ReloadReport<Id>
   }
 
   column = @schema.optional_column(attribute)
-  schema = @schema.without_column(column)
-  Roster { rows, records } = Roster<Id>.without_column(@catalog.rows, @records, column)
+  schema = @schema.retired(column)
+  Roster { rows, records } = Roster<Id>.retired(@catalog.rows, @records, column)
   origins = records.origins(before: @records)
-  proof @origins_are_narrowed(column, rows, records, origins)
+  proof @origins_follow_the_retirement(column, rows, records, origins)
   catalog = @catalog.retired(column, rows, origins)
   before = replace(edit self, Collection { schema, catalog, records })
   proof retiring_keeps_the_rest(before, self, column, attribute)

@@ -2,7 +2,7 @@
 
 part of telltale
 
-proof fn Collection.origins_are_narrowed(
+proof fn Collection.origins_follow_the_retirement(
   self,
   column: Int,
   rows: row_set.RowSet,
@@ -10,21 +10,21 @@ proof fn Collection.origins_are_narrowed(
   origins: Origins,
 ) {
   require @schema.required_count <= column < @catalog.width, records.has_origins(origins, @records)
-  require is_narrowed_roster(rows, records, @catalog.rows, @records, column)
+  require is_retired_roster(rows, records, @catalog.rows, @records, column)
   require every id: Id { records.entry_of.has(id) == @has(id) }
-  claim @catalog.narrows_to(column, rows, origins)
+  claim @catalog.retires_to(column, rows, origins)
   claim every _, row in rows.by_entry { is_clean(row) }
 
   prove every entry, row in rows.by_entry {
     @records.entry_of.get(records.members[entry][0]) is some(origin)
       and is_origin(origins, entry, origin)
-      and is_narrowed(@catalog.rows.by_entry[origin], row, column)
+      and is_column_retired(@catalog.rows.by_entry[origin], row, column)
   }
 
   prove every origin, former in @catalog.rows.by_entry {
     records.entry_of.get(@records.members[origin][0]) is some(entry)
       and is_origin(origins, entry, origin)
-      and is_narrowed(former, rows.by_entry[entry], column)
+      and is_column_retired(former, rows.by_entry[entry], column)
   }
 }
 
@@ -34,7 +34,7 @@ proof fn retiring_keeps_the_rest<Id: Key + Copy + Owned>(
   column: Int,
   attribute: Str,
 ) {
-  require after.is_narrowed_from(before, column), before.schema.column_of(attribute) == column
+  require after.has_retired_column(before, column), before.schema.column_of(attribute) == column
   claim after.has_lost_just(before, attribute)
   claim every id: Id {
     if before.has_twin(id) { after.has_twin(id) }
@@ -142,7 +142,7 @@ proof fn other_details_stay<Id: Key + Copy + Owned>(
   mask = after.catalog.wordings[entry].mask
   after.schema.columns_move_down(before.schema, column)
   prove is_origin(origins, entry, origin)
-    and before.catalog.is_retired(column, after.catalog.rows, origins, entry, mask)
+    and before.catalog.is_retired_mask(column, after.catalog.rows, origins, entry, mask)
   prove every detail in was.details {
     detail.attribute == attribute
       or now.details.has(detail)
@@ -157,7 +157,7 @@ proof fn other_details_stay<Id: Key + Copy + Owned>(
   prove every detail in was.details { before.shows(id, detail) and after.are_alike(id, id) }
   if not mentions(was, attribute) {
     row = after.catalog.rows.by_entry[entry]
-    prove is_narrowed(before.catalog.wordings[origin].mask, mask, column)
+    prove is_column_retired(before.catalog.wordings[origin].mask, mask, column)
     prove after.schema.states(was.details, row, mask)
     prove after.schema.are_in_order(was.details)
     after.schema.agreeing_rows_read_alike(was.details, now.details, row, row, mask)
@@ -177,7 +177,7 @@ proof fn gains_are_inherited_or_needed<Id: Key + Copy + Owned>(
 
   entry = after.records.entry_of[id]
   mask = after.catalog.wordings[entry].mask
-  prove before.catalog.is_retired(column, after.catalog.rows, origins, entry, mask)
+  prove before.catalog.is_retired_mask(column, after.catalog.rows, origins, entry, mask)
   prove every detail in now.details {
     after.is_needed(now, detail, id) or after.is_handed_down(before, detail, id)
   } by {
@@ -200,7 +200,7 @@ proof fn handing_down_follows_the_masks<Id: Key + Copy + Owned>(
   at: Int,
   detail: Detail,
 ) {
-  require after.is_narrowed_from(before, column), after.has(id)
+  require after.has_retired_column(before, column), after.has(id)
   require after.records.has_origins(origins, before.records)
   require after.schema.column_of(detail.attribute) == at
   require after.value(id, detail.attribute) == detail.value
@@ -257,10 +257,10 @@ proof fn Collection.saves_only_name_what_it_knows(self, attribute: Str) {
 }
 
 // It has the same records, and neither they nor its schema have the column.
-spec fn Collection.is_narrowed_from(self, before: Collection<Id>, column: Int) -> Bool {
-  @schema.is_narrowed_from(before.schema, column)
+spec fn Collection.has_retired_column(self, before: Collection<Id>, column: Int) -> Bool {
+  @schema.has_retired_column(before.schema, column)
     and (every id: Id { @has(id) == before.has(id) })
-    and is_narrowed_roster(@catalog.rows, @records, before.catalog.rows, before.records, column)
+    and is_retired_roster(@catalog.rows, @records, before.catalog.rows, before.records, column)
 }
 
 // Each entry's origins are also the ones that its records had, and its mask was made from theirs.
@@ -270,9 +270,9 @@ spec fn Collection.is_retired_from(
   origins: Origins,
   column: Int,
 ) -> Bool {
-  @is_narrowed_from(before, column)
+  @has_retired_column(before, column)
     and @records.has_origins(origins, before.records)
     and every entry, wording in @catalog.wordings {
-      before.catalog.is_retired(column, @catalog.rows, origins, entry, wording.mask)
+      before.catalog.is_retired_mask(column, @catalog.rows, origins, entry, wording.mask)
     }
 }

@@ -4,8 +4,8 @@
 import ./index { EntryId, Fact, Index, all_facts, is_stated, stated_facts }
 import ./membership { Origins, is_origin }
 import ./row {
-  Mask, Row, agree, agrees, drop_column, everything, first_difference, former_column, is_extended,
-  is_narrowed, is_part_of, merged, plainest,
+  Mask, Row, agree, agrees, retire_column, everything, first_difference, former_column, is_extended,
+  is_column_retired, is_part_of, merged, plainest,
 }
 import ./row_set { RowSet }
 import ./sketch { Sketches, Word, is_sketch_of, sketch_of }
@@ -152,7 +152,7 @@ pub fn Catalog.remove(edit self, entry: EntryId) {
   @rows.remove(entry)
 }
 
-// Drops every column that isn't needed, and adds none.
+// Hides every column that isn't needed, and shows no new one.
 pub fn Catalog.tidy(edit self) -> List<Revision> {
   claim identical(@rows, old @rows)
   claim every entry, wording in @wordings { @rows.needs_all(entry, wording.mask, @required) }
@@ -211,13 +211,13 @@ pub fn Catalog.reloaded(self, take rows: RowSet, origins: Origins) -> Catalog {
 
 // A catalog of the rows that these become without an optional column.
 pub fn Catalog.retired(self, column: Size, take rows: RowSet, origins: Origins) -> Catalog {
-  proved require @narrows_to(column, rows, origins)
-  claim is_narrowed(@required, result.required, column) and identical(result.rows, old rows)
+  proved require @retires_to(column, rows, origins)
+  claim is_column_retired(@required, result.required, column) and identical(result.rows, old rows)
   claim every entry, wording in result.wordings {
-    @is_retired(column, result.rows, origins, entry, wording.mask)
+    @is_retired_mask(column, result.rows, origins, entry, wording.mask)
   }
 
-  required = drop_column(@required, column)
+  required = retire_column(@required, column)
   var wordings = Map<EntryId, Wording>(), by_anchor = Index.new(), sketches = Sketches.new()
   for entry, _ in rows.by_entry {
     invariant is_index_of(by_anchor, sketches, wordings, rows)
@@ -230,7 +230,7 @@ pub fn Catalog.retired(self, column: Size, take rows: RowSet, origins: Origins) 
     }
 
     invariant every each, wording in wordings {
-      @is_retired(column, rows, origins, each, wording.mask)
+      @is_retired_mask(column, rows, origins, each, wording.mask)
     }
 
     wordings[entry] = file_wording(
@@ -238,7 +238,7 @@ pub fn Catalog.retired(self, column: Size, take rows: RowSet, origins: Origins) 
       edit sketches,
       rows,
       entry,
-      @mask_without(column, rows, origins, entry),
+      @retired_mask(column, rows, origins, entry),
     )
   }
 
@@ -246,20 +246,20 @@ pub fn Catalog.retired(self, column: Size, take rows: RowSet, origins: Origins) 
 }
 
 // Merges the masks of the row's origins, and adds any column that it then needs.
-fn Catalog.mask_without(
+fn Catalog.retired_mask(
   self,
   column: Size,
   rows: RowSet,
   origins: Origins,
   entry: EntryId,
 ) -> Mask {
-  proved require @narrows_to(column, rows, origins) and rows.by_entry.has(entry)
+  proved require @retires_to(column, rows, origins) and rows.by_entry.has(entry)
   claim result.size == @width - 1 and rows.singles_out(entry, result)
   claim every at, is_shown in result { is_shown or not @required[former_column(at, column)] }
-  claim @is_retired(column, rows, origins, entry, result)
+  claim @is_retired_mask(column, rows, origins, entry, result)
 
   own = origins[entry].keys()
-  masks = own.map(origin => drop_column(@mask(origin), column))
+  masks = own.map(origin => retire_column(@mask(origin), column))
   kept = merged(masks, rows.by_entry[entry])
   prove every index, origin in own {
     every at, is_shown in masks[index] { is_shown == @mask(origin)[former_column(at, column)] }
@@ -269,7 +269,7 @@ fn Catalog.mask_without(
   prove every origin, was in @wordings {
     if is_origin(origins, entry, origin) and not was.mask[column] {
       (every other in own { other == origin })
-        and is_narrowed(was.mask, kept, column)
+        and is_column_retired(was.mask, kept, column)
         and rows.singles_out(entry, kept)
     }
   } by {
@@ -517,7 +517,7 @@ proof fn Catalog.other_masks_still_work(
   entry: EntryId,
   origin: EntryId,
 ) {
-  require @narrows_to(column, rows, origins),
+  require @retires_to(column, rows, origins),
     rows.by_entry.has(entry),
     is_origin(origins, entry, origin)
 
@@ -527,20 +527,20 @@ proof fn Catalog.other_masks_still_work(
 
   claim every other: EntryId { other == origin or not is_origin(origins, entry, other) }
   claim every kept: Mask {
-    if is_narrowed(was, kept, column) { rows.singles_out(entry, kept) }
+    if is_column_retired(was, kept, column) { rows.singles_out(entry, kept) }
   }
 
   former = @rows.by_entry[origin]
   own = rows.by_entry[entry]
-  prove is_narrowed(former, own, column)
+  prove is_column_retired(former, own, column)
 
   prove every kept: Mask {
     every other, row in rows.by_entry {
-      if is_narrowed(was, kept, column) and agrees(own, row, kept) { other == entry }
+      if is_column_retired(was, kept, column) and agrees(own, row, kept) { other == entry }
     }
   } by {
     prove every source, theirs in @rows.by_entry {
-      if is_narrowed(theirs, row, column) { agrees(former, theirs, was) }
+      if is_column_retired(theirs, row, column) { agrees(former, theirs, was) }
     }
   }
 }
@@ -597,7 +597,7 @@ pub spec fn Catalog.is_carried_over(
 
 // The rows are these without an optional column, and each one's origins are those that it came
 // from.
-pub spec fn Catalog.narrows_to(self, column: Int, rows: RowSet, origins: Origins) -> Bool {
+pub spec fn Catalog.retires_to(self, column: Int, rows: RowSet, origins: Origins) -> Bool {
   0 <= column < @width
     and not @required[column]
     and rows.has_width(@width - 1)
@@ -608,14 +608,14 @@ pub spec fn Catalog.narrows_to(self, column: Int, rows: RowSet, origins: Origins
     })
     and every entry, row in rows.by_entry {
       every origin, former in @rows.by_entry {
-        is_origin(origins, entry, origin) == is_narrowed(former, row, column)
+        is_origin(origins, entry, origin) == is_column_retired(former, row, column)
       }
     }
 }
 
 // The mask is its origin's if that didn't show the retired column. It shows what the origins hand
 // down, and whatever else it shows is needed.
-pub spec fn Catalog.is_retired(
+pub spec fn Catalog.is_retired_mask(
   self,
   column: Int,
   rows: RowSet,
@@ -628,7 +628,7 @@ pub spec fn Catalog.is_retired(
     and mask.size == @width - 1
     and (every origin, was in @wordings {
       if is_origin(origins, entry, origin) {
-        was.mask[column] or is_narrowed(was.mask, mask, column)
+        was.mask[column] or is_column_retired(was.mask, mask, column)
       }
     })
     and every at, is_shown in mask {

@@ -2,7 +2,7 @@
 
 import ./index { EntryId }
 import ./membership { Membership }
-import ./row { Row, drop_column, is_narrowed }
+import ./row { Row, retire_column, is_column_retired }
 import ./row_set { RowSet }
 import ./schema { AttributeError, Schema, cleaned_attributes }
 import ./spelling { is_clean }
@@ -44,7 +44,7 @@ pub fn Roster.of(schema: Schema, list: [(Id, List<(Text, Text)>)]) -> Roster<Id>
 }
 
 // The same records without one column. Those that differed only there become twins.
-pub fn Roster.without_column(
+pub fn Roster.retired(
   former_rows: RowSet,
   former_records: Membership<Id>,
   column: Size,
@@ -53,14 +53,14 @@ pub fn Roster.without_column(
     former_rows.by_entry.get(entry) is some(row) and column < row.size
   }
 
-  claim is_narrowed_roster(result.rows, result.records, former_rows, former_records, column)
+  claim is_retired_roster(result.rows, result.records, former_rows, former_records, column)
   claim every id: Id {
     result.records.entry_of.has(id) == former_records.entry_of.has(id)
   }
 
   var rows = RowSet.new(), records = Membership<Id>.new(), entries = Map<Row, EntryId>()
   for id, origin in former_records.entry_of {
-    invariant is_narrowed_roster(rows, records, former_rows, former_records, column)
+    invariant is_retired_roster(rows, records, former_rows, former_records, column)
     invariant every each: Id {
       records.entry_of.has(each) == (former_records.entry_of.has(each) and not _rest.has(each))
     }
@@ -68,7 +68,7 @@ pub fn Roster.without_column(
     invariant every entry, row in rows.by_entry { entries.get(row) == entry }
     invariant every row, entry in entries { rows.by_entry.get(entry) == row }
 
-    row = drop_column(former_rows.by_entry[origin], column)
+    row = retire_column(former_rows.by_entry[origin], column)
     records.add(id, entries.get_or_insert_by(row, () => rows.add(row)))
   }
 
@@ -105,7 +105,7 @@ pub spec fn is_roster_of<Id: Key + Copy + Owned>(
 }
 
 // There's one row for each group of twins, and it's what each of them had, without the column.
-pub spec fn is_narrowed_roster<Id: Key + Copy + Owned>(
+pub spec fn is_retired_roster<Id: Key + Copy + Owned>(
   rows: RowSet,
   records: Membership<Id>,
   former_rows: RowSet,
@@ -118,6 +118,6 @@ pub spec fn is_narrowed_roster<Id: Key + Copy + Owned>(
       former_records.entry_of.get(id) is some(origin)
         and former_rows.by_entry.get(origin) is some(former)
         and rows.by_entry.get(entry) is some(row)
-        and is_narrowed(former, row, column)
+        and is_column_retired(former, row, column)
     }
 }

@@ -55,8 +55,8 @@ pub fn plainest(masks: [Mask], row: Row) -> Mask? {
 // The mask that shows all of a row.
 pub fn everything(row: Row) -> Mask { List.filled(row.size, true) }
 
-// Hides the columns.
-pub fn without(take mask: Mask, columns: [Size]) -> Mask {
+// The mask keeps its width, and no longer shows these columns.
+pub fn hide_columns(take mask: Mask, columns: [Size]) -> Mask {
   proved require every column in columns { column < mask.size }
   claim result.size == (old mask).size
   claim every column, is_shown in result {
@@ -91,24 +91,24 @@ pub fn merged(masks: [Mask], row: Row) -> Mask {
 }
 
 // Takes a column out altogether, so the later ones each move down by one.
-pub fn drop_column<T: Copy + Owned>(cells: [T], column: Size) -> List<T> {
+pub fn retire_column<T: Copy + Owned>(cells: [T], column: Size) -> List<T> {
   proved require column < cells.size
-  claim is_narrowed(cells, result, column)
+  claim is_column_retired(cells, result, column)
 
   List.filled_by(cells.size - 1, at => cells[if at < column { at } else { at + 1 }])
 }
 
-// Where a column was, before another was dropped.
-pub spec fn former_column(column: Int, dropped: Int) -> Int {
-  if column < dropped { column } else { column + 1 }
+// Where a column was, before another was retired.
+pub spec fn former_column(column: Int, retired: Int) -> Int {
+  if column < retired { column } else { column + 1 }
 }
 
 // The second is the first without one column.
-pub spec fn is_narrowed<T: Exact>(before: [T], after: [T], dropped: Int) -> Bool {
-  0 <= dropped < before.size
+pub spec fn is_column_retired<T: Exact>(before: [T], after: [T], retired: Int) -> Bool {
+  0 <= retired < before.size
     and after.size == before.size - 1
-    and after[..dropped] == before[..dropped]
-    and after[dropped..] == before[dropped + 1..]
+    and after[..retired] == before[..retired]
+    and after[retired..] == before[retired + 1..]
 }
 
 // In this row's ranking, the first column comes before the second.

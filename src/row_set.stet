@@ -1,7 +1,7 @@
 // Holds rows, and finds those that a description matches.
 
 import ./index { EntryId, Fact, Index, all_facts, is_stated, is_true_of, stated_facts }
-import ./row { Mask, Row, agree, agrees, everything, is_part_of, is_rival, ranking, without }
+import ./row { Mask, Row, agree, agrees, everything, is_part_of, is_rival, ranking, hide_columns }
 import ./sketch { Sketches, Word, band_count, band_of, is_sketch_of, sketch_of }
 
 // A search that can stop early sifts this many rows at a time, at first and at most.
@@ -202,8 +202,8 @@ fn RowSet.has_match(
   false
 }
 
-// Drops each column that a row doesn't need and that isn't required, starting with its lowest
-// ranked. One pass is enough, since dropping a column never makes another one less needed.
+// Hides each column that a row doesn't need and that isn't required, starting with its lowest
+// ranked. One pass is enough, since hiding a column never makes another one less needed.
 pub fn RowSet.shortened(self, entry: EntryId, take mask: Mask, required: Mask) -> Mask {
   proved require @by_entry.has(entry) and @has_width(mask.size) and required.size == mask.size
   claim if @singles_out(entry, old mask) {
@@ -241,7 +241,7 @@ pub fn RowSet.shortened(self, entry: EntryId, take mask: Mask, required: Mask) -
     }
 
     start = max(end - run, 0)
-    shorter = without(mask, shown[start..end])
+    shorter = hide_columns(mask, shown[start..end])
     if not @is_ambiguous(entry, shorter) {
       mask = shorter
       run = 2 * (end - start)

@@ -43,7 +43,7 @@ test "a row's only match is found, wherever the two are on a long shelf" {
   }
 }
 
-test "dropping runs of columns leaves what dropping them one at a time would" (seed: u64) {
+test "hiding runs of columns leaves what hiding them one at a time would" (seed: u64) {
   var rng = random.new(seed), rows = RowSet.new()
   width = 1 + rng.below(60)
   required_count = min(rng.below(3), width)

@@ -2,7 +2,7 @@
 // in through `row` or `parse`, which clean it.
 
 import ./description { Description, Detail }
-import ./row { Mask, Row, agrees, drop_column, former_column }
+import ./row { Mask, Row, agrees, retire_column, former_column }
 import ./spelling { clean, cleaned, is_clean }
 
 pub type AttributeError = unknown(Text) | conflicting(Text)
@@ -138,11 +138,11 @@ pub fn Schema.optional_column(self, name: Str) -> Size fails AttributeError | Re
 }
 
 // The later columns each move down by one.
-pub fn Schema.without_column(self, column: Size) -> Schema {
+pub fn Schema.retired(self, column: Size) -> Schema {
   proved require @required_count <= column < @width()
-  claim result.is_narrowed_from(self, column)
+  claim result.has_retired_column(self, column)
 
-  Schema { names: Set.of(drop_column(@names.keys(), column)), required_count: @required_count }
+  Schema { names: Set.of(retire_column(@names.keys(), column)), required_count: @required_count }
 }
 
 pub fn Schema.describe(self, row: Row, mask: Mask) -> Description {
@@ -233,12 +233,12 @@ pub spec fn Schema.is_listed_as(self, required: [Text], preferred: [Text]) -> Bo
 }
 
 // It has all of the other's columns but an optional one.
-pub spec fn Schema.is_narrowed_from(self, before: Schema, dropped: Int) -> Bool {
+pub spec fn Schema.has_retired_column(self, before: Schema, retired: Int) -> Bool {
   @required_count == before.required_count
-    and @required_count <= dropped < before.names.size
+    and @required_count <= retired < before.names.size
     and @names.size == before.names.size - 1
     and every column in 0..@names.size {
-      @name_of(column) == before.name_of(former_column(column, dropped))
+      @name_of(column) == before.name_of(former_column(column, retired))
     }
 }
 
@@ -343,17 +343,17 @@ pub proof fn Schema.lists_decide_it(self, other: Schema, required: [Text], prefe
   maps_go_by_entries()
 }
 
-pub proof fn Schema.columns_move_down(self, before: Schema, dropped: Int) {
-  require @is_narrowed_from(before, dropped)
+pub proof fn Schema.columns_move_down(self, before: Schema, retired: Int) {
+  require @has_retired_column(before, retired)
   claim every name: Text {
     @column_of(name) == match before.column_of(name) {
-      some(column) if column < dropped => some(column)
-      some(column) if column > dropped => some(column - 1)
+      some(column) if column < retired => some(column)
+      some(column) if column > retired => some(column - 1)
       else => none
     }
   } by {
-    if before.column_of(name) is some(former) and former != dropped {
-      prove @name_of(if former < dropped { former } else { former - 1 }) == name
+    if before.column_of(name) is some(former) and former != retired {
+      prove @name_of(if former < retired { former } else { former - 1 }) == name
     }
   }
 }

@@ -31,6 +31,6 @@ test "only an optional attribute has a column that can go" {
 }
 
 test "when a column goes, the others keep their order" {
-  schema = Schema.new(["name"], ["team", "city", "floor"]).without_column(1)
+  schema = Schema.new(["name"], ["team", "city", "floor"]).retired(1)
   expect schema.required() == ["name"] and schema.preferred() == ["city", "floor"]
 }
