@@ -560,10 +560,10 @@ pub fn Collection.retire(edit self, attribute: Str) -> ReloadReport<Id>
     }
   }
 
-  // It only has what its twins hand down, or what it needs.
+  // It only has what its twins hand down, or what's essential.
   claim if succeeds {
     every id: Id {
-      if @describe(id) is some(after) { @is_inherited_or_needed(old self, after, id) }
+      if @describe(id) is some(after) { @is_handed_down_or_essential(old self, after, id) }
     }
   }
 
@@ -908,25 +908,30 @@ pub spec fn Collection.keeps_others(self, before: Collection<Id>, id: Id) -> Boo
     and every other: Id { other == id or @row_of(other) == before.row_of(other) }
 }
 
-// Without any one of its optional details, the description would match more than the record's
-// twins.
+// Each of its optional details is needed.
 pub spec fn Collection.is_brief(self, description: Description, id: Id) -> Bool {
   every detail in description.details {
-    @is_required(detail.attribute) or @is_ambiguous_without(description, detail, id)
+    @is_required(detail.attribute) or @is_needed(description, detail, id)
   }
 }
 
-// Each optional detail would be needed even if all that the record ranks higher were shown.
+// Each of its optional details is essential.
 pub spec fn Collection.is_best(self, description: Description, id: Id) -> Bool {
-  every needed in description.details {
-    @is_required(needed.attribute) or @is_needed(description, needed, id)
+  every detail in description.details {
+    @is_required(detail.attribute) or @is_essential(description, detail, id)
   }
 }
 
-pub spec fn Collection.is_needed(self, description: Description, needed: Detail, id: Id) -> Bool {
+// The detail would be needed even if all that the record ranks higher were shown.
+pub spec fn Collection.is_essential(
+  self,
+  description: Description,
+  detail: Detail,
+  id: Id,
+) -> Bool {
   any other: Id {
-    @is_confused_without(description, needed, id, other)
-      and @agree_before(needed.attribute, id, other)
+    @is_confused_without(description, detail, id, other)
+      and @agree_before(detail.attribute, id, other)
   }
 }
 
@@ -943,13 +948,9 @@ pub spec fn Collection.is_confused_without(
   }
 }
 
-pub spec fn Collection.is_ambiguous_without(
-  self,
-  description: Description,
-  dropped: Detail,
-  id: Id,
-) -> Bool {
-  any other: Id { @is_confused_without(description, dropped, id, other) }
+// Without the detail, the description would match more than the record and its twins.
+pub spec fn Collection.is_needed(self, description: Description, detail: Detail, id: Id) -> Bool {
+  any other: Id { @is_confused_without(description, detail, id, other) }
 }
 
 // The only new detail is the record's highest ranked one that tells it from the rival.
@@ -1010,12 +1011,12 @@ pub spec fn Collection.still_works(self, before: Collection<Id>, id: Id) -> Bool
 }
 
 // A reload's first rule. An unchanged record's description stays if it still works. It loses
-// nothing, and gains only what would be needed even if all that the record ranks higher were shown.
+// nothing, and gains only what's essential.
 pub spec fn Collection.extends_if_unchanged(self, before: Collection<Id>, id: Id) -> Bool {
   if @is_unchanged(before, id) and before.describe(id) is some(was) and @describe(id) is some(now) {
     (now == was or not @singles_out(was, id))
       and says_no_more(was, now)
-      and every detail in now.details { was.details.has(detail) or @is_needed(now, detail, id) }
+      and every detail in now.details { was.details.has(detail) or @is_essential(now, detail, id) }
   }
 }
 
@@ -1057,16 +1058,14 @@ pub spec fn Collection.has_lost_just(self, before: Collection<Id>, attribute: St
     }
 }
 
-// Each detail is handed down, or else would be needed even if all that the record ranks higher were
-// shown.
-pub spec fn Collection.is_inherited_or_needed(
+pub spec fn Collection.is_handed_down_or_essential(
   self,
   before: Collection<Id>,
   description: Description,
   id: Id,
 ) -> Bool {
   every detail in description.details {
-    @is_needed(description, detail, id) or @is_handed_down(before, detail, id)
+    @is_essential(description, detail, id) or @is_handed_down(before, detail, id)
   }
 }
 

@@ -38,7 +38,9 @@ proof fn first_rule_holds<Id: Key + Copy + Owned>(
   require after.is_described_by(id, now), after.schema.are_in_order(now.details)
   claim now == was or not after.singles_out(was, id)
   claim says_no_more(was, now)
-  claim every detail in now.details { was.details.has(detail) or after.is_needed(now, detail, id) }
+  claim every detail in now.details {
+    was.details.has(detail) or after.is_essential(now, detail, id)
+  }
 
   origin = before.records.entry_of[id]
   entry = after.records.entry_of[id]
@@ -54,10 +56,10 @@ proof fn first_rule_holds<Id: Key + Copy + Owned>(
   }
 
   prove every detail in now.details {
-    was.details.has(detail) or after.is_needed(now, detail, id)
+    was.details.has(detail) or after.is_essential(now, detail, id)
   } by {
     if after.schema.column_of(detail.attribute) is some(column) and not kept[column] {
-      after.rival_needs_detail(id, now, detail, column)
+      after.essential_follows_the_mask(id, now, detail, column)
     }
   }
 }

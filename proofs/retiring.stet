@@ -63,10 +63,10 @@ proof fn retiring_follows_the_masks<Id: Key + Copy + Owned>(
   }
 
   claim every id: Id {
-    if after.describe(id) is some(now) { after.is_inherited_or_needed(before, now, id) }
+    if after.describe(id) is some(now) { after.is_handed_down_or_essential(before, now, id) }
   } by {
     if after.describe(id) is some(now) {
-      gains_are_inherited_or_needed(before, after, origins, column, id, now)
+      gains_are_handed_down_or_essential(before, after, origins, column, id, now)
     }
   }
 
@@ -76,7 +76,7 @@ proof fn retiring_follows_the_masks<Id: Key + Copy + Owned>(
     }
   } by {
     if before.describe(id) is some(was) and after.describe(id) is some(now) {
-      gains_are_inherited_or_needed(before, after, origins, column, id, now)
+      gains_are_handed_down_or_essential(before, after, origins, column, id, now)
       prove every detail in now.details {
         if after.is_required(detail.attribute) { was.details.has(detail) }
       } by {
@@ -92,7 +92,7 @@ proof fn retiring_follows_the_masks<Id: Key + Copy + Owned>(
   }
 }
 
-// A `no …` that's handed down isn't a gain, so one that's gained is needed.
+// A `no …` that's handed down isn't a gain, so one that's gained is essential.
 proof fn gained_no_is_the_last_resort<Id: Key + Copy + Owned>(
   before: Collection<Id>,
   after: Collection<Id>,
@@ -101,7 +101,7 @@ proof fn gained_no_is_the_last_resort<Id: Key + Copy + Owned>(
   now: Description,
 ) {
   require before.describe(id) == was, after.is_described_by(id, now)
-  require after.is_inherited_or_needed(before, now, id)
+  require after.is_handed_down_or_essential(before, now, id)
   require every detail in now.details {
     if after.is_required(detail.attribute) { was.details.has(detail) }
   }
@@ -110,7 +110,7 @@ proof fn gained_no_is_the_last_resort<Id: Key + Copy + Owned>(
 
   prove after.are_alike(id, id)
   prove every detail in now.details {
-    detail.value is not none or was.details.has(detail) or after.is_needed(now, detail, id)
+    detail.value is not none or was.details.has(detail) or after.is_essential(now, detail, id)
   }
 
   prove every detail in now.details {
@@ -164,7 +164,7 @@ proof fn other_details_stay<Id: Key + Copy + Owned>(
   }
 }
 
-proof fn gains_are_inherited_or_needed<Id: Key + Copy + Owned>(
+proof fn gains_are_handed_down_or_essential<Id: Key + Copy + Owned>(
   before: Collection<Id>,
   after: Collection<Id>,
   origins: Origins,
@@ -173,17 +173,17 @@ proof fn gains_are_inherited_or_needed<Id: Key + Copy + Owned>(
   now: Description,
 ) {
   require after.is_retired_from(before, origins, column), after.is_described_by(id, now)
-  claim after.is_inherited_or_needed(before, now, id)
+  claim after.is_handed_down_or_essential(before, now, id)
 
   entry = after.records.entry_of[id]
   mask = after.catalog.wordings[entry].mask
   prove before.catalog.is_retired_mask(column, after.catalog.rows, origins, entry, mask)
   prove every detail in now.details {
-    after.is_needed(now, detail, id) or after.is_handed_down(before, detail, id)
+    after.is_essential(now, detail, id) or after.is_handed_down(before, detail, id)
   } by {
     if after.schema.column_of(detail.attribute) is some(at) {
-      if after.catalog.rows.has_rival(entry, mask, at) {
-        after.rival_needs_detail(id, now, detail, at)
+      if after.catalog.rows.is_essential(entry, mask, at) {
+        after.essential_follows_the_mask(id, now, detail, at)
       } else {
         handing_down_follows_the_masks(before, after, origins, column, id, at, detail)
       }
@@ -207,7 +207,7 @@ proof fn handing_down_follows_the_masks<Id: Key + Copy + Owned>(
 
   spec entry = after.records.entry_of[id]
   claim after.is_handed_down(before, detail, id)
-    == before.catalog.hands_down(column, after.catalog.rows, origins, entry, at)
+    == before.catalog.is_handed_down(column, after.catalog.rows, origins, entry, at)
 
   former = former_column(at, column)
   after.twins_share_an_entry()

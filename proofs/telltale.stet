@@ -271,7 +271,7 @@ proof fn Collection.brevity_follows_the_mask(self, id: Id, description: Descript
 
   if @catalog.rows.needs_all(entry, mask, @catalog.required) {
     prove every detail in description.details {
-      @is_required(detail.attribute) or @is_ambiguous_without(description, detail, id)
+      @is_required(detail.attribute) or @is_needed(description, detail, id)
     } by {
       if not @is_required(detail.attribute) { @needs_detail(id, description, detail) }
     }
@@ -301,7 +301,7 @@ proof fn Collection.needs_column(self, id: Id, description: Description, column:
   row = @catalog.rows.by_entry[entry]
   shorter = mask.with_item_at(column, false)
   detail = Detail { attribute: @schema.name_of(column), value: row[column] }
-  prove @is_ambiguous_without(description, detail, id)
+  prove @is_needed(description, detail, id)
   prove every other: Id {
     if @row_of(other) is some(other_row) and @is_confused_without(description, detail, id, other) {
       agrees(row, other_row, shorter)
@@ -318,7 +318,7 @@ proof fn Collection.needs_detail(self, id: Id, description: Description, detail:
     @catalog.wordings[@records.entry_of[id]].mask,
     @catalog.required,
   )
-  claim @is_ambiguous_without(description, detail, id)
+  claim @is_needed(description, detail, id)
 
   entry = @records.entry_of[id]
   row = @catalog.rows.by_entry[entry]
@@ -328,9 +328,7 @@ proof fn Collection.needs_detail(self, id: Id, description: Description, detail:
   prove not @catalog.rows.singles_out(entry, shorter)
   @twins_share_an_entry()
   prove every rival, rival_row in @catalog.rows.by_entry {
-    if rival != entry and agrees(row, rival_row, shorter) {
-      @is_ambiguous_without(description, detail, id)
-    }
+    if rival != entry and agrees(row, rival_row, shorter) { @is_needed(description, detail, id) }
   } by {
     other = @records.members[rival][0]
     prove @row_of(other) == rival_row and not @are_alike(id, other)
@@ -350,39 +348,39 @@ proof fn Collection.best_follows_the_mask(self, id: Id, description: Description
 
   claim @is_best(description, id) and @is_brief(description, id)
 
-  prove every needed in description.details {
-    @is_required(needed.attribute) or @is_needed(description, needed, id)
+  prove every detail in description.details {
+    @is_required(detail.attribute) or @is_essential(description, detail, id)
   } by {
-    if not @is_required(needed.attribute) and @schema.column_of(needed.attribute) is some(column) {
-      @rival_needs_detail(id, description, needed, column)
+    if not @is_required(detail.attribute) and @schema.column_of(detail.attribute) is some(column) {
+      @essential_follows_the_mask(id, description, detail, column)
     }
   }
 }
 
-proof fn Collection.rival_needs_detail(
+proof fn Collection.essential_follows_the_mask(
   self,
   id: Id,
   description: Description,
-  needed: Detail,
+  detail: Detail,
   column: Int,
 ) {
   require @is_described_by(id, description),
-    description.details.has(needed),
-    @schema.column_of(needed.attribute) == column
+    description.details.has(detail),
+    @schema.column_of(detail.attribute) == column
 
   spec entry = @records.entry_of[id]
   spec mask = @catalog.wordings[entry].mask
 
-  require @catalog.rows.has_rival(entry, mask, column)
+  require @catalog.rows.is_essential(entry, mask, column)
 
-  claim @is_needed(description, needed, id)
+  claim @is_essential(description, detail, id)
 
   row = @catalog.rows.by_entry[entry]
   @twins_share_an_entry()
   prove every rival, rival_row in @catalog.rows.by_entry {
     if rival != entry and is_rival(row, rival_row, mask, column) {
-      @is_confused_without(description, needed, id, @records.members[rival][0])
-        and @agree_before(needed.attribute, id, @records.members[rival][0])
+      @is_confused_without(description, detail, id, @records.members[rival][0])
+        and @agree_before(detail.attribute, id, @records.members[rival][0])
     }
   } by {
     prove @row_of(@records.members[rival][0]) == rival_row

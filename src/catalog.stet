@@ -5,7 +5,7 @@ import ./index { EntryId, Fact, Index, all_facts, is_stated, stated_facts }
 import ./membership { Origins, is_origin }
 import ./row {
   Mask, Row, agree, agrees, retire_column, everything, first_difference, former_column, is_extended,
-  is_column_retired, is_part_of, merged, plainest,
+  is_column_retired, is_part_of, handed_down, plainest,
 }
 import ./row_set { RowSet }
 import ./sketch { Sketches, Word, is_sketch_of, sketch_of }
@@ -245,7 +245,7 @@ pub fn Catalog.retired(self, column: Size, take rows: RowSet, origins: Origins) 
   Catalog { width: @width - 1, required, rows, wordings, by_anchor, sketches }
 }
 
-// Merges the masks of the row's origins, and adds any column that it then needs.
+// What the row's origins hand down, and any column that's then essential.
 fn Catalog.retired_mask(
   self,
   column: Size,
@@ -260,12 +260,15 @@ fn Catalog.retired_mask(
 
   own = origins[entry].keys()
   masks = own.map(origin => retire_column(@mask(origin), column))
-  kept = merged(masks, rows.by_entry[entry])
+  kept = handed_down(masks, rows.by_entry[entry])
   prove every index, origin in own {
     every at, is_shown in masks[index] { is_shown == @mask(origin)[former_column(at, column)] }
   }
 
-  prove every at, is_shown in kept { is_shown == @hands_down(column, rows, origins, entry, at) }
+  prove every at, is_shown in kept {
+    is_shown == @is_handed_down(column, rows, origins, entry, at)
+  }
+
   prove every origin, was in @wordings {
     if is_origin(origins, entry, origin) and not was.mask[column] {
       (every other in own { other == origin })
@@ -322,7 +325,7 @@ fn Catalog.carry_over(
   match @unchanged(origins, entry, rows.by_entry[entry]) {
     some(same) if clashes.has(same) => rows.best_mask(entry, required: @mask(same))
     some(same) => @mask(same)
-    none => @inherited(rows, origins, entry) else rows.best_mask(entry, @required)
+    none => @working_mask(rows, origins, entry) else rows.best_mask(entry, @required)
   }
 }
 
@@ -341,7 +344,7 @@ fn Catalog.unchanged(self, origins: Origins, entry: EntryId, row: Row) -> EntryI
 }
 
 // The plainest mask of the origins whose descriptions match this one of the rows, and no other.
-fn Catalog.inherited(self, rows: RowSet, origins: Origins, entry: EntryId) -> Mask? {
+fn Catalog.working_mask(self, rows: RowSet, origins: Origins, entry: EntryId) -> Mask? {
   proved require rows.by_entry.has(entry) and rows.has_width(@width) and @has_all(origins)
   claim if result is some(mask) {
     any origin: EntryId {
@@ -614,7 +617,7 @@ pub spec fn Catalog.retires_to(self, column: Int, rows: RowSet, origins: Origins
 }
 
 // The mask is its origin's if that didn't show the retired column. It shows what the origins hand
-// down, and whatever else it shows is needed.
+// down, and whatever else it shows is essential.
 pub spec fn Catalog.is_retired_mask(
   self,
   column: Int,
@@ -632,16 +635,16 @@ pub spec fn Catalog.is_retired_mask(
       }
     })
     and every at, is_shown in mask {
-      if @hands_down(column, rows, origins, entry, at) {
+      if @is_handed_down(column, rows, origins, entry, at) {
         is_shown
       } else {
-        not is_shown or rows.has_rival(entry, mask, at)
+        not is_shown or rows.is_essential(entry, mask, at)
       }
     }
 }
 
 // Any of the row's origins showed its value in this column, or all of them showed that it has none.
-pub spec fn Catalog.hands_down(
+pub spec fn Catalog.is_handed_down(
   self,
   retired: Int,
   rows: RowSet,

@@ -69,7 +69,7 @@ pub fn hide_columns(take mask: Mask, columns: [Size]) -> Mask {
 
 // Shows each of the row's values that any of the masks does, but a column that it lacks only if
 // they all do.
-pub fn merged(masks: [Mask], row: Row) -> Mask {
+pub fn handed_down(masks: [Mask], row: Row) -> Mask {
   proved require every mask in masks { mask.size == row.size }
   claim result.size == row.size
   claim every column, is_shown in result {
@@ -153,9 +153,9 @@ pub spec fn is_extended(before: Mask, after: Mask, row: Row, other: Row) -> Bool
 
 // The rows agree on every column that the first ranks above this one, and on the others that the
 // mask shows.
-pub spec fn is_rival(a: Row, b: Row, mask: Mask, needed: Int) -> Bool {
+pub spec fn is_rival(a: Row, b: Row, mask: Mask, essential: Int) -> Bool {
   every column in 0..mask.size {
-    if outranks(a, column, needed) or (column != needed and mask[column]) {
+    if outranks(a, column, essential) or (column != essential and mask[column]) {
       column < a.size and column < b.size and a[column] == b[column]
     }
   }

@@ -236,7 +236,7 @@ pub fn RowSet.shortened(self, entry: EntryId, take mask: Mask, required: Mask) -
     // Each column that's been kept was tried while all the better ones were still shown.
     invariant if @hides_no_difference(entry, old mask) {
       every column in shown[end..] {
-        if mask[column] { @has_rival(entry, mask, column) }
+        if mask[column] { @is_essential(entry, mask, column) }
       }
     }
 
@@ -318,14 +318,15 @@ pub spec fn RowSet.needs_all(self, entry: EntryId, mask: Mask, required: Mask) -
   }
 }
 
-// Each optional column would be needed even if all those that the row ranks higher were shown.
+// Each optional column that the mask shows is essential.
 pub spec fn RowSet.is_best(self, entry: EntryId, mask: Mask, required: Mask) -> Bool {
   required.size == mask.size and every column in 0..mask.size {
-    if mask[column] and not required[column] { @has_rival(entry, mask, column) }
+    if mask[column] and not required[column] { @is_essential(entry, mask, column) }
   }
 }
 
-pub spec fn RowSet.has_rival(self, entry: EntryId, mask: Mask, column: Int) -> Bool {
+// The column would be needed even if all those that the row ranks higher were shown.
+pub spec fn RowSet.is_essential(self, entry: EntryId, mask: Mask, column: Int) -> Bool {
   @by_entry.get(entry) is some(row) and any other, other_row in @by_entry {
     other != entry and is_rival(row, other_row, mask, column)
   }
