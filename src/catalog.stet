@@ -1,11 +1,16 @@
 // A set of distinct rows, each with a mask that tells it from all the others. A row and its mask
 // are an entry. Twins have one entry between them, so nothing here makes an exception for them.
+//
+// This file has the edits of single entries. A reload and a retirement each make a new catalog, by
+// the rules in its parts.
+
+part catalog/reloading, catalog/retiring
 
 import ./index { EntryId, Fact, Index, all_facts, is_stated, stated_facts }
 import ./membership { Origins, is_origin }
 import ./row {
-  Mask, Row, agree, agrees, retire_column, everything, first_difference, former_column, is_extended,
-  is_column_retired, is_part_of, handed_down, plainest,
+  Mask, Row, agree, agrees, everything, first_difference, former_column, is_column_retired,
+  is_extended, is_part_of, ranking, retire_column,
 }
 import ./row_set { RowSet }
 import ./sketch { Sketches, Word, is_sketch_of, sketch_of }
@@ -173,209 +178,6 @@ pub fn Catalog.tidy(edit self) -> List<Revision> {
   revisions
 }
 
-// A catalog of other rows, whose masks are judged only against each other.
-pub fn Catalog.reloaded(self, take rows: RowSet, origins: Origins) -> Catalog {
-  proved require rows.has_width(@width) and rows.are_distinct() and @has_all(origins)
-  claim result.required == @required and identical(result.rows, old rows)
-  claim every entry, wording in result.wordings {
-    @is_carried_over(result.rows, origins, entry, wording.mask)
-  }
-
-  clashes = @clashes(rows, origins)
-  var wordings = Map<EntryId, Wording>(), by_anchor = Index.new(), sketches = Sketches.new()
-  for entry, _ in rows.by_entry {
-    invariant is_index_of(by_anchor, sketches, wordings, rows)
-    invariant every each: EntryId {
-      wordings.has(each) == (rows.by_entry.has(each) and not _rest.has(each))
-    }
-
-    invariant every each, wording in wordings {
-      is_part_of(@required, wording.mask) and rows.singles_out(each, wording.mask)
-    }
-
-    invariant every each, wording in wordings {
-      @is_carried_over(rows, origins, each, wording.mask)
-    }
-
-    wordings[entry] = file_wording(
-      edit by_anchor,
-      edit sketches,
-      rows,
-      entry,
-      @carry_over(rows, origins, clashes, entry),
-    )
-  }
-
-  Catalog { width: @width, required: @required, rows, wordings, by_anchor, sketches }
-}
-
-// A catalog of the rows that these become without an optional column.
-pub fn Catalog.retired(self, column: Size, take rows: RowSet, origins: Origins) -> Catalog {
-  proved require @retires_to(column, rows, origins)
-  claim is_column_retired(@required, result.required, column) and identical(result.rows, old rows)
-  claim every entry, wording in result.wordings {
-    @is_retired_mask(column, result.rows, origins, entry, wording.mask)
-  }
-
-  required = retire_column(@required, column)
-  var wordings = Map<EntryId, Wording>(), by_anchor = Index.new(), sketches = Sketches.new()
-  for entry, _ in rows.by_entry {
-    invariant is_index_of(by_anchor, sketches, wordings, rows)
-    invariant every each: EntryId {
-      wordings.has(each) == (rows.by_entry.has(each) and not _rest.has(each))
-    }
-
-    invariant every each, wording in wordings {
-      is_part_of(required, wording.mask) and rows.singles_out(each, wording.mask)
-    }
-
-    invariant every each, wording in wordings {
-      @is_retired_mask(column, rows, origins, each, wording.mask)
-    }
-
-    wordings[entry] = file_wording(
-      edit by_anchor,
-      edit sketches,
-      rows,
-      entry,
-      @retired_mask(column, rows, origins, entry),
-    )
-  }
-
-  Catalog { width: @width - 1, required, rows, wordings, by_anchor, sketches }
-}
-
-// What the row's origins hand down, and any column that's then essential.
-fn Catalog.retired_mask(
-  self,
-  column: Size,
-  rows: RowSet,
-  origins: Origins,
-  entry: EntryId,
-) -> Mask {
-  proved require @retires_to(column, rows, origins) and rows.by_entry.has(entry)
-  claim result.size == @width - 1 and rows.singles_out(entry, result)
-  claim every at, is_shown in result { is_shown or not @required[former_column(at, column)] }
-  claim @is_retired_mask(column, rows, origins, entry, result)
-
-  own = origins[entry].keys()
-  masks = own.map(origin => retire_column(@mask(origin), column))
-  kept = handed_down(masks, rows.by_entry[entry])
-  prove every index, origin in own {
-    every at, is_shown in masks[index] { is_shown == @mask(origin)[former_column(at, column)] }
-  }
-
-  prove every at, is_shown in kept {
-    is_shown == @is_handed_down(column, rows, origins, entry, at)
-  }
-
-  prove every origin, was in @wordings {
-    if is_origin(origins, entry, origin) and not was.mask[column] {
-      (every other in own { other == origin })
-        and is_column_retired(was.mask, kept, column)
-        and rows.singles_out(entry, kept)
-    }
-  } by {
-    @other_masks_still_work(column, rows, origins, entry, origin)
-  }
-
-  // A mask that didn't show the column matches the same rows as before, so it needs no search.
-  if own.any(origin => @mask(origin)[column]) {
-    rows.best_mask(entry, required: kept)
-  } else {
-    kept
-  }
-}
-
-// The entries whose descriptions are true of a row that has changed. No other can have become
-// ambiguous, so a reload that changes nothing makes no search.
-fn Catalog.clashes(self, rows: RowSet, origins: Origins) -> Set<EntryId> {
-  proved require rows.has_width(@width) and @has_all(origins)
-  claim every _, row in rows.by_entry { @has_clashes_with(row, result) }
-
-  var clashes = Set<EntryId>()
-  if @wordings.is_empty() { return clashes }
-  for entry, row in rows.by_entry {
-    invariant every each, done in rows.by_entry {
-      _rest.has(each) or @has_clashes_with(done, clashes)
-    }
-
-    if @unchanged(origins, entry, row) is none { clashes.extend(@describing(row)) }
-  }
-
-  clashes
-}
-
-// Chooses one row's mask, by the first of a reload's three rules that applies.
-fn Catalog.carry_over(
-  self,
-  rows: RowSet,
-  origins: Origins,
-  clashes: Set<EntryId>,
-  entry: EntryId,
-) -> Mask {
-  proved require rows.by_entry.has(entry)
-    and rows.has_width(@width)
-    and rows.are_distinct()
-    and @has_all(origins)
-  proved require every _, row in rows.by_entry { @has_clashes_with(row, clashes) }
-  claim is_part_of(@required, result) and rows.singles_out(entry, result)
-  claim @is_carried_over(rows, origins, entry, result)
-
-  match @unchanged(origins, entry, rows.by_entry[entry]) {
-    some(same) if clashes.has(same) => rows.best_mask(entry, required: @mask(same))
-    some(same) => @mask(same)
-    none => @working_mask(rows, origins, entry) else rows.best_mask(entry, @required)
-  }
-}
-
-// The origin that has this very row.
-fn Catalog.unchanged(self, origins: Origins, entry: EntryId, row: Row) -> EntryId? {
-  proved require @has_all(origins)
-  claim if result is some(same) {
-    is_origin(origins, entry, same) and @rows.by_entry.get(same) == row
-  }
-
-  claim every origin: EntryId {
-    if is_origin(origins, entry, origin) and @rows.by_entry.get(origin) == row { result == origin }
-  }
-
-  (try origins.get(entry)).keys().first_where(origin => @row(origin) == row)
-}
-
-// The plainest mask of the origins whose descriptions match this one of the rows, and no other.
-fn Catalog.working_mask(self, rows: RowSet, origins: Origins, entry: EntryId) -> Mask? {
-  proved require rows.by_entry.has(entry) and rows.has_width(@width) and @has_all(origins)
-  claim if result is some(mask) {
-    any origin: EntryId {
-      is_origin(origins, entry, origin)
-        and @still_works(origin, rows, entry)
-        and mask == @mask(origin)
-    }
-  } else {
-    every origin: EntryId {
-      not (is_origin(origins, entry, origin) and @still_works(origin, rows, entry))
-    }
-  }
-
-  row = rows.by_entry[entry]
-  own = (try origins.get(entry)).keys()
-  working = own.filter(
-    origin => agree(@row(origin), row, @mask(origin))
-      and not rows.is_ambiguous(entry, @mask(origin))
-  )
-  prove every origin in working {
-    @describes(origin, row) and rows.singles_out(entry, @mask(origin))
-  }
-
-  prove every origin in own { working.has(origin) or not @still_works(origin, rows, entry) }
-  prove every origin: EntryId {
-    working.has(origin) == (is_origin(origins, entry, origin) and @still_works(origin, rows, entry))
-  }
-
-  plainest(working.map(origin => @mask(origin)), row)
-}
-
 // The entries whose descriptions are true of the row, from the oldest.
 fn Catalog.describing(self, row: Row) -> List<EntryId> {
   proved require row.size == @width
@@ -511,43 +313,6 @@ fn file_wording(
   Wording { mask, anchor }
 }
 
-// An entry that didn't show the column is still told from every other, so it joins none of them.
-proof fn Catalog.other_masks_still_work(
-  self,
-  column: Int,
-  rows: RowSet,
-  origins: Origins,
-  entry: EntryId,
-  origin: EntryId,
-) {
-  require @retires_to(column, rows, origins),
-    rows.by_entry.has(entry),
-    is_origin(origins, entry, origin)
-
-  spec was = @wordings[origin].mask
-
-  require not was[column]
-
-  claim every other: EntryId { other == origin or not is_origin(origins, entry, other) }
-  claim every kept: Mask {
-    if is_column_retired(was, kept, column) { rows.singles_out(entry, kept) }
-  }
-
-  former = @rows.by_entry[origin]
-  own = rows.by_entry[entry]
-  prove is_column_retired(former, own, column)
-
-  prove every kept: Mask {
-    every other, row in rows.by_entry {
-      if is_column_retired(was, kept, column) and agrees(own, row, kept) { other == entry }
-    }
-  } by {
-    prove every source, theirs in @rows.by_entry {
-      if is_column_retired(theirs, row, column) { agrees(former, theirs, was) }
-    }
-  }
-}
-
 // The entry's description is true of the row.
 pub spec fn Catalog.describes(self, entry: EntryId, row: Row) -> Bool {
   @rows.by_entry.get(entry) is some(own)
@@ -572,116 +337,11 @@ pub spec fn Catalog.is_tidied(self, entry: EntryId, before: Mask) -> Bool {
     and (wording.mask == before or not @rows.needs_all(entry, before, @required))
 }
 
-// The mask follows a reload's three rules, apart from the choice between two that still work.
-pub spec fn Catalog.is_carried_over(
-  self,
-  rows: RowSet,
-  origins: Origins,
-  entry: EntryId,
-  mask: Mask,
-) -> Bool {
-  opaque
-  row = rows.by_entry.get(entry) else return false
-  (every same, own in @rows.by_entry {
-    if is_origin(origins, entry, same) and own == row {
-      is_part_of(@wordings[same].mask, mask)
-        and rows.is_best(entry, mask, @wordings[same].mask)
-        and (mask == @wordings[same].mask or not @still_works(same, rows, entry))
-    }
-  })
-    and ((any origin, own in @rows.by_entry {
-      is_origin(origins, entry, origin)
-        and (own == row or (@still_works(origin, rows, entry) and mask == @wordings[origin].mask))
-    })
-      or (rows.is_best(entry, mask, @required) and every origin: EntryId {
-        not (is_origin(origins, entry, origin) and @still_works(origin, rows, entry))
-      }))
-}
-
-// The rows are these without an optional column, and each one's origins are those that it came
-// from.
-pub spec fn Catalog.retires_to(self, column: Int, rows: RowSet, origins: Origins) -> Bool {
-  0 <= column < @width
-    and not @required[column]
-    and rows.has_width(@width - 1)
-    and rows.are_distinct()
-    and @has_all(origins)
-    and (every entry, _ in rows.by_entry {
-      any origin: EntryId { is_origin(origins, entry, origin) }
-    })
-    and every entry, row in rows.by_entry {
-      every origin, former in @rows.by_entry {
-        is_origin(origins, entry, origin) == is_column_retired(former, row, column)
-      }
-    }
-}
-
-// The mask is its origin's if that didn't show the retired column. It shows what the origins hand
-// down, and whatever else it shows is essential.
-pub spec fn Catalog.is_retired_mask(
-  self,
-  column: Int,
-  rows: RowSet,
-  origins: Origins,
-  entry: EntryId,
-  mask: Mask,
-) -> Bool {
-  opaque
-  0 <= column < @width
-    and mask.size == @width - 1
-    and (every origin, was in @wordings {
-      if is_origin(origins, entry, origin) {
-        was.mask[column] or is_column_retired(was.mask, mask, column)
-      }
-    })
-    and every at, is_shown in mask {
-      if @is_handed_down(column, rows, origins, entry, at) {
-        is_shown
-      } else {
-        not is_shown or rows.is_essential(entry, mask, at)
-      }
-    }
-}
-
-// Any of the row's origins showed its value in this column, or all of them showed that it has none.
-pub spec fn Catalog.is_handed_down(
-  self,
-  retired: Int,
-  rows: RowSet,
-  origins: Origins,
-  entry: EntryId,
-  at: Int,
-) -> Bool {
-  row = rows.by_entry.get(entry) else return false
-  former = former_column(at, retired)
-  0 <= at < row.size
-    and former < @width
-    and if row[at] is none {
-      every origin, was in @wordings { was.mask[former] or not is_origin(origins, entry, origin) }
-    } else {
-      any origin, was in @wordings { was.mask[former] and is_origin(origins, entry, origin) }
-    }
-}
-
-// The origin's description matches this one of the rows, and no other.
-pub spec fn Catalog.still_works(self, origin: EntryId, rows: RowSet, entry: EntryId) -> Bool {
-  rows.by_entry.get(entry) is some(row)
-    and @describes(origin, row)
-    and rows.singles_out(entry, @wordings[origin].mask)
-}
-
 pub spec fn Catalog.has_all(self, origins: Origins) -> Bool {
   every entry: EntryId {
     every origin: EntryId {
       if is_origin(origins, entry, origin) { @wordings.has(origin) }
     }
-  }
-}
-
-// The clashes include each entry whose description is true of the row, unless it's the entry's own.
-spec fn Catalog.has_clashes_with(self, row: Row, clashes: Set<EntryId>) -> Bool {
-  every entry, own in @rows.by_entry {
-    if @describes(entry, row) { clashes.has(entry) or own == row }
   }
 }
 

@@ -43,15 +43,6 @@ pub fn first_difference(a: Row, b: Row) -> Size? {
   ranking(a).first_where(column => a[column] != b[column])
 }
 
-// Of any two masks, this takes the one without the row's lowest ranked column that only one shows.
-pub fn plainest(masks: [Mask], row: Row) -> Mask? {
-  proved require every mask in masks { mask.size == row.size }
-  claim if result is some(mask) { masks.has(mask) } else { masks.is_empty() }
-
-  worst_first = ranking(row).reversed()
-  masks.min_by(mask => worst_first.map(column => mask[column]))
-}
-
 // The mask that shows all of a row.
 pub fn everything(row: Row) -> Mask { List.filled(row.size, true) }
 
@@ -65,29 +56,6 @@ pub fn hide_columns(take mask: Mask, columns: [Size]) -> Mask {
 
   for column in columns { mask[column] = false }
   mask
-}
-
-// Shows each of the row's values that any of the masks does, but a column that it lacks only if
-// they all do.
-pub fn handed_down(masks: [Mask], row: Row) -> Mask {
-  proved require every mask in masks { mask.size == row.size }
-  claim result.size == row.size
-  claim every column, is_shown in result {
-    is_shown
-      == if row[column] is none {
-        every mask in masks { mask[column] }
-      } else {
-        any mask in masks { mask[column] }
-      }
-  }
-
-  List.filled_by(row.size, column => {
-    if row[column] is none {
-      masks.all(mask => mask[column])
-    } else {
-      masks.any(mask => mask[column])
-    }
-  })
 }
 
 // Takes a column out altogether, so the later ones each move down by one.
