@@ -84,7 +84,7 @@ pub type Collection<Id: Key + Copy + Owned> {
   records: Membership<Id>,
 }
   claim @schema.requires(@catalog.required)
-  claim every entry: EntryId { @records.members.has(entry) == @catalog.wordings.has(entry) }
+  claim every entry: EntryId { @records.members.has(entry) == @catalog.masks.has(entry) }
   claim every _, row in @catalog.rows.by_entry { is_clean(row) }
 
 // The required attributes appear in every description. The preferred ones appear where they're
@@ -679,7 +679,7 @@ fn Collection.of_saved(take schema: Schema, saved: [SavedRecord<Id>]) -> Collect
   proof saved_twins_agree(schema, saved, list, rows, records)
   masks = shown_masks(saved, schema, records)
   proof saved_masks_single_out(schema, saved, rows, records, masks)
-  catalog = Catalog.of(schema.required_mask(), rows, masks) catch ambiguous {
+  catalog = Catalog.restored(schema.required_mask(), rows, masks) catch ambiguous {
     fail DescriptionError.ambiguous(records.members[ambiguous.entry][0])
   }
 
@@ -774,20 +774,20 @@ fn Collection.report_since(self, earlier: Collection<Id>, listed: [Id]) -> Reloa
 }
 
 fn Collection.entry_description(self, entry: EntryId) -> Description {
-  proved require @catalog.wordings.has(entry)
+  proved require @catalog.masks.has(entry)
 
   @schema.describe(@catalog.row(entry), @catalog.mask(entry))
 }
 
 fn Collection.former_description(self, revision: Revision) -> Description {
-  proved require @catalog.wordings.has(revision.entry) and revision.before.size == @catalog.width
+  proved require @catalog.masks.has(revision.entry) and revision.before.size == @catalog.width
 
   @schema.describe(@catalog.row(revision.entry), revision.before)
 }
 
 fn Collection.changes(self, revisions: [Revision]) -> List<Change<Id>> {
   proved require every revision in revisions {
-    @catalog.wordings.has(revision.entry) and revision.before.size == @catalog.width
+    @catalog.masks.has(revision.entry) and revision.before.size == @catalog.width
   }
 
   proved require revisions.all_distinct(revision => revision.entry)

@@ -44,8 +44,8 @@ proof fn first_rule_holds<Id: Key + Copy + Owned>(
 
   origin = before.records.entry_of[id]
   entry = after.records.entry_of[id]
-  kept = before.catalog.wordings[origin].mask
-  mask = after.catalog.wordings[entry].mask
+  kept = before.catalog.masks[origin]
+  mask = after.catalog.masks[entry]
   prove is_origin(origins, entry, origin)
     and before.catalog.is_carried_over(after.catalog.rows, origins, entry, mask)
   prove is_part_of(kept, mask) and after.catalog.rows.is_best(entry, mask, kept)
@@ -76,7 +76,7 @@ proof fn second_rule_holds<Id: Key + Copy + Owned>(
   origin = before.records.entry_of[id]
   entry = after.records.entry_of[id]
   row = after.catalog.rows.by_entry[entry]
-  mask = after.catalog.wordings[entry].mask
+  mask = after.catalog.masks[entry]
   was = before.describe(id) else return
   now = after.describe(id) else return
   after.twins_share_an_entry()
@@ -84,7 +84,7 @@ proof fn second_rule_holds<Id: Key + Copy + Owned>(
     id,
     was,
     before.catalog.rows.by_entry[origin],
-    before.catalog.wordings[origin].mask,
+    before.catalog.masks[origin],
   )
   prove is_origin(origins, entry, origin)
     and before.catalog.still_works(origin, after.catalog.rows, entry)
@@ -131,7 +131,7 @@ proof fn third_rule_holds<Id: Key + Copy + Owned>(
 
   entry = after.records.entry_of[id]
   row = after.catalog.rows.by_entry[entry]
-  mask = after.catalog.wordings[entry].mask
+  mask = after.catalog.masks[entry]
   after.twins_share_an_entry()
   prove before.catalog.is_carried_over(after.catalog.rows, origins, entry, mask)
   if after.catalog.rows.is_best(entry, mask, after.catalog.required) {
@@ -157,7 +157,7 @@ proof fn third_rule_holds<Id: Key + Copy + Owned>(
       after.matching_is_agreeing(
         was,
         before.catalog.rows.by_entry[origin],
-        before.catalog.wordings[origin].mask,
+        before.catalog.masks[origin],
       )
     }
   }
@@ -168,7 +168,7 @@ spec fn Collection.is_reloaded_from(self, before: Collection<Id>, origins: Origi
   identical(@schema, before.schema)
     and @catalog.required == before.catalog.required
     and @records.has_origins(origins, before.records)
-    and every entry, wording in @catalog.wordings {
-      before.catalog.is_carried_over(@catalog.rows, origins, entry, wording.mask)
+    and every entry, mask in @catalog.masks {
+      before.catalog.is_carried_over(@catalog.rows, origins, entry, mask)
     }
 }

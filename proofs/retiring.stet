@@ -139,7 +139,7 @@ proof fn other_details_stay<Id: Key + Copy + Owned>(
 
   origin = before.records.entry_of[id]
   entry = after.records.entry_of[id]
-  mask = after.catalog.wordings[entry].mask
+  mask = after.catalog.masks[entry]
   after.schema.columns_move_down(before.schema, column)
   prove is_origin(origins, entry, origin)
     and before.catalog.is_retired_mask(column, after.catalog.rows, origins, entry, mask)
@@ -157,7 +157,7 @@ proof fn other_details_stay<Id: Key + Copy + Owned>(
   prove every detail in was.details { before.shows(id, detail) and after.are_alike(id, id) }
   if not mentions(was, attribute) {
     row = after.catalog.rows.by_entry[entry]
-    prove is_column_retired(before.catalog.wordings[origin].mask, mask, column)
+    prove is_column_retired(before.catalog.masks[origin], mask, column)
     prove after.schema.states(was.details, row, mask)
     prove after.schema.are_in_order(was.details)
     after.schema.agreeing_rows_read_alike(was.details, now.details, row, row, mask)
@@ -176,7 +176,7 @@ proof fn gains_are_handed_down_or_essential<Id: Key + Copy + Owned>(
   claim after.is_handed_down_or_essential(before, now, id)
 
   entry = after.records.entry_of[id]
-  mask = after.catalog.wordings[entry].mask
+  mask = after.catalog.masks[entry]
   prove before.catalog.is_retired_mask(column, after.catalog.rows, origins, entry, mask)
   prove every detail in now.details {
     after.is_essential(now, detail, id) or after.is_handed_down(before, detail, id)
@@ -216,18 +216,18 @@ proof fn handing_down_follows_the_masks<Id: Key + Copy + Owned>(
     if after.are_alike(id, other) {
       before.records.entry_of.get(other) is some(origin)
         and is_origin(origins, entry, origin)
-        and before.catalog.wordings.get(origin) is some(was)
-        and before.shows(other, detail) == was.mask[former]
+        and before.catalog.masks.get(origin) is some(was)
+        and before.shows(other, detail) == was[former]
     }
   } by {
     prove before.catalog.rows.by_entry[before.records.entry_of[other]][former] == detail.value
     before.showing_follows_the_mask(other, former, detail)
   }
 
-  prove every origin, was in before.catalog.wordings {
+  prove every origin, was in before.catalog.masks {
     if is_origin(origins, entry, origin) {
       any other: Id {
-        after.are_alike(id, other) and before.shows(other, detail) == was.mask[former]
+        after.are_alike(id, other) and before.shows(other, detail) == was[former]
       }
     }
   } by {
@@ -244,7 +244,7 @@ proof fn Collection.showing_follows_the_mask(self, id: Id, column: Int, detail: 
 
   require @catalog.rows.by_entry[entry][column] == detail.value
 
-  claim @shows(id, detail) == @catalog.wordings[entry].mask[column]
+  claim @shows(id, detail) == @catalog.masks[entry][column]
 }
 
 proof fn Collection.saves_only_name_what_it_knows(self, attribute: Str) {
@@ -272,7 +272,7 @@ spec fn Collection.is_retired_from(
 ) -> Bool {
   @has_retired_column(before, column)
     and @records.has_origins(origins, before.records)
-    and every entry, wording in @catalog.wordings {
-      before.catalog.is_retired_mask(column, @catalog.rows, origins, entry, wording.mask)
+    and every entry, mask in @catalog.masks {
+      before.catalog.is_retired_mask(column, @catalog.rows, origins, entry, mask)
     }
 }

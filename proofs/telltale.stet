@@ -36,7 +36,7 @@ proof fn Collection.singling_out_follows_the_mask(self, id: Id, description: Des
   claim @singles_out(description, id)
 
   entry = @records.entry_of[id]
-  @matching_is_agreeing(description, @catalog.rows.by_entry[entry], @catalog.wordings[entry].mask)
+  @matching_is_agreeing(description, @catalog.rows.by_entry[entry], @catalog.masks[entry])
 }
 
 proof fn descriptions_follow_masks<Id: Key + Copy + Owned>(
@@ -109,7 +109,7 @@ proof fn updating_keeps_what_works<Id: Key + Copy + Owned>(
   spec entry = after.records.entry_of[id]
   spec row = after.catalog.rows.by_entry[entry]
   spec former = before.catalog.rows.by_entry[before.records.entry_of[id]]
-  spec mask = before.catalog.wordings[before.records.entry_of[id]].mask
+  spec mask = before.catalog.masks[before.records.entry_of[id]]
 
   require every other: Id { twins.has(other) == after.are_twins(id, other) }
   require if twins.is_empty() {
@@ -169,7 +169,7 @@ proof fn revisions_recall_descriptions<Id: Key + Copy + Owned>(
   revisions: [Revision],
 ) {
   require identical(before.schema, after.schema)
-  require lists_the_changes(revisions, before.catalog.wordings, after.catalog.wordings)
+  require lists_the_changes(revisions, before.catalog.masks, after.catalog.masks)
   require every entry, row in before.catalog.rows.by_entry {
     after.catalog.rows.by_entry.get(entry) == row
   }
@@ -241,9 +241,9 @@ proof fn Collection.one_column_is_one_detail(
 proof fn tidying_only_drops<Id: Key + Copy + Owned>(before: Collection<Id>, after: Collection<Id>) {
   require identical(before.schema, after.schema), identical(before.records, after.records)
   require identical(before.catalog.rows, after.catalog.rows)
-  require every entry, was in before.catalog.wordings { after.catalog.is_tidied(entry, was.mask) }
-  require every entry, wording in after.catalog.wordings {
-    after.catalog.rows.needs_all(entry, wording.mask, after.catalog.required)
+  require every entry, was in before.catalog.masks { after.catalog.is_tidied(entry, was) }
+  require every entry, mask in after.catalog.masks {
+    after.catalog.rows.needs_all(entry, mask, after.catalog.required)
   }
 
   claim every id: Id {
@@ -266,7 +266,7 @@ proof fn Collection.brevity_follows_the_mask(self, id: Id, description: Descript
   require @is_described_by(id, description)
 
   spec entry = @records.entry_of[id]
-  spec mask = @catalog.wordings[entry].mask
+  spec mask = @catalog.masks[entry]
   claim @is_brief(description, id) == @catalog.rows.needs_all(entry, mask, @catalog.required)
 
   if @catalog.rows.needs_all(entry, mask, @catalog.required) {
@@ -292,7 +292,7 @@ proof fn Collection.needs_column(self, id: Id, description: Description, column:
   require @is_described_by(id, description), @is_brief(description, id)
 
   spec entry = @records.entry_of[id]
-  spec mask = @catalog.wordings[entry].mask
+  spec mask = @catalog.masks[entry]
 
   require @schema.required_count <= column < mask.size, mask[column]
 
@@ -315,14 +315,14 @@ proof fn Collection.needs_detail(self, id: Id, description: Description, detail:
     not @is_required(detail.attribute)
   require @catalog.rows.needs_all(
     @records.entry_of[id],
-    @catalog.wordings[@records.entry_of[id]].mask,
+    @catalog.masks[@records.entry_of[id]],
     @catalog.required,
   )
   claim @is_needed(description, detail, id)
 
   entry = @records.entry_of[id]
   row = @catalog.rows.by_entry[entry]
-  mask = @catalog.wordings[entry].mask
+  mask = @catalog.masks[entry]
   column = @schema.column_of(detail.attribute) else return
   shorter = mask.with_item_at(column, false)
   prove not @catalog.rows.singles_out(entry, shorter)
@@ -342,7 +342,7 @@ proof fn Collection.best_follows_the_mask(self, id: Id, description: Description
   require @is_described_by(id, description)
 
   spec entry = @records.entry_of[id]
-  spec mask = @catalog.wordings[entry].mask
+  spec mask = @catalog.masks[entry]
 
   require @catalog.rows.is_best(entry, mask, @catalog.required)
 
@@ -369,7 +369,7 @@ proof fn Collection.essential_follows_the_mask(
     @schema.column_of(detail.attribute) == column
 
   spec entry = @records.entry_of[id]
-  spec mask = @catalog.wordings[entry].mask
+  spec mask = @catalog.masks[entry]
 
   require @catalog.rows.is_essential(entry, mask, column)
 
@@ -415,5 +415,5 @@ spec fn Collection.is_described_by(self, id: Id, description: Description) -> Bo
 }
 
 spec fn Collection.mask_of(self, id: Id) -> Mask? {
-  @catalog.wordings.get(try @records.entry_of.get(id))?.mask
+  @catalog.masks.get(try @records.entry_of.get(id))
 }

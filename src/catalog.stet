@@ -6,18 +6,14 @@
 
 part catalog/reloading, catalog/retiring
 
-import ./index { EntryId, Fact, Index, all_facts, is_stated, stated_facts }
+import ./description_index { DescriptionIndex, describes }
+import ./index { EntryId }
 import ./membership { Origins, is_origin }
 import ./row {
-  Mask, Row, agree, agrees, everything, first_difference, former_column, is_column_retired,
-  is_extended, is_part_of, ranking, retire_column,
+  Mask, Row, agree, agrees, first_difference, former_column, is_column_retired, is_extended,
+  is_part_of, ranking, retire_column,
 }
 import ./row_set { RowSet }
-import ./sketch { Sketches, Word, is_sketch_of, sketch_of }
-
-// The anchor is a fact that the description states, and was its rarest when the mask was set. A
-// newcomer can only match the description if the anchor is true of it.
-pub data Wording { mask: Mask, anchor: Fact }
 
 // An entry whose mask has changed, and the mask that it had.
 pub data Revision { entry: EntryId, before: Mask }
@@ -31,67 +27,67 @@ pub type Catalog {
   pub readonly width: Size,
   // The columns that every mask shows.
   pub readonly required: Mask,
-  pub readonly rows: RowSet = RowSet.new(),
-  pub readonly wordings: Map<EntryId, Wording> = Map(),
-  by_anchor: Index = Index.new(),
-  sketches: Sketches = Sketches.new(),
+  pub readonly rows: RowSet,
+  pub readonly masks: Map<EntryId, Mask>,
+  descriptions: DescriptionIndex,
 }
   claim @required.size == @width
-  claim every entry, row in @rows.by_entry { @wordings.has(entry) and row.size == @width }
-  claim every _, wording in @wordings { is_part_of(@required, wording.mask) }
-  claim every entry, wording in @wordings { @rows.singles_out(entry, wording.mask) }
-  claim is_index_of(@by_anchor, @sketches, @wordings, @rows)
+  claim every entry, row in @rows.by_entry { @masks.has(entry) and row.size == @width }
+  claim every _, mask in @masks { is_part_of(@required, mask) }
+  claim every entry, mask in @masks { @rows.singles_out(entry, mask) }
+  claim @descriptions.is_index_of(@rows, @masks)
 
 pub fn Catalog.new(take required: Mask) -> Catalog {
-  claim result.wordings.is_empty()
+  claim result.masks.is_empty()
   claim result.required == old required
 
-  Catalog { width: required.size, required }
+  Catalog.of(required, RowSet.new(), Map())
 }
 
 // Gives each of the rows its mask, unless one of those doesn't single its row out.
-pub fn Catalog.of(take required: Mask, take rows: RowSet, masks: Map<EntryId, Mask>) -> Catalog
-    fails Ambiguous {
-  proved require rows.has_width(required.size)
-  proved require every entry: EntryId { masks.has(entry) == rows.by_entry.has(entry) }
-  proved require every _, mask in masks { is_part_of(required, mask) }
-  claim succeeds == every entry, mask in masks { (old rows).singles_out(entry, mask) }
+pub fn Catalog.restored(
+  take required: Mask,
+  take rows: RowSet,
+  take masks: Map<EntryId, Mask>,
+) -> Catalog fails Ambiguous {
+  proved require have_masks(rows, masks, required)
+  claim succeeds == every entry, mask in old masks { (old rows).singles_out(entry, mask) }
   claim if succeeds {
-    result.required == old required and identical(result.rows, old rows)
-  }
-
-  claim if succeeds {
-    every entry: EntryId { result.wordings.get(entry)?.mask == masks.get(entry) }
+    result.required == old required
+      and identical(result.rows, old rows)
+      and identical(result.masks, old masks)
   }
 
   claim if fails Ambiguous(error) { (old rows).by_entry.has(error.entry) }
 
-  var wordings = Map<EntryId, Wording>(), by_anchor = Index.new(), sketches = Sketches.new()
   for entry, mask in masks {
-    invariant is_index_of(by_anchor, sketches, wordings, rows)
-    invariant every each: EntryId {
-      wordings.get(each)?.mask == if _rest.has(each) { none } else { masks.get(each) }
-    }
-
-    invariant every each, wording in wordings { rows.singles_out(each, wording.mask) }
-
     if rows.is_ambiguous(entry, mask) { fail Ambiguous { entry } }
-    wordings[entry] = file_wording(edit by_anchor, edit sketches, rows, entry, mask)
   }
 
-  Catalog { width: required.size, required, rows, wordings, by_anchor, sketches }
+  Catalog.of(required, rows, masks)
+}
+
+fn Catalog.of(take required: Mask, take rows: RowSet, take masks: Map<EntryId, Mask>) -> Catalog {
+  proved require have_masks(rows, masks, required)
+  proved require every entry, mask in masks { rows.singles_out(entry, mask) }
+  claim result.required == old required
+    and identical(result.rows, old rows)
+    and identical(result.masks, old masks)
+
+  descriptions = DescriptionIndex.of(rows, masks)
+  Catalog { width: required.size, required, rows, masks, descriptions }
 }
 
 pub fn Catalog.row(self, entry: EntryId) -> read Row {
-  proved require @wordings.has(entry)
+  proved require @masks.has(entry)
 
   @rows.by_entry[entry]
 }
 
 pub fn Catalog.mask(self, entry: EntryId) -> read Mask {
-  proved require @wordings.has(entry)
+  proved require @masks.has(entry)
 
-  @wordings[entry].mask
+  @masks[entry]
 }
 
 // Finds the row's entry, or else adds one, and extends each description that's also true of it. A
@@ -102,19 +98,19 @@ pub fn Catalog.place(edit self, take row: Row, wanted: Mask? = none) -> Placemen
   claim @rows.by_entry.get(result.entry) == old row
   claim every entry, kept in old @rows.by_entry { @rows.by_entry.get(entry) == kept }
   claim every entry: EntryId {
-    @wordings.has(entry) == (entry == result.entry or (old @wordings).has(entry))
+    @masks.has(entry) == (entry == result.entry or (old @masks).has(entry))
   }
 
-  claim every entry, was in old @wordings {
-    @mask(entry) == was.mask or (agrees(@row(entry), old row, was.mask) and @row(entry) != old row)
+  claim every entry, was in old @masks {
+    @mask(entry) == was or (agrees(@row(entry), old row, was) and @row(entry) != old row)
   }
 
-  claim every entry, was in old @wordings {
-    @mask(entry) == was.mask or is_extended(was.mask, @mask(entry), @row(entry), old row)
+  claim every entry, was in old @masks {
+    @mask(entry) == was or is_extended(was, @mask(entry), @row(entry), old row)
   }
 
-  claim (old @wordings).has(result.entry) or @is_chosen(result.entry, wanted)
-  claim lists_the_changes(result.revisions, old @wordings, @wordings)
+  claim (old @masks).has(result.entry) or @is_chosen(result.entry, wanted)
+  claim lists_the_changes(result.revisions, old @masks, @masks)
 
   clashes = @describing(row)
   if clashes.first_where(entry => @row(entry) == row) is some(entry) {
@@ -128,14 +124,12 @@ pub fn Catalog.place(edit self, take row: Row, wanted: Mask? = none) -> Placemen
         not @describes(each, row)
           and is_extended((old self).mask(each), @mask(each), @row(each), row)
       } else {
-        @wordings.get(each) == (old @wordings).get(each)
+        @masks.get(each) == (old @masks).get(each)
       }
     }
 
     invariant revisions.map(revision => revision.entry) == clashes[..at]
-    invariant every revision in revisions {
-      (old @wordings).get(revision.entry)?.mask == revision.before
-    }
+    invariant every revision in revisions { (old @masks).get(revision.entry) == revision.before }
 
     revisions.push(@tell_apart(entry, row))
   }
@@ -144,32 +138,32 @@ pub fn Catalog.place(edit self, take row: Row, wanted: Mask? = none) -> Placemen
 }
 
 pub fn Catalog.remove(edit self, entry: EntryId) {
-  proved require @wordings.has(entry)
-  claim not @wordings.has(entry)
+  proved require @masks.has(entry)
+  claim not @masks.has(entry)
   claim every other: EntryId {
     other == entry
       or (@rows.by_entry.get(other) == (old @rows.by_entry).get(other)
-        and @wordings.get(other) == (old @wordings).get(other))
+        and @masks.get(other) == (old @masks).get(other))
   }
 
-  @by_anchor.remove(@wordings[entry].anchor, entry)
-  @wordings.swap_remove(entry)
+  @descriptions.remove(entry)
+  @masks.swap_remove(entry)
   @rows.remove(entry)
 }
 
 // Hides every column that isn't needed, and shows no new one.
 pub fn Catalog.tidy(edit self) -> List<Revision> {
   claim identical(@rows, old @rows)
-  claim every entry, wording in @wordings { @rows.needs_all(entry, wording.mask, @required) }
-  claim every entry, was in old @wordings { @is_tidied(entry, was.mask) }
-  claim lists_the_changes(result, old @wordings, @wordings)
+  claim every entry, mask in @masks { @rows.needs_all(entry, mask, @required) }
+  claim every entry, was in old @masks { @is_tidied(entry, was) }
+  claim lists_the_changes(result, old @masks, @masks)
 
   var revisions = List<Revision>()
-  entries = @wordings.keys()
+  entries = @masks.keys()
   for at, entry in entries {
     invariant every done in entries[..at] { @rows.needs_all(done, @mask(done), @required) }
-    invariant every done in entries[..at] { @is_tidied(done, (old @wordings)[done].mask) }
-    invariant every each in entries[at..] { @wordings.get(each) == (old @wordings).get(each) }
+    invariant every done in entries[..at] { @is_tidied(done, (old @masks)[done]) }
+    invariant every each in entries[at..] { @masks.get(each) == (old @masks).get(each) }
 
     mask = @rows.shortened(entry, @mask(entry), @required)
     if mask != @mask(entry) { revisions.push(@revise(entry, mask)) }
@@ -184,60 +178,7 @@ fn Catalog.describing(self, row: Row) -> List<EntryId> {
   claim every entry: EntryId { result.has(entry) == @describes(entry, row) }
   claim result.all_distinct(entry => entry)
 
-  facts = all_facts(row)
-  sketch = sketch_of(row, everything(row))
-  var found = List<EntryId>()
-  prove every entry, wording in @wordings {
-    if @describes(entry, row) { facts.has(wording.anchor) }
-  }
-
-  for at, fact in facts {
-    invariant found.all_distinct(entry => entry)
-    invariant every each in found { facts[..at].has(@wordings[each].anchor) }
-    invariant every each in found { @describes(each, row) }
-    invariant every each, wording in @wordings {
-      if @describes(each, row) and facts[..at].has(wording.anchor) { found.has(each) }
-    }
-
-    found += @describing_under(fact, row, sketch)
-  }
-
-  @rows.oldest_first(found)
-}
-
-// Those of them that have this anchor.
-fn Catalog.describing_under(self, anchor: Fact, row: Row, sketch: [Word]) -> List<EntryId> {
-  proved require row.size == @width and is_sketch_of(sketch, row, everything(row))
-  claim every entry: EntryId {
-    result.has(entry) == (@describes(entry, row) and @wordings.get(entry)?.anchor == anchor)
-  }
-
-  claim result.all_distinct(entry => entry)
-
-  prove every entry, wording in @wordings {
-    if @describes(entry, row) { @sketches.is_within(entry, sketch) }
-  } by {
-    @sketches.lets_a_description_through(entry, @row(entry), wording.mask, sketch, row)
-  }
-
-  shelf = @by_anchor.shelf(anchor) else return []
-  candidates = @sketches.within(shelf.keys(), sketch)
-  prove every entry in candidates {
-    @by_anchor.has(anchor, entry) and @wordings.get(entry)?.anchor == anchor
-  }
-
-  var found = List<EntryId>()
-  for at, entry in candidates {
-    invariant found.all_distinct(each => each)
-    invariant every each: EntryId {
-      found.has(each) == (candidates[..at].has(each) and @describes(each, row))
-    }
-
-    prove not candidates[..at].has(entry)
-    if agree(@row(entry), row, @mask(entry)) { found.push(entry) }
-  }
-
-  found
+  @rows.oldest_first(@descriptions.describing(@rows, @masks, row))
 }
 
 // One more column is always enough, since the newcomer is the only other row that matches.
@@ -260,13 +201,13 @@ fn Catalog.tell_apart(edit self, entry: EntryId, newcomer: Row) -> Revision {
 fn Catalog.add(edit self, take row: Row, wanted: Mask?) -> EntryId {
   proved require row.size == @width
   proved require if wanted is some(mask) { is_part_of(@required, mask) }
-  proved require every entry, _ in @wordings { not @describes(entry, row) }
-  claim not (old @wordings).has(result) and @rows.by_entry.get(result) == old row
+  proved require every entry, _ in @masks { not @describes(entry, row) }
+  claim not (old @masks).has(result) and @rows.by_entry.get(result) == old row
   claim @is_chosen(result, wanted)
   claim every other: EntryId {
     other == result
       or (@rows.by_entry.get(other) == (old @rows.by_entry).get(other)
-        and @wordings.get(other) == (old @wordings).get(other))
+        and @masks.get(other) == (old @masks).get(other))
   }
 
   entry = @rows.add(row)
@@ -277,7 +218,8 @@ fn Catalog.add(edit self, take row: Row, wanted: Mask?) -> EntryId {
     @rows.best_mask(entry, @required)
   }
 
-  @wordings[entry] = file_wording(edit @by_anchor, edit @sketches, @rows, entry, mask)
+  @descriptions.add(@rows, entry, mask)
+  @masks[entry] = mask
   entry
 }
 
@@ -288,59 +230,44 @@ fn Catalog.revise(edit self, entry: EntryId, take mask: Mask) -> Revision {
     and @mask(entry) == old mask
   claim only_rewords(entry, old self, self)
 
-  @by_anchor.remove(@wordings[entry].anchor, entry)
-  wording = file_wording(edit @by_anchor, edit @sketches, @rows, entry, mask)
-  Revision { entry, before: replace(edit @wordings[entry], wording).mask }
+  @descriptions.remove(entry)
+  @descriptions.add(@rows, entry, mask)
+  Revision { entry, before: replace(edit @masks[entry], mask) }
 }
 
-fn file_wording(
-  edit by_anchor: Index,
-  edit sketches: Sketches,
-  rows: RowSet,
-  entry: EntryId,
-  take mask: Mask,
-) -> Wording {
-  proved require rows.by_entry.get(entry) is some(row) and row.size == mask.size
-  claim result.mask == old mask
-    and is_filed(by_anchor, sketches, entry, rows.by_entry[entry], result)
-  claim index.differ_only_at(by_anchor, old by_anchor, result.anchor, entry)
-  claim sketches.keeps_others(old sketches, entry)
-
-  row = rows.by_entry[entry]
-  anchor = rows.rarest(stated_facts(row, mask))
-  by_anchor.add(anchor, entry)
-  sketches.put(entry, row, mask)
-  Wording { mask, anchor }
+// Each row has a mask that shows the required columns, and there are no other masks.
+pub spec fn have_masks(rows: RowSet, masks: Map<EntryId, Mask>, required: Mask) -> Bool {
+  rows.has_width(required.size)
+    and (every entry: EntryId { masks.has(entry) == rows.by_entry.has(entry) })
+    and every _, mask in masks { is_part_of(required, mask) }
 }
 
 // The entry's description is true of the row.
 pub spec fn Catalog.describes(self, entry: EntryId, row: Row) -> Bool {
-  @rows.by_entry.get(entry) is some(own)
-    and @wordings.get(entry) is some(wording)
-    and agrees(own, row, wording.mask)
+  describes(@rows, @masks, entry, row)
 }
 
 // The entry has the wanted mask if that singles it out, and otherwise the best.
 pub spec fn Catalog.is_chosen(self, entry: EntryId, wanted: Mask?) -> Bool {
-  @wordings.get(entry) is some(wording)
-    and if wanted is some(mask) and @rows.singles_out(entry, mask) {
-      wording.mask == mask
+  @masks.get(entry) is some(mask)
+    and if wanted is some(kept) and @rows.singles_out(entry, kept) {
+      mask == kept
     } else {
-      @rows.is_best(entry, wording.mask, @required)
+      @rows.is_best(entry, mask, @required)
     }
 }
 
 // The entry's mask is part of the one that it had, and is all of it if all of it was needed.
 pub spec fn Catalog.is_tidied(self, entry: EntryId, before: Mask) -> Bool {
-  @wordings.get(entry) is some(wording)
-    and is_part_of(wording.mask, before)
-    and (wording.mask == before or not @rows.needs_all(entry, before, @required))
+  @masks.get(entry) is some(mask)
+    and is_part_of(mask, before)
+    and (mask == before or not @rows.needs_all(entry, before, @required))
 }
 
 pub spec fn Catalog.has_all(self, origins: Origins) -> Bool {
   every entry: EntryId {
     every origin: EntryId {
-      if is_origin(origins, entry, origin) { @wordings.has(origin) }
+      if is_origin(origins, entry, origin) { @masks.has(origin) }
     }
   }
 }
@@ -348,51 +275,19 @@ pub spec fn Catalog.has_all(self, origins: Origins) -> Bool {
 // The revisions name the entries whose masks have changed, once each, with the masks that they had.
 pub spec fn lists_the_changes(
   revisions: [Revision],
-  before: Map<EntryId, Wording>,
-  after: Map<EntryId, Wording>,
+  before: Map<EntryId, Mask>,
+  after: Map<EntryId, Mask>,
 ) -> Bool {
   revisions.all_distinct(revision => revision.entry)
-    and (every revision in revisions { before.get(revision.entry)?.mask == revision.before })
+    and (every revision in revisions { before.get(revision.entry) == revision.before })
     and every entry: EntryId {
       revisions.any(revision => revision.entry == entry)
-        == (before.get(entry) is some(was)
-          and after.get(entry) is some(now)
-          and now.mask != was.mask)
+        == (before.get(entry) is some(was) and after.get(entry) is some(now) and now != was)
     }
-}
-
-// Each entry is filed under its anchor. Nothing else is in the index, so a search meets no entry
-// twice, and none that has gone.
-spec fn is_index_of(
-  by_anchor: Index,
-  sketches: Sketches,
-  wordings: Map<EntryId, Wording>,
-  rows: RowSet,
-) -> Bool {
-  (every entry, wording in wordings {
-    rows.by_entry.get(entry) is some(row) and is_filed(by_anchor, sketches, entry, row, wording)
-  })
-    and every fact: Fact {
-      every entry: EntryId {
-        if by_anchor.has(fact, entry) { wordings.get(entry)?.anchor == fact }
-      }
-    }
-}
-
-spec fn is_filed(
-  by_anchor: Index,
-  sketches: Sketches,
-  entry: EntryId,
-  row: Row,
-  wording: Wording,
-) -> Bool {
-  is_stated(wording.anchor, row, wording.mask)
-    and by_anchor.has(wording.anchor, entry)
-    and sketches.sums_up(entry, row, wording.mask)
 }
 
 spec fn only_rewords(entry: EntryId, before: Catalog, after: Catalog) -> Bool {
   identical(after.rows, before.rows) and every other: EntryId {
-    other == entry or after.wordings.get(other) == before.wordings.get(other)
+    other == entry or after.masks.get(other) == before.masks.get(other)
   }
 }

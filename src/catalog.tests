@@ -1,3 +1,6 @@
+import ./index { Index }
+import ./sketch { sketch_of }
+
 // Each letter is a column's value.
 fn row_of(letters: Str) -> Row { letters.char_list().map(letter => some("{letter}")) }
 
@@ -56,8 +59,8 @@ test "an equal row finds the entry that's there" {
 test "nothing is left in the index once every entry has gone" {
   var catalog = catalog_of(["aaa", "aba", "bba", "bbb", "cac", "cab"])
   _ = catalog.tidy()
-  for entry in catalog.wordings.keys() { catalog.remove(entry) }
-  expect catalog.by_anchor == Index.new()
+  for entry in catalog.masks.keys() { catalog.remove(entry) }
+  expect catalog.descriptions.by_anchor == Index.new()
 }
 
 test "wide rows are told apart, wherever they differ" {

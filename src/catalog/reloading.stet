@@ -6,36 +6,25 @@ part of catalog
 pub fn Catalog.reloaded(self, take rows: RowSet, origins: Origins) -> Catalog {
   proved require rows.has_width(@width) and rows.are_distinct() and @has_all(origins)
   claim result.required == @required and identical(result.rows, old rows)
-  claim every entry, wording in result.wordings {
-    @is_carried_over(result.rows, origins, entry, wording.mask)
-  }
+  claim every entry, mask in result.masks { @is_carried_over(result.rows, origins, entry, mask) }
 
   clashes = @clashes(rows, origins)
-  var wordings = Map<EntryId, Wording>(), by_anchor = Index.new(), sketches = Sketches.new()
+  var masks = Map<EntryId, Mask>()
   for entry, _ in rows.by_entry {
-    invariant is_index_of(by_anchor, sketches, wordings, rows)
     invariant every each: EntryId {
-      wordings.has(each) == (rows.by_entry.has(each) and not _rest.has(each))
+      masks.has(each) == (rows.by_entry.has(each) and not _rest.has(each))
     }
 
-    invariant every each, wording in wordings {
-      is_part_of(@required, wording.mask) and rows.singles_out(each, wording.mask)
+    invariant every each, mask in masks {
+      is_part_of(@required, mask)
+        and rows.singles_out(each, mask)
+        and @is_carried_over(rows, origins, each, mask)
     }
 
-    invariant every each, wording in wordings {
-      @is_carried_over(rows, origins, each, wording.mask)
-    }
-
-    wordings[entry] = file_wording(
-      edit by_anchor,
-      edit sketches,
-      rows,
-      entry,
-      @carry_over(rows, origins, clashes, entry),
-    )
+    masks[entry] = @carry_over(rows, origins, clashes, entry)
   }
 
-  Catalog { width: @width, required: @required, rows, wordings, by_anchor, sketches }
+  Catalog.of(@required, rows, masks)
 }
 
 // The entries whose descriptions are true of a row that has changed. No other can have become
@@ -45,7 +34,7 @@ fn Catalog.clashes(self, rows: RowSet, origins: Origins) -> Set<EntryId> {
   claim every _, row in rows.by_entry { @has_clashes_with(row, result) }
 
   var clashes = Set<EntryId>()
-  if @wordings.is_empty() { return clashes }
+  if @masks.is_empty() { return clashes }
   for entry, row in rows.by_entry {
     invariant every each, done in rows.by_entry {
       _rest.has(each) or @has_clashes_with(done, clashes)
@@ -148,14 +137,14 @@ pub spec fn Catalog.is_carried_over(
   row = rows.by_entry.get(entry) else return false
   (every same, own in @rows.by_entry {
     if is_origin(origins, entry, same) and own == row {
-      is_part_of(@wordings[same].mask, mask)
-        and rows.is_best(entry, mask, @wordings[same].mask)
-        and (mask == @wordings[same].mask or not @still_works(same, rows, entry))
+      is_part_of(@masks[same], mask)
+        and rows.is_best(entry, mask, @masks[same])
+        and (mask == @masks[same] or not @still_works(same, rows, entry))
     }
   })
     and ((any origin, own in @rows.by_entry {
       is_origin(origins, entry, origin)
-        and (own == row or (@still_works(origin, rows, entry) and mask == @wordings[origin].mask))
+        and (own == row or (@still_works(origin, rows, entry) and mask == @masks[origin]))
     })
       or (rows.is_best(entry, mask, @required) and every origin: EntryId {
         not (is_origin(origins, entry, origin) and @still_works(origin, rows, entry))
@@ -166,7 +155,7 @@ pub spec fn Catalog.is_carried_over(
 pub spec fn Catalog.still_works(self, origin: EntryId, rows: RowSet, entry: EntryId) -> Bool {
   rows.by_entry.get(entry) is some(row)
     and @describes(origin, row)
-    and rows.singles_out(entry, @wordings[origin].mask)
+    and rows.singles_out(entry, @masks[origin])
 }
 
 // The clashes include each entry whose description is true of the row, unless it's the entry's own.

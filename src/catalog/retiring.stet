@@ -6,36 +6,27 @@ part of catalog
 pub fn Catalog.retired(self, column: Size, take rows: RowSet, origins: Origins) -> Catalog {
   proved require @retires_to(column, rows, origins)
   claim is_column_retired(@required, result.required, column) and identical(result.rows, old rows)
-  claim every entry, wording in result.wordings {
-    @is_retired_mask(column, result.rows, origins, entry, wording.mask)
+  claim every entry, mask in result.masks {
+    @is_retired_mask(column, result.rows, origins, entry, mask)
   }
 
   required = retire_column(@required, column)
-  var wordings = Map<EntryId, Wording>(), by_anchor = Index.new(), sketches = Sketches.new()
+  var masks = Map<EntryId, Mask>()
   for entry, _ in rows.by_entry {
-    invariant is_index_of(by_anchor, sketches, wordings, rows)
     invariant every each: EntryId {
-      wordings.has(each) == (rows.by_entry.has(each) and not _rest.has(each))
+      masks.has(each) == (rows.by_entry.has(each) and not _rest.has(each))
     }
 
-    invariant every each, wording in wordings {
-      is_part_of(required, wording.mask) and rows.singles_out(each, wording.mask)
+    invariant every each, mask in masks {
+      is_part_of(required, mask)
+        and rows.singles_out(each, mask)
+        and @is_retired_mask(column, rows, origins, each, mask)
     }
 
-    invariant every each, wording in wordings {
-      @is_retired_mask(column, rows, origins, each, wording.mask)
-    }
-
-    wordings[entry] = file_wording(
-      edit by_anchor,
-      edit sketches,
-      rows,
-      entry,
-      @retired_mask(column, rows, origins, entry),
-    )
+    masks[entry] = @retired_mask(column, rows, origins, entry)
   }
 
-  Catalog { width: @width - 1, required, rows, wordings, by_anchor, sketches }
+  Catalog.of(required, rows, masks)
 }
 
 // What the row's origins hand down, and any column that's then essential.
@@ -62,10 +53,10 @@ fn Catalog.retired_mask(
     is_shown == @is_handed_down(column, rows, origins, entry, at)
   }
 
-  prove every origin, was in @wordings {
-    if is_origin(origins, entry, origin) and not was.mask[column] {
+  prove every origin, was in @masks {
+    if is_origin(origins, entry, origin) and not was[column] {
       (every other in own { other == origin })
-        and is_column_retired(was.mask, kept, column)
+        and is_column_retired(was, kept, column)
         and rows.singles_out(entry, kept)
     }
   } by {
@@ -134,10 +125,8 @@ pub spec fn Catalog.is_retired_mask(
   opaque
   0 <= column < @width
     and mask.size == @width - 1
-    and (every origin, was in @wordings {
-      if is_origin(origins, entry, origin) {
-        was.mask[column] or is_column_retired(was.mask, mask, column)
-      }
+    and (every origin, was in @masks {
+      if is_origin(origins, entry, origin) { was[column] or is_column_retired(was, mask, column) }
     })
     and every at, is_shown in mask {
       if @is_handed_down(column, rows, origins, entry, at) {
@@ -162,9 +151,9 @@ pub spec fn Catalog.is_handed_down(
   0 <= at < row.size
     and former < @width
     and if row[at] is none {
-      every origin, was in @wordings { was.mask[former] or not is_origin(origins, entry, origin) }
+      every origin, was in @masks { was[former] or not is_origin(origins, entry, origin) }
     } else {
-      any origin, was in @wordings { was.mask[former] and is_origin(origins, entry, origin) }
+      any origin, was in @masks { was[former] and is_origin(origins, entry, origin) }
     }
 }
 
@@ -181,7 +170,7 @@ proof fn Catalog.other_masks_still_work(
     rows.by_entry.has(entry),
     is_origin(origins, entry, origin)
 
-  spec was = @wordings[origin].mask
+  spec was = @masks[origin]
 
   require not was[column]
 
