@@ -2,7 +2,7 @@
 
 import ./index { EntryId }
 import ./membership { Membership }
-import ./row { Row, retire_column, is_column_retired }
+import ./row { Row, is_column_retired, retire_column }
 import ./row_set { RowSet }
 import ./schema { AttributeError, Schema, cleaned_attributes }
 import ./spelling { is_clean }
@@ -21,26 +21,45 @@ RecordError<Id: Shown> is Shown {
 
 pub data Roster<Id: Key + Copy + Owned> { rows: RowSet, records: Membership<Id> }
 
+// Builds a roster, a record at a time.
+type Grouping<Id: Key + Copy + Owned> {
+  rows: RowSet,
+  records: Membership<Id>,
+  // A search of the rows would be slow where no value is rare.
+  entries: Map<Row, EntryId>,
+}
+  claim every entry, row in @rows.by_entry { @entries.get(row) == entry }
+  claim every row, entry in @entries { @rows.by_entry.get(entry) == row }
+
+fn Grouping.new() -> Grouping<Id> {
+  Grouping { rows: RowSet.new(), records: Membership.new(), entries: Map() }
+}
+
+// The record joins its twins' entry, or else gets a new one.
+fn Grouping.add(edit self, id: Id, row: Row) {
+  proved require not @records.entry_of.has(id)
+
+  @records.add(id, @entries.get_or_insert_by(row, () => @rows.add(row)))
+}
+
+fn Grouping.finish(take self) -> Roster<Id> { Roster { rows: @rows, records: @records } }
+
 pub fn Roster.of(schema: Schema, list: [(Id, List<(Text, Text)>)]) -> Roster<Id>
     fails RecordError<Id> {
   claim succeeds == is_acceptable(schema, list)
   claim if succeeds { is_roster_of(result.rows, result.records, schema, list) }
 
-  var rows = RowSet.new(), records = Membership<Id>.new()
-
-  // A search of the rows would be slow where no value is rare.
-  var entries = Map<Row, EntryId>()
+  var grouping = Grouping<Id>.new()
   for at, (id, attributes) in list {
-    invariant is_acceptable(schema, list[..at]) and is_roster_of(rows, records, schema, list[..at])
-    invariant every entry, row in rows.by_entry { entries.get(row) == entry }
-    invariant every row, entry in entries { rows.by_entry.get(entry) == row }
+    invariant is_acceptable(schema, list[..at])
+    invariant is_roster_of(grouping.rows, grouping.records, schema, list[..at])
 
-    if records.entry_of.has(id) { fail :repeated_id(id) }
+    if grouping.records.entry_of.has(id) { fail :repeated_id(id) }
     row = schema.row(attributes) catch error { fail :bad_attribute(id, error) }
-    records.add(id, entries.get_or_insert_by(row, () => rows.add(row)))
+    grouping.add(id, row)
   }
 
-  Roster { rows, records }
+  grouping.finish()
 }
 
 // The same records without one column. Those that differed only there become twins.
@@ -58,21 +77,20 @@ pub fn Roster.retired(
     result.records.entry_of.has(id) == former_records.entry_of.has(id)
   }
 
-  var rows = RowSet.new(), records = Membership<Id>.new(), entries = Map<Row, EntryId>()
+  var grouping = Grouping<Id>.new()
   for id, origin in former_records.entry_of {
-    invariant is_retired_roster(rows, records, former_rows, former_records, column)
+    invariant is_retired_roster(
+      grouping.rows, grouping.records, former_rows, former_records, column,
+    )
     invariant every each: Id {
-      records.entry_of.has(each) == (former_records.entry_of.has(each) and not _rest.has(each))
+      grouping.records.entry_of.has(each)
+        == (former_records.entry_of.has(each) and not _rest.has(each))
     }
 
-    invariant every entry, row in rows.by_entry { entries.get(row) == entry }
-    invariant every row, entry in entries { rows.by_entry.get(entry) == row }
-
-    row = retire_column(former_rows.by_entry[origin], column)
-    records.add(id, entries.get_or_insert_by(row, () => rows.add(row)))
+    grouping.add(id, retire_column(former_rows.by_entry[origin], column))
   }
 
-  Roster { rows, records }
+  grouping.finish()
 }
 
 // No id is repeated, and an insertion would take each record's attributes.
