@@ -1,0 +1,131 @@
+// Finds the rows that a description matches. Every one of them is on the shelf of the description's
+// rarest fact, so a search sifts that shelf by its sketches, and only reads the rows that are left.
+
+part of row_set
+
+// A search that can stop early sifts this many rows at a time, at first and at most.
+const first_batch = 16
+const largest_batch = 512
+
+// On a shorter shelf, ordering a sketch's words takes longer than it can save.
+const long_shelf = 256
+
+// The rows that match the description that the mask makes of a row, from the oldest.
+pub fn RowSet.matching(self, row: Row, mask: Mask) -> List<EntryId> {
+  proved require row.size == mask.size and @has_width(mask.size)
+  claim every entry: EntryId {
+    result.has(entry) == (@by_entry.get(entry) is some(other) and agrees(row, other, mask))
+  }
+
+  claim every entry in result { result.count_of(entry) == 1 }
+
+  rarest = @rarest(stated_facts(row, mask))
+  shelf = @by_fact.shelf(rarest) else return []
+  sketch = @sketch_to_find(row, mask, shelf.size)
+  proof @every_match_gets_through(row, mask, sketch)
+  candidates = @sketches.including(shelf, 0, shelf.size, sketch)
+  prove every entry, other in @by_entry {
+    if agrees(row, other, mask) { shelf.has(entry) and candidates.has(entry) }
+  }
+
+  var found = List<EntryId>()
+  for at, entry in candidates {
+    invariant every each in found { found.count_of(each) == 1 }
+    invariant every each: EntryId {
+      found.has(each)
+        == (candidates[..at].has(each)
+          and @by_entry.get(each) is some(other)
+          and agrees(row, other, mask))
+    }
+
+    prove not candidates[..at].has(entry)
+    if agree(row, @by_entry[entry], mask) { found.push(entry) }
+  }
+
+  @oldest_first(found)
+}
+
+// Whether the description that the mask makes of one of the rows matches another.
+pub fn RowSet.is_ambiguous(self, entry: EntryId, mask: Mask) -> Bool {
+  proved require @by_entry.has(entry) and @has_width(mask.size)
+  claim @by_entry.has(entry) and result == not @singles_out(entry, mask)
+
+  row = @by_entry[entry]
+  rarest = @rarest(stated_facts(row, mask))
+  shelf = @by_fact.shelf(rarest) else panic("a row is under each of its facts")
+  sketch = @sketch_to_find(row, mask, shelf.size)
+
+  // This goes back from the row's own place, and round from the end. Each of a group of rows that
+  // match each other then stops at the one before it, so between them they read the shelf once,
+  // whatever order it's in. From a fixed place, each could read most of a sorted shelf.
+  own = shelf.position(entry) else panic("a row is under each of its facts")
+  @has_match(shelf, 0, own, row, mask, sketch)
+    or @has_match(shelf, own + 1, shelf.size, row, mask, sketch)
+}
+
+// Searches a stretch of a shelf, from its end.
+fn RowSet.has_match(
+  self,
+  shelf: Set<EntryId>,
+  start: Size,
+  end: Size,
+  row: Row,
+  mask: Mask,
+  sketch: [Word],
+) -> Bool {
+  proved require start <= end <= shelf.size and row.size == mask.size and @has_width(mask.size)
+  proved require is_sketch_of(sketch, row, mask) and every entry in shelf { @by_entry.has(entry) }
+  claim result == any at in start..end { agrees(row, @by_entry[shelf.key_at(at)], mask) }
+
+  proof @every_match_gets_through(row, mask, sketch)
+  var left = end, batch_size = first_batch
+  while left > start {
+    invariant start <= left <= end and 1 <= batch_size <= largest_batch
+
+    from = max(start, left - batch_size)
+    candidates = @sketches.including(shelf, from, left, sketch)
+    if candidates.any(entry => agree(row, @by_entry[entry], mask)) { return true }
+    left = from
+    batch_size = min(4 * batch_size, largest_batch)
+  }
+
+  false
+}
+
+// A description's sketch. For a long shelf, it starts with the words that should rule out the most.
+fn RowSet.sketch_to_find(self, row: Row, mask: Mask, shelf_size: Size) -> List<Word> {
+  proved require row.size == mask.size
+  claim is_sketch_of(result, row, mask)
+
+  sketch = sketch_of(row, mask)
+  if sketch.size < 2 or shelf_size < long_shelf { return sketch }
+
+  var shares = List.filled(band_count(row.size), 1.0)
+  for column, is_shown in mask {
+    if not is_shown { continue }
+    shares[band_of(column)] *= F64(@count(:has(column, row[column]))) / F64(@by_entry.size)
+  }
+
+  keyed = sketch.map(word => (shares[word.band], word.band, word.bits))
+  keyed.sorted().map(((_, band, bits)) => Word { band, bits })
+}
+
+// The fact that's true of the fewest rows.
+pub fn RowSet.rarest(self, facts: [Fact]) -> Fact {
+  proved require facts.has(:exists)
+  claim facts.has(result)
+
+  facts.min_by(fact => @count(fact)) else panic("every description states `exists`")
+}
+
+// How many rows the fact is true of.
+fn RowSet.count(self, fact: Fact) -> Size { @by_fact.shelf(fact)?.size else 0 }
+
+proof fn RowSet.every_match_gets_through(self, row: Row, mask: Mask, sketch: [Word]) {
+  require @has_width(row.size), is_sketch_of(sketch, row, mask)
+  claim every entry, other in @by_entry {
+    if agrees(row, other, mask) { @sketches.includes(entry, sketch) }
+  } by {
+    @sketches.lets_a_row_through(entry, other, sketch, row, mask)
+  }
+}
