@@ -78,7 +78,11 @@ pub fn Index.remove_under(edit self, facts: [Fact], entry: EntryId) {
 }
 
 // The entries that are filed under a fact, or none if there aren't any.
-pub fn Index.shelf(self, fact: Fact) -> read Set<EntryId>? { @shelves.get(fact) }
+pub fn Index.shelf(self, fact: Fact) -> read Set<EntryId>? {
+  from self
+
+  @shelves.get(fact)
+}
 
 // The entry is filed under the fact.
 pub spec fn Index.has(self, fact: Fact, entry: EntryId) -> Bool {

@@ -11,7 +11,8 @@ pub type RowSet {
   // Has each row under every fact that's true of it.
   by_fact: Index = Index.new(),
   sketches: Sketches = Sketches.new(),
-  // For each number that has been given out, how many rows were added before its latest.
+  // How many rows were added before each entry's. `oldest_first` needs this, since an entry's
+  // number may have been used before, and so doesn't tell its age.
   arrivals: List<Int> = [],
   arrival_count: Int = 0,
   free_entries: List<EntryId> = [],
@@ -75,12 +76,15 @@ pub fn RowSet.remove(edit self, entry: EntryId) {
   @free_entries.push(entry)
 }
 
-// Here and below, `sort_by` would be shorter, but every proof would then rest on an assumed claim.
+// Puts what a search found in the order that callers see, in an edit's changes and in an ambiguous
+// lookup. A search's own order depends on which facts were rare and on what has been removed, so
+// without this, tuning an index would reorder those lists.
 pub fn RowSet.oldest_first(self, entries: [EntryId]) -> List<EntryId> {
   proved require every entry in entries { @by_entry.has(entry) }
   claim is_permutation(result, entries)
   claim every entry: EntryId { result.has(entry) == entries.has(entry) }
 
+  // `sort_by` would be shorter, but every proof would then rest on a claim that std only assumes.
   pairs = entries.map(entry => (@arrivals[entry], entry))
   prove pairs.map(pair => pair.1) == entries
   pairs.sorted().map(pair => pair.1)

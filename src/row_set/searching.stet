@@ -10,6 +10,9 @@ const largest_batch = 512
 // On a shorter shelf, ordering a sketch's words takes longer than it can save.
 const long_shelf = 256
 
+// A description, the shelf that has all of its matches, and the sketch to sift that shelf by.
+type Search { row: read Row, mask: read Mask, shelf: read Set<EntryId>, sketch: List<Word> }
+
 // The rows that match the description that the mask makes of a row, from the oldest.
 pub fn RowSet.matching(self, row: Row, mask: Mask) -> List<EntryId> {
   proved require row.size == mask.size and @has_width(mask.size)
@@ -19,13 +22,11 @@ pub fn RowSet.matching(self, row: Row, mask: Mask) -> List<EntryId> {
 
   claim every entry in result { result.count_of(entry) == 1 }
 
-  rarest = @rarest(stated_facts(row, mask))
-  shelf = @by_fact.shelf(rarest) else return []
-  sketch = @sketch_to_find(row, mask, shelf.size)
-  proof @every_match_gets_through(row, mask, sketch)
-  candidates = @sketches.including(shelf, 0, shelf.size, sketch)
+  search = @search_for(row, mask) else return []
+  proof @every_match_gets_through(row, mask, search.sketch)
+  candidates = @sketches.including(search.shelf, 0, search.shelf.size, search.sketch)
   prove every entry, other in @by_entry {
-    if agrees(row, other, mask) { shelf.has(entry) and candidates.has(entry) }
+    if agrees(row, other, mask) { search.shelf.has(entry) and candidates.has(entry) }
   }
 
   var found = List<EntryId>()
@@ -50,33 +51,34 @@ pub fn RowSet.is_ambiguous(self, entry: EntryId, mask: Mask) -> Bool {
   proved require @by_entry.has(entry) and @has_width(mask.size)
   claim @by_entry.has(entry) and result == not @singles_out(entry, mask)
 
-  row = @by_entry[entry]
-  rarest = @rarest(stated_facts(row, mask))
-  shelf = @by_fact.shelf(rarest) else panic("a row is under each of its facts")
-  sketch = @sketch_to_find(row, mask, shelf.size)
+  search = @search_for(@by_entry[entry], mask) else panic("a row is under each of its facts")
 
   // This goes back from the row's own place, and round from the end. Each of a group of rows that
   // match each other then stops at the one before it, so between them they read the shelf once,
   // whatever order it's in. From a fixed place, each could read most of a sorted shelf.
-  own = shelf.position(entry) else panic("a row is under each of its facts")
-  @has_match(shelf, 0, own, row, mask, sketch)
-    or @has_match(shelf, own + 1, shelf.size, row, mask, sketch)
+  own = search.shelf.position(entry) else panic("a row is under each of its facts")
+  @has_match(search, 0, own) or @has_match(search, own + 1, search.shelf.size)
 }
 
-// Searches a stretch of a shelf, from its end.
-fn RowSet.has_match(
-  self,
-  shelf: Set<EntryId>,
-  start: Size,
-  end: Size,
-  row: Row,
-  mask: Mask,
-  sketch: [Word],
-) -> Bool {
-  proved require start <= end <= shelf.size and row.size == mask.size and @has_width(mask.size)
-  proved require is_sketch_of(sketch, row, mask) and every entry in shelf { @by_entry.has(entry) }
-  claim result == any at in start..end { agrees(row, @by_entry[shelf.key_at(at)], mask) }
+// It's none if the description states a fact that no row has.
+fn RowSet.search_for(self, row: Row, mask: Mask) -> Search? {
+  proved require row.size == mask.size
 
+  shelf = try @by_fact.shelf(@rarest(stated_facts(row, mask)))
+  Search { row, mask, shelf, sketch: @sketch_to_find(row, mask, shelf.size) }
+}
+
+// Searches a stretch of the shelf, from its end.
+fn RowSet.has_match(self, search: Search, start: Size, end: Size) -> Bool {
+  proved require start <= end <= search.shelf.size
+  proved require search.row.size == search.mask.size and @has_width(search.mask.size)
+  proved require is_sketch_of(search.sketch, search.row, search.mask)
+  proved require every entry in search.shelf { @by_entry.has(entry) }
+  claim result == any at in start..end {
+    agrees(search.row, @by_entry[search.shelf.key_at(at)], search.mask)
+  }
+
+  Search { row, mask, shelf, sketch } = search
   proof @every_match_gets_through(row, mask, sketch)
   var left = end, batch_size = first_batch
   while left > start {
@@ -106,6 +108,7 @@ fn RowSet.sketch_to_find(self, row: Row, mask: Mask, shelf_size: Size) -> List<W
     shares[band_of(column)] *= F64(@count(:has(column, row[column]))) / F64(@by_entry.size)
   }
 
+  // This avoids `sort_by`, for the same reason as `oldest_first`.
   keyed = sketch.map(word => (shares[word.band], word.band, word.bits))
   keyed.sorted().map(((_, band, bits)) => Word { band, bits })
 }
