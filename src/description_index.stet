@@ -111,13 +111,13 @@ fn DescriptionIndex.describing_under(
   claim result.all_distinct(entry => entry)
 
   prove every entry, mask in masks {
-    if describes(rows, masks, entry, row) { @sketches.is_within(entry, sketch) }
+    if describes(rows, masks, entry, row) { @sketches.description_gets_through(entry, sketch) }
   } by {
     @sketches.lets_a_description_through(entry, rows.by_entry[entry], mask, sketch, row)
   }
 
   shelf = @by_anchor.shelf(anchor) else return []
-  candidates = @sketches.within(shelf.keys(), sketch)
+  candidates = @sketches.sift_descriptions(shelf.keys(), sketch)
   prove every entry in candidates { @by_anchor.has(anchor, entry) and @anchor(entry) == anchor }
 
   var found = List<EntryId>()

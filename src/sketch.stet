@@ -2,6 +2,9 @@
 // long, and this rules out most of its entries without reading their rows. Values can share a byte,
 // so it never rules one in.
 //
+// A description can only be true of a row whose sketch has all of its bits. That one test serves
+// both ways: to look for a description's rows, and to look for a row's descriptions.
+//
 // A word holds the bytes for a band of eight columns. No column shares its place with another, so a
 // sketch rules out as much in a wide collection as in a narrow one.
 
@@ -42,8 +45,8 @@ fn bits_of(row: Row, mask: Mask, band: Size) -> u64 {
   start = band * band_width
   for column in start..min(start + band_width, mask.size) {
     invariant every whole: u64 {
-      includes(whole, bits) == every done in start..column {
-        if mask[done] { includes(whole, code(done, row[done])) }
+      has_bits(whole, bits) == every done in start..column {
+        if mask[done] { has_bits(whole, code(done, row[done])) }
       }
     }
 
@@ -78,9 +81,9 @@ pub fn Sketches.put(edit self, entry: EntryId, row: Row, mask: Mask) {
   }
 }
 
-// The entries in a stretch of a shelf whose sketches have all that this one has. Its words are
-// tried in order.
-pub fn Sketches.including(
+// Given a description's sketch, keeps the rows in a stretch of a shelf that it may match. Its words
+// are tried in order.
+pub fn Sketches.sift_rows(
   self,
   shelf: Set<EntryId>,
   start: Size,
@@ -90,7 +93,7 @@ pub fn Sketches.including(
   proved require start <= end <= shelf.size and @has_bands(shelf.keys(), sketch)
   claim never panics
   claim every entry: EntryId {
-    result.has(entry) == (is_between(entry, shelf, start, end) and @includes(entry, sketch))
+    result.has(entry) == (is_between(entry, shelf, start, end) and @row_gets_through(entry, sketch))
   }
 
   claim result.all_distinct(entry => entry)
@@ -101,60 +104,67 @@ pub fn Sketches.including(
   for at in 1..sketch.size {
     invariant every entry: EntryId {
       entries.has(entry)
-        == (is_between(entry, shelf, start, end) and @includes(entry, sketch[..at]))
+        == (is_between(entry, shelf, start, end) and @row_gets_through(entry, sketch[..at]))
     }
 
     if entries.is_empty() { break }
     word = sketch[at]
-    sift(edit entries, @by_band[word.band], tested: word.bits, wanted: word.bits)
+    sift(edit entries, @by_band[word.band], row_bits => row_bits & word.bits == word.bits)
   }
 
   entries
 }
 
-// The entries whose sketches have nothing that this one lacks, in the bands that it has.
-pub fn Sketches.within(self, take entries: List<EntryId>, sketch: [Word]) -> List<EntryId> {
+// Given a row's sketch, keeps the descriptions that may be true of it.
+pub fn Sketches.sift_descriptions(
+  self,
+  take entries: List<EntryId>,
+  sketch: [Word],
+) -> List<EntryId> {
   proved require @has_bands(entries, sketch)
   claim every entry: EntryId {
-    result.has(entry) == ((old entries).has(entry) and @is_within(entry, sketch))
+    result.has(entry) == ((old entries).has(entry) and @description_gets_through(entry, sketch))
   }
 
   claim if (old entries).all_distinct(entry => entry) { result.all_distinct(entry => entry) }
 
   for at, word in sketch {
     invariant every entry: EntryId {
-      entries.has(entry) == ((old entries).has(entry) and @is_within(entry, sketch[..at]))
+      entries.has(entry)
+        == ((old entries).has(entry) and @description_gets_through(entry, sketch[..at]))
     }
 
     if entries.is_empty() { break }
-    sift(edit entries, @by_band[word.band], tested: ~word.bits, wanted: 0)
+    sift(edit entries, @by_band[word.band], stated => word.bits & stated == stated)
   }
 
   entries
 }
 
-// This has no branch, unlike `retain`. Where a band only rules out about half of the entries, one
-// would be mispredicted so often that a search would take several times as long.
-fn sift(edit entries: List<EntryId>, band: [u64], tested: u64, wanted: u64) {
+// Keeps the entries whose bits pass. This has no branch, unlike `retain`. Where a band only rules
+// out about half of the entries, one would be mispredicted so often that a search would take
+// several times as long.
+fn sift(edit entries: List<EntryId>, band: [u64], passes: pure fn(u64) -> Bool) {
   proved require every entry in entries { entry < band.size }
-  claim entries == (old entries).filter(entry => band[entry] & tested == wanted)
+  claim entries == (old entries).filter(entry => passes(band[entry]))
 
   var kept = 0
   for at in 0..entries.size {
     invariant 0 <= kept <= at
       and entries.size == (old entries).size
       and entries[at..] == (old entries)[at..]
-    invariant entries[..kept] == (old entries)[..at].filter(entry => band[entry] & tested == wanted)
+    invariant entries[..kept] == (old entries)[..at].filter(entry => passes(band[entry]))
 
     entry = entries[at]
     entries[kept] = entry
-    kept += Int(band[entry] & tested == wanted)
+    kept += Int(passes(band[entry]))
   }
 
   entries.truncate(kept)
 }
 
-// The same, straight from a shelf. Copying its entries out first would take nearly as long again.
+// The same for rows, straight from a shelf. Copying its entries out first would take nearly as long
+// again.
 fn sift_shelf(
   shelf: Set<EntryId>,
   start: Size,
@@ -164,7 +174,7 @@ fn sift_shelf(
 ) -> List<EntryId> {
   proved require start <= end <= shelf.size and every entry in shelf { entry < band.size }
   claim every entry: EntryId {
-    result.has(entry) == (is_between(entry, shelf, start, end) and includes(band[entry], bits))
+    result.has(entry) == (is_between(entry, shelf, start, end) and has_bits(band[entry], bits))
   }
 
   claim result.all_distinct(entry => entry)
@@ -174,7 +184,7 @@ fn sift_shelf(
     // Each entry is written, but the next overwrites it unless it was counted.
     invariant every entry: EntryId {
       entries[..kept].has(entry)
-        == (is_between(entry, shelf, start, at) and includes(band[entry], bits))
+        == (is_between(entry, shelf, start, at) and has_bits(band[entry], bits))
     }
 
     entry = shelf.key_at(at)
@@ -190,13 +200,13 @@ pub spec fn is_between(entry: EntryId, shelf: Set<EntryId>, start: Int, end: Int
   shelf.position(entry) is some(at) and start <= at < end
 }
 
-spec fn includes(whole: u64, part: u64) -> Bool { whole & part == part }
+spec fn has_bits(whole: u64, part: u64) -> Bool { whole & part == part }
 
 // The bits are just those for the values that the mask shows in this band.
 spec fn are_bits_of(bits: u64, row: Row, mask: [Bool], band: Int) -> Bool {
   row.size == mask.size and every whole: u64 {
-    includes(whole, bits) == every column in 0..mask.size {
-      if mask[column] and band_of(column) == band { includes(whole, code(column, row[column])) }
+    has_bits(whole, bits) == every column in 0..mask.size {
+      if mask[column] and band_of(column) == band { has_bits(whole, code(column, row[column])) }
     }
   }
 }
@@ -232,15 +242,17 @@ pub spec fn Sketches.has_bands(self, entries: [EntryId], sketch: [Word]) -> Bool
   }
 }
 
-pub spec fn Sketches.includes(self, entry: EntryId, sketch: [Word]) -> Bool {
+// The entry's row has all the bits of a description's sketch.
+pub spec fn Sketches.row_gets_through(self, entry: EntryId, sketch: [Word]) -> Bool {
   every word in sketch {
-    @bits(entry, word.band) is some(bits) and includes(bits, word.bits)
+    @bits(entry, word.band) is some(bits) and has_bits(bits, word.bits)
   }
 }
 
-pub spec fn Sketches.is_within(self, entry: EntryId, sketch: [Word]) -> Bool {
+// A row's sketch has all the bits of the entry's description.
+pub spec fn Sketches.description_gets_through(self, entry: EntryId, sketch: [Word]) -> Bool {
   every word in sketch {
-    @bits(entry, word.band) is some(bits) and includes(word.bits, bits)
+    @bits(entry, word.band) is some(bits) and has_bits(word.bits, bits)
   }
 }
 
@@ -255,7 +267,7 @@ pub proof fn Sketches.lets_a_row_through(
 ) {
   require @sums_up(entry, own, everything(own)), is_sketch_of(sketch, row, mask)
   require own.size == row.size, agrees(row, own, mask)
-  claim @includes(entry, sketch)
+  claim @row_gets_through(entry, sketch)
 }
 
 // Nor does it rule out a description that's true of a row.
@@ -269,5 +281,5 @@ pub proof fn Sketches.lets_a_description_through(
 ) {
   require @sums_up(entry, own, mask), is_sketch_of(sketch, row, everything(row))
   require own.size == row.size, agrees(own, row, mask)
-  claim @is_within(entry, sketch)
+  claim @description_gets_through(entry, sketch)
 }

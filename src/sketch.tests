@@ -14,8 +14,8 @@ test "one different value is nearly always noticed, however wide the rows are" {
   }
 
   entries: List<EntryId> = List.filled_by(rows.size, entry => entry)
-  matches = held.including(Set.of(entries), 0, entries.size, sketch_of(rows[0], shown))
-  descriptions = stated.within(entries, sketch_of(rows[0], everything(rows[0])))
+  matches = held.sift_rows(Set.of(entries), 0, entries.size, sketch_of(rows[0], shown))
+  descriptions = stated.sift_descriptions(entries, sketch_of(rows[0], everything(rows[0])))
   expect matches.has(0) and matches.size <= 15
   expect descriptions == matches
 }

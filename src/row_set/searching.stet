@@ -24,7 +24,7 @@ pub fn RowSet.matching(self, row: Row, mask: Mask) -> List<EntryId> {
 
   search = @search_for(row, mask) else return []
   proof @every_match_gets_through(row, mask, search.sketch)
-  candidates = @sketches.including(search.shelf, 0, search.shelf.size, search.sketch)
+  candidates = @sketches.sift_rows(search.shelf, 0, search.shelf.size, search.sketch)
   prove every entry, other in @by_entry {
     if agrees(row, other, mask) { search.shelf.has(entry) and candidates.has(entry) }
   }
@@ -85,7 +85,7 @@ fn RowSet.has_match(self, search: Search, start: Size, end: Size) -> Bool {
     invariant start <= left <= end and 1 <= batch_size <= largest_batch
 
     from = max(start, left - batch_size)
-    candidates = @sketches.including(shelf, from, left, sketch)
+    candidates = @sketches.sift_rows(shelf, from, left, sketch)
     if candidates.any(entry => agree(row, @by_entry[entry], mask)) { return true }
     left = from
     batch_size = min(4 * batch_size, largest_batch)
@@ -127,7 +127,7 @@ fn RowSet.count(self, fact: Fact) -> Size { @by_fact.shelf(fact)?.size else 0 }
 proof fn RowSet.every_match_gets_through(self, row: Row, mask: Mask, sketch: [Word]) {
   require @has_width(row.size), is_sketch_of(sketch, row, mask)
   claim every entry, other in @by_entry {
-    if agrees(row, other, mask) { @sketches.includes(entry, sketch) }
+    if agrees(row, other, mask) { @sketches.row_gets_through(entry, sketch) }
   } by {
     @sketches.lets_a_row_through(entry, other, sketch, row, mask)
   }
