@@ -3,6 +3,10 @@
 
 pub module
 
+// The terms that the claims below are written in.
+part terms/records, terms/descriptions, terms/editing, terms/reloading, terms/retiring, terms/saving
+
+// The lemmas that prove them.
 part proofs/telltale, proofs/reloading, proofs/restoring, proofs/retiring
 
 import json { Json }
@@ -858,352 +862,4 @@ pub proof fn Collection.only_twins_share_a_description(self, a: Id, b: Id) {
   claim (@describe(a) == @describe(b)) == @are_alike(a, b)
 
   @twins_share_an_entry()
-}
-
-// The claims above are written in these terms.
-
-// A record's value for an attribute, if it has one.
-pub spec fn Collection.value(self, id: Id, name: Str) -> Text? {
-  @schema.value(try @row_of(id), name)
-}
-
-pub spec fn Collection.is_required(self, name: Str) -> Bool { @schema.is_required(name) }
-
-// The required attributes count as the most preferred.
-pub spec fn Collection.prefers(self, a: Str, b: Str) -> Bool { @schema.prefers(a, b) }
-
-// A record ranks the attributes that it has above those that it lacks, and otherwise by preference.
-pub spec fn Collection.outranks(self, id: Id, a: Str, b: Str) -> Bool {
-  if (@value(id, a) is none) == (@value(id, b) is none) {
-    @prefers(a, b)
-  } else {
-    @value(id, b) is none
-  }
-}
-
-pub spec fn Collection.matches(self, description: Description, id: Id) -> Bool {
-  @has(id) and every detail in description.details { @value(id, detail.attribute) == detail.value }
-}
-
-// Nothing can separate the two, so they're twins, or are the same record.
-pub spec fn Collection.are_alike(self, a: Id, b: Id) -> Bool {
-  @has(a) and @has(b) and every name: Text { @value(a, name) == @value(b, name) }
-}
-
-pub spec fn Collection.are_twins(self, a: Id, b: Id) -> Bool { a != b and @are_alike(a, b) }
-
-// The description matches the record and its twins, and nothing else.
-pub spec fn Collection.singles_out(self, description: Description, id: Id) -> Bool {
-  every other: Id { @matches(description, other) == @are_alike(id, other) }
-}
-
-// The record has these attributes, and no others.
-pub spec fn Collection.holds(self, id: Id, attributes: [(Text, Text)]) -> Bool {
-  @row_of(id) is some(row) and @schema.holds(row, attributes)
-}
-
-// Apart from this one, the records and their attributes are as they were.
-pub spec fn Collection.keeps_others(self, before: Collection<Id>, id: Id) -> Bool {
-  identical(@schema, before.schema)
-    and every other: Id { other == id or @row_of(other) == before.row_of(other) }
-}
-
-// Each of its optional details is needed.
-pub spec fn Collection.is_brief(self, description: Description, id: Id) -> Bool {
-  every detail in description.details {
-    @is_required(detail.attribute) or @is_needed(description, detail, id)
-  }
-}
-
-// Each of its optional details is essential.
-pub spec fn Collection.is_best(self, description: Description, id: Id) -> Bool {
-  every detail in description.details {
-    @is_required(detail.attribute) or @is_essential(description, detail, id)
-  }
-}
-
-// The detail would be needed even if all that the record ranks higher were shown.
-pub spec fn Collection.is_essential(
-  self,
-  description: Description,
-  detail: Detail,
-  id: Id,
-) -> Bool {
-  any other: Id {
-    @is_confused_without(description, detail, id, other)
-      and @agree_before(detail.attribute, id, other)
-  }
-}
-
-// The other record could be told from this one, but only by the detail that's dropped.
-pub spec fn Collection.is_confused_without(
-  self,
-  description: Description,
-  dropped: Detail,
-  id: Id,
-  other: Id,
-) -> Bool {
-  @has(other) and not @are_alike(id, other) and every detail in description.details {
-    detail == dropped or @value(other, detail.attribute) == detail.value
-  }
-}
-
-// Without the detail, the description would match more than the record and its twins.
-pub spec fn Collection.is_needed(self, description: Description, detail: Detail, id: Id) -> Bool {
-  any other: Id { @is_confused_without(description, detail, id, other) }
-}
-
-// The only new detail is the record's highest ranked one that tells it from the rival.
-pub spec fn Collection.gains_one_detail(
-  self,
-  before: Description,
-  after: Description,
-  id: Id,
-  rival: Id,
-) -> Bool {
-  says_no_more(before, after) and any added in after.details {
-    (every detail in after.details { before.details.has(detail) == (detail != added) })
-      and @value(id, added.attribute) != @value(rival, added.attribute)
-      and @agree_before(added.attribute, id, rival)
-  }
-}
-
-// The two agree on every attribute that the first ranks above this one.
-pub spec fn Collection.agree_before(self, attribute: Str, a: Id, b: Id) -> Bool {
-  every name: Text {
-    if @outranks(a, name, attribute) { @value(a, name) == @value(b, name) }
-  }
-}
-
-// If the description mentions an optional attribute that the record lacks, then some record that
-// isn't its twin has all that it has, and agrees with it on the required attributes.
-pub spec fn Collection.says_no_as_last_resort(self, description: Description, id: Id) -> Bool {
-  every detail in description.details {
-    detail.value is not none or @is_required(detail.attribute) or any other: Id {
-      @has_all_of(other, id) and not @are_alike(id, other) and every name: Text {
-        if @is_required(name) { @value(other, name) == @value(id, name) }
-      }
-    }
-  }
-}
-
-// The first record has every value that the second has.
-pub spec fn Collection.has_all_of(self, id: Id, other: Id) -> Bool {
-  @has(id) and every name: Text {
-    @value(other, name) is none or @value(id, name) == @value(other, name)
-  }
-}
-
-// Its records are the listed ones, and no others.
-pub spec fn Collection.holds_just(self, list: [(Id, List<(Text, Text)>)]) -> Bool {
-  (every id: Id { @has(id) == list.any(record => record.0 == id) })
-    and every record in list { @holds(record.0, cleaned_attributes(record.1)) }
-}
-
-// The record was there before, with the same attributes.
-pub spec fn Collection.is_unchanged(self, before: Collection<Id>, id: Id) -> Bool {
-  @has(id) and @row_of(id) == before.row_of(id)
-}
-
-// The record had a description that now matches just it and its twins.
-pub spec fn Collection.still_works(self, before: Collection<Id>, id: Id) -> Bool {
-  @has(id) and before.describe(id) is some(was) and @singles_out(was, id)
-}
-
-// A reload's first rule. An unchanged record's description stays if it still works. It loses
-// nothing, and gains only what's essential.
-pub spec fn Collection.extends_if_unchanged(self, before: Collection<Id>, id: Id) -> Bool {
-  if @is_unchanged(before, id) and before.describe(id) is some(was) and @describe(id) is some(now) {
-    (now == was or not @singles_out(was, id))
-      and says_no_more(was, now)
-      and every detail in now.details { was.details.has(detail) or @is_essential(now, detail, id) }
-  }
-}
-
-// The second. A description that still works is kept, unless a twin is unchanged or keeps its own.
-pub spec fn Collection.keeps_what_works(self, before: Collection<Id>, id: Id) -> Bool {
-  if @still_works(before, id) and @describe(id) != before.describe(id) {
-    any twin: Id {
-      @are_twins(id, twin)
-        and (@is_unchanged(before, twin) or @describe(id) == before.describe(twin))
-    }
-  }
-}
-
-// The third. Where neither applies to a record or its twins, its description is as good as a
-// newcomer's.
-pub spec fn Collection.is_otherwise_best(self, before: Collection<Id>, id: Id) -> Bool {
-  if @describe(id) is some(now) {
-    (any other: Id {
-      @are_alike(id, other) and (@is_unchanged(before, other) or @still_works(before, other))
-    }) or (@is_brief(now, id) and @is_best(now, id) and @says_no_as_last_resort(now, id))
-  }
-}
-
-// The attribute is unknown now. The records, and all that concerns the others, are as they were.
-pub spec fn Collection.has_lost_just(self, before: Collection<Id>, attribute: Str) -> Bool {
-  (every name: Text {
-    @schema.knows(name) == (name != attribute and before.schema.knows(name))
-      and @is_required(name) == before.is_required(name)
-  })
-    and (every a: Text {
-      every b: Text {
-        a == attribute or b == attribute or @prefers(a, b) == before.prefers(a, b)
-      }
-    })
-    and every id: Id {
-      @has(id) == before.has(id) and every name: Text {
-        name == attribute or @value(id, name) == before.value(id, name)
-      }
-    }
-}
-
-pub spec fn Collection.is_handed_down_or_essential(
-  self,
-  before: Collection<Id>,
-  description: Description,
-  id: Id,
-) -> Bool {
-  every detail in description.details {
-    @is_essential(description, detail, id) or @is_handed_down(before, detail, id)
-  }
-}
-
-// Of the record and its twins, any showed the detail before if it has a value, or all if it hasn't.
-pub spec fn Collection.is_handed_down(
-  self,
-  before: Collection<Id>,
-  detail: Detail,
-  id: Id,
-) -> Bool {
-  if detail.value is none {
-    every other: Id { before.shows(other, detail) or not @are_alike(id, other) }
-  } else {
-    any other: Id { before.shows(other, detail) and @are_alike(id, other) }
-  }
-}
-
-// The description has each detail about another attribute that the record showed before, unless
-// that's a `no …` which one of its twins didn't show.
-pub spec fn Collection.keeps_all_but(
-  self,
-  before: Collection<Id>,
-  description: Description,
-  id: Id,
-  attribute: Str,
-) -> Bool {
-  before.describe(id) is some(was) and every detail in was.details {
-    detail.attribute == attribute
-      or description.details.has(detail)
-      or (detail.value is none
-        and any twin: Id { @are_twins(id, twin) and not before.shows(twin, detail) })
-  }
-}
-
-pub spec fn Collection.shows(self, id: Id, detail: Detail) -> Bool {
-  opaque
-  @describe(id) is some(description) and description.details.has(detail)
-}
-
-// The report has just what's different, and goes by the list's order.
-pub spec fn Collection.is_reported_by(
-  self,
-  report: ReloadReport<Id>,
-  before: Collection<Id>,
-  listed: [Id],
-) -> Bool {
-  report.changes.map(change => change.id)
-      == listed.filter(id => @describe(id) != before.describe(id))
-    and (every change in report.changes {
-      change.before == before.describe(change.id) and change.after == @describe(change.id)
-    })
-    and (every id: Id { report.removed.has(id) == (before.has(id) and not @has(id)) })
-    and has_no_repeats(report.removed)
-    and report.twinned == listed.filter(id => @has_twin(id) and not before.has_twin(id))
-    and report.untwinned == listed.filter(id => before.has_twin(id) and not @has_twin(id))
-}
-
-pub spec fn Collection.has_twin(self, id: Id) -> Bool {
-  any other: Id { @are_twins(id, other) }
-}
-
-// The text is JSON for this collection.
-pub spec fn Collection.is_saved_in<Id: Key + Copy + Owned + Json>(self, text: Str) -> Bool {
-  any form: Saved<Id> {
-    json.spells(text.bytes, form)
-      and @schema.is_listed_as(form.required, form.preferred)
-      and @is_saved_as(form.records)
-  }
-}
-
-// These are its records, once each.
-pub spec fn Collection.is_saved_as(self, saved: [SavedRecord<Id>]) -> Bool {
-  saved.all_distinct(record => record.id)
-    and (every id: Id { @has(id) == saved.any(record => record.id == id) })
-    and every record in saved { @has_record(record) }
-}
-
-// The record has those attributes, and its description has just the required and the shown ones.
-pub spec fn Collection.has_record(self, record: SavedRecord<Id>) -> Bool {
-  @holds(record.id, cleaned_attributes(record.attributes))
-    and @schema.knows_all(record.shown)
-    and @mask_of(record.id) is some(mask)
-    and @schema.shows(mask, record.shown)
-}
-
-// The two have the same attributes in the same order, and the same records and descriptions.
-pub spec fn Collection.is_same_as(self, other: Collection<Id>) -> Bool {
-  identical(@schema, other.schema) and every id: Id {
-    @row_of(id) == other.row_of(id) and @describe(id) == other.describe(id)
-  }
-}
-
-pub spec fn gains_a_no(before: Description, after: Description) -> Bool {
-  any detail in after.details { detail.value is none and not before.details.has(detail) }
-}
-
-pub spec fn says_no_more(part: Description, whole: Description) -> Bool {
-  every detail in part.details { whole.details.has(detail) }
-}
-
-pub spec fn mentions(description: Description, attribute: Str) -> Bool {
-  any detail in description.details { detail.attribute == attribute }
-}
-
-pub spec fn is_named_in<Id: Key + Copy + Owned>(form: Saved<Id>, attribute: Str) -> Bool {
-  (any name in form.required + form.preferred { name == attribute }) or any record in form.records {
-    (any name in record.shown { name == attribute })
-      or any pair in record.attributes { pair.0 == attribute }
-  }
-}
-
-pub spec fn has_no_repeats<Id: Exact>(ids: [Id]) -> Bool {
-  every id in ids { ids.count_of(id) == 1 }
-}
-
-pub spec fn Report.has_change<Id: Key + Copy + Owned>(self, id: Id) -> Bool {
-  @changes.any(change => change.id == id)
-}
-
-pub spec fn Report.has_no_repeats<Id: Key + Copy + Owned>(self) -> Bool {
-  @changes.all_distinct(change => change.id)
-    and has_no_repeats(@twins)
-    and has_no_repeats(@former_twins)
-}
-
-// If the record has a change, it comes before the others.
-pub spec fn Report.puts_first<Id: Key + Copy + Owned>(self, id: Id) -> Bool {
-  every at, change in @changes { at == 0 or change.id != id }
-}
-
-pub spec fn Found.has<Id: Key + Copy + Owned>(self, id: Id) -> Bool {
-  match self {
-    :nothing => false
-    :one(found) => id == found
-    :twins(ids) | :ambiguous(ids) => ids.has(id)
-  }
-}
-
-spec fn Collection.row_of(self, id: Id) -> Row? {
-  @catalog.rows.by_entry.get(try @records.entry_of.get(id))
 }

@@ -407,13 +407,3 @@ spec fn Collection.has_extended(self, id: Id, before: Mask, rival: Id) -> Bool {
     and agrees(row, other, before)
     and is_extended(before, mask, row, other)
 }
-
-spec fn Collection.is_described_by(self, id: Id, description: Description) -> Bool {
-  @row_of(id) is some(row)
-    and @mask_of(id) is some(mask)
-    and @schema.states(description.details, row, mask)
-}
-
-spec fn Collection.mask_of(self, id: Id) -> Mask? {
-  @catalog.masks.get(try @records.entry_of.get(id))
-}
