@@ -3,10 +3,13 @@
 
 pub module
 
-// The terms that the claims below are written in.
+// The private helpers of the calls below.
+part src/collection/editing, src/collection/reporting, src/collection/saving
+
+// The terms that the calls' claims are written in.
 part terms/records, terms/descriptions, terms/editing, terms/reloading, terms/retiring, terms/saving
 
-// The lemmas that prove them.
+// The lemmas that prove those claims.
 part proofs/telltale, proofs/reloading, proofs/restoring, proofs/retiring
 
 import json { Json }
@@ -654,206 +657,6 @@ pub fn Collection.restore<Id: Key + Copy + Owned + Json>(
   }
 
   Collection.of_saved(schema, form.records)
-}
-
-fn Collection.saved_record(self, id: Id) -> SavedRecord<Id> {
-  proved require @has(id)
-  claim result.id == id and if cleaning_is_stable() { @has_record(result) }
-
-  entry = @records.entry_of[id]
-  attributes = @schema.attributes(@catalog.row(entry))
-  SavedRecord { id, attributes, shown: @schema.shown(@catalog.mask(entry)) }
-}
-
-fn Collection.of_saved(take schema: Schema, saved: [SavedRecord<Id>]) -> Collection<Id>
-    fails RecordError<Id> | DescriptionError<Id> {
-  claim if succeeds {
-    identical(result.schema, old schema) and result.is_saved_as(saved)
-  }
-
-  claim every original: Collection<Id> {
-    if identical(original.schema, old schema) and original.is_saved_as(saved) {
-      succeeds and result.is_same_as(original)
-    }
-  }
-
-  list = saved.map(record => (record.id, record.attributes))
-  proof saved_records_are_acceptable(schema, saved, list)
-  Roster { rows, records } = Roster<Id>.of(schema, list)
-  proof saved_twins_agree(schema, saved, list, rows, records)
-  masks = shown_masks(saved, schema, records)
-  proof saved_masks_single_out(schema, saved, rows, records, masks)
-  catalog = Catalog.restored(schema.required_mask(), rows, masks) catch ambiguous {
-    fail DescriptionError.ambiguous(records.members[ambiguous.entry][0])
-  }
-
-  restored = Collection { schema, catalog, records }
-  proof restored.saved_records_decide_it(saved)
-  restored
-}
-
-// Puts a record in, under a new entry unless it has twins. For an update, `before` is the
-// description that it had, and `wanted` is that one's mask if it's still true.
-fn Collection.admit(
-  edit self,
-  id: Id,
-  take row: Row,
-  take before: Description?,
-  wanted: Mask?,
-) -> Report<Id> {
-  proved require not @has(id) and row.size == @catalog.width and is_clean(row)
-  proved require if wanted is some(mask) { is_part_of(@catalog.required, mask) }
-  claim @row_of(id) == old row and @keeps_others(old self, id)
-  claim if result.twins.is_empty() { @catalog.is_chosen(@records.entry_of[id], wanted) }
-  claim every other: Id {
-    if (old self).describe(other) is some(was) and @describe(other) is some(now) and now != was {
-      @matches(was, id) and not @are_alike(id, other) and @gains_one_detail(was, now, other, id)
-    }
-  }
-
-  claim every other: Id {
-    result.has_change(other)
-      == (@describe(other) != if other == id { old before } else { (old self).describe(other) })
-  }
-
-  claim every change in result.changes {
-    change.before == (if change.id == id { old before } else { (old self).describe(change.id) })
-      and change.after == @describe(change.id)
-  }
-
-  claim result.has_no_repeats() and result.puts_first(id) and result.former_twins.is_empty()
-  claim every other: Id { result.twins.has(other) == @are_twins(id, other) }
-
-  placement = @catalog.place(row, wanted)
-  twins = @records.join(id, placement.entry)
-  after = @entry_description(placement.entry)
-  own: List<Change<Id>> = if before == after { [] } else { [Change { id, before, after }] }
-  proof @twins_share_an_entry()
-  proof descriptions_follow_masks(old self, self)
-  proof others_gain_one_detail(old self, self, id)
-  proof revisions_recall_descriptions(old self, self, placement.revisions)
-  prove not @is_revised(id, placement.revisions)
-  Report { changes: own + @changes(placement.revisions), twins }
-}
-
-// Takes a record out, along with its entry unless twins remain there, and returns those.
-fn Collection.withdraw(edit self, id: Id) -> List<Id> {
-  proved require @has(id)
-  claim not @has(id) and @keeps_others(old self, id)
-  claim every other: Id {
-    other == id or @describe(other) == (old self).describe(other)
-  }
-
-  claim every other: Id { result.has(other) == (old self).are_twins(id, other) }
-  claim has_no_repeats(result)
-
-  proof @twins_share_an_entry()
-  entry = @records.entry_of[id]
-  twins = @records.leave(id)
-  if twins.is_empty() { @catalog.remove(entry) }
-  twins
-}
-
-fn Collection.report_since(self, earlier: Collection<Id>, listed: [Id]) -> ReloadReport<Id> {
-  proved require every id in listed { @has(id) }
-  claim @is_reported_by(result, earlier, listed)
-
-  var report = ReloadReport { removed: earlier.ids().filter(id => not @has(id)) }
-  for at, id in listed {
-    invariant @is_reported_by(report, earlier, listed[..at])
-
-    before = earlier.describe(id)
-    after = @describe(id) else panic("each listed record was loaded")
-    if before != after { report.changes.push(Change { id, before, after }) }
-
-    had_twin = earlier.records.has_twin(id)
-    has_twin = @records.has_twin(id)
-    prove had_twin == earlier.has_twin(id) by { earlier.twins_share_an_entry() }
-    prove has_twin == @has_twin(id) by { @twins_share_an_entry() }
-    if has_twin and not had_twin { report.twinned.push(id) }
-    if had_twin and not has_twin { report.untwinned.push(id) }
-  }
-
-  report
-}
-
-fn Collection.entry_description(self, entry: EntryId) -> Description {
-  proved require @catalog.masks.has(entry)
-
-  @schema.describe(@catalog.row(entry), @catalog.mask(entry))
-}
-
-fn Collection.former_description(self, revision: Revision) -> Description {
-  proved require @catalog.masks.has(revision.entry) and revision.before.size == @catalog.width
-
-  @schema.describe(@catalog.row(revision.entry), revision.before)
-}
-
-fn Collection.changes(self, revisions: [Revision]) -> List<Change<Id>> {
-  proved require every revision in revisions {
-    @catalog.masks.has(revision.entry) and revision.before.size == @catalog.width
-  }
-
-  proved require revisions.all_distinct(revision => revision.entry)
-  claim result.all_distinct(change => change.id)
-  claim every change in result {
-    every revision in revisions {
-      if @records.entry_of.get(change.id) == revision.entry {
-        change.before == @former_description(revision)
-      }
-    }
-  }
-
-  claim every id: Id {
-    result.any(change => change.id == id) == @is_revised(id, revisions)
-  }
-
-  claim every change in result { @describe(change.id) == change.after }
-
-  var changes = List<Change<Id>>()
-  for at, revision in revisions {
-    invariant changes.all_distinct(change => change.id)
-    invariant every change in changes {
-      every each in revisions {
-        if @records.entry_of.get(change.id) == each.entry {
-          change.before == @former_description(each)
-        }
-      }
-    }
-
-    invariant every change in changes { @describe(change.id) == change.after }
-    invariant every id: Id {
-      changes.any(change => change.id == id) == @is_revised(id, revisions[..at])
-    }
-
-    before = @former_description(revision)
-    after = @entry_description(revision.entry)
-    members = @records.members[revision.entry]
-    proof no_repeats_are_distinct(members)
-    for done, id in members {
-      invariant changes.all_distinct(change => change.id)
-      invariant every change in changes {
-        every each in revisions {
-          if @records.entry_of.get(change.id) == each.entry {
-            change.before == @former_description(each)
-          }
-        }
-      }
-
-      invariant every change in changes { @describe(change.id) == change.after }
-      invariant every each: Id {
-        changes.any(change => change.id == each)
-          == (@is_revised(each, revisions[..at]) or members[..done].has(each))
-      }
-
-      prove not members[..done].has(id)
-      prove not @is_revised(id, revisions[..at])
-      prove not changes.any(change => change.id == id)
-      changes.push(Change { id, before, after })
-    }
-  }
-
-  changes
 }
 
 // A picker never shows one description for two records that differ, or two for records that don't.
