@@ -265,59 +265,11 @@ pub fn Collection.insert(edit self, id: Id, attributes: [(Text, Text)]) -> Repor
 
   // A newcomer with no twin gets no detail that it could do without.
   claim if succeeds and result.twins.is_empty() and @describe(id) is some(description) {
-    @is_brief(description, id) and @is_best(description, id)
+    @is_well_chosen(description, id)
   }
 
-  // It only says what it lacks if all that it has wouldn't do.
-  claim if succeeds and result.twins.is_empty() and @describe(id) is some(description) {
-    @says_no_as_last_resort(description, id)
-  }
-
-  // A description only changes if the newcomer matches it too, and isn't a twin.
-  claim every other: Id {
-    if (old self).describe(other) is some(before) and @describe(other) != before {
-      @matches(before, id) and not @are_alike(id, other)
-    }
-  }
-
-  // It then gains one detail, and loses none.
-  claim every other: Id {
-    if other != id
-        and (old self).describe(other) is some(before)
-        and @describe(other) is some(after) {
-      after == before or @gains_one_detail(before, after, other, id)
-    }
-  }
-
-  // That detail is only something that its record lacks if nothing that it has would do.
-  claim every other: Id {
-    if other != id
-        and (old self).describe(other) is some(before)
-        and @describe(other) is some(after) {
-      not gains_a_no(before, after) or @has_all_of(id, other)
-    }
-  }
-
-  // The report has each description that's different, and no others.
-  claim if succeeds {
-    every other: Id {
-      result.has_change(other) == (@describe(other) != (old self).describe(other))
-    }
-  }
-
-  claim if succeeds {
-    every change in result.changes {
-      change.before == (old self).describe(change.id) and change.after == @describe(change.id)
-    }
-  }
-
-  claim if succeeds { result.has_no_repeats() and result.puts_first(id) }
-
-  claim if succeeds {
-    every other: Id { result.twins.has(other) == @are_twins(id, other) }
-  }
-
-  claim if succeeds { result.former_twins.is_empty() }
+  claim @extends_only_what_matches(old self, id)
+  claim if succeeds { @is_edit_reported_by(result, old self, id) }
 
   if @has(id) { fail IdError.taken }
   report = @admit(id, @schema.row(attributes), before: none, wanted: none)
@@ -349,67 +301,11 @@ pub fn Collection.update(edit self, id: Id, attributes: [(Text, Text)]) -> Repor
       and result.twins.is_empty()
       and @describe(id) is some(after)
       and (old self).describe(id) != after {
-    @is_brief(after, id) and @is_best(after, id)
+    @is_well_chosen(after, id)
   }
 
-  // It only says what the record lacks if all that it has wouldn't do.
-  claim if succeeds
-      and result.twins.is_empty()
-      and @describe(id) is some(after)
-      and (old self).describe(id) != after {
-    @says_no_as_last_resort(after, id)
-  }
-
-  // Another description only changes if this record now matches it too, and isn't a twin.
-  claim every other: Id {
-    if other != id and (old self).describe(other) is some(before) and @describe(other) != before {
-      @matches(before, id) and not @are_alike(id, other)
-    }
-  }
-
-  // It then gains one detail, and loses none.
-  claim every other: Id {
-    if other != id
-        and (old self).describe(other) is some(before)
-        and @describe(other) is some(after) {
-      after == before or @gains_one_detail(before, after, other, id)
-    }
-  }
-
-  // That detail is only something that its record lacks if nothing that it has would do.
-  claim every other: Id {
-    if other != id
-        and (old self).describe(other) is some(before)
-        and @describe(other) is some(after) {
-      not gains_a_no(before, after) or @has_all_of(id, other)
-    }
-  }
-
-  // The report has each description that's different, and no others.
-  claim if succeeds {
-    every other: Id {
-      result.has_change(other) == (@describe(other) != (old self).describe(other))
-    }
-  }
-
-  claim if succeeds {
-    every change in result.changes {
-      change.before == (old self).describe(change.id) and change.after == @describe(change.id)
-    }
-  }
-
-  claim if succeeds { result.has_no_repeats() and result.puts_first(id) }
-
-  claim if succeeds {
-    every other: Id { result.twins.has(other) == @are_twins(id, other) }
-  }
-
-  claim if succeeds {
-    every other: Id {
-      result.former_twins.has(other)
-        == ((old self).are_twins(id, other) and not @are_twins(id, other))
-    }
-  }
+  claim @extends_only_what_matches(old self, id)
+  claim if succeeds { @is_edit_reported_by(result, old self, id) }
 
   entry = @records.entry_of.get(id) else fail IdError.unknown
   row = @schema.row(attributes)
@@ -476,15 +372,7 @@ pub fn Collection.tidy(edit self) -> Report<Id> {
     }
   }
 
-  // The report has each description that's different, and no others.
-  claim every id: Id {
-    result.has_change(id) == (@describe(id) != (old self).describe(id))
-  }
-
-  claim every change in result.changes {
-    change.before == (old self).describe(change.id) and change.after == @describe(change.id)
-  }
-
+  claim @has_just_the_changes(result, old self)
   claim result.has_no_repeats() and result.twins.is_empty() and result.former_twins.is_empty()
 
   revisions = @catalog.tidy()

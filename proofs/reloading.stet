@@ -124,10 +124,7 @@ proof fn third_rule_holds<Id: Key + Copy + Owned>(
   claim (any other: Id {
     after.are_alike(id, other)
       and (after.is_unchanged(before, other) or after.still_works(before, other))
-  })
-    or (after.is_brief(now, id)
-      and after.is_best(now, id)
-      and after.says_no_as_last_resort(now, id))
+  }) or after.is_well_chosen(now, id)
 
   entry = after.records.entry_of[id]
   row = after.catalog.rows.by_entry[entry]

@@ -16,6 +16,14 @@ pub spec fn Collection.shows(self, id: Id, detail: Detail) -> Bool {
   @describe(id) is some(description) and description.details.has(detail)
 }
 
+// It's what a newcomer with no twin gets. It has no detail that it could do without, and only says
+// what its record lacks if all that the record has wouldn't do.
+pub spec fn Collection.is_well_chosen(self, description: Description, id: Id) -> Bool {
+  @is_brief(description, id)
+    and @is_best(description, id)
+    and @says_no_as_last_resort(description, id)
+}
+
 // Each of its optional details is needed.
 pub spec fn Collection.is_brief(self, description: Description, id: Id) -> Bool {
   every detail in description.details {

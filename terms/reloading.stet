@@ -44,7 +44,7 @@ pub spec fn Collection.is_otherwise_best(self, before: Collection<Id>, id: Id) -
   if @describe(id) is some(now) {
     (any other: Id {
       @are_alike(id, other) and (@is_unchanged(before, other) or @still_works(before, other))
-    }) or (@is_brief(now, id) and @is_best(now, id) and @says_no_as_last_resort(now, id))
+    }) or @is_well_chosen(now, id)
   }
 }
 
