@@ -1,17 +1,18 @@
-// Checks that no call's time grows faster than the number of attributes that the collection knows,
-// so long as descriptions stay short. It compares two runs, so it doesn't depend on the machine's
-// speed.
+// Compares a narrow collection with a wide one that has fewer records, where names are rare and so
+// every search is short.
 
 import random
-import telltale { Collection }
-import ./timing { timed }
+import ./timing { Promise, Record, Times, Trial, numbered, requiring_first }
+
+const promised = "a call's time grows no faster than the number of attributes"
+
+// Both runs have the same number of records times attributes, so they should take about as long.
+// The extra 10 ms is for times that are too short to compare.
+fn limit(narrow_time: Int) -> Int { 5 * narrow_time + 10_000 }
 
 const narrow = 40
 const wide = 1280
-
-// Both runs have this many records times attributes, so they should take about as long.
 const cell_count = 256_000
-const most_slowdown = 5
 
 // The records share their names, about ten to each, and the shape says what else they have.
 type Shape =
@@ -23,8 +24,6 @@ type Shape =
   | twins
   | half_missing
   | some_lack_one
-
-type Record = List<(Text, Text)>
 
 fn Shape.value(self, edit rng: random.Rng, column: Int, width: Size) -> Int? {
   differs = match self {
@@ -52,49 +51,31 @@ fn Shape.draw(self, edit rng: random.Rng, names: [Text], count: Size) -> List<Re
   })
 }
 
-// How long each call takes, over all the records.
-fn measure(shape: Shape, width: Size) -> Map<Text, Int> {
+fn every_call(shape: Shape, width: Size) -> Times {
   names = List.filled_by(width, column => "attribute {column}")
   count = cell_count / width
-  var rng = random.new(1), collection = Collection<Int>.new(names[..1], names)
-  records = shape.draw(edit rng, names, count)
-  updates = shape.draw(edit rng, names, count)
+  var rng = random.new(1), trial = Trial { collection: requiring_first(names) }
+  records = numbered(shape.draw(edit rng, names, count))
+  updates = numbered(shape.draw(edit rng, names, count))
 
-  var times = Map<Text, Int>()
-  times["insert"] = timed(() => for id, record in records { _ = collection.insert(id, record) })
-  times["update"] = timed(() => for id, record in updates { _ = collection.update(id, record) })
-  times["find"] = timed(
-    () => for id in 0..count {
-      found = collection.find(collection.describe(id) else panic("it was inserted"))
-      if found is :nothing | :ambiguous(_) { panic("record {id} wasn't singled out") }
-    }
-  )
-
-  times["tidy"] = timed(() => { _ = collection.tidy() })
-  times["remove"] = timed(() => for id in 0..count { _ = collection.remove(id) })
-
-  first = List.filled_by(count, id => (id, records[id]))
-  second = List.filled_by(count, id => (id, if id % 2 == 0 { records[id] } else { updates[id] }))
-  times["reload"] = timed(() => for list in [first, second] { _ = collection.reload(list) })
-  times["restart"] = timed(() => collection = Collection<Int>.restore(collection.save()))
-  times["retire"] = timed(() => { _ = collection.retire(names[width / 2]) })
-  times
+  trial.insert(records)
+  trial.update(updates)
+  trial.describe_and_find()
+  trial.tidy()
+  trial.remove()
+  trial.reload(records)
+  trial.reload(List.filled_by(count, id => if id % 2 == 0 { records[id] } else { updates[id] }))
+  trial.restart()
+  trial.retire(names[width / 2])
+  trial.times
 }
 
 fn main() -> u8 {
-  var exit_code: u8 = 0
+  var promise = Promise.new(promised)
   for shape in Shape.all {
-    narrow_times = measure(shape, narrow)
-    for call, time in measure(shape, wide) {
-      // The extra 10 ms is for times that are too short to compare.
-      if time > most_slowdown * narrow_times[call] + 10_000 {
-        Console.print(
-          "{call} of {shape.name}: {narrow_times[call]} µs if narrow, {time} µs if wide"
-        )
-        exit_code = 1
-      }
-    }
+    usual = every_call(shape, narrow)
+    promise.compare("of {shape.name}", every_call(shape, wide), usual, limit)
   }
 
-  exit_code
+  promise.report()
 }
