@@ -30,7 +30,7 @@ pub fn DescriptionIndex.of(rows: RowSet, masks: Map<EntryId, Mask>) -> Descripti
 
   claim result.is_index_of(rows, masks)
 
-  var filed = DescriptionIndex {}
+  var filed = DescriptionIndex { anchors: List.filled(masks.size, none) }
   for entry, mask in masks {
     invariant every each: EntryId { filed.has(each) == (masks.has(each) and not _rest.has(each)) }
     invariant every each, done in masks {

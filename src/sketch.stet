@@ -135,7 +135,10 @@ pub fn Sketches.sift_descriptions(
     }
 
     if entries.is_empty() { break }
-    sift(edit entries, @by_band[word.band], stated => word.bits & stated == stated)
+
+    // A row has all of a description's bits if it lacks none of them, which is quicker to test.
+    lacked = ~word.bits
+    sift(edit entries, @by_band[word.band], stated => stated & lacked == 0)
   }
 
   entries

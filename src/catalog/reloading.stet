@@ -10,6 +10,7 @@ pub fn Catalog.reloaded(self, take rows: RowSet, origins: Origins) -> Catalog {
 
   clashes = @clashes(rows, origins)
   var masks = Map<EntryId, Mask>()
+  masks.reserve(rows.by_entry.size)
   for entry, _ in rows.by_entry {
     invariant every each: EntryId {
       masks.has(each) == (rows.by_entry.has(each) and not _rest.has(each))

@@ -12,6 +12,7 @@ pub fn Catalog.retired(self, column: Size, take rows: RowSet, origins: Origins) 
 
   required = retire_column(@required, column)
   var masks = Map<EntryId, Mask>()
+  masks.reserve(rows.by_entry.size)
   for entry, _ in rows.by_entry {
     invariant every each: EntryId {
       masks.has(each) == (rows.by_entry.has(each) and not _rest.has(each))
