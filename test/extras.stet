@@ -3,7 +3,7 @@
 
 import random
 import telltale { Description }
-import ./timing { Promise, Record, Times, Trial, numbered, requiring_first }
+import ./timing { Promise, Record, Times, Trial, label, numbered, requiring_first }
 
 const promised = "extra attributes slow no call by more than they add to the number of attributes"
 
@@ -39,16 +39,16 @@ fn every_call(names: [Text], records: [Record]) -> Run {
   count = records.size / 2
   list = numbered(records[..count])
   var trial = Trial { collection: requiring_first(names) }
-  trial.insert(list)
-  labels = trial.labels()
-  trial.find(labels)
-  trial.update(numbered(records[count..]).filter(((id, _)) => id % 4 == 0))
-  trial.tidy()
+  trial.measure(:insert(list))
+  labels = List.filled_by(count, id => label(trial.collection, id))
+  trial.measure(:find(labels))
+  trial.measure(:update(numbered(records[count..]).filter(((id, _)) => id % 4 == 0)))
+  trial.measure(:tidy)
 
   trial.collection = requiring_first(names)
-  trial.reload(list)
-  trial.restore()
-  trial.retire("a1")
+  trial.measure(:reload(list))
+  trial.measure(:restore)
+  trial.measure(:retire("a1"))
   Run { width: names.size, times: trial.times, labels }
 }
 

@@ -27,16 +27,16 @@ fn holding(list: Listed<Text>) -> Trial<Text> {
 
 fn whole_calls(list: Listed<Text>) -> Times {
   var trial = holding([])
-  trial.reload(list)
-  trial.reload_again(list)
-  trial.restore()
-  trial.retire(names[0])
+  trial.measure(:reload(list))
+  trial.measure(:reload_again(list))
+  trial.measure(:restore)
+  trial.measure(:retire(names[0]))
   trial.times
 }
 
 fn time_to_insert(list: Listed<Text>) -> Int {
   var trial = holding([])
-  trial.insert(list)
+  trial.measure(:insert(list))
   trial.times[:insert]
 }
 
@@ -53,9 +53,9 @@ fn main() -> u8 {
   inserting_similar = time_to_insert(similar)
 
   var merging = holding(different)
-  merging.reload(twins)
+  merging.measure(:reload(twins))
   var numbered = holding(twins.map(((id, _)) => (id, [(names[0], id)])))
-  numbered.retire(names[0])
+  numbered.measure(:retire(names[0]))
 
   var promise = Promise.new(promised)
   for (what, time, limit) in [

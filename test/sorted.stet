@@ -20,9 +20,9 @@ fn listed(names: [Text], records: [Values]) -> Listed<Int> {
 fn both_loads(names: [Text], records: [Values]) -> Times {
   list = listed(names, records)
   var trial = Trial { collection: requiring_first(names) }
-  trial.insert(list)
+  trial.measure(:insert(list))
   trial.collection = requiring_first(names)
-  trial.reload(list)
+  trial.measure(:reload(list))
   trial.times
 }
 

@@ -31,84 +31,70 @@ pub type Call =
 // The total for each call, in microseconds of CPU time, which other programs don't add to.
 pub type Times = Map<Call, Int>
 
-// A collection whose calls are timed. A method's time is for all the records that it goes through.
+// A call to time, with its arguments. One that takes a single record is made for each of them.
+pub type Step<Id> =
+  | insert([(Id, Record)])
+  | update([(Id, Record)])
+  | find([Description])
+  | describe_and_find
+  | tidy
+  | remove
+  | reload([(Id, Record)])
+  | reload_again([(Id, Record)])  // It has to change nothing.
+  | restore                       // The save that comes first isn't timed.
+  | restart                       // Both are.
+  | retire(Str)
+
+// A collection, and the times of the calls that have been made on it.
 pub data Trial<Id: Key + Copy + Owned + Json> { collection: Collection<Id>, times: Times = Map() }
 
-pub fn Trial.insert(edit self, list: Listed<Id>) {
-  measure(
-    edit @times,
-    :insert,
-    () => for (id, record) in list { _ = @collection.insert(id, record) },
-  )
-}
-
-pub fn Trial.update(edit self, list: Listed<Id>) {
-  measure(
-    edit @times,
-    :update,
-    () => for (id, record) in list { _ = @collection.update(id, record) },
-  )
-}
-
-pub fn Trial.labels(self) -> List<Description> {
-  @collection.ids().map(id => label(@collection, id))
-}
-
-pub fn Trial.find(edit self, labels: [Description]) {
-  measure(edit @times, :find, () => for each in labels { look_up(@collection, each) })
-}
-
-pub fn Trial.describe_and_find(edit self) {
-  ids = @collection.ids()
-  measure(edit @times, :find, () => for id in ids { look_up(@collection, label(@collection, id)) })
-}
-
-pub fn Trial.tidy(edit self) {
-  measure(edit @times, :tidy, () => { _ = @collection.tidy() })
-}
-
-pub fn Trial.remove(edit self) {
-  ids = @collection.ids()
-  measure(edit @times, :remove, () => for id in ids { _ = @collection.remove(id) })
-}
-
-pub fn Trial.reload(edit self, list: Listed<Id>) {
-  measure(edit @times, :reload, () => { _ = @collection.reload(list) })
-}
-
-// The list has to be the one that the collection has.
-pub fn Trial.reload_again(edit self, list: Listed<Id>) {
-  measure(edit @times, :reload_again, () => {
-    if @collection.reload(list) != ReloadReport {} { panic("something changed") }
-  })
-}
-
-// Times restoring, but not the save that comes before it.
-pub fn Trial.restore(edit self) {
-  text = @collection.save()
-  var restored = Collection<Id>.new()
-  measure(edit @times, :restore, () => restored = Collection<Id>.restore(text))
-  if @collection.ids().any(id => restored.describe(id) != @collection.describe(id)) {
-    panic("a label was lost")
+// This is one function so that every script uses all of it. Stet would have to prove an unused call
+// of `save` or `restore` for any type of id, which it can't.
+pub fn Trial.measure(edit self, step: Step<Id>) {
+  edit collection = @collection
+  ids = collection.ids()
+  (call, time): (Call, Int) = match step {
+    :insert(list) =>
+      (:insert, timed(() => for (id, each) in list { _ = collection.insert(id, each) }))
+    :update(list) =>
+      (:update, timed(() => for (id, each) in list { _ = collection.update(id, each) }))
+    :find(labels) => (:find, timed(() => for each in labels { look_up(collection, each) }))
+    :describe_and_find =>
+      (:find, timed(() => for id in ids { look_up(collection, label(collection, id)) }))
+    :tidy => (:tidy, timed(() => { _ = collection.tidy() }))
+    :remove => (:remove, timed(() => for id in ids { _ = collection.remove(id) }))
+    :reload(list) => (:reload, timed(() => { _ = collection.reload(list) }))
+    :reload_again(list) => (:reload_again, timed(() => reload_again(edit collection, list)))
+    :restore => (:restore, time_to_restore(collection))
+    :restart => (:restart, timed(() => collection = Collection<Id>.restore(collection.save())))
+    :retire(attribute) => (:retire, timed(() => { _ = collection.retire(attribute) }))
   }
+
+  @times.get_or_insert(call, 0) += time
 }
 
-// Times both saving and restoring.
-pub fn Trial.restart(edit self) {
-  measure(edit @times, :restart, () => @collection = Collection<Id>.restore(@collection.save()))
-}
-
-pub fn Trial.retire(edit self, attribute: Str) {
-  measure(edit @times, :retire, () => { _ = @collection.retire(attribute) })
-}
-
-fn measure<E>(edit times: Times, call: Call, work: fn() fails E) fails E {
+fn timed<E>(work: fn() fails E) -> Int fails E {
   start = unix.Process.read_clock(:thread)
   work()
-  times.get_or_insert(call, 0) += (unix.Process.read_clock(:thread) - start) / 1000
+  (unix.Process.read_clock(:thread) - start) / 1000
 }
 
-fn label<Id: Key + Copy + Owned>(collection: Collection<Id>, id: Id) -> Description {
+fn time_to_restore<Id: Key + Copy + Owned + Json>(collection: Collection<Id>) -> Int {
+  text = collection.save()
+  var restored = Collection<Id>.new()
+  time = timed(() => restored = Collection<Id>.restore(text))
+  if collection.ids().any(id => restored.describe(id) != collection.describe(id)) {
+    panic("a label was lost")
+  }
+
+  time
+}
+
+fn reload_again<Id: Key + Copy + Owned>(edit collection: Collection<Id>, list: [(Id, Record)]) {
+  if collection.reload(list) != ReloadReport {} { panic("something changed") }
+}
+
+pub fn label<Id: Key + Copy + Owned>(collection: Collection<Id>, id: Id) -> Description {
   collection.describe(id) else panic("every record has a label")
 }
 

@@ -57,16 +57,17 @@ fn every_call(shape: Shape, width: Size) -> Times {
   var rng = random.new(1), trial = Trial { collection: requiring_first(names) }
   records = numbered(shape.draw(edit rng, names, count))
   updates = numbered(shape.draw(edit rng, names, count))
+  mixed = List.filled_by(count, id => if id % 2 == 0 { records[id] } else { updates[id] })
 
-  trial.insert(records)
-  trial.update(updates)
-  trial.describe_and_find()
-  trial.tidy()
-  trial.remove()
-  trial.reload(records)
-  trial.reload(List.filled_by(count, id => if id % 2 == 0 { records[id] } else { updates[id] }))
-  trial.restart()
-  trial.retire(names[width / 2])
+  trial.measure(:insert(records))
+  trial.measure(:update(updates))
+  trial.measure(:describe_and_find)
+  trial.measure(:tidy)
+  trial.measure(:remove)
+  trial.measure(:reload(records))
+  trial.measure(:reload(mixed))
+  trial.measure(:restart)
+  trial.measure(:retire(names[width / 2]))
   trial.times
 }
 
