@@ -19,7 +19,7 @@ import ./src/index { EntryId }
 import ./src/membership { Membership, Origins, is_origin }
 import ./src/roster { Roster, is_acceptable, is_retired_roster, is_roster_of }
 import ./src/row {
-  Mask, Row, agree, agrees, former_column, is_extended, is_first_difference, is_column_retired,
+  Mask, Row, agree, agrees, former_column, is_column_retired, is_extended, is_first_difference,
   is_part_of, is_rival,
 }
 import ./src/row_set
