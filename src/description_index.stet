@@ -79,7 +79,6 @@ pub fn DescriptionIndex.describing(
   sketch = sketch_of(row, everything(row))
   var found = List<EntryId>()
   for at, fact in facts {
-    invariant found.all_distinct(entry => entry)
     invariant every entry: EntryId {
       found.has(entry)
         == (describes(rows, masks, entry, row)

@@ -70,11 +70,7 @@ pub fn Index.remove_under(edit self, facts: [Fact], entry: EntryId) {
   proved require every fact in facts { @has(fact, entry) }
   claim @refiles(old self, facts, entry, false)
 
-  for at, fact in facts {
-    invariant @refiles(old self, facts[..at], entry, false)
-
-    @remove(fact, entry)
-  }
+  for fact in facts { @remove(fact, entry) }
 }
 
 // The entries that are filed under a fact, or none if there aren't any.

@@ -51,7 +51,6 @@ pub fn Roster.of(schema: Schema, list: [(Id, List<(Text, Text)>)]) -> Roster<Id>
 
   var grouping = Grouping<Id>.new()
   for at, (id, attributes) in list {
-    invariant is_acceptable(schema, list[..at])
     invariant is_roster_of(grouping.rows, grouping.records, schema, list[..at])
 
     if grouping.records.entry_of.has(id) { fail :repeated_id(id) }
