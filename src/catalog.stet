@@ -1,10 +1,10 @@
 // A set of distinct rows, each with a mask that tells it from all the others. A row and its mask
 // are an entry. Twins have one entry between them, so nothing here makes an exception for them.
 //
-// This file has the edits of single entries. A reload and a retirement each make a new catalog, by
-// the rules in its parts.
+// This file has the edits of single entries. A restore, a reload and a retirement each build a new
+// catalog, by the rules in its parts.
 
-part catalog/reloading, catalog/retiring
+part catalog/building, catalog/restoring, catalog/reloading, catalog/retiring
 
 import ./description_index { DescriptionIndex, describes }
 import ./index { EntryId }
@@ -20,16 +20,13 @@ pub data Revision { entry: EntryId, before: Mask }
 
 pub data Placement { entry: EntryId, revisions: List<Revision> }
 
-// The entry's description would match another row.
-pub data Ambiguous { entry: EntryId }
-
 pub type Catalog {
   pub readonly width: Size,
   // The columns that every mask shows.
   pub readonly required: Mask,
-  pub readonly rows: RowSet,
-  pub readonly masks: Map<EntryId, Mask>,
-  descriptions: DescriptionIndex,
+  pub readonly rows: RowSet = RowSet.new(),
+  pub readonly masks: Map<EntryId, Mask> = Map(),
+  descriptions: DescriptionIndex = DescriptionIndex.new(),
 }
   claim @required.size == @width
   claim every entry, row in @rows.by_entry { @masks.has(entry) and row.size == @width }
@@ -41,41 +38,7 @@ pub fn Catalog.new(take required: Mask) -> Catalog {
   claim result.masks.is_empty()
   claim result.required == old required
 
-  Catalog.of(required, RowSet.new(), Map())
-}
-
-// Gives each of the rows its mask, unless one of those doesn't single its row out.
-pub fn Catalog.restored(
-  take required: Mask,
-  take rows: RowSet,
-  take masks: Map<EntryId, Mask>,
-) -> Catalog fails Ambiguous {
-  proved require have_masks(rows, masks, required)
-  claim succeeds == every entry, mask in old masks { (old rows).singles_out(entry, mask) }
-  claim if succeeds {
-    result.required == old required
-      and identical(result.rows, old rows)
-      and identical(result.masks, old masks)
-  }
-
-  claim if fails Ambiguous(error) { (old rows).by_entry.has(error.entry) }
-
-  for entry, mask in masks {
-    if rows.is_ambiguous(entry, mask) { fail Ambiguous { entry } }
-  }
-
-  Catalog.of(required, rows, masks)
-}
-
-fn Catalog.of(take required: Mask, take rows: RowSet, take masks: Map<EntryId, Mask>) -> Catalog {
-  proved require have_masks(rows, masks, required)
-  proved require every entry, mask in masks { rows.singles_out(entry, mask) }
-  claim result.required == old required
-    and identical(result.rows, old rows)
-    and identical(result.masks, old masks)
-
-  descriptions = DescriptionIndex.of(rows, masks)
-  Catalog { width: required.size, required, rows, masks, descriptions }
+  Catalog { width: required.size, required }
 }
 
 pub fn Catalog.row(self, entry: EntryId) -> read Row {
@@ -233,13 +196,6 @@ fn Catalog.revise(edit self, entry: EntryId, take mask: Mask) -> Revision {
   @descriptions.remove(entry)
   @descriptions.add(@rows, entry, mask)
   Revision { entry, before: replace(edit @masks[entry], mask) }
-}
-
-// Each row has a mask that shows the required columns, and there are no other masks.
-pub spec fn have_masks(rows: RowSet, masks: Map<EntryId, Mask>, required: Mask) -> Bool {
-  rows.has_width(required.size)
-    and (every entry: EntryId { masks.has(entry) == rows.by_entry.has(entry) })
-    and every _, mask in masks { is_part_of(required, mask) }
 }
 
 // The entry's description is true of the row.

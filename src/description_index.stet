@@ -22,25 +22,10 @@ pub type DescriptionIndex {
 
 pub DescriptionIndex is Equal
 
-// Files the description that each mask makes of its row.
-pub fn DescriptionIndex.of(rows: RowSet, masks: Map<EntryId, Mask>) -> DescriptionIndex {
-  proved require every entry, mask in masks {
-    rows.by_entry.get(entry) is some(row) and row.size == mask.size
-  }
+pub fn DescriptionIndex.new() -> DescriptionIndex {
+  claim every entry: EntryId { not result.has(entry) }
 
-  claim result.is_index_of(rows, masks)
-
-  var filed = DescriptionIndex { anchors: List.filled(masks.size, none) }
-  for entry, mask in masks {
-    invariant every each: EntryId { filed.has(each) == (masks.has(each) and not _rest.has(each)) }
-    invariant every each, done in masks {
-      _rest.has(each) or filed.is_filed(each, rows.by_entry[each], done)
-    }
-
-    filed.add(rows, entry, mask)
-  }
-
-  filed
+  DescriptionIndex {}
 }
 
 pub fn DescriptionIndex.add(edit self, rows: RowSet, entry: EntryId, mask: Mask) {

@@ -9,23 +9,7 @@ pub fn Catalog.reloaded(self, take rows: RowSet, origins: Origins) -> Catalog {
   claim every entry, mask in result.masks { @is_carried_over(result.rows, origins, entry, mask) }
 
   clashes = @clashes(rows, origins)
-  var masks = Map<EntryId, Mask>()
-  masks.reserve(rows.by_entry.size)
-  for entry, _ in rows.by_entry {
-    invariant every each: EntryId {
-      masks.has(each) == (rows.by_entry.has(each) and not _rest.has(each))
-    }
-
-    invariant every each, mask in masks {
-      is_part_of(@required, mask)
-        and rows.singles_out(each, mask)
-        and @is_carried_over(rows, origins, each, mask)
-    }
-
-    masks[entry] = @carry_over(rows, origins, clashes, entry)
-  }
-
-  Catalog.of(@required, rows, masks)
+  Catalog.of(@required, rows, (all, entry) => @carry_over(all, origins, clashes, entry))
 }
 
 // The entries whose descriptions are true of a row that has changed. No other can have become

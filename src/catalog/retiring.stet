@@ -11,23 +11,7 @@ pub fn Catalog.retired(self, column: Size, take rows: RowSet, origins: Origins) 
   }
 
   required = retire_column(@required, column)
-  var masks = Map<EntryId, Mask>()
-  masks.reserve(rows.by_entry.size)
-  for entry, _ in rows.by_entry {
-    invariant every each: EntryId {
-      masks.has(each) == (rows.by_entry.has(each) and not _rest.has(each))
-    }
-
-    invariant every each, mask in masks {
-      is_part_of(required, mask)
-        and rows.singles_out(each, mask)
-        and @is_retired_mask(column, rows, origins, each, mask)
-    }
-
-    masks[entry] = @retired_mask(column, rows, origins, entry)
-  }
-
-  Catalog.of(required, rows, masks)
+  Catalog.of(required, rows, (all, entry) => @retired_mask(column, all, origins, entry))
 }
 
 // What the row's origins hand down, and any column that's then essential.
