@@ -38,11 +38,12 @@ data Run { width: Size, times: Times, labels: List<Description> }
 fn every_call(names: [Text], records: [Record]) -> Run {
   count = records.size / 2
   list = numbered(records[..count])
+  every_fourth = List.filled_by(count.ceil_div(4), at => (4 * at, records[count + 4 * at]))
   var trial = Trial { collection: requiring_first(names) }
   trial.measure(:insert(list))
   labels = List.filled_by(count, id => label(trial.collection, id))
   trial.measure(:find(labels))
-  trial.measure(:update(numbered(records[count..]).filter(((id, _)) => id % 4 == 0)))
+  trial.measure(:update(every_fourth))
   trial.measure(:tidy)
 
   trial.collection = requiring_first(names)
