@@ -10,6 +10,7 @@ inline fn Catalog.of<E>(
   choose: fn(RowSet, EntryId) -> Mask fails E,
 ) -> Catalog fails E {
   var draft = Draft { required, rows }
+  draft.masks.reserve(draft.rows.by_entry.size)
   while draft.next() is some(entry) { draft.add(entry, choose(draft.rows, entry)) }
   draft.finish()
 }
